@@ -1,0 +1,65 @@
+// One line of a firing schedule. A segment has a clock, which counts the seconds that it has run
+// without holdback, and its setpoint depends only on that clock.
+import ./units { Band, Degrees, Rate, Seconds, Temperature, seconds_per_hour }
+
+pub type Segment {
+  pub readonly from: Temperature,
+  pub readonly target: Temperature,
+  pub readonly rate: Rate?,  // A soak has none.
+  pub readonly duration: Size,
+  pub readonly band: Band?,
+}
+  // A soak stays at one temperature, and a ramp lasts just long enough to cover its distance.
+  claim match @rate {
+    none => @from == @target
+    some(rate) => rate.units * (@duration - 1)
+      < (@target.units - @from.units).abs() * seconds_per_hour
+      <= rate.units * @duration
+  }
+
+pub fn Segment.ramp(from: Temperature, target: Temperature, rate: Rate, band: Band?) -> Segment {
+  claim result.from == from and result.target == target
+  claim result.rate == rate and result.band == band
+
+  Segment { from, target, rate, duration: seconds_to_travel((target - from).abs(), rate), band }
+}
+
+pub fn Segment.soak(temperature: Temperature, duration: Seconds, band: Band?) -> Segment {
+  claim result.target == temperature and result.duration == duration
+  claim result.rate is none and result.band == band
+
+  Segment { from: temperature, target: temperature, rate: none, duration, band }
+}
+
+fn seconds_to_travel(distance: Degrees, rate: Rate) -> Size {
+  require 0 <= distance <= 2_000_000
+
+  (distance.units * seconds_per_hour).ceil_div(rate.units)
+}
+
+// Each setpoint is worked out from the start of the ramp, so rounding never builds up.
+pub fn Segment.setpoint(self, clock: Size) -> Temperature {
+  // It never passes the target, and has reached it when the segment ends.
+  claim min(@from, @target) <= result <= max(@from, @target)
+  claim if clock >= @duration { result == @target }
+
+  // A ramp is never ahead of its rate, and is less than a hundredth of a degree behind it.
+  claim if @rate is some(rate) {
+    (result.units - @from.units).abs() * seconds_per_hour <= rate.units * clock
+  }
+
+  claim if @rate is some(rate) and clock < @duration {
+    ((result.units - @from.units).abs() + 1) * seconds_per_hour > rate.units * clock
+  }
+
+  rate = @rate else return @target
+  if clock >= @duration { return @target }
+  traveled = Degrees.units(rate.units * clock / seconds_per_hour)
+  if @target > @from { @from + traveled } else { @from - traveled }
+}
+
+// Whether the schedule has to wait for a kiln that's at this temperature.
+pub fn Segment.holds_back(self, clock: Size, measured: Temperature) -> Bool {
+  band = @band else return false
+  (measured - @setpoint(clock)).abs() > band
+}

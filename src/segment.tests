@@ -1,0 +1,33 @@
+test "a ramp moves at its rate, up or down" {
+  heating = Segment.ramp(20, 120, 100, none)
+  expect heating.duration == 3600
+  expect [0, 1, 36, 1800, 3599, 3600].map(clock => "{heating.setpoint(clock)}")
+    == ["20.00", "20.02", "21.00", "70.00", "119.97", "120.00"]
+
+  cooling = Segment.ramp(10, -10, 60, none)
+  expect cooling.duration == 1200
+  expect cooling.setpoint(900) == -5
+}
+
+test "a ramp that would overshoot in its last second stops at its target" {
+  ramp = Segment.ramp(0, 10, 14_400, none)
+  expect ramp.duration == 3
+  expect ramp.setpoint(2) == 8
+  expect ramp.setpoint(3) == 10
+}
+
+expect Segment.ramp(500, 500, 100, none).duration == 0
+expect Segment.soak(1222, 600, none).setpoint(each(0, 599, 600)) == 1222
+
+test "the slowest and the fastest ramp across every temperature" {
+  slowest = Segment.ramp(-1_000_000, 1_000_000, 0.01, none)
+  expect slowest.setpoint(slowest.duration - 1) == 999_999.99
+  expect Segment.ramp(1_000_000, -1_000_000, 1_000_000, none).setpoint(3600) == 0
+}
+
+test "the band is on both sides of the setpoint, and includes its edges" {
+  soak = Segment.soak(100, 60, 5)
+  expect not soak.holds_back(0, each(95, 100, 105))
+  expect soak.holds_back(0, each(94.99, 105.01))
+  expect not Segment.soak(100, 60, none).holds_back(0, 900)
+}
