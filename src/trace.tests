@@ -1,0 +1,23 @@
+test "a reading stands until the next, and the last covers only its own second" {
+  var trace = Trace()
+  expect trace.temperature_at(0) is none
+
+  trace.add(0, 20)
+  trace.add(10, 25)
+  trace.add(20, 25)
+  trace.add(30, 40)
+  expect trace.temperature_at(each(0, 9)) == 20
+  expect trace.temperature_at(each(10, 20, 29)) == 25
+  expect trace.temperature_at(30) == 40
+  expect trace.temperature_at(31) is none
+  expect trace.readings.size == 3
+}
+
+test "a trace starts at 0 and goes forward" {
+  var trace = Trace()
+  expect not trace.can_add(1)
+  trace.add(0, 20)
+  trace.add(5, 20)
+  expect not trace.can_add(each(0, 4, 5))
+  expect trace.can_add(6)
+}
