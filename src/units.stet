@@ -17,4 +17,4 @@ pub type Band = Degrees where 0 <= it <= 1_000_000
 pub type Seconds = Int where 0 <= it <= max_seconds
 
 // The seconds from one tick to the next.
-pub type TickLength = Int where 1 <= it <= max_seconds
+pub type TickLength = Int where 1 <= it <= 24 * seconds_per_hour

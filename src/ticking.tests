@@ -1,0 +1,37 @@
+import ./samples { trace_of }
+
+// Writes each tick's setpoint, with a star if it's held.
+fn shown(stepped: Stepped) -> Text {
+  stepped.ticks.map(tick => "{tick.setpoint}{if tick.is_held { "*" } else { "" }}").join(" ")
+}
+
+test "a soak's clock stops while the kiln is too cold or too hot" {
+  trace = trace_of([(0, 90), (20, 100), (30, 106), (40, 105), (100, 105)])
+  stepped = step_segment(Segment.soak(100, 30, 5), trace, 10, 0)
+  expect stepped.ticks.map(tick => tick.clock) == [0, 0, 0, 10, 10, 20]
+  expect stepped.times == Times { began: 0, ended: 60, paused: 30, is_finished: true }
+}
+
+test "a ramp's setpoint waits for the kiln" {
+  trace = trace_of([(0, 0), (4, 2), (9, 2)])
+  stepped = step_segment(Segment.ramp(0, 4, 3600, 1), trace, 1, 0)
+  expect shown(stepped) == "0.00 1.00 2.00* 2.00* 2.00 3.00"
+}
+
+test "a soak that isn't a whole number of ticks is rounded up" {
+  expect step_segment(Segment.soak(100, 61, none), Trace(), 60, 0).times.ended == 120
+}
+
+test "only a segment with holdback needs the trace" {
+  schedule = [Segment.ramp(0, 2, 3600, none), Segment.soak(2, 5, 1), Segment.soak(9, 5, none)]
+  expect step(schedule, trace_of([(0, 2), (3, 2)]), 1).map(stepped => stepped.times) == [
+    Times { began: 0, ended: 2, paused: 0, is_finished: true },
+    Times { began: 2, ended: 4, paused: 0, is_finished: false },
+  ]
+}
+
+test "a segment with nothing to do takes no ticks" {
+  stepped = step_segment(each(Segment.soak(5, 0, 1), Segment.ramp(5, 5, 1, 1)), Trace(), 1, 7)
+  expect stepped.ticks.is_empty()
+  expect stepped.times == Times { began: 7, ended: 7, paused: 0, is_finished: true }
+}
