@@ -11,9 +11,48 @@ pub data Times { began: Size, ended: Size, paused: Size, is_finished: Bool }
 
 pub data Stepped { times: Times, ticks: List<Tick> }
 
+// This is worded from the spec, and on purpose doesn't call `holds_back`.
+spec fn is_outside_band(segment: Segment, trace: Trace, row: Tick) -> Bool {
+  band = segment.band else return false
+  measured = trace.temperature_at(row.time) else return true
+  measured.units < row.setpoint.units - band.units
+    or measured.units > row.setpoint.units + band.units
+}
+
 pub fn step_segment(segment: Segment, trace: Trace, tick: TickLength, began: Size) -> Stepped {
+  // A tick is held exactly when the kiln is outside the band, and the clock counts only the others.
+  claim every row in result.ticks { row.is_held == is_outside_band(segment, trace, row) }
+  claim every i, row in result.ticks {
+    row.time == began + i * tick and row.clock == result.ticks[..i].count(r => not r.is_held) * tick
+  }
+
+  // The setpoint follows that clock, and never passes the target.
+  claim every row in result.ticks {
+    row.setpoint == segment.setpoint(row.clock)
+      and min(segment.from, segment.target) <= row.setpoint <= max(segment.from, segment.target)
+  }
+
+  // A segment finishes exactly when its full time has run, and doesn't run a tick more.
+  spec ran = result.ticks.count(row => not row.is_held) * tick
+  claim result.times.is_finished == (ran >= segment.duration) and ran < segment.duration + tick
+
+  // It never goes on without a reading that it needs, and stops early for no other reason.
+  claim segment.band is none or every row in result.ticks { row.time < trace.end() }
+  claim result.times.is_finished or (segment.band is not none and result.times.ended >= trace.end())
+
+  // The reported times are those of the ticks.
+  claim result.times.began == began and result.times.ended == began + result.ticks.size * tick
+  claim result.times.paused == result.ticks.count(row => row.is_held) * tick
+
   var ticks = List<Tick>(), time = began, clock: Size = 0, paused: Size = 0
   while clock < segment.duration {
+    invariant time == began + ticks.size * tick
+    invariant clock == ticks.count(row => not row.is_held) * tick
+      and clock < segment.duration + tick
+    invariant every i, row in ticks {
+      row.time == began + i * tick and row.clock == ticks[..i].count(r => not r.is_held) * tick
+    }
+
     var is_held = false
     if segment.band is not none {
       measured = trace.temperature_at(time) else break
@@ -33,6 +72,15 @@ pub fn step_segment(segment: Segment, trace: Trace, tick: TickLength, began: Siz
 
 // Runs each segment in turn, and stops after one that's unfinished.
 pub fn step(schedule: [Segment], trace: Trace, tick: TickLength) -> List<Stepped> {
+  // Each segment begins when the one before it has finished, and none is left out.
+  claim result.size <= schedule.size
+  claim result.size == schedule.size or (result.last() is some(last) and not last.times.is_finished)
+  claim every i in 1..result.size { result[i - 1].times.is_finished }
+  claim every i, stepped in result {
+    stepped
+      == step_segment(schedule[i], trace, tick, if i == 0 { 0 } else { result[i - 1].times.ended })
+  }
+
   var firing = List<Stepped>(), time: Size = 0
   for segment in schedule {
     stepped = step_segment(segment, trace, tick, time)
