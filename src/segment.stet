@@ -63,3 +63,17 @@ pub fn Segment.holds_back(self, clock: Size, measured: Temperature) -> Bool {
   band = @band else return false
   (measured - @setpoint(clock)).abs() > band
 }
+
+// For a kiln that's in the band now and stays at one temperature, returns the clock at which the
+// setpoint leaves it behind, or the segment's duration if it never does.
+pub fn Segment.runs_until(self, clock: Size, measured: Temperature) -> Size {
+  proved require clock < @duration and not @holds_back(clock, measured)
+  claim clock < result <= @duration
+  claim every later in clock..result { not @holds_back(later, measured) }
+
+  band = @band else return @duration
+  rate = @rate else return @duration
+  reach = band + if @target > @from { measured - @from } else { @from - measured }
+  if reach >= (@target - @from).abs() { return @duration }
+  seconds_to_travel(reach + 0.01, rate)
+}

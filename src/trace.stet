@@ -53,6 +53,17 @@ pub fn Trace.index_at(self, time: Size) -> Size {
   @readings.partition_point(reading => reading.until <= time)
 }
 
+// Like `index_at`, but quicker for a caller that's moving forward from the reading at `earlier`.
+pub fn Trace.index_from(self, earlier: Size, time: Size) -> Size {
+  proved require earlier <= @readings.size
+    and (earlier == 0 or @readings[earlier - 1].until <= time)
+  claim @is_index_at(result, time)
+
+  var index = earlier
+  while index < @readings.size and @readings[index].until <= time { index += 1 }
+  index
+}
+
 pub fn Trace.temperature_at(self, time: Size) -> Temperature? {
   @readings.get(@index_at(time))?.temperature
 }

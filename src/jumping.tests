@@ -1,0 +1,61 @@
+import ./samples { trace_of }
+import ./units { Band, Degrees, Rate, Temperature }
+
+// Everything is within a few hundredths of a degree, so that readings often meet a band's edge.
+type Small = Int where 0 <= it <= 12
+type Positive = Int where 1 <= it <= 12
+data Plan { is_soak: Bool, target: Small, pace: Positive, band: Small? }
+
+fn schedule_of(plans: [Plan]) -> List<Segment> {
+  var schedule = List<Segment>(), from: Temperature = 0
+  for plan in plans {
+    target = Degrees.units(plan.target)
+    band: Band? = plan.band.map(units => Degrees.units(units))
+    rate: Rate = Degrees.units(plan.pace * plan.pace * 70)
+    schedule.push(
+      if plan.is_soak {
+        Segment.soak(target, 3 * (plan.pace - 1), band)
+      } else {
+        Segment.ramp(from, target, rate, band)
+      }
+    )
+    from = target
+  }
+
+  schedule
+}
+
+test "jumping equals ticking" (
+  plans: List<Plan>,
+  readings: List<(Positive, Small)>,
+  tick: Positive,
+) {
+  var trace = Trace(), time = 0
+  for (gap, units) in readings {
+    trace.add(time, Degrees.units(units))
+    time += gap * gap
+  }
+
+  schedule = schedule_of(plans)
+  expect jump_and_expand(schedule, trace, tick) == ticking.step(schedule, trace, tick)
+}
+
+test "a century with no holdback is one jump" {
+  century = 100 * 365 * 24 * 3600
+  expect jump_segment(Segment.soak(500, century, none), Trace(), 1, 0).stretches
+    == [Stretch { time: 0, clock: 0, ticks: century, is_held: false }]
+}
+
+test "a slow ramp jumps to the band's edge, and then across the wait" {
+  trace = trace_of([(0, 0), (1_000_000_000, 100), (2_000_000_000, 100)])
+  expect jump_segment(Segment.ramp(0, 100, 0.01, 50), trace, 1, 0).stretches == [
+    Stretch { time: 0, clock: 0, ticks: 18_003_600, is_held: false },
+    Stretch { time: 18_003_600, clock: 18_003_600, ticks: 981_996_400, is_held: true },
+    Stretch { time: 1_000_000_000, clock: 18_003_600, ticks: 17_996_400, is_held: false },
+  ]
+}
+
+test "readings that all stay in the band make one stretch" {
+  trace = trace_of([(0, 99), (1, 100), (2, 101), (9, 100)])
+  expect jump_segment(Segment.soak(100, 10, 1), trace, 1, 0).stretches.size == 1
+}
