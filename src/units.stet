@@ -18,3 +18,27 @@ pub type Seconds = Int where 0 <= it <= max_seconds
 
 // The seconds from one tick to the next.
 pub type TickLength = Int where 1 <= it <= 24 * seconds_per_hour
+
+pub fn parse_temperature(text: Str) -> Temperature? { Temperature.of(try Degrees.read(text)) }
+
+const duration_units: [(u8, Int); 3] = [('h', seconds_per_hour), ('m', 60), ('s', 1)]
+
+// Reads a time such as 1h30m or 45s. A bare number isn't one, since it could be in any unit.
+pub fn parse_duration(text: Str) -> Seconds? {
+  if text.is_empty() { return none }
+  var rest = text.bytes, seconds = 0
+  for (letter, unit) in duration_units {
+    (digits, some(after)) = rest.cut(letter) else continue
+    seconds += (try Seconds.of(try digits.parse_digits(10))) * unit
+    rest = after
+  }
+
+  if rest.is_empty() { Seconds.of(seconds) } else { none }
+}
+
+expect parse_duration("1h30m5s") == 5405
+expect parse_duration("90m") == 5400
+expect parse_duration("0s") == 0
+expect parse_duration("10000000000s") == max_seconds
+expect parse_duration(each("", "30", "h", "1h30", "5m1h", "1.5h", "-1s", "10000000001s")) is none
+expect parse_duration("9223372036854775807h") is none

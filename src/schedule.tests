@@ -1,0 +1,40 @@
+fn parse(text: Str) -> List<Segment> {
+  var parser = Parser()
+  for line in text.lines() { parser.add_line(line) }
+  parser.segments
+}
+
+test "each ramp starts where the line before it ended" {
+  text = """
+    # A comment, and then a blank line.
+
+    start at 20.5
+    ramp to 600 at 100/h   # slowly
+    soak at 650 for 1h30m holdback 7.5
+    ramp to -5 at 0.5/h holdback 0
+    """
+  expect parse(text) == [
+    Segment.ramp(20.5, 600, 100, none),
+    Segment.soak(650, 5400, 7.5),
+    Segment.ramp(650, -5, 0.5, 0),
+  ]
+}
+
+expect parse("soak at 90 for 1m") == [Segment.soak(90, 60, none)]
+expect parse("ramp to 600 at 100/h") fails :no_start
+expect parse("soak at 90 for 1m\nstart at 20") fails :late_start
+expect parse(each("cool to 20", "start at 20 holdback 5", "soak at 90")) fails :bad_segment
+expect parse("soak at {each("hot", "1000000.01", "1.234")} for 1m") fails :bad_temperature
+expect parse("soak at 90 for 30") fails :bad_duration
+expect parse("soak at 90 for 1m {each("holdback", "hold 5", "holdback 5 6")}") fails :bad_ending
+expect parse("soak at 90 for 1m holdback {each("-1", "wide", "1000001")}") fails :bad_band
+expect parse("start at 0\nramp to 9 at {each("0/h", "-5/h", "5", "5/m")}") fails :bad_rate
+expect parse("soak at 90 for 10000000000s").size == 1
+expect parse("soak at 90 for 10000000000s\nsoak at 90 for 1s") fails :too_long
+expect parse("start at -1000000\nramp to 1000000 at 0.01/h") fails :too_long
+
+test "only a comment may be in another encoding" {
+  var parser = Parser()
+  parser.add_line(['#', 0xb0])
+  expect parser.add_line([0xb0]) fails :not_utf8
+}
