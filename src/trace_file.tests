@@ -1,0 +1,21 @@
+import ./samples { trace_of }
+
+fn parse(text: Str) -> Trace {
+  var parser = Parser()
+  for line in text.lines() { parser.add_line(line) }
+  parser.trace
+}
+
+test "a header, comments, blank lines and spaces are all optional" {
+  text = each("0,20.5\n60,-3", "# Tuesday\n\ntime,probe 1\n 0 , 20.50\n\n60,-3  # lid open\n")
+  expect parse(text).readings == trace_of([(0, 20.5), (60, -3)]).readings
+}
+
+expect parse("").end() == 0
+expect parse("0,20\n10000000000,20").end() == 10_000_000_001
+expect parse(each("20.5", "hello", "0 20")) fails :bad_reading
+expect parse("0,20\n{each("time", "-1", "1.5", "10000000001", "")},20") fails :bad_time
+expect parse("x0,20") fails :bad_time
+expect parse("0,{each("", "NaN", "20,21", "1000000.01")}") fails :bad_temperature
+expect parse("5,20") fails :late_first_reading
+expect parse("0,20\n5,20\n{each(0, 4, 5)},21") fails :out_of_order
