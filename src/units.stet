@@ -42,3 +42,29 @@ expect parse_duration("0s") == 0
 expect parse_duration("10000000000s") == max_seconds
 expect parse_duration(each("", "30", "h", "1h30", "5m1h", "1.5h", "-1s", "10000000001s")) is none
 expect parse_duration("9223372036854775807h") is none
+
+// Writes a time as a schedule does.
+pub fn duration_text(seconds: Size) -> Text {
+  if seconds == 0 { return "0s" }
+  var text = "", rest = seconds
+  for (letter, unit) in duration_units {
+    if rest >= unit { text.add("{rest / unit}{Char(letter)}") }
+    rest %= unit
+  }
+
+  text
+}
+
+expect duration_text(3605) == "1h5s"
+
+test "a written time reads back" (seconds: Seconds) {
+  expect parse_duration(duration_text(seconds)) == seconds
+}
+
+// Writes hours, minutes and seconds, as a kiln's controller shows them.
+pub fn time_text(seconds: Size) -> Text {
+  "{seconds / seconds_per_hour}:{(seconds / 60 % 60).zero_pad(2)}:{(seconds % 60).zero_pad(2)}"
+}
+
+expect time_text(0) == "0:00:00"
+expect time_text(100 * 3600 + 65) == "100:01:05"

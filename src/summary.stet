@@ -1,0 +1,48 @@
+// The table of when each segment really began and ended, and the firing's totals.
+import unicode
+import ./jumping { Jumped }
+import ./segment { Segment }
+import ./units { time_text }
+
+pub fn is_finished(firing: [Jumped]) -> Bool { firing.all(jumped => jumped.times.is_finished) }
+
+pub fn text(schedule: [Segment], firing: [Jumped]) -> Text {
+  var rows: List<List<Text>> = [["segment", "began", "ended", "paused", "plan"]]
+  for i, segment in schedule {
+    rows.push(match firing.get(i)?.times {
+      some(times) => [
+        "{i + 1}",
+        time_text(times.began),
+        if times.is_finished { time_text(times.ended) } else { "-" },
+        time_text(times.paused),
+        describe(segment),
+      ]
+      none => ["{i + 1}", "-", "-", "-", describe(segment)]
+    })
+  }
+
+  unicode.format_table(rows, [:right, :right, :right, :right]) + totals(firing)
+}
+
+fn totals(firing: [Jumped]) -> Text {
+  ended = time_text(firing.last()?.times.ended else 0)
+  paused = time_text(firing.sum(jumped => jumped.times.paused))
+  outcome = if is_finished(firing) {
+    "total firing time: {ended}"
+  } else {
+    "unfinished: segment {firing.size} needs a reading at {ended}, but the trace has ended"
+  }
+
+  "paused by holdback: {paused}\n{outcome}\n"
+}
+
+fn describe(segment: Segment) -> Text {
+  plan = match segment.rate {
+    some(rate) => "ramp to {short(segment.target)} at {short(rate)}/h"
+    none => "soak at {short(segment.target)} for {units.duration_text(segment.duration)}"
+  }
+
+  if segment.band is some(band) { "{plan} holdback {short(band)}" } else { plan }
+}
+
+fn short(degrees: units.Degrees) -> Text { degrees.text().without_trailing_zeros() }
