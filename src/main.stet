@@ -3,6 +3,7 @@ import cli
 import io
 import system
 import ./jumping
+import ./listing
 import ./problem { Problem }
 import ./schedule
 import ./segment { Segment }
@@ -20,8 +21,13 @@ data Options {
     "--tick has to be whole seconds, from 1s to 24h"
 
 type Command =
-  | run(schedule: cli.File, trace: cli.FileOrDash)  // run a schedule against a measured trace
+  | run(schedule: cli.File, trace: cli.FileOrDash, Run)  // run a schedule against a measured trace
 
+data Run {
+  summary: Bool,  // leave out the setpoint of each tick
+}
+
+Run is cli.Cli { summary as "-s --summary" }
 Options is cli.Cli { tick as "--tick TIME", command as "COMMAND" }
 
 table Cause   | exit_code: u8 {
@@ -69,9 +75,17 @@ fn print(fill: fn(fn([u8]) fails io.Error) fails io.Error) {
   }
 }
 
-fn run(segments: [Segment], trace: Trace, tick: TickLength) {
+fn run(segments: [Segment], trace: Trace, tick: TickLength, options: Run) {
   firing = jumping.jump(segments, trace, tick)
-  print(add => add(summary.text(segments, firing)))
+  print(add => {
+    if not options.summary {
+      listing.write(segments, trace, tick, firing, add)
+      add("\n")
+    }
+
+    add(summary.text(segments, firing))
+  })
+
   if not summary.is_finished(firing) {
     fail Failure { cause: :unfinished, message: "the trace ended before the firing did" }
   }
@@ -81,7 +95,7 @@ fn main() -> u8 {
   options = cli.read<Options>("kiln") catch e { return cli.report(e) }
   tick = options.tick.seconds()
   match options.command {
-    :run(schedule_file, trace) => run(read_schedule(schedule_file), read_trace(trace), tick)
+    :run(plan, log, choices) => run(read_schedule(plan), read_trace(log), tick, choices)
   } catch failure {
     return io.report(failure.cause.exit_code, "kiln: {system.unquoted_line(failure.message)}")
   }

@@ -27,8 +27,26 @@ const plan_summary = """
 
 test "the summary has the real times, from a file or standard input" with scenarios {
   with_tool(() => {
-    expect run_command("run plan log --tick 1m") == CommandResult { stdout: plan_summary }
-    expect run_command("run plan - --tick 1m", input: log) == CommandResult { stdout: plan_summary }
+    expect run_command("run plan log -s --tick 1m") == CommandResult { stdout: plan_summary }
+    expect run_command("run plan - -s --tick 1m", input: log)
+      == CommandResult { stdout: plan_summary }
+  })
+}
+
+test "every tick is listed before the summary" with scenarios {
+  ticks = """
+    seconds,segment,setpoint,measured,state
+    0,1,20.00,20.00,running
+    60,1,30.00,20.00,running
+    120,1,40.00,35.00,running
+    180,2,50.00,44.99,held
+    240,2,50.00,45.00,running
+    300,2,50.00,50.50,running
+    360,3,50.00,,running
+    """
+  with_tool(() => {
+    expect run_command("run plan log --tick 1m")
+      == CommandResult { stdout: "{ticks}\n\n{plan_summary}" }
   })
 }
 
@@ -44,7 +62,7 @@ test "a trace that ends during holdback leaves the firing unfinished" with scena
     """
   stderr = "kiln: the trace ended before the firing did\n"
   with_tool(() => {
-    expect run_command("run plan -", input: "0,20\n200,30")
+    expect run_command("run plan - --summary", input: "0,20\n200,30")
       == CommandResult { exit_code: 1, stdout, stderr }
   })
 }
@@ -76,4 +94,99 @@ test "a reader that goes away ends the tool with 141" with scenarios {
     process.close_output()
     expect process.wait_for_exit(1m) == 141
   })
+}
+
+// Temperatures are in hundredths, and so close together that readings often meet a band's edge.
+type Hundredths = Int where -8 <= it <= 8
+type Count = Int where 1 <= it <= 9
+data Line { is_soak: Bool, target: Hundredths, pace: Count, band: Count? }
+
+fn degrees(hundredths: Int) -> Text { "{units.Degrees.units(hundredths)}" }
+
+// Works out the listing from the spec's words, with none of the program's simulators. `readings`
+// has the time and the temperature of each line of the trace.
+fn model_listing(lines: [Line], readings: [(Int, Int)], tick: Int) -> (Text, Bool) {
+  var text = "seconds,segment,setpoint,measured,state\n", now = 0, from = 0
+  for i, line in lines {
+    var ran = 0
+    loop {
+      moved = line.pace * 700 * ran / 3600
+      if line.is_soak and ran >= line.pace { break }
+      if not line.is_soak and moved >= (line.target - from).abs() { break }
+      setpoint = if line.is_soak { line.target } else { from + (line.target - from).sign() * moved }
+      measured = if readings.any(r => r.0 >= now) {
+        readings.last_where(r => r.0 <= now).map(r => r.1)
+      } else {
+        none
+      }
+
+      var state = "running"
+      if line.band is some(band) {
+        temperature = measured else return (text, false)
+        if temperature < setpoint - band or temperature > setpoint + band { state = "held" }
+      }
+
+      text.add(
+        "{now},{i + 1},{degrees(setpoint)},{measured.map(m => degrees(m)) else ""},{state}\n"
+      )
+      now += tick
+      if state == "running" { ran += tick }
+    }
+
+    from = line.target
+  }
+
+  (text, true)
+}
+
+test "the listing matches a simple model" (
+  first: Line,
+  others: List<Line>,
+  steps: List<(Count, Hundredths)>,
+  tick: Count,
+) with scenarios {
+  lines = [first] + others
+  var text = "start at 0\n"
+  for line in lines {
+    text.add(
+      if line.is_soak {
+        "soak at {degrees(line.target)} for {line.pace}s"
+      } else {
+        "ramp to {degrees(line.target)} at {line.pace * 7}/h"
+      }
+    )
+    text.add(if line.band is some(band) { " holdback {degrees(band)}\n" } else { "\n" })
+  }
+
+  var readings = List<(Int, Int)>(), input = "", time = 0
+  for (gap, temperature) in steps {
+    readings.push((time, temperature))
+    input.add("{time},{degrees(temperature)}\n")
+    time += gap * gap
+  }
+
+  (expected, is_finished) = model_listing(lines, readings, tick)
+  with_tool(() => {
+    write_file("drawn", text)
+    result = run_command("run drawn - --tick {tick}s", input: input)
+    expect result.stdout.cut_text("\nsegment").0 == expected
+    expect result.exit_code == if is_finished { 0 } else { 1 }
+    expect result.stdout.contains("total firing time") == is_finished
+  })
+}
+
+test "a damaged schedule or trace is read or refused" (
+  is_trace: Bool,
+  position: u16,
+  new_byte: u8?,
+) {
+  var input = copy (if is_trace { log } else { plan }).bytes
+  index = Int(position) % input.size
+  if new_byte is some(byte) { input[index] = byte } else { input.truncate(index) }
+  var segments = schedule.Parser(), readings = trace_file.Parser()
+  for line in input.split('\n') {
+    (if is_trace { readings.add_line(line) } else { segments.add_line(line) }) catch Problem(_) {
+      return
+    }
+  }
 }

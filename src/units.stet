@@ -21,6 +21,20 @@ pub type TickLength = Int where 1 <= it <= 24 * seconds_per_hour
 
 pub fn parse_temperature(text: Str) -> Temperature? { Temperature.of(try Degrees.read(text)) }
 
+// Appends what "{temperature}" would, without making a Text for each of millions of ticks.
+pub fn write_temperature(edit out: List<u8>, temperature: Temperature) {
+  if temperature < 0 { out.push('-') }
+  hundredths = temperature.units.abs()
+  out.extend_number(hundredths / 100, 10)
+  out.extend(['.', '0' + u8(hundredths / 10 % 10), '0' + u8(hundredths % 10)])
+}
+
+test "a temperature is written as std writes it" (temperature: Temperature) {
+  var out = List<u8>()
+  write_temperature(edit out, temperature)
+  expect out == "{temperature}".bytes
+}
+
 const duration_units: [(u8, Int); 3] = [('h', seconds_per_hour), ('m', 60), ('s', 1)]
 
 // Reads a time such as 1h30m or 45s. A bare number isn't one, since it could be in any unit.
