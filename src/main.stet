@@ -4,6 +4,7 @@ import io
 import system
 import ./jumping
 import ./listing
+import ./model { Kiln }
 import ./problem { Problem }
 import ./schedule
 import ./segment { Segment }
@@ -22,6 +23,7 @@ data Options {
 
 type Command =
   | run(schedule: cli.File, trace: cli.FileOrDash, Run)  // run a schedule against a measured trace
+  | model(schedule: cli.File, Kiln)  // print the trace of a simple kiln that follows a schedule
 
 data Run {
   summary: Bool,  // leave out the setpoint of each tick
@@ -91,11 +93,26 @@ fn run(segments: [Segment], trace: Trace, tick: TickLength, options: Run) {
   }
 }
 
+fn print_model_trace(segments: [Segment], kiln: Kiln, tick: TickLength) {
+  var stall: model.Stall? = none, row = List<u8>()
+  print(add => {
+    add(trace_file.header)
+    stall = kiln.fire(segments, tick, (time, temperature) => {
+      row.clear()
+      trace_file.write_row(edit row, time, temperature)
+      add(row)
+    })
+  })
+
+  if stall is some(reason) { fail Failure { cause: :unfinished, message: reason.text() } }
+}
+
 fn main() -> u8 {
   options = cli.read<Options>("kiln") catch e { return cli.report(e) }
   tick = options.tick.seconds()
   match options.command {
     :run(plan, log, choices) => run(read_schedule(plan), read_trace(log), tick, choices)
+    :model(plan, kiln) => print_model_trace(read_schedule(plan), kiln, tick)
   } catch failure {
     return io.report(failure.cause.exit_code, "kiln: {system.unquoted_line(failure.message)}")
   }

@@ -67,6 +67,28 @@ test "a trace that ends during holdback leaves the firing unfinished" with scena
   })
 }
 
+test "the model's trace can be run" with scenarios {
+  with_tool(() => {
+    modeled = run_command("model plan --tick 1m --room 10 --top 110 --time-constant 10m")
+    expect modeled.exit_code == 0
+    expect modeled.stdout.starts_with("seconds,temperature\n0,10.00\n60,19.52\n120,28.13\n")
+    expect run_command("run plan - -s --tick 1m", input: modeled.stdout).stdout
+      .ends_with("paused by holdback: 0:02:00\ntotal firing time: 0:08:00\n")
+  })
+}
+
+test "a kiln that's too weak for the schedule is reported" with scenarios {
+  with_tool(() => {
+    result = run_command("model plan --top 40")
+    expect result.exit_code == 1
+    expect result.stderr
+      == "kiln: segment 2 would wait forever for 50.00, since the kiln stops at 40.00\n"
+    expect run_command(
+      "model plan {each("--top 20", "--time-constant 0s", "--room 1e7")}"
+    ).exit_code == 2
+  })
+}
+
 fn refusal(message: Str) -> CommandResult {
   CommandResult { exit_code: 2, stderr: "kiln: {message}\n" }
 }

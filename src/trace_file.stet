@@ -1,11 +1,11 @@
-// Reads a trace, a line at a time. It may begin with a header, and have blank lines and comments.
+// Reads and writes a trace, a line at a time. It may have a header, blank lines and comments.
 //
 //     seconds,temperature
 //     0,20.5
 //     60,22.25
 import ./problem { Problem }
 import ./trace { Trace }
-import ./units { Seconds }
+import ./units { Seconds, Temperature }
 
 pub type Parser { pub readonly trace: Trace = Trace(), is_first_row: Bool = true }
 
@@ -32,4 +32,13 @@ pub fn Parser.add_line(edit self, line: [u8]) {
 fn is_header(row: [u8]) -> Bool {
   (first, rest) = row.cut(',')
   rest is not none and not first.any(byte => byte.is_digit())
+}
+
+pub const header = "seconds,temperature\n"
+
+pub fn write_row(edit out: List<u8>, time: Seconds, temperature: Temperature) {
+  out.extend_number(time, 10)
+  out.push(',')
+  units.write_temperature(edit out, temperature)
+  out.push('\n')
 }
