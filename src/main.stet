@@ -2,6 +2,7 @@
 import cli
 import io
 import system
+import ./bench
 import ./jumping
 import ./listing
 import ./model { Kiln }
@@ -24,6 +25,7 @@ data Options {
 type Command =
   | run(schedule: cli.File, trace: cli.FileOrDash, Run)  // run a schedule against a measured trace
   | model(schedule: cli.File, Kiln)  // print the trace of a simple kiln that follows a schedule
+  | bench(schedule: cli.File, trace: cli.FileOrDash)  // time the jumping and ticking simulators
 
 data Run {
   summary: Bool,  // leave out the setpoint of each tick
@@ -113,6 +115,10 @@ fn main() -> u8 {
   match options.command {
     :run(plan, log, choices) => run(read_schedule(plan), read_trace(log), tick, choices)
     :model(plan, kiln) => print_model_trace(read_schedule(plan), kiln, tick)
+    :bench(plan, log) => {
+      comparison = bench.compare(read_schedule(plan), read_trace(log), tick)
+      print(add => add(comparison))
+    }
   } catch failure {
     return io.report(failure.cause.exit_code, "kiln: {system.unquoted_line(failure.message)}")
   }

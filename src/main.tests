@@ -89,6 +89,16 @@ test "a kiln that's too weak for the schedule is reported" with scenarios {
   })
 }
 
+test "bench times each simulator" with scenarios {
+  with_tool(() => {
+    result = run_command("bench plan log")
+    expect result.exit_code == 0
+    expect ["ticking", "jumping", "jumping, expanded"].all(
+      name => result.stdout.contains("\n{name}  ")
+    )
+  })
+}
+
 fn refusal(message: Str) -> CommandResult {
   CommandResult { exit_code: 2, stderr: "kiln: {message}\n" }
 }

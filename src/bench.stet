@@ -1,0 +1,24 @@
+// Times the jumping simulator against the ticking one.
+import extra/timing
+import ./jumping
+import ./segment { Segment }
+import ./ticking
+import ./trace { Trace }
+import ./units { TickLength }
+
+// "jumping" is all that the summary needs. Ticking also works out every setpoint, so the case that
+// does the same work is "jumping, expanded".
+pub fn compare(schedule: [Segment], trace: Trace, tick: TickLength) -> Text {
+  ticks = timing.inputs([tick])
+  report = timing.run((edit bench) => {
+    bench.time("ticking", ticks, length => ticking.step(schedule, trace, length))
+    bench.time("jumping", ticks, length => jumping.jump(schedule, trace, length))
+    bench.time(
+      "jumping, expanded",
+      ticks,
+      length => jumping.jump_and_expand(schedule, trace, length),
+    )
+  })
+
+  report.comparison_text("ticking")
+}
