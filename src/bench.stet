@@ -1,14 +1,14 @@
 // Times the jumping simulator against the ticking one.
 import extra/timing
 import ./jumping
-import ./segment { Segment }
+import ./schedule { Schedule }
 import ./ticking
 import ./trace { Trace }
 import ./units { TickLength }
 
 // "jumping" is all that the summary needs. Ticking also works out every setpoint, so the case that
 // does the same work is "jumping, expanded".
-pub fn compare(schedule: [Segment], trace: Trace, tick: TickLength) -> Text {
+pub fn compare(schedule: Schedule, trace: Trace, tick: TickLength) -> Text {
   ticks = timing.inputs([tick])
   report = timing.run((edit bench) => {
     bench.time("ticking", ticks, length => ticking.step(schedule, trace, length))

@@ -1,5 +1,6 @@
 // The fast simulator. It crosses a segment with no holdback in one jump, and any other in at most
 // two for each reading, however many ticks those cover.
+import ./schedule { Schedule }
 import ./segment { Segment }
 import ./ticking { Stepped, Tick, Times }
 import ./trace { Reading, Trace }
@@ -83,9 +84,9 @@ pub fn jump_segment(segment: Segment, trace: Trace, tick: TickLength, began: Siz
 }
 
 // Runs each segment in turn, and stops after one that's unfinished.
-pub fn jump(schedule: [Segment], trace: Trace, tick: TickLength) -> List<Jumped> {
+pub fn jump(schedule: Schedule, trace: Trace, tick: TickLength) -> List<Jumped> {
   var firing = List<Jumped>(), time: Size = 0
-  for segment in schedule {
+  for segment in schedule.segments {
     jumped = jump_segment(segment, trace, tick, time)
     times = jumped.times
     firing.push(jumped)
@@ -96,8 +97,11 @@ pub fn jump(schedule: [Segment], trace: Trace, tick: TickLength) -> List<Jumped>
   firing
 }
 
-pub fn jump_and_expand(schedule: [Segment], trace: Trace, tick: TickLength) -> List<Stepped> {
+pub fn jump_and_expand(schedule: Schedule, trace: Trace, tick: TickLength) -> List<Stepped> {
   var firing = List<Stepped>()
-  for i, jumped in jump(schedule, trace, tick) { firing.push(jumped.expand(schedule[i], tick)) }
+  for i, jumped in jump(schedule, trace, tick) {
+    firing.push(jumped.expand(schedule.segments[i], tick))
+  }
+
   firing
 }

@@ -1,4 +1,4 @@
-import ./samples { trace_of }
+import ./samples { schedule_of, trace_of }
 import ./units { Band, Degrees, Rate, Temperature }
 
 // Everything is within a few hundredths of a degree, so that readings often meet a band's edge.
@@ -6,13 +6,13 @@ type Small = Int where 0 <= it <= 12
 type Positive = Int where 1 <= it <= 12
 data Plan { is_soak: Bool, target: Small, pace: Positive, band: Small? }
 
-fn schedule_of(plans: [Plan]) -> List<Segment> {
-  var schedule = List<Segment>(), from: Temperature = 0
+fn segments_of(plans: [Plan]) -> List<Segment> {
+  var segments = List<Segment>(), from: Temperature = 0
   for plan in plans {
     target = Degrees.units(plan.target)
     band: Band? = plan.band.map(units => Degrees.units(units))
     rate: Rate = Degrees.units(plan.pace * plan.pace * 70)
-    schedule.push(
+    segments.push(
       if plan.is_soak {
         Segment.soak(target, 3 * (plan.pace - 1), band)
       } else {
@@ -22,7 +22,7 @@ fn schedule_of(plans: [Plan]) -> List<Segment> {
     from = target
   }
 
-  schedule
+  segments
 }
 
 test "jumping equals ticking" (
@@ -36,7 +36,7 @@ test "jumping equals ticking" (
     time += gap * gap
   }
 
-  schedule = schedule_of(plans)
+  schedule = schedule_of(segments_of(plans))
   expect jump_and_expand(schedule, trace, tick) == ticking.step(schedule, trace, tick)
 }
 

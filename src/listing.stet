@@ -1,14 +1,14 @@
 // The setpoint of every tick, as CSV. It's written in pieces, so a long firing takes no more memory
 // than a short one.
 import ./jumping { Jumped }
-import ./segment { Segment }
+import ./schedule { Schedule }
 import ./trace { Trace }
 import ./units { TickLength }
 
 const piece_bytes = 1 << 16
 
 pub fn write<E>(
-  schedule: [Segment],
+  schedule: Schedule,
   trace: Trace,
   tick: TickLength,
   firing: [Jumped],
@@ -16,7 +16,7 @@ pub fn write<E>(
 ) {
   var out = copy "seconds,segment,setpoint,measured,state\n".bytes, at: Size = 0
   for i, jumped in firing {
-    segment = schedule[i]
+    segment = schedule.segments[i]
     segment_cell = ",{i + 1},"
     for stretch in jumped.stretches {
       for index in 0..stretch.ticks {

@@ -7,8 +7,8 @@ import ./jumping
 import ./listing
 import ./model { Kiln }
 import ./problem { Problem }
-import ./schedule
-import ./segment { Segment }
+import ./schedule { Schedule }
+import ./schedule_file
 import ./summary
 import ./trace { Trace }
 import ./trace_file
@@ -57,14 +57,14 @@ fn read_lines(path: Path?, name: Str, add_line: fn([u8]) fails Problem) {
   }
 }
 
-fn read_schedule(file: cli.File) -> List<Segment> {
-  var parser = schedule.Parser()
+fn read_schedule(file: cli.File) -> Schedule {
+  var parser = schedule_file.Parser()
   read_lines(file.path(), file.text(), line => parser.add_line(line))
-  if parser.segments.is_empty() {
+  if parser.schedule.segments.is_empty() {
     fail Failure { cause: :bad_input, message: "{file.text()}: the schedule has no segments" }
   }
 
-  parser.segments
+  parser.schedule
 }
 
 fn read_trace(file: cli.FileOrDash) -> Trace {
@@ -79,15 +79,15 @@ fn print(fill: fn(fn([u8]) fails io.Error) fails io.Error) {
   }
 }
 
-fn run(segments: [Segment], trace: Trace, tick: TickLength, options: Run) {
-  firing = jumping.jump(segments, trace, tick)
+fn run(schedule: Schedule, trace: Trace, tick: TickLength, options: Run) {
+  firing = jumping.jump(schedule, trace, tick)
   print(add => {
     if not options.summary {
-      listing.write(segments, trace, tick, firing, add)
+      listing.write(schedule, trace, tick, firing, add)
       add("\n")
     }
 
-    add(summary.text(segments, firing))
+    add(summary.text(schedule, firing))
   })
 
   if not summary.is_finished(firing) {
@@ -95,11 +95,11 @@ fn run(segments: [Segment], trace: Trace, tick: TickLength, options: Run) {
   }
 }
 
-fn print_model_trace(segments: [Segment], kiln: Kiln, tick: TickLength) {
+fn print_model_trace(schedule: Schedule, kiln: Kiln, tick: TickLength) {
   var stall: model.Stall? = none, row = List<u8>()
   print(add => {
     add(trace_file.header)
-    stall = kiln.fire(segments, tick, (time, temperature) => {
+    stall = kiln.fire(schedule, tick, (time, temperature) => {
       row.clear()
       trace_file.write_row(edit row, time, temperature)
       add(row)

@@ -2,7 +2,7 @@
 // top temperature exponentially, and with no power it approaches the room's in the same way. Its
 // controller picks the power that gets it closest to the setpoint by the next tick.
 import cli
-import ./segment { Segment }
+import ./schedule { Schedule }
 import ./units { Degrees, Seconds, Temperature, TickLength }
 
 // With a longer one, a tick's change could be lost to rounding before the kiln had settled.
@@ -34,7 +34,7 @@ pub Stall is Shown {
 // Returns why the firing can't finish, if it can't.
 pub fn Kiln.fire<E>(
   self,
-  schedule: [Segment],
+  schedule: Schedule,
   tick: TickLength,
   record: fn(Seconds, Temperature) fails E,
 ) -> Stall? {
@@ -42,7 +42,7 @@ pub fn Kiln.fire<E>(
   room = F64(@room.units)
   top = F64(@top.units)
   var hundredths = room, time = 0
-  for i, segment in schedule {
+  for i, segment in schedule.segments {
     var clock: Size = 0
     while clock < segment.duration {
       now = Seconds.of(time) else return :too_long

@@ -1,9 +1,12 @@
 import ./jumping
+import ./samples { schedule_of }
+import ./segment { Segment }
 import ./trace { Trace }
 
 fn fired(kiln: Kiln, schedule: [Segment], tick: TickLength) -> (Trace, Stall?) {
   var trace = Trace()
-  stall = kiln.fire(schedule, tick, (time, temperature) => trace.add(time, temperature))
+  stall =
+    kiln.fire(schedule_of(schedule), tick, (time, temperature) => trace.add(time, temperature))
   (trace, stall)
 }
 
@@ -47,7 +50,7 @@ test "the model's trace is just long enough to finish the schedule" (
   tick = Int(seconds) + 1
   (trace, stall) = fired(Kiln { room: 0, top: 255, time_constant: 20s }, schedule, tick)
   expect stall is none
-  firing = jumping.jump(schedule, trace, tick)
+  firing = jumping.jump(schedule_of(schedule), trace, tick)
   expect firing.all(jumped => jumped.times.is_finished)
   if firing.last() is some(last) { expect last.times.ended == trace.end() - 1 + tick }
 }

@@ -1,62 +1,15 @@
-// Reads a firing schedule, a line at a time:
-//
-//     start at 20
-//     ramp to 600 at 100/h            # a comment
-//     soak at 600 for 1h30m holdback 10
+// The segments of a firing, in order.
 import ./problem { Problem }
 import ./segment { Segment }
-import ./units { Band, Degrees, Rate, Temperature, max_seconds }
+import ./units { Seconds }
 
-pub type Parser {
-  pub readonly segments: List<Segment> = [],
-  setpoint: Temperature? = none,  // Where the next ramp would start.
-  planned_seconds: Size = 0,
-}
+pub type Schedule { pub readonly segments: List<Segment> = [], planned: Seconds = 0 }
+  // The limit on this total is what keeps the simulators' times from overflowing.
+  claim @planned == @segments.sum(segment => segment.duration)
 
-pub fn Parser.new() -> Parser { Parser {} }
+pub fn Schedule.new() -> Schedule { Schedule {} }
 
-pub fn Parser.add_line(edit self, line: [u8]) {
-  text = line.cut('#').0.utf8() else fail Problem.not_utf8
-  words = text.words().list()
-  match words {
-    [] => {}
-    ["start", "at", start] => {
-      if @setpoint is not none { fail Problem.late_start }
-      @setpoint = read_temperature(start)
-    }
-    ["ramp", "to", target, "at", rate, ..] => {
-      from = @setpoint else fail Problem.no_start
-      @add(Segment.ramp(from, read_temperature(target), read_rate(rate), read_band(words[5..])))
-    }
-    ["soak", "at", target, "for", time, ..] => {
-      duration = units.parse_duration(time) else fail Problem.bad_duration
-      @add(Segment.soak(read_temperature(target), duration, read_band(words[5..])))
-    }
-    else => fail Problem.bad_segment
-  }
-}
-
-fn Parser.add(edit self, segment: Segment) {
-  if segment.duration > max_seconds - @planned_seconds { fail Problem.too_long }
-  @planned_seconds += segment.duration
-  @setpoint = segment.target
+pub fn Schedule.add(edit self, segment: Segment) {
+  @planned = Seconds.of(@planned + segment.duration) else fail Problem.too_long
   @segments.push(segment)
-}
-
-fn read_temperature(word: Str) -> Temperature {
-  units.parse_temperature(word) else fail Problem.bad_temperature
-}
-
-fn read_rate(word: Str) -> Rate {
-  number = word.strip_suffix("/h") else fail Problem.bad_rate
-  degrees = Degrees.read(number) else fail Problem.bad_rate
-  Rate.of(degrees) else fail Problem.bad_rate
-}
-
-fn read_band(ending: [Str]) -> Band? {
-  if ending.is_empty() { return none }
-  ["holdback", word] = ending else fail Problem.bad_ending
-  degrees = Degrees.read(word) else fail Problem.bad_band
-  band = Band.of(degrees) else fail Problem.bad_band
-  band
 }

@@ -1,14 +1,15 @@
 // The table of when each segment really began and ended, and the firing's totals.
 import unicode
 import ./jumping { Jumped }
+import ./schedule { Schedule }
 import ./segment { Segment }
 import ./units { time_text }
 
 pub fn is_finished(firing: [Jumped]) -> Bool { firing.all(jumped => jumped.times.is_finished) }
 
-pub fn text(schedule: [Segment], firing: [Jumped]) -> Text {
+pub fn text(schedule: Schedule, firing: [Jumped]) -> Text {
   var rows: List<List<Text>> = [["segment", "began", "ended", "paused", "plan"]]
-  for i, segment in schedule {
+  for i, segment in schedule.segments {
     rows.push(match firing.get(i)?.times {
       some(times) => [
         "{i + 1}",

@@ -1,4 +1,5 @@
 // The plain simulator, which steps through every tick. It defines what a firing is.
+import ./schedule { Schedule }
 import ./segment { Segment }
 import ./trace { Trace }
 import ./units { Temperature, TickLength }
@@ -71,18 +72,23 @@ pub fn step_segment(segment: Segment, trace: Trace, tick: TickLength, began: Siz
 }
 
 // Runs each segment in turn, and stops after one that's unfinished.
-pub fn step(schedule: [Segment], trace: Trace, tick: TickLength) -> List<Stepped> {
+pub fn step(schedule: Schedule, trace: Trace, tick: TickLength) -> List<Stepped> {
   // Each segment begins when the one before it has finished, and none is left out.
-  claim result.size <= schedule.size
-  claim result.size == schedule.size or (result.last() is some(last) and not last.times.is_finished)
+  claim result.size <= schedule.segments.size
+  claim result.size == schedule.segments.size
+    or (result.last() is some(last) and not last.times.is_finished)
   claim every i in 1..result.size { result[i - 1].times.is_finished }
   claim every i, stepped in result {
-    stepped
-      == step_segment(schedule[i], trace, tick, if i == 0 { 0 } else { result[i - 1].times.ended })
+    stepped == step_segment(
+      schedule.segments[i],
+      trace,
+      tick,
+      if i == 0 { 0 } else { result[i - 1].times.ended },
+    )
   }
 
   var firing = List<Stepped>(), time: Size = 0
-  for segment in schedule {
+  for segment in schedule.segments {
     stepped = step_segment(segment, trace, tick, time)
     times = stepped.times
     firing.push(stepped)

@@ -1,4 +1,4 @@
-import ./samples { trace_of }
+import ./samples { schedule_of, trace_of }
 
 // Writes each tick's setpoint, with a star if it's held.
 fn shown(stepped: Stepped) -> Text {
@@ -24,10 +24,11 @@ test "a soak that isn't a whole number of ticks is rounded up" {
 
 test "only a segment with holdback needs the trace" {
   schedule = [Segment.ramp(0, 2, 3600, none), Segment.soak(2, 5, 1), Segment.soak(9, 5, none)]
-  expect step(schedule, trace_of([(0, 2), (3, 2)]), 1).map(stepped => stepped.times) == [
-    Times { began: 0, ended: 2, paused: 0, is_finished: true },
-    Times { began: 2, ended: 4, paused: 0, is_finished: false },
-  ]
+  expect step(schedule_of(schedule), trace_of([(0, 2), (3, 2)]), 1).map(stepped => stepped.times)
+    == [
+      Times { began: 0, ended: 2, paused: 0, is_finished: true },
+      Times { began: 2, ended: 4, paused: 0, is_finished: false },
+    ]
 }
 
 test "a segment with nothing to do takes no ticks" {

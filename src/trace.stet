@@ -55,8 +55,7 @@ pub fn Trace.index_at(self, time: Size) -> Size {
 
 // Like `index_at`, but quicker for a caller that's moving forward from the reading at `earlier`.
 pub fn Trace.index_from(self, earlier: Size, time: Size) -> Size {
-  proved require earlier <= @readings.size
-    and (earlier == 0 or @readings[earlier - 1].until <= time)
+  require earlier <= @readings.size and (earlier == 0 or @readings[earlier - 1].until <= time)
   claim @is_index_at(result, time)
 
   var index = earlier

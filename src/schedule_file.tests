@@ -1,7 +1,7 @@
 fn parse(text: Str) -> List<Segment> {
   var parser = Parser()
   for line in text.lines() { parser.add_line(line) }
-  parser.segments
+  parser.schedule.segments
 }
 
 test "each ramp starts where the line before it ended" {

@@ -1,0 +1,60 @@
+// Reads a firing schedule, a line at a time:
+//
+//     start at 20
+//     ramp to 600 at 100/h            # a comment
+//     soak at 600 for 1h30m holdback 10
+import ./problem { Problem }
+import ./schedule { Schedule }
+import ./segment { Segment }
+import ./units { Band, Degrees, Rate, Temperature }
+
+pub type Parser {
+  pub readonly schedule: Schedule = Schedule(),
+  setpoint: Temperature? = none,  // Where the next ramp would start.
+}
+
+pub fn Parser.new() -> Parser { Parser {} }
+
+pub fn Parser.add_line(edit self, line: [u8]) {
+  text = line.cut('#').0.utf8() else fail Problem.not_utf8
+  words = text.words().list()
+  match words {
+    [] => {}
+    ["start", "at", start] => {
+      if @setpoint is not none { fail Problem.late_start }
+      @setpoint = read_temperature(start)
+    }
+    ["ramp", "to", target, "at", rate, ..] => {
+      from = @setpoint else fail Problem.no_start
+      @add(Segment.ramp(from, read_temperature(target), read_rate(rate), read_band(words[5..])))
+    }
+    ["soak", "at", target, "for", time, ..] => {
+      duration = units.parse_duration(time) else fail Problem.bad_duration
+      @add(Segment.soak(read_temperature(target), duration, read_band(words[5..])))
+    }
+    else => fail Problem.bad_segment
+  }
+}
+
+fn Parser.add(edit self, segment: Segment) {
+  @schedule.add(segment)
+  @setpoint = segment.target
+}
+
+fn read_temperature(word: Str) -> Temperature {
+  units.parse_temperature(word) else fail Problem.bad_temperature
+}
+
+fn read_rate(word: Str) -> Rate {
+  number = word.strip_suffix("/h") else fail Problem.bad_rate
+  degrees = Degrees.read(number) else fail Problem.bad_rate
+  Rate.of(degrees) else fail Problem.bad_rate
+}
+
+fn read_band(ending: [Str]) -> Band? {
+  if ending.is_empty() { return none }
+  ["holdback", word] = ending else fail Problem.bad_ending
+  degrees = Degrees.read(word) else fail Problem.bad_band
+  band = Band.of(degrees) else fail Problem.bad_band
+  band
+}
