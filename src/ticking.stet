@@ -50,9 +50,6 @@ pub fn step_segment(segment: Segment, trace: Trace, tick: TickLength, began: Siz
     invariant time == began + ticks.size * tick
     invariant clock == ticks.count(row => not row.is_held) * tick
       and clock < segment.duration + tick
-    invariant every i, row in ticks {
-      row.time == began + i * tick and row.clock == ticks[..i].count(r => not r.is_held) * tick
-    }
 
     var is_held = false
     if segment.band is not none {

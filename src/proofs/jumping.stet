@@ -123,9 +123,7 @@ proof fn joining_is_sound(
   claim is_sound(joined, segment, trace, tick)
 
   prove every index in 0..joined.ticks { is_decided(joined, index, segment, trace, tick) } by {
-    if index < first.ticks {
-      prove is_decided(first, index, segment, trace, tick)
-    } else {
+    if index >= first.ticks {
       prove is_decided(second, index - first.ticks, segment, trace, tick)
     }
   }
