@@ -1,5 +1,6 @@
 // Times the jumping simulator against the ticking one.
 import extra/timing
+import ./blocks
 import ./jumping
 import ./schedule { Schedule }
 import ./ticking
@@ -9,14 +10,15 @@ import ./units { TickLength }
 // "jumping" is all that the summary needs. Ticking also works out every setpoint, so the case that
 // does the same work is "jumping, expanded".
 pub fn compare(schedule: Schedule, trace: Trace, tick: TickLength) -> Text {
+  packed = blocks.of_trace(trace)
   ticks = timing.inputs([tick])
   report = timing.run((edit bench) => {
     bench.time("ticking", ticks, length => ticking.step(schedule, trace, length))
-    bench.time("jumping", ticks, length => jumping.jump(schedule, trace, length))
+    bench.time("jumping", ticks, length => jumping.jump(schedule, packed, length))
     bench.time(
       "jumping, expanded",
       ticks,
-      length => jumping.jump_and_expand(schedule, trace, length),
+      length => jumping.expand(schedule, jumping.jump(schedule, packed, length), length),
     )
   })
 

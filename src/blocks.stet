@@ -17,6 +17,11 @@ pub data Readings {
 
 pub fn Readings.time(self, index: Size) -> Size { @base + @offsets[index] }
 
+// A reading stands until the next. The last one here is only known to cover its own second.
+pub fn Readings.until(self, index: Size) -> Size {
+  if index + 1 < @count { @time(index + 1) } else { @time(index) + 1 }
+}
+
 pub type Block {
   pub readonly began: Seconds,
   pub readonly ended: Size,  // The second after the last reading.

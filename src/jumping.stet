@@ -1,197 +1,186 @@
-// The fast simulator. It crosses a segment with no holdback in one jump, and any other in at most
-// two for each reading, however many ticks those cover.
+// The fast simulator. It crosses a segment with no holdback in one jump, and so too a whole block
+// of readings that are all in the band, or all on one side of it. It takes the blocks as they come,
+// and never looks back at one.
+import ./blocks { Block, Readings }
+import ./firing { Firing, Pause, Replay }
 import ./schedule { Schedule }
 import ./segment { Segment }
-import ./ticking { Stepped, Tick, Times }
-import ./trace { Reading, Trace }
-import ./units { TickLength, max_seconds }
+import ./ticking { Stepped, Times }
+import ./trace { Trace }
+import ./units { Temperature, TickLength }
 
-part proofs/jumping
+// The kiln stays from `lowest` to `highest` in the seconds before `until`.
+data Span { lowest: Temperature, highest: Temperature, until: Size }
 
-// A run of ticks that are all held, or all not. `time` and `clock` are those of the first.
-pub data Stretch { time: Size, clock: Size, ticks: Size, is_held: Bool }
+// A run of ticks that are all held, or all not.
+data Jump { ticks: Size, is_held: Bool }
 
-pub data Jumped { times: Times, stretches: List<Stretch> }
-
-pub fn Stretch.tick_at(self, index: Size, segment: Segment, tick: TickLength) -> Tick {
-  clock = if @is_held { @clock } else { @clock + index * tick }
-  Tick { time: @time + index * tick, clock, setpoint: segment.setpoint(clock), is_held: @is_held }
-}
-
-// Returns the ticks from `time` on that one reading decides in the same way.
-fn stretch_within(
-  reading: Reading,
+// Returns the ticks from `time` on that the span decides in the same way. Returns none if the first
+// of them depends on where in the span's range the kiln is.
+inline fn jump_within(
+  span: Span,
   segment: Segment,
   tick: TickLength,
   time: Size,
   clock: Size,
-) -> Stretch {
-  proved require time < reading.until and clock < segment.duration
-  claim never panics
-  claim result.time == time and result.clock == clock and result.ticks > 0
-  claim result.time_after(result.ticks - 1, tick) < reading.until
-  claim result.clock_after(result.ticks - 1, tick) < segment.duration
-  claim every later in clock..result.clock_after(result.ticks - 1, tick) + 1 {
-    result.is_held == segment.holds_back(later, reading.temperature)
+) -> Jump? {
+  require time < span.until and clock < segment.duration and span.lowest <= span.highest
+  tested claim never panics
+  tested claim span.lowest < span.highest or result is not none
+  tested claim if result is some(jump) {
+    last = (jump.ticks - 1) * tick
+    last_clock = if jump.is_held { clock } else { clock + last }
+    jump.ticks > 0
+      and time + last < span.until
+      and last_clock < segment.duration
+      and every later in clock..last_clock + 1 {
+        every measured in span.lowest.units..span.highest.units + 1 {
+          jump.is_held == segment.holds_back(later, units.Degrees.units(measured))
+        }
+      }
   }
 
-  is_held = segment.holds_back(clock, reading.temperature)
-  var seconds = reading.until - time
-
-  // A trace often has a reading for every tick, and then there's no need to divide.
-  if seconds <= tick { return Stretch { time, clock, ticks: 1, is_held } }
+  nearest = segment.setpoint(clock).clamp(span.lowest, span.highest)
+  is_held = segment.holds_back(clock, nearest)
+  var seconds = span.until - time
 
   // While it's held the setpoint can't move, so only a new reading can release it.
   if not is_held {
-    seconds = min(seconds, segment.runs_until(clock, reading.temperature) - clock)
-  }
-
-  Stretch { time, clock, ticks: seconds.ceil_div(tick), is_held }
-}
-
-// Joins stretches of the same kind, so that memory grows only with the number of pauses.
-fn add_stretch(edit stretches: List<Stretch>, stretch: Stretch) {
-  if stretches.last() is some(last) and last.is_held == stretch.is_held {
-    stretches[stretches.size - 1].ticks += stretch.ticks
-  } else {
-    stretches.push(stretch)
-  }
-}
-
-fn jump_segment(segment: Segment, trace: Trace, tick: TickLength, began: Size) -> Jumped {
-  proved require began <= latest_start and segment.duration <= max_seconds
-  claim never panics
-  claim terminates
-  claim is_whole_run(result, segment, trace, tick, began)
-  claim result.times.ended <= max(began, latest_release) + segment.duration * longest_tick
-
-  var stretches = List<Stretch>(), time = began, clock: Size = 0, paused: Size = 0
-  var at = trace.index_at(began)
-  while clock < segment.duration {
-    invariant is_run(stretches, segment, trace, tick, began)
-    invariant time == time_at(stretches, stretches.size, tick, began)
-    invariant clock == clock_at(stretches, stretches.size, tick)
-    invariant time == began + clock + paused and stretches.size <= clock + paused
-    invariant time <= max(began, latest_release) + clock
-    invariant clock == 0 or (segment.duration > 0 and clock < segment.duration + tick)
-    invariant at <= trace.readings.size and (at == 0 or trace.readings[at - 1].until <= time)
-    decreases max(began, latest_release) + 2 * max_seconds - time
-
-    stretch = if segment.band is none {
-      Stretch { time, clock, ticks: (segment.duration - clock).ceil_div(tick), is_held: false }
-    } else {
-      at = trace.index_from(at, time)
-      reading = trace.readings.get(at) else break
-      stretch_within(reading, segment, tick, time, clock)
+    if segment.holds_back(clock, span.lowest) or segment.holds_back(clock, span.highest) {
+      return none
     }
 
-    prove is_sound(stretch, segment, trace, tick) by {
-      if segment.band is none {
-        free_stretch_is_sound(stretch, segment, trace, tick)
-      } else {
-        reading_stretch_is_sound(stretch, segment, trace, tick, at)
-      }
+    if seconds > tick {
+      // The end of the range that a ramp leaves behind first.
+      trailing = if segment.target > segment.from { span.lowest } else { span.highest }
+      seconds = min(seconds, segment.runs_until(clock, trailing) - clock)
     }
-
-    spec before = stretches
-    add_stretch(edit stretches, stretch)
-    proof adding_keeps_run(before, stretch, stretches, segment, trace, tick, began)
-    seconds = stretch.ticks * tick
-    time += seconds
-    if stretch.is_held { paused += seconds } else { clock += seconds }
   }
 
-  Jumped {
-    times: Times { began, ended: time, paused, is_finished: clock >= segment.duration },
-    stretches,
-  }
+  Jump { ticks: units.ticks_in(seconds, tick), is_held }
 }
 
-// Runs each segment in turn, and stops after one that's unfinished.
-pub fn jump(schedule: Schedule, trace: Trace, tick: TickLength) -> List<Jumped> {
-  claim never panics
-  claim terminates
-
-  // These are what `jump_and_expand` needs, to prove that this is the same as stepping.
-  claim result.size <= schedule.segments.size
-  claim result.size == schedule.segments.size
-    or (result.last() is some(last) and not last.times.is_finished)
-  claim every i in 1..result.size { result[i - 1].times.is_finished }
-  claim every i, jumped in result {
-    is_whole_run(jumped, schedule.segments[i], trace, tick, start_of(result, i))
-  }
-
-  var firing = List<Jumped>(), time: Size = 0
-  for i, segment in schedule.segments {
-    invariant time
-      <= latest_release + schedule.segments[..i].sum(segment => segment.duration) * longest_tick
-    invariant firing.size == i and time == start_of(firing, i)
-    invariant every k, done in firing {
-      done.times.is_finished
-        and is_whole_run(done, schedule.segments[k], trace, tick, start_of(firing, k))
-    }
-
-    jumped = jump_segment(segment, trace, tick, time)
-    times = jumped.times
-    firing.push(jumped)
-    if not times.is_finished { break }
-    time = times.ended
-  }
-
-  firing
-}
-
-// Writes out every tick of a segment's stretches, as the listing does.
-fn expand(
-  segment: Segment,
-  trace: Trace,
+// Between calls it has either finished, or is in a segment with holdback that has time left to run.
+pub type Simulator {
   tick: TickLength,
-  began: Size,
-  jumped: Jumped,
-) -> Stepped {
-  proved require is_whole_run(jumped, segment, trace, tick, began)
-  claim same as ticking.step_segment
+  keeps_pauses: Bool,
+  firing: Firing = Firing {},
+  began: Size = 0,  // When the current segment did.
+  time: Size = 0,
+  clock: Size = 0,
+  latest: i32 = 0,  // The last reading so far, which stands until the next block.
+}
 
-  var ticks = List<Tick>()
-  for j, stretch in jumped.stretches {
-    // The plain run makes one pass for each tick, and is where this stretch begins.
-    invariant ticking.step_segment.after(ticks.size).ticks == ticks
-    invariant ticking.step_segment.after(ticks.size).time
-      == time_at(jumped.stretches, j, tick, began)
-    invariant ticking.step_segment.after(ticks.size).clock == clock_at(jumped.stretches, j, tick)
-    invariant ticking.step_segment.after(ticks.size).paused
-      == time_at(jumped.stretches, j, tick, began) - began - clock_at(jumped.stretches, j, tick)
+// Only a firing with its pauses can be replayed, but they take memory.
+pub fn Simulator.new(schedule: Schedule, tick: TickLength, keeps_pauses: Bool) -> Simulator {
+  var simulator = Simulator { tick, keeps_pauses }
+  simulator.settle(schedule)
+  simulator
+}
 
-    for index in 0..stretch.ticks {
-      invariant ticking.step_segment.after(ticks.size).ticks == ticks
-      invariant ticking.step_segment.after(ticks.size).time == stretch.time_after(index, tick)
-      invariant ticking.step_segment.after(ticks.size).clock == stretch.clock_after(index, tick)
-      invariant ticking.step_segment.after(ticks.size).paused
-        == stretch.time_after(index, tick) - began - stretch.clock_after(index, tick)
+fn Simulator.times(self, is_finished: Bool) -> Times {
+  Times { began: @began, ended: @time, paused: @time - @began - @clock, is_finished }
+}
 
-      prove is_decided(stretch, index, segment, trace, tick)
-      ticks.push(stretch.tick_at(index, segment, tick))
+// Ends the segment if its time has run, and jumps across any that follow and need no reading.
+fn Simulator.settle(edit self, schedule: Schedule) {
+  for segment in schedule.segments[@firing.times.size..] {
+    if segment.band is none {
+      @clock = segment.duration.round_up(@tick)
+      @time += @clock
+    }
+
+    if @clock < segment.duration { return }
+    @firing.times.push(@times(true))
+    @began = @time
+    @clock = 0
+  }
+}
+
+// Goes as far into the span as it decides the ticks, and returns whether that was all the way.
+inline fn Simulator.cross(edit self, schedule: Schedule, span: Span) -> Bool {
+  while @time < span.until {
+    segment = schedule.segments.get(@firing.times.size) else break
+    jump = jump_within(span, segment, @tick, @time, @clock) else return false
+    seconds = jump.ticks * @tick
+    if jump.is_held and @keeps_pauses {
+      @firing.add_pause(Pause { began: @time, ended: @time + seconds })
+    }
+
+    @time += seconds
+    if not jump.is_held {
+      @clock += seconds
+      if @clock >= segment.duration { @settle(schedule) }
     }
   }
 
-  Stepped { times: jumped.times, ticks }
+  true
+}
+
+fn span(lowest: i32, highest: i32, until: Size) -> Span {
+  Span { lowest: blocks.temperature(lowest), highest: blocks.temperature(highest), until }
+}
+
+// The blocks have to come in order, from second 0.
+pub fn Simulator.add(edit self, schedule: Schedule, block: Block) {
+  _ = @cross(schedule, span(@latest, @latest, block.began))
+  if not @cross(schedule, span(block.lowest, block.highest, block.ended)) {
+    @cross_readings(schedule, block)
+  }
+
+  @latest = block.latest
+}
+
+const readings_per_group = 16
+
+// Most of a block that meets the band's edge is still clear of it, so this tries small groups of
+// readings before it goes one at a time.
+simd fn Simulator.cross_readings(edit self, schedule: Schedule, block: Block) {
+  var readings = Readings {}
+  block.unpack(edit readings)
+  for first in 0..readings.count by readings_per_group {
+    end = min(first + readings_per_group, readings.count)
+    var lowest = block.highest, highest = block.lowest
+    for hundredths in readings.hundredths[first..end] {
+      lowest = min(lowest, hundredths)
+      highest = max(highest, hundredths)
+    }
+
+    if @cross(schedule, span(lowest, highest, readings.until(end - 1))) { continue }
+    for i in first..end {
+      hundredths = readings.hundredths[i]
+      _ = @cross(schedule, span(hundredths, hundredths, readings.until(i)))
+    }
+  }
+}
+
+// Call this when the trace has ended. A segment that's still under way is then unfinished.
+pub fn Simulator.finish(take self, schedule: Schedule) -> Firing {
+  if @firing.times.size < schedule.segments.size { @firing.times.push(@times(false)) }
+  @firing
+}
+
+pub fn jump(schedule: Schedule, trace: [Block], tick: TickLength) -> Firing {
+  var simulator = Simulator(schedule, tick, true)
+  for block in trace { simulator.add(schedule, block) }
+  simulator.finish(schedule)
+}
+
+// Writes out every tick of a firing, as the listing does.
+pub fn expand(schedule: Schedule, firing: Firing, tick: TickLength) -> List<Stepped> {
+  var segments = firing.times.map(times => Stepped { times, ticks: [] }), replay = Replay()
+  while replay.next(firing, tick, firing.ended()) is some(stretch) {
+    segment = schedule.segments[stretch.segment]
+    edit ticks = segments[stretch.segment].ticks
+    for index in 0..stretch.ticks { ticks.push(stretch.tick_at(index, segment, tick)) }
+  }
+
+  segments
 }
 
 // Jumping gives exactly the ticks and the times that stepping does.
 pub fn jump_and_expand(schedule: Schedule, trace: Trace, tick: TickLength) -> List<Stepped> {
-  claim same as ticking.step
+  tested claim same as ticking.step
 
-  var firing = List<Stepped>()
-  jumps = jump(schedule, trace, tick)
-  for i, jumped in jumps {
-    invariant if i == 0 or jumps[i - 1].times.is_finished {
-      ticking.step.after(i).firing == firing and ticking.step.after(i).time == start_of(jumps, i)
-    } else {
-      ticking.step(schedule, trace, tick) == firing
-    }
-
-    firing.push(expand(schedule.segments[i], trace, tick, jumped.times.began, jumped))
-  }
-
-  firing
+  expand(schedule, jump(schedule, blocks.of_trace(trace), tick), tick)
 }

@@ -1,3 +1,5 @@
+import random
+import ./firing { Stretch }
 import ./samples { schedule_of, trace_of }
 import ./units { Band, Degrees, Rate, Temperature }
 
@@ -40,22 +42,64 @@ test "jumping equals ticking" (
   expect jump_and_expand(schedule, trace, tick) == ticking.step(schedule, trace, tick)
 }
 
+// The kiln wanders after the setpoint, so that blocks lie inside the band, outside it and across
+// it.
+test "jumping equals ticking over many blocks" (plans: List<Plan>, seed: u32, tick: Positive) {
+  var rng = random.new(seed), trace = Trace(), time = 0, from: Temperature = 0
+  var segments = List<Segment>()
+  for plan in plans.first_items(4) {
+    target = Degrees.units(10 * plan.target)
+    band: Band? = plan.band.map(units => Degrees.units(3 * units))
+    segment = if plan.is_soak {
+      Segment.soak(target, 150 * plan.pace, band)
+    } else {
+      Segment.ramp(from, target, Degrees.units(200 * plan.pace), band)
+    }
+
+    segments.push(segment)
+    from = target
+    began = time
+    var error = 0, noise = 1 + rng.below(8), longest_gap = 1 + rng.below(2) * rng.below(9)
+    while time < began + segment.duration + 300 {
+      if rng.below(400) == 0 { error = rng.below(2) * (rng.below(81) - 40) }
+      trace.add(time, segment.setpoint(time - began) + Degrees.units(error + rng.below(noise)))
+      time += 1 + rng.below(longest_gap)
+    }
+  }
+
+  schedule = schedule_of(segments)
+  expect jump_and_expand(schedule, trace, tick) == ticking.step(schedule, trace, tick)
+}
+
+fn stretches_of(segment: Segment, trace: Trace) -> List<Stretch> {
+  jumped = jump(schedule_of([segment]), blocks.of_trace(trace), 1)
+  var stretches = List<Stretch>(), replay = Replay()
+  while replay.next(jumped, 1, jumped.ended()) is some(stretch) { stretches.push(stretch) }
+  stretches
+}
+
 test "a century with no holdback is one jump" {
   century = 100 * 365 * 24 * 3600
-  expect jump_segment(Segment.soak(500, century, none), Trace(), 1, 0).stretches
-    == [Stretch { time: 0, clock: 0, ticks: century, is_held: false }]
+  expect stretches_of(Segment.soak(500, century, none), Trace())
+    == [Stretch { segment: 0, time: 0, clock: 0, ticks: century, is_held: false }]
 }
 
 test "a slow ramp jumps to the band's edge, and then across the wait" {
   trace = trace_of([(0, 0), (1_000_000_000, 100), (2_000_000_000, 100)])
-  expect jump_segment(Segment.ramp(0, 100, 0.01, 50), trace, 1, 0).stretches == [
-    Stretch { time: 0, clock: 0, ticks: 18_003_600, is_held: false },
-    Stretch { time: 18_003_600, clock: 18_003_600, ticks: 981_996_400, is_held: true },
-    Stretch { time: 1_000_000_000, clock: 18_003_600, ticks: 17_996_400, is_held: false },
+  expect stretches_of(Segment.ramp(0, 100, 0.01, 50), trace) == [
+    Stretch { segment: 0, time: 0, clock: 0, ticks: 18_003_600, is_held: false },
+    Stretch { segment: 0, time: 18_003_600, clock: 18_003_600, ticks: 981_996_400, is_held: true },
+    Stretch {
+      segment: 0,
+      time: 1_000_000_000,
+      clock: 18_003_600,
+      ticks: 17_996_400,
+      is_held: false,
+    },
   ]
 }
 
 test "readings that all stay in the band make one stretch" {
   trace = trace_of([(0, 99), (1, 100), (2, 101), (9, 100)])
-  expect jump_segment(Segment.soak(100, 10, 1), trace, 1, 0).stretches.size == 1
+  expect stretches_of(Segment.soak(100, 10, 1), trace).size == 1
 }

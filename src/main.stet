@@ -3,6 +3,7 @@ import cli
 import io
 import system
 import ./bench
+import ./blocks
 import ./jumping
 import ./listing
 import ./model { Kiln }
@@ -80,7 +81,7 @@ fn print(fill: fn(fn([u8]) fails io.Error) fails io.Error) {
 }
 
 fn run(schedule: Schedule, trace: Trace, tick: TickLength, options: Run) {
-  firing = jumping.jump(schedule, trace, tick)
+  firing = jumping.jump(schedule, blocks.of_trace(trace), tick)
   print(add => {
     if not options.summary {
       listing.write(schedule, trace, tick, firing, add)
@@ -90,7 +91,7 @@ fn run(schedule: Schedule, trace: Trace, tick: TickLength, options: Run) {
     add(summary.text(schedule, firing))
   })
 
-  if not summary.is_finished(firing) {
+  if not firing.is_finished() {
     fail Failure { cause: :unfinished, message: "the trace ended before the firing did" }
   }
 }

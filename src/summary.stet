@@ -1,16 +1,14 @@
 // The table of when each segment really began and ended, and the firing's totals.
 import unicode
-import ./jumping { Jumped }
+import ./firing { Firing }
 import ./schedule { Schedule }
 import ./segment { Segment }
 import ./units { time_text }
 
-pub fn is_finished(firing: [Jumped]) -> Bool { firing.all(jumped => jumped.times.is_finished) }
-
-pub fn text(schedule: Schedule, firing: [Jumped]) -> Text {
+pub fn text(schedule: Schedule, firing: Firing) -> Text {
   var rows: List<List<Text>> = [["segment", "began", "ended", "paused", "plan"]]
   for i, segment in schedule.segments {
-    rows.push(match firing.get(i)?.times {
+    rows.push(match firing.times.get(i) {
       some(times) => [
         "{i + 1}",
         time_text(times.began),
@@ -25,13 +23,13 @@ pub fn text(schedule: Schedule, firing: [Jumped]) -> Text {
   unicode.format_table(rows, [:right, :right, :right, :right]) + totals(firing)
 }
 
-fn totals(firing: [Jumped]) -> Text {
-  ended = time_text(firing.last()?.times.ended else 0)
-  paused = time_text(firing.sum(jumped => jumped.times.paused))
-  outcome = if is_finished(firing) {
+fn totals(firing: Firing) -> Text {
+  ended = time_text(firing.ended())
+  paused = time_text(firing.times.sum(times => times.paused))
+  outcome = if firing.is_finished() {
     "total firing time: {ended}"
   } else {
-    "unfinished: segment {firing.size} needs a reading at {ended}, but the trace has ended"
+    "unfinished: segment {firing.times.size} needs a reading at {ended}, but the trace has ended"
   }
 
   "paused by holdback: {paused}\n{outcome}\n"

@@ -19,6 +19,14 @@ pub type Seconds = Int where 0 <= it <= max_seconds
 // The seconds from one tick to the next.
 pub type TickLength = Int where 1 <= it <= 24 * seconds_per_hour
 
+// How many ticks begin in this many seconds. Dividing is slow, and the usual cases don't need it.
+pub inline fn ticks_in(seconds: Size, tick: TickLength) -> Size {
+  require seconds > 0
+  claim (result - 1) * tick < seconds <= result * tick
+
+  if tick == 1 { seconds } else if seconds <= tick { 1 } else { seconds.ceil_div(tick) }
+}
+
 pub fn parse_temperature(text: Str) -> Temperature? { Temperature.of(try Degrees.read(text)) }
 
 // Appends what "{temperature}" would, without making a Text for each of millions of ticks.
