@@ -37,6 +37,9 @@ pub type Block {
 
 pub fn temperature(hundredths: i32) -> Temperature { Degrees.units(hundredths) }
 
+// The first second that has no reading.
+pub fn ended(trace: [Block]) -> Size { trace.last()?.ended else 0 }
+
 // How much later the last reading is than it would be if they were all `step` apart.
 fn Block.delay(self) -> Int { @ended - 1 - @began - (Int(@count) - 1) * @step }
 

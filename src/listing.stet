@@ -1,42 +1,176 @@
-// The setpoint of every tick, as CSV. It's written in pieces, so a long firing takes no more memory
-// than a short one.
-import ./firing { Firing, Replay }
+// The setpoint of every tick, as CSV. It's made in pieces that don't depend on each other, so they
+// can be made on any core, and a long firing takes no more memory than a short one.
+import hint
+import ./blocks { Block }
+import ./cells { Buffer, Thousands, Width, time_endings }
+import ./firing { Firing, Replay, Stretch }
+import ./measured { Column }
 import ./schedule { Schedule }
-import ./trace { Trace }
-import ./units { TickLength }
+import ./segment { Segment }
+import ./ticking { Tick }
+import ./units { Temperature, TickLength, ticks_in }
 
-const piece_bytes = 1 << 16
+pub const header = "seconds,segment,setpoint,measured,state\n"
 
-pub fn write<E>(
+// The ticks from a place in a firing up to `until`.
+pub type Piece { from: Replay, until: Size }
+
+// Cuts off the next piece, of up to `ticks` ticks.
+pub fn next_piece(edit replay: Replay, firing: Firing, tick: TickLength, ticks: Size) -> Piece? {
+  if replay.time >= firing.ended() { return none }
+  piece = Piece { from: replay, until: min(replay.time + ticks * tick, firing.ended()) }
+  while replay.next(firing, tick, piece.until) is not none {}
+  piece
+}
+
+// The most that five cells take.
+const row_room = 40
+
+pub fn Piece.write(
+  self,
   schedule: Schedule,
-  trace: Trace,
-  tick: TickLength,
+  trace: [Block],
   firing: Firing,
-  add: fn([u8]) fails E,
+  tick: TickLength,
+  edit out: Buffer,
 ) {
-  var out = copy "seconds,segment,setpoint,measured,state\n".bytes, at: Size = 0
-  var replay = Replay()
-  while replay.next(firing, tick, firing.ended()) is some(stretch) {
-    segment = schedule.segments[stretch.segment]
-    segment_cell = ",{stretch.segment + 1},"
-    for index in 0..stretch.ticks {
-      row = stretch.tick_at(index, segment, tick)
-      at = trace.index_from(at, row.time)
-      out.extend_number(row.time, 10)
-      out.extend(segment_cell)
-      units.write_temperature(edit out, row.setpoint)
-      out.push(',')
-      if trace.readings.get(at) is some(reading) {
-        units.write_temperature(edit out, reading.temperature)
-      }
+  var writer = Writer { tick, measured: Column(tick) }, replay = @from
+  out.make_room(ticks_in(@until - replay.time, tick) * row_room)
+  while replay.next(firing, tick, @until) is some(stretch) {
+    writer.add_stretch(schedule.segments[stretch.segment], trace, stretch, edit out)
+  }
+}
 
-      if row.is_held { out.extend(",held\n") } else { out.extend(",running\n") }
-      if out.size >= piece_bytes {
-        add(out)
-        out.clear()
-      }
-    }
+type Writer {
+  tick: TickLength,
+  measured: Column,
+  thousands: Thousands = Thousands(),
+  segment: Size? = none,
+  segment_cell: u32? = none,
+  scratch: List<u8> = [],
+}
+
+// What a run of rows have in common. `second` is the first row's index in `time_endings`.
+data Shared {
+  thousands: u64,
+  second: Size,
+  segment: u32,
+  setpoint: u64,
+  measured_width: Width?,
+  state: u64,
+}
+
+const held = cells.of_text("held\n")
+const running = cells.of_text("running\n")
+
+simd fn Writer.add_stretch(
+  edit self,
+  segment: Segment,
+  trace: [Block],
+  stretch: Stretch,
+  edit out: Buffer,
+) {
+  if @segment != stretch.segment {
+    number = stretch.segment + 1
+    @segment = stretch.segment
+    @segment_cell = if number < 1000 { u32(cells.of_text("{number},")) } else { none }
   }
 
-  add(out)
+  var done: Size = 0
+  while done < stretch.ticks {
+    row = stretch.tick_at(done, segment, @tick)
+    @measured.move_to(trace, row.time)
+    measured = @measured.cells_from(row.time)
+    if not measured.is_empty()
+        and cells.fits(row.setpoint.units)
+        and @segment_cell is some(segment_cell)
+        and @thousands.move_to(row.time) is some(second) {
+      var seconds = 1000 - second
+      if not row.is_held {
+        seconds = min(seconds, segment.steady_until(row.clock) - row.clock)
+      }
+
+      count = min(min(stretch.ticks - done, measured.size), ticks_in(seconds, @tick))
+      shared = Shared {
+        thousands: @thousands.cell,
+        second,
+        segment: segment_cell,
+        setpoint: cells.of_temperature(u32(row.setpoint.units), ','),
+        measured_width: @measured.width_at(row.time),
+        state: if row.is_held { held } else { running },
+      }
+
+      out.add_with(
+        count * row_room,
+        (edit room) => write_rows(edit room, shared, @tick, measured[..count]),
+      )
+      done += count
+    } else {
+      @scratch.clear()
+      write_any_row(edit @scratch, stretch.segment, row, @measured.temperature_at(trace, row.time))
+      out.add(@scratch)
+      done += 1
+    }
+  }
+}
+
+// Returns how many bytes the rows take.
+simd fn write_rows(edit out: [u8], shared: Shared, tick: TickLength, measured: [u64]) -> Size {
+  require out.size >= measured.size * row_room
+  require shared.second + (measured.size - 1) * tick < 1000
+
+  hint.no_inline()
+  if shared.measured_width is some(width) {
+    store_rows(edit out, shared, tick, measured, _ => width)
+  } else {
+    store_rows(edit out, shared, tick, measured, cells.width)
+  }
+}
+
+// Each store covers the unused end of the one before it.
+inline fn store_rows(
+  edit out: [u8],
+  shared: Shared,
+  tick: TickLength,
+  measured: [u64],
+  width_of: fn(u64) -> Width,
+) -> Size {
+  require out.size >= measured.size * row_room
+  require shared.second + (measured.size - 1) * tick < 1000
+
+  segment = u64(shared.segment) << 32
+  ending_at = cells.width(shared.thousands)
+  setpoint_at = ending_at + cells.width(segment)
+  measured_at = setpoint_at + cells.width(shared.setpoint)
+  state_width = cells.width(shared.state)
+  var cell_by_cell = [u8(0); 32], start = [u8(0); 32]
+  cell_by_cell.store_le64(0, shared.thousands)
+  cell_by_cell.store_le64(ending_at, segment)
+  cell_by_cell.store_le64(setpoint_at, shared.setpoint)
+  for k in 0..32 { start[k] = cell_by_cell[k] }
+
+  var at: Size = 0
+  for i, cell in measured {
+    invariant at <= i * row_room
+
+    state_at = measured_at + width_of(cell)
+    for k in 0..32 { out[at + k] = start[k] }
+    out.store_le32(at + ending_at, time_endings[shared.second + i * tick])
+    out.store_le64(at + measured_at, cell)
+    out.store_le64(at + state_at, shared.state)
+    at += state_at + state_width
+  }
+
+  at
+}
+
+fn write_any_row(edit out: List<u8>, segment: Size, row: Tick, measured: Temperature?) {
+  out.extend_number(row.time, 10)
+  out.push(',')
+  out.extend_number(segment + 1, 10)
+  out.push(',')
+  units.write_temperature(edit out, row.setpoint)
+  out.push(',')
+  if measured is some(temperature) { units.write_temperature(edit out, temperature) }
+  if row.is_held { out.extend(",held\n") } else { out.extend(",running\n") }
 }

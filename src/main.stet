@@ -1,9 +1,10 @@
-// The kiln command. Only this module reads files or prints.
+// The kiln command. Only this module and printing.stet read files or print.
 import cli
 import io
 import system
 import ./bench
 import ./blocks
+import ./firing { Replay }
 import ./jumping
 import ./listing
 import ./model { Kiln }
@@ -14,6 +15,7 @@ import ./summary
 import ./trace { Trace }
 import ./trace_file
 import ./units { TickLength }
+import ./printing { print }
 
 // Simulates a kiln's ramp and soak schedule, with holdback.
 data Options {
@@ -74,23 +76,22 @@ fn read_trace(file: cli.FileOrDash) -> Trace {
   parser.trace
 }
 
-fn print(fill: fn(fn([u8]) fails io.Error) fails io.Error) {
-  io.with_stdout(fill) catch e {
-    fail Failure { cause: :lost_output, message: "the output is incomplete: {e.unquoted()}" }
-  }
-}
+const ticks_per_piece = 8192
 
 fn run(schedule: Schedule, trace: Trace, tick: TickLength, options: Run) {
-  firing = jumping.jump(schedule, blocks.of_trace(trace), tick)
-  print(add => {
-    if not options.summary {
-      listing.write(schedule, trace, tick, firing, add)
-      add("\n")
-    }
+  packed = blocks.of_trace(trace)
+  firing = jumping.jump(schedule, packed, tick)
+  if not options.summary {
+    print(listing.header)
+    _ = printing.print_pieces(
+      Replay(),
+      (edit replay) => listing.next_piece(edit replay, firing, tick, ticks_per_piece),
+      (piece, edit out) => piece.write(schedule, packed, firing, tick, edit out),
+    )
+    print("\n")
+  }
 
-    add(summary.text(schedule, firing))
-  })
-
+  print(summary.text(schedule, firing))
   if not firing.is_finished() {
     fail Failure { cause: :unfinished, message: "the trace ended before the firing did" }
   }
@@ -98,7 +99,7 @@ fn run(schedule: Schedule, trace: Trace, tick: TickLength, options: Run) {
 
 fn print_model_trace(schedule: Schedule, kiln: Kiln, tick: TickLength) {
   var stall: model.Stall? = none, row = List<u8>()
-  print(add => {
+  io.with_stdout(add => {
     add(trace_file.header)
     stall = kiln.fire(schedule, tick, (time, temperature) => {
       row.clear()
@@ -118,9 +119,17 @@ fn main() -> u8 {
     :model(plan, kiln) => print_model_trace(read_schedule(plan), kiln, tick)
     :bench(plan, log) => {
       comparison = bench.compare(read_schedule(plan), read_trace(log), tick)
-      print(add => add(comparison))
+      print(comparison)
     }
-  } catch failure {
+  } catch e {
+    failure = match e {
+      Failure(failure) => failure
+      io.Error(error) => Failure {
+        cause: :lost_output,
+        message: "the output is incomplete: {error.unquoted()}",
+      }
+    }
+
     return io.report(failure.cause.exit_code, "kiln: {system.unquoted_line(failure.message)}")
   }
 

@@ -58,6 +58,16 @@ pub fn Segment.setpoint(self, clock: Size) -> Temperature {
   if @target > @from { @from + traveled } else { @from - traveled }
 }
 
+// Returns the clock at which the setpoint next moves, or the segment's duration if it doesn't.
+pub fn Segment.steady_until(self, clock: Size) -> Size {
+  require clock < @duration
+  tested claim clock < result <= @duration
+  tested claim every later in clock..result { @setpoint(later) == @setpoint(clock) }
+
+  rate = @rate else return @duration
+  seconds_to_travel((@setpoint(clock) - @from).abs() + 0.01, rate)
+}
+
 // Whether the schedule has to wait for a kiln that's at this temperature.
 pub fn Segment.holds_back(self, clock: Size, measured: Temperature) -> Bool {
   band = @band else return false
