@@ -1,16 +1,15 @@
 // Times the jumping simulator against the ticking one.
 import extra/timing
-import ./blocks
+import ./blocks { Block }
 import ./jumping
 import ./schedule { Schedule }
 import ./ticking
-import ./trace { Trace }
 import ./units { TickLength }
 
 // "jumping" is all that the summary needs. Ticking also works out every setpoint, so the case that
 // does the same work is "jumping, expanded".
-pub fn compare(schedule: Schedule, trace: Trace, tick: TickLength) -> Text {
-  packed = blocks.of_trace(trace)
+pub fn compare(schedule: Schedule, packed: [Block], tick: TickLength) -> Text {
+  trace = blocks.to_trace(packed)
   ticks = timing.inputs([tick])
   report = timing.run((edit bench) => {
     bench.time("ticking", ticks, length => ticking.step(schedule, trace, length))

@@ -167,15 +167,26 @@ pub fn Packer.add(edit self, time: Seconds, measured: Temperature) {
   @ended = time + 1
 }
 
+pub fn Packer.add_block(edit self, take block: Block) {
+  require block.began >= @ended
+
+  @flush()
+  @ended = block.ended
+  @blocks.push(block)
+}
+
 fn Packer.flush(edit self) {
   if @pending.count == 0 { return }
   @blocks.push(Block.pack(@pending) else panic("`add` takes only rising times"))
   @pending.count = 0
 }
 
-pub fn Packer.take_blocks(edit self) -> List<Block> {
+// Returns the blocks so far, which may leave out the latest readings.
+pub fn Packer.take_blocks(edit self) -> List<Block> { replace(edit @blocks, []) }
+
+pub fn Packer.finish(take self) -> List<Block> {
   @flush()
-  replace(edit @blocks, [])
+  @blocks
 }
 
 // The plain simulator takes a Trace, so these two convert.
@@ -190,7 +201,7 @@ pub fn of_trace(trace: Trace) -> List<Block> {
     packer.add(time - 1, last.temperature)
   }
 
-  packer.take_blocks()
+  packer.finish()
 }
 
 pub fn to_trace(blocks: [Block]) -> Trace {

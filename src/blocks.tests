@@ -4,7 +4,7 @@ import ./samples { trace_of }
 fn packed(readings: [(Seconds, Temperature)]) -> List<Block> {
   var packer = Packer()
   for (time, measured) in readings { packer.add(time, measured) }
-  packer.take_blocks()
+  packer.finish()
 }
 
 fn unpacked(blocks: [Block]) -> List<(Seconds, Temperature)> {

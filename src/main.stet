@@ -1,19 +1,19 @@
-// The kiln command. Only this module and printing.stet read files or print.
+// The kiln command. Only this module, trace_input and printing read files or print.
 import cli
 import io
 import system
 import ./bench
-import ./blocks
+import ./blocks { Block }
 import ./firing { Replay }
-import ./jumping
+import ./jumping { Simulator }
 import ./listing
 import ./model { Kiln }
 import ./problem { Problem }
 import ./schedule { Schedule }
 import ./schedule_file
 import ./summary
-import ./trace { Trace }
 import ./trace_file
+import ./trace_input { BadLine }
 import ./units { TickLength }
 import ./printing { print }
 
@@ -45,48 +45,62 @@ table Cause   | exit_code: u8 {
 
 type Failure { cause: Cause, message: Text }
 
-fn read_lines(path: Path?, name: Str, add_line: fn([u8]) fails Problem) {
-  var number = 0
-  io.reader_or_stdin(path).each_line(system.no_limit, line => {
-    number += 1
-    add_line(line)
-  }) catch e {
-    message = match e {
-      Problem(problem) => "{name}:{number}: {problem.message}"
-      io.Error(error) => error.unquoted()
-    }
-
-    fail Failure { cause: :bad_input, message }
-  }
-}
+fn bad_input(message: Str) -> Failure { Failure { cause: :bad_input, message } }
 
 fn read_schedule(file: cli.File) -> Schedule {
-  var parser = schedule_file.Parser()
-  read_lines(file.path(), file.text(), line => parser.add_line(line))
+  var parser = schedule_file.Parser(), number = 0
+  io.reader(file.path()).each_line(system.no_limit, line => {
+    number += 1
+    parser.add_line(line)
+  }) catch e {
+    fail match e {
+      Problem(problem) => bad_input("{file.text()}:{number}: {problem.message}")
+      io.Error(error) => bad_input(error.unquoted())
+    }
+  }
+
   if parser.schedule.segments.is_empty() {
-    fail Failure { cause: :bad_input, message: "{file.text()}: the schedule has no segments" }
+    fail bad_input("{file.text()}: the schedule has no segments")
   }
 
   parser.schedule
 }
 
-fn read_trace(file: cli.FileOrDash) -> Trace {
-  var parser = trace_file.Parser()
-  read_lines(file.path(), file.text(), line => parser.add_line(line))
-  parser.trace
-}
-
+// Both are small enough for a piece to stay in a core's cache.
+const trace_piece_bytes = 1 << 18
 const ticks_per_piece = 8192
 
-fn run(schedule: Schedule, trace: Trace, tick: TickLength, options: Run) {
-  packed = blocks.of_trace(trace)
-  firing = jumping.jump(schedule, packed, tick)
-  if not options.summary {
+inline fn fold_trace<State: Owned>(
+  file: cli.FileOrDash,
+  take state: State,
+  add: concurrent fn(edit State, take Block),
+) -> State {
+  trace_input.fold(file.path(), trace_piece_bytes, state, add) catch e {
+    fail match e {
+      BadLine(line) => bad_input("{file.text()}:{line.number}: {line.problem.message}")
+      io.Error(error) => bad_input(error.unquoted())
+    }
+  }
+}
+
+fn run(schedule: Schedule, log: cli.FileOrDash, tick: TickLength, options: Run) {
+  // Nothing is printed until all of the trace has been checked, so the listing has to keep it.
+  has_listing = not options.summary
+  (simulator, trace) = fold_trace(
+    log,
+    (Simulator(schedule, tick, has_listing), List<Block>()),
+    (edit state, take block) => {
+      state.0.add(schedule, block)
+      if has_listing { state.1.push(block) }
+    },
+  )
+  firing = simulator.finish(schedule)
+  if has_listing {
     print(listing.header)
     _ = printing.print_pieces(
       Replay(),
       (edit replay) => listing.next_piece(edit replay, firing, tick, ticks_per_piece),
-      (piece, edit out) => piece.write(schedule, packed, firing, tick, edit out),
+      (piece, edit out) => piece.write(schedule, trace, firing, tick, edit out),
     )
     print("\n")
   }
@@ -95,6 +109,11 @@ fn run(schedule: Schedule, trace: Trace, tick: TickLength, options: Run) {
   if not firing.is_finished() {
     fail Failure { cause: :unfinished, message: "the trace ended before the firing did" }
   }
+}
+
+fn print_comparison(schedule: Schedule, log: cli.FileOrDash, tick: TickLength) {
+  trace = fold_trace(log, List<Block>(), (edit trace, take block) => trace.push(block))
+  print(bench.compare(schedule, trace, tick))
 }
 
 fn print_model_trace(schedule: Schedule, kiln: Kiln, tick: TickLength) {
@@ -115,12 +134,9 @@ fn main() -> u8 {
   options = cli.read<Options>("kiln") catch e { return cli.report(e) }
   tick = options.tick.seconds()
   match options.command {
-    :run(plan, log, choices) => run(read_schedule(plan), read_trace(log), tick, choices)
+    :run(plan, log, choices) => run(read_schedule(plan), log, tick, choices)
     :model(plan, kiln) => print_model_trace(read_schedule(plan), kiln, tick)
-    :bench(plan, log) => {
-      comparison = bench.compare(read_schedule(plan), read_trace(log), tick)
-      print(comparison)
-    }
+    :bench(plan, log) => print_comparison(read_schedule(plan), log, tick)
   } catch e {
     failure = match e {
       Failure(failure) => failure

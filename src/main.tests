@@ -217,7 +217,7 @@ test "a damaged schedule or trace is read or refused" (
   if new_byte is some(byte) { input[index] = byte } else { input.truncate(index) }
   var segments = schedule_file.Parser(), readings = trace_file.Parser()
   for line in input.split('\n') {
-    (if is_trace { readings.add_line(line) } else { segments.add_line(line) }) catch Problem(_) {
+    (if is_trace { readings.add_lines(line) } else { segments.add_line(line) }) catch Problem(_) {
       return
     }
   }

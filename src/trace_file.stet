@@ -1,17 +1,36 @@
-// Reads and writes a trace, a line at a time. It may have a header, blank lines and comments.
+// Reads and writes a trace. It may have a header, blank lines and comments.
 //
 //     seconds,temperature
 //     0,20.5
 //     60,22.25
+import ./blocks { Block, Packer }
 import ./problem { Problem }
-import ./trace { Trace }
 import ./units { Seconds, Temperature }
 
-pub type Parser { pub readonly trace: Trace = Trace(), is_first_row: Bool = true }
+pub type Parser {
+  pub readonly lines: Size = 0,  // After a failure, this is the number of the bad line.
+  packer: Packer = Packer(),
+  is_first_row: Bool = true,
+  is_whole_file: Bool = true,
+}
 
 pub fn Parser.new() -> Parser { Parser {} }
 
-pub fn Parser.add_line(edit self, line: [u8]) {
+const byte_order_mark: [u8; 3] = [0xef, 0xbb, 0xbf]
+
+// Takes whole lines. Only the file's last line may lack its newline.
+pub fn Parser.add_lines(edit self, text: [u8]) {
+  var rest = text
+  if @is_whole_file and @lines == 0 { rest = text.strip_prefix(byte_order_mark) else text }
+  while not rest.is_empty() {
+    (line, after) = rest.cut('\n')
+    @add_line(line)
+    rest = after else break
+  }
+}
+
+fn Parser.add_line(edit self, line: [u8]) {
+  @lines += 1
   row = line.cut('#').0.trim()
   if row.is_empty() { return }
   if replace(edit @is_first_row, false) and is_header(row) { return }
@@ -21,11 +40,43 @@ pub fn Parser.add_line(edit self, line: [u8]) {
   time = Seconds.of(number) else fail Problem.bad_time
   text = second.trim().utf8() else fail Problem.not_utf8
   temperature = units.parse_temperature(text) else fail Problem.bad_temperature
-  if not @trace.can_add(time) {
-    fail if @trace.readings.is_empty() { Problem.late_first_reading } else { Problem.out_of_order }
+  if not @can_add(time) {
+    fail if @packer.ended == 0 { Problem.late_first_reading } else { Problem.out_of_order }
   }
 
-  @trace.add(time, temperature)
+  @packer.add(time, temperature)
+}
+
+// A trace starts at second 0, and goes forward.
+fn Parser.can_add(self, time: Seconds) -> Bool {
+  if @is_whole_file and @packer.ended == 0 { time == 0 } else { time >= @packer.ended }
+}
+
+// Returns the blocks that have been filled since the last call.
+pub fn Parser.take_blocks(edit self) -> List<Block> { @packer.take_blocks() }
+
+pub fn Parser.finish(take self) -> List<Block> { @packer.finish() }
+
+// Some lines from anywhere in a file, which were parsed without knowing what came before.
+pub type Piece { lines: Size, blocks: List<Block> }
+
+// Returns none if there's a header or a bad line.
+pub fn parse_piece(text: [u8]) -> Piece? {
+  var parser = Parser { is_first_row: false, is_whole_file: false }
+  parser.add_lines(text) catch Problem(_) { return none }
+  Piece { lines: parser.lines, blocks: parser.finish() }
+}
+
+// Does what `add_lines` would with the piece's text, or else does nothing and returns false.
+pub fn Parser.add_piece(edit self, take piece: Piece) -> Bool {
+  if piece.blocks.first() is some(first) {
+    if not @can_add(first.began) { return false }
+    @is_first_row = false
+  }
+
+  @lines += piece.lines
+  for block in take piece.blocks { @packer.add_block(block) }
+  true
 }
 
 // A header has no digit in its first column, so a mistyped reading isn't skipped as one.

@@ -1,9 +1,10 @@
 import ./samples { trace_of }
+import ./trace { Trace }
 
 fn parse(text: Str) -> Trace {
   var parser = Parser()
-  for line in text.lines() { parser.add_line(line) }
-  parser.trace
+  parser.add_lines(text)
+  blocks.to_trace(parser.finish())
 }
 
 test "a header, comments, blank lines and spaces are all optional" {

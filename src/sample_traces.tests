@@ -1,0 +1,91 @@
+// The plain trace parser, and generated files to compare the fast one with it on.
+import random
+import ./problem { Problem }
+import ./trace { Reading, Trace }
+import ./units { Degrees, Seconds }
+
+pub type Parsed = readings(List<Reading>) | bad_line(Int, Problem)
+
+pub fn plain_parse(text: [u8]) -> Parsed {
+  var trace = Trace(), is_first_row = true
+  for index, line in (text.strip_prefix([0xef, 0xbb, 0xbf]) else text).lines() {
+    row = line.cut('#').0.trim()
+    if row.is_empty() { continue }
+    (first, rest) = row.cut(',')
+    is_header = rest is not none and not first.any(byte => byte.is_digit())
+    if replace(edit is_first_row, false) and is_header { continue }
+    add_row(edit trace, row) catch problem { return :bad_line(index + 1, problem) }
+  }
+
+  :readings(trace.readings)
+}
+
+fn add_row(edit trace: Trace, row: [u8]) {
+  (first, some(second)) = row.cut(',') else fail Problem.bad_reading
+  number = first.trim().parse_digits(10) else fail Problem.bad_time
+  time = Seconds.of(number) else fail Problem.bad_time
+  text = second.trim().utf8() else fail Problem.not_utf8
+  temperature = units.parse_temperature(text) else fail Problem.bad_temperature
+  if not trace.can_add(time) {
+    fail if trace.readings.is_empty() { Problem.late_first_reading } else { Problem.out_of_order }
+  }
+
+  trace.add(time, temperature)
+}
+
+fn pick<T: Copy>(edit rng: random.Rng, choices: [T]) -> T { choices[rng.below(choices.size)] }
+
+const odd_lines: List<Text> = [
+  "",
+  "# a comment",
+  "time,probe",
+  "0,20",
+  "\u{feff}",
+  "#".repeat(300),
+  " ",
+  ",",
+  "7",
+]
+
+// A log as some logger would write it. Its numbers are near where they gain a digit, and about half
+// of the logs have something odd, which is usually a mistake.
+pub fn any_log(seed: Int, max_lines: Size) -> List<u8> {
+  var rng = random.new(seed), lines = List<Text>()
+  ending = pick(edit rng, ["\n", "\n", "\n", "\r\n", "\r\n", "  # 1\n"])
+  comma = pick(edit rng, [",", ",", ",", ",", ", "])
+  step = pick(edit rng, [1, 1, 60, 1_000_003])
+  jitter = pick(edit rng, [1, 1, 3])
+  style = rng.below(6)
+  middle =
+    pick(edit rng, [0, 500, 2000, 10_000, 48_200, 100_000, 123_400, -4000, 1_200_000, 99_999_900])
+  var time = max(10.pow(rng.below(11)) - rng.below(2 * max_lines) * step, 1)
+  if rng.below(2) == 0 { lines.push("seconds,temperature") }
+  lines.push("0,20")
+  for _ in 0..rng.below(max_lines) {
+    hundredths = middle - 100 + rng.below(201)
+    full = "{Degrees.units(hundredths)}"
+    measured = match style {
+      0 => full[..full.size - 1]
+      1 => full[..full.size - 3]
+      2 | 3 => full.without_trailing_zeros()
+      else => full
+    }
+
+    lines.push("{time}{comma}{measured}")
+    time += step + rng.below(jitter)
+  }
+
+  oddity = rng.below(8)
+  at = rng.below(lines.size)
+  if oddity == 0 { lines.insert(at, pick(edit rng, odd_lines)) }
+  if oddity == 1 { lines.insert(at, copy lines[at]) }
+  var text =
+    concat([pick(edit rng, ["", "", "\u{feff}"]), lines.join(ending), pick(edit rng, ["", ending])])
+  if oddity == 2 {
+    text[rng.below(text.size)] = pick(edit rng, "09/:.,-+e# \r\n".bytes)
+  }
+
+  if oddity == 3 { text[rng.below(text.size)] ^= 1 << rng.below(8) }
+  if oddity == 4 { _ = text.remove(rng.below(text.size)) }
+  text
+}

@@ -1,0 +1,35 @@
+import system { FakeDisk }
+import ./sample_traces { Parsed, any_log, plain_parse }
+
+with Fs, Disk, FileInfo, FileControl = FakeDisk.new()
+
+fn parse_file(text: [u8], piece_bytes: Size) -> Parsed {
+  io.save("log", text)
+  trace = fold(
+    "log",
+    piece_bytes,
+    List<Block>(),
+    (edit all, take block) => all.push(block),
+  ) catch BadLine(line) {
+    return :bad_line(line.number, line.problem)
+  }
+
+  :readings(blocks.to_trace(trace).readings)
+}
+
+test "a file is read the same, however it's cut into pieces" (seed: u32, piece_bytes: u8) {
+  text = any_log(seed, 40)
+  expect parse_file(text, Int(piece_bytes) + 1) == plain_parse(text)
+}
+
+test "a header or a byte-order mark counts only at the top, wherever a piece begins" {
+  text = each(
+    "# Tuesday\n\n\ntime,probe\n0,20\n5,21",
+    "time,probe\n\ntime,probe\n0,20\n",
+    "0,20\n\n\ntime,probe\n",
+    "\u{feff}0,20\n\u{feff}1,20\n",
+    "\n\u{feff}0,20\n",
+    "\n\n\n\n5,20\n",
+  )
+  expect parse_file(text, each(1..24)) == plain_parse(text)
+}
