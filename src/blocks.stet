@@ -46,7 +46,7 @@ fn Block.delay(self) -> Int { @ended - 1 - @began - (Int(@count) - 1) * @step }
 pub fn Block.is_even(self) -> Bool { @delay() == 0 }
 
 // Returns none unless the times rise. No offset may be negative.
-simd fn Block.pack(readings: Readings) -> Block? {
+pub simd fn Block.pack(readings: Readings) -> Block? {
   require readings.count > 0
 
   count = readings.count

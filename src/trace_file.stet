@@ -3,8 +3,9 @@
 //     seconds,temperature
 //     0,20.5
 //     60,22.25
-import ./blocks { Block, Packer }
+import ./blocks { Block, Packer, Readings }
 import ./problem { Problem }
+import ./uniform_lines
 import ./units { Seconds, Temperature }
 
 pub type Parser {
@@ -12,6 +13,8 @@ pub type Parser {
   packer: Packer = Packer(),
   is_first_row: Bool = true,
   is_whole_file: Bool = true,
+  uniform: uniform_lines.Scanner = uniform_lines.Scanner(),
+  scanned: Readings = Readings {},
 }
 
 pub fn Parser.new() -> Parser { Parser {} }
@@ -22,11 +25,41 @@ const byte_order_mark: [u8; 3] = [0xef, 0xbb, 0xbf]
 pub fn Parser.add_lines(edit self, text: [u8]) {
   var rest = text
   if @is_whole_file and @lines == 0 { rest = text.strip_prefix(byte_order_mark) else text }
+
+  // Each time that scanning fails in a row, twice as many lines are read without trying it.
+  var unscanned = 1
   while not rest.is_empty() {
-    (line, after) = rest.cut('\n')
-    @add_line(line)
-    rest = after else break
+    if @add_scanned(rest) is some(size) {
+      rest = rest[size..]
+      unscanned = 1
+      continue
+    }
+
+    for _ in 0..unscanned {
+      (line, after) = rest.cut('\n')
+      @add_line(line)
+      rest = after else return
+      if rest.is_empty() { return }
+    }
+
+    unscanned = min(2 * unscanned, blocks.capacity)
   }
+}
+
+// Fewer than this aren't worth a block of their own.
+const min_scanned_lines = 32
+
+// Adds a block of lines from the start of `text` and returns their size, or else does nothing. It
+// leaves anything unusual to `add_line`, which alone says what's wrong with a line.
+fn Parser.add_scanned(edit self, text: [u8]) -> Size? {
+  size = @uniform.read(text, edit @scanned)
+  if @scanned.count < min_scanned_lines { return none }
+  block = try Block.pack(@scanned)
+  if not @can_add(block.began) { return none }
+  @packer.add_block(block)
+  @lines += @scanned.count
+  @is_first_row = false
+  size
 }
 
 fn Parser.add_line(edit self, line: [u8]) {

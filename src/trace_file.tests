@@ -1,3 +1,4 @@
+import ./sample_traces { Parsed, any_log, plain_parse }
 import ./samples { trace_of }
 import ./trace { Trace }
 
@@ -20,3 +21,23 @@ expect parse("x0,20") fails :bad_time
 expect parse("0,{each("", "NaN", "20,21", "1000000.01")}") fails :bad_temperature
 expect parse("5,20") fails :late_first_reading
 expect parse("0,20\n5,20\n{each(0, 4, 5)},21") fails :out_of_order
+
+fn parse_or_refuse(text: [u8]) -> Parsed {
+  var parser = Parser()
+  parser.add_lines(text) catch problem { return :bad_line(parser.lines, problem) }
+  :readings(blocks.to_trace(parser.finish()).readings)
+}
+
+test "a long log is read as the plain parser reads it" (seed: u32) {
+  text = any_log(seed, if seed % 8 == 0 { 1200 } else { 200 })
+  expect parse_or_refuse(text) == plain_parse(text)
+}
+
+test "so is one with a wrong byte anywhere in a line" {
+  (first, ending) = each((100, "\n"), (1_234_500, "\r\n"), (1_234_567_800, "\n"))
+  lines = List.filled_by(50, i => "{first + i},{482 + i % 3}.{10 + i}{ending}")
+  var text = concat(["0,20\n", lines.join("")])
+  at = text.size - 9 * lines[0].size + each(0..lines[0].size)
+  text[at] = each(u8('0'), '9', '/', ':', '.', ',', '-', ' ', '\n', 0xb5)
+  expect parse_or_refuse(text) == plain_parse(text)
+}
