@@ -5,6 +5,7 @@
 //     60,22.25
 import ./blocks { Block, Packer, Readings }
 import ./problem { Problem }
+import ./ragged_lines
 import ./uniform_lines
 import ./units { Seconds, Temperature }
 
@@ -14,6 +15,7 @@ pub type Parser {
   is_first_row: Bool = true,
   is_whole_file: Bool = true,
   uniform: uniform_lines.Scanner = uniform_lines.Scanner(),
+  ragged: ragged_lines.Scanner = ragged_lines.Scanner(),
   scanned: Readings = Readings {},
 }
 
@@ -23,23 +25,23 @@ const byte_order_mark: [u8; 3] = [0xef, 0xbb, 0xbf]
 
 // Takes whole lines. Only the file's last line may lack its newline.
 pub fn Parser.add_lines(edit self, text: [u8]) {
-  var rest = text
-  if @is_whole_file and @lines == 0 { rest = text.strip_prefix(byte_order_mark) else text }
+  var at: Size = 0
+  if @is_whole_file and @lines == 0 and text.starts_with(byte_order_mark) { at = 3 }
 
   // Each time that scanning fails in a row, twice as many lines are read without trying it.
   var unscanned = 1
-  while not rest.is_empty() {
-    if @add_scanned(rest) is some(size) {
-      rest = rest[size..]
+  while at < text.size {
+    if @add_scanned(text, at) is some(size) {
+      at += size
       unscanned = 1
       continue
     }
 
     for _ in 0..unscanned {
-      (line, after) = rest.cut('\n')
+      line = text[at..].cut('\n').0
       @add_line(line)
-      rest = after else return
-      if rest.is_empty() { return }
+      at += line.size + 1
+      if at >= text.size { return }
     }
 
     unscanned = min(2 * unscanned, blocks.capacity)
@@ -49,10 +51,11 @@ pub fn Parser.add_lines(edit self, text: [u8]) {
 // Fewer than this aren't worth a block of their own.
 const min_scanned_lines = 32
 
-// Adds a block of lines from the start of `text` and returns their size, or else does nothing. It
+// Adds a block of lines from `start` and returns their size, or else does nothing. It
 // leaves anything unusual to `add_line`, which alone says what's wrong with a line.
-fn Parser.add_scanned(edit self, text: [u8]) -> Size? {
-  size = @uniform.read(text, edit @scanned)
+fn Parser.add_scanned(edit self, text: [u8], start: Size) -> Size? {
+  var size = @uniform.read(text[start..], edit @scanned)
+  if @scanned.count < min_scanned_lines { size = @ragged.read(text, start, edit @scanned) }
   if @scanned.count < min_scanned_lines { return none }
   block = try Block.pack(@scanned)
   if not @can_add(block.began) { return none }

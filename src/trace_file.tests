@@ -35,9 +35,10 @@ test "a long log is read as the plain parser reads it" (seed: u32) {
 
 test "so is one with a wrong byte anywhere in a line" {
   (first, ending) = each((100, "\n"), (1_234_500, "\r\n"), (1_234_567_800, "\n"))
-  lines = List.filled_by(50, i => "{first + i},{482 + i % 3}.{10 + i}{ending}")
+  forms = each(["482.53", "481.07"], ["482.53", "99.5", "1222.25", "7", "0.5", "12345", ".25"])
+  lines = List.filled_by(60, i => "{first + i},{forms[i % forms.size]}{ending}")
   var text = concat(["0,20\n", lines.join("")])
-  at = text.size - 9 * lines[0].size + each(0..lines[0].size)
+  at = 5 + lines[..43].sum(line => line.size) + each(0..lines[43].size + lines[44].size)
   text[at] = each(u8('0'), '9', '/', ':', '.', ',', '-', ' ', '\n', 0xb5)
   expect parse_or_refuse(text) == plain_parse(text)
 }
