@@ -12,9 +12,9 @@ import ./problem { Problem }
 import ./schedule { Schedule }
 import ./schedule_file
 import ./summary
-import ./trace_file
 import ./trace_input { BadLine }
 import ./units { TickLength }
+import ./model_rows
 import ./printing { print }
 
 // Simulates a kiln's ramp and soak schedule, with holdback.
@@ -66,9 +66,10 @@ fn read_schedule(file: cli.File) -> Schedule {
   parser.schedule
 }
 
-// Both are small enough for a piece to stay in a core's cache.
+// These are small enough for a piece to stay in a core's cache.
 const trace_piece_bytes = 1 << 18
 const ticks_per_piece = 8192
+const model_ticks_per_piece = 16384
 
 inline fn fold_trace<State: Owned>(
   file: cli.FileOrDash,
@@ -117,17 +118,13 @@ fn print_comparison(schedule: Schedule, log: cli.FileOrDash, tick: TickLength) {
 }
 
 fn print_model_trace(schedule: Schedule, kiln: Kiln, tick: TickLength) {
-  var stall: model.Stall? = none, row = List<u8>()
-  io.with_stdout(add => {
-    add(trace_file.header)
-    stall = kiln.fire(schedule, tick, (time, temperature) => {
-      row.clear()
-      trace_file.write_row(edit row, time, temperature)
-      add(row)
-    })
-  })
-
-  if stall is some(reason) { fail Failure { cause: :unfinished, message: reason.text() } }
+  print(model_rows.header)
+  fire = printing.print_pieces(
+    kiln.light(tick),
+    (edit fire) => fire.next_piece(schedule, model_ticks_per_piece),
+    (piece, edit out) => model_rows.write(piece, tick, edit out),
+  )
+  if fire.stall is some(reason) { fail Failure { cause: :unfinished, message: reason.text() } }
 }
 
 fn main() -> u8 {

@@ -3,7 +3,8 @@
 // controller picks the power that gets it closest to the setpoint by the next tick.
 import cli
 import ./schedule { Schedule }
-import ./units { Degrees, Seconds, Temperature, TickLength }
+import ./segment { Segment }
+import ./units { Degrees, Temperature, TickLength }
 
 // With a longer one, a tick's change could be lost to rounding before the kiln had settled.
 pub type TimeConstant = Duration where 1s <= it <= 1000h, "has to be from 1s to 1000h"
@@ -30,39 +31,90 @@ pub Stall is Shown {
   }
 }
 
-// Fires the schedule, and passes the time and the measured temperature of each tick to `record`.
-// Returns why the firing can't finish, if it can't.
-pub fn Kiln.fire<E>(
-  self,
-  schedule: Schedule,
+// Ticks in a row with the same measured temperature.
+pub data Steady { temperature: Temperature, ticks: Size }
+
+// Part of the kiln's trace, from the tick at `began`.
+pub data Piece { began: Size, runs: List<Steady> }
+
+// A firing that's under way.
+pub type Fire {
+  pub readonly stall: Stall? = none,  // Why it stopped, if it couldn't finish.
+  kiln: Kiln,
   tick: TickLength,
-  record: fn(Seconds, Temperature) fails E,
-) -> Stall? {
+  decay: F64,
+  hundredths: F64,
+  segment: Size = 0,
+  clock: Size = 0,
+  time: Size = 0,
+}
+
+pub fn Kiln.light(self, tick: TickLength) -> Fire {
   decay = (-F64(tick) / @time_constant.float_seconds()).exp()
-  room = F64(@room.units)
-  top = F64(@top.units)
-  var hundredths = room, time = 0
-  for i, segment in schedule.segments {
-    var clock: Size = 0
-    while clock < segment.duration {
-      now = Seconds.of(time) else return :too_long
-      measured = Degrees.units(hundredths.round().to_int() else panic("it's between room and top"))
-      record(now, measured)
+  Fire { kiln: self, tick, decay, hundredths: F64(@room.units) }
+}
 
-      setpoint = segment.setpoint(clock)
-      if segment.holds_back(clock, measured) {
-        limit = setpoint.clamp(@room, @top)
-        if segment.holds_back(clock, limit) { return :out_of_reach(i + 1, setpoint, limit) }
-      } else {
-        clock += tick
-      }
-
-      coolest = room + (hundredths - room) * decay
-      hottest = top + (hundredths - top) * decay
-      hundredths = min(max(F64(setpoint.units), coolest), hottest)
-      time += tick
+// Goes on for up to `ticks` ticks. Returns none once the firing has finished or stalled.
+pub fn Fire.next_piece(edit self, schedule: Schedule, ticks: Size) -> Piece? {
+  var piece = Piece { began: @time, runs: [] }
+  until = @time + ticks * @tick
+  while @time < until and @stall is none {
+    segment = schedule.segments.get(@segment) else break
+    if @clock >= segment.duration {
+      @segment += 1
+      @clock = 0
+    } else if @time > units.max_seconds {
+      @stall = :too_long
+    } else {
+      @follow(segment, min(until, units.max_seconds + 1), edit piece.runs)
     }
   }
 
-  none
+  if piece.runs.is_empty() { none } else { piece }
+}
+
+// Goes on until the segment ends, the kiln stalls, or the time is `until`.
+simd fn Fire.follow(edit self, segment: Segment, until: Size, edit runs: List<Steady>) {
+  room = F64(@kiln.room.units)
+  top = F64(@kiln.top.units)
+  var hundredths = @hundredths, clock = @clock, time = @time
+  while clock < segment.duration and time < until {
+    measured = Degrees.units(hundredths.round().to_int() else panic("it's between room and top"))
+    setpoint = segment.setpoint(clock)
+    is_held = segment.holds_back(clock, measured)
+    if is_held {
+      limit = setpoint.clamp(@kiln.room, @kiln.top)
+      if segment.holds_back(clock, limit) {
+        add_run(edit runs, Steady { temperature: measured, ticks: 1 })
+        @stall = :out_of_reach(@segment + 1, setpoint, limit)
+        break
+      }
+    }
+
+    coolest = room + (hundredths - room) * @decay
+    hottest = top + (hundredths - top) * @decay
+    next = min(max(F64(setpoint.units), coolest), hottest)
+
+    // If a tick changes nothing, then nor will the next, until the setpoint moves.
+    var ticks: Size = 1
+    if next == hundredths {
+      steady = if is_held { until - time } else { segment.steady_until(clock) - clock }
+      ticks = units.ticks_in(min(steady, until - time), @tick)
+    }
+
+    add_run(edit runs, Steady { temperature: measured, ticks })
+    hundredths = next
+    time += ticks * @tick
+    if not is_held { clock += ticks * @tick }
+  }
+
+  (@hundredths, @clock, @time) = (hundredths, clock, time)
+}
+
+inline fn add_run(edit runs: List<Steady>, run: Steady) {
+  if runs.last() is some(last) and last.temperature == run.temperature {
+    runs[runs.size - 1].ticks += run.ticks
+  } else {
+    runs.push(run)
+  }
 }

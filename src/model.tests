@@ -1,14 +1,102 @@
+import random
 import ./blocks
 import ./jumping
 import ./samples { schedule_of }
 import ./segment { Segment }
 import ./trace { Trace }
+import ./units { Band, Seconds }
 
-fn fired(kiln: Kiln, schedule: [Segment], tick: TickLength) -> (Trace, Stall?) {
-  var trace = Trace()
-  stall =
-    kiln.fire(schedule_of(schedule), tick, (time, temperature) => trace.add(time, temperature))
-  (trace, stall)
+// The plain model steps through every tick, and passes its time and temperature to `record`.
+// Returns why the firing can't finish, if it can't.
+fn Kiln.plain_fire<E>(
+  self,
+  schedule: Schedule,
+  tick: TickLength,
+  record: fn(Seconds, Temperature) fails E,
+) -> Stall? {
+  decay = (-F64(tick) / @time_constant.float_seconds()).exp()
+  room = F64(@room.units)
+  top = F64(@top.units)
+  var hundredths = room, time = 0
+  for i, segment in schedule.segments {
+    var clock: Size = 0
+    while clock < segment.duration {
+      now = Seconds.of(time) else return :too_long
+      measured = Degrees.units(hundredths.round().to_int() else panic("it's between room and top"))
+      record(now, measured)
+
+      setpoint = segment.setpoint(clock)
+      if segment.holds_back(clock, measured) {
+        limit = setpoint.clamp(@room, @top)
+        if segment.holds_back(clock, limit) { return :out_of_reach(i + 1, setpoint, limit) }
+      } else {
+        clock += tick
+      }
+
+      coolest = room + (hundredths - room) * decay
+      hottest = top + (hundredths - top) * decay
+      hundredths = min(max(F64(setpoint.units), coolest), hottest)
+      time += tick
+    }
+  }
+
+  none
+}
+
+fn fired(
+  kiln: Kiln,
+  segments: [Segment],
+  tick: TickLength,
+  piece_ticks: Size = 1000,
+) -> (Trace, Stall?) {
+  schedule = schedule_of(segments)
+  var trace = Trace(), fire = kiln.light(tick), time = 0
+  while fire.next_piece(schedule, piece_ticks) is some(piece) {
+    expect piece.began == time
+    for run in piece.runs {
+      trace.add(time, run.temperature)
+      time += run.ticks * tick
+      if run.ticks > 1 { trace.add(time - tick, run.temperature) }
+    }
+  }
+
+  (trace, fire.stall)
+}
+
+fn expect_plain_trace(kiln: Kiln, segments: [Segment], tick: TickLength, piece_ticks: Size) {
+  var plain = Trace()
+  plain_stall =
+    kiln.plain_fire(schedule_of(segments), tick, (time, measured) => plain.add(time, measured))
+  (trace, stall) = fired(kiln, segments, tick, piece_ticks)
+  expect trace.readings == plain.readings and stall == plain_stall
+}
+
+// Targets go a little past what the kiln can reach, and ramps are both too slow and too fast for
+// it.
+test "skipping steady ticks gives the plain model's trace" (seed: u32) {
+  var rng = random.new(seed), segments = List<Segment>(), from: Temperature = 0
+  for _ in 0..rng.below(6) {
+    target = Degrees.units(rng.below(220) - 110)
+    band: Band? = if rng.below(3) == 0 { none } else { Degrees.units(rng.below(20)) }
+    rate = Degrees.units(300 + rng.below(1 << rng.below(17)))
+    is_soak = rng.below(2) == 0
+    segments.push(
+      if is_soak {
+        Segment.soak(target, rng.below(900), band)
+      } else {
+        Segment.ramp(from, target, rate, band)
+      }
+    )
+    from = target
+  }
+
+  kiln = Kiln { room: -1, top: 1, time_constant: 1s * (1 + rng.below(1 << rng.below(9))) }
+  expect_plain_trace(kiln, segments, [1, 1, 2, 7, 60][rng.below(5)], 1 + rng.below(300))
+}
+
+test "it stops at the same tick as the plain model when time runs out" {
+  segments = [Segment.soak(1000, units.max_seconds - each(0, 80_000, 160_000), 5)]
+  expect_plain_trace(Kiln {}, segments, 80_000, 5000)
 }
 
 test "at full power it gets 63% of the way in one time constant, whatever the tick" {

@@ -1,4 +1,4 @@
-// Reads and writes a trace. It may have a header, blank lines and comments.
+// Reads a trace. It may have a header, blank lines and comments.
 //
 //     seconds,temperature
 //     0,20.5
@@ -7,7 +7,7 @@ import ./blocks { Block, Packer, Readings }
 import ./problem { Problem }
 import ./ragged_lines
 import ./uniform_lines
-import ./units { Seconds, Temperature }
+import ./units { Seconds }
 
 pub type Parser {
   pub readonly lines: Size = 0,  // After a failure, this is the number of the bad line.
@@ -119,13 +119,4 @@ pub fn Parser.add_piece(edit self, take piece: Piece) -> Bool {
 fn is_header(row: [u8]) -> Bool {
   (first, rest) = row.cut(',')
   rest is not none and not first.any(byte => byte.is_digit())
-}
-
-pub const header = "seconds,temperature\n"
-
-pub fn write_row(edit out: List<u8>, time: Seconds, temperature: Temperature) {
-  out.extend_number(time, 10)
-  out.push(',')
-  units.write_temperature(edit out, temperature)
-  out.push('\n')
 }
