@@ -30,6 +30,7 @@ pub type Block {
   pub readonly highest: i32,
   pub readonly latest: i32,
   count: u16,
+  is_in_tenths: Bool,  // Whether `words` counts tenths of a degree, and not hundredths.
 
   // How far each reading is above the lowest, and then how much later it is than `step` would say.
   words: List<u32>,
@@ -43,7 +44,27 @@ pub fn ended(trace: [Block]) -> Size { trace.last()?.ended else 0 }
 // How much later the last reading is than it would be if they were all `step` apart.
 fn Block.delay(self) -> Int { @ended - 1 - @began - (Int(@count) - 1) * @step }
 
+fn Block.unit(self) -> i32 {
+  if @is_in_tenths { 10 } else { 1 }
+}
+
+fn Block.temperature_layout(self) -> Layout { Layout.of(@count, (@highest - @lowest) / @unit()) }
+
 pub fn Block.is_even(self) -> Bool { @delay() == 0 }
+
+// Divides a multiple of ten by ten, with the inverse of five. Any other number, unless it's
+// negative, gives more than `largest_tenth`.
+inline fn tenth(number: i32) -> u32 { (u32.wrap(number) *% 0xcccc_cccd).rotate_right(1) }
+
+const largest_tenth = u32.max_value() / 10
+
+inline fn Readings.is_in_tenths(self, lowest: i32, highest: i32) -> Bool {
+  // The range settles it for most blocks that aren't.
+  if lowest == highest or (highest - lowest) % 10 != 0 { return false }
+  var largest: u32 = 0
+  for i in 0..@count { largest = max(largest, tenth(@hundredths[i] -% lowest)) }
+  largest <= largest_tenth
+}
 
 // Returns none unless the times rise. No offset may be negative.
 pub simd fn Block.pack(readings: Readings) -> Block? {
@@ -70,13 +91,19 @@ pub simd fn Block.pack(readings: Readings) -> Block? {
     highest,
     latest: readings.hundredths[count - 1],
     count: u16(count),
+    is_in_tenths: readings.is_in_tenths(lowest, highest),
     words: [],
   }
 
-  temperatures = Layout.of(count, highest - lowest)
+  temperatures = block.temperature_layout()
   delays = Layout.of(count, block.delay())
   block.words = List.filled(temperatures.size() + delays.size(), 0)
-  temperatures.pack(edit block.words[..], i => readings.hundredths[i] -% lowest)
+  if block.is_in_tenths {
+    temperatures.pack(edit block.words[..], i => i32.wrap(tenth(readings.hundredths[i] -% lowest)))
+  } else {
+    temperatures.pack(edit block.words[..], i => readings.hundredths[i] -% lowest)
+  }
+
   delays.pack(
     edit block.words[temperatures.size()..],
     i => readings.offsets[i] -% readings.offsets[0] -% i32(i) *% step,
@@ -84,12 +111,18 @@ pub simd fn Block.pack(readings: Readings) -> Block? {
   block
 }
 
+// Starts to bring the readings into this core's cache, for a block that will be unpacked soon.
+pub fn Block.prefetch(self) {
+  for at in 0..@words.size by lanes { @words.prefetch(at) }
+}
+
 pub simd fn Block.unpack(self, edit readings: Readings) {
-  temperatures = Layout.of(@count, @highest - @lowest)
+  temperatures = @temperature_layout()
   delays = Layout.of(@count, @delay())
+  unit = @unit()
   readings.base = @began
   readings.count = @count
-  temperatures.unpack(@words, (i, above) => { readings.hundredths[i] = @lowest +% above })
+  temperatures.unpack(@words, (i, above) => { readings.hundredths[i] = @lowest +% above *% unit })
   delays.unpack(@words[temperatures.size()..], (i, delay) => {
     readings.offsets[i] = i32(i) *% @step +% delay
   })
@@ -98,7 +131,7 @@ pub simd fn Block.unpack(self, edit readings: Readings) {
 // Numbers are packed 16 side by side, so that a row of them is a vector. The last row is filled up
 // with numbers that mean nothing, which is why the arithmetic on rows wraps.
 const lanes = 16
-type Index = Int where 0 <= it < capacity
+pub type Index = Int where 0 <= it < capacity
 type Bits = Int where 0 <= it < 32
 data Layout { rows: Int where 0 <= it <= capacity / lanes, bits: Bits }
 

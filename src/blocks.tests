@@ -26,7 +26,10 @@ test "readings of any spread come back as they went in" (seed: u32, count: u16, 
   spread = min(1 << (a % 29), 200_000_001)
   for _ in 0..count % 1200 {
     if time > units.max_seconds { break }
-    readings.push((time, Degrees.units(rng.below(spread) - 100_000_000)))
+    hundredths = rng.below(spread) - 100_000_000
+    readings.push(
+      (time, Degrees.units(if seed % 4 == 0 { hundredths / 10 * 10 } else { hundredths }))
+    )
     time += 1 + Int(seed % 3) + rng.below(1 << (b % 33))
   }
 
@@ -50,4 +53,10 @@ test "even times take no room, and five degrees of noise take nine bits" {
   readings: List<(Seconds, Temperature)> =
     List.filled_by(capacity, i => (60 * i, Degrees.units(48_200 + i)))
   expect packed(readings).map(block => block.words.size * 32) == [9 * capacity]
+}
+
+test "a log with one decimal takes fewer" {
+  readings: List<(Seconds, Temperature)> =
+    List.filled_by(capacity, i => (i, Degrees.units(48_200 + i / 10 * 10)))
+  expect packed(readings).map(block => block.words.size * 32) == [6 * capacity]
 }

@@ -55,27 +55,3 @@ pub inline fn Thousands.move_to(edit self, time: Size) -> Size? {
 
   time - @began
 }
-
-// Text with room after it, which cells may be stored over. The room is only zeroed once.
-pub type Buffer { bytes: List<u8> = [], size: Size = 0 } where size <= bytes.size
-
-pub fn Buffer.new() -> Buffer { Buffer {} }
-
-pub fn Buffer.text(self) -> [u8] { @bytes[..@size] }
-
-pub fn Buffer.clear(edit self) { @size = 0 }
-
-pub fn Buffer.make_room(edit self, room: Size) { @bytes.grow_to(@size + room, 0) }
-
-// `write` returns how much of the room it has used.
-pub inline fn Buffer.add_with(edit self, room: Size, write: fn(edit [u8]) -> Size) {
-  @make_room(room)
-  @size += write(edit @bytes[@size..@size + room])
-}
-
-pub fn Buffer.add(edit self, text: [u8]) {
-  @add_with(text.size, (edit room) => {
-    room.copy_from(text)
-    text.size
-  })
-}

@@ -2,9 +2,10 @@
 // can be made on any core, and a long firing takes no more memory than a short one.
 import hint
 import ./blocks { Block }
-import ./cells { Buffer, Thousands, Width, time_endings }
+import ./buffers { Buffer }
+import ./cells { Thousands, Width, time_endings }
 import ./firing { Firing, Replay, Stretch }
-import ./measured { Column }
+import ./measured { Column, Key }
 import ./schedule { Schedule }
 import ./segment { Segment }
 import ./ticking { Tick }
@@ -35,7 +36,7 @@ pub fn Piece.write(
   edit out: Buffer,
 ) {
   var writer = Writer { tick, measured: Column(tick) }, replay = @from
-  out.make_room(ticks_in(@until - replay.time, tick) * row_room)
+  out.reserve(ticks_in(@until - replay.time, tick) * row_room)
   while replay.next(firing, tick, @until) is some(stretch) {
     writer.add_stretch(schedule.segments[stretch.segment], trace, stretch, edit out)
   }
@@ -51,14 +52,7 @@ type Writer {
 }
 
 // What a run of rows have in common. `second` is the first row's index in `time_endings`.
-data Shared {
-  thousands: u64,
-  second: Size,
-  segment: u32,
-  setpoint: u64,
-  measured_width: Width?,
-  state: u64,
-}
+data Shared { thousands: u64, second: Size, segment: u32, setpoint: u64, state: u64 }
 
 const held = cells.of_text("held\n")
 const running = cells.of_text("running\n")
@@ -80,8 +74,8 @@ simd fn Writer.add_stretch(
   while done < stretch.ticks {
     row = stretch.tick_at(done, segment, @tick)
     @measured.move_to(trace, row.time)
-    measured = @measured.cells_from(row.time)
-    if not measured.is_empty()
+    keys = @measured.keys_from(row.time)
+    if not keys.is_empty()
         and cells.fits(row.setpoint.units)
         and @segment_cell is some(segment_cell)
         and @thousands.move_to(row.time) is some(second) {
@@ -90,24 +84,23 @@ simd fn Writer.add_stretch(
         seconds = min(seconds, segment.steady_until(row.clock) - row.clock)
       }
 
-      count = min(min(stretch.ticks - done, measured.size), ticks_in(seconds, @tick))
+      count = min(min(stretch.ticks - done, keys.size), ticks_in(seconds, @tick))
       shared = Shared {
         thousands: @thousands.cell,
         second,
         segment: segment_cell,
         setpoint: cells.of_temperature(u32(row.setpoint.units), ','),
-        measured_width: @measured.width_at(row.time),
         state: if row.is_held { held } else { running },
       }
 
       out.add_with(
         count * row_room,
-        (edit room) => write_rows(edit room, shared, @tick, measured[..count]),
+        (edit room) => write_rows(edit room, shared, @tick, @measured, keys[..count]),
       )
       done += count
     } else {
       @scratch.clear()
-      write_any_row(edit @scratch, stretch.segment, row, @measured.temperature_at(trace, row.time))
+      write_any_row(edit @scratch, stretch.segment, row, @measured.temperature_at(row.time))
       out.add(@scratch)
       done += 1
     }
@@ -115,15 +108,21 @@ simd fn Writer.add_stretch(
 }
 
 // Returns how many bytes the rows take.
-simd fn write_rows(edit out: [u8], shared: Shared, tick: TickLength, measured: [u64]) -> Size {
-  require out.size >= measured.size * row_room
-  require shared.second + (measured.size - 1) * tick < 1000
+simd fn write_rows(
+  edit out: [u8],
+  shared: Shared,
+  tick: TickLength,
+  measured: Column,
+  keys: [Key],
+) -> Size {
+  require out.size >= keys.size * row_room
+  require shared.second + (keys.size - 1) * tick < 1000
 
   hint.no_inline()
-  if shared.measured_width is some(width) {
-    store_rows(edit out, shared, tick, measured, _ => width)
+  if measured.width is some(width) {
+    store_rows(edit out, shared, tick, measured, keys, _ => width)
   } else {
-    store_rows(edit out, shared, tick, measured, cells.width)
+    store_rows(edit out, shared, tick, measured, keys, cells.width)
   }
 }
 
@@ -132,11 +131,12 @@ inline fn store_rows(
   edit out: [u8],
   shared: Shared,
   tick: TickLength,
-  measured: [u64],
+  measured: Column,
+  keys: [Key],
   width_of: fn(u64) -> Width,
 ) -> Size {
-  require out.size >= measured.size * row_room
-  require shared.second + (measured.size - 1) * tick < 1000
+  require out.size >= keys.size * row_room
+  require shared.second + (keys.size - 1) * tick < 1000
 
   segment = u64(shared.segment) << 32
   ending_at = cells.width(shared.thousands)
@@ -150,9 +150,10 @@ inline fn store_rows(
   for k in 0..32 { start[k] = cell_by_cell[k] }
 
   var at: Size = 0
-  for i, cell in measured {
+  for i, key in keys {
     invariant at <= i * row_room
 
+    cell = measured.palette[key]
     state_at = measured_at + width_of(cell)
     for k in 0..32 { out[at + k] = start[k] }
     out.store_le32(at + ending_at, time_endings[shared.second + i * tick])

@@ -53,8 +53,12 @@ test "the pieces make up the plain listing" (seed: u32) {
 
   step = [1, tick, tick, 3 * tick, 60 * tick][rng.below(5)]
   has_gaps = rng.below(2) == 0
+  outlier = [0, 0, 300, 900][rng.below(4)]
   for i in 0..rng.below(2500) {
-    trace.add(time, Degrees.units(middle - 20 + 2 * rng.below(20) + i % 2))
+    trace.add(
+      time,
+      Degrees.units(middle - 20 + 2 * rng.below(20) + i % 2 + Int(i % 700 == 699) * outlier),
+    )
     time += step + if has_gaps and rng.below(400) == 0 { rng.below(3 * tick) } else { 0 }
   }
 

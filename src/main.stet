@@ -4,7 +4,7 @@ import io
 import system
 import ./bench
 import ./blocks { Block }
-import ./firing { Replay }
+import ./firing { Firing, Replay }
 import ./jumping { Simulator }
 import ./listing
 import ./model { Kiln }
@@ -71,31 +71,36 @@ const trace_piece_bytes = 1 << 18
 const ticks_per_piece = 8192
 const model_ticks_per_piece = 16384
 
-inline fn fold_trace<State: Owned>(
-  file: cli.FileOrDash,
-  take state: State,
-  add: concurrent fn(edit State, take Block),
-) -> State {
-  trace_input.fold(file.path(), trace_piece_bytes, state, add) catch e {
+// Simulates the firing as it reads the trace. Only if it's asked to does it keep the trace and the
+// firing's pauses, which the listing needs.
+fn simulate_trace(
+  schedule: Schedule,
+  log: cli.FileOrDash,
+  tick: TickLength,
+  keeps_all: Bool,
+) -> (Firing, List<Block>) {
+  (simulator, trace) = trace_input.fold(
+    log.path(),
+    trace_piece_bytes,
+    (Simulator(schedule, tick, keeps_all), List<Block>()),
+    (edit state, take block) => {
+      state.0.add(schedule, block)
+      if keeps_all { state.1.push(block) }
+    },
+  ) catch e {
     fail match e {
-      BadLine(line) => bad_input("{file.text()}:{line.number}: {line.problem.message}")
+      BadLine(line) => bad_input("{log.text()}:{line.number}: {line.problem.message}")
       io.Error(error) => bad_input(error.unquoted())
     }
   }
+
+  (simulator.finish(schedule), trace)
 }
 
 fn run(schedule: Schedule, log: cli.FileOrDash, tick: TickLength, options: Run) {
-  // Nothing is printed until all of the trace has been checked, so the listing has to keep it.
+  // Nothing is printed until all of the trace has been checked.
   has_listing = not options.summary
-  (simulator, trace) = fold_trace(
-    log,
-    (Simulator(schedule, tick, has_listing), List<Block>()),
-    (edit state, take block) => {
-      state.0.add(schedule, block)
-      if has_listing { state.1.push(block) }
-    },
-  )
-  firing = simulator.finish(schedule)
+  (firing, trace) = simulate_trace(schedule, log, tick, has_listing)
   if has_listing {
     print(listing.header)
     _ = printing.print_pieces(
@@ -113,7 +118,7 @@ fn run(schedule: Schedule, log: cli.FileOrDash, tick: TickLength, options: Run) 
 }
 
 fn print_comparison(schedule: Schedule, log: cli.FileOrDash, tick: TickLength) {
-  trace = fold_trace(log, List<Block>(), (edit trace, take block) => trace.push(block))
+  (_, trace) = simulate_trace(schedule, log, tick, true)
   print(bench.compare(schedule, trace, tick))
 }
 

@@ -1,121 +1,168 @@
-// The listing's `measured` column: the reading that stands at each tick, going forward.
-import ./blocks { Block, Readings, capacity }
+// The listing's `measured` column: the reading that stands at each tick, going forward. A tick gets
+// a key, which picks its cell from a palette.
+import ./blocks { Block, Count, Index, Readings, capacity }
 import ./cells { Width }
 import ./units { Temperature, TickLength, ticks_in }
 
-// A vector of cells is stored at once, and may reach past the last that's wanted.
-const cells_per_store = 8
+pub type Key = u16 where it < capacity
+
+// A vector of keys is stored at once, and may reach past the last that's wanted.
+const keys_per_store = 16
 
 pub type Column {
+  // Each cell ends with its comma. They all have this width, unless it's none.
+  pub readonly palette: [u64; capacity] = [0; capacity],
+  pub readonly width: Width? = none,
   tick: TickLength,
 
-  // The block that's unpacked, which stands until `block_until`, and the current reading in it.
-  readings: Readings = Readings {},
-  block_until: Size = 0,
-  index: Size = 0,
-  has_cells: Bool = false,
-  width: Width? = none,
-  is_one_per_tick: Bool = false,
-  reading_cells: [u64; capacity] = [0; capacity],
+  // A kiln changes slowly, so a palette of consecutive temperatures serves many blocks.
+  palette_start: i32 = 0,
+  palette_end: i32 = 0,
 
-  // If readings and ticks aren't one to one, these are the cells of the ticks in a short window.
-  tick_cells: [u64; capacity + cells_per_store] = [0; capacity + cells_per_store],
-  window_count: blocks.Count = 0,
+  // The block that's unpacked, which stands until `block_until`, and the current reading in it.
+  source: Source = :past_end,
+  next_block: Size = 0,
+  block_until: Size = 0,
+  readings: Readings = Readings {},
+  reading_keys: [Key; capacity] = [0; capacity],
+  index: Size = 0,
+
+  // If readings and ticks aren't one to one, these are the keys of the ticks in a short window.
+  window_keys: [Key; capacity + keys_per_store] = [0; capacity + keys_per_store],
+  window_count: Count = 0,
   window_until: Size = 0,
   window_index: Size = 0,  // The last reading in the window, which may be ahead of `index`.
 }
 
+type Source = one_per_tick | uneven | too_wide | past_end
+
 pub fn Column.new(tick: TickLength) -> Column { Column { tick } }
 
-// Unpacks the block that covers `time`, unless it's past the end of the trace.
-fn Column.load(edit self, trace: [Block], time: Size) {
-  next = trace.partition_point(block => block.began <= time)
-  block = trace[next - 1]
-  block.unpack(edit @readings)
-  @block_until = trace.get(next)?.began else block.ended
-  @index = 0
-  @window_index = 0
-  @is_one_per_tick = block.is_even() and block.step == @tick
-  @has_cells = cells.fits(block.lowest) and cells.fits(block.highest)
-  if not @has_cells { return }
-  width = cells.width(cells.of_temperature(u32(block.lowest), ','))
-  is_one_width = width == cells.width(cells.of_temperature(u32(block.highest), ','))
-  @width = if is_one_width { width } else { none }
-  make_cells(@readings, edit @reading_cells)
+// Call this before asking about `time`.
+pub inline fn Column.move_to(edit self, trace: [Block], time: Size) {
+  if time >= @block_until { @load(trace, time) }
+  if time >= @window_until and @needs_window(time) { @fill_window(time) }
 }
 
-const lanes = 16
+const first_keys: [Key; capacity] = [0; capacity]
 
-// Goes on to the end of a row of lanes, past `count`.
-simd fn make_cells(readings: Readings, edit made: [u64; capacity]) {
-  for row in 0..readings.count.ceil_div(lanes) {
-    var hundredths = [u32(0); lanes]
-    for k in 0..lanes {
-      hundredths[k] = u32.wrap(readings.hundredths[row * lanes + k])
-    }
-
-    for k in 0..lanes {
-      made[row * lanes + k] = cells.of_temperature(hundredths[k], ',')
-    }
+// Returns the keys of one or more ticks from `time` on, or of none if the temperatures there don't
+// fit in cells.
+pub inline fn Column.keys_from(self, time: Size) -> [Key] {
+  if @source is :past_end { return first_keys[..] }
+  if @source is :too_wide { return first_keys[..0] }
+  if @needs_window(time) {
+    return @window_keys[@window_count - ticks_in(@window_until - time, @tick)..@window_count]
   }
+
+  first = ticks_in(time - @readings.base + 1, @tick) - 1
+  @reading_keys[first..min(@readings.count, first + ticks_in(@block_until - time, @tick))]
 }
 
-// Returns whether a reading covers `time`.
-inline fn Column.reach(edit self, trace: [Block], time: Size) -> Bool {
-  if time < @block_until { return true }
-  if time >= blocks.ended(trace) { return false }
-  @load(trace, time)
-  true
+pub fn Column.temperature_at(edit self, time: Size) -> Temperature? {
+  if @source is :past_end { return none }
+  while @until(@index) <= time { @index += 1 }
+  blocks.temperature(@readings.hundredths[@index])
+}
+
+inline fn Column.needs_window(self, time: Size) -> Bool {
+  @source is :uneven or (@source is :one_per_tick and time > @readings.time(@readings.count - 1))
 }
 
 inline fn Column.until(self, index: Size) -> Size {
   if index + 1 < @readings.count { @readings.time(index + 1) } else { @block_until }
 }
 
-pub fn Column.temperature_at(edit self, trace: [Block], time: Size) -> Temperature? {
-  if not @reach(trace, time) { return none }
-  while @until(@index) <= time { @index += 1 }
-  blocks.temperature(@readings.hundredths[@index])
-}
-
-inline fn Column.needs_window(self, time: Size) -> Bool {
-  not @is_one_per_tick or time > @readings.time(@readings.count - 1)
-}
-
-// Call this before `cells_from`.
-pub inline fn Column.move_to(edit self, trace: [Block], time: Size) {
-  if @reach(trace, time) and time >= @window_until and @needs_window(time) { @fill_window(time) }
-}
-
-const no_readings = [u64(','); capacity]
-
-// Returns the cells of one or more ticks from `time` on, each with its comma, or of none if the
-// temperatures there don't fit in cells.
-pub inline fn Column.cells_from(self, time: Size) -> [u64] {
-  if time >= @block_until { return no_readings[..] }
-  if not @has_cells { return no_readings[..0] }
-  if @needs_window(time) {
-    return @tick_cells[@window_count - ticks_in(@window_until - time, @tick)..@window_count]
+// Unpacks the block that covers `time`.
+fn Column.load(edit self, trace: [Block], time: Size) {
+  if time >= blocks.ended(trace) {
+    @source = :past_end
+    @palette[0] = cells.of_text(",")
+    @width = 1
+    return
   }
 
-  first = ticks_in(time - @readings.base + 1, @tick) - 1
-  @reading_cells[first..min(@readings.count, first + ticks_in(@block_until - time, @tick))]
+  @next_block += 1
+  if trace.get(@next_block) is some(next) and next.began <= time {
+    @next_block = trace.partition_point(block => block.began <= time)
+  }
+
+  if trace.get(@next_block) is some(next) { next.prefetch() }
+  trace.prefetch(@next_block + 2)
+  block = trace[@next_block - 1]
+  block.unpack(edit @readings)
+  @block_until = trace.get(@next_block)?.began else block.ended
+  @index = 0
+  @window_index = 0
+  if not cells.fits(block.lowest) or not cells.fits(block.highest) {
+    @source = :too_wide
+    return
+  }
+
+  @source = if block.is_even() and block.step == @tick { :one_per_tick } else { :uneven }
+  width = width_of(block.lowest)
+  @width = if width == width_of(block.highest) { width } else { none }
+  @choose_keys(block.lowest, block.highest)
 }
 
-// The width of all of those cells, unless they may differ.
-pub fn Column.width_at(self, time: Size) -> Width? {
-  if time >= @block_until { 1 } else { @width }
+fn width_of(hundredths: i32) -> Width { cells.width(cells.of_temperature(u32(hundredths), ',')) }
+
+const lanes = 16
+
+simd fn Column.choose_keys(edit self, lowest: i32, highest: i32) {
+  count = @readings.count
+  if highest - lowest >= capacity {
+    // It's less work to give each reading a cell of its own.
+    make_cells(count, edit @palette, i => @readings.hundredths[i])
+    @palette_end = @palette_start
+    for i in 0..count { @reading_keys[i] = u16(i) }
+    return
+  }
+
+  if lowest < @palette_start or highest >= @palette_end {
+    needed = highest - lowest + 1
+    size = min(2 * needed + lanes, capacity)
+    first = lowest - (size - needed) / 2
+    make_cells(size, edit @palette, i => first +% i32(i))
+    (@palette_start, @palette_end) = (first, first + size)
+  }
+
+  // The palette covers every reading, so the mask only spares the loop a guard.
+  start = @palette_start
+  for i in 0..count {
+    @reading_keys[i] = u16.wrap(@readings.hundredths[i] -% start) & (capacity - 1)
+  }
+}
+
+// Goes on to the end of a row of lanes. A cell means nothing if its temperature doesn't fit.
+inline fn make_cells(count: Count, edit made: [u64; capacity], hundredths_at: fn(Index) -> i32) {
+  for row in 0..count.ceil_div(lanes) {
+    var hundredths = [u32(0); lanes]
+    for k in 0..lanes { hundredths[k] = u32.wrap(hundredths_at(row * lanes + k)) }
+    for k in 0..lanes {
+      made[row * lanes + k] = cells.of_temperature(hundredths[k], ',')
+    }
+  }
 }
 
 simd fn Column.fill_window(edit self, from: Size) {
   var time = from, count: Size = 0, index = @window_index
-  while count < capacity and time < @block_until {
-    while @until(index) <= time { index += 1 }
-    end = min(count + ticks_in(@until(index) - time, @tick), capacity)
-    row = [@reading_cells[index]; cells_per_store]
-    for at in count..end by cells_per_store { @tick_cells[at..at + cells_per_store].copy_from(row) }
-    time += (end - count) * @tick
-    count = end
+  tick = @tick
+  loop {
+    until = @until(index)
+    if time < until {
+      end = min(count + ticks_in(until - time, tick), capacity)
+      key = @reading_keys[index]
+      for at in count..end by keys_per_store {
+        for k in 0..keys_per_store { @window_keys[at + k] = key }
+      }
+
+      time += (end - count) * tick
+      count = end
+      if count == capacity or time >= @block_until { break }
+    }
+
+    index += 1
   }
 
   @window_index = index

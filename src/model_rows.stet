@@ -1,5 +1,6 @@
 // Writes the model's trace, in the format that trace_file reads.
-import ./cells { Buffer, Thousands, time_endings }
+import ./buffers { Buffer }
+import ./cells { Thousands, time_endings }
 import ./model { Piece }
 import ./units { Temperature, TickLength, ticks_in }
 
@@ -10,7 +11,7 @@ const row_room = 20
 
 pub simd fn write(piece: Piece, tick: TickLength, edit out: Buffer) {
   var time = piece.began, thousands = Thousands(), scratch = List<u8>()
-  out.make_room(piece.runs.sum(run => run.ticks) * row_room)
+  out.reserve(piece.runs.sum(run => run.ticks) * row_room)
   for run in piece.runs {
     var left = run.ticks
     while left > 0 {

@@ -14,9 +14,6 @@ pub type Parser {
   packer: Packer = Packer(),
   is_first_row: Bool = true,
   is_whole_file: Bool = true,
-  uniform: uniform_lines.Scanner = uniform_lines.Scanner(),
-  ragged: ragged_lines.Scanner = ragged_lines.Scanner(),
-  scanned: Readings = Readings {},
 }
 
 pub fn Parser.new() -> Parser { Parser {} }
@@ -29,9 +26,9 @@ pub fn Parser.add_lines(edit self, text: [u8]) {
   if @is_whole_file and @lines == 0 and text.starts_with(byte_order_mark) { at = 3 }
 
   // Each time that scanning fails in a row, twice as many lines are read without trying it.
-  var unscanned = 1
+  var unscanned = 1, scanners = Scanners {}
   while at < text.size {
-    if @add_scanned(text, at) is some(size) {
+    if @add_scanned(text, at, edit scanners) is some(size) {
       at += size
       unscanned = 1
       continue
@@ -48,19 +45,26 @@ pub fn Parser.add_lines(edit self, text: [u8]) {
   }
 }
 
+type Scanners {
+  uniform: uniform_lines.Scanner = uniform_lines.Scanner(),
+  ragged: ragged_lines.Scanner = ragged_lines.Scanner(),
+  readings: Readings = Readings {},
+}
+
 // Fewer than this aren't worth a block of their own.
 const min_scanned_lines = 32
 
 // Adds a block of lines from `start` and returns their size, or else does nothing. It
 // leaves anything unusual to `add_line`, which alone says what's wrong with a line.
-fn Parser.add_scanned(edit self, text: [u8], start: Size) -> Size? {
-  var size = @uniform.read(text[start..], edit @scanned)
-  if @scanned.count < min_scanned_lines { size = @ragged.read(text, start, edit @scanned) }
-  if @scanned.count < min_scanned_lines { return none }
-  block = try Block.pack(@scanned)
+fn Parser.add_scanned(edit self, text: [u8], start: Size, edit scanners: Scanners) -> Size? {
+  edit readings = scanners.readings
+  var size = scanners.uniform.read(text[start..], edit readings)
+  if readings.count < min_scanned_lines { size = scanners.ragged.read(text, start, edit readings) }
+  if readings.count < min_scanned_lines { return none }
+  block = try Block.pack(readings)
   if not @can_add(block.began) { return none }
   @packer.add_block(block)
-  @lines += @scanned.count
+  @lines += readings.count
   @is_first_row = false
   size
 }

@@ -2,10 +2,14 @@
 import cores
 import io
 import ./blocks { Block }
+import ./buffers { Buffer }
 import ./problem { Problem }
 import ./trace_file { Parser }
 
 pub data BadLine { number: Size, problem: Problem }
+
+// A file of up to this many pieces is read sooner than the other cores could start.
+const pieces_on_one_core = 4
 
 // Calls `add` with each block in order, and returns the state that it has built up. Reads standard
 // input if there's no path.
@@ -18,7 +22,7 @@ pub inline fn fold<State: Owned>(
   file = if path is some(named) { io.open(named) } else { io.open_stdin() }
   var reading = Reading { parser: Parser(), state }
   size = if file is some(opened) { regular_size(opened) } else { 0 }
-  if file is some(opened) and size > piece_bytes {
+  if file is some(opened) and size > pieces_on_one_core * piece_bytes {
     reading = cores.fold(
       List.filled_by(size.ceil_div(piece_bytes), i => i * piece_bytes),
       :in_order,
@@ -85,18 +89,29 @@ inline fn with_lines<T: Owned, E>(
   // A line begins after a newline, so look for one from the byte before.
   at = max(from - 1, 0)
   last = min(from + count, size) - 1 - at
-  var text = read(file, at, min(last + line_bytes, size - at))
-  start = if from == 0 { 0 } else { text[..last].find_or_end('\n') + 1 }
-  if start > last { return use(text[..0]) }
+  var buffer = buffers.borrow()
+  buffer.reserve(count + line_bytes)
+  read_more(file, at, min(last + line_bytes, size - at), edit buffer)
+  start = if from == 0 { 0 } else { buffer.text()[..last].find_or_end('\n') + 1 }
+  var end = start
+  if start <= last {
+    while not buffer.text()[last..].has('\n') and at + buffer.text().size < size {
+      had = buffer.text().size
+      read_more(file, at + had, min(had, size - at - had), edit buffer)
+    }
 
-  while not text[last..].has('\n') and at + text.size < size {
-    text.append(read(file, at + text.size, min(text.size, size - at - text.size)))
+    end = min(last + buffer.text()[last..].find_or_end('\n') + 1, buffer.text().size)
   }
 
-  use(text[start..min(last + text[last..].find_or_end('\n') + 1, text.size)])
+  result = use(buffer.text()[start..end])
+  buffers.give_back(buffer)
+  result
 }
 
 // As an io.Reader does, this fails with `busy` if the file has become shorter.
-fn read(file: io.File, at: Size, count: Size) -> List<u8> {
-  file.read_exact(at, count) else fail file.error(:busy)
+fn read_more(file: io.File, at: Size, count: Size, edit buffer: Buffer) {
+  buffer.add_with(count, (edit room) => {
+    if file.read_at(at, edit room) < count { fail file.error(:busy) }
+    count
+  })
 }

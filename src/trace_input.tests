@@ -18,11 +18,12 @@ fn parse_file(text: [u8], piece_bytes: Size) -> Parsed {
 }
 
 test "a file is read the same, however it's cut into pieces" (seed: u32, piece_bytes: u8) {
-  text = any_log(seed, 40)
+  text = any_log(seed, 120)
   expect parse_file(text, Int(piece_bytes) + 1) == plain_parse(text)
 }
 
 test "a header or a byte-order mark counts only at the top, wherever a piece begins" {
+  // The blank lines make each file long enough to be read in pieces.
   text = each(
     "# Tuesday\n\n\ntime,probe\n0,20\n5,21",
     "time,probe\n\ntime,probe\n0,20\n",
@@ -30,6 +31,6 @@ test "a header or a byte-order mark counts only at the top, wherever a piece beg
     "\u{feff}0,20\n\u{feff}1,20\n",
     "\n\u{feff}0,20\n",
     "\n\n\n\n5,20\n",
-  )
+  ) + "\n".repeat(100)
   expect parse_file(text, each(1..24)) == plain_parse(text)
 }
