@@ -1,13 +1,14 @@
 // The fast simulator. It crosses a segment with no holdback in one jump, and so too a whole block
 // of readings that are all in the band, or all on one side of it. It takes the blocks as they come,
 // and never looks back at one.
+import masks
 import ./blocks { Block, Readings }
 import ./firing { Firing, Pause, Replay }
 import ./schedule { Schedule }
 import ./segment { Segment }
 import ./ticking { Stepped, Times }
 import ./trace { Trace }
-import ./units { Temperature, TickLength }
+import ./units { Temperature, TickLength, ticks_in }
 
 // The kiln stays from `lowest` to `highest` in the seconds before `until`.
 data Span { lowest: Temperature, highest: Temperature, until: Size }
@@ -57,7 +58,7 @@ inline fn jump_within(
     }
   }
 
-  Jump { ticks: units.ticks_in(seconds, tick), is_held }
+  Jump { ticks: ticks_in(seconds, tick), is_held }
 }
 
 // Between calls it has either finished, or is in a segment with holdback that has time left to run.
@@ -147,10 +148,52 @@ simd fn Simulator.cross_readings(edit self, schedule: Schedule, block: Block) {
     }
 
     if @cross(schedule, span(lowest, highest, readings.until(end - 1))) { continue }
+    if block.is_even() and block.step == @tick {
+      @cross_ticks(schedule, readings, first, readings.until(end - 1))
+      continue
+    }
+
     for i in first..end {
       hundredths = readings.hundredths[i]
       _ = @cross(schedule, span(hundredths, hundredths, readings.until(i)))
     }
+  }
+}
+
+// Crosses a group that has a reading for each tick. Noise at the band's edge holds ticks at random,
+// so for as long as the setpoint is steady it tests them all at once, with no branch.
+inline fn Simulator.cross_ticks(
+  edit self,
+  schedule: Schedule,
+  readings: Readings,
+  first: Size,
+  until: Size,
+) {
+  group = readings.hundredths[first..first + readings_per_group]
+  while @time < until {
+    segment = schedule.segments.get(@firing.times.size) else return
+    band = i32((segment.band else panic("`settle` crosses a segment with no holdback")).units)
+    setpoint = i32(segment.setpoint(@clock).units)
+    (low, high) = (setpoint - band, setpoint + band)
+    outside = masks.bitmask_x16(k => (group[k] < low) | (group[k] > high))
+    done = ticks_in(@time - readings.time(first) + 1, @tick) - 1
+    ticks = ticks_in(min(until - @time, segment.steady_until(@clock) - @clock), @tick)
+    held = (u64(outside) >> done) & ((1 << ticks) - 1)
+    if @keeps_pauses { @add_pauses(held) }
+    @time += ticks * @tick
+    @clock += (ticks - held.count_ones()) * @tick
+    if @clock >= segment.duration { @settle(schedule) }
+  }
+}
+
+// `held` has a bit for each tick from now on.
+inline fn Simulator.add_pauses(edit self, held: u64) {
+  var starts = held & ~(held << 1), ends = ~held & (held << 1)
+  while starts != 0 {
+    began = @time + masks.first_set_bit(starts) * @tick
+    @firing.add_pause(Pause { began, ended: @time + masks.first_set_bit(ends) * @tick })
+    starts = masks.clear_first_set_bit(starts)
+    ends = masks.clear_first_set_bit(ends)
   }
 }
 

@@ -71,6 +71,26 @@ test "jumping equals ticking over many blocks" (plans: List<Plan>, seed: u32, ti
   expect jump_and_expand(schedule, trace, tick) == ticking.step(schedule, trace, tick)
 }
 
+// A Trace would join equal readings, which would no longer be one to a tick, so this packs its own.
+test "jumping equals ticking when there's a reading for each tick" (
+  plans: List<Plan>,
+  seed: u32,
+  tick: Positive,
+) {
+  var rng = random.new(seed), trace = Trace(), packer = blocks.Packer(), time = 0
+  late = rng.below(tick)
+  for i in 0..rng.below(1200) {
+    measured = Degrees.units(rng.below(13))
+    trace.add(time, measured)
+    packer.add(time, measured)
+    time += if i == blocks.capacity - 1 { tick + late } else { tick }
+  }
+
+  schedule = schedule_of(segments_of(plans.repeat(8).first_items(60)))
+  expect expand(schedule, jump(schedule, packer.finish(), tick), tick)
+    == ticking.step(schedule, trace, tick)
+}
+
 fn stretches_of(segment: Segment, trace: Trace) -> List<Stretch> {
   jumped = jump(schedule_of([segment]), blocks.of_trace(trace), 1)
   var stretches = List<Stretch>(), replay = Replay()
