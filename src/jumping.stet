@@ -26,9 +26,9 @@ inline fn jump_within(
   clock: Size,
 ) -> Jump? {
   require time < span.until and clock < segment.duration and span.lowest <= span.highest
-  tested claim never panics
-  tested claim span.lowest < span.highest or result is not none
-  tested claim if result is some(jump) {
+  claim never panics
+  claim span.lowest < span.highest or result is not none
+  claim if result is some(jump) {
     last = (jump.ticks - 1) * tick
     last_clock = if jump.is_held { clock } else { clock + last }
     jump.ticks > 0

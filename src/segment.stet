@@ -61,8 +61,8 @@ pub fn Segment.setpoint(self, clock: Size) -> Temperature {
 // Returns the clock at which the setpoint next moves, or the segment's duration if it doesn't.
 pub fn Segment.steady_until(self, clock: Size) -> Size {
   require clock < @duration
-  tested claim clock < result <= @duration
-  tested claim every later in clock..result { @setpoint(later) == @setpoint(clock) }
+  claim clock < result <= @duration
+  claim every later in clock..result { @setpoint(later) == @setpoint(clock) }
 
   rate = @rate else return @duration
   seconds_to_travel((@setpoint(clock) - @from).abs() + 0.01, rate)
