@@ -37,3 +37,36 @@ ramp to 20 at 0.3/h
 END
 "$PROGRAM" model casting | "$PROGRAM" run casting - --summary > out
 expect_last_line 'total firing time: 2580:38:02'
+
+# The vector code and all the cores, on a noisy log with and without its trailing zeros. The sums
+# are those of what the program printed before it was tuned, when it went a line at a time.
+expect_sum() {
+  sum=$(cksum < "$1")
+  [ "$sum" = "$2" ] || { echo "expected $1 to have the sum '$2', but got '$sum'"; exit 1; }
+}
+
+expect_exit() {
+  expected_code=$1
+  shift
+  code=0
+  "$@" > out 2> err || code=$?
+  [ "$code" = "$expected_code" ] || { echo "$*: exit code $code: $(cat err)"; exit 1; }
+}
+
+"$PROGRAM" model casting > model.csv
+expect_sum model.csv '1289320947 137273660'
+awk -F, 'NR > 1000001 { exit } NR > 1 {
+  seed = (seed * 75 + 74) % 65537
+  printf "%d,%.2f\n", $1, $2 + (seed % 101 - 50) / 100 - ($1 > 700000 ? 4.8 : 0)
+}' model.csv > log.csv
+awk -F, '{ printf "%d,%g\r\n", $1, $2 }' log.csv > trimmed.csv
+for trace in log.csv trimmed.csv; do
+  expect_exit 1 "$PROGRAM" run casting $trace
+  expect_sum out '1680413937 30577828'
+done
+
+# A mistake far into a log has its own line's number, and nothing is printed.
+sed '900000s/^8/7/' log.csv > bad.csv
+expect_exit 2 "$PROGRAM" run casting bad.csv
+[ ! -s out ]
+[ "$(cat err)" = 'kiln: bad.csv:900000: each reading has to be later than the one before' ]
