@@ -8,14 +8,14 @@ import ./firing { Firing, Replay }
 import ./jumping { Simulator }
 import ./listing
 import ./model { Kiln }
+import ./model_rows
+import ./printing { print }
 import ./problem { Problem }
 import ./schedule { Schedule }
 import ./schedule_file
 import ./summary
 import ./trace_input { BadLine }
 import ./units { TickLength }
-import ./model_rows
-import ./printing { print }
 
 // Simulates a kiln's ramp and soak schedule, with holdback.
 data Options {

@@ -1,5 +1,5 @@
-// The kiln's measured temperature over time. Each reading stands until the next one, and nothing is
-// known after the last.
+// The kiln's measured temperature over time, as the plain simulator takes it. Each reading stands
+// until the next one, and nothing is known after the last.
 import ./units { Seconds, Temperature, max_seconds }
 
 // A reading covers the seconds from the end of the one before it, or from 0, up to `until`.
@@ -51,16 +51,6 @@ pub fn Trace.index_at(self, time: Size) -> Size {
   claim @is_index_at(result, time)
 
   @readings.partition_point(reading => reading.until <= time)
-}
-
-// Like `index_at`, but quicker for a caller that's moving forward from the reading at `earlier`.
-pub fn Trace.index_from(self, earlier: Size, time: Size) -> Size {
-  require earlier <= @readings.size and (earlier == 0 or @readings[earlier - 1].until <= time)
-  claim @is_index_at(result, time)
-
-  var index = earlier
-  while index < @readings.size and @readings[index].until <= time { index += 1 }
-  index
 }
 
 pub fn Trace.temperature_at(self, time: Size) -> Temperature? {

@@ -135,7 +135,8 @@ simd fn line_up(
 
 const lanes = 16
 
-// Goes on to the end of a row of lanes, past `count`.
+// Joins digits into pairs, those into fours and those into eights, which are a few vector
+// instructions each. Goes on to the end of a row of lanes, past `count`.
 simd fn add_up(lined_up: [u8; (capacity + 4) * slots], edit readings: Readings) {
   for row in 0..readings.count.ceil_div(lanes) {
     var quads = [i16(0); 4 * lanes]
