@@ -1,6 +1,5 @@
 // The setpoint of every tick, as CSV. It's made in pieces that don't depend on each other, so they
 // can be made on any core, and a long firing takes no more memory than a short one.
-import hint
 import ./blocks { Block }
 import ./buffers { Buffer }
 import ./cells { Thousands, Width, time_endings }
@@ -57,7 +56,7 @@ data Shared { thousands: u64, second: Size, segment: u32, setpoint: u64, state: 
 const held = cells.of_text("held\n")
 const running = cells.of_text("running\n")
 
-simd fn Writer.add_stretch(
+fn Writer.add_stretch(
   edit self,
   segment: Segment,
   trace: [Block],
@@ -107,7 +106,8 @@ simd fn Writer.add_stretch(
   }
 }
 
-// Returns how many bytes the rows take.
+// Returns how many bytes the rows take. Its caller isn't `simd`, so that this isn't inlined there,
+// where its loop would run short of registers.
 simd fn write_rows(
   edit out: [u8],
   shared: Shared,
@@ -118,7 +118,6 @@ simd fn write_rows(
   require out.size >= keys.size * row_room
   require shared.second + (keys.size - 1) * tick < 1000
 
-  hint.no_inline()
   if measured.width is some(width) {
     store_rows(edit out, shared, tick, measured, keys, _ => width)
   } else {
