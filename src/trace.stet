@@ -1,5 +1,6 @@
 // The kiln's measured temperature over time, as the plain simulator takes it. Each reading stands
 // until the next one, and nothing is known after the last.
+import ./logged { Entry, measured_at }
 import ./units { Seconds, Temperature, max_seconds }
 
 // A reading covers the seconds from the end of the one before it, or from 0, up to `until`.
@@ -11,7 +12,17 @@ pub type Trace { pub readonly readings: List<Reading> = [] }
     every i in 0..j { @readings[i].until < @readings[j].until }
   }
 
-pub fn Trace.new() -> Trace { Trace {} }
+// Whether it gives the log's temperature at every second, and none where the log has none.
+pub spec fn Trace.follows(self, log: [Entry]) -> Bool {
+  @end() == logged.end_of(log)
+    and every time: Size { @temperature_at(time)?.units == measured_at(log, time) }
+}
+
+pub fn Trace.new() -> Trace {
+  claim result.follows([])
+
+  Trace {}
+}
 
 // The first second that has no reading.
 pub fn Trace.end(self) -> Size { @readings.last()?.until else 0 }
@@ -23,6 +34,19 @@ pub fn Trace.can_add(self, time: Seconds) -> Bool {
 
 pub fn Trace.add(edit self, time: Seconds, temperature: Temperature) {
   require @can_add(time)
+
+  // The reading is the one found at its time, and the last. The past stays as it was, and the
+  // reading before this one stands until now.
+  claim @temperature_at(time) == temperature and @end() == time + 1
+  claim every earlier in 0..time {
+    @temperature_at(earlier) == (old self).temperature_at(min(earlier, (old self).end() - 1))
+  }
+
+  claim every log: List<Entry> {
+    if (old self).follows(log) {
+      @follows(log + [Entry { time, hundredths: temperature.units }])
+    }
+  }
 
   if not @readings.is_empty() {
     edit last = @readings[@readings.size - 1]
@@ -54,5 +78,10 @@ pub fn Trace.index_at(self, time: Size) -> Size {
 }
 
 pub fn Trace.temperature_at(self, time: Size) -> Temperature? {
+  claim (result is none) == (time >= @end())
+  claim every i, reading in @readings {
+    if @is_index_at(i, time) { result == reading.temperature }
+  }
+
   @readings.get(@index_at(time))?.temperature
 }
