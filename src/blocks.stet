@@ -1,11 +1,16 @@
 // A trace as `run` keeps it: in blocks of a few hundred readings. A block knows its lowest and
 // highest temperature, which is usually all that the simulator needs. The readings themselves are
 // packed into as few bits as that range allows, and evenly spaced times take none.
+import ./layout { Layout, lanes }
+import ./logged { Entry, end_of, is_rising }
 import ./trace { Trace }
-import ./units { Degrees, Seconds, Temperature }
+import ./units { Degrees, Seconds, Temperature, max_seconds }
+
+part proofs/blocks
 
 pub const capacity = 512
 pub type Count = Int where 0 <= it <= capacity
+pub type Index = Int where 0 <= it < capacity
 
 // The first `count` items are readings, each taken `offsets[i]` seconds after `base`.
 pub data Readings {
@@ -22,6 +27,24 @@ pub fn Readings.until(self, index: Size) -> Size {
   if index + 1 < @count { @time(index + 1) } else { @time(index) + 1 }
 }
 
+pub spec fn Readings.log(self) -> [Entry] {
+  opaque
+
+  claim result.size == @count
+  claim every i, entry in result {
+    entry.time == @base + @offsets[i] and entry.hundredths == @hundredths[i]
+  }
+
+  range_list(0, @count).map(i => Entry { time: @base + @offsets[i], hundredths: @hundredths[i] })
+}
+
+// Whether a trace could have these readings.
+spec fn Readings.are_valid(self) -> Bool {
+  (every i in 0..@count { @offsets[i] >= 0 and is_temperature(@hundredths[i]) })
+    and (every i in 1..@count { @offsets[i - 1] < @offsets[i] })
+    and (@count == 0 or @base + @offsets[@count - 1] <= max_seconds)
+}
+
 pub type Block {
   pub readonly began: Seconds,
   pub readonly ended: Size,  // The second after the last reading.
@@ -34,7 +57,17 @@ pub type Block {
 
   // How far each reading is above the lowest, and then how much later it is than `step` would say.
   words: List<u32>,
+  pub readonly log: ProofOnly<List<Entry>>,  // The readings that were packed.
 }
+  // Its times are those of its readings, and its range covers every one of them.
+  claim 0 < @count <= capacity and @log.size == @count and is_rising(@log)
+  claim @began == @log[0].time and @ended == end_of(@log) and @ended <= max_seconds + 1
+  claim is_temperature(@lowest) and is_temperature(@highest)
+  claim every entry in @log { @lowest <= entry.hundredths <= @highest }
+  claim @latest == @log[@count - 1].hundredths
+  claim is_packed(@log, @words, @lowest, @highest, @step, @is_in_tenths)
+
+pub inline fn is_temperature(hundredths: i32) -> Bool { -100_000_000 <= hundredths <= 100_000_000 }
 
 pub fn temperature(hundredths: i32) -> Temperature { Degrees.units(hundredths) }
 
@@ -44,21 +77,36 @@ pub fn ended(trace: [Block]) -> Size { trace.last()?.ended else 0 }
 // How much later the last reading is than it would be if they were all `step` apart.
 fn Block.delay(self) -> Int { @ended - 1 - @began - (Int(@count) - 1) * @step }
 
-fn Block.unit(self) -> i32 {
-  if @is_in_tenths { 10 } else { 1 }
+fn unit(is_in_tenths: Bool) -> i32 {
+  if is_in_tenths { 10 } else { 1 }
 }
 
-fn Block.temperature_layout(self) -> Layout { Layout.of(@count, (@highest - @lowest) / @unit()) }
+pub fn Block.is_even(self) -> Bool {
+  claim never panics
+  claim if result {
+    every i, entry in @log { entry.time == @began + i * @step }
+  }
 
-pub fn Block.is_even(self) -> Bool { @delay() == 0 }
+  proof unfold is_packed(@log, @words, @lowest, @highest, @step, @is_in_tenths)
+  @delay() == 0
+}
 
 // Divides a multiple of ten by ten, with the inverse of five. Any other number, unless it's
 // negative, gives more than `largest_tenth`.
-inline fn tenth(number: i32) -> u32 { (u32.wrap(number) *% 0xcccc_cccd).rotate_right(1) }
+inline fn tenth(number: i32) -> u32 {
+  claim if number >= 0 and result <= largest_tenth { result * 10 == number }
+
+  (u32.wrap(number) *% 0xcccc_cccd).rotate_right(1)
+}
 
 const largest_tenth = u32.max_value() / 10
 
 inline fn Readings.is_in_tenths(self, lowest: i32, highest: i32) -> Bool {
+  proved require is_temperature(lowest) and is_temperature(highest)
+  claim if result {
+    every i in 0..@count { tenth(@hundredths[i] -% lowest) <= largest_tenth }
+  }
+
   // The range settles it for most blocks that aren't.
   if lowest == highest or (highest - lowest) % 10 != 0 { return false }
   var largest: u32 = 0
@@ -66,49 +114,87 @@ inline fn Readings.is_in_tenths(self, lowest: i32, highest: i32) -> Bool {
   largest <= largest_tenth
 }
 
-// Returns none unless the times rise. No offset may be negative.
+// The scanners' readings come here unchecked, so this returns none if a trace couldn't have them.
 pub simd fn Block.pack(readings: Readings) -> Block? {
   require readings.count > 0
+  claim never panics
+  claim (result is not none) == readings.are_valid()
+  claim if result is some(block) { block.log == readings.log() }
 
   count = readings.count
-  var lowest = readings.hundredths[0], highest = lowest, step = i32.max_value()
+  var lowest = readings.hundredths[0], highest = lowest
   for i in 0..count {
+    invariant every j in 0..i { lowest <= readings.hundredths[j] <= highest }
+    invariant if readings.are_valid() { is_temperature(lowest) and is_temperature(highest) }
+
     lowest = min(lowest, readings.hundredths[i])
     highest = max(highest, readings.hundredths[i])
   }
 
+  var step = i32.max_value(), earliest = readings.offsets[0]
   for i in 1..count {
+    invariant every j in 0..i { earliest <= readings.offsets[j] }
+    invariant earliest < 0
+      or every j in 1..i { step <= readings.offsets[j] - readings.offsets[j - 1] }
+    invariant if readings.are_valid() { step > 0 and earliest >= 0 }
+
     step = min(step, readings.offsets[i] -% readings.offsets[i - 1])
+    earliest = min(earliest, readings.offsets[i])
   }
 
-  if step <= 0 { return none }
+  if step <= 0 or earliest < 0 or not is_temperature(lowest) or not is_temperature(highest) {
+    return none
+  }
 
-  var block = Block {
+  last = Seconds.of(readings.base + readings.offsets[count - 1]) else return none
+  spec log = readings.log()
+  proof delays_grow(log, step)
+  is_in_tenths = readings.is_in_tenths(lowest, highest)
+  temperatures = Layout.of(count, (highest - lowest) / unit(is_in_tenths))
+  delays = Layout.of(count, last - readings.time(0) - (count - 1) * step)
+  size = temperatures.size()
+  var words = List.filled(size + delays.size(), u32(0))
+  if is_in_tenths {
+    temperatures.pack(
+      edit words[..size],
+      count,
+      i => i32.wrap(tenth(readings.hundredths[i] -% lowest)),
+    )
+  } else {
+    temperatures.pack(edit words[..size], count, i => readings.hundredths[i] -% lowest)
+  }
+
+  prove every i in 0..count {
+    log[i].hundredths == lowest + temperatures.number(words[..size], i) * unit(is_in_tenths)
+  }
+
+  spec front = words[..size]
+  prove every i in 0..count {
+    readings.offsets[i] -% readings.offsets[0] -% i32(i) *% step == delay_at(log, step, i)
+  }
+
+  delays.pack(
+    edit words[size..],
+    count,
+    i => readings.offsets[i] -% readings.offsets[0] -% i32(i) *% step,
+  )
+  prove words[..size] == front
+  prove is_packed(log, words, lowest, highest, step, is_in_tenths) by {
+    unfold is_packed(log, words, lowest, highest, step, is_in_tenths)
+  }
+
+  Block {
     began: readings.time(0),
-    ended: readings.time(count - 1) + 1,
+    ended: last + 1,
     step,
     lowest,
     highest,
     latest: readings.hundredths[count - 1],
     count: u16(count),
-    is_in_tenths: readings.is_in_tenths(lowest, highest),
-    words: [],
+    is_in_tenths,
+    words,
+    log: proof_only(log),
   }
-
-  temperatures = block.temperature_layout()
-  delays = Layout.of(count, block.delay())
-  block.words = List.filled(temperatures.size() + delays.size(), 0)
-  if block.is_in_tenths {
-    temperatures.pack(edit block.words[..], i => i32.wrap(tenth(readings.hundredths[i] -% lowest)))
-  } else {
-    temperatures.pack(edit block.words[..], i => readings.hundredths[i] -% lowest)
-  }
-
-  delays.pack(
-    edit block.words[temperatures.size()..],
-    i => readings.offsets[i] -% readings.offsets[0] -% i32(i) *% step,
-  )
-  block
 }
 
 // Starts to bring the readings into this core's cache, for a block that will be unpacked soon.
@@ -117,67 +203,26 @@ pub fn Block.prefetch(self) {
 }
 
 pub simd fn Block.unpack(self, edit readings: Readings) {
-  temperatures = @temperature_layout()
+  // It gives back just what was packed.
+  claim never panics
+  claim readings.base == @began and readings.count == @log.size
+  claim every i, entry in @log {
+    readings.base + readings.offsets[i] == entry.time and readings.hundredths[i] == entry.hundredths
+  }
+
+  proof unfold is_packed(@log, @words, @lowest, @highest, @step, @is_in_tenths)
+  scale = unit(@is_in_tenths)
+  temperatures = Layout.of(@count, (@highest - @lowest) / scale)
   delays = Layout.of(@count, @delay())
-  unit = @unit()
+  size = temperatures.size()
   readings.base = @began
   readings.count = @count
-  temperatures.unpack(@words, (i, above) => { readings.hundredths[i] = @lowest +% above *% unit })
-  delays.unpack(@words[temperatures.size()..], (i, delay) => {
-    readings.offsets[i] = i32(i) *% @step +% delay
-  })
-}
-
-// Numbers are packed 16 side by side, so that a row of them is a vector. The last row is filled up
-// with numbers that mean nothing, which is why the arithmetic on rows wraps.
-const lanes = 16
-pub type Index = Int where 0 <= it < capacity
-type Bits = Int where 0 <= it < 32
-data Layout { rows: Int where 0 <= it <= capacity / lanes, bits: Bits }
-
-fn Layout.of(count: Count, largest: Int) -> Layout {
-  Layout { rows: count.ceil_div(lanes), bits: u32(largest).bit_width() }
-}
-
-fn Layout.size(self) -> Size { (@rows * @bits).ceil_div(32) * lanes }
-
-inline fn Layout.pack(self, edit words: [u32], number: fn(Index) -> i32) {
-  if @bits == 0 { return }
-  var word = [u32(0); lanes], used: Bits = 0, at: Size = 0
-  for row in 0..@rows {
-    var numbers = [u32(0); lanes]
-    for k in 0..lanes { numbers[k] = u32.wrap(number(row * lanes + k)) }
-    for k in 0..lanes { word[k] |= numbers[k] <<% used }
-    if used + @bits >= 32 {
-      words[at..at + lanes].copy_from(word)
-      at += lanes
-      for k in 0..lanes { word[k] = numbers[k] >> (32 - used) }
-    }
-
-    used = (used + @bits) % 32
-  }
-
-  if used > 0 { words[at..at + lanes].copy_from(word) }
-}
-
-inline fn Layout.unpack(self, words: [u32], found: fn(Index, i32)) {
-  mask = (u32(1) << @bits) - 1
-  for row in 0..@rows {
-    at = row * @bits / 32 * lanes
-    used = row * @bits % 32
-    var numbers = [u32(0); lanes]
-    if @bits > 0 {
-      word = words[at..at + lanes]
-      for k in 0..lanes { numbers[k] = word[k] >> used }
-    }
-
-    if used + @bits > 32 {
-      word = words[at + lanes..at + 2 * lanes]
-      for k in 0..lanes { numbers[k] |= word[k] <<% (32 - used) }
-    }
-
-    for k in 0..lanes { found(row * lanes + k, i32.wrap(numbers[k] & mask)) }
-  }
+  temperatures.unpack(
+    @words[..size],
+    edit readings.hundredths,
+    (_, above) => @lowest +% above *% scale,
+  )
+  delays.unpack(@words[size..], edit readings.offsets, (i, delay) => i32(i) *% @step +% delay)
 }
 
 // Gathers readings into blocks.

@@ -60,3 +60,21 @@ test "a log with one decimal takes fewer" {
     List.filled_by(capacity, i => (i, Degrees.units(48_200 + i / 10 * 10)))
   expect packed(readings).map(block => block.words.size * 32) == [6 * capacity]
 }
+
+test "readings that no trace could have aren't packed" {
+  var readings = Readings { count: 4 }
+  readings.offsets[..4].copy_from([0, 1, 2, 3])
+  expect Block.pack(readings) is not none
+
+  match each(0..5) {
+    0 => readings.offsets[2] = 1
+    1 => readings.hundredths[1] = 100_000_001
+    2 => readings.hundredths[3] = -100_000_001
+    3 => readings.base = max_seconds - 2
+
+    // Each of these is ahead of the one before it, if the difference wraps.
+    else => readings.offsets[1..4].copy_from([2_000_000_000, -1_000_000_000, 5])
+  }
+
+  expect Block.pack(readings) is none
+}

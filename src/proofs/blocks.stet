@@ -1,0 +1,45 @@
+// What a block's words hold.
+part of blocks
+
+// How much later a reading is than it would be if they were all `step` apart.
+spec fn delay_at(log: [Entry], step: Int, index: Int) -> Int {
+  require 0 <= index < log.size
+
+  log[index].time - log[0].time - index * step
+}
+
+spec fn is_packed(
+  log: [Entry],
+  words: [u32],
+  lowest: i32,
+  highest: i32,
+  step: i32,
+  is_in_tenths: Bool,
+) -> Bool {
+  opaque
+  if not 0 < log.size <= capacity or not 0 <= highest - lowest <= i32.max_value() { return false }
+  delay = delay_at(log, step, log.size - 1)
+  if step <= 0 or not 0 <= delay <= i32.max_value() { return false }
+  temperatures = Layout.of(log.size, (highest - lowest) / unit(is_in_tenths))
+  delays = Layout.of(log.size, delay)
+  size = temperatures.size()
+  words.size == size + delays.size() and every i, entry in log {
+    entry.hundredths == lowest + temperatures.number(words[..size], i) * unit(is_in_tenths)
+      and delay_at(log, step, i) == delays.number(words[size..], i)
+      and 0 <= delay_at(log, step, i) <= delay
+      and entry.time - log[0].time <= i32.max_value()
+  }
+}
+
+proof fn delays_grow(log: [Entry], step: Int) {
+  require log.size > 0 and step > 0
+  require every i in 1..log.size { step <= log[i].time - log[i - 1].time }
+  claim is_rising(log)
+  claim every i in 0..log.size {
+    0 <= delay_at(log, step, i) <= delay_at(log, step, log.size - 1)
+  }
+
+  prove every j in 0..log.size {
+    every i in 0..j + 1 { delay_at(log, step, i) <= delay_at(log, step, j) }
+  }
+}
