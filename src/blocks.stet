@@ -2,7 +2,7 @@
 // highest temperature, which is usually all that the simulator needs. The readings themselves are
 // packed into as few bits as that range allows, and evenly spaced times take none.
 import ./layout { Layout, lanes }
-import ./logged { Entry, end_of, is_rising }
+import ./logged { Entry, end_of, is_rising, measured_at }
 import ./trace { Trace }
 import ./units { Degrees, Seconds, Temperature, max_seconds }
 
@@ -225,28 +225,68 @@ pub simd fn Block.unpack(self, edit readings: Readings) {
   delays.unpack(@words[size..], edit readings.offsets, (i, delay) => i32(i) *% @step +% delay)
 }
 
+// All the readings of some blocks.
+pub spec fn log_of(blocks: [Block]) -> [Entry] {
+  claim end_of(result) == if blocks.size == 0 { 0 } else { blocks[blocks.size - 1].ended }
+  claim (result.size == 0) == (blocks.size == 0)
+  claim blocks.size == 0 or result[0].time == blocks[0].began
+
+  last = blocks.last() else return []
+  log_of(blocks[..blocks.size - 1]) + last.log
+}
+
+pub spec fn are_in_order(blocks: [Block]) -> Bool {
+  every i in 1..blocks.size { blocks[i - 1].ended <= blocks[i].began }
+}
+
+// Whether they're in order from second 0.
+pub spec fn are_a_trace(blocks: [Block]) -> Bool {
+  are_in_order(blocks) and (blocks.size == 0 or blocks[0].began == 0)
+}
+
 // Gathers readings into blocks.
 pub type Packer {
   pub readonly ended: Size = 0,  // The second after the last reading.
   blocks: List<Block> = [],
   pending: Readings = Readings {},
 }
+  claim are_in_order(@blocks) and @pending.are_valid()
+  claim if @pending.count == 0 {
+    ended(@blocks) <= @ended
+  } else {
+    ended(@blocks) <= @pending.base + @pending.offsets[0]
+      and @ended == @pending.base + @pending.offsets[@pending.count - 1] + 1
+  }
 
-pub fn Packer.new() -> Packer { Packer {} }
+// The readings that it has been given, and hasn't yet handed on.
+pub spec fn Packer.log(self) -> [Entry] { log_of(@blocks) + @pending.log() }
+
+pub fn Packer.new() -> Packer {
+  claim result.log() == [] and result.ended == 0
+
+  Packer {}
+}
 
 pub fn Packer.add(edit self, time: Seconds, measured: Temperature) {
   require time >= @ended
+  claim never panics
+  claim @log() == (old self).log() + [Entry { time, hundredths: measured.units }]
+  claim @ended == time + 1
 
   if @pending.count == capacity or time - @pending.base > i32.max_value() { @flush() }
+  spec before = @pending.log()
   if @pending.count == 0 { @pending.base = time }
+  proof offsets_rise(@pending)
   @pending.offsets[@pending.count] = i32(time - @pending.base)
   @pending.hundredths[@pending.count] = i32(measured.units)
   @pending.count += 1
   @ended = time + 1
+  prove @pending.log() == before + [Entry { time, hundredths: measured.units }]
 }
 
 pub fn Packer.add_block(edit self, take block: Block) {
   require block.began >= @ended
+  claim @log() == (old self).log() + block.log and @ended == block.ended
 
   @flush()
   @ended = block.ended
@@ -254,23 +294,43 @@ pub fn Packer.add_block(edit self, take block: Block) {
 }
 
 fn Packer.flush(edit self) {
+  claim never panics
+  claim @pending.count == 0 and log_of(@blocks) == (old self).log() and @ended == old @ended
+
   if @pending.count == 0 { return }
   @blocks.push(Block.pack(@pending) else panic("`add` takes only rising times"))
   @pending.count = 0
 }
 
 // Returns the blocks so far, which may leave out the latest readings.
-pub fn Packer.take_blocks(edit self) -> List<Block> { replace(edit @blocks, []) }
+pub fn Packer.take_blocks(edit self) -> List<Block> {
+  claim log_of(result) + @log() == (old self).log() and are_in_order(result)
+
+  replace(edit @blocks, [])
+}
 
 pub fn Packer.finish(take self) -> List<Block> {
+  claim never panics
+  claim log_of(result) == @log() and are_in_order(result)
+
   @flush()
   @blocks
 }
 
 // The plain simulator takes a Trace, so these two convert.
 pub fn of_trace(trace: Trace) -> List<Block> {
+  claim never panics
+  claim are_a_trace(result) and trace.follows(log_of(result))
+
   var packer = Packer(), time: Size = 0
-  for reading in trace.readings {
+  for i, reading in trace.readings {
+    invariant time == start_of(trace, i) and packer.ended <= time
+    invariant packer.log().size == i and packer.ended == end_of(packer.log())
+    invariant every j in 0..i {
+      packer.log()[j]
+        == Entry { time: start_of(trace, j), hundredths: trace.readings[j].temperature.units }
+    }
+
     packer.add(time, reading.temperature)
     time = reading.until
   }
@@ -279,14 +339,21 @@ pub fn of_trace(trace: Trace) -> List<Block> {
     packer.add(time - 1, last.temperature)
   }
 
+  proof follows_its_own_readings(trace, packer.log())
   packer.finish()
 }
 
 pub fn to_trace(blocks: [Block]) -> Trace {
+  claim result.follows(log_of(blocks))
+
   var trace = Trace(), readings = Readings {}
-  for block in blocks {
+  for at, block in blocks {
+    invariant trace.follows(log_of(blocks[..at]))
+
     block.unpack(edit readings)
     for i in 0..readings.count {
+      invariant trace.follows(log_of(blocks[..at]) + block.log[..i])
+
       trace.add(readings.time(i), temperature(readings.hundredths[i]))
     }
   }

@@ -44,3 +44,18 @@ pub proof fn adding_an_entry(log: [Entry], entry: Entry, time: Int) {
       measured_at(log, min(time, end_of(log) - 1))
     }
 }
+
+// The second at which an entry gives way to the next, or the log ends.
+pub spec fn until_of(log: [Entry], index: Int) -> Int {
+  if 0 <= index + 1 < log.size { log[index + 1].time } else { end_of(log) }
+}
+
+pub proof fn an_entry_stands(log: [Entry], index: Int, time: Int) {
+  require is_rising(log) and 0 <= index < log.size
+  require log[index].time <= time < until_of(log, index)
+  claim measured_at(log, time) == log[index].hundredths
+
+  prove every size in index + 1..log.size + 1 {
+    latest_at(log[..size], time) == log[index].hundredths
+  }
+}

@@ -43,3 +43,39 @@ proof fn delays_grow(log: [Entry], step: Int) {
     every i in 0..j + 1 { delay_at(log, step, i) <= delay_at(log, step, j) }
   }
 }
+
+proof fn offsets_rise(readings: Readings) {
+  require readings.are_valid()
+  claim every i in 0..readings.count { readings.offsets[0] <= readings.offsets[i] }
+}
+
+spec fn start_of(trace: Trace, index: Int) -> Int { trace.readings.get(index - 1)?.until else 0 }
+
+// The log has an entry for each reading, and may have another that says how long the last stands.
+proof fn follows_its_own_readings(trace: Trace, log: [Entry]) {
+  spec count = trace.readings.size
+
+  require count <= log.size <= count + 1 and end_of(log) == trace.end()
+  require every j in 0..count {
+    log[j].time == start_of(trace, j) and log[j].hundredths == trace.readings[j].temperature.units
+  }
+
+  require log.size == count
+    or (count > 0
+      and log[count - 1].time < log[count].time
+      and log[count].hundredths == log[count - 1].hundredths)
+
+  claim trace.follows(log)
+
+  prove is_rising(log)
+  prove every time: Size { trace.temperature_at(time)?.units == measured_at(log, time) } by {
+    if time < trace.end() {
+      index = trace.index_at(time)
+      logged.an_entry_stands(
+        log,
+        if log.size > count and time == log[count].time { count } else { index },
+        time,
+      )
+    }
+  }
+}
