@@ -1,4 +1,5 @@
 // The plain simulator, which steps through every tick. It defines what a firing is.
+import ./course { Course, Setup }
 import ./schedule { Schedule }
 import ./segment { Segment }
 import ./trace { Trace }
@@ -36,6 +37,7 @@ pub fn step_segment(segment: Segment, trace: Trace, tick: TickLength, began: Siz
   // A segment finishes exactly when its full time has run, and doesn't run a tick more.
   spec ran = result.ticks.count(row => not row.is_held) * tick
   claim result.times.is_finished == (ran >= segment.duration) and ran < segment.duration + tick
+  claim every row in result.ticks { row.clock < segment.duration }
 
   // It never goes on without a reading that it needs, and stops early for no other reason.
   claim segment.band is none or every row in result.ticks { row.time < trace.end() }
@@ -45,11 +47,21 @@ pub fn step_segment(segment: Segment, trace: Trace, tick: TickLength, began: Siz
   claim result.times.began == began and result.times.ended == began + result.ticks.size * tick
   claim result.times.paused == result.ticks.count(row => row.is_held) * tick
 
+  // It takes the course that the jumping simulator is proved to take.
+  claim every way: Course {
+    if way.is_of(segment, trace, tick, began) { way.has_stepped(result) }
+  }
+
   var ticks = List<Tick>(), time = began, clock: Size = 0, paused: Size = 0
   while clock < segment.duration {
     invariant time == began + ticks.size * tick
     invariant clock == ticks.count(row => not row.is_held) * tick
       and clock < segment.duration + tick
+    invariant every way: Course {
+      if way.is_of(segment, trace, tick, began) {
+        way.clock_at(time) == clock and way.has_ticks(ticks, time)
+      }
+    }
 
     var is_held = false
     if segment.band is not none {
@@ -84,8 +96,17 @@ pub fn step(schedule: Schedule, trace: Trace, tick: TickLength) -> List<Stepped>
     )
   }
 
+  claim every setup: Setup {
+    if setup.is_of(schedule, trace, tick) { setup.has_steps(result) }
+  }
+
   var firing = List<Stepped>(), time: Size = 0
-  for segment in schedule.segments {
+  for at, segment in schedule.segments {
+    invariant firing.size == at and time == (firing.last()?.times.ended else 0)
+    invariant every setup: Setup {
+      if setup.is_of(schedule, trace, tick) { setup.has_steps(firing) }
+    }
+
     stepped = step_segment(segment, trace, tick, time)
     times = stepped.times
     firing.push(stepped)
