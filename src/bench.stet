@@ -13,11 +13,11 @@ pub fn compare(schedule: Schedule, packed: [Block], tick: TickLength) -> Text {
   ticks = timing.inputs([tick])
   report = timing.run((edit bench) => {
     bench.time("ticking", ticks, length => ticking.step(schedule, trace, length))
-    bench.time("jumping", ticks, length => jumping.jump(schedule, packed, length))
+    bench.time("jumping", ticks, length => jumping.jump(schedule, packed, length, true))
     bench.time(
       "jumping, expanded",
       ticks,
-      length => jumping.expand(schedule, jumping.jump(schedule, packed, length), length),
+      length => jumping.expand(Frozen.of(jumping.jump(schedule, packed, length, true))),
     )
   })
 

@@ -1,58 +1,21 @@
 // What the jumping simulator finds: when each segment began and ended, and when holdback paused the
 // clock. Every tick can be worked out again from those.
-import ./segment { Segment }
-import ./ticking { Tick, Times }
+import ./pauses { Pause }
+import ./schedule { Schedule }
+import ./ticking { Times }
 import ./units { TickLength }
 
-pub data Pause { began: Size, ended: Size }
-
 // `times` stops after a segment that's unfinished.
-pub data Firing { times: List<Times> = [], pauses: List<Pause> = [] }
+pub data Firing {
+  schedule: Schedule,
+  tick: TickLength,
+  times: List<Times>,
+  has_pauses: Bool,  // Whether they were kept.
+  pauses: List<Pause>,
+}
 
 pub fn Firing.ended(self) -> Size { @times.last()?.ended else 0 }
 
-pub fn Firing.is_finished(self) -> Bool { @times.all(times => times.is_finished) }
-
-// Joins pauses that touch. They're in one segment, since a segment's last tick is never held.
-pub fn Firing.add_pause(edit self, pause: Pause) {
-  if @pauses.last() is some(last) and last.ended == pause.began {
-    @pauses[@pauses.size - 1].ended = pause.ended
-  } else {
-    @pauses.push(pause)
-  }
-}
-
-// A run of ticks that are all held, or all not. `time` and `clock` are those of the first.
-pub data Stretch { segment: Size, time: Size, clock: Size, ticks: Size, is_held: Bool }
-
-pub fn Stretch.tick_at(self, index: Size, segment: Segment, tick: TickLength) -> Tick {
-  clock = if @is_held { @clock } else { @clock + index * tick }
-  Tick { time: @time + index * tick, clock, setpoint: segment.setpoint(clock), is_held: @is_held }
-}
-
-// A place in a firing, from which to go through its stretches.
-pub type Replay { pub readonly time: Size = 0, clock: Size = 0, segment: Size = 0, pause: Size = 0 }
-
-pub fn Replay.new() -> Replay { Replay {} }
-
-// Returns the next stretch, cut short at `until`, which has to be the time of a tick.
-pub fn Replay.next(edit self, firing: Firing, tick: TickLength, until: Size) -> Stretch? {
-  if @time >= min(until, firing.ended()) { return none }
-  while firing.times[@segment].ended <= @time {
-    @segment += 1
-    @clock = 0
-  }
-
-  var end = min(until, firing.times[@segment].ended), is_held = false
-  if firing.pauses.get(@pause) is some(pause) {
-    is_held = pause.began <= @time
-    end = min(end, if is_held { pause.ended } else { pause.began })
-    if end == pause.ended { @pause += 1 }
-  }
-
-  ticks = units.ticks_in(end - @time, tick)
-  stretch = Stretch { segment: @segment, time: @time, clock: @clock, ticks, is_held }
-  if not is_held { @clock += end - @time }
-  @time = end
-  stretch
+pub fn Firing.is_finished(self) -> Bool {
+  @times.size == @schedule.segments.size and @times.all(times => times.is_finished)
 }

@@ -3,7 +3,9 @@
 // and never looks back at one.
 import masks
 import ./blocks { Block, Readings }
-import ./firing { Firing, Pause, Replay }
+import ./firing { Firing }
+import ./pauses { Pause, add_pause }
+import ./replay { Replay }
 import ./schedule { Schedule }
 import ./segment { Segment }
 import ./ticking { Stepped, Times }
@@ -63,49 +65,55 @@ inline fn jump_within(
 
 // Between calls it has either finished, or is in a segment with holdback that has time left to run.
 pub type Simulator {
-  tick: TickLength,
-  keeps_pauses: Bool,
-  firing: Firing = Firing {},
-  began: Size = 0,  // When the current segment did.
-  time: Size = 0,
-  clock: Size = 0,
+  schedule: Schedule,
+  progress: Progress,
   latest: i32 = 0,  // The last reading so far, which stands until the next block.
 }
 
-// Only a firing with its pauses can be replayed, but they take memory.
-pub fn Simulator.new(schedule: Schedule, tick: TickLength, keeps_pauses: Bool) -> Simulator {
-  var simulator = Simulator { tick, keeps_pauses }
-  simulator.settle(schedule)
-  simulator
+type Progress {
+  tick: TickLength,
+  keeps_pauses: Bool,
+  times: List<Times> = [],
+  pauses: List<Pause> = [],
+  began: Size = 0,  // When the current segment did.
+  time: Size = 0,
+  clock: Size = 0,
 }
 
-fn Simulator.times(self, is_finished: Bool) -> Times {
+// Only a firing with its pauses can be replayed, but they take memory.
+pub fn Simulator.new(take schedule: Schedule, tick: TickLength, keeps_pauses: Bool) -> Simulator {
+  var progress = Progress { tick, keeps_pauses }
+  progress.settle(schedule)
+  Simulator { schedule, progress }
+}
+
+fn Progress.times_so_far(self, is_finished: Bool) -> Times {
   Times { began: @began, ended: @time, paused: @time - @began - @clock, is_finished }
 }
 
 // Ends the segment if its time has run, and jumps across any that follow and need no reading.
-fn Simulator.settle(edit self, schedule: Schedule) {
-  for segment in schedule.segments[@firing.times.size..] {
+fn Progress.settle(edit self, schedule: Schedule) {
+  for segment in schedule.segments[@times.size..] {
     if segment.band is none {
       @clock = segment.duration.round_up(@tick)
       @time += @clock
     }
 
     if @clock < segment.duration { return }
-    @firing.times.push(@times(true))
+    @times.push(@times_so_far(true))
     @began = @time
     @clock = 0
   }
 }
 
 // Goes as far into the span as it decides the ticks, and returns whether that was all the way.
-inline fn Simulator.cross(edit self, schedule: Schedule, span: Span) -> Bool {
+inline fn Progress.cross(edit self, schedule: Schedule, span: Span) -> Bool {
   while @time < span.until {
-    segment = schedule.segments.get(@firing.times.size) else break
+    segment = schedule.segments.get(@times.size) else break
     jump = jump_within(span, segment, @tick, @time, @clock) else return false
     seconds = jump.ticks * @tick
     if jump.is_held and @keeps_pauses {
-      @firing.add_pause(Pause { began: @time, ended: @time + seconds })
+      add_pause(edit @pauses, Pause { began: @time, ended: @time + seconds })
     }
 
     @time += seconds
@@ -123,10 +131,10 @@ fn span(lowest: i32, highest: i32, until: Size) -> Span {
 }
 
 // The blocks have to come in order, from second 0.
-pub fn Simulator.add(edit self, schedule: Schedule, block: Block) {
-  _ = @cross(schedule, span(@latest, @latest, block.began))
-  if not @cross(schedule, span(block.lowest, block.highest, block.ended)) {
-    @cross_readings(schedule, block)
+pub fn Simulator.add(edit self, block: Block) {
+  _ = @progress.cross(@schedule, span(@latest, @latest, block.began))
+  if not @progress.cross(@schedule, span(block.lowest, block.highest, block.ended)) {
+    @progress.cross_readings(@schedule, block)
   }
 
   @latest = block.latest
@@ -136,7 +144,7 @@ const readings_per_group = 16
 
 // Most of a block that meets the band's edge is still clear of it, so this tries small groups of
 // readings before it goes one at a time.
-simd fn Simulator.cross_readings(edit self, schedule: Schedule, block: Block) {
+simd fn Progress.cross_readings(edit self, schedule: Schedule, block: Block) {
   var readings = Readings {}
   block.unpack(edit readings)
   for first in 0..readings.count by readings_per_group {
@@ -162,7 +170,7 @@ simd fn Simulator.cross_readings(edit self, schedule: Schedule, block: Block) {
 
 // Crosses a group that has a reading for each tick. Noise at the band's edge holds ticks at random,
 // so for as long as the setpoint is steady it tests them all at once, with no branch.
-inline fn Simulator.cross_ticks(
+inline fn Progress.cross_ticks(
   edit self,
   schedule: Schedule,
   readings: Readings,
@@ -171,7 +179,7 @@ inline fn Simulator.cross_ticks(
 ) {
   group = readings.hundredths[first..first + readings_per_group]
   while @time < until {
-    segment = schedule.segments.get(@firing.times.size) else return
+    segment = schedule.segments.get(@times.size) else return
     band = i32((segment.band else panic("`settle` crosses a segment with no holdback")).units)
     setpoint = i32(segment.setpoint(@clock).units)
     (low, high) = (setpoint - band, setpoint + band)
@@ -187,35 +195,43 @@ inline fn Simulator.cross_ticks(
 }
 
 // `held` has a bit for each tick from now on.
-inline fn Simulator.add_pauses(edit self, held: u64) {
+inline fn Progress.add_pauses(edit self, held: u64) {
   var starts = held & ~(held << 1), ends = ~held & (held << 1)
   while starts != 0 {
     began = @time + masks.first_set_bit(starts) * @tick
-    @firing.add_pause(Pause { began, ended: @time + masks.first_set_bit(ends) * @tick })
+    add_pause(edit @pauses, Pause { began, ended: @time + masks.first_set_bit(ends) * @tick })
     starts = masks.clear_first_set_bit(starts)
     ends = masks.clear_first_set_bit(ends)
   }
 }
 
 // Call this when the trace has ended. A segment that's still under way is then unfinished.
-pub fn Simulator.finish(take self, schedule: Schedule) -> Firing {
-  if @firing.times.size < schedule.segments.size { @firing.times.push(@times(false)) }
-  @firing
+pub fn Simulator.finish(take self) -> Firing {
+  last = @progress.times_so_far(false)
+  var times = take @progress.times
+  if times.size < @schedule.segments.size { times.push(last) }
+  Firing {
+    schedule: take @schedule,
+    tick: @progress.tick,
+    times,
+    has_pauses: @progress.keeps_pauses,
+    pauses: take @progress.pauses,
+  }
 }
 
-pub fn jump(schedule: Schedule, trace: [Block], tick: TickLength) -> Firing {
-  var simulator = Simulator(schedule, tick, true)
-  for block in trace { simulator.add(schedule, block) }
-  simulator.finish(schedule)
+pub fn jump(schedule: Schedule, trace: [Block], tick: TickLength, keeps_pauses: Bool) -> Firing {
+  var simulator = Simulator(schedule, tick, keeps_pauses)
+  for block in trace { simulator.add(block) }
+  simulator.finish()
 }
 
 // Writes out every tick of a firing, as the listing does.
-pub fn expand(schedule: Schedule, firing: Firing, tick: TickLength) -> List<Stepped> {
-  var segments = firing.times.map(times => Stepped { times, ticks: [] }), replay = Replay()
-  while replay.next(firing, tick, firing.ended()) is some(stretch) {
-    segment = schedule.segments[stretch.segment]
+pub fn expand(firing: Frozen<Firing>) -> List<Stepped> {
+  var segments = firing.times.map(times => Stepped { times, ticks: [] }), replay = Replay(firing)
+  while replay.next(firing.ended()) is some(stretch) {
+    segment = firing.schedule.segments[stretch.segment]
     edit ticks = segments[stretch.segment].ticks
-    for index in 0..stretch.ticks { ticks.push(stretch.tick_at(index, segment, tick)) }
+    for index in 0..stretch.ticks { ticks.push(stretch.tick_at(index, segment, firing.tick)) }
   }
 
   segments
@@ -225,5 +241,5 @@ pub fn expand(schedule: Schedule, firing: Firing, tick: TickLength) -> List<Step
 pub fn jump_and_expand(schedule: Schedule, trace: Trace, tick: TickLength) -> List<Stepped> {
   tested claim same as ticking.step
 
-  expand(schedule, jump(schedule, blocks.of_trace(trace), tick), tick)
+  expand(Frozen.of(jump(schedule, blocks.of_trace(trace), tick, true)))
 }

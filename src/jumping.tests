@@ -1,5 +1,5 @@
 import random
-import ./firing { Stretch }
+import ./replay { Stretch }
 import ./samples { schedule_of, trace_of }
 import ./units { Band, Degrees, Rate, Temperature }
 
@@ -27,6 +27,15 @@ fn segments_of(plans: [Plan]) -> List<Segment> {
   segments
 }
 
+// `--summary` runs the simulator without its pauses.
+fn expect_plain_summary(schedule: Schedule, trace: Trace, packed: [Block], tick: TickLength) {
+  firing = jump(schedule, packed, tick, false)
+  run = ticking.step(schedule, trace, tick)
+  expect firing.times == run.map(stepped => stepped.times) and firing.pauses.is_empty()
+  expect firing.is_finished()
+    == (run.count(stepped => stepped.times.is_finished) == schedule.segments.size)
+}
+
 test "jumping equals ticking" (
   plans: List<Plan>,
   readings: List<(Positive, Small)>,
@@ -40,6 +49,7 @@ test "jumping equals ticking" (
 
   schedule = schedule_of(segments_of(plans))
   expect jump_and_expand(schedule, trace, tick) == ticking.step(schedule, trace, tick)
+  expect_plain_summary(schedule, trace, blocks.of_trace(trace), tick)
 }
 
 // The kiln wanders after the setpoint, so that blocks lie inside the band, outside it and across
@@ -69,6 +79,7 @@ test "jumping equals ticking over many blocks" (plans: List<Plan>, seed: u32, ti
 
   schedule = schedule_of(segments)
   expect jump_and_expand(schedule, trace, tick) == ticking.step(schedule, trace, tick)
+  expect_plain_summary(schedule, trace, blocks.of_trace(trace), tick)
 }
 
 // A Trace would join equal readings, which would no longer be one to a tick, so this packs its own.
@@ -87,14 +98,16 @@ test "jumping equals ticking when there's a reading for each tick" (
   }
 
   schedule = schedule_of(segments_of(plans.repeat(8).first_items(60)))
-  expect expand(schedule, jump(schedule, packer.finish(), tick), tick)
+  packed = packer.finish()
+  expect expand(Frozen.of(jump(schedule, packed, tick, true)))
     == ticking.step(schedule, trace, tick)
+  expect_plain_summary(schedule, trace, packed, tick)
 }
 
 fn stretches_of(segment: Segment, trace: Trace) -> List<Stretch> {
-  jumped = jump(schedule_of([segment]), blocks.of_trace(trace), 1)
-  var stretches = List<Stretch>(), replay = Replay()
-  while replay.next(jumped, 1, jumped.ended()) is some(stretch) { stretches.push(stretch) }
+  jumped = Frozen.of(jump(schedule_of([segment]), blocks.of_trace(trace), 1, true))
+  var stretches = List<Stretch>(), replay = Replay(jumped)
+  while replay.next(jumped.ended()) is some(stretch) { stretches.push(stretch) }
   stretches
 }
 

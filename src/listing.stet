@@ -3,9 +3,8 @@
 import ./blocks { Block }
 import ./buffers { Buffer }
 import ./cells { Thousands, Width, time_endings }
-import ./firing { Firing, Replay, Stretch }
 import ./measured { Column, Key }
-import ./schedule { Schedule }
+import ./replay { Replay, Stretch }
 import ./segment { Segment }
 import ./ticking { Tick }
 import ./units { Temperature, TickLength, ticks_in }
@@ -16,28 +15,23 @@ pub const header = "seconds,segment,setpoint,measured,state\n"
 pub type Piece { from: Replay, until: Size }
 
 // Cuts off the next piece, of up to `ticks` ticks.
-pub fn next_piece(edit replay: Replay, firing: Firing, tick: TickLength, ticks: Size) -> Piece? {
-  if replay.time >= firing.ended() { return none }
-  piece = Piece { from: replay, until: min(replay.time + ticks * tick, firing.ended()) }
-  while replay.next(firing, tick, piece.until) is not none {}
+pub fn next_piece(edit replay: Replay, ticks: Size) -> Piece? {
+  ended = replay.firing.ended()
+  if replay.time >= ended { return none }
+  piece = Piece { from: replay, until: min(replay.time + ticks * replay.firing.tick, ended) }
+  while replay.next(piece.until) is not none {}
   piece
 }
 
 // The most that five cells take.
 const row_room = 40
 
-pub fn Piece.write(
-  self,
-  schedule: Schedule,
-  trace: [Block],
-  firing: Firing,
-  tick: TickLength,
-  edit out: Buffer,
-) {
+pub fn Piece.write(self, trace: [Block], edit out: Buffer) {
+  tick = @from.firing.tick
   var writer = Writer { tick, measured: Column(tick) }, replay = @from
   out.reserve(ticks_in(@until - replay.time, tick) * row_room)
-  while replay.next(firing, tick, @until) is some(stretch) {
-    writer.add_stretch(schedule.segments[stretch.segment], trace, stretch, edit out)
+  while replay.next(@until) is some(stretch) {
+    writer.add_stretch(@from.firing.schedule.segments[stretch.segment], trace, stretch, edit out)
   }
 }
 

@@ -2,6 +2,7 @@ import random
 import ./jumping
 import ./samples { schedule_of, trace_of }
 import ./ticking
+import ./schedule { Schedule }
 import ./trace { Trace }
 import ./units { Band, Degrees }
 
@@ -21,11 +22,9 @@ fn plain_rows(schedule: Schedule, trace: Trace, tick: TickLength) -> Text {
 fn expect_plain_rows(segments: [Segment], trace: Trace, tick: TickLength, piece_ticks: Size) {
   schedule = schedule_of(segments)
   packed = blocks.of_trace(trace)
-  firing = jumping.jump(schedule, packed, tick)
-  var rows = Buffer(), replay = Replay()
-  while next_piece(edit replay, firing, tick, piece_ticks) is some(piece) {
-    piece.write(schedule, packed, firing, tick, edit rows)
-  }
+  firing = Frozen.of(jumping.jump(schedule, packed, tick, true))
+  var rows = Buffer(), replay = Replay(firing)
+  while next_piece(edit replay, piece_ticks) is some(piece) { piece.write(packed, edit rows) }
 
   expect rows.text().utf8_lossy() == plain_rows(schedule, trace, tick)
 }

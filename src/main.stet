@@ -4,13 +4,14 @@ import io
 import system
 import ./bench
 import ./blocks { Block }
-import ./firing { Firing, Replay }
+import ./firing { Firing }
 import ./jumping { Simulator }
 import ./listing
 import ./model { Kiln }
 import ./model_rows
 import ./printing { print }
 import ./problem { Problem }
+import ./replay { Replay }
 import ./schedule { Schedule }
 import ./schedule_file
 import ./summary
@@ -74,17 +75,17 @@ const model_ticks_per_piece = 16384
 // Simulates the firing as it reads the trace. Only if it's asked to does it keep the trace and the
 // firing's pauses, which the listing needs.
 fn simulate_trace(
-  schedule: Schedule,
+  take schedule: Schedule,
   log: cli.FileOrDash,
   tick: TickLength,
   keeps_all: Bool,
-) -> (Firing, List<Block>) {
+) -> (Frozen<Firing>, List<Block>) {
   (simulator, trace) = trace_input.fold(
     log.path(),
     trace_piece_bytes,
     (Simulator(schedule, tick, keeps_all), List<Block>()),
     (edit state, take block) => {
-      state.0.add(schedule, block)
+      state.0.add(block)
       if keeps_all { state.1.push(block) }
     },
   ) catch e {
@@ -94,24 +95,24 @@ fn simulate_trace(
     }
   }
 
-  (simulator.finish(schedule), trace)
+  (Frozen.of(simulator.finish()), trace)
 }
 
-fn run(schedule: Schedule, log: cli.FileOrDash, tick: TickLength, options: Run) {
+fn run(take schedule: Schedule, log: cli.FileOrDash, tick: TickLength, options: Run) {
   // Nothing is printed until all of the trace has been checked.
   has_listing = not options.summary
   (firing, trace) = simulate_trace(schedule, log, tick, has_listing)
   if has_listing {
     print(listing.header)
     _ = printing.print_pieces(
-      Replay(),
-      (edit replay) => listing.next_piece(edit replay, firing, tick, ticks_per_piece),
-      (piece, edit out) => piece.write(schedule, trace, firing, tick, edit out),
+      Replay(firing),
+      (edit replay) => listing.next_piece(edit replay, ticks_per_piece),
+      (piece, edit out) => piece.write(trace, edit out),
     )
     print("\n")
   }
 
-  print(summary.text(schedule, firing))
+  print(summary.text(firing))
   if not firing.is_finished() {
     fail Failure { cause: :unfinished, message: "the trace ended before the firing did" }
   }

@@ -139,7 +139,7 @@ test "the model's trace is just long enough to finish the schedule" (
   tick = Int(seconds) + 1
   (trace, stall) = fired(Kiln { room: 0, top: 255, time_constant: 20s }, schedule, tick)
   expect stall is none
-  firing = jumping.jump(schedule_of(schedule), blocks.of_trace(trace), tick)
+  firing = jumping.jump(schedule_of(schedule), blocks.of_trace(trace), tick, true)
   expect firing.is_finished()
   if firing.times.last() is some(last) { expect last.ended == trace.end() - 1 + tick }
 }

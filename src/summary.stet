@@ -1,13 +1,12 @@
 // The table of when each segment really began and ended, and the firing's totals.
 import unicode
 import ./firing { Firing }
-import ./schedule { Schedule }
 import ./segment { Segment }
 import ./units { time_text }
 
-pub fn text(schedule: Schedule, firing: Firing) -> Text {
+pub fn text(firing: Firing) -> Text {
   var rows: List<List<Text>> = [["segment", "began", "ended", "paused", "plan"]]
-  for i, segment in schedule.segments {
+  for i, segment in firing.schedule.segments {
     rows.push(match firing.times.get(i) {
       some(times) => [
         "{i + 1}",
