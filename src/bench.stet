@@ -13,7 +13,7 @@ pub fn compare(schedule: Schedule, packed: [Block], tick: TickLength) -> Text {
   ticks = timing.inputs([tick])
   report = timing.run((edit bench) => {
     bench.time("ticking", ticks, length => ticking.step(schedule, trace, length))
-    bench.time("jumping", ticks, length => jumping.jump(schedule, packed, length, true))
+    bench.time("jumping", ticks, length => jumping.jump(schedule, packed, length, true).times)
     bench.time(
       "jumping, expanded",
       ticks,

@@ -20,6 +20,13 @@ pub data Readings {
   hundredths: [i32; capacity] = [0; capacity],
 }
 
+// Whether these are the block's readings.
+pub spec fn Readings.are_of(self, block: Block) -> Bool {
+  @base == block.began and @count == block.log.size and every i, entry in block.log {
+    @base + @offsets[i] == entry.time and @hundredths[i] == entry.hundredths
+  }
+}
+
 pub fn Readings.time(self, index: Size) -> Size { @base + @offsets[index] }
 
 // A reading stands until the next. The last one here is only known to cover its own second.
@@ -89,6 +96,11 @@ pub fn Block.is_even(self) -> Bool {
 
   proof unfold is_packed(@log, @words, @lowest, @highest, @step, @is_in_tenths)
   @delay() == 0
+}
+
+// Whether its readings are the ones that stand in this log, for the seconds that it covers.
+pub spec fn Block.is_in(self, log: [Entry]) -> Bool {
+  every time in @began..@ended { measured_at(log, time) == measured_at(@log, time) }
 }
 
 // Divides a multiple of ten by ten, with the inverse of five. Any other number, unless it's
@@ -205,10 +217,7 @@ pub fn Block.prefetch(self) {
 pub simd fn Block.unpack(self, edit readings: Readings) {
   // It gives back just what was packed.
   claim never panics
-  claim readings.base == @began and readings.count == @log.size
-  claim every i, entry in @log {
-    readings.base + readings.offsets[i] == entry.time and readings.hundredths[i] == entry.hundredths
-  }
+  claim readings.are_of(self)
 
   proof unfold is_packed(@log, @words, @lowest, @highest, @step, @is_in_tenths)
   scale = unit(@is_in_tenths)

@@ -1,12 +1,13 @@
 // What stepping through every tick does, in a form that proofs can follow from any time on. The
 // plain simulator is proved to do just this, and so is the jumping one, so neither proof has to
 // know the other's code.
-import ./logged { Entry, measured_at }
+import ./logged { Entry, end_of, measured_at }
+import ./pauses { Pause, is_paused }
 import ./schedule { Schedule }
 import ./segment { Segment }
 import ./ticking { Stepped, Tick, Times }
 import ./trace { Trace }
-import ./units { TickLength }
+import ./units { TickLength, max_seconds }
 
 part proofs/course
 
@@ -67,6 +68,13 @@ pub spec fn Course.has_stepped(self, stepped: Stepped) -> Bool {
   @has_times(stepped.times) and @has_ticks(stepped.ticks, stepped.times.ended)
 }
 
+// Whether its ticks from `from` up to `until` are held just when these pauses say.
+pub spec fn Course.has_pauses(self, pauses: [Pause], from: Int, until: Int) -> Bool {
+  every time in from..until {
+    if @clock_at(time) is some(clock) { @is_held(time, clock) == is_paused(pauses, time) }
+  }
+}
+
 // All that decides a firing.
 pub spec data Setup { segments: List<Segment>, log: List<Entry>, tick: TickLength }
 
@@ -94,6 +102,11 @@ pub spec fn Setup.starts_with(self, times: [Times]) -> Bool {
 pub spec fn Setup.has_times(self, times: [Times]) -> Bool {
   @starts_with(times)
     and (times.size == @segments.size or (times.last() is some(last) and not last.is_finished))
+}
+
+pub spec fn Setup.has_pauses(self, times: [Times], pauses: [Pause]) -> Bool {
+  times.size <= @segments.size
+    and every i, each in times { @course(times, i).has_pauses(pauses, each.began, each.ended) }
 }
 
 // Whether each of these segments takes its course, from the end of the one before it.

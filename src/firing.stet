@@ -1,21 +1,81 @@
 // What the jumping simulator finds: when each segment began and ended, and when holdback paused the
 // clock. Every tick can be worked out again from those.
-import ./pauses { Pause }
+import ./course { Setup }
+import ./logged { Entry }
+import ./pauses { Pause, are_tidy, is_paused }
 import ./schedule { Schedule }
 import ./ticking { Times }
+import ./trace { Trace }
 import ./units { TickLength }
 
 // `times` stops after a segment that's unfinished.
-pub data Firing {
-  schedule: Schedule,
+pub type Firing {
+  pub readonly schedule: Schedule,
+  pub readonly tick: TickLength,
+  pub readonly times: List<Times>,
+  pub readonly has_pauses: Bool,  // Whether they were kept.
+  pub readonly pauses: List<Pause>,
+  pub readonly log: ProofOnly<List<Entry>>,  // The readings that it was run against.
+}
+  claim is_firing(@setup(), @times, @has_pauses, @pauses)
+
+pub spec fn Firing.setup(self) -> Setup {
+  Setup { segments: @schedule.segments, log: @log, tick: @tick }
+}
+
+pub spec fn is_firing(setup: Setup, times: [Times], has_pauses: Bool, pauses: [Pause]) -> Bool {
+  opaque
+  setup.is_in_range()
+    and setup.has_times(times)
+    and (not has_pauses
+      or (setup.has_pauses(times, pauses)
+        and are_tidy(pauses, setup.tick, course.start_of(times, times.size))))
+}
+
+// Jumping equals ticking. Every firing has the plain simulator's times, whether or not it kept its
+// pauses. If it did, they cover just the ticks that the plain simulator holds.
+pub proof fn jumping_equals_ticking(firing: Firing, trace: Trace) {
+  require trace.follows(firing.log)
+  claim if ticking.step(firing.schedule, trace, firing.tick) returns run {
+    firing.times == run.map(stepped => stepped.times)
+  }
+
+  claim if firing.has_pauses and ticking.step(firing.schedule, trace, firing.tick) returns run {
+    every stepped in run {
+      every row in stepped.ticks { row.is_held == is_paused(firing.pauses, row.time) }
+    }
+  }
+
+  unfold is_firing(firing.setup(), firing.times, firing.has_pauses, firing.pauses)
+  course.stepping_fits(firing.schedule, trace, firing.setup(), firing.times)
+}
+
+pub fn Firing.new(
+  take schedule: Schedule,
   tick: TickLength,
-  times: List<Times>,
-  has_pauses: Bool,  // Whether they were kept.
-  pauses: List<Pause>,
+  take times: List<Times>,
+  has_pauses: Bool,
+  take pauses: List<Pause>,
+  log: ProofOnly<List<Entry>>,
+) -> Firing {
+  proved require is_firing(
+    Setup { segments: schedule.segments, log, tick },
+    times,
+    has_pauses,
+    pauses,
+  )
+
+  Firing { schedule, tick, times, has_pauses, pauses, log }
 }
 
 pub fn Firing.ended(self) -> Size { @times.last()?.ended else 0 }
 
 pub fn Firing.is_finished(self) -> Bool {
+  // It's finished just when every segment of the schedule has had its full time on the clock.
+  claim result == every i, segment in @schedule.segments {
+    @times.get(i) is some(times) and times.ended - times.began - times.paused >= segment.duration
+  }
+
+  proof unfold is_firing(@setup(), @times, @has_pauses, @pauses)
   @times.size == @schedule.segments.size and @times.all(times => times.is_finished)
 }

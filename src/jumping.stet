@@ -3,20 +3,46 @@
 // and never looks back at one.
 import masks
 import ./blocks { Block, Readings }
-import ./firing { Firing }
-import ./pauses { Pause, add_pause }
+import ./course { Course, Setup, start_of }
+import ./firing { Firing, is_firing }
+import ./logged { Entry, end_of, measured_at }
+import ./pauses { Pause, add_held_ticks, add_pause, are_tidy, is_paused }
 import ./replay { Replay }
 import ./schedule { Schedule }
 import ./segment { Segment }
 import ./ticking { Stepped, Times }
 import ./trace { Trace }
-import ./units { Temperature, TickLength, ticks_in }
+import ./units { Temperature, TickLength, max_seconds, ticks_in }
+
+part proofs/jumping
 
 // The kiln stays from `lowest` to `highest` in the seconds before `until`.
 data Span { lowest: Temperature, highest: Temperature, until: Size }
 
 // A run of ticks that are all held, or all not.
 data Jump { ticks: Size, is_held: Bool }
+
+// Whether its ticks are all in the span and the segment, and every temperature in the span's range
+// holds them or not as it says.
+spec fn Jump.is_decided(
+  self,
+  span: Span,
+  segment: Segment,
+  tick: Int,
+  time: Int,
+  clock: Size,
+) -> Bool {
+  last = (@ticks - 1) * tick
+  last_clock = if @is_held { clock } else { clock + last }
+  @ticks > 0
+    and time + last < span.until
+    and last_clock < segment.duration
+    and every later in clock..last_clock + 1 {
+      every measured in span.lowest.units..span.highest.units + 1 {
+        @is_held == segment.holds_back(later, units.Degrees.units(measured))
+      }
+    }
+}
 
 // Returns the ticks from `time` on that the span decides in the same way. Returns none if the first
 // of them depends on where in the span's range the kiln is.
@@ -29,19 +55,9 @@ inline fn jump_within(
 ) -> Jump? {
   require time < span.until and clock < segment.duration and span.lowest <= span.highest
   claim never panics
+  claim terminates
   claim span.lowest < span.highest or result is not none
-  claim if result is some(jump) {
-    last = (jump.ticks - 1) * tick
-    last_clock = if jump.is_held { clock } else { clock + last }
-    jump.ticks > 0
-      and time + last < span.until
-      and last_clock < segment.duration
-      and every later in clock..last_clock + 1 {
-        every measured in span.lowest.units..span.highest.units + 1 {
-          jump.is_held == segment.holds_back(later, units.Degrees.units(measured))
-        }
-      }
-  }
+  claim if result is some(jump) { jump.is_decided(span, segment, tick, time, clock) }
 
   nearest = segment.setpoint(clock).clamp(span.lowest, span.highest)
   is_held = segment.holds_back(clock, nearest)
@@ -63,11 +79,26 @@ inline fn jump_within(
   Jump { ticks: ticks_in(seconds, tick), is_held }
 }
 
-// Between calls it has either finished, or is in a segment with holdback that has time left to run.
 pub type Simulator {
-  schedule: Schedule,
+  pub readonly schedule: Schedule,
   progress: Progress,
-  latest: i32 = 0,  // The last reading so far, which stands until the next block.
+  pub readonly ended: Size = 0,  // The second after the last reading so far.
+  latest: i32 = 0,               // That reading, which stands until the next block.
+}
+  // It has done what stepping would, with all the readings that it has had.
+  claim @progress.is_sound(@schedule) and @progress.has_reached(@schedule, @ended)
+  claim @ended == end_of(@progress.log) and blocks.is_temperature(@latest)
+  claim @ended == 0 or measured_at(@progress.log, @ended - 1) == @latest
+
+pub spec fn Simulator.log(self) -> [Entry] { @progress.log }
+
+pub spec fn Simulator.is_for(
+  self,
+  schedule: Schedule,
+  tick: TickLength,
+  keeps_pauses: Bool,
+) -> Bool {
+  @schedule == schedule and @progress.tick == tick and @progress.keeps_pauses == keeps_pauses
 }
 
 type Progress {
@@ -78,11 +109,17 @@ type Progress {
   began: Size = 0,  // When the current segment did.
   time: Size = 0,
   clock: Size = 0,
+  log: ProofOnly<List<Entry>> = proof_only([]),
 }
 
 // Only a firing with its pauses can be replayed, but they take memory.
 pub fn Simulator.new(take schedule: Schedule, tick: TickLength, keeps_pauses: Bool) -> Simulator {
+  claim never panics
+  claim terminates
+  claim result.is_for(schedule, tick, keeps_pauses) and result.log() == []
+
   var progress = Progress { tick, keeps_pauses }
+  proof starting(progress, schedule)
   progress.settle(schedule)
   Simulator { schedule, progress }
 }
@@ -93,34 +130,60 @@ fn Progress.times_so_far(self, is_finished: Bool) -> Times {
 
 // Ends the segment if its time has run, and jumps across any that follow and need no reading.
 fn Progress.settle(edit self, schedule: Schedule) {
-  for segment in schedule.segments[@times.size..] {
+  proved require @is_sound(schedule) and (@time == @began or @has_holdback(schedule))
+  claim never panics
+  claim terminates
+  claim @is_sound(schedule) and @has_reached(schedule, old @time)
+
+  for at, segment in schedule.segments[@times.size..] {
+    invariant @times.size == old @times.size + at and @time >= old @time
+    invariant @is_sound(schedule) and (@time == @began or @has_holdback(schedule))
+
+    spec before = self
+    proof what_is_known(self, schedule)
     if segment.band is none {
       @clock = segment.duration.round_up(@tick)
       @time += @clock
+      proof running_freely(before, self, schedule)
+      proof what_is_known(self, schedule)
     }
 
     if @clock < segment.duration { return }
+    spec finished = self
     @times.push(@times_so_far(true))
     @began = @time
     @clock = 0
+    proof ending_a_segment(finished, self, schedule)
   }
 }
 
 // Goes as far into the span as it decides the ticks, and returns whether that was all the way.
-inline fn Progress.cross(edit self, schedule: Schedule, span: Span) -> Bool {
+inline fn Progress.cross(edit self, schedule: Schedule, span: Span, from: ProofOnly<Int>) -> Bool {
+  proved require @is_sound(schedule) and @has_reached(schedule, from)
+  proved require span.is_true(@log, from)
+  claim never panics
+  claim terminates
+  claim @is_sound(schedule) and @has_reached(schedule, from)
+  claim if result { @has_reached(schedule, span.until) } else { span.lowest < span.highest }
+
   while @time < span.until {
+    invariant @is_sound(schedule) and @has_reached(schedule, from)
+    decreases max(span.until - @time, 0)
+
     segment = schedule.segments.get(@times.size) else break
+    spec before = self
+    proof what_is_known(self, schedule)
     jump = jump_within(span, segment, @tick, @time, @clock) else return false
     seconds = jump.ticks * @tick
+    proof units.ticks_later(@time, jump.ticks, @tick)
     if jump.is_held and @keeps_pauses {
       add_pause(edit @pauses, Pause { began: @time, ended: @time + seconds })
     }
 
     @time += seconds
-    if not jump.is_held {
-      @clock += seconds
-      if @clock >= segment.duration { @settle(schedule) }
-    }
+    if not jump.is_held { @clock += seconds }
+    proof jumping_a_span(before, self, schedule, span, jump)
+    if @clock >= segment.duration { @settle(schedule) }
   }
 
   true
@@ -130,13 +193,23 @@ fn span(lowest: i32, highest: i32, until: Size) -> Span {
   Span { lowest: blocks.temperature(lowest), highest: blocks.temperature(highest), until }
 }
 
-// The blocks have to come in order, from second 0.
 pub fn Simulator.add(edit self, block: Block) {
-  _ = @progress.cross(@schedule, span(@latest, @latest, block.began))
-  if not @progress.cross(@schedule, span(block.lowest, block.highest, block.ended)) {
+  // The blocks have to come in order, from second 0.
+  require if @ended == 0 { block.began == 0 } else { block.began >= @ended }
+  claim never panics
+  claim terminates
+  claim @log() == (old self).log() + block.log
+
+  spec before = @progress
+  @progress.log = proof_only(@progress.log + block.log)
+  proof reading_a_block(before, @progress, @schedule, block, @latest)
+  _ = @progress.cross(@schedule, span(@latest, @latest, block.began), proof_only(@ended))
+  whole = span(block.lowest, block.highest, block.ended)
+  if not @progress.cross(@schedule, whole, proof_only(block.began)) {
     @progress.cross_readings(@schedule, block)
   }
 
+  @ended = block.ended
   @latest = block.latest
 }
 
@@ -145,25 +218,50 @@ const readings_per_group = 16
 // Most of a block that meets the band's edge is still clear of it, so this tries small groups of
 // readings before it goes one at a time.
 simd fn Progress.cross_readings(edit self, schedule: Schedule, block: Block) {
+  proved require @is_sound(schedule) and @has_reached(schedule, block.began)
+  proved require block.is_in(@log) and end_of(@log) == block.ended
+  claim never panics
+  claim terminates
+  claim @is_sound(schedule) and @has_reached(schedule, block.ended)
+
   var readings = Readings {}
   block.unpack(edit readings)
-  for first in 0..readings.count by readings_per_group {
+  for group in 0..readings.count.ceil_div(readings_per_group) {
+    invariant @is_sound(schedule)
+    invariant @has_reached(
+      schedule,
+      logged.until_of(block.log, min(group * readings_per_group, readings.count) - 1),
+    )
+
+    first = group * readings_per_group
     end = min(first + readings_per_group, readings.count)
     var lowest = block.highest, highest = block.lowest
-    for hundredths in readings.hundredths[first..end] {
-      lowest = min(lowest, hundredths)
-      highest = max(highest, hundredths)
+    for i in first..end {
+      invariant block.lowest <= lowest <= block.highest and block.lowest <= highest <= block.highest
+      invariant every j in first..i { lowest <= block.log[j].hundredths <= highest }
+
+      lowest = min(lowest, readings.hundredths[i])
+      highest = max(highest, readings.hundredths[i])
     }
 
-    if @cross(schedule, span(lowest, highest, readings.until(end - 1))) { continue }
+    until = readings.until(end - 1)
+    proof a_span_of_readings(block, @log, first, end, span(lowest, highest, until))
+    if @cross(schedule, span(lowest, highest, until), proof_only(block.log[first].time)) {
+      continue
+    }
+
     if block.is_even() and block.step == @tick {
-      @cross_ticks(schedule, readings, first, readings.until(end - 1))
+      proof a_reading_for_each_tick(block, @log, readings, first, end)
+      @cross_ticks(schedule, readings, first, until)
       continue
     }
 
     for i in first..end {
-      hundredths = readings.hundredths[i]
-      _ = @cross(schedule, span(hundredths, hundredths, readings.until(i)))
+      invariant @is_sound(schedule) and @has_reached(schedule, logged.until_of(block.log, i - 1))
+
+      reading = span(readings.hundredths[i], readings.hundredths[i], readings.until(i))
+      proof a_span_of_readings(block, @log, i, i + 1, reading)
+      _ = @cross(schedule, reading, proof_only(block.log[i].time))
     }
   }
 }
@@ -177,51 +275,90 @@ inline fn Progress.cross_ticks(
   first: Size,
   until: Size,
 ) {
+  proved require is_group(readings, first, until, @log, @tick)
+  proved require @is_sound(schedule)
+    and @has_reached(schedule, readings.base + readings.offsets[first])
+  claim never panics
+  claim terminates
+  claim @is_sound(schedule) and @has_reached(schedule, until)
+
   group = readings.hundredths[first..first + readings_per_group]
   while @time < until {
+    invariant @is_sound(schedule)
+      and @has_reached(schedule, readings.base + readings.offsets[first])
+    decreases max(until - @time, 0)
+
     segment = schedule.segments.get(@times.size) else return
+    spec before = self
+    proof what_is_known(self, schedule)
     band = i32((segment.band else panic("`settle` crosses a segment with no holdback")).units)
     setpoint = i32(segment.setpoint(@clock).units)
     (low, high) = (setpoint - band, setpoint + band)
     outside = masks.bitmask_x16(k => (group[k] < low) | (group[k] > high))
     done = ticks_in(@time - readings.time(first) + 1, @tick) - 1
     ticks = ticks_in(min(until - @time, segment.steady_until(@clock) - @clock), @tick)
-    held = (u64(outside) >> done) & ((1 << ticks) - 1)
-    if @keeps_pauses { @add_pauses(held) }
+    prove done + ticks <= readings_per_group
+    held = bits_from(outside, done, ticks)
+    prove every k in 0..ticks { measured_at(@log, @time + k * @tick) == group[done + k] } by {
+      a_tick_in_a_group(readings, first, until, @log, @tick, @time + k * @tick, done + k)
+    }
+
+    prove holds_as_masked(@course(schedule), @time, @clock, ticks, held)
+    if @keeps_pauses {
+      add_held_ticks(edit @pauses, held, @time, @tick, proof_only(ticks))
+    }
+
     @time += ticks * @tick
     @clock += (ticks - held.count_ones()) * @tick
+    proof crossing_a_mask(before, self, schedule, ticks, held)
     if @clock >= segment.duration { @settle(schedule) }
   }
 }
 
-// `held` has a bit for each tick from now on.
-inline fn Progress.add_pauses(edit self, held: u64) {
-  var starts = held & ~(held << 1), ends = ~held & (held << 1)
-  while starts != 0 {
-    began = @time + masks.first_set_bit(starts) * @tick
-    add_pause(edit @pauses, Pause { began, ended: @time + masks.first_set_bit(ends) * @tick })
-    starts = masks.clear_first_set_bit(starts)
-    ends = masks.clear_first_set_bit(ends)
-  }
+inline fn bits_from(mask: u16, first: Size, count: Size) -> u64 {
+  proved require first + count <= 16
+  claim never panics
+  claim result < 1 << count and result.count_ones() <= count
+  claim every k in 0..count { has_bit(result, k) == has_bit(mask, first + k) }
+
+  (u64(mask) >> first) & ((1 << count) - 1)
 }
 
 // Call this when the trace has ended. A segment that's still under way is then unfinished.
 pub fn Simulator.finish(take self) -> Firing {
-  last = @progress.times_so_far(false)
-  var times = take @progress.times
-  if times.size < @schedule.segments.size { times.push(last) }
-  Firing {
-    schedule: take @schedule,
-    tick: @progress.tick,
-    times,
-    has_pauses: @progress.keeps_pauses,
-    pauses: take @progress.pauses,
+  claim never panics
+  claim terminates
+  claim @is_for(result.schedule, result.tick, result.has_pauses) and result.log == @log()
+
+  Simulator { schedule, progress: reached, .. } = take self
+  var progress = reached
+  spec before = progress
+  proof what_is_known(progress, schedule)
+  if progress.times.size < schedule.segments.size {
+    progress.times.push(progress.times_so_far(false))
   }
+
+  proof finishing(before, schedule, progress.times)
+  Progress { tick, keeps_pauses, times, pauses, log, .. } = take progress
+  Firing(schedule, tick, times, keeps_pauses, pauses, log)
 }
 
 pub fn jump(schedule: Schedule, trace: [Block], tick: TickLength, keeps_pauses: Bool) -> Firing {
+  require trace.is_empty() or trace[0].began == 0
+  require every i in 1..trace.size { trace[i - 1].ended <= trace[i].began }
+  claim never panics
+  claim terminates
+  claim result.schedule == schedule and result.tick == tick and result.has_pauses == keeps_pauses
+  claim result.log == blocks.log_of(trace)
+
   var simulator = Simulator(schedule, tick, keeps_pauses)
-  for block in trace { simulator.add(block) }
+  for at, block in trace {
+    invariant simulator.is_for(schedule, tick, keeps_pauses)
+    invariant simulator.log() == blocks.log_of(trace[..at])
+
+    simulator.add(block)
+  }
+
   simulator.finish()
 }
 

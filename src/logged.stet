@@ -59,3 +59,43 @@ pub proof fn an_entry_stands(log: [Entry], index: Int, time: Int) {
     latest_at(log[..size], time) == log[index].hundredths
   }
 }
+
+// More readings leave the past alone, and the last of the past stands until the first of them.
+pub proof fn adding_entries(log: [Entry], more: [Entry]) {
+  require more.size > 0 and is_rising(more) and more[0].time >= end_of(log)
+  decreases more.size
+  claim every time in 0..end_of(more) {
+    measured_at(log + more, time)
+      == if time < more[0].time {
+        measured_at(log, min(time, end_of(log) - 1))
+      } else {
+        measured_at(more, time)
+      }
+  }
+
+  front = more[..more.size - 1]
+  last = more[more.size - 1]
+  prove more == front + [last] and log + more == (log + front) + [last]
+  if more.size > 1 { adding_entries(log, front) }
+}
+
+// Whether the kiln is known to be in this range for all of these seconds.
+pub spec fn stays_within(log: [Entry], from: Int, until: Int, lowest: Int, highest: Int) -> Bool {
+  every time in from..until {
+    measured_at(log, time) is some(measured) and lowest <= measured <= highest
+  }
+}
+
+pub proof fn entries_in_a_range(log: [Entry], first: Int, end: Int, lowest: Int, highest: Int) {
+  require is_rising(log) and 0 <= first < end <= log.size
+  require every i in first..end { lowest <= log[i].hundredths <= highest }
+  decreases end
+  claim stays_within(log, log[first].time, until_of(log, end - 1), lowest, highest)
+
+  if end > first + 1 { entries_in_a_range(log, first, end - 1, lowest, highest) }
+  prove every time in log[end - 1].time..until_of(log, end - 1) {
+    measured_at(log, time) == log[end - 1].hundredths
+  } by {
+    an_entry_stands(log, end - 1, time)
+  }
+}

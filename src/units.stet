@@ -27,6 +27,11 @@ pub inline fn ticks_in(seconds: Size, tick: TickLength) -> Size {
   if tick == 1 { seconds } else if seconds <= tick { 1 } else { seconds.ceil_div(tick) }
 }
 
+pub proof fn ticks_later(time: Int, ticks: Int, tick: TickLength) {
+  require time % tick == 0
+  claim (time + ticks * tick) % tick == 0
+}
+
 pub fn parse_temperature(text: Str) -> Temperature? { Temperature.of(try Degrees.read(text)) }
 
 // Appends what "{temperature}" would, without making a Text for each of millions of ticks.

@@ -55,3 +55,126 @@ proof fn the_same_segments(setup: Setup, times: [Times], run: [Stepped], count: 
     only_one_ending(last, times[count - 1], run[count - 1].times)
   }
 }
+
+// A clock that's known is known on a tick, and not far past the segment's end or the log's.
+pub proof fn limits_of_a_clock(course: Course, time: Int) {
+  require course.clock_at(time) is not none
+  decreases max(time - course.began, 0)
+
+  spec clock = course.clock_at(time) else 0
+  claim time >= course.began and (course.began % course.tick != 0 or time % course.tick == 0)
+  claim clock == 0
+    or (course.segment.duration > 0 and clock < course.segment.duration + course.tick)
+  claim if course.segment.band is none {
+    clock == time - course.began
+  } else {
+    time == course.began or time < end_of(course.log) + course.tick
+  }
+
+  unfold course.clock_at(time)
+  if time > course.began {
+    limits_of_a_clock(course, time - course.tick)
+    if course.began % course.tick == 0 { units.ticks_later(time - course.tick, 1, course.tick) }
+  }
+}
+
+// No segment ends later than this, so no time overflows.
+const longest_tick = 86_400
+const latest_release = max_seconds + 1 + longest_tick
+pub const latest_time = latest_release + max_seconds * longest_tick
+
+spec fn planned(segments: [Segment]) -> Int { segments.sum(segment => segment.duration) }
+
+pub spec fn Setup.is_in_range(self) -> Bool {
+  planned(@segments) <= max_seconds and end_of(@log) <= max_seconds + 1
+}
+
+proof fn limit_of_a_start(setup: Setup, times: [Times], index: Int) {
+  require setup.is_in_range() and setup.starts_with(times) and 0 <= index <= times.size
+  decreases index
+  claim start_of(times, index) % setup.tick == 0
+  claim start_of(times, index) <= latest_release + planned(setup.segments[..index]) * longest_tick
+
+  if index > 0 {
+    limit_of_a_start(setup, times, index - 1)
+    limits_of_a_clock(setup.course(times, index - 1), times[index - 1].ended)
+  }
+}
+
+pub proof fn limit_of_a_time(setup: Setup, times: [Times], index: Int, time: Int) {
+  require setup.is_in_range() and setup.starts_with(times)
+  require 0 <= index <= times.size and index < setup.segments.size
+  require setup.course(times, index).clock_at(time) is not none
+  claim 0 <= time <= latest_time and time % setup.tick == 0
+  claim setup.segments[index].duration <= max_seconds
+
+  limit_of_a_start(setup, times, index)
+  limits_of_a_clock(setup.course(times, index), time)
+  prove planned(setup.segments[..index + 1]) <= planned(setup.segments)
+}
+
+pub proof fn ends_rise(setup: Setup, times: [Times]) {
+  require setup.starts_with(times)
+  claim every each in times { each.began <= each.ended <= start_of(times, times.size) }
+
+  prove every j in 0..times.size {
+    every i in 0..j + 1 { times[i].ended <= times[j].ended }
+  }
+}
+
+// A run of ticks that are all held, or all not, moves the clock as one jump does.
+pub proof fn steady_ticks(course: Course, time: Int, clock: Int, ticks: Int, is_held: Bool) {
+  require course.clock_at(time) == clock and ticks >= 0
+  require every at in time..time + (ticks - 1) * course.tick + 1 {
+    course.is_held(at, if is_held { clock } else { clock + at - time }) == is_held
+  }
+
+  decreases ticks
+  claim course.clock_at(time + ticks * course.tick)
+    == if is_held { clock } else { clock + ticks * course.tick }
+  claim every at in time..time + ticks * course.tick {
+    if course.clock_at(at) is some(then) { course.is_held(at, then) == is_held }
+  }
+
+  if ticks > 0 {
+    steady_ticks(course, time, clock, ticks - 1, is_held)
+    last = time + (ticks - 1) * course.tick
+    next_tick(course, last, if is_held { clock } else { clock + last - time })
+    no_tick_between(course, last)
+  }
+}
+
+pub proof fn no_tick_between(course: Course, time: Int) {
+  require course.clock_at(time) is not none
+  claim every at in time + 1..time + course.tick { course.clock_at(at) is none } by {
+    if course.clock_at(at) is not none { a_later_tick(course, time, at) }
+  }
+}
+
+// Readings from later on change none of the ticks so far.
+pub proof fn a_longer_log(course: Course, log: [Entry], until: Int) {
+  spec longer = Course { ..course, log }
+
+  require course.clock_at(until) is not none and course.began >= 0
+  require every time in 0..end_of(course.log) {
+    measured_at(log, time) == measured_at(course.log, time)
+  }
+
+  decreases max(until - course.began, 0)
+
+  claim longer.clock_at(until) == course.clock_at(until)
+  claim every time in course.began..until {
+    longer.clock_at(time) == course.clock_at(time)
+      and if course.clock_at(time) is some(clock) {
+        longer.is_held(time, clock) == course.is_held(time, clock)
+      }
+  }
+
+  unfold course.clock_at(until)
+  unfold longer.clock_at(until)
+  if until > course.began {
+    a_longer_log(course, log, until - course.tick)
+    no_tick_between(course, until - course.tick)
+    no_tick_between(longer, until - course.tick)
+  }
+}

@@ -1,0 +1,493 @@
+// Why jumping equals ticking. `is_sound` says that the simulator is somewhere on the course that
+// stepping takes, and there's a lemma for each way in which it moves on.
+part of jumping
+
+spec fn Progress.setup(self, schedule: Schedule) -> Setup {
+  Setup { segments: schedule.segments, log: @log, tick: @tick }
+}
+
+spec fn Progress.course(self, schedule: Schedule) -> Course {
+  require @times.size < schedule.segments.size
+
+  Course { segment: schedule.segments[@times.size], log: @log, tick: @tick, began: @began }
+}
+
+// Whether these are the times and the pauses of some segments that have finished.
+spec fn is_past(setup: Setup, times: [Times], keeps_pauses: Bool, pauses: [Pause]) -> Bool {
+  opaque
+  setup.is_in_range()
+    and setup.starts_with(times)
+    and (every each in times { each.is_finished })
+    and (not keeps_pauses or setup.has_pauses(times, pauses))
+}
+
+spec fn Progress.is_sound(self, schedule: Schedule) -> Bool {
+  opaque
+
+  claim if result { @times.size <= schedule.segments.size }
+
+  if @times.size > schedule.segments.size or @began != start_of(@times, @times.size) {
+    return false
+  }
+
+  if not is_past(@setup(schedule), @times, @keeps_pauses, @pauses) { return false }
+  if @keeps_pauses and not are_tidy(@pauses, @tick, @time) { return false }
+  if @times.size == schedule.segments.size { return @time == @began and @clock == 0 }
+  @course(schedule).clock_at(@time) == @clock
+    and (not @keeps_pauses or @course(schedule).has_pauses(@pauses, @began, @time))
+}
+
+spec fn Progress.has_holdback(self, schedule: Schedule) -> Bool {
+  schedule.segments.get(@times.size) is some(segment) and segment.band is not none
+}
+
+// Whether it has finished, or else has got to `time` and needs a reading to go on.
+spec fn Progress.has_reached(self, schedule: Schedule, time: Int) -> Bool {
+  segment = schedule.segments.get(@times.size) else return true
+  @time >= time and segment.band is not none and @clock < segment.duration
+}
+
+// Whether the kiln really is in the span's range, from `from` on.
+spec fn Span.is_true(self, log: [Entry], from: Int) -> Bool {
+  @lowest <= @highest
+    and @until <= max_seconds + 1
+    and logged.stays_within(log, from, @until, @lowest.units, @highest.units)
+}
+
+proof fn starting(progress: Progress, schedule: Schedule) {
+  require progress.times == [] and progress.pauses == [] and progress.log == []
+  require progress.began == 0 and progress.time == 0 and progress.clock == 0
+  claim progress.is_sound(schedule)
+
+  prove is_past(progress.setup(schedule), progress.times, progress.keeps_pauses, progress.pauses)
+
+  if schedule.segments.size > 0 { course.first_tick(progress.course(schedule)) }
+}
+
+// What the code needs to know, so as not to panic.
+proof fn what_is_known(progress: Progress, schedule: Schedule) {
+  require progress.is_sound(schedule)
+  claim progress.began + progress.clock <= progress.time
+  claim not progress.keeps_pauses or are_tidy(progress.pauses, progress.tick, progress.time)
+  claim if schedule.segments.get(progress.times.size) is some(segment) {
+    progress.time <= course.latest_time
+      and progress.time % progress.tick == 0
+      and segment.duration <= max_seconds
+  }
+
+  unfold progress.is_sound(schedule)
+  unfold is_past(progress.setup(schedule), progress.times, progress.keeps_pauses, progress.pauses)
+  if progress.times.size < schedule.segments.size {
+    course.limit_of_a_time(
+      progress.setup(schedule),
+      progress.times,
+      progress.times.size,
+      progress.time,
+    )
+  }
+}
+
+// Whether it's in the same segment, with the same readings, and has left its earlier pauses alone.
+spec fn Progress.goes_on_from(self, before: Progress) -> Bool {
+  @tick == before.tick
+    and @keeps_pauses == before.keeps_pauses
+    and @log == before.log
+    and @times == before.times
+    and @began == before.began
+    and @time >= before.time
+    and (not @keeps_pauses or every time in 0..before.time {
+      is_paused(@pauses, time) == is_paused(before.pauses, time)
+    })
+}
+
+proof fn going_on(before: Progress, after: Progress, schedule: Schedule) {
+  require before.is_sound(schedule) and before.times.size < schedule.segments.size
+  require after.goes_on_from(before) and before.course(schedule).clock_at(after.time) == after.clock
+  require not before.keeps_pauses
+    or (are_tidy(after.pauses, before.tick, after.time)
+      and before.course(schedule).has_pauses(after.pauses, before.time, after.time))
+  claim after.is_sound(schedule)
+
+  setup = before.setup(schedule)
+  unfold before.is_sound(schedule)
+  unfold is_past(setup, before.times, before.keeps_pauses, before.pauses)
+  course.ends_rise(setup, before.times)
+  prove is_past(setup, before.times, before.keeps_pauses, after.pauses) by {
+    unfold is_past(setup, before.times, before.keeps_pauses, after.pauses)
+  }
+
+  unfold after.is_sound(schedule)
+}
+
+// Whether it has gone on by some ticks that are all held, or all not.
+spec fn Progress.has_jumped(self, before: Progress, ticks: Int, is_held: Bool) -> Bool {
+  @goes_on_from(before)
+    and @time == before.time + ticks * @tick
+    and @clock == (if is_held { before.clock } else { before.clock + ticks * @tick })
+    and (not @keeps_pauses
+      or (are_tidy(@pauses, @tick, @time)
+        and every time in before.time..@time { is_paused(@pauses, time) == is_held }))
+}
+
+proof fn running_freely(before: Progress, after: Progress, schedule: Schedule) {
+  require before.is_sound(schedule) and before.times.size < schedule.segments.size
+
+  spec segment = schedule.segments[before.times.size]
+
+  require segment.band is none and before.time == before.began
+  require after == Progress { ..before, time: after.time, clock: after.clock }
+  require after.clock % before.tick == 0 and after.clock < segment.duration + before.tick
+  require after.time == before.time + after.clock
+
+  claim after.is_sound(schedule)
+
+  unfold before.is_sound(schedule)
+  course.steady_ticks(before.course(schedule), before.time, 0, after.clock / before.tick, false)
+  going_on(before, after, schedule)
+}
+
+proof fn jumping_a_span(
+  before: Progress,
+  after: Progress,
+  schedule: Schedule,
+  span: Span,
+  jump: Jump,
+) {
+  require before.is_sound(schedule) and before.has_holdback(schedule)
+  require span.is_true(before.log, before.time)
+  require jump.is_decided(
+    span,
+    schedule.segments[before.times.size],
+    before.tick,
+    before.time,
+    before.clock,
+  )
+  require after.has_jumped(before, jump.ticks, jump.is_held)
+  claim after.is_sound(schedule)
+
+  way = before.course(schedule)
+  unfold before.is_sound(schedule)
+  prove every at in before.time..before.time + (jump.ticks - 1) * before.tick + 1 {
+    way.is_held(at, if jump.is_held { before.clock } else { before.clock + at - before.time })
+      == jump.is_held
+  } by {
+    later = if jump.is_held { before.clock } else { before.clock + at - before.time }
+    measured = measured_at(before.log, at) else 0
+    prove span.lowest.units <= measured <= span.highest.units
+    prove jump.is_held == way.segment.holds_back(later, units.Degrees.units(measured))
+  }
+
+  course.steady_ticks(way, before.time, before.clock, jump.ticks, jump.is_held)
+  going_on(before, after, schedule)
+}
+
+// Whether `times` is the list so far, and then the current segment's.
+spec fn Progress.closes_with(self, times: [Times], is_finished: Bool) -> Bool {
+  times.size == @times.size + 1
+    and (every i, each in @times { times[i] == each })
+    and times[@times.size].began == @began
+    and times[@times.size].ended == @time
+    and times[@times.size].paused == @time - @began - @clock
+    and times[@times.size].is_finished == is_finished
+}
+
+proof fn closing(progress: Progress, schedule: Schedule, times: [Times]) {
+  spec setup = progress.setup(schedule)
+
+  require progress.is_sound(schedule) and progress.times.size < schedule.segments.size
+  require progress.course(schedule).is_held(progress.time, progress.clock) is none
+  require progress.closes_with(
+    times,
+    progress.clock >= schedule.segments[progress.times.size].duration,
+  )
+
+  claim setup.is_in_range() and setup.starts_with(times)
+  claim every each in progress.times { each.is_finished }
+  claim not progress.keeps_pauses or setup.has_pauses(times, progress.pauses)
+
+  unfold progress.is_sound(schedule)
+  unfold is_past(setup, progress.times, progress.keeps_pauses, progress.pauses)
+  prove every i in 0..times.size { setup.course(times, i) == setup.course(progress.times, i) }
+}
+
+proof fn ending_a_segment(before: Progress, after: Progress, schedule: Schedule) {
+  require before.is_sound(schedule) and before.times.size < schedule.segments.size
+  require before.clock >= schedule.segments[before.times.size].duration
+  require before.closes_with(after.times, true)
+  require after == Progress { ..before, times: after.times, began: before.time, clock: 0 }
+  claim after.is_sound(schedule)
+
+  what_is_known(before, schedule)
+  closing(before, schedule, after.times)
+  prove is_past(after.setup(schedule), after.times, after.keeps_pauses, after.pauses) by {
+    unfold is_past(after.setup(schedule), after.times, after.keeps_pauses, after.pauses)
+  }
+
+  if after.times.size < schedule.segments.size { course.first_tick(after.course(schedule)) }
+  unfold after.is_sound(schedule)
+}
+
+proof fn finishing(progress: Progress, schedule: Schedule, times: [Times]) {
+  require progress.is_sound(schedule) and progress.has_reached(schedule, end_of(progress.log))
+  require if progress.times.size < schedule.segments.size {
+    progress.closes_with(times, false)
+  } else {
+    times == progress.times
+  }
+
+  claim is_firing(progress.setup(schedule), times, progress.keeps_pauses, progress.pauses)
+
+  unfold progress.is_sound(schedule)
+  unfold is_past(progress.setup(schedule), progress.times, progress.keeps_pauses, progress.pauses)
+  if progress.times.size < schedule.segments.size { closing(progress, schedule, times) }
+  unfold is_firing(progress.setup(schedule), times, progress.keeps_pauses, progress.pauses)
+}
+
+proof fn reading_more(before: Progress, after: Progress, schedule: Schedule) {
+  require before.is_sound(schedule) and after == Progress { ..before, log: after.log }
+  require end_of(after.log) <= max_seconds + 1
+  require every time in 0..end_of(before.log) {
+    measured_at(after.log, time) == measured_at(before.log, time)
+  }
+
+  claim after.is_sound(schedule)
+
+  (was, now, times) = (before.setup(schedule), after.setup(schedule), before.times)
+  unfold before.is_sound(schedule)
+  unfold is_past(was, times, before.keeps_pauses, before.pauses)
+  prove every i, each in times {
+    now.course(times, i).has_times(each)
+      and (not before.keeps_pauses
+        or now.course(times, i).has_pauses(before.pauses, each.began, each.ended))
+  } by {
+    course.a_longer_log(was.course(times, i), after.log, each.ended)
+  }
+
+  prove is_past(now, times, before.keeps_pauses, before.pauses) by {
+    unfold is_past(now, times, before.keeps_pauses, before.pauses)
+  }
+
+  if times.size < schedule.segments.size {
+    course.a_longer_log(before.course(schedule), after.log, before.time)
+  }
+
+  unfold after.is_sound(schedule)
+}
+
+proof fn reading_a_block(
+  before: Progress,
+  after: Progress,
+  schedule: Schedule,
+  block: Block,
+  latest: i32,
+) {
+  spec ended = end_of(before.log)
+
+  require before.is_sound(schedule) and after == Progress { ..before, log: after.log }
+  require after.log == before.log + block.log
+  require if ended == 0 {
+    block.began == 0
+  } else {
+    0 < ended <= block.began and measured_at(before.log, ended - 1) == latest
+  }
+
+  claim after.is_sound(schedule) and block.is_in(after.log) and end_of(after.log) == block.ended
+  claim logged.stays_within(after.log, ended, block.began, latest, latest)
+  claim logged.stays_within(after.log, block.began, block.ended, block.lowest, block.highest)
+  claim measured_at(after.log, block.ended - 1) == block.latest
+
+  logged.adding_entries(before.log, block.log)
+  logged.entries_in_a_range(block.log, 0, block.log.size, block.lowest, block.highest)
+  logged.an_entry_stands(block.log, block.log.size - 1, block.ended - 1)
+  reading_more(before, after, schedule)
+}
+
+proof fn a_span_of_readings(block: Block, log: [Entry], first: Int, end: Int, span: Span) {
+  require block.is_in(log) and 0 <= first < end <= block.log.size
+  require span.until == logged.until_of(block.log, end - 1)
+  require every i in first..end {
+    span.lowest.units <= block.log[i].hundredths <= span.highest.units
+  }
+
+  claim span.is_true(log, block.log[first].time)
+
+  prove span.lowest.units <= block.log[first].hundredths <= span.highest.units
+  prove block.began <= block.log[first].time and span.until <= block.ended
+
+  logged.entries_in_a_range(block.log, first, end, span.lowest.units, span.highest.units)
+}
+
+// The shortcut at the band's edge.
+
+// Whether the group's readings each stand for a tick's length, up to `until`.
+spec fn is_group(
+  readings: Readings,
+  first: Int,
+  until: Int,
+  log: [Entry],
+  tick: TickLength,
+) -> Bool {
+  if not 0 <= first <= blocks.capacity - readings_per_group { return false }
+  began = readings.base + readings.offsets[first]
+  0 <= began < until <= min(began + readings_per_group * tick, max_seconds + 1)
+    and stand_for_a_tick(
+      readings.hundredths[first..first + readings_per_group],
+      began,
+      until,
+      log,
+      tick,
+    )
+}
+
+spec fn stand_for_a_tick(
+  group: [i32],
+  began: Int,
+  until: Int,
+  log: [Entry],
+  tick: TickLength,
+) -> Bool {
+  opaque
+  every k, hundredths in group {
+    every time in began + k * tick..min(began + (k + 1) * tick, until) {
+      measured_at(log, time) == hundredths
+    }
+  }
+}
+
+proof fn a_reading_for_each_tick(
+  block: Block,
+  log: [Entry],
+  readings: Readings,
+  first: Int,
+  end: Int,
+) {
+  require block.is_in(log) and readings.are_of(block) and 1 <= block.step <= 86_400
+  require every i, entry in block.log { entry.time == block.began + i * block.step }
+  require 0 <= first < readings.count and first % readings_per_group == 0
+  require end == min(first + readings_per_group, readings.count)
+  claim is_group(readings, first, logged.until_of(block.log, end - 1), log, block.step)
+
+  (began, until) = (block.log[first].time, logged.until_of(block.log, end - 1))
+  prove block.began <= began < until <= block.ended
+  prove until <= block.began + end * block.step
+  prove every k in 0..readings_per_group {
+    every time in began + k * block.step..min(began + (k + 1) * block.step, until) {
+      measured_at(log, time) == readings.hundredths[first + k]
+    }
+  } by {
+    prove first + k < end
+    logged.an_entry_stands(block.log, first + k, time)
+  }
+
+  unfold stand_for_a_tick(
+    readings.hundredths[first..first + readings_per_group],
+    began,
+    until,
+    log,
+    block.step,
+  )
+}
+
+proof fn a_tick_in_a_group(
+  readings: Readings,
+  first: Int,
+  until: Int,
+  log: [Entry],
+  tick: TickLength,
+  time: Int,
+  k: Int,
+) {
+  require is_group(readings, first, until, log, tick) and 0 <= k < readings_per_group
+
+  spec began = readings.base + readings.offsets[first]
+
+  require began + k * tick <= time < min(began + (k + 1) * tick, until)
+
+  claim measured_at(log, time) == readings.hundredths[first + k]
+
+  group = readings.hundredths[first..first + readings_per_group]
+  unfold stand_for_a_tick(group, began, until, log, tick)
+  prove group[k] == readings.hundredths[first + k]
+}
+
+// Whether the mask says which of these ticks are held, however far the clock has got by each.
+spec fn holds_as_masked(way: Course, time: Int, clock: Int, ticks: Int, held: u64) -> Bool {
+  every k in 0..ticks {
+    every later in clock..clock + (ticks - 1) * way.tick + 1 {
+      way.is_held(time + k * way.tick, later) == has_bit(held, k)
+    }
+  }
+}
+
+spec fn ones_below(mask: u64, count: Int) -> Int {
+  claim 0 <= result <= max(count, 0)
+
+  if count <= 0 { 0 } else { ones_below(mask, count - 1) + Int(has_bit(mask, count - 1)) }
+}
+
+proof fn counting_ones(mask: u64, count: Int) {
+  require 0 <= count <= 16
+  decreases count
+  claim ones_below(mask, count) == (mask & ((u64(1) <<% count) -% 1)).count_ones()
+
+  if count > 0 {
+    counting_ones(mask, count - 1)
+    prove (mask & ((u64(1) <<% count) -% 1)).count_ones()
+      == (mask & ((u64(1) <<% (count - 1)) -% 1)).count_ones()
+        + Int(has_bit(mask, count - 1)) by bits
+  }
+}
+
+proof fn masked_ticks(
+  way: Course,
+  time: Int,
+  clock: Int,
+  ticks: Int,
+  held: u64,
+  pauses: [Pause],
+  done: Int,
+) {
+  require way.clock_at(time) == clock and holds_as_masked(way, time, clock, ticks, held)
+  require 0 <= done <= ticks
+  decreases done
+  claim way.clock_at(time + done * way.tick) == clock + (done - ones_below(held, done)) * way.tick
+  claim if every k in 0..ticks { is_paused(pauses, time + k * way.tick) == has_bit(held, k) } {
+    way.has_pauses(pauses, time, time + done * way.tick)
+  }
+
+  if done > 0 {
+    k = done - 1
+    masked_ticks(way, time, clock, ticks, held, pauses, k)
+    later = clock + (k - ones_below(held, k)) * way.tick
+    prove clock <= later <= clock + (ticks - 1) * way.tick
+    prove way.is_held(time + k * way.tick, later) == has_bit(held, k)
+    course.next_tick(way, time + k * way.tick, later)
+    course.no_tick_between(way, time + k * way.tick)
+  }
+}
+
+proof fn crossing_a_mask(
+  before: Progress,
+  after: Progress,
+  schedule: Schedule,
+  ticks: Int,
+  held: u64,
+) {
+  require before.is_sound(schedule) and before.times.size < schedule.segments.size
+  require 0 <= ticks <= 16 and held < 1 << ticks
+  require holds_as_masked(before.course(schedule), before.time, before.clock, ticks, held)
+  require after.goes_on_from(before) and after.time == before.time + ticks * before.tick
+  require after.clock == before.clock + (ticks - held.count_ones()) * before.tick
+  require not before.keeps_pauses
+    or (are_tidy(after.pauses, before.tick, after.time) and every k in 0..ticks {
+      is_paused(after.pauses, before.time + k * before.tick) == has_bit(held, k)
+    })
+
+  claim after.is_sound(schedule)
+
+  unfold before.is_sound(schedule)
+  counting_ones(held, ticks)
+  prove held & ((u64(1) <<% ticks) -% 1) == held by bits
+  masked_ticks(before.course(schedule), before.time, before.clock, ticks, held, after.pauses, ticks)
+  going_on(before, after, schedule)
+}
