@@ -1,6 +1,6 @@
 // What the jumping simulator finds: when each segment began and ended, and when holdback paused the
 // clock. Every tick can be worked out again from those.
-import ./course { Setup }
+import ./course { Course, Setup }
 import ./logged { Entry }
 import ./pauses { Pause, are_tidy, is_paused }
 import ./schedule { Schedule }
@@ -21,6 +21,13 @@ pub type Firing {
 
 pub spec fn Firing.setup(self) -> Setup {
   Setup { segments: @schedule.segments, log: @log, tick: @tick }
+}
+
+// The course of one of the segments that it got to.
+pub spec fn Firing.course(self, index: Int) -> Course {
+  require 0 <= index < @schedule.segments.size
+
+  @setup().course(@times, index)
 }
 
 pub spec fn is_firing(setup: Setup, times: [Times], has_pauses: Bool, pauses: [Pause]) -> Bool {
@@ -48,6 +55,30 @@ pub proof fn jumping_equals_ticking(firing: Firing, trace: Trace) {
 
   unfold is_firing(firing.setup(), firing.times, firing.has_pauses, firing.pauses)
   course.stepping_fits(firing.schedule, trace, firing.setup(), firing.times)
+}
+
+// What a replay needs to know.
+pub proof fn firing_basics(firing: Firing) {
+  claim firing.setup().has_times(firing.times)
+  claim not firing.has_pauses
+    or (firing.setup().has_pauses(firing.times, firing.pauses)
+      and are_tidy(firing.pauses, firing.tick, firing.ended()))
+  claim every j in 0..firing.times.size {
+    every i in 0..j { firing.times[i].ended <= firing.times[j].began }
+  }
+
+  claim every times in firing.times {
+    times.began <= times.ended <= min(firing.ended(), course.latest_time)
+      and times.ended % firing.tick == 0
+  }
+
+  unfold is_firing(firing.setup(), firing.times, firing.has_pauses, firing.pauses)
+  course.ends_rise(firing.setup(), firing.times)
+  prove every i, times in firing.times {
+    times.ended <= course.latest_time and times.ended % firing.tick == 0
+  } by {
+    course.limit_of_a_time(firing.setup(), firing.times, i, times.ended)
+  }
 }
 
 pub fn Firing.new(

@@ -4,7 +4,7 @@
 import masks
 import ./blocks { Block, Readings }
 import ./course { Course, Setup, start_of }
-import ./firing { Firing, is_firing }
+import ./firing { Firing, firing_basics, is_firing }
 import ./logged { Entry, end_of, measured_at }
 import ./pauses { Pause, add_held_ticks, add_pause, are_tidy, is_paused }
 import ./replay { Replay }
@@ -364,11 +364,28 @@ pub fn jump(schedule: Schedule, trace: [Block], tick: TickLength, keeps_pauses: 
 
 // Writes out every tick of a firing, as the listing does.
 pub fn expand(firing: Frozen<Firing>) -> List<Stepped> {
+  require firing.has_pauses
+  claim never panics
+  claim terminates
+  claim firing.setup().has_run(firing.times, result)
+
   var segments = firing.times.map(times => Stepped { times, ticks: [] }), replay = Replay(firing)
-  while replay.next(firing.ended()) is some(stretch) {
+  proof firing_basics(firing)
+  loop {
+    invariant replay.firing == firing and is_expanded(firing, segments, replay.time)
+    decreases firing.ended() - replay.time
+
+    stretch = replay.next(firing.ended()) else break
     segment = firing.schedule.segments[stretch.segment]
+    spec before = segments
+    spec way = firing.course(stretch.segment)
     edit ticks = segments[stretch.segment].ticks
-    for index in 0..stretch.ticks { ticks.push(stretch.tick_at(index, segment, firing.tick)) }
+    prove way.has_ticks(ticks, stretch.time)
+    for index in 0..stretch.ticks {
+      invariant way.has_ticks(ticks, stretch.time + index * firing.tick)
+
+      ticks.push(stretch.tick_at(index, segment, firing.tick))
+    }
   }
 
   segments
@@ -376,7 +393,11 @@ pub fn expand(firing: Frozen<Firing>) -> List<Stepped> {
 
 // Jumping gives exactly the ticks and the times that stepping does.
 pub fn jump_and_expand(schedule: Schedule, trace: Trace, tick: TickLength) -> List<Stepped> {
-  tested claim same as ticking.step
+  claim same as ticking.step
 
-  expand(Frozen.of(jump(schedule, blocks.of_trace(trace), tick, true)))
+  firing = Frozen.of(jump(schedule, blocks.of_trace(trace), tick, true))
+  run = expand(firing)
+  proof course.stepping_fits(schedule, trace, firing.setup(), firing.times)
+  proof course.only_one_run(firing.setup(), firing.times, run, ticking.step(schedule, trace, tick))
+  run
 }

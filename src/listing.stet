@@ -3,6 +3,7 @@
 import ./blocks { Block }
 import ./buffers { Buffer }
 import ./cells { Thousands, Width, time_endings }
+import ./firing
 import ./measured { Column, Key }
 import ./replay { Replay, Stretch }
 import ./segment { Segment }
@@ -12,12 +13,22 @@ import ./units { Temperature, TickLength, ticks_in }
 pub const header = "seconds,segment,setpoint,measured,state\n"
 
 // The ticks from a place in a firing up to `until`.
-pub type Piece { from: Replay, until: Size }
+pub type Piece { pub readonly from: Replay, pub readonly until: Size }
+  claim @from.time < @until <= @from.firing.ended() and @until % @from.firing.tick == 0
 
 // Cuts off the next piece, of up to `ticks` ticks.
 pub fn next_piece(edit replay: Replay, ticks: Size) -> Piece? {
+  require ticks > 0
+
+  // Each piece begins where the one before it ended, and they go on to the firing's end.
+  claim (result is none) == (old replay.time == replay.firing.ended())
+  claim replay.firing == old replay.firing
+  claim if result is some(piece) { piece.from == old replay and piece.until == replay.time }
+
   ended = replay.firing.ended()
   if replay.time >= ended { return none }
+  proof firing.firing_basics(replay.firing)
+  proof units.ticks_later(replay.time, ticks, replay.firing.tick)
   piece = Piece { from: replay, until: min(replay.time + ticks * replay.firing.tick, ended) }
   while replay.next(piece.until) is not none {}
   piece

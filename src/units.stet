@@ -32,6 +32,12 @@ pub proof fn ticks_later(time: Int, ticks: Int, tick: TickLength) {
   claim (time + ticks * tick) % tick == 0
 }
 
+pub proof fn whole_ticks(from: Int, until: Int, ticks: Int, tick: TickLength) {
+  require from % tick == 0 and until % tick == 0
+  require (ticks - 1) * tick < until - from <= ticks * tick
+  claim until == from + ticks * tick
+}
+
 pub fn parse_temperature(text: Str) -> Temperature? { Temperature.of(try Degrees.read(text)) }
 
 // Appends what "{temperature}" would, without making a Text for each of millions of ticks.

@@ -116,6 +116,9 @@ pub proof fn limit_of_a_time(setup: Setup, times: [Times], index: Int, time: Int
 pub proof fn ends_rise(setup: Setup, times: [Times]) {
   require setup.starts_with(times)
   claim every each in times { each.began <= each.ended <= start_of(times, times.size) }
+  claim every j in 0..times.size {
+    every i in 0..j { times[i].ended <= times[j].began }
+  }
 
   prove every j in 0..times.size {
     every i in 0..j + 1 { times[i].ended <= times[j].ended }

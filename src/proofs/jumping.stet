@@ -491,3 +491,14 @@ proof fn crossing_a_mask(
   masked_ticks(before.course(schedule), before.time, before.clock, ticks, held, after.pauses, ticks)
   going_on(before, after, schedule)
 }
+
+// Whether each segment has its times, and its ticks before `time`.
+spec fn is_expanded(firing: Firing, run: [Stepped], time: Int) -> Bool {
+  run.size == firing.times.size
+    and run.size <= firing.schedule.segments.size
+    and every i, stepped in run {
+      times = firing.times[i]
+      stepped.times == times
+        and firing.course(i).has_ticks(stepped.ticks, min(max(time, times.began), times.ended))
+    }
+}
