@@ -15,7 +15,7 @@ test "a time is its thousands and its ending" {
   var thousands = Thousands()
   for time in [1000, 1999, 2000, 10_000_007, 99_999_999_999] {
     index = thousands.move_to(time) else panic("it fits")
-    expect text_of(thousands.cell) + text_of(time_endings[index]) == "{time},"
+    expect text_of(thousands.cell) + text_of(time_endings.cells[index]) == "{time},"
   }
 
   expect thousands.move_to(each(0, 999, 100_000_000_000)) is none

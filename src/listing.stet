@@ -160,7 +160,7 @@ inline fn store_rows(
     cell = measured.palette[key]
     state_at = measured_at + width_of(cell)
     for k in 0..32 { out[at + k] = start[k] }
-    out.store_le32(at + ending_at, time_endings[shared.second + i * tick])
+    out.store_le32(at + ending_at, time_endings.cells[shared.second + i * tick])
     out.store_le64(at + measured_at, cell)
     out.store_le64(at + state_at, shared.state)
     at += state_at + state_width

@@ -52,14 +52,17 @@ inline fn write_rows(
   if ending_at <= 4 {
     // The time and its comma fit in one store.
     for i in 0..count {
-      out.store_le64(at, thousands | (u64(time_endings[second + i * tick]) << (8 * ending_at)))
+      out.store_le64(
+        at,
+        thousands | (u64(time_endings.cells[second + i * tick]) << (8 * ending_at)),
+      )
       out.store_le64(at + ending_at + 4, temperature)
       at += width
     }
   } else {
     for i in 0..count {
       out.store_le64(at, thousands)
-      out.store_le32(at + ending_at, time_endings[second + i * tick])
+      out.store_le32(at + ending_at, time_endings.cells[second + i * tick])
       out.store_le64(at + ending_at + 4, temperature)
       at += width
     }

@@ -40,8 +40,30 @@ pub proof fn whole_ticks(from: Int, until: Int, ticks: Int, tick: TickLength) {
 
 pub fn parse_temperature(text: Str) -> Temperature? { Temperature.of(try Degrees.read(text)) }
 
+// What "{temperature}" gives, for this many hundredths.
+pub spec fn temperature_text(hundredths: Int) -> [u8] {
+  opaque
+  fixed_point_text(hundredths, 2)
+}
+
+pub proof fn two_places(hundredths: Int) {
+  spec size = hundredths.abs()
+  claim temperature_text(hundredths)
+    == (if hundredths < 0 { "-" } else { "" })
+      + signed_decimal(size / 100)
+      + ['.', u8('0' + size / 10 % 10), u8('0' + size % 10)]
+
+  unfold temperature_text(hundredths)
+  prove zero_padded(size % 100, 2) == [u8('0' + size / 10 % 10), u8('0' + size % 10)] by {
+    cases size % 100 < 10
+  }
+}
+
 // Appends what "{temperature}" would, without making a Text for each of millions of ticks.
 pub fn write_temperature(edit out: List<u8>, temperature: Temperature) {
+  claim out == old out + temperature_text(temperature.units)
+
+  proof two_places(temperature.units)
   if temperature < 0 { out.push('-') }
   hundredths = temperature.units.abs()
   out.extend_number(hundredths / 100, 10)
