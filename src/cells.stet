@@ -42,6 +42,8 @@ inline fn digit_pairs(pairs: u32) -> u32 {
 pub inline fn of_temperature(hundredths: u32, ending: u8) -> u64 {
   claim if fits(hundredths) and ending != 0 {
     spells(result, temperature_text(hundredths) + [ending])
+      and width(result)
+        == 5 + Int(hundredths >= 1000) + Int(hundredths >= 10_000) + Int(hundredths >= 100_000)
   }
 
   whole = hundredths / 100

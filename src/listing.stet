@@ -1,16 +1,66 @@
 // The setpoint of every tick, as CSV. It's made in pieces that don't depend on each other, so they
 // can be made on any core, and a long firing takes no more memory than a short one.
-import ./blocks { Block }
+import ./blocks { Block, are_a_trace, log_of }
 import ./buffers { Buffer }
-import ./cells { Thousands, Width, time_endings }
-import ./firing
-import ./measured { Column, Key }
+import ./cells { Thousands, Width, spells, time_endings }
+import ./firing { Firing, firing_basics }
+import ./logged { Entry, measured_at }
+import ./measured { Column, Key, measured_text, shows }
 import ./replay { Replay, Stretch }
 import ./segment { Segment }
-import ./ticking { Tick }
-import ./units { Temperature, TickLength, ticks_in }
+import ./ticking { Stepped, Tick }
+import ./trace { Trace }
+import ./units { Temperature, TickLength, temperature_text, ticks_in }
+import ./course
+
+part proofs/listing
 
 pub const header = "seconds,segment,setpoint,measured,state\n"
+
+// `segment` counts from 0.
+pub spec fn row_text(
+  segment: Int,
+  time: Int,
+  setpoint: Int,
+  measured: Int?,
+  is_held: Bool,
+) -> [u8] {
+  opaque
+  signed_decimal(time)
+    + ","
+    + signed_decimal(segment + 1)
+    + ","
+    + temperature_text(setpoint)
+    + ","
+    + measured_text(measured)
+    + if is_held { "held\n" } else { "running\n" }
+}
+
+// A row for each of the plain simulator's ticks.
+pub spec fn plain_listing(run: [Stepped], log: [Entry]) -> [u8] {
+  last = run.last() else return []
+  plain_listing(run[..run.size - 1], log) + last.ticks.flat_map(
+    row => row_text(
+      run.size - 1,
+      row.time,
+      row.setpoint.units,
+      measured_at(log, row.time),
+      row.is_held,
+    )
+  )
+}
+
+// The rows of a whole firing are those of the plain simulator's ticks.
+pub proof fn the_rows_are_the_plain_ones(firing: Firing, trace: Trace) {
+  require trace.follows(firing.log)
+  claim if ticking.step(firing.schedule, trace, firing.tick) returns run {
+    rows_between(firing, firing.log, 0, firing.ended()) == plain_listing(run, firing.log)
+  }
+
+  firing_basics(firing)
+  course.stepping_fits(firing.schedule, trace, firing.setup(), firing.times)
+  whole_segments(firing, ticking.step(firing.schedule, trace, firing.tick), firing.times.size)
+}
 
 // The ticks from a place in a firing up to `until`.
 pub type Piece { pub readonly from: Replay, pub readonly until: Size }
@@ -27,7 +77,7 @@ pub fn next_piece(edit replay: Replay, ticks: Size) -> Piece? {
 
   ended = replay.firing.ended()
   if replay.time >= ended { return none }
-  proof firing.firing_basics(replay.firing)
+  proof firing_basics(replay.firing)
   proof units.ticks_later(replay.time, ticks, replay.firing.tick)
   piece = Piece { from: replay, until: min(replay.time + ticks * replay.firing.tick, ended) }
   while replay.next(piece.until) is not none {}
@@ -38,11 +88,23 @@ pub fn next_piece(edit replay: Replay, ticks: Size) -> Piece? {
 const row_room = 40
 
 pub fn Piece.write(self, trace: [Block], edit out: Buffer) {
-  tick = @from.firing.tick
-  var writer = Writer { tick, measured: Column(tick) }, replay = @from
-  out.reserve(ticks_in(@until - replay.time, tick) * row_room)
-  while replay.next(@until) is some(stretch) {
-    writer.add_stretch(@from.firing.schedule.segments[stretch.segment], trace, stretch, edit out)
+  proved require are_a_trace(trace)
+  claim out.text()
+    == (old out).text() + rows_between(@from.firing, log_of(trace), @from.time, @until)
+
+  firing = @from.firing
+  var writer = Writer { tick: firing.tick, measured: Column(firing.tick) }, replay = @from
+  out.reserve(ticks_in(@until - replay.time, firing.tick) * row_room)
+  proof measured.starting(writer.measured, trace, replay.time)
+  loop {
+    invariant replay.firing == firing and @from.time <= replay.time <= @until
+    invariant writer.tick == firing.tick and writer.is_ready(trace, replay.time)
+    invariant out.text()
+      == (old out).text() + rows_between(firing, log_of(trace), @from.time, replay.time)
+
+    stretch = replay.next(@until) else break
+    writer.add_stretch(firing.schedule.segments[stretch.segment], trace, stretch, edit out)
+    proof a_stretch_of_rows(firing, log_of(trace), @from.time, stretch, stretch.ticks)
   }
 }
 
@@ -68,17 +130,28 @@ fn Writer.add_stretch(
   stretch: Stretch,
   edit out: Buffer,
 ) {
+  proved require @is_ready(trace, stretch.time) and stretch.time % @tick == 0
+  claim @is_ready(trace, stretch.time + stretch.ticks * @tick)
+  claim out.text()
+    == (old out).text() + rows_of(stretch, segment, @tick, log_of(trace), stretch.ticks)
+
   if @segment != stretch.segment {
     number = stretch.segment + 1
+    proof if number < 1000 { cells.a_short_number(number) }
     @segment = stretch.segment
     @segment_cell = if number < 1000 { u32(cells.of_text("{number},")) } else { none }
   }
 
   var done: Size = 0
   while done < stretch.ticks {
+    invariant done <= stretch.ticks and @segment == stretch.segment
+    invariant @is_ready(trace, stretch.time + done * @tick)
+    invariant out.text() == (old out).text() + rows_of(stretch, segment, @tick, log_of(trace), done)
+
     row = stretch.tick_at(done, segment, @tick)
+    proof units.ticks_later(stretch.time, done, @tick)
     @measured.move_to(trace, row.time)
-    keys = @measured.keys_from(row.time)
+    keys = @measured.keys_from(proof_only(trace), row.time)
     if not keys.is_empty()
         and cells.fits(row.setpoint.units)
         and @segment_cell is some(segment_cell)
@@ -97,6 +170,7 @@ fn Writer.add_stretch(
         state: if row.is_held { held } else { running },
       }
 
+      proof shared_cells(stretch, segment, log_of(trace), done, shared, @measured, keys[..count])
       out.add_with(
         count * row_room,
         (edit room) => write_rows(edit room, shared, @tick, @measured, keys[..count]),
@@ -104,10 +178,17 @@ fn Writer.add_stretch(
       done += count
     } else {
       @scratch.clear()
-      write_any_row(edit @scratch, stretch.segment, row, @measured.temperature_at(row.time))
+      write_any_row(
+        edit @scratch,
+        stretch.segment,
+        row,
+        @measured.temperature_at(proof_only(trace), row.time),
+      )
       out.add(@scratch)
       done += 1
     }
+
+    proof measured.going_on(@measured, trace, row.time, stretch.time + done * @tick)
   }
 }
 
@@ -122,6 +203,8 @@ simd fn write_rows(
 ) -> Size {
   require out.size >= keys.size * row_room
   require shared.second + (keys.size - 1) * tick < 1000
+  proved require shared.segment != 0 and have_its_width(keys, measured)
+  claim result <= out.size and out[..result] == rows_of_cells(shared, tick, measured, keys)
 
   if measured.width is some(width) {
     store_rows(edit out, shared, tick, measured, keys, _ => width)
@@ -141,11 +224,18 @@ inline fn store_rows(
 ) -> Size {
   require out.size >= keys.size * row_room
   require shared.second + (keys.size - 1) * tick < 1000
+  proved require shared.segment != 0
+  proved require every key in keys {
+    width_of(measured.palette[key]) == cells.width(measured.palette[key])
+  }
+
+  claim result <= out.size and out[..result] == rows_of_cells(shared, tick, measured, keys)
 
   segment = u64(shared.segment) << 32
+  proof after_four_bytes(shared.segment)
   ending_at = cells.width(shared.thousands)
   setpoint_at = ending_at + cells.width(segment)
-  measured_at = setpoint_at + cells.width(shared.setpoint)
+  cell_at = setpoint_at + cells.width(shared.setpoint)
   state_width = cells.width(shared.state)
   var cell_by_cell = [u8(0); 32], start = [u8(0); 32]
   cell_by_cell.store_le64(0, shared.thousands)
@@ -153,16 +243,22 @@ inline fn store_rows(
   cell_by_cell.store_le64(setpoint_at, shared.setpoint)
   for k in 0..32 { start[k] = cell_by_cell[k] }
 
+  prove has_cell(start, 0, shared.thousands)
+    and has_cell(start, ending_at + 4, shared.segment)
+    and has_cell(start, setpoint_at, shared.setpoint)
   var at: Size = 0
   for i, key in keys {
-    invariant at <= i * row_room
+    invariant at <= i * row_room and out[..at] == rows_of_cells(shared, tick, measured, keys[..i])
 
+    spec before = out[..at]
     cell = measured.palette[key]
-    state_at = measured_at + width_of(cell)
+    state_at = cell_at + width_of(cell)
     for k in 0..32 { out[at + k] = start[k] }
     out.store_le32(at + ending_at, time_endings.cells[shared.second + i * tick])
-    out.store_le64(at + measured_at, cell)
+    out.store_le64(at + cell_at, cell)
     out.store_le64(at + state_at, shared.state)
+    prove out[..at] == before
+    proof a_stored_row(out, at, shared, shared.second + i * tick, cell)
     at += state_at + state_width
   }
 
@@ -170,6 +266,10 @@ inline fn store_rows(
 }
 
 fn write_any_row(edit out: List<u8>, segment: Size, row: Tick, measured: Temperature?) {
+  claim out
+    == old out + row_text(segment, row.time, row.setpoint.units, measured?.units, row.is_held)
+
+  proof unfold row_text(segment, row.time, row.setpoint.units, measured?.units, row.is_held)
   out.extend_number(row.time, 10)
   out.push(',')
   out.extend_number(segment + 1, 10)

@@ -72,6 +72,16 @@ const trace_piece_bytes = 1 << 18
 const ticks_per_piece = 8192
 const model_ticks_per_piece = 16384
 
+// The simulator, and the blocks that it has had if the listing will need them.
+type Reading { simulator: Simulator, keeps_blocks: Bool, trace: List<Block> = [] }
+  claim blocks.are_a_trace(@trace)
+  claim if @keeps_blocks { blocks.log_of(@trace) == @simulator.log() } else { @trace.is_empty() }
+
+fn Reading.add(edit self, take block: Block) {
+  @simulator.add(block)
+  if @keeps_blocks { @trace.push(block) }
+}
+
 // Simulates the firing as it reads the trace. Only if it's asked to does it keep the trace and the
 // firing's pauses, which the listing needs.
 fn simulate_trace(
@@ -80,14 +90,17 @@ fn simulate_trace(
   tick: TickLength,
   keeps_all: Bool,
 ) -> (Frozen<Firing>, List<Block>) {
-  (simulator, trace) = trace_input.fold(
+  claim if succeeds { blocks.are_a_trace(result.1) }
+  claim if succeeds { result.0.schedule == schedule and result.0.tick == tick }
+  claim if succeeds and keeps_all {
+    result.0.has_pauses and result.0.log == blocks.log_of(result.1)
+  }
+
+  Reading { simulator, trace, .. } = trace_input.fold(
     log.path(),
     trace_piece_bytes,
-    (Simulator(schedule, tick, keeps_all), List<Block>()),
-    (edit state, take block) => {
-      state.0.add(block)
-      if keeps_all { state.1.push(block) }
-    },
+    Reading { simulator: Simulator(schedule, tick, keeps_all), keeps_blocks: keeps_all },
+    (edit reading, take block) => reading.add(block),
   ) catch e {
     fail match e {
       BadLine(line) => bad_input("{log.text()}:{line.number}: {line.problem.message}")

@@ -1,8 +1,11 @@
 // The listing's `measured` column: the reading that stands at each tick, going forward. A tick gets
 // a key, which picks its cell from a palette.
-import ./blocks { Block, Count, Index, Readings, capacity }
-import ./cells { Width }
-import ./units { Temperature, TickLength, ticks_in }
+import ./blocks { Block, Count, Index, Readings, are_a_trace, capacity, log_of }
+import ./cells { Width, spells }
+import ./logged { Entry, measured_at }
+import ./units { Temperature, TickLength, temperature_text, ticks_in }
+
+part proofs/measured
 
 pub type Key = u16 where it < capacity
 
@@ -13,7 +16,7 @@ pub type Column {
   // Each cell ends with its comma. They all have this width, unless it's none.
   pub readonly palette: [u64; capacity] = [0; capacity],
   pub readonly width: Width? = none,
-  tick: TickLength,
+  pub readonly tick: TickLength,
 
   // A kiln changes slowly, so a palette of consecutive temperatures serves many blocks.
   palette_start: i32 = 0,
@@ -36,32 +39,74 @@ pub type Column {
 
 type Source = one_per_tick | uneven | too_wide | past_end
 
-pub fn Column.new(tick: TickLength) -> Column { Column { tick } }
+// The column's text, with its comma.
+pub spec fn measured_text(hundredths: Int?) -> [u8] {
+  (if hundredths is some(known) { temperature_text(known) } else { [] }) + ","
+}
+
+// Whether the cell has that text, and the width if there is one.
+pub spec fn shows(cell: u64, width: Width?, hundredths: Int?) -> Bool {
+  opaque
+  spells(cell, measured_text(hundredths)) and (width is none or width == cells.width(cell))
+}
+
+pub fn Column.new(tick: TickLength) -> Column {
+  claim result.tick == tick and result.is_new()
+
+  Column { tick }
+}
 
 // Call this before asking about `time`.
 pub inline fn Column.move_to(edit self, trace: [Block], time: Size) {
+  proved require @can_move_to(trace, time) and time % @tick == 0
+  claim @is_at(trace, time)
+
+  proof unfold @can_move_to(trace, time)
   if time >= @block_until { @load(trace, time) }
-  if time >= @window_until and @needs_window(time) { @fill_window(time) }
+  if time >= @window_until and @needs_window(time) { @fill_window(time, proof_only(log_of(trace))) }
+  proof unfold @is_at(trace, time)
 }
 
 const first_keys: [Key; capacity] = [0; capacity]
 
 // Returns the keys of one or more ticks from `time` on, or of none if the temperatures there don't
 // fit in cells.
-pub inline fn Column.keys_from(self, time: Size) -> [Key] {
+pub inline fn Column.keys_from(self, trace: ProofOnly<List<Block>>, time: Size) -> [Key] {
+  proved require @is_at(trace, time) and time % @tick == 0
+  claim every i, key in result {
+    shows(@palette[key], @width, measured_at(log_of(trace), time + i * @tick))
+  }
+
+  proof unfold @is_at(trace, time)
   if @source is :past_end { return first_keys[..] }
   if @source is :too_wide { return first_keys[..0] }
   if @needs_window(time) {
-    return @window_keys[@window_count - ticks_in(@window_until - time, @tick)..@window_count]
+    left = ticks_in(@window_until - time, @tick)
+    proof units.whole_ticks(time, @window_until, left, @tick)
+    proof the_rest_of_the_window(self, log_of(trace), time, left)
+    return @window_keys[@window_count - left..@window_count]
   }
 
   first = ticks_in(time - @readings.base + 1, @tick) - 1
-  @reading_keys[first..min(@readings.count, first + ticks_in(@block_until - time, @tick))]
+  end = min(@readings.count, first + ticks_in(@block_until - time, @tick))
+  proof a_reading_for_each_tick(self, log_of(trace), time, first, end)
+  @reading_keys[first..end]
 }
 
-pub fn Column.temperature_at(edit self, time: Size) -> Temperature? {
+pub fn Column.temperature_at(edit self, trace: ProofOnly<List<Block>>, time: Size) -> Temperature? {
+  proved require @is_at(trace, time)
+  claim result?.units == measured_at(log_of(trace), time) and @is_at(trace, time)
+
+  proof unfold @is_at(trace, time)
   if @source is :past_end { return none }
-  while @until(@index) <= time { @index += 1 }
+  proof unfold cover(@readings, @block_until, log_of(trace))
+  while @until(@index) <= time {
+    invariant @index < @readings.count and time_of(@readings, @index) <= time
+
+    @index += 1
+  }
+
+  proof unfold @is_at(trace, time)
   blocks.temperature(@readings.hundredths[@index])
 }
 
@@ -75,13 +120,21 @@ inline fn Column.until(self, index: Size) -> Size {
 
 // Unpacks the block that covers `time`.
 fn Column.load(edit self, trace: [Block], time: Size) {
+  proved require @follows(trace) and time >= @block_until
+  claim @follows(trace) and @is_ready(log_of(trace), time) and @has_loaded(trace, time)
+
+  @window_until = 0
   if time >= blocks.ended(trace) {
     @source = :past_end
     @palette[0] = cells.of_text(",")
+    @palette_end = @palette_start
     @width = 1
+    proof unfold is_palette(@palette, @palette_start, @palette_end)
+    proof unfold shows(@palette[0], @width, none)
     return
   }
 
+  proof blocks.blocks_rise(trace)
   @next_block += 1
   if trace.get(@next_block) is some(next) and next.began <= time {
     @next_block = trace.partition_point(block => block.began <= time)
@@ -92,6 +145,7 @@ fn Column.load(edit self, trace: [Block], time: Size) {
   block = trace[@next_block - 1]
   block.unpack(edit @readings)
   @block_until = trace.get(@next_block)?.began else block.ended
+  proof a_loaded_block(trace, @next_block - 1, @readings)
   @index = 0
   @window_index = 0
   if not cells.fits(block.lowest) or not cells.fits(block.highest) {
@@ -103,19 +157,34 @@ fn Column.load(edit self, trace: [Block], time: Size) {
   width = width_of(block.lowest)
   @width = if width == width_of(block.highest) { width } else { none }
   @choose_keys(block.lowest, block.highest)
+  proof the_same_width(self, block.lowest, block.highest)
 }
 
-fn width_of(hundredths: i32) -> Width { cells.width(cells.of_temperature(u32(hundredths), ',')) }
+fn width_of(hundredths: i32) -> Width {
+  proved require cells.fits(hundredths)
+  claim result == width_for(hundredths)
+
+  cells.width(cells.of_temperature(u32(hundredths), ','))
+}
 
 const lanes = 16
 
 simd fn Column.choose_keys(edit self, lowest: i32, highest: i32) {
+  proved require cells.fits(lowest) and cells.fits(highest) and lowest <= highest
+  proved require every i in 0..@readings.count { lowest <= @readings.hundredths[i] <= highest }
+  proved require is_palette(@palette, @palette_start, @palette_end)
+  claim is_palette(@palette, @palette_start, @palette_end)
+  claim every i in 0..@readings.count {
+    is_cell(@palette[@reading_keys[i]], @readings.hundredths[i])
+  }
+
   count = @readings.count
   if highest - lowest >= capacity {
     // It's less work to give each reading a cell of its own.
     make_cells(count, edit @palette, i => @readings.hundredths[i])
     @palette_end = @palette_start
     for i in 0..count { @reading_keys[i] = u16(i) }
+    proof unfold is_palette(@palette, @palette_start, @palette_end)
     return
   }
 
@@ -128,35 +197,70 @@ simd fn Column.choose_keys(edit self, lowest: i32, highest: i32) {
   }
 
   // The palette covers every reading, so the mask only spares the loop a guard.
+  proof unfold is_palette(@palette, @palette_start, @palette_end)
   start = @palette_start
   for i in 0..count {
+    invariant every j in 0..i { @reading_keys[j] == @readings.hundredths[j] - start }
+
     @reading_keys[i] = u16.wrap(@readings.hundredths[i] -% start) & (capacity - 1)
   }
 }
 
 // Goes on to the end of a row of lanes. A cell means nothing if its temperature doesn't fit.
 inline fn make_cells(count: Count, edit made: [u64; capacity], hundredths_at: fn(Index) -> i32) {
+  claim every i in 0..count {
+    if cells.fits(hundredths_at(i)) { is_cell(made[i], hundredths_at(i)) }
+  }
+
   for row in 0..count.ceil_div(lanes) {
+    invariant every i in 0..row * lanes {
+      if cells.fits(hundredths_at(i)) { is_cell(made[i], hundredths_at(i)) }
+    }
+
     var hundredths = [u32(0); lanes]
     for k in 0..lanes { hundredths[k] = u32.wrap(hundredths_at(row * lanes + k)) }
     for k in 0..lanes {
+      invariant every i in 0..row * lanes + k {
+        if cells.fits(hundredths_at(i)) { is_cell(made[i], hundredths_at(i)) }
+      }
+
       made[row * lanes + k] = cells.of_temperature(hundredths[k], ',')
+      proof unfold is_cell(made[row * lanes + k], hundredths[k])
     }
   }
 }
 
-simd fn Column.fill_window(edit self, from: Size) {
+simd fn Column.fill_window(edit self, from: Size, log: ProofOnly<List<Entry>>) {
+  proved require @source is :uneven | :one_per_tick
+  proved require @is_ready(log, from) and @window_until <= from < @block_until and from % @tick == 0
+  claim @is_ready(log, from) and from < @window_until
+
+  proof unfold cover(@readings, @block_until, log)
+  proof unfold are_keys(@reading_keys, @readings, @palette, @width)
   var time = from, count: Size = 0, index = @window_index
   tick = @tick
   loop {
+    invariant time == from + count * tick and time < @block_until and count < capacity
+    invariant index < @readings.count and time_of(@readings, index) <= time
+    invariant is_window(@window_keys[..count], from, tick, @palette, @width, log)
+
     until = @until(index)
     if time < until {
       end = min(count + ticks_in(until - time, tick), capacity)
       key = @reading_keys[index]
-      for at in count..end by keys_per_store {
-        for k in 0..keys_per_store { @window_keys[at + k] = key }
-      }
-
+      spec before = @window_keys[..count]
+      fill_keys(edit @window_keys, count, end, key)
+      proof a_longer_window(
+        before,
+        @window_keys[..end],
+        from,
+        tick,
+        @palette,
+        @width,
+        log,
+        key,
+        @readings.hundredths[index],
+      )
       time += (end - count) * tick
       count = end
       if count == capacity or time >= @block_until { break }
@@ -165,7 +269,24 @@ simd fn Column.fill_window(edit self, from: Size) {
     index += 1
   }
 
+  proof units.ticks_later(from, count, tick)
   @window_index = index
   @window_count = count
   @window_until = time
+}
+
+inline fn fill_keys(edit keys: [Key; capacity + keys_per_store], first: Size, end: Size, key: Key) {
+  require first < end <= capacity
+  claim keys[..first] == (old keys)[..first] and every j in first..end { keys[j] == key }
+
+  var at = first
+  while at < end {
+    invariant first <= at < end + keys_per_store
+    invariant every j in 0..at {
+      keys[j] == if j < first { (old keys)[j] } else { key }
+    }
+
+    for k in 0..keys_per_store { keys[at + k] = key }
+    at += keys_per_store
+  }
 }

@@ -79,3 +79,31 @@ proof fn follows_its_own_readings(trace: Trace, log: [Entry]) {
     }
   }
 }
+
+pub proof fn blocks_rise(trace: [Block]) {
+  require are_in_order(trace)
+  claim every j in 0..trace.size {
+    every i in 0..j { trace[i].ended <= trace[j].began }
+  }
+}
+
+// When a block begins, or the trace ends if there's no such block.
+pub spec fn start_of_block(trace: [Block], index: Int) -> Int {
+  trace.get(index)?.began else end_of(log_of(trace))
+}
+
+// A block's last reading stands until the next block.
+pub proof fn a_block_stands(trace: [Block], index: Int, time: Int) {
+  require are_in_order(trace) and 0 <= index < trace.size
+  require trace[index].began <= time < start_of_block(trace, index + 1)
+  decreases trace.size
+  claim measured_at(log_of(trace), time)
+    == measured_at(trace[index].log, min(time, trace[index].ended - 1))
+
+  blocks_rise(trace)
+  front = trace[..trace.size - 1]
+  logged.adding_entries(log_of(front), trace[trace.size - 1].log)
+  if index < front.size {
+    a_block_stands(front, index, min(time, end_of(log_of(front)) - 1))
+  }
+}

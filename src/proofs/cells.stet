@@ -66,7 +66,7 @@ proof fn the_digits(hundredths: u32, ending: u8, before: u32, after: u32, zeros:
   require zeros
     == if whole < 10 { 24 } else if whole < 100 { 16 } else if whole < 1000 { 8 } else { 0 }
 
-  claim spells(cell, temperature_text(hundredths) + [ending])
+  claim spells(cell, temperature_text(hundredths) + [ending]) and width(cell) == 8 - zeros / 8
 
   word = u64(before) | (u64(after) << 32)
   bytes_of_pairs(whole / 100, whole % 100, hundredths % 100, ending, word)

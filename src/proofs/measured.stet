@@ -1,0 +1,261 @@
+// Why each tick's key picks the cell of the reading that stands at that tick.
+part of measured
+
+spec fn time_of(readings: Readings, index: Index) -> Int { readings.base + readings.offsets[index] }
+
+spec fn until_of(readings: Readings, index: Index, until: Int) -> Int {
+  if index + 1 < readings.count { time_of(readings, index + 1) } else { until }
+}
+
+// Whether these are the readings that stand in the log, from the first of them up to `until`.
+spec fn cover(readings: Readings, until: Int, log: [Entry]) -> Bool {
+  opaque
+  every i in 0..readings.count {
+    0 <= time_of(readings, i) < until_of(readings, i, until) <= until
+      and every time in time_of(readings, i)..until_of(readings, i, until) {
+        measured_at(log, time) == readings.hundredths[i]
+      }
+  }
+}
+
+spec fn width_for(hundredths: Int) -> Int {
+  5 + Int(hundredths >= 1000) + Int(hundredths >= 10_000) + Int(hundredths >= 100_000)
+}
+
+spec fn is_cell(cell: u64, hundredths: Int) -> Bool {
+  opaque
+  spells(cell, measured_text(hundredths)) and cells.width(cell) == width_for(hundredths)
+}
+
+spec fn is_palette(palette: [u64; capacity], start: Int, end: Int) -> Bool {
+  opaque
+  end - start <= capacity and every hundredths in max(start, 0)..min(end, 1_000_000) {
+    is_cell(palette[hundredths - start], hundredths)
+  }
+}
+
+spec fn are_keys(
+  keys: [Key; capacity],
+  readings: Readings,
+  palette: [u64; capacity],
+  width: Width?,
+) -> Bool {
+  opaque
+  every i in 0..readings.count { shows(palette[keys[i]], width, readings.hundredths[i]) }
+}
+
+// Whether these are the keys of the ticks from `from` on.
+spec fn is_window(
+  keys: [Key],
+  from: Int,
+  tick: Int,
+  palette: [u64; capacity],
+  width: Width?,
+  log: [Entry],
+) -> Bool {
+  every i, key in keys {
+    shows(palette[key], width, measured_at(log, from + i * tick))
+  }
+}
+
+// Whether it knows which block comes next.
+spec fn Column.follows(self, trace: [Block]) -> Bool {
+  are_a_trace(trace)
+    and @next_block <= trace.size
+    and @block_until == blocks.start_of_block(trace, @next_block)
+    and is_palette(@palette, @palette_start, @palette_end)
+}
+
+// Whether what it has unpacked is right, and hasn't gone past `time`.
+spec fn Column.is_ready(self, log: [Entry], time: Int) -> Bool {
+  if @source is :past_end { return time >= @block_until }
+  window_began = @window_until - @window_count * @tick
+  cover(@readings, @block_until, log)
+    and @readings.base <= time
+    and @index < @readings.count
+    and time_of(@readings, @index) <= time
+    and (@source is :too_wide
+      or (are_keys(@reading_keys, @readings, @palette, @width)
+        and @window_index < @readings.count
+        and time_of(@readings, @window_index) <= max(time, @window_until)
+        and @window_until % @tick == 0
+        and (time >= @window_until
+          or (window_began <= time
+            and is_window(
+              @window_keys[..@window_count],
+              window_began,
+              @tick,
+              @palette,
+              @width,
+              log,
+            )))))
+    and (@source is not :one_per_tick
+      or every i in 0..@readings.count { @readings.offsets[i] == i * @tick })
+}
+
+spec fn Column.has_loaded(self, trace: [Block], time: Int) -> Bool {
+  if @source is not :past_end { return time < @block_until }
+  time >= logged.end_of(log_of(trace)) and shows(@palette[0], @width, none)
+}
+
+pub spec fn Column.is_new(self) -> Bool {
+  @source is :past_end and @next_block == 0 and @block_until == 0 and @palette_start == @palette_end
+}
+
+pub spec fn Column.can_move_to(self, trace: [Block], time: Int) -> Bool {
+  opaque
+  @follows(trace) and @is_ready(log_of(trace), time)
+}
+
+pub spec fn Column.is_at(self, trace: [Block], time: Size) -> Bool {
+  opaque
+  @follows(trace)
+    and @is_ready(log_of(trace), time)
+    and @has_loaded(trace, time)
+    and (time < @window_until
+      or @source is :past_end | :too_wide
+      or (@source is :one_per_tick and time <= time_of(@readings, @readings.count - 1)))
+}
+
+pub proof fn starting(column: Column, trace: [Block], time: Size) {
+  require column.is_new() and are_a_trace(trace)
+  claim column.can_move_to(trace, time)
+
+  unfold is_palette(column.palette, column.palette_start, column.palette_end)
+  unfold column.can_move_to(trace, time)
+}
+
+pub proof fn going_on(column: Column, trace: [Block], time: Size, later: Int) {
+  require column.is_at(trace, time) and time <= later
+  claim column.can_move_to(trace, later)
+
+  unfold column.is_at(trace, time)
+  unfold column.can_move_to(trace, later)
+}
+
+proof fn a_loaded_block(trace: [Block], index: Int, readings: Readings) {
+  require are_a_trace(trace) and 0 <= index < trace.size and readings.are_of(trace[index])
+
+  spec until = blocks.start_of_block(trace, index + 1)
+  claim cover(readings, until, log_of(trace))
+  claim time_of(readings, 0) == trace[index].began
+  claim every i in 0..readings.count {
+    trace[index].lowest <= readings.hundredths[i] <= trace[index].highest
+  }
+
+  block = trace[index]
+  prove every i in 0..readings.count {
+    time_of(readings, i) == block.log[i].time and readings.hundredths[i] == block.log[i].hundredths
+  }
+
+  prove block.ended <= until
+  prove every i in 0..readings.count {
+    block.began <= time_of(readings, i) < until_of(readings, i, until) <= until
+  }
+
+  prove every i in 0..readings.count {
+    every time in time_of(readings, i)..until_of(readings, i, until) {
+      measured_at(log_of(trace), time) == readings.hundredths[i]
+    }
+  } by {
+    blocks.a_block_stands(trace, index, time)
+    logged.an_entry_stands(block.log, i, min(time, block.ended - 1))
+  }
+
+  unfold cover(readings, until, log_of(trace))
+}
+
+// If the lowest and the highest have the same width, so do all between.
+proof fn the_same_width(column: Column, lowest: Int, highest: Int) {
+  require every i in 0..column.readings.count {
+    lowest <= column.readings.hundredths[i] <= highest
+      and is_cell(column.palette[column.reading_keys[i]], column.readings.hundredths[i])
+  }
+
+  require column.width is none
+    or (column.width == width_for(lowest) and column.width == width_for(highest))
+  claim are_keys(column.reading_keys, column.readings, column.palette, column.width)
+
+  prove every i in 0..column.readings.count {
+    shows(column.palette[column.reading_keys[i]], column.width, column.readings.hundredths[i])
+  } by {
+    unfold is_cell(column.palette[column.reading_keys[i]], column.readings.hundredths[i])
+    unfold shows(
+      column.palette[column.reading_keys[i]],
+      column.width,
+      column.readings.hundredths[i],
+    )
+  }
+
+  unfold are_keys(column.reading_keys, column.readings, column.palette, column.width)
+}
+
+proof fn a_longer_window(
+  before: [Key],
+  after: [Key],
+  from: Int,
+  tick: TickLength,
+  palette: [u64; capacity],
+  width: Width?,
+  log: [Entry],
+  key: Key,
+  hundredths: Int,
+) {
+  require is_window(before, from, tick, palette, width, log)
+    and shows(palette[key], width, hundredths)
+  require before.is_prefix_of(after) and every i in before.size..after.size { after[i] == key }
+  require every time in from + before.size * tick..from + (after.size - 1) * tick + 1 {
+    measured_at(log, time) == hundredths
+  }
+
+  claim is_window(after, from, tick, palette, width, log)
+}
+
+proof fn the_rest_of_the_window(column: Column, log: [Entry], time: Int, left: Int) {
+  require column.source is :uneven | :one_per_tick
+  require column.is_ready(log, time)
+    and left > 0
+    and column.window_until == time + left * column.tick
+  claim left <= column.window_count
+  claim is_window(
+    column.window_keys[column.window_count - left..column.window_count],
+    time,
+    column.tick,
+    column.palette,
+    column.width,
+    log,
+  )
+
+  first = column.window_count - left
+  prove first >= 0
+  prove every i in 0..left {
+    shows(
+      column.palette[column.window_keys[first + i]],
+      column.width,
+      measured_at(log, time + i * column.tick),
+    )
+  } by {
+    prove column.window_keys[..column.window_count][first + i] == column.window_keys[first + i]
+  }
+}
+
+proof fn a_reading_for_each_tick(column: Column, log: [Entry], time: Int, first: Int, end: Int) {
+  spec tick = column.tick
+
+  require column.source is :one_per_tick and column.is_ready(log, time)
+  require first * tick <= time - column.readings.base < (first + 1) * tick
+  require 0 <= first <= end <= column.readings.count
+    and time + (end - first - 1) * tick < column.block_until
+
+  claim is_window(column.reading_keys[first..end], time, tick, column.palette, column.width, log)
+
+  unfold cover(column.readings, column.block_until, log)
+  unfold are_keys(column.reading_keys, column.readings, column.palette, column.width)
+  prove every i in 0..end - first {
+    measured_at(log, time + i * tick) == column.readings.hundredths[first + i]
+  } by {
+    prove time_of(column.readings, first + i)
+      <= time + i * tick
+      < until_of(column.readings, first + i, column.block_until)
+  }
+}
