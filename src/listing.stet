@@ -54,7 +54,7 @@ pub spec fn plain_listing(run: [Stepped], log: [Entry]) -> [u8] {
 pub proof fn the_rows_are_the_plain_ones(firing: Firing, trace: Trace) {
   require trace.follows(firing.log)
   claim if ticking.step(firing.schedule, trace, firing.tick) returns run {
-    rows_between(firing, firing.log, 0, firing.ended()) == plain_listing(run, firing.log)
+    rows_between(firing, 0, firing.ended()) == plain_listing(run, firing.log)
   }
 
   firing_basics(firing)
@@ -62,49 +62,61 @@ pub proof fn the_rows_are_the_plain_ones(firing: Firing, trace: Trace) {
   whole_segments(firing, ticking.step(firing.schedule, trace, firing.tick), firing.times.size)
 }
 
-// The ticks from a place in a firing up to `until`.
-pub type Piece { pub readonly from: Replay, pub readonly until: Size }
-  claim @from.time < @until <= @from.firing.ended() and @until % @from.firing.tick == 0
+// The rows from a place in a firing on.
+pub type Listing { pub readonly replay: Replay, trace: Frozen<List<Block>> }
+  // Its measured temperatures are the ones that the firing was run against.
+  claim are_a_trace(@trace) and log_of(@trace) == @replay.firing.log
+
+pub fn Listing.new(take firing: Frozen<Firing>, take trace: List<Block>) -> Listing {
+  proved require firing.has_pauses and are_a_trace(trace) and log_of(trace) == firing.log
+  claim result.replay.firing == firing and result.replay.time == 0
+
+  Listing { replay: Replay(firing), trace: Frozen.of(trace) }
+}
+
+// The rows from a place in a firing up to `until`.
+pub type Piece { pub readonly from: Listing, pub readonly until: Size }
+  claim @from.replay.time < @until <= @from.replay.firing.ended()
+    and @until % @from.replay.firing.tick == 0
 
 // Cuts off the next piece, of up to `ticks` ticks.
-pub fn next_piece(edit replay: Replay, ticks: Size) -> Piece? {
+pub fn Listing.next_piece(edit self, ticks: Size) -> Piece? {
   require ticks > 0
 
   // Each piece begins where the one before it ended, and they go on to the firing's end.
-  claim (result is none) == (old replay.time == replay.firing.ended())
-  claim replay.firing == old replay.firing
-  claim if result is some(piece) { piece.from == old replay and piece.until == replay.time }
+  claim (result is none) == (old @replay.time == @replay.firing.ended())
+  claim @replay.firing == old @replay.firing
+  claim if result is some(piece) { piece.from == old self and piece.until == @replay.time }
 
-  ended = replay.firing.ended()
-  if replay.time >= ended { return none }
-  proof firing_basics(replay.firing)
-  proof units.ticks_later(replay.time, ticks, replay.firing.tick)
-  piece = Piece { from: replay, until: min(replay.time + ticks * replay.firing.tick, ended) }
-  while replay.next(piece.until) is not none {}
+  ended = @replay.firing.ended()
+  if @replay.time >= ended { return none }
+  proof firing_basics(@replay.firing)
+  proof units.ticks_later(@replay.time, ticks, @replay.firing.tick)
+  piece = Piece { from: self, until: min(@replay.time + ticks * @replay.firing.tick, ended) }
+  while @replay.next(piece.until) is not none {}
   piece
 }
 
 // The most that five cells take.
 const row_room = 40
 
-pub fn Piece.write(self, trace: [Block], edit out: Buffer) {
-  proved require are_a_trace(trace)
-  claim out.text()
-    == (old out).text() + rows_between(@from.firing, log_of(trace), @from.time, @until)
+pub fn Piece.write(self, edit out: Buffer) {
+  spec from = @from.replay.time
+  claim out.text() == (old out).text() + rows_between(@from.replay.firing, from, @until)
 
-  firing = @from.firing
-  var writer = Writer { tick: firing.tick, measured: Column(firing.tick) }, replay = @from
+  firing = @from.replay.firing
+  trace = @from.trace.value
+  var writer = Writer { tick: firing.tick, measured: Column(firing.tick) }, replay = @from.replay
   out.reserve(ticks_in(@until - replay.time, firing.tick) * row_room)
   proof measured.starting(writer.measured, trace, replay.time)
   loop {
-    invariant replay.firing == firing and @from.time <= replay.time <= @until
+    invariant replay.firing == firing and from <= replay.time <= @until
     invariant writer.tick == firing.tick and writer.is_ready(trace, replay.time)
-    invariant out.text()
-      == (old out).text() + rows_between(firing, log_of(trace), @from.time, replay.time)
+    invariant out.text() == (old out).text() + rows_between(firing, from, replay.time)
 
     stretch = replay.next(@until) else break
     writer.add_stretch(firing.schedule.segments[stretch.segment], trace, stretch, edit out)
-    proof a_stretch_of_rows(firing, log_of(trace), @from.time, stretch, stretch.ticks)
+    proof a_stretch_of_rows(firing, from, stretch, stretch.ticks)
   }
 }
 

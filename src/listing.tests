@@ -23,8 +23,8 @@ fn expect_plain_rows(segments: [Segment], trace: Trace, tick: TickLength, piece_
   schedule = schedule_of(segments)
   packed = blocks.of_trace(trace)
   firing = Frozen.of(jumping.jump(schedule, packed, tick, true))
-  var rows = Buffer(), replay = Replay(firing)
-  while next_piece(edit replay, piece_ticks) is some(piece) { piece.write(packed, edit rows) }
+  var rows = Buffer(), rest = Listing(firing, packed)
+  while rest.next_piece(piece_ticks) is some(piece) { piece.write(edit rows) }
 
   expect rows.text().utf8_lossy() == plain_rows(schedule, trace, tick)
 }

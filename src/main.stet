@@ -6,12 +6,11 @@ import ./bench
 import ./blocks { Block }
 import ./firing { Firing }
 import ./jumping { Simulator }
-import ./listing
+import ./listing { Listing }
 import ./model { Kiln }
 import ./model_rows
 import ./printing { print }
 import ./problem { Problem }
-import ./replay { Replay }
 import ./schedule { Schedule }
 import ./schedule_file
 import ./summary
@@ -112,23 +111,29 @@ fn simulate_trace(
 }
 
 fn run(take schedule: Schedule, log: cli.FileOrDash, tick: TickLength, options: Run) {
+  // It only succeeds for a firing that has finished.
+  claim if succeeds {
+    last simulate_trace returned (found, _) and found.is_finished()
+  }
+
   // Nothing is printed until all of the trace has been checked.
   has_listing = not options.summary
   (firing, trace) = simulate_trace(schedule, log, tick, has_listing)
-  if has_listing {
-    print(listing.header)
-    _ = printing.print_pieces(
-      Replay(firing),
-      (edit replay) => listing.next_piece(edit replay, ticks_per_piece),
-      (piece, edit out) => piece.write(trace, edit out),
-    )
-    print("\n")
-  }
-
+  if has_listing { print_listing(Listing(firing, trace)) }
   print(summary.text(firing))
   if not firing.is_finished() {
     fail Failure { cause: :unfinished, message: "the trace ended before the firing did" }
   }
+}
+
+fn print_listing(take rows: Listing) {
+  print(listing.header)
+  _ = printing.print_pieces(
+    rows,
+    (edit rest) => rest.next_piece(ticks_per_piece),
+    (piece, edit out) => piece.write(edit out),
+  )
+  print("\n")
 }
 
 fn print_comparison(schedule: Schedule, log: cli.FileOrDash, tick: TickLength) {

@@ -23,15 +23,20 @@ pub fn text(firing: Firing) -> Text {
 }
 
 fn totals(firing: Firing) -> Text {
+  "paused by holdback: {time_text(firing.times.sum(times => times.paused))}\n{outcome(firing)}\n"
+}
+
+fn outcome(firing: Firing) -> Text {
+  // Only a firing that has finished gets a total.
+  claim result.starts_with("total firing time") == firing.is_finished()
+  claim result.starts_with("unfinished") == not firing.is_finished()
+
   ended = time_text(firing.ended())
-  paused = time_text(firing.times.sum(times => times.paused))
-  outcome = if firing.is_finished() {
+  if firing.is_finished() {
     "total firing time: {ended}"
   } else {
     "unfinished: segment {firing.times.size} needs a reading at {ended}, but the trace has ended"
   }
-
-  "paused by holdback: {paused}\n{outcome}\n"
 }
 
 fn describe(segment: Segment) -> Text {

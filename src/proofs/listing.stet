@@ -3,37 +3,37 @@
 part of listing
 
 // The rows of the ticks from `from` up to `until`.
-pub spec fn rows_between(firing: Firing, log: [Entry], from: Int, until: Int) -> [u8] {
+pub spec fn rows_between(firing: Firing, from: Int, until: Int) -> [u8] {
   decreases max(until - from, 0)
 
   if until <= from { return [] }
-  rows_between(firing, log, from, until - firing.tick) + row_at(firing, log, until - firing.tick)
+  rows_between(firing, from, until - firing.tick) + row_at(firing, until - firing.tick)
 }
 
-spec fn row_at(firing: Firing, log: [Entry], time: Int) -> [u8] {
+spec fn row_at(firing: Firing, time: Int) -> [u8] {
   opaque
   index = firing.times.find_where(times => time < times.ended) else return []
   if index >= firing.schedule.segments.size { return [] }
   way = firing.course(index)
   clock = way.clock_at(time) else return []
   is_held = way.is_held(time, clock) else return []
-  row_text(index, time, way.segment.setpoint(clock).units, measured_at(log, time), is_held)
+  row_text(index, time, way.segment.setpoint(clock).units, measured_at(firing.log, time), is_held)
 }
 
 // Pieces that meet make up the rows of both.
-pub proof fn joining_pieces(firing: Firing, log: [Entry], from: Int, middle: Int, ticks: Int) {
+pub proof fn joining_pieces(firing: Firing, from: Int, middle: Int, ticks: Int) {
   spec until = middle + ticks * firing.tick
 
   require from <= middle and ticks >= 0
   decreases ticks
 
-  claim rows_between(firing, log, from, until)
-    == rows_between(firing, log, from, middle) + rows_between(firing, log, middle, until)
+  claim rows_between(firing, from, until)
+    == rows_between(firing, from, middle) + rows_between(firing, middle, until)
 
-  if ticks > 0 { joining_pieces(firing, log, from, middle, ticks - 1) }
+  if ticks > 0 { joining_pieces(firing, from, middle, ticks - 1) }
 }
 
-proof fn a_row(firing: Firing, log: [Entry], index: Int, time: Int, clock: Size, is_held: Bool) {
+proof fn a_row(firing: Firing, index: Int, time: Int, clock: Size, is_held: Bool) {
   require 0 <= index < min(firing.times.size, firing.schedule.segments.size)
 
   spec way = firing.course(index)
@@ -42,18 +42,23 @@ proof fn a_row(firing: Firing, log: [Entry], index: Int, time: Int, clock: Size,
     and way.is_held(time, clock) == is_held
     and time < firing.times[index].ended
 
-  claim row_at(firing, log, time)
-    == row_text(index, time, way.segment.setpoint(clock).units, measured_at(log, time), is_held)
+  claim row_at(firing, time) == row_text(
+    index,
+    time,
+    way.segment.setpoint(clock).units,
+    measured_at(firing.log, time),
+    is_held,
+  )
 
   firing_basics(firing)
   prove firing.times.find_where(times => time < times.ended) == index
-  unfold row_at(firing, log, time)
+  unfold row_at(firing, time)
 }
 
 proof fn whole_segments(firing: Firing, run: [Stepped], count: Int) {
   require firing.setup().has_run(firing.times, run) and 0 <= count <= run.size
   decreases count
-  claim rows_between(firing, firing.log, 0, course.start_of(firing.times, count))
+  claim rows_between(firing, 0, course.start_of(firing.times, count))
     == plain_listing(run[..count], firing.log)
 
   if count > 0 {
@@ -73,8 +78,8 @@ proof fn some_ticks(firing: Firing, index: Int, ticks: [Tick], count: Int) {
   require way.has_ticks(ticks, firing.times[index].ended)
   decreases count
 
-  claim rows_between(firing, firing.log, 0, way.began + count * firing.tick)
-    == rows_between(firing, firing.log, 0, way.began) + ticks[..count].flat_map(
+  claim rows_between(firing, 0, way.began + count * firing.tick)
+    == rows_between(firing, 0, way.began) + ticks[..count].flat_map(
       row => row_text(
         index,
         row.time,
@@ -87,7 +92,7 @@ proof fn some_ticks(firing: Firing, index: Int, ticks: [Tick], count: Int) {
   if count > 0 {
     some_ticks(firing, index, ticks, count - 1)
     last = ticks[count - 1]
-    a_row(firing, firing.log, index, last.time, last.clock, last.is_held)
+    a_row(firing, index, last.time, last.clock, last.is_held)
     prove ticks[..count] == ticks[..count - 1] + [last]
   }
 }
@@ -106,19 +111,19 @@ spec fn rows_of(stretch: Stretch, segment: Segment, tick: Int, log: [Entry], cou
     + row_text(stretch.segment, time, setpoint, measured_at(log, time), stretch.is_held)
 }
 
-proof fn a_stretch_of_rows(firing: Firing, log: [Entry], from: Int, stretch: Stretch, count: Int) {
+proof fn a_stretch_of_rows(firing: Firing, from: Int, stretch: Stretch, count: Int) {
   require stretch.is_in(firing) and from <= stretch.time and 0 <= count <= stretch.ticks
   decreases count
-  claim rows_between(firing, log, from, stretch.time + count * firing.tick)
-    == rows_between(firing, log, from, stretch.time)
-      + rows_of(stretch, firing.schedule.segments[stretch.segment], firing.tick, log, count)
+  claim rows_between(firing, from, stretch.time + count * firing.tick)
+    == rows_between(firing, from, stretch.time)
+      + rows_of(stretch, firing.schedule.segments[stretch.segment], firing.tick, firing.log, count)
 
   if count > 0 {
-    a_stretch_of_rows(firing, log, from, stretch, count - 1)
+    a_stretch_of_rows(firing, from, stretch, count - 1)
     passed = (count - 1) * firing.tick
     clock = if stretch.is_held { stretch.clock } else { stretch.clock + passed }
     prove firing.course(stretch.segment).clock_at(stretch.time + passed) == clock
-    a_row(firing, log, stretch.segment, stretch.time + passed, clock, stretch.is_held)
+    a_row(firing, stretch.segment, stretch.time + passed, clock, stretch.is_held)
   }
 }
 
