@@ -102,10 +102,13 @@ const row_room = 40
 
 pub fn Piece.write(self, edit out: Buffer) {
   spec from = @from.replay.time
+  claim never panics
+  claim terminates
   claim out.text() == (old out).text() + rows_between(@from.replay.firing, from, @until)
 
   firing = @from.replay.firing
   trace = @from.trace.value
+  proof firing_basics(firing)
   var writer = Writer { tick: firing.tick, measured: Column(firing.tick) }, replay = @from.replay
   out.reserve(ticks_in(@until - replay.time, firing.tick) * row_room)
   proof measured.starting(writer.measured, trace, replay.time)
@@ -113,8 +116,17 @@ pub fn Piece.write(self, edit out: Buffer) {
     invariant replay.firing == firing and from <= replay.time <= @until
     invariant writer.tick == firing.tick and writer.is_ready(trace, replay.time)
     invariant out.text() == (old out).text() + rows_between(firing, from, replay.time)
+    decreases @until - replay.time
 
     stretch = replay.next(@until) else break
+    prove firing.course(stretch.segment).is_held(
+      stretch.time + (stretch.ticks - 1) * firing.tick,
+      if stretch.is_held {
+        stretch.clock
+      } else {
+        stretch.clock + (stretch.ticks - 1) * firing.tick
+      },
+    ) is not none
     writer.add_stretch(firing.schedule.segments[stretch.segment], trace, stretch, edit out)
     proof a_stretch_of_rows(firing, from, stretch, stretch.ticks)
   }
@@ -143,6 +155,12 @@ fn Writer.add_stretch(
   edit out: Buffer,
 ) {
   proved require @is_ready(trace, stretch.time) and stretch.time % @tick == 0
+  proved require stretch.segment < 1 << 56
+    and stretch.time + stretch.ticks * @tick <= course.latest_time
+  proved require stretch.clock <= stretch.time
+    and (stretch.is_held or stretch.clock + (stretch.ticks - 1) * @tick < segment.duration)
+  claim never panics
+  claim terminates
   claim @is_ready(trace, stretch.time + stretch.ticks * @tick)
   claim out.text()
     == (old out).text() + rows_of(stretch, segment, @tick, log_of(trace), stretch.ticks)

@@ -95,6 +95,8 @@ pub inline fn Column.keys_from(self, trace: ProofOnly<List<Block>>, time: Size) 
 
 pub fn Column.temperature_at(edit self, trace: ProofOnly<List<Block>>, time: Size) -> Temperature? {
   proved require @is_at(trace, time)
+  claim never panics
+  claim terminates
   claim result?.units == measured_at(log_of(trace), time) and @is_at(trace, time)
 
   proof unfold @is_at(trace, time)
@@ -121,6 +123,8 @@ inline fn Column.until(self, index: Size) -> Size {
 // Unpacks the block that covers `time`.
 fn Column.load(edit self, trace: [Block], time: Size) {
   proved require @follows(trace) and time >= @block_until
+  claim never panics
+  claim terminates
   claim @follows(trace) and @is_ready(log_of(trace), time) and @has_loaded(trace, time)
 
   @window_until = 0
@@ -233,6 +237,9 @@ inline fn make_cells(count: Count, edit made: [u64; capacity], hundredths_at: fn
 simd fn Column.fill_window(edit self, from: Size, log: ProofOnly<List<Entry>>) {
   proved require @source is :uneven | :one_per_tick
   proved require @is_ready(log, from) and @window_until <= from < @block_until and from % @tick == 0
+  proved require @block_until <= units.max_seconds + 1
+  claim never panics
+  claim terminates
   claim @is_ready(log, from) and from < @window_until
 
   proof unfold cover(@readings, @block_until, log)
@@ -243,6 +250,7 @@ simd fn Column.fill_window(edit self, from: Size, log: ProofOnly<List<Entry>>) {
     invariant time == from + count * tick and time < @block_until and count < capacity
     invariant index < @readings.count and time_of(@readings, index) <= time
     invariant is_window(@window_keys[..count], from, tick, @palette, @width, log)
+    decreases @readings.count - index
 
     until = @until(index)
     if time < until {

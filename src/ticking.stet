@@ -1,9 +1,9 @@
 // The plain simulator, which steps through every tick. It defines what a firing is.
-import ./course { Course, Setup }
+import ./course { Course, Setup, latest_release, longest_tick }
 import ./schedule { Schedule }
 import ./segment { Segment }
 import ./trace { Trace }
-import ./units { Temperature, TickLength }
+import ./units { Temperature, TickLength, max_seconds }
 
 // `time` counts seconds from the start of the firing. `clock` is the segment's, as the tick begins.
 pub data Tick { time: Size, clock: Size, setpoint: Temperature, is_held: Bool }
@@ -22,6 +22,11 @@ spec fn is_outside_band(segment: Segment, trace: Trace, row: Tick) -> Bool {
 }
 
 pub fn step_segment(segment: Segment, trace: Trace, tick: TickLength, began: Size) -> Stepped {
+  proved require began <= course.latest_time and segment.duration <= max_seconds
+  claim never panics
+  claim terminates
+  claim result.times.ended <= max(began, latest_release) + segment.duration * longest_tick
+
   // A tick is held exactly when the kiln is outside the band, and the clock counts only the others.
   claim every row in result.ticks { row.is_held == is_outside_band(segment, trace, row) }
   claim every i, row in result.ticks {
@@ -63,6 +68,10 @@ pub fn step_segment(segment: Segment, trace: Trace, tick: TickLength, began: Siz
       }
     }
 
+    invariant time == began + clock + paused and time <= max(began, latest_release) + clock
+    invariant clock == 0 or segment.duration > 0
+    decreases max(began, latest_release) + 2 * max_seconds - time
+
     var is_held = false
     if segment.band is not none {
       measured = trace.temperature_at(time) else break
@@ -82,6 +91,10 @@ pub fn step_segment(segment: Segment, trace: Trace, tick: TickLength, began: Siz
 
 // Runs each segment in turn, and stops after one that's unfinished.
 pub fn step(schedule: Schedule, trace: Trace, tick: TickLength) -> List<Stepped> {
+  claim never panics
+  claim terminates
+  claim every stepped in result { stepped.times.ended <= course.latest_time }
+
   // Each segment begins when the one before it has finished, and none is left out.
   claim result.size <= schedule.segments.size
   claim result.size == schedule.segments.size
@@ -103,6 +116,9 @@ pub fn step(schedule: Schedule, trace: Trace, tick: TickLength) -> List<Stepped>
   var firing = List<Stepped>(), time: Size = 0
   for at, segment in schedule.segments {
     invariant firing.size == at and time == (firing.last()?.times.ended else 0)
+    invariant time
+      <= latest_release + schedule.segments[..at].sum(each => each.duration) * longest_tick
+    invariant every stepped in firing { stepped.times.ended <= course.latest_time }
     invariant every setup: Setup {
       if setup.is_of(schedule, trace, tick) { setup.has_steps(firing) }
     }

@@ -12,6 +12,7 @@ spec fn cover(readings: Readings, until: Int, log: [Entry]) -> Bool {
   opaque
   every i in 0..readings.count {
     0 <= time_of(readings, i) < until_of(readings, i, until) <= until
+      and blocks.is_temperature(readings.hundredths[i])
       and every time in time_of(readings, i)..until_of(readings, i, until) {
         measured_at(log, time) == readings.hundredths[i]
       }
