@@ -12,6 +12,12 @@ pub type Parser {
   pub readonly schedule: Schedule = Schedule(),
   setpoint: Temperature? = none,  // Where the next ramp would start.
 }
+  // A ramp starts from the target before it, so the setpoint doesn't leap as it begins.
+  claim every i in 1..@schedule.segments.size {
+    @schedule.segments[i].rate is none
+      or @schedule.segments[i].from == @schedule.segments[i - 1].target
+  }
+  claim if @schedule.segments.last() is some(last) { @setpoint == last.target }
 
 pub fn Parser.new() -> Parser { Parser {} }
 
@@ -37,6 +43,8 @@ pub fn Parser.add_line(edit self, line: [u8]) {
 }
 
 fn Parser.add(edit self, segment: Segment) {
+  proved require segment.rate is none or @setpoint == segment.from
+
   @schedule.add(segment)
   @setpoint = segment.target
 }
