@@ -1,4 +1,5 @@
 // These tests run the real main on a simulated machine.
+import random
 import server/scenarios { CommandResult, run_command, start_command, write_file }
 import ./trace_file
 
@@ -136,12 +137,26 @@ data Line { is_soak: Bool, target: Hundredths, pace: Count, band: Count? }
 
 fn degrees(hundredths: Int) -> Text { "{units.Degrees.units(hundredths)}" }
 
-// Works out the listing from the spec's words, with none of the program's simulators. `readings`
+fn clock_text(seconds: Int) -> Text {
+  "{seconds / 3600}:{(seconds % 3600 / 60).zero_pad(2)}:{(seconds % 60).zero_pad(2)}"
+}
+
+// `times` has the first four words of each segment's line in the summary.
+data Modeled { rows: Text, times: List<Text>, totals: Text, is_finished: Bool }
+
+// Works out the output from the spec's words, with none of the program's simulators. `readings`
 // has the time and the temperature of each line of the trace.
-fn model_listing(lines: [Line], readings: [(Int, Int)], tick: Int) -> (Text, Bool) {
-  var text = "seconds,segment,setpoint,measured,state\n", now = 0, from = 0
+fn model_output(lines: [Line], readings: [(Int, Int)], tick: Int) -> Modeled {
+  var rows = "seconds,segment,setpoint,measured,state\n", times = List<Text>()
+  var now = 0, from = 0, all_paused = 0, stopped_in: Int? = none
   for i, line in lines {
-    var ran = 0
+    if stopped_in is not none {
+      times.push("{i + 1} - - -")
+      continue
+    }
+
+    began = now
+    var ran = 0, paused = 0
     loop {
       moved = line.pace * 700 * ran / 3600
       if line.is_soak and ran >= line.pace { break }
@@ -155,30 +170,39 @@ fn model_listing(lines: [Line], readings: [(Int, Int)], tick: Int) -> (Text, Boo
 
       var state = "running"
       if line.band is some(band) {
-        temperature = measured else return (text, false)
+        temperature = measured else {
+          stopped_in = i + 1
+          break
+        }
+
         if temperature < setpoint - band or temperature > setpoint + band { state = "held" }
       }
 
-      text.add(
+      rows.add(
         "{now},{i + 1},{degrees(setpoint)},{measured.map(m => degrees(m)) else ""},{state}\n"
       )
       now += tick
-      if state == "running" { ran += tick }
+      if state == "running" { ran += tick } else { paused += tick }
     }
 
+    ended = if stopped_in is none { clock_text(now) } else { "-" }
+    times.push("{i + 1} {clock_text(began)} {ended} {clock_text(paused)}")
+    all_paused += paused
     from = line.target
   }
 
-  (text, true)
+  outcome = match stopped_in {
+    none => "total firing time: {clock_text(now)}"
+    some(number) =>
+      "unfinished: segment {number} needs a reading at {clock_text(now)}, but the trace has ended"
+  }
+
+  totals = "paused by holdback: {clock_text(all_paused)}\n{outcome}\n"
+  Modeled { rows, times, totals, is_finished: stopped_in is none }
 }
 
-test "the listing matches a simple model" (
-  first: Line,
-  others: List<Line>,
-  steps: List<(Count, Hundredths)>,
-  tick: Count,
-) with scenarios {
-  lines = [first] + others
+// Runs the command with its listing and without, and compares both with the model.
+fn expect_modeled_output(lines: [Line], readings: [(Int, Int)], tick: Int) {
   var text = "start at 0\n"
   for line in lines {
     text.add(
@@ -191,21 +215,46 @@ test "the listing matches a simple model" (
     text.add(if line.band is some(band) { " holdback {degrees(band)}\n" } else { "\n" })
   }
 
-  var readings = List<(Int, Int)>(), input = "", time = 0
+  input = readings.map(((time, temperature)) => "{time},{degrees(temperature)}\n").join("")
+  expected = model_output(lines, readings, tick)
+  with_tool(() => {
+    write_file("drawn", text)
+    brief = run_command("run drawn - --summary --tick {tick}s", input: input)
+    table = brief.stdout.lines()
+    expect table.size == lines.size + 3 and brief.stdout.ends_with(expected.totals)
+    expect table[1..=lines.size].map(row => row.words().list()[..4].join(" ")) == expected.times
+    expect brief.exit_code == if expected.is_finished { 0 } else { 1 }
+    expect run_command("run drawn - --tick {tick}s", input: input)
+      == CommandResult { ..brief, stdout: "{expected.rows}\n{brief.stdout}" }
+  })
+}
+
+test "the output matches a simple model" (
+  first: Line,
+  others: List<Line>,
+  steps: List<(Count, Hundredths)>,
+  tick: Count,
+) with scenarios {
+  var readings = List<(Int, Int)>(), time = 0
   for (gap, temperature) in steps {
     readings.push((time, temperature))
-    input.add("{time},{degrees(temperature)}\n")
     time += gap * gap
   }
 
-  (expected, is_finished) = model_listing(lines, readings, tick)
-  with_tool(() => {
-    write_file("drawn", text)
-    result = run_command("run drawn - --tick {tick}s", input: input)
-    expect result.stdout.cut_text("\nsegment").0 == expected
-    expect result.exit_code == if is_finished { 0 } else { 1 }
-    expect result.stdout.contains("total firing time") == is_finished
-  })
+  expect_modeled_output([first] + others, readings, tick)
+}
+
+// This goes through the vector scanners, and the shortcut for a kiln at the band's edge.
+test "so does that of a noisy log with a reading for each tick" (
+  first: Line,
+  others: List<Line>,
+  seed: u32,
+  tick: Count,
+) with scenarios {
+  var rng = random.new(seed)
+  lowest = -8 * rng.below(2)
+  readings = List.filled_by(rng.below(700), i => (i * tick, lowest + rng.below(9 - lowest)))
+  expect_modeled_output(([first] + others).repeat(30).first_items(30), readings, tick)
 }
 
 test "a damaged schedule or trace is read or refused" (

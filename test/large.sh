@@ -63,6 +63,11 @@ awk -F, '{ printf "%d,%g\r\n", $1, $2 }' log.csv > trimmed.csv
 for trace in log.csv trimmed.csv; do
   expect_exit 1 "$PROGRAM" run casting $trace
   expect_sum out '1680413937 30577828'
+
+  # Without the listing, it has the same summary.
+  sed '1,/^$/d' out > summary
+  expect_exit 1 "$PROGRAM" run casting $trace --summary
+  cmp out summary
 done
 
 # A mistake far into a log has its own line's number, and nothing is printed.
