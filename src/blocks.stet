@@ -94,7 +94,6 @@ pub fn Block.is_even(self) -> Bool {
     every i, entry in @log { entry.time == @began + i * @step }
   }
 
-  proof unfold is_packed(@log, @words, @lowest, @highest, @step, @is_in_tenths)
   @delay() == 0
 }
 
@@ -137,7 +136,6 @@ pub simd fn Block.pack(readings: Readings) -> Block? {
   var lowest = readings.hundredths[0], highest = lowest
   for i in 0..count {
     invariant every j in 0..i { lowest <= readings.hundredths[j] <= highest }
-    invariant if readings.are_valid() { is_temperature(lowest) and is_temperature(highest) }
 
     lowest = min(lowest, readings.hundredths[i])
     highest = max(highest, readings.hundredths[i])
@@ -148,7 +146,6 @@ pub simd fn Block.pack(readings: Readings) -> Block? {
     invariant every j in 0..i { earliest <= readings.offsets[j] }
     invariant earliest < 0
       or every j in 1..i { step <= readings.offsets[j] - readings.offsets[j - 1] }
-    invariant if readings.are_valid() { step > 0 and earliest >= 0 }
 
     step = min(step, readings.offsets[i] -% readings.offsets[i - 1])
     earliest = min(earliest, readings.offsets[i])
@@ -191,9 +188,7 @@ pub simd fn Block.pack(readings: Readings) -> Block? {
     i => readings.offsets[i] -% readings.offsets[0] -% i32(i) *% step,
   )
   prove words[..size] == front
-  prove is_packed(log, words, lowest, highest, step, is_in_tenths) by {
-    unfold is_packed(log, words, lowest, highest, step, is_in_tenths)
-  }
+  prove is_packed(log, words, lowest, highest, step, is_in_tenths)
 
   Block {
     began: readings.time(0),
@@ -219,7 +214,6 @@ pub simd fn Block.unpack(self, edit readings: Readings) {
   claim never panics
   claim readings.are_of(self)
 
-  proof unfold is_packed(@log, @words, @lowest, @highest, @step, @is_in_tenths)
   scale = unit(@is_in_tenths)
   temperatures = Layout.of(@count, (@highest - @lowest) / scale)
   delays = Layout.of(@count, @delay())
@@ -283,14 +277,11 @@ pub fn Packer.add(edit self, time: Seconds, measured: Temperature) {
   claim @ended == time + 1
 
   if @pending.count == capacity or time - @pending.base > i32.max_value() { @flush() }
-  spec before = @pending.log()
   if @pending.count == 0 { @pending.base = time }
-  proof offsets_rise(@pending)
   @pending.offsets[@pending.count] = i32(time - @pending.base)
   @pending.hundredths[@pending.count] = i32(measured.units)
   @pending.count += 1
   @ended = time + 1
-  prove @pending.log() == before + [Entry { time, hundredths: measured.units }]
 }
 
 pub fn Packer.add_block(edit self, take block: Block) {

@@ -51,10 +51,7 @@ pub inline fn of_temperature(hundredths: u32, ending: u8) -> u64 {
   before = digit_pairs(hundreds | ((whole -% hundreds *% 100) <<% 16)) | 0x3030_3030
   after = (digit_pairs(hundredths -% whole *% 100) <<% 8) | 0x0030_302e | (u32(ending) << 24)
   zeros: u32 = if whole < 10 { 24 } else if whole < 100 { 16 } else if whole < 1000 { 8 } else { 0 }
-  proof if fits(hundredths) and ending != 0 {
-    prove hundreds == whole / 100
-    the_digits(hundredths, ending, before, after, zeros)
-  }
+  proof if fits(hundredths) and ending != 0 { the_digits(hundredths, ending, before, after, zeros) }
 
   (u64(before) | (u64(after) << 32)) >> Int(zeros)
 }
@@ -68,8 +65,6 @@ pub type TimeEndings { pub readonly cells: [u32; 1000] }
 fn make_time_endings() -> TimeEndings {
   var cells = [u32(0); 1000]
   for i in 0..1000 {
-    invariant every second in 0..i { spells(cells[second], three_digits(second) + ",") }
-
     proof padding_three_digits(i)
     cells[i] = u32(of_text("{i.zero_pad(3)},"))
   }
@@ -93,7 +88,6 @@ pub inline fn Thousands.move_to(edit self, time: Size) -> Size? {
   if not 1000 <= time < 100_000_000_000 { return none }
   if not 0 <= time - @began < 1000 {
     @began = time - time % 1000
-    proof a_short_number(time / 1000)
     @cell = of_text("{time / 1000}")
   }
 

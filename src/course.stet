@@ -129,7 +129,6 @@ pub proof fn stepping_fits(schedule: Schedule, trace: Trace, setup: Setup, times
   claim if ticking.step(schedule, trace, setup.tick) returns run { setup.has_run(times, run) }
 
   run = ticking.step(schedule, trace, setup.tick)
-  prove setup.has_steps(run)
   the_same_segments(setup, times, run, min(run.size, times.size))
 }
 
@@ -137,6 +136,4 @@ pub proof fn stepping_fits(schedule: Schedule, trace: Trace, setup: Setup, times
 pub proof fn only_one_run(setup: Setup, times: [Times], a: [Stepped], b: [Stepped]) {
   require setup.has_run(times, a) and setup.has_run(times, b)
   claim a == b
-
-  prove every i in 0..a.size { a[i] == b[i] } by { prove a[i].ticks == b[i].ticks }
 }

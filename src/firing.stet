@@ -73,7 +73,6 @@ pub proof fn firing_basics(firing: Firing) {
   }
 
   unfold is_firing(firing.setup(), firing.times, firing.has_pauses, firing.pauses)
-  course.ends_rise(firing.setup(), firing.times)
   prove every i, times in firing.times {
     times.ended <= course.latest_time and times.ended % firing.tick == 0
   } by {
@@ -107,6 +106,5 @@ pub fn Firing.is_finished(self) -> Bool {
     @times.get(i) is some(times) and times.ended - times.began - times.paused >= segment.duration
   }
 
-  proof unfold is_firing(@setup(), @times, @has_pauses, @pauses)
   @times.size == @schedule.segments.size and @times.all(times => times.is_finished)
 }

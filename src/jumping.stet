@@ -80,10 +80,10 @@ inline fn jump_within(
 }
 
 pub type Simulator {
-  pub readonly schedule: Schedule,
+  schedule: Schedule,
   progress: Progress,
-  pub readonly ended: Size = 0,  // The second after the last reading so far.
-  latest: i32 = 0,               // That reading, which stands until the next block.
+  ended: Size = 0,  // The second after the last reading so far.
+  latest: i32 = 0,  // That reading, which stands until the next block.
 }
   // It has done what stepping would, with all the readings that it has had.
   claim @progress.is_sound(@schedule) and @progress.has_reached(@schedule, @ended)
@@ -119,7 +119,6 @@ pub fn Simulator.new(take schedule: Schedule, tick: TickLength, keeps_pauses: Bo
   claim result.is_for(schedule, tick, keeps_pauses) and result.log() == []
 
   var progress = Progress { tick, keeps_pauses }
-  proof starting(progress, schedule)
   progress.settle(schedule)
   Simulator { schedule, progress }
 }
@@ -145,7 +144,6 @@ fn Progress.settle(edit self, schedule: Schedule) {
       @clock = segment.duration.round_up(@tick)
       @time += @clock
       proof running_freely(before, self, schedule)
-      proof what_is_known(self, schedule)
     }
 
     if @clock < segment.duration { return }
@@ -227,7 +225,6 @@ simd fn Progress.cross_readings(edit self, schedule: Schedule, block: Block) {
   var readings = Readings {}
   block.unpack(edit readings)
   for group in 0..readings.count.ceil_div(readings_per_group) {
-    invariant @is_sound(schedule)
     invariant @has_reached(
       schedule,
       logged.until_of(block.log, min(group * readings_per_group, readings.count) - 1),
@@ -237,9 +234,6 @@ simd fn Progress.cross_readings(edit self, schedule: Schedule, block: Block) {
     end = min(first + readings_per_group, readings.count)
     var lowest = block.highest, highest = block.lowest
     for i in first..end {
-      invariant block.lowest <= lowest <= block.highest and block.lowest <= highest <= block.highest
-      invariant every j in first..i { lowest <= block.log[j].hundredths <= highest }
-
       lowest = min(lowest, readings.hundredths[i])
       highest = max(highest, readings.hundredths[i])
     }
@@ -297,7 +291,6 @@ inline fn Progress.cross_ticks(
     outside = masks.bitmask_x16(k => (group[k] < low) | (group[k] > high))
     done = ticks_in(@time - readings.time(first) + 1, @tick) - 1
     ticks = ticks_in(min(until - @time, segment.steady_until(@clock) - @clock), @tick)
-    prove done + ticks <= readings_per_group
     held = bits_from(outside, done, ticks)
     prove every k in 0..ticks { measured_at(@log, @time + k * @tick) == group[done + k] } by {
       a_tick_in_a_group(readings, first, until, @log, @tick, @time + k * @tick, done + k)
@@ -333,7 +326,6 @@ pub fn Simulator.finish(take self) -> Firing {
   Simulator { schedule, progress: reached, .. } = take self
   var progress = reached
   spec before = progress
-  proof what_is_known(progress, schedule)
   if progress.times.size < schedule.segments.size {
     progress.times.push(progress.times_so_far(false))
   }
@@ -352,13 +344,7 @@ pub fn jump(schedule: Schedule, trace: [Block], tick: TickLength, keeps_pauses: 
   claim result.log == blocks.log_of(trace)
 
   var simulator = Simulator(schedule, tick, keeps_pauses)
-  for at, block in trace {
-    invariant simulator.is_for(schedule, tick, keeps_pauses)
-    invariant simulator.log() == blocks.log_of(trace[..at])
-
-    simulator.add(block)
-  }
-
+  for block in trace { simulator.add(block) }
   simulator.finish()
 }
 
@@ -377,7 +363,6 @@ pub fn expand(firing: Frozen<Firing>) -> List<Stepped> {
 
     stretch = replay.next(firing.ended()) else break
     segment = firing.schedule.segments[stretch.segment]
-    spec before = segments
     spec way = firing.course(stretch.segment)
     edit ticks = segments[stretch.segment].ticks
     prove way.has_ticks(ticks, stretch.time)

@@ -72,8 +72,6 @@ pub inline fn Layout.unpack(
 
   mask = (u32(1) << @bits) - 1
   for row in 0..@rows {
-    invariant every i in 0..row * lanes { out[i] == make(i, i32.wrap(@number(words, i))) }
-
     at = row * @bits / 32 * lanes
     used = row * @bits % 32
     var numbers = [u32(0); lanes]
@@ -87,10 +85,7 @@ pub inline fn Layout.unpack(
       for k in 0..lanes { numbers[k] |= word[k] <<% (32 - used) }
     }
 
-    prove every k in 0..lanes { numbers[k] & mask == field_at(words, row * @bits, k, @bits) }
-    prove every k in 0..lanes { numbers[k] & mask == @number(words, row * lanes + k) } by {
-      unfold @number(words, row * lanes + k)
-    }
+    prove every k in 0..lanes { numbers[k] & mask == @number(words, row * lanes + k) }
 
     for k in 0..lanes {
       out[row * lanes + k] = make(row * lanes + k, i32.wrap(numbers[k] & mask))

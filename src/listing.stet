@@ -57,7 +57,6 @@ pub proof fn the_rows_are_the_plain_ones(firing: Firing, trace: Trace) {
     rows_between(firing, 0, firing.ended()) == plain_listing(run, firing.log)
   }
 
-  firing_basics(firing)
   course.stepping_fits(firing.schedule, trace, firing.setup(), firing.times)
   whole_segments(firing, ticking.step(firing.schedule, trace, firing.tick), firing.times.size)
 }
@@ -111,6 +110,8 @@ pub fn Piece.write(self, edit out: Buffer) {
   proof firing_basics(firing)
   var writer = Writer { tick: firing.tick, measured: Column(firing.tick) }, replay = @from.replay
   out.reserve(ticks_in(@until - replay.time, firing.tick) * row_room)
+
+  // A new column can begin anywhere in the trace.
   proof measured.starting(writer.measured, trace, replay.time)
   loop {
     invariant replay.firing == firing and from <= replay.time <= @until
@@ -299,7 +300,6 @@ fn write_any_row(edit out: List<u8>, segment: Size, row: Tick, measured: Tempera
   claim out
     == old out + row_text(segment, row.time, row.setpoint.units, measured?.units, row.is_held)
 
-  proof unfold row_text(segment, row.time, row.setpoint.units, measured?.units, row.is_held)
   out.extend_number(row.time, 10)
   out.push(',')
   out.extend_number(segment + 1, 10)

@@ -54,10 +54,6 @@ pub proof fn an_entry_stands(log: [Entry], index: Int, time: Int) {
   require is_rising(log) and 0 <= index < log.size
   require log[index].time <= time < until_of(log, index)
   claim measured_at(log, time) == log[index].hundredths
-
-  prove every size in index + 1..log.size + 1 {
-    latest_at(log[..size], time) == log[index].hundredths
-  }
 }
 
 // More readings leave the past alone, and the last of the past stands until the first of them.
@@ -74,8 +70,6 @@ pub proof fn adding_entries(log: [Entry], more: [Entry]) {
   }
 
   front = more[..more.size - 1]
-  last = more[more.size - 1]
-  prove more == front + [last] and log + more == (log + front) + [last]
   if more.size > 1 { adding_entries(log, front) }
 }
 
@@ -93,9 +87,4 @@ pub proof fn entries_in_a_range(log: [Entry], first: Int, end: Int, lowest: Int,
   claim stays_within(log, log[first].time, until_of(log, end - 1), lowest, highest)
 
   if end > first + 1 { entries_in_a_range(log, first, end - 1, lowest, highest) }
-  prove every time in log[end - 1].time..until_of(log, end - 1) {
-    measured_at(log, time) == log[end - 1].hundredths
-  } by {
-    an_entry_stands(log, end - 1, time)
-  }
 }

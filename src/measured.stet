@@ -61,10 +61,8 @@ pub inline fn Column.move_to(edit self, trace: [Block], time: Size) {
   proved require @can_move_to(trace, time) and time % @tick == 0
   claim @is_at(trace, time)
 
-  proof unfold @can_move_to(trace, time)
   if time >= @block_until { @load(trace, time) }
   if time >= @window_until and @needs_window(time) { @fill_window(time, proof_only(log_of(trace))) }
-  proof unfold @is_at(trace, time)
 }
 
 const first_keys: [Key; capacity] = [0; capacity]
@@ -77,13 +75,11 @@ pub inline fn Column.keys_from(self, trace: ProofOnly<List<Block>>, time: Size) 
     shows(@palette[key], @width, measured_at(log_of(trace), time + i * @tick))
   }
 
-  proof unfold @is_at(trace, time)
   if @source is :past_end { return first_keys[..] }
   if @source is :too_wide { return first_keys[..0] }
   if @needs_window(time) {
     left = ticks_in(@window_until - time, @tick)
     proof units.whole_ticks(time, @window_until, left, @tick)
-    proof the_rest_of_the_window(self, log_of(trace), time, left)
     return @window_keys[@window_count - left..@window_count]
   }
 
@@ -99,16 +95,8 @@ pub fn Column.temperature_at(edit self, trace: ProofOnly<List<Block>>, time: Siz
   claim terminates
   claim result?.units == measured_at(log_of(trace), time) and @is_at(trace, time)
 
-  proof unfold @is_at(trace, time)
   if @source is :past_end { return none }
-  proof unfold cover(@readings, @block_until, log_of(trace))
-  while @until(@index) <= time {
-    invariant @index < @readings.count and time_of(@readings, @index) <= time
-
-    @index += 1
-  }
-
-  proof unfold @is_at(trace, time)
+  while @until(@index) <= time { @index += 1 }
   blocks.temperature(@readings.hundredths[@index])
 }
 
@@ -133,12 +121,9 @@ fn Column.load(edit self, trace: [Block], time: Size) {
     @palette[0] = cells.of_text(",")
     @palette_end = @palette_start
     @width = 1
-    proof unfold is_palette(@palette, @palette_start, @palette_end)
-    proof unfold shows(@palette[0], @width, none)
     return
   }
 
-  proof blocks.blocks_rise(trace)
   @next_block += 1
   if trace.get(@next_block) is some(next) and next.began <= time {
     @next_block = trace.partition_point(block => block.began <= time)
@@ -188,7 +173,6 @@ simd fn Column.choose_keys(edit self, lowest: i32, highest: i32) {
     make_cells(count, edit @palette, i => @readings.hundredths[i])
     @palette_end = @palette_start
     for i in 0..count { @reading_keys[i] = u16(i) }
-    proof unfold is_palette(@palette, @palette_start, @palette_end)
     return
   }
 
@@ -204,8 +188,6 @@ simd fn Column.choose_keys(edit self, lowest: i32, highest: i32) {
   proof unfold is_palette(@palette, @palette_start, @palette_end)
   start = @palette_start
   for i in 0..count {
-    invariant every j in 0..i { @reading_keys[j] == @readings.hundredths[j] - start }
-
     @reading_keys[i] = u16.wrap(@readings.hundredths[i] -% start) & (capacity - 1)
   }
 }
@@ -217,19 +199,10 @@ inline fn make_cells(count: Count, edit made: [u64; capacity], hundredths_at: fn
   }
 
   for row in 0..count.ceil_div(lanes) {
-    invariant every i in 0..row * lanes {
-      if cells.fits(hundredths_at(i)) { is_cell(made[i], hundredths_at(i)) }
-    }
-
     var hundredths = [u32(0); lanes]
     for k in 0..lanes { hundredths[k] = u32.wrap(hundredths_at(row * lanes + k)) }
     for k in 0..lanes {
-      invariant every i in 0..row * lanes + k {
-        if cells.fits(hundredths_at(i)) { is_cell(made[i], hundredths_at(i)) }
-      }
-
       made[row * lanes + k] = cells.of_temperature(hundredths[k], ',')
-      proof unfold is_cell(made[row * lanes + k], hundredths[k])
     }
   }
 }
@@ -242,7 +215,6 @@ simd fn Column.fill_window(edit self, from: Size, log: ProofOnly<List<Entry>>) {
   claim terminates
   claim @is_ready(log, from) and from < @window_until
 
-  proof unfold cover(@readings, @block_until, log)
   proof unfold are_keys(@reading_keys, @readings, @palette, @width)
   var time = from, count: Size = 0, index = @window_index
   tick = @tick
@@ -256,19 +228,7 @@ simd fn Column.fill_window(edit self, from: Size, log: ProofOnly<List<Entry>>) {
     if time < until {
       end = min(count + ticks_in(until - time, tick), capacity)
       key = @reading_keys[index]
-      spec before = @window_keys[..count]
       fill_keys(edit @window_keys, count, end, key)
-      proof a_longer_window(
-        before,
-        @window_keys[..end],
-        from,
-        tick,
-        @palette,
-        @width,
-        log,
-        key,
-        @readings.hundredths[index],
-      )
       time += (end - count) * tick
       count = end
       if count == capacity or time >= @block_until { break }
@@ -277,7 +237,6 @@ simd fn Column.fill_window(edit self, from: Size, log: ProofOnly<List<Entry>>) {
     index += 1
   }
 
-  proof units.ticks_later(from, count, tick)
   @window_index = index
   @window_count = count
   @window_until = time
@@ -289,11 +248,6 @@ inline fn fill_keys(edit keys: [Key; capacity + keys_per_store], first: Size, en
 
   var at = first
   while at < end {
-    invariant first <= at < end + keys_per_store
-    invariant every j in 0..at {
-      keys[j] == if j < first { (old keys)[j] } else { key }
-    }
-
     for k in 0..keys_per_store { keys[at + k] = key }
     at += keys_per_store
   }

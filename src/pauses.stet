@@ -43,8 +43,6 @@ pub fn add_pause(edit pauses: List<Pause>, pause: Pause) {
   } else {
     pauses.push(pause)
   }
-
-  prove pauses[pauses.size - 1].ended == pause.ended
 }
 
 // `held` has a bit for each of the `ticks` ticks from `time` on.
@@ -66,11 +64,9 @@ pub inline fn add_held_ticks(
   var starts = held & ~(held << 1), ends = ~held & (held << 1)
   spec var done = 0
   while starts != 0 {
+    // The runs of bits below `done` have become pauses, and the masks have the edges of the rest.
     invariant 0 <= done <= ticks and are_edges(starts, ends, held, done)
     invariant are_tidy(pauses, tick, time + done * tick)
-    invariant every earlier in 0..time {
-      is_paused(pauses, earlier) == is_paused(old pauses, earlier)
-    }
 
     invariant every k in 0..ticks {
       is_paused(pauses, time + k * tick) == (k < done and has_bit(held, k))

@@ -48,7 +48,6 @@ pub fn Replay.new(take firing: Frozen<Firing>) -> Replay {
   claim never panics
   claim result.firing == firing and result.time == 0
 
-  proof the_start(firing)
   Replay { firing }
 }
 
@@ -71,7 +70,6 @@ pub fn Replay.next(edit self, until: Size) -> Stretch? {
   if @time >= min(until, @firing.ended()) { return none }
   proof firing_basics(@firing)
   while @firing.times[@segment].ended <= @time {
-    invariant is_place(@firing, @time, @clock, @segment) and @segment < @firing.times.size
     decreases @firing.times.size - @segment
 
     proof the_next_segment(@firing, @time, @clock, @segment)
@@ -80,14 +78,12 @@ pub fn Replay.next(edit self, until: Size) -> Stretch? {
   }
 
   var end = min(until, @firing.times[@segment].ended), is_held = false
-  spec next = @pause
   if @firing.pauses.get(@pause) is some(pause) {
     is_held = pause.began <= @time
     end = min(end, if is_held { pause.ended } else { pause.began })
     if end == pause.ended { @pause += 1 }
   }
 
-  proof the_same_state(@firing, @time, end, next, is_held)
   ticks = units.ticks_in(end - @time, @firing.tick)
   proof units.whole_ticks(@time, end, ticks, @firing.tick)
   stretch = Stretch { segment: @segment, time: @time, clock: @clock, ticks, is_held }

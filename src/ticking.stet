@@ -69,7 +69,6 @@ pub fn step_segment(segment: Segment, trace: Trace, tick: TickLength, began: Siz
     }
 
     invariant time == began + clock + paused and time <= max(began, latest_release) + clock
-    invariant clock == 0 or segment.duration > 0
     decreases max(began, latest_release) + 2 * max_seconds - time
 
     var is_held = false
@@ -118,10 +117,6 @@ pub fn step(schedule: Schedule, trace: Trace, tick: TickLength) -> List<Stepped>
     invariant firing.size == at and time == (firing.last()?.times.ended else 0)
     invariant time
       <= latest_release + schedule.segments[..at].sum(each => each.duration) * longest_tick
-    invariant every stepped in firing { stepped.times.ended <= course.latest_time }
-    invariant every setup: Setup {
-      if setup.is_of(schedule, trace, tick) { setup.has_steps(firing) }
-    }
 
     stepped = step_segment(segment, trace, tick, time)
     times = stepped.times

@@ -52,18 +52,12 @@ pub proof fn two_places(hundredths: Int) {
     == (if hundredths < 0 { "-" } else { "" })
       + signed_decimal(size / 100)
       + ['.', u8('0' + size / 10 % 10), u8('0' + size % 10)]
-
-  unfold temperature_text(hundredths)
-  prove zero_padded(size % 100, 2) == [u8('0' + size / 10 % 10), u8('0' + size % 10)] by {
-    cases size % 100 < 10
-  }
 }
 
 // Appends what "{temperature}" would, without making a Text for each of millions of ticks.
 pub fn write_temperature(edit out: List<u8>, temperature: Temperature) {
   claim out == old out + temperature_text(temperature.units)
 
-  proof two_places(temperature.units)
   if temperature < 0 { out.push('-') }
   hundredths = temperature.units.abs()
   out.extend_number(hundredths / 100, 10)

@@ -44,11 +44,6 @@ proof fn delays_grow(log: [Entry], step: Int) {
   }
 }
 
-proof fn offsets_rise(readings: Readings) {
-  require readings.are_valid()
-  claim every i in 0..readings.count { readings.offsets[0] <= readings.offsets[i] }
-}
-
 spec fn start_of(trace: Trace, index: Int) -> Int { trace.readings.get(index - 1)?.until else 0 }
 
 // The log has an entry for each reading, and may have another that says how long the last stands.
@@ -67,7 +62,6 @@ proof fn follows_its_own_readings(trace: Trace, log: [Entry]) {
 
   claim trace.follows(log)
 
-  prove is_rising(log)
   prove every time: Size { trace.temperature_at(time)?.units == measured_at(log, time) } by {
     if time < trace.end() {
       index = trace.index_at(time)

@@ -10,20 +10,13 @@ pub spec fn three_digits(number: Int) -> [u8] {
 proof fn padding_three_digits(number: Int) {
   require 0 <= number < 1000
   claim zero_padded(number, 3) == three_digits(number)
-
-  last_digit(number)
-  last_digit(number / 10)
-  last_digit(number / 100)
-  cases number < 10, number < 100
 }
 
 pub proof fn splitting_a_time(time: Int) {
   require time >= 1000
   claim signed_decimal(time) == signed_decimal(time / 1000) + three_digits(time % 1000)
 
-  last_digit(time)
   last_digit(time / 10)
-  last_digit(time / 100)
 }
 
 proof fn last_digit(number: Int) {
@@ -39,14 +32,8 @@ pub proof fn a_short_number(number: Int) {
   claim 1 <= text.size <= 8 and text[text.size - 1] != 0
   claim number >= 1000 or text.size <= 3
 
-  last_digit(number)
   last_digit(number / 10)
-  last_digit(number / 100)
   last_digit(number / 1000)
-  last_digit(number / 10_000)
-  last_digit(number / 100_000)
-  last_digit(number / 1_000_000)
-  last_digit(number / 10_000_000)
 }
 
 proof fn width_of_bytes(cell: u64, size: Int) {
@@ -80,14 +67,13 @@ proof fn the_digits(hundredths: u32, ending: u8, before: u32, after: u32, zeros:
     digit(hundredths),
     ending,
   ]
-  prove every k in 0..8 { u8.wrap(word >> (8 * k)) == text[k] } by { cases k }
   dropping_bytes(word, text, zeros / 8)
   units.two_places(hundredths)
   last_digit(whole)
   last_digit(whole / 10)
   last_digit(whole / 100)
   last_digit(whole / 1000)
-  prove temperature_text(hundredths) + [ending] == text[zeros / 8..] by { cases zeros / 8 }
+  prove temperature_text(hundredths) + [ending] == text[zeros / 8..]
 }
 
 proof fn bytes_of_pairs(a: u32, b: u32, c: u32, ending: u8, word: u64) {
@@ -110,6 +96,4 @@ proof fn dropping_bytes(word: u64, text: [u8], count: Int) {
   prove every k in 0..8 {
     u8.wrap(cell >> (8 * k)) == if k + count < 8 { u8.wrap(word >> (8 * (k + count))) } else { 0 }
   } by bits
-
-  width_of_bytes(cell, 8 - count)
 }

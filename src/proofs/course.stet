@@ -9,8 +9,6 @@ pub proof fn next_tick(course: Course, time: Int, clock: Int) {
     some(is_held) => if is_held { clock } else { clock + course.tick }
     none => none
   }
-
-  unfold course.clock_at(time + course.tick)
 }
 
 // There's no gap in a segment's ticks, and none between two of them.
@@ -19,8 +17,6 @@ pub proof fn a_later_tick(course: Course, time: Int, later: Int) {
   decreases later - course.began
   claim time + course.tick <= later and course.clock_at(time + course.tick) is not none
 
-  unfold course.clock_at(later)
-  unfold course.clock_at(time)
   if time < later - course.tick { a_later_tick(course, time, later - course.tick) }
   if time > later - course.tick { a_later_tick(course, later - course.tick, time) }
 }
@@ -29,15 +25,9 @@ proof fn only_one_ending(course: Course, a: Times, b: Times) {
   require course.has_times(a) and course.has_times(b)
   claim a == b
 
-  if a.ended < b.ended {
-    a_later_tick(course, a.ended, b.ended)
-    next_tick(course, a.ended, course.clock_at(a.ended) else 0)
-  }
+  if a.ended < b.ended { a_later_tick(course, a.ended, b.ended) }
 
-  if b.ended < a.ended {
-    a_later_tick(course, b.ended, a.ended)
-    next_tick(course, b.ended, course.clock_at(b.ended) else 0)
-  }
+  if b.ended < a.ended { a_later_tick(course, b.ended, a.ended) }
 }
 
 proof fn the_same_segments(setup: Setup, times: [Times], run: [Stepped], count: Int) {
@@ -50,8 +40,6 @@ proof fn the_same_segments(setup: Setup, times: [Times], run: [Stepped], count: 
   if count > 0 {
     the_same_segments(setup, times, run, count - 1)
     last = setup.course(times, count - 1)
-    prove last.has_stepped(run[count - 1])
-    unfold last.has_stepped(run[count - 1])
     only_one_ending(last, times[count - 1], run[count - 1].times)
   }
 }
@@ -71,11 +59,7 @@ pub proof fn limits_of_a_clock(course: Course, time: Int) {
     time == course.began or time < end_of(course.log) + course.tick
   }
 
-  unfold course.clock_at(time)
-  if time > course.began {
-    limits_of_a_clock(course, time - course.tick)
-    if course.began % course.tick == 0 { units.ticks_later(time - course.tick, 1, course.tick) }
-  }
+  if time > course.began { limits_of_a_clock(course, time - course.tick) }
 }
 
 // No segment ends later than this, so no time overflows.
@@ -110,7 +94,6 @@ pub proof fn limit_of_a_time(setup: Setup, times: [Times], index: Int, time: Int
 
   limit_of_a_start(setup, times, index)
   limits_of_a_clock(setup.course(times, index), time)
-  prove planned(setup.segments[..index + 1]) <= planned(setup.segments)
 }
 
 pub proof fn ends_rise(setup: Setup, times: [Times]) {
@@ -142,16 +125,13 @@ pub proof fn steady_ticks(course: Course, time: Int, clock: Int, ticks: Int, is_
   if ticks > 0 {
     steady_ticks(course, time, clock, ticks - 1, is_held)
     last = time + (ticks - 1) * course.tick
-    next_tick(course, last, if is_held { clock } else { clock + last - time })
     no_tick_between(course, last)
   }
 }
 
 pub proof fn no_tick_between(course: Course, time: Int) {
   require course.clock_at(time) is not none
-  claim every at in time + 1..time + course.tick { course.clock_at(at) is none } by {
-    if course.clock_at(at) is not none { a_later_tick(course, time, at) }
-  }
+  claim every at in time + 1..time + course.tick { course.clock_at(at) is none }
 }
 
 // Readings from later on change none of the ticks so far.
@@ -173,11 +153,8 @@ pub proof fn a_longer_log(course: Course, log: [Entry], until: Int) {
       }
   }
 
-  unfold course.clock_at(until)
-  unfold longer.clock_at(until)
   if until > course.began {
     a_longer_log(course, log, until - course.tick)
     no_tick_between(course, until - course.tick)
-    no_tick_between(longer, until - course.tick)
   }
 }

@@ -54,16 +54,6 @@ spec fn Span.is_true(self, log: [Entry], from: Int) -> Bool {
     and logged.stays_within(log, from, @until, @lowest.units, @highest.units)
 }
 
-proof fn starting(progress: Progress, schedule: Schedule) {
-  require progress.times == [] and progress.pauses == [] and progress.log == []
-  require progress.began == 0 and progress.time == 0 and progress.clock == 0
-  claim progress.is_sound(schedule)
-
-  prove is_past(progress.setup(schedule), progress.times, progress.keeps_pauses, progress.pauses)
-
-  if schedule.segments.size > 0 { course.first_tick(progress.course(schedule)) }
-}
-
 // What the code needs to know, so as not to panic.
 proof fn what_is_known(progress: Progress, schedule: Schedule) {
   require progress.is_sound(schedule)
@@ -75,8 +65,6 @@ proof fn what_is_known(progress: Progress, schedule: Schedule) {
       and segment.duration <= max_seconds
   }
 
-  unfold progress.is_sound(schedule)
-  unfold is_past(progress.setup(schedule), progress.times, progress.keeps_pauses, progress.pauses)
   if progress.times.size < schedule.segments.size {
     course.limit_of_a_time(
       progress.setup(schedule),
@@ -109,14 +97,7 @@ proof fn going_on(before: Progress, after: Progress, schedule: Schedule) {
   claim after.is_sound(schedule)
 
   setup = before.setup(schedule)
-  unfold before.is_sound(schedule)
-  unfold is_past(setup, before.times, before.keeps_pauses, before.pauses)
   course.ends_rise(setup, before.times)
-  prove is_past(setup, before.times, before.keeps_pauses, after.pauses) by {
-    unfold is_past(setup, before.times, before.keeps_pauses, after.pauses)
-  }
-
-  unfold after.is_sound(schedule)
 }
 
 // Whether it has gone on by some ticks that are all held, or all not.
@@ -141,9 +122,7 @@ proof fn running_freely(before: Progress, after: Progress, schedule: Schedule) {
 
   claim after.is_sound(schedule)
 
-  unfold before.is_sound(schedule)
   course.steady_ticks(before.course(schedule), before.time, 0, after.clock / before.tick, false)
-  going_on(before, after, schedule)
 }
 
 proof fn jumping_a_span(
@@ -166,14 +145,12 @@ proof fn jumping_a_span(
   claim after.is_sound(schedule)
 
   way = before.course(schedule)
-  unfold before.is_sound(schedule)
   prove every at in before.time..before.time + (jump.ticks - 1) * before.tick + 1 {
     way.is_held(at, if jump.is_held { before.clock } else { before.clock + at - before.time })
       == jump.is_held
   } by {
     later = if jump.is_held { before.clock } else { before.clock + at - before.time }
     measured = measured_at(before.log, at) else 0
-    prove span.lowest.units <= measured <= span.highest.units
     prove jump.is_held == way.segment.holds_back(later, units.Degrees.units(measured))
   }
 
@@ -206,8 +183,6 @@ proof fn closing(progress: Progress, schedule: Schedule, times: [Times]) {
   claim not progress.keeps_pauses or setup.has_pauses(times, progress.pauses)
 
   unfold progress.is_sound(schedule)
-  unfold is_past(setup, progress.times, progress.keeps_pauses, progress.pauses)
-  prove every i in 0..times.size { setup.course(times, i) == setup.course(progress.times, i) }
 }
 
 proof fn ending_a_segment(before: Progress, after: Progress, schedule: Schedule) {
@@ -217,14 +192,7 @@ proof fn ending_a_segment(before: Progress, after: Progress, schedule: Schedule)
   require after == Progress { ..before, times: after.times, began: before.time, clock: 0 }
   claim after.is_sound(schedule)
 
-  what_is_known(before, schedule)
   closing(before, schedule, after.times)
-  prove is_past(after.setup(schedule), after.times, after.keeps_pauses, after.pauses) by {
-    unfold is_past(after.setup(schedule), after.times, after.keeps_pauses, after.pauses)
-  }
-
-  if after.times.size < schedule.segments.size { course.first_tick(after.course(schedule)) }
-  unfold after.is_sound(schedule)
 }
 
 proof fn finishing(progress: Progress, schedule: Schedule, times: [Times]) {
@@ -237,10 +205,8 @@ proof fn finishing(progress: Progress, schedule: Schedule, times: [Times]) {
 
   claim is_firing(progress.setup(schedule), times, progress.keeps_pauses, progress.pauses)
 
-  unfold progress.is_sound(schedule)
-  unfold is_past(progress.setup(schedule), progress.times, progress.keeps_pauses, progress.pauses)
+  // A segment that's under way needs a reading that the log lacks, so its course ends here.
   if progress.times.size < schedule.segments.size { closing(progress, schedule, times) }
-  unfold is_firing(progress.setup(schedule), times, progress.keeps_pauses, progress.pauses)
 }
 
 proof fn reading_more(before: Progress, after: Progress, schedule: Schedule) {
@@ -253,8 +219,6 @@ proof fn reading_more(before: Progress, after: Progress, schedule: Schedule) {
   claim after.is_sound(schedule)
 
   (was, now, times) = (before.setup(schedule), after.setup(schedule), before.times)
-  unfold before.is_sound(schedule)
-  unfold is_past(was, times, before.keeps_pauses, before.pauses)
   prove every i, each in times {
     now.course(times, i).has_times(each)
       and (not before.keeps_pauses
@@ -263,15 +227,9 @@ proof fn reading_more(before: Progress, after: Progress, schedule: Schedule) {
     course.a_longer_log(was.course(times, i), after.log, each.ended)
   }
 
-  prove is_past(now, times, before.keeps_pauses, before.pauses) by {
-    unfold is_past(now, times, before.keeps_pauses, before.pauses)
-  }
-
   if times.size < schedule.segments.size {
     course.a_longer_log(before.course(schedule), after.log, before.time)
   }
-
-  unfold after.is_sound(schedule)
 }
 
 proof fn reading_a_block(
@@ -298,7 +256,6 @@ proof fn reading_a_block(
 
   logged.adding_entries(before.log, block.log)
   logged.entries_in_a_range(block.log, 0, block.log.size, block.lowest, block.highest)
-  logged.an_entry_stands(block.log, block.log.size - 1, block.ended - 1)
   reading_more(before, after, schedule)
 }
 
@@ -310,9 +267,6 @@ proof fn a_span_of_readings(block: Block, log: [Entry], first: Int, end: Int, sp
   }
 
   claim span.is_true(log, block.log[first].time)
-
-  prove span.lowest.units <= block.log[first].hundredths <= span.highest.units
-  prove block.began <= block.log[first].time and span.until <= block.ended
 
   logged.entries_in_a_range(block.log, first, end, span.lowest.units, span.highest.units)
 }
@@ -369,23 +323,13 @@ proof fn a_reading_for_each_tick(
 
   (began, until) = (block.log[first].time, logged.until_of(block.log, end - 1))
   prove block.began <= began < until <= block.ended
-  prove until <= block.began + end * block.step
   prove every k in 0..readings_per_group {
     every time in began + k * block.step..min(began + (k + 1) * block.step, until) {
       measured_at(log, time) == readings.hundredths[first + k]
     }
   } by {
-    prove first + k < end
     logged.an_entry_stands(block.log, first + k, time)
   }
-
-  unfold stand_for_a_tick(
-    readings.hundredths[first..first + readings_per_group],
-    began,
-    until,
-    log,
-    block.step,
-  )
 }
 
 proof fn a_tick_in_a_group(
@@ -404,10 +348,6 @@ proof fn a_tick_in_a_group(
   require began + k * tick <= time < min(began + (k + 1) * tick, until)
 
   claim measured_at(log, time) == readings.hundredths[first + k]
-
-  group = readings.hundredths[first..first + readings_per_group]
-  unfold stand_for_a_tick(group, began, until, log, tick)
-  prove group[k] == readings.hundredths[first + k]
 }
 
 // Whether the mask says which of these ticks are held, however far the clock has got by each.
@@ -458,10 +398,6 @@ proof fn masked_ticks(
   if done > 0 {
     k = done - 1
     masked_ticks(way, time, clock, ticks, held, pauses, k)
-    later = clock + (k - ones_below(held, k)) * way.tick
-    prove clock <= later <= clock + (ticks - 1) * way.tick
-    prove way.is_held(time + k * way.tick, later) == has_bit(held, k)
-    course.next_tick(way, time + k * way.tick, later)
     course.no_tick_between(way, time + k * way.tick)
   }
 }
@@ -485,7 +421,6 @@ proof fn crossing_a_mask(
 
   claim after.is_sound(schedule)
 
-  unfold before.is_sound(schedule)
   counting_ones(held, ticks)
   prove held & ((u64(1) <<% ticks) -% 1) == held by bits
   masked_ticks(before.course(schedule), before.time, before.clock, ticks, held, after.pauses, ticks)

@@ -57,7 +57,6 @@ proof fn adding_a_row(layout: Layout, before: [u32], after: [u32], numbers: [u32
   claim every i in 0..row * lanes { layout.number(after, i) == layout.number(before, i) } by {
     start = i / lanes * layout.bits
     k = i % lanes
-    prove start + layout.bits <= row * layout.bits
     adding_above(
       before[at + k],
       before[start / 32 * lanes + k],
@@ -66,8 +65,6 @@ proof fn adding_a_row(layout: Layout, before: [u32], after: [u32], numbers: [u32
       start % 32,
       layout.bits,
     )
-    unfold layout.number(after, i)
-    unfold layout.number(before, i)
   }
 
   claim every k in 0..lanes {
@@ -77,7 +74,6 @@ proof fn adding_a_row(layout: Layout, before: [u32], after: [u32], numbers: [u32
     }
   } by {
     adding_a_field(before[at + k], numbers[k], used, layout.bits)
-    unfold layout.number(after, row * lanes + k)
   }
 }
 
@@ -85,9 +81,4 @@ pub proof fn only_its_words_matter(layout: Layout, a: [u32], b: [u32], index: In
   require 0 <= index < layout.rows * lanes and a.size >= layout.size() and b.size >= layout.size()
   require every j in 0..layout.size() { a[j] == b[j] }
   claim layout.number(a, index) == layout.number(b, index)
-
-  prove index / lanes * layout.bits + layout.bits <= layout.rows * layout.bits
-
-  unfold layout.number(a, index)
-  unfold layout.number(b, index)
 }

@@ -51,8 +51,6 @@ proof fn a_row(firing: Firing, index: Int, time: Int, clock: Size, is_held: Bool
   )
 
   firing_basics(firing)
-  prove firing.times.find_where(times => time < times.ended) == index
-  unfold row_at(firing, time)
 }
 
 proof fn whole_segments(firing: Firing, run: [Stepped], count: Int) {
@@ -65,7 +63,6 @@ proof fn whole_segments(firing: Firing, run: [Stepped], count: Int) {
     whole_segments(firing, run, count - 1)
     ticks = run[count - 1].ticks
     some_ticks(firing, count - 1, ticks, ticks.size)
-    prove run[..count][..count - 1] == run[..count - 1] and ticks[..ticks.size] == ticks
   }
 }
 
@@ -93,7 +90,6 @@ proof fn some_ticks(firing: Firing, index: Int, ticks: [Tick], count: Int) {
     some_ticks(firing, index, ticks, count - 1)
     last = ticks[count - 1]
     a_row(firing, index, last.time, last.clock, last.is_held)
-    prove ticks[..count] == ticks[..count - 1] + [last]
   }
 }
 
@@ -122,7 +118,6 @@ proof fn a_stretch_of_rows(firing: Firing, from: Int, stretch: Stretch, count: I
     a_stretch_of_rows(firing, from, stretch, count - 1)
     passed = (count - 1) * firing.tick
     clock = if stretch.is_held { stretch.clock } else { stretch.clock + passed }
-    prove firing.course(stretch.segment).clock_at(stretch.time + passed) == clock
     a_row(firing, stretch.segment, stretch.time + passed, clock, stretch.is_held)
   }
 }
@@ -210,7 +205,6 @@ proof fn shared_cells(
     then = time + last * tick
     cell = column.palette[keys[last]]
     unfold shows(cell, column.width, measured_at(log, then))
-    prove then / 1000 == time / 1000 and then % 1000 == shared.second + last * tick
     cells_of_a_row(
       shared,
       cell,
@@ -242,14 +236,10 @@ proof fn cells_of_a_row(
   claim row_of_cells(shared, time % 1000, cell)
     == row_text(segment, time, setpoint, measured, is_held)
 
-  one_spelling(shared.thousands, signed_decimal(time / 1000))
   one_spelling(shared.segment, signed_decimal(segment + 1) + ",")
   one_spelling(shared.setpoint, temperature_text(setpoint) + ",")
-  one_spelling(cell, measured_text(measured))
   one_spelling(shared.state, state)
   cells.splitting_a_time(time)
-  unfold row_of_cells(shared, time % 1000, cell)
-  unfold row_text(segment, time, setpoint, measured, is_held)
 }
 
 spec fn has_cell(bytes: [u8], at: Int, cell: u64) -> Bool {
@@ -268,8 +258,6 @@ proof fn after_four_bytes(cell: u32) {
 proof fn a_stored_cell(bytes: [u8], at: Int, cell: u64) {
   require has_cell(bytes, at, cell)
   claim bytes[..at + cells.width(cell)] == bytes[..at] + text_of(cell)
-
-  one_spelling(cell, bytes[at..at + cells.width(cell)])
 }
 
 proof fn a_stored_row(bytes: [u8], at: Int, shared: Shared, second: Int, measured: u64) {
@@ -287,12 +275,5 @@ proof fn a_stored_row(bytes: [u8], at: Int, shared: Shared, second: Int, measure
   claim bytes[..state_at + cells.width(shared.state)]
     == bytes[..at] + row_of_cells(shared, second, measured)
 
-  one_spelling(time_endings.cells[second], cells.three_digits(second) + ",")
-  a_stored_cell(bytes, at, shared.thousands)
   a_stored_cell(bytes, ending_at, time_endings.cells[second])
-  a_stored_cell(bytes, ending_at + 4, shared.segment)
-  a_stored_cell(bytes, setpoint_at, shared.setpoint)
-  a_stored_cell(bytes, cell_at, measured)
-  a_stored_cell(bytes, state_at, shared.state)
-  unfold row_of_cells(shared, second, measured)
 }

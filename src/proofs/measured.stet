@@ -121,17 +121,11 @@ pub spec fn Column.is_at(self, trace: [Block], time: Size) -> Bool {
 pub proof fn starting(column: Column, trace: [Block], time: Size) {
   require column.is_new() and are_a_trace(trace)
   claim column.can_move_to(trace, time)
-
-  unfold is_palette(column.palette, column.palette_start, column.palette_end)
-  unfold column.can_move_to(trace, time)
 }
 
 pub proof fn going_on(column: Column, trace: [Block], time: Size, later: Int) {
   require column.is_at(trace, time) and time <= later
   claim column.can_move_to(trace, later)
-
-  unfold column.is_at(trace, time)
-  unfold column.can_move_to(trace, later)
 }
 
 proof fn a_loaded_block(trace: [Block], index: Int, readings: Readings) {
@@ -145,11 +139,7 @@ proof fn a_loaded_block(trace: [Block], index: Int, readings: Readings) {
   }
 
   block = trace[index]
-  prove every i in 0..readings.count {
-    time_of(readings, i) == block.log[i].time and readings.hundredths[i] == block.log[i].hundredths
-  }
 
-  prove block.ended <= until
   prove every i in 0..readings.count {
     block.began <= time_of(readings, i) < until_of(readings, i, until) <= until
   }
@@ -162,8 +152,6 @@ proof fn a_loaded_block(trace: [Block], index: Int, readings: Readings) {
     blocks.a_block_stands(trace, index, time)
     logged.an_entry_stands(block.log, i, min(time, block.ended - 1))
   }
-
-  unfold cover(readings, until, log_of(trace))
 }
 
 // If the lowest and the highest have the same width, so do all between.
@@ -176,68 +164,6 @@ proof fn the_same_width(column: Column, lowest: Int, highest: Int) {
   require column.width is none
     or (column.width == width_for(lowest) and column.width == width_for(highest))
   claim are_keys(column.reading_keys, column.readings, column.palette, column.width)
-
-  prove every i in 0..column.readings.count {
-    shows(column.palette[column.reading_keys[i]], column.width, column.readings.hundredths[i])
-  } by {
-    unfold is_cell(column.palette[column.reading_keys[i]], column.readings.hundredths[i])
-    unfold shows(
-      column.palette[column.reading_keys[i]],
-      column.width,
-      column.readings.hundredths[i],
-    )
-  }
-
-  unfold are_keys(column.reading_keys, column.readings, column.palette, column.width)
-}
-
-proof fn a_longer_window(
-  before: [Key],
-  after: [Key],
-  from: Int,
-  tick: TickLength,
-  palette: [u64; capacity],
-  width: Width?,
-  log: [Entry],
-  key: Key,
-  hundredths: Int,
-) {
-  require is_window(before, from, tick, palette, width, log)
-    and shows(palette[key], width, hundredths)
-  require before.is_prefix_of(after) and every i in before.size..after.size { after[i] == key }
-  require every time in from + before.size * tick..from + (after.size - 1) * tick + 1 {
-    measured_at(log, time) == hundredths
-  }
-
-  claim is_window(after, from, tick, palette, width, log)
-}
-
-proof fn the_rest_of_the_window(column: Column, log: [Entry], time: Int, left: Int) {
-  require column.source is :uneven | :one_per_tick
-  require column.is_ready(log, time)
-    and left > 0
-    and column.window_until == time + left * column.tick
-  claim left <= column.window_count
-  claim is_window(
-    column.window_keys[column.window_count - left..column.window_count],
-    time,
-    column.tick,
-    column.palette,
-    column.width,
-    log,
-  )
-
-  first = column.window_count - left
-  prove first >= 0
-  prove every i in 0..left {
-    shows(
-      column.palette[column.window_keys[first + i]],
-      column.width,
-      measured_at(log, time + i * column.tick),
-    )
-  } by {
-    prove column.window_keys[..column.window_count][first + i] == column.window_keys[first + i]
-  }
 }
 
 proof fn a_reading_for_each_tick(column: Column, log: [Entry], time: Int, first: Int, end: Int) {
@@ -250,8 +176,6 @@ proof fn a_reading_for_each_tick(column: Column, log: [Entry], time: Int, first:
 
   claim is_window(column.reading_keys[first..end], time, tick, column.palette, column.width, log)
 
-  unfold cover(column.readings, column.block_until, log)
-  unfold are_keys(column.reading_keys, column.readings, column.palette, column.width)
   prove every i in 0..end - first {
     measured_at(log, time + i * tick) == column.readings.hundredths[first + i]
   } by {

@@ -16,36 +16,10 @@ spec fn is_next_pause(firing: Firing, time: Int, index: Int) -> Bool {
     and (index == firing.pauses.size or time < firing.pauses[index].ended)
 }
 
-proof fn the_start(firing: Firing) {
-  require firing.has_pauses
-  claim is_place(firing, 0, 0, 0) and is_next_pause(firing, 0, 0)
-
-  firing_basics(firing)
-  if not firing.times.is_empty() { course.first_tick(firing.course(0)) }
-}
-
 proof fn the_next_segment(firing: Firing, time: Int, clock: Int, segment: Size) {
   require is_place(firing, time, clock, segment) and segment < firing.times.size
   require firing.times[segment].ended <= time < firing.ended()
   claim segment + 1 < firing.times.size and is_place(firing, time, 0, segment + 1)
-
-  firing_basics(firing)
-  course.first_tick(firing.course(segment + 1))
-}
-
-// Nothing changes until the next pause begins or ends.
-proof fn the_same_state(firing: Firing, time: Int, end: Int, next: Int, is_held: Bool) {
-  require firing.has_pauses and is_next_pause(firing, time, next)
-  require match firing.pauses.get(next) {
-    none => not is_held
-    some(pause) => is_held == (pause.began <= time)
-      and end <= if is_held { pause.ended } else { pause.began }
-  }
-
-  claim every at in time..end { is_paused(firing.pauses, at) == is_held } by {
-    firing_basics(firing)
-    unfold is_paused(firing.pauses, at)
-  }
 }
 
 proof fn a_stretch(firing: Firing, stretch: Stretch) {
@@ -66,7 +40,6 @@ proof fn a_stretch(firing: Firing, stretch: Stretch) {
 
   firing_basics(firing)
   way = firing.course(stretch.segment)
-  prove way.has_pauses(firing.pauses, way.began, firing.times[stretch.segment].ended)
   paused_alike(way, firing.pauses, stretch.time, stretch.clock, stretch.ticks, stretch.is_held)
 }
 
@@ -90,9 +63,5 @@ proof fn paused_alike(
     way.clock_at(time + i * way.tick) == then and way.is_held(time + i * way.tick, then) == is_held
   }
 
-  if ticks > 0 {
-    paused_alike(way, pauses, time, clock, ticks - 1, is_held)
-    last = time + (ticks - 1) * way.tick
-    course.next_tick(way, last, if is_held { clock } else { clock + last - time })
-  }
+  if ticks > 0 { paused_alike(way, pauses, time, clock, ticks - 1, is_held) }
 }
