@@ -122,6 +122,17 @@ test "bad input is refused before anything is printed" with scenarios {
   })
 }
 
+const hidden_line = "a line has to end with a newline, and not just a carriage return"
+
+test "a comment or a header can't hide the lines after a carriage return" with scenarios {
+  with_tool(() => {
+    write_file("old_plan", "soak at 20 for 1m  # dry\rsoak at 50 for 2m\r")
+    write_file("old_log", "seconds,temperature\r0,50\r600,50\r")
+    (files, culprit) = each(("old_plan log", "old_plan"), ("plan old_log", "old_log"))
+    expect run_command("run {files} -s") == refusal("{culprit}:1: {hidden_line}")
+  })
+}
+
 test "a reader that goes away ends the tool with 141" with scenarios {
   with_tool(() => {
     process = start_command("run plan log")
