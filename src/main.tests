@@ -133,6 +133,51 @@ test "a comment or a header can't hide the lines after a carriage return" with s
   })
 }
 
+table Ending  | text: Str {
+  newline     | "\n"
+  windows     | "\r\n"
+  doubled     | "\r\r\n"
+  swapped     | "\n\r"
+  bare_return | "\r"
+}
+
+table Note | text: Str {
+  absent   | ""
+  empty    | "#"
+  worded   | "  # probe 1, lid shut"
+}
+
+// Gives the lines these notes and endings in turn.
+fn restyled(text: Str, styles: [(Note, Ending)]) -> Text {
+  var styled = ""
+  for i, line in text.lines() {
+    (note, ending) = styles[i % styles.size]
+    styled.add("{line}{note.text}{ending.text}")
+  }
+
+  styled
+}
+
+test "a file is read in full or refused, however its lines end" (
+  is_trace: Bool,
+  first: (Note, Ending),
+  others: List<(Note, Ending)>,
+) with scenarios {
+  styles = [first] + others
+  with_tool(() => {
+    expected = run_command("run plan log --tick 1m")
+    if is_trace {
+      write_file("log", restyled("seconds,temperature\n\n{log}", styles))
+    } else {
+      write_file("plan", restyled("\n{plan}", styles))
+    }
+
+    result = run_command("run plan log --tick 1m")
+    may_refuse = styles.any(style => style.1 is :bare_return)
+    expect result == expected or (may_refuse and result.exit_code == 2 and result.stdout == "")
+  })
+}
+
 test "a reader that goes away ends the tool with 141" with scenarios {
   with_tool(() => {
     process = start_command("run plan log")
