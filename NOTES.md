@@ -21,6 +21,7 @@
 - A schedule needs at least one segment, and needs `start` only if its first is a ramp. A time needs its unit, as in `30m`.
 - A trace's last reading covers only its own second. After it, the `measured` column is empty. A trace may be empty.
 - A trace's first row is a header if it has a comma with no digit before it. Blank lines and `#` comments are skipped.
+- In both files a line ends with a newline, which may have carriage returns beside it. A file with just a carriage return between two segments or readings is refused.
 - An unfinished run still prints its ticks and its summary, but has no total firing time.
 - The model's kiln starts at the room's temperature. If holdback would wait for a temperature that it can never reach, it stops there and says so.
 - To keep the arithmetic exact, temperatures, bands and hourly rates are within 1,000,000 degrees of zero, a tick is whole seconds up to 24h, and a time constant is at most 1000h. A schedule's planned time and a trace's times are at most 10,000,000,000 seconds. Anything else is refused, and never rounded.

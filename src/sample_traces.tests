@@ -9,15 +9,25 @@ pub type Parsed = readings(List<Reading>) | bad_line(Int, Problem)
 pub fn plain_parse(text: [u8]) -> Parsed {
   var trace = Trace(), is_first_row = true
   for index, line in (text.strip_prefix([0xef, 0xbb, 0xbf]) else text).lines() {
-    row = line.cut('#').0.trim()
+    (content, comment) = line.cut('#')
+    if hides_a_line(comment else "") { return :bad_line(index + 1, :hidden_line) }
+    row = content.trim()
     if row.is_empty() { continue }
     (first, rest) = row.cut(',')
     is_header = rest is not none and not first.any(byte => byte.is_digit())
-    if replace(edit is_first_row, false) and is_header { continue }
+    if replace(edit is_first_row, false) and is_header {
+      if hides_a_line(row) { return :bad_line(index + 1, :hidden_line) }
+      continue
+    }
+
     add_row(edit trace, row) catch problem { return :bad_line(index + 1, problem) }
   }
 
   :readings(trace.readings)
+}
+
+fn hides_a_line(text: [u8]) -> Bool {
+  text.cut('\r').1 is some(after) and after.any(byte => not byte.is_space())
 }
 
 fn add_row(edit trace: Trace, row: [u8]) {
@@ -38,6 +48,7 @@ fn pick<T: Copy>(edit rng: random.Rng, choices: [T]) -> T { choices[rng.below(ch
 const odd_lines: List<Text> = [
   "",
   "# a comment",
+  "# a comment\r5,20",
   "time,probe",
   "0,20",
   "\u{feff}",

@@ -6,6 +6,7 @@
 import ./problem { Problem }
 import ./schedule { Schedule }
 import ./segment { Segment }
+import ./skipped
 import ./units { Band, Degrees, Rate, Temperature }
 
 pub type Parser {
@@ -22,7 +23,7 @@ pub type Parser {
 pub fn Parser.new() -> Parser { Parser {} }
 
 pub fn Parser.add_line(edit self, line: [u8]) {
-  text = line.cut('#').0.utf8() else fail Problem.not_utf8
+  text = skipped.strip_comment(line).utf8() else fail Problem.not_utf8
   words = text.words().list()
   match words {
     [] => {}

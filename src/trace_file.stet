@@ -6,6 +6,7 @@
 import ./blocks { Block, Packer, Readings }
 import ./problem { Problem }
 import ./ragged_lines
+import ./skipped
 import ./uniform_lines
 import ./units { Seconds }
 
@@ -71,9 +72,12 @@ fn Parser.add_scanned(edit self, text: [u8], start: Size, edit scanners: Scanner
 
 fn Parser.add_line(edit self, line: [u8]) {
   @lines += 1
-  row = line.cut('#').0.trim()
+  row = skipped.strip_comment(line).trim()
   if row.is_empty() { return }
-  if replace(edit @is_first_row, false) and is_header(row) { return }
+  if replace(edit @is_first_row, false) and is_header(row) {
+    skipped.pass_over(row)
+    return
+  }
 
   (first, some(second)) = row.cut(',') else fail Problem.bad_reading
   number = first.trim().parse_digits(10) else fail Problem.bad_time
