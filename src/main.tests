@@ -101,6 +101,14 @@ test "bench times each simulator" with scenarios {
   })
 }
 
+test "bench says so if the trace ends before the firing does" with scenarios {
+  with_tool(() => {
+    result = run_command("bench plan -", input: "0,20\n200,30")
+    expect result.exit_code == 1 and result.stdout.contains("\njumping  ")
+    expect result.stderr == "kiln: the trace ended before the firing did\n"
+  })
+}
+
 fn refusal(message: Str) -> CommandResult {
   CommandResult { exit_code: 2, stderr: "kiln: {message}\n" }
 }
