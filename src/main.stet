@@ -152,6 +152,11 @@ fn print_model_trace(schedule: Schedule, kiln: Kiln, tick: TickLength) {
 }
 
 fn main() -> u8 {
+  // No command succeeds if a trace has left its firing unfinished.
+  claim if result == 0 {
+    every simulate_trace returned found { found.0.is_finished() }
+  }
+
   options = cli.read<Options>("kiln") catch e { return cli.report(e) }
   tick = options.tick.seconds()
   match options.command {
