@@ -121,6 +121,12 @@ fn run(take schedule: Schedule, log: cli.FileOrDash, tick: TickLength, options: 
   (firing, trace) = simulate_trace(schedule, log, tick, has_listing)
   if has_listing { print_listing(Listing(firing, trace)) }
   print(summary.text(firing))
+  fail_if_unfinished(firing)
+}
+
+fn fail_if_unfinished(firing: Firing) {
+  claim succeeds == firing.is_finished()
+
   if not firing.is_finished() {
     fail Failure { cause: :unfinished, message: "the trace ended before the firing did" }
   }
@@ -137,8 +143,9 @@ fn print_listing(take rows: Listing) {
 }
 
 fn print_comparison(schedule: Schedule, log: cli.FileOrDash, tick: TickLength) {
-  (_, trace) = simulate_trace(schedule, log, tick, true)
+  (firing, trace) = simulate_trace(schedule, log, tick, true)
   print(bench.compare(schedule, trace, tick))
+  fail_if_unfinished(firing)
 }
 
 fn print_model_trace(schedule: Schedule, kiln: Kiln, tick: TickLength) {

@@ -93,7 +93,7 @@ test "a kiln that's too weak for the schedule is reported" with scenarios {
 
 test "bench times each simulator" with scenarios {
   with_tool(() => {
-    result = run_command("bench plan log")
+    result = run_command("bench plan log --tick 1m")
     expect result.exit_code == 0
     expect ["ticking", "jumping", "jumping, expanded"].all(
       name => result.stdout.contains("\n{name}  ")
