@@ -98,6 +98,7 @@ test "bench times each simulator" with scenarios {
     expect ["ticking", "jumping", "jumping, expanded"].all(
       name => result.stdout.contains("\n{name}  ")
     )
+    expect result.stdout.ends_with("\n")
   })
 }
 
