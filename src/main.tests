@@ -98,7 +98,6 @@ test "bench times each simulator" with scenarios {
     expect ["ticking", "jumping", "jumping, expanded"].all(
       name => result.stdout.contains("\n{name}  ")
     )
-    expect result.stdout.ends_with("\n")
   })
 }
 
@@ -107,6 +106,15 @@ test "bench says so if the trace ends before the firing does" with scenarios {
     result = run_command("bench plan -", input: "0,20\n200,30")
     expect result.exit_code == 1 and result.stdout.contains("\njumping  ")
     expect result.stderr == "kiln: the trace ended before the firing did\n"
+  })
+}
+
+test "every command prints whole lines, whether or not the firing finishes" with scenarios {
+  command =
+    each("run plan log", "run plan log -s", "bench plan log", "model plan", "model plan --top 40")
+  tick = each("1s", "1m")
+  with_tool(() => {
+    expect run_command("{command} --tick {tick}").stdout.ends_with("\n")
   })
 }
 
