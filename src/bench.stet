@@ -21,5 +21,5 @@ pub fn compare(schedule: Schedule, packed: [Block], tick: TickLength) -> Text {
     )
   })
 
-  report.comparison_text("ticking")
+  report.comparison_text("ticking") + "\n"
 }
