@@ -77,6 +77,8 @@ type Reading { simulator: Simulator, keeps_blocks: Bool, trace: List<Block> = []
   claim if @keeps_blocks { blocks.log_of(@trace) == @simulator.log() } else { @trace.is_empty() }
 
 fn Reading.add(edit self, take block: Block) {
+  claim @simulator.log() == (old self).simulator.log() + block.log
+
   @simulator.add(block)
   if @keeps_blocks { @trace.push(block) }
 }
@@ -111,9 +113,12 @@ fn simulate_trace(
 }
 
 fn run(take schedule: Schedule, log: cli.FileOrDash, tick: TickLength, options: Run) {
-  // It only succeeds for a firing that has finished.
+  // It only succeeds if a firing of this schedule, at this tick, has finished.
   claim if succeeds {
-    last simulate_trace returned (found, _) and found.is_finished()
+    last simulate_trace returned (found, _)
+      and found.is_finished()
+      and found.schedule == schedule
+      and found.tick == tick
   }
 
   // Nothing is printed until all of the trace has been checked.
