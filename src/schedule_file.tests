@@ -1,3 +1,5 @@
+import ./units { Seconds }
+
 fn parse(text: Str) -> List<Segment> {
   var parser = Parser()
   for line in text.lines() { parser.add_line(line) }
@@ -18,6 +20,31 @@ test "each ramp starts where the line before it ended" {
     Segment.soak(650, 5400, 7.5),
     Segment.ramp(650, -5, 0.5, 0),
   ]
+}
+
+data Line { target: Temperature, pace: Pace, band: Band? }
+type Pace = ramp(Rate) | soak(Seconds)
+
+test "a schedule has just the segments that were written" (start: Temperature, lines: List<Line>) {
+  var text = "start at {start}\n", segments = List<Segment>(), from = start
+  for line in lines {
+    (words, segment) = match line.pace {
+      :ramp(rate) =>
+        ("ramp to {line.target} at {rate}/h", Segment.ramp(from, line.target, rate, line.band))
+      :soak(time) =>
+        ("soak at {line.target} for {time}s", Segment.soak(line.target, time, line.band))
+    }
+
+    text.add(if line.band is some(band) { "{words} holdback {band}\n" } else { "{words}\n" })
+    segments.push(segment)
+    from = line.target
+    if segments.sum(planned => planned.duration) > 10_000_000_000 {
+      expect parse(text) fails :too_long
+      return
+    }
+
+    expect parse(text) == segments
+  }
 }
 
 expect parse("soak at 90 for 1m") == [Segment.soak(90, 60, none)]
