@@ -34,3 +34,15 @@ test "a header or a byte-order mark counts only at the top, wherever a piece beg
   ) + "\n".repeat(100)
   expect parse_file(text, each(1..24)) == plain_parse(text)
 }
+
+test "a file that has become shorter isn't read as if it were whole" {
+  io.save("log", "0,20\n5,21\n")
+  size_before = 20
+  expect with_lines(
+    io.open("log"),
+    size_before,
+    each(0, 8, 16),
+    8,
+    text => text.size,
+  ) fails io.Error { reason: :busy, .. }
+}

@@ -29,5 +29,21 @@ expect_text out 'unfinished'
 expect_exit 2 "$PROGRAM" run missing log
 expect_text err 'no such file or folder'
 
+# A file on standard input and a named pipe are read as the file itself is.
+"$PROGRAM" run plan log > expected
+expect_exit 0 "$PROGRAM" run plan - < log
+cmp out expected
+mkfifo pipe
+cat log > pipe &
+expect_exit 0 "$PROGRAM" run plan pipe
+cmp out expected
+
+# No command hides a full disk.
+to_full_disk() { "$PROGRAM" "$@" > /dev/full; }
+for command in 'run plan log' 'run plan log --summary' 'model plan' 'bench plan log'; do
+  expect_exit 3 to_full_disk $command
+  expect_text err 'the output is incomplete'
+done
+
 expect_exit 0 "$PROGRAM" --help
 expect_text out usage
