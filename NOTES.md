@@ -4,6 +4,9 @@
 - **Does holdback pause a ramp too?** The spec says that "the schedule waits", so it does: the setpoint stays where it is until the kiln is back in the band.
 - **Is the band on both sides of the setpoint?** It is, so a kiln that's too hot also pauses the clock. A reading exactly on the band's edge is inside it.
 - **What if the trace ends before the schedule does?** Segments with no holdback go on, since they need no reading. The first tick that needs one stops the run, which is reported as unfinished. No temperature is guessed.
+- **How long may a reading stand?** Until the next, however far off that is. So if the logger drops out for an hour while the kiln is in the band, that hour counts toward the soak. The alternative is a longest gap, after which the run stops or holds.
+- **Should a trace's header be checked?** It isn't, so a log headed `minutes,temperature` is read as seconds. The alternative is to accept only known names, which would refuse some loggers' files.
+- **Should `bench` refuse a very long firing?** It has no limit, and keeps every tick: 2.4 GB for 100 million, and a hundred times that for the longest schedule, which runs out of memory. The alternative is a limit on its ticks, or timing only the first of them.
 
 ## Rules that must always hold
 1. Skipping ahead gives me the same setpoints and segment times as stepping through every tick.
