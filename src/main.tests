@@ -139,6 +139,17 @@ test "bad input is refused before anything is printed" with scenarios {
   })
 }
 
+const not_seconds = "the header names another unit, but times have to be in seconds"
+
+test "a log in minutes is refused" with scenarios {
+  with_tool(() => {
+    write_file("plan.txt", "soak at 100 for 2m holdback 5\n")
+    header = each("minutes,temperature", "Time (Min),temperature", "elapsed_ms,temperature")
+    write_file("log.csv", "# kiln 2\n{header}\n0,20\n30,100\n200,100\n")
+    expect run_command("run plan.txt log.csv --summary") == refusal("log.csv:2: {not_seconds}")
+  })
+}
+
 const hidden_line = "a line has to end with a newline, and not just a carriage return"
 
 test "a comment or a header can't hide the lines after a carriage return" with scenarios {
