@@ -150,6 +150,53 @@ test "a log in minutes is refused" with scenarios {
   })
 }
 
+const other_units: List<Text> =
+  words_of("ms msec millis milliseconds min mins minute minutes h hr hrs hour hours")
+
+// Many of these begin or end like a unit.
+const harmless_words: List<Text> =
+  words_of("time timing seconds s m elapsed minimum admin msecs milli hh the hourly")
+
+fn words_of(text: Str) -> List<Text> { text.words().map(word => "{word}") }
+
+const separators: List<Text> = [" ", "_", " (", ")", "[", "/", ".", "\t", "@", "`", "\{", "é"]
+
+// `capitals` has a bit for each letter.
+data Word { is_unit: Bool, choice: u8, capitals: u16, separator: u8 }
+
+fn column_name(words: [Word]) -> Text {
+  var name = ""
+  for i, word in words {
+    if i > 0 { name.add(separators[Int(word.separator) % separators.size]) }
+    choices = if word.is_unit { other_units } else { harmless_words }
+    for at, letter in choices[Int(word.choice) % choices.size].bytes {
+      name.push(if (word.capitals >> at) & 1 == 1 { letter.upper_ascii() } else { letter })
+    }
+  }
+
+  name
+}
+
+test "a header is refused just if its first column names another unit" (
+  first: List<Word>,
+  second: List<Word>,
+  comment: List<Word>,
+  is_bench: Bool,
+) with scenarios {
+  note = "# {column_name(comment)},probe"
+  header = "{column_name(first)},{column_name(second)}  {note}"
+  with_tool(() => {
+    expected = run_command("run plan log --tick 1m")
+    write_file("log", "{note}\n{header}\n{log}")
+    if first.any(word => word.is_unit) {
+      expect run_command("{if is_bench { "bench" } else { "run" }} plan log --tick 1m")
+        == refusal("log:2: {not_seconds}")
+    } else {
+      expect run_command("run plan log --tick 1m") == expected
+    }
+  })
+}
+
 const hidden_line = "a line has to end with a newline, and not just a carriage return"
 
 test "a comment or a header can't hide the lines after a carriage return" with scenarios {
