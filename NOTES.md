@@ -5,7 +5,6 @@
 - **Is the band on both sides of the setpoint?** It is, so a kiln that's too hot also pauses the clock. A reading exactly on the band's edge is inside it.
 - **What if the trace ends before the schedule does?** Segments with no holdback go on, since they need no reading. The first tick that needs one stops the run, which is reported as unfinished. No temperature is guessed.
 - **How long may a reading stand?** Until the next, however far off that is. So if the logger drops out for an hour while the kiln is in the band, that hour counts toward the soak. The alternative is a longest gap, after which the run stops or holds.
-- **Should a trace's header be checked?** It isn't, so a log headed `minutes,temperature` is read as seconds. The alternative is to accept only known names, which would refuse some loggers' files.
 - **Should `bench` refuse a very long firing?** It has no limit, and keeps every tick: 2.4 GB for 100 million, and a hundred times that for the longest schedule, which runs out of memory. The alternative is a limit on its ticks, or timing only the first of them.
 
 ## Rules that must always hold
@@ -23,7 +22,7 @@
 - A ramp starts from the target before it, and not from the measured temperature. A soak at another temperature moves the setpoint there at once.
 - A schedule needs at least one segment, and needs `start` only if its first is a ramp. A time needs its unit, as in `30m`.
 - A trace's last reading covers only its own second. After it, the `measured` column is empty. A trace may be empty.
-- A trace's first row is a header if it has a comma with no digit before it. Blank lines and `#` comments are skipped.
+- A trace's first row is a header if it has a comma with no digit before it. Blank lines and `#` comments are skipped, and a unit in a comment isn't looked at. A header's words are its runs of the letters A to Z.
 - In both files a line ends with a newline, which may have carriage returns beside it. A file with just a carriage return between two segments or readings is refused.
 - An unfinished run still prints its ticks and its summary, but has no total firing time.
 - The model's kiln starts at the room's temperature. If holdback would wait for a temperature that it can never reach, it stops there and says so.

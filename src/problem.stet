@@ -12,6 +12,7 @@ pub table Problem    | message: Str {
   late_start         | "'start' can only come first"
   no_start           | "a ramp needs a 'start' or another segment before it"
   too_long           | "the schedule takes more than 10000000000s"
+  not_seconds        | "the header names another unit, but times have to be in seconds"
   bad_reading        | "expected SECONDS,TEMPERATURE"
   bad_time           | "expected a whole number of seconds, from 0 to 10000000000"
   late_first_reading | "the first reading has to be at second 0"

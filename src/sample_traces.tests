@@ -17,6 +17,7 @@ pub fn plain_parse(text: [u8]) -> Parsed {
     is_header = rest is not none and not first.any(byte => byte.is_digit())
     if replace(edit is_first_row, false) and is_header {
       if hides_a_line(row) { return :bad_line(index + 1, :hidden_line) }
+      if is_in_another_unit(first) { return :bad_line(index + 1, :not_seconds) }
       continue
     }
 
@@ -28,6 +29,12 @@ pub fn plain_parse(text: [u8]) -> Parsed {
 
 fn hides_a_line(text: [u8]) -> Bool {
   text.cut('\r').1 is some(after) and after.any(byte => not byte.is_space())
+}
+
+fn is_in_another_unit(heading: [u8]) -> Bool {
+  spaced = heading.lower_ascii().map(byte => if byte is 'a'..='z' { byte } else { ' ' })
+  "ms msec millis milliseconds min mins minute minutes h hr hrs hour hours".words()
+    .any(unit => concat([" ", spaced, " "]).contains(" {unit} "))
 }
 
 fn add_row(edit trace: Trace, row: [u8]) {
@@ -50,6 +57,7 @@ const odd_lines: List<Text> = [
   "# a comment",
   "# a comment\r5,20",
   "time,probe",
+  "Time (min),probe",
   "0,20",
   "\u{feff}",
   "#".repeat(300),

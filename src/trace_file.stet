@@ -76,6 +76,7 @@ fn Parser.add_line(edit self, line: [u8]) {
   if row.is_empty() { return }
   if replace(edit @is_first_row, false) and is_header(row) {
     skipped.pass_over(row)
+    if names_another_unit(row.cut(',').0) { fail Problem.not_seconds }
     return
   }
 
@@ -127,4 +128,15 @@ pub fn Parser.add_piece(edit self, take piece: Piece) -> Bool {
 fn is_header(row: [u8]) -> Bool {
   (first, rest) = row.cut(',')
   rest is not none and not first.any(byte => byte.is_digit())
+}
+
+const other_units: List<Text> = [
+  "ms", "msec", "millis", "milliseconds",
+  "min", "mins", "minute", "minutes",
+  "h", "hr", "hrs", "hour", "hours",
+]
+
+fn names_another_unit(heading: [u8]) -> Bool {
+  words = heading.split_where(byte => not byte.is_letter())
+  words.any(word => other_units.any(unit => word.equals_no_case_ascii(unit)))
 }

@@ -19,6 +19,8 @@ expect parse(each("20.5", "hello", "0 20")) fails :bad_reading
 expect parse("0,20\n{each("time", "-1", "1.5", "10000000001", "")},20") fails :bad_time
 expect parse("x0,20") fails :bad_time
 expect parse("0,{each("", "NaN", "20,21", "1000000.01")}") fails :bad_temperature
+expect parse("{each("time", "timing", "Seconds", "")},min temp  # hours\n0,20").end() == 1
+expect parse("{each("h", "Time (min)", "elapsed_ms", "éHRS")},temp\n0,20") fails :not_seconds
 expect parse("5,20") fails :late_first_reading
 expect parse("0,20\n5,20\n{each(0, 4, 5)},21") fails :out_of_order
 

@@ -35,6 +35,11 @@ test "a header or a byte-order mark counts only at the top, wherever a piece beg
   expect parse_file(text, each(1..24)) == plain_parse(text)
 }
 
+test "a header in minutes is refused on its own line, wherever a piece begins" {
+  text = "# Tuesday\n\n\nTime (min),probe\n0,20\n5,21" + "\n".repeat(100)
+  expect parse_file(text, each(1..24)) == :bad_line(4, :not_seconds)
+}
+
 test "a file that has become shorter isn't read as if it were whole" {
   io.save("log", "0,20\n5,21\n")
   size_before = 20
