@@ -56,6 +56,7 @@ pub type Block {
   pub readonly began: Seconds,
   pub readonly ended: Size,  // The second after the last reading.
   pub readonly step: i32,    // The shortest time between two readings.
+  pub readonly longest_gap: i32,
   pub readonly lowest: i32,  // These three are in hundredths of a degree.
   pub readonly highest: i32,
   pub readonly latest: i32,
@@ -72,6 +73,7 @@ pub type Block {
   claim is_temperature(@lowest) and is_temperature(@highest)
   claim every entry in @log { @lowest <= entry.hundredths <= @highest }
   claim @latest == @log[@count - 1].hundredths
+  claim every i in 1..@count { @log[i].time - @log[i - 1].time <= @longest_gap }
   claim is_packed(@log, @words, @lowest, @highest, @step, @is_in_tenths)
 
 pub inline fn is_temperature(hundredths: i32) -> Bool { -100_000_000 <= hundredths <= 100_000_000 }
@@ -141,13 +143,16 @@ pub simd fn Block.pack(readings: Readings) -> Block? {
     highest = max(highest, readings.hundredths[i])
   }
 
-  var step = i32.max_value(), earliest = readings.offsets[0]
+  var step = i32.max_value(), longest_gap: i32 = 0, earliest = readings.offsets[0]
   for i in 1..count {
     invariant every j in 0..i { earliest <= readings.offsets[j] }
-    invariant earliest < 0
-      or every j in 1..i { step <= readings.offsets[j] - readings.offsets[j - 1] }
+    invariant earliest < 0 or every j in 1..i {
+      step <= readings.offsets[j] - readings.offsets[j - 1] <= longest_gap
+    }
 
-    step = min(step, readings.offsets[i] -% readings.offsets[i - 1])
+    gap = readings.offsets[i] -% readings.offsets[i - 1]
+    step = min(step, gap)
+    longest_gap = max(longest_gap, gap)
     earliest = min(earliest, readings.offsets[i])
   }
 
@@ -194,6 +199,7 @@ pub simd fn Block.pack(readings: Readings) -> Block? {
     began: readings.time(0),
     ended: last + 1,
     step,
+    longest_gap,
     lowest,
     highest,
     latest: readings.hundredths[count - 1],

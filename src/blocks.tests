@@ -15,6 +15,8 @@ fn unpacked(blocks: [Block]) -> List<(Seconds, Temperature)> {
     expect block.lowest == hundredths.min() and block.highest == hundredths.max()
     expect block.latest == hundredths.last()
     expect block.began == readings.time(0) and block.ended == readings.time(readings.count - 1) + 1
+    gaps = List.filled_by(readings.count - 1, i => readings.time(i + 1) - readings.time(i))
+    expect block.longest_gap == (gaps.max() else 0)
     for i, value in hundredths { all.push((readings.time(i), temperature(value))) }
   }
 
