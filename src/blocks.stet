@@ -328,21 +328,11 @@ pub fn of_trace(trace: Trace) -> List<Block> {
   claim never panics
   claim are_a_trace(result) and trace.follows(log_of(result))
 
-  var packer = Packer(), time: Size = 0
+  var packer = Packer()
   for i, reading in trace.readings {
-    invariant time == start_of(trace, i) and packer.ended <= time
-    invariant packer.log().size == i and packer.ended == end_of(packer.log())
-    invariant every j in 0..i {
-      packer.log()[j]
-        == Entry { time: start_of(trace, j), hundredths: trace.readings[j].temperature.units }
-    }
+    invariant is_log_of(trace, i, packer.log()) and packer.ended == end_of(packer.log())
 
-    packer.add(time, reading.temperature)
-    time = reading.until
-  }
-
-  if trace.readings.last() is some(last) and packer.ended < time {
-    packer.add(time - 1, last.temperature)
+    packer.add(reading.time, reading.temperature)
   }
 
   proof follows_its_own_readings(trace, packer.log())

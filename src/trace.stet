@@ -1,15 +1,14 @@
 // The kiln's measured temperature over time, as the plain simulator takes it. Each reading stands
 // until the next one, and nothing is known after the last.
 import ./logged { Entry, measured_at }
-import ./units { Seconds, Temperature, max_seconds }
+import ./units { Seconds, Temperature }
 
-// A reading covers the seconds from the end of the one before it, or from 0, up to `until`.
-pub data Reading { temperature: Temperature, until: End }
-type End = Int where 1 <= it <= max_seconds + 1
+pub data Reading { time: Seconds, temperature: Temperature }
 
 pub type Trace { pub readonly readings: List<Reading> = [] }
+  claim @readings.is_empty() or @readings[0].time == 0
   claim every j in 0..@readings.size {
-    every i in 0..j { @readings[i].until < @readings[j].until }
+    every i in 0..j { @readings[i].time < @readings[j].time }
   }
 
 // Whether it gives the log's temperature at every second, and none where the log has none.
@@ -25,7 +24,9 @@ pub fn Trace.new() -> Trace {
 }
 
 // The first second that has no reading.
-pub fn Trace.end(self) -> Size { @readings.last()?.until else 0 }
+pub fn Trace.end(self) -> Size {
+  if @readings.last() is some(last) { last.time + 1 } else { 0 }
+}
 
 // A trace starts at second 0, and goes forward.
 pub fn Trace.can_add(self, time: Seconds) -> Bool {
@@ -48,40 +49,33 @@ pub fn Trace.add(edit self, time: Seconds, temperature: Temperature) {
     }
   }
 
-  if not @readings.is_empty() {
-    edit last = @readings[@readings.size - 1]
-
-    // A steady temperature is kept as one reading, which the simulator can cross in one jump.
-    if last.temperature == temperature {
-      last.until = time + 1
-      return
-    }
-
-    last.until = time
+  // A steady temperature takes no room, since a reading that repeats the one before it is dropped.
+  if @readings.last_items(2) is [before, last] and last.temperature == before.temperature {
+    _ = @readings.pop()
   }
 
-  @readings.push(Reading { temperature, until: time + 1 })
+  @readings.push(Reading { time, temperature })
 }
 
-// Whether `index` is that of the reading which covers `time`, or is just past the last reading if
-// none does.
-pub spec fn Trace.is_index_at(self, index: Int, time: Int) -> Bool {
-  0 <= index <= @readings.size
-    and (index == 0 or @readings[index - 1].until <= time)
-    and (index == @readings.size or time < @readings[index].until)
+// Whether just this many readings have been taken by `time`.
+pub spec fn Trace.is_count_at(self, count: Int, time: Int) -> Bool {
+  0 <= count <= @readings.size
+    and (count == 0 or @readings[count - 1].time <= time)
+    and (count == @readings.size or time < @readings[count].time)
 }
 
-pub fn Trace.index_at(self, time: Size) -> Size {
-  claim @is_index_at(result, time)
+pub fn Trace.count_at(self, time: Size) -> Size {
+  claim @is_count_at(result, time)
 
-  @readings.partition_point(reading => reading.until <= time)
+  @readings.partition_point(reading => reading.time <= time)
 }
 
 pub fn Trace.temperature_at(self, time: Size) -> Temperature? {
   claim (result is none) == (time >= @end())
   claim every i, reading in @readings {
-    if @is_index_at(i, time) { result == reading.temperature }
+    if @is_count_at(i + 1, time) and time < @end() { result == reading.temperature }
   }
 
-  @readings.get(@index_at(time))?.temperature
+  if time >= @end() { return none }
+  @readings[@count_at(time) - 1].temperature
 }

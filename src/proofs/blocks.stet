@@ -44,33 +44,19 @@ proof fn delays_grow(log: [Entry], step: Int) {
   }
 }
 
-spec fn start_of(trace: Trace, index: Int) -> Int { trace.readings.get(index - 1)?.until else 0 }
-
-// The log has an entry for each reading, and may have another that says how long the last stands.
-proof fn follows_its_own_readings(trace: Trace, log: [Entry]) {
-  spec count = trace.readings.size
-
-  require count <= log.size <= count + 1 and end_of(log) == trace.end()
-  require every j in 0..count {
-    log[j].time == start_of(trace, j) and log[j].hundredths == trace.readings[j].temperature.units
+// Whether the log's entries are the trace's first `count` readings.
+spec fn is_log_of(trace: Trace, count: Int, log: [Entry]) -> Bool {
+  log.size == count <= trace.readings.size and every i, entry in log {
+    entry.time == trace.readings[i].time and entry.hundredths == trace.readings[i].temperature.units
   }
+}
 
-  require log.size == count
-    or (count > 0
-      and log[count - 1].time < log[count].time
-      and log[count].hundredths == log[count - 1].hundredths)
-
+proof fn follows_its_own_readings(trace: Trace, log: [Entry]) {
+  require is_log_of(trace, trace.readings.size, log)
   claim trace.follows(log)
 
   prove every time: Size { trace.temperature_at(time)?.units == measured_at(log, time) } by {
-    if time < trace.end() {
-      index = trace.index_at(time)
-      logged.an_entry_stands(
-        log,
-        if log.size > count and time == log[count].time { count } else { index },
-        time,
-      )
-    }
+    if time < trace.end() { logged.an_entry_stands(log, trace.count_at(time) - 1, time) }
   }
 }
 
