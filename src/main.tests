@@ -69,6 +69,22 @@ test "a trace that ends during holdback leaves the firing unfinished" with scena
   })
 }
 
+test "a logger's dropout doesn't count toward a soak" with scenarios {
+  stdout = """
+    segment    began  ended   paused  plan
+          1  0:00:00      -  0:00:00  soak at 482 for 2h holdback 5
+    paused by holdback: 0:00:00
+    unfinished: segment 1 needs a reading at 0:01:01, but the trace has none between 0:01:00 and 2:01:40
+
+    """
+  with_tool(() => {
+    write_file("plan", "soak at 482 for 2h holdback 5\n")
+    write_file("log", "seconds,temperature\n0,482\n60,482\n7300,300\n")
+    result = run_command("run plan log --summary")
+    expect result.stdout == stdout and result.exit_code == 1 and result.stderr.contains("--max-gap")
+  })
+}
+
 test "the model's trace can be run" with scenarios {
   with_tool(() => {
     modeled = run_command("model plan --tick 1m --room 10 --top 110 --time-constant 10m")
