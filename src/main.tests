@@ -291,6 +291,22 @@ fn clock_text(seconds: Int) -> Text {
 // `times` has the first four words of each segment's line in the summary.
 data Modeled { rows: Text, times: List<Text>, totals: Text, is_finished: Bool }
 
+const default_gap = 15 * 60
+
+// A reading covers its own second, and stands until the next only if that's soon enough.
+fn model_reading(readings: [(Int, Int)], now: Int) -> Int? {
+  (time, temperature) = try readings.last_where(r => r.0 <= now)
+  if time == now { return temperature }
+  (next, _) = try readings.first_where(r => r.0 > now)
+  if next - time <= default_gap { temperature } else { none }
+}
+
+fn model_lack(readings: [(Int, Int)], now: Int) -> Text {
+  (next, _) = readings.first_where(r => r.0 > now) else return "has ended"
+  (time, _) = readings.last_where(r => r.0 < now) else panic("a trace starts at 0")
+  "has none between {clock_text(time)} and {clock_text(next)}"
+}
+
 // Works out the output from the spec's words, with none of the program's simulators. `readings`
 // has the time and the temperature of each line of the trace.
 fn model_output(lines: [Line], readings: [(Int, Int)], tick: Int) -> Modeled {
@@ -309,12 +325,7 @@ fn model_output(lines: [Line], readings: [(Int, Int)], tick: Int) -> Modeled {
       if line.is_soak and ran >= line.pace { break }
       if not line.is_soak and moved >= (line.target - from).abs() { break }
       setpoint = if line.is_soak { line.target } else { from + (line.target - from).sign() * moved }
-      measured = if readings.any(r => r.0 >= now) {
-        readings.last_where(r => r.0 <= now).map(r => r.1)
-      } else {
-        none
-      }
-
+      measured = model_reading(readings, now)
       var state = "running"
       if line.band is some(band) {
         temperature = measured else {
@@ -340,8 +351,8 @@ fn model_output(lines: [Line], readings: [(Int, Int)], tick: Int) -> Modeled {
 
   outcome = match stopped_in {
     none => "total firing time: {clock_text(now)}"
-    some(number) =>
-      "unfinished: segment {number} needs a reading at {clock_text(now)}, but the trace has ended"
+    some(number) => "unfinished: segment {number} needs a reading at {clock_text(now)}, "
+      + "but the trace {model_lack(readings, now)}"
   }
 
   totals = "paused by holdback: {clock_text(all_paused)}\n{outcome}\n"
@@ -389,6 +400,23 @@ test "the output matches a simple model" (
   }
 
   expect_modeled_output([first] + others, readings, tick)
+}
+
+// Ticks fall before, on and after the readings at each end of a gap.
+test "so does that of a log with gaps of about 15 minutes" (
+  first: Line,
+  others: List<Line>,
+  steps: List<(Count, Hundredths)>,
+  pace: Count,
+) with scenarios {
+  gaps = [1, 2, 300, 600, 899, 900, 901, 902, 1800]
+  var readings = List<(Int, Int)>(), time = 0
+  for (choice, temperature) in steps {
+    readings.push((time, temperature))
+    time += gaps[choice - 1]
+  }
+
+  expect_modeled_output([first] + others, readings, gaps[pace - 1])
 }
 
 // This goes through the vector scanners, and the shortcut for a kiln at the band's edge.
