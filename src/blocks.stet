@@ -1,6 +1,7 @@
 // A trace as `run` keeps it: in blocks of a few hundred readings. A block knows its lowest and
 // highest temperature, which is usually all that the simulator needs. The readings themselves are
 // packed into as few bits as that range allows, and evenly spaced times take none.
+import ./dropout { MaxGap }
 import ./layout { Layout, lanes }
 import ./logged { Entry, end_of, is_rising, measured_at }
 import ./trace { Trace }
@@ -29,7 +30,7 @@ pub spec fn Readings.are_of(self, block: Block) -> Bool {
 
 pub fn Readings.time(self, index: Size) -> Size { @base + @offsets[index] }
 
-// A reading stands until the next. The last one here is only known to cover its own second.
+// When the next reading is taken. The last one here is only known to cover its own second.
 pub fn Readings.until(self, index: Size) -> Size {
   if index + 1 < @count { @time(index + 1) } else { @time(index) + 1 }
 }
@@ -80,7 +81,7 @@ pub inline fn is_temperature(hundredths: i32) -> Bool { -100_000_000 <= hundredt
 
 pub fn temperature(hundredths: i32) -> Temperature { Degrees.units(hundredths) }
 
-// The first second that has no reading.
+// The second after the last reading.
 pub fn ended(trace: [Block]) -> Size { trace.last()?.ended else 0 }
 
 // How much later the last reading is than it would be if they were all `step` apart.
@@ -339,10 +340,10 @@ pub fn of_trace(trace: Trace) -> List<Block> {
   packer.finish()
 }
 
-pub fn to_trace(blocks: [Block]) -> Trace {
+pub fn to_trace(blocks: [Block], max_gap: MaxGap) -> Trace {
   claim result.follows(log_of(blocks))
 
-  var trace = Trace(), readings = Readings {}
+  var trace = Trace(max_gap), readings = Readings {}
   for at, block in blocks {
     invariant trace.follows(log_of(blocks[..at]))
 

@@ -37,7 +37,7 @@ test "readings of any spread come back as they went in" (seed: u32, count: u16, 
 
   expect unpacked(packed(readings)) == readings
   trace = trace_of(readings)
-  expect to_trace(of_trace(trace)).readings == trace.readings
+  expect to_trace(of_trace(trace), trace.max_gap).readings == trace.readings
 }
 
 test "the widest temperatures and times" {

@@ -1,6 +1,7 @@
 // What the jumping simulator finds: when each segment began and ended, and when holdback paused the
 // clock. Every tick can be worked out again from those.
 import ./course { Course, Setup }
+import ./dropout { Dropout, MaxGap }
 import ./logged { Entry }
 import ./pauses { Pause, are_tidy, is_paused }
 import ./schedule { Schedule }
@@ -12,8 +13,10 @@ import ./units { TickLength }
 pub type Firing {
   pub readonly schedule: Schedule,
   pub readonly tick: TickLength,
+  pub readonly max_gap: MaxGap,
   pub readonly times: List<Times>,
-  pub readonly has_pauses: Bool,  // Whether they were kept.
+  pub readonly dropout: Dropout?,  // The one that stopped it.
+  pub readonly has_pauses: Bool,   // Whether they were kept.
   pub readonly pauses: List<Pause>,
   pub readonly log: ProofOnly<List<Entry>>,  // The readings that it was run against.
 }
@@ -83,7 +86,9 @@ pub proof fn firing_basics(firing: Firing) {
 pub fn Firing.new(
   take schedule: Schedule,
   tick: TickLength,
+  max_gap: MaxGap,
   take times: List<Times>,
+  dropout: Dropout?,
   has_pauses: Bool,
   take pauses: List<Pause>,
   log: ProofOnly<List<Entry>>,
@@ -95,7 +100,7 @@ pub fn Firing.new(
     pauses,
   )
 
-  Firing { schedule, tick, times, has_pauses, pauses, log }
+  Firing { schedule, tick, max_gap, times, dropout, has_pauses, pauses, log }
 }
 
 pub fn Firing.ended(self) -> Size { @times.last()?.ended else 0 }

@@ -4,6 +4,7 @@
 import masks
 import ./blocks { Block, Readings }
 import ./course { Course, Setup, start_of }
+import ./dropout { Dropout, MaxGap, covered_until }
 import ./firing { Firing, firing_basics, is_firing }
 import ./logged { Entry, end_of, measured_at }
 import ./pauses { Pause, add_held_ticks, add_pause, are_tidy, is_paused }
@@ -82,8 +83,9 @@ inline fn jump_within(
 pub type Simulator {
   schedule: Schedule,
   progress: Progress,
-  ended: Size = 0,  // The second after the last reading so far.
-  latest: i32 = 0,  // That reading, which stands until the next block.
+  ended: Size = 0,           // The second after the last reading so far.
+  latest: i32 = 0,           // That reading.
+  dropout: Dropout? = none,  // The one that has stopped the firing.
 }
   // It has done what stepping would, with all the readings that it has had.
   claim @progress.is_sound(@schedule) and @progress.has_reached(@schedule, @ended)
@@ -103,6 +105,7 @@ pub spec fn Simulator.is_for(
 
 type Progress {
   tick: TickLength,
+  max_gap: MaxGap,
   keeps_pauses: Bool,
   times: List<Times> = [],
   pauses: List<Pause> = [],
@@ -113,12 +116,17 @@ type Progress {
 }
 
 // Only a firing with its pauses can be replayed, but they take memory.
-pub fn Simulator.new(take schedule: Schedule, tick: TickLength, keeps_pauses: Bool) -> Simulator {
+pub fn Simulator.new(
+  take schedule: Schedule,
+  tick: TickLength,
+  max_gap: MaxGap,
+  keeps_pauses: Bool,
+) -> Simulator {
   claim never panics
   claim terminates
   claim result.is_for(schedule, tick, keeps_pauses) and result.log() == []
 
-  var progress = Progress { tick, keeps_pauses }
+  var progress = Progress { tick, max_gap, keeps_pauses }
   progress.settle(schedule)
   Simulator { schedule, progress }
 }
@@ -201,14 +209,53 @@ pub fn Simulator.add(edit self, block: Block) {
   spec before = @progress
   @progress.log = proof_only(@progress.log + block.log)
   proof reading_a_block(before, @progress, @schedule, block, @latest)
-  _ = @progress.cross(@schedule, span(@latest, @latest, block.began), proof_only(@ended))
-  whole = span(block.lowest, block.highest, block.ended)
-  if not @progress.cross(@schedule, whole, proof_only(block.began)) {
-    @progress.cross_readings(@schedule, block)
+  if @dropout is none {
+    @dropout = @progress.cross_gap(@schedule, @latest, @ended - 1, block.began)
+      else @progress.cross_block(@schedule, block)
   }
 
   @ended = block.ended
   @latest = block.latest
+}
+
+// `settle` leaves it in a segment with holdback, if there's any left.
+fn Progress.needs_reading_before(self, schedule: Schedule, time: Size) -> Bool {
+  @times.size < schedule.segments.size and @time < time
+}
+
+// Goes from the reading taken at `time` up to the next. If a tick with holdback falls in a dropout
+// between them, it stops there and returns the dropout.
+fn Progress.cross_gap(
+  edit self,
+  schedule: Schedule,
+  hundredths: i32,
+  time: Int,
+  next: Size,
+) -> Dropout? {
+  covered = span(hundredths, hundredths, covered_until(time, next, @max_gap))
+  _ = @cross(schedule, covered, proof_only(time))
+  if @needs_reading_before(schedule, next) { Dropout { before: time, after: next } } else { none }
+}
+
+// Returns the dropout that stops it, if one does.
+fn Progress.cross_block(edit self, schedule: Schedule, block: Block) -> Dropout? {
+  if not @needs_reading_before(schedule, block.ended) { return none }
+  if block.longest_gap > @max_gap { return @cross_gaps(schedule, block) }
+  whole = span(block.lowest, block.highest, block.ended)
+  if not @cross(schedule, whole, proof_only(block.began)) { @cross_readings(schedule, block) }
+  none
+}
+
+// A block's range says nothing of a tick in a dropout, so this goes a reading at a time.
+fn Progress.cross_gaps(edit self, schedule: Schedule, block: Block) -> Dropout? {
+  var readings = Readings {}
+  block.unpack(edit readings)
+  for i in 0..readings.count {
+    stop = @cross_gap(schedule, readings.hundredths[i], readings.time(i), readings.until(i))
+    if stop is not none { return stop }
+  }
+
+  none
 }
 
 const readings_per_group = 16
@@ -323,7 +370,7 @@ pub fn Simulator.finish(take self) -> Firing {
   claim terminates
   claim @is_for(result.schedule, result.tick, result.has_pauses) and result.log == @log()
 
-  Simulator { schedule, progress: reached, .. } = take self
+  Simulator { schedule, progress: reached, dropout: stop, .. } = take self
   var progress = reached
   spec before = progress
   if progress.times.size < schedule.segments.size {
@@ -331,11 +378,17 @@ pub fn Simulator.finish(take self) -> Firing {
   }
 
   proof finishing(before, schedule, progress.times)
-  Progress { tick, keeps_pauses, times, pauses, log, .. } = take progress
-  Firing(schedule, tick, times, keeps_pauses, pauses, log)
+  Progress { tick, max_gap, keeps_pauses, times, pauses, log, .. } = take progress
+  Firing(schedule, tick, max_gap, times, stop, keeps_pauses, pauses, log)
 }
 
-pub fn jump(schedule: Schedule, trace: [Block], tick: TickLength, keeps_pauses: Bool) -> Firing {
+pub fn jump(
+  schedule: Schedule,
+  trace: [Block],
+  tick: TickLength,
+  max_gap: MaxGap,
+  keeps_pauses: Bool,
+) -> Firing {
   require trace.is_empty() or trace[0].began == 0
   require every i in 1..trace.size { trace[i - 1].ended <= trace[i].began }
   claim never panics
@@ -343,7 +396,7 @@ pub fn jump(schedule: Schedule, trace: [Block], tick: TickLength, keeps_pauses: 
   claim result.schedule == schedule and result.tick == tick and result.has_pauses == keeps_pauses
   claim result.log == blocks.log_of(trace)
 
-  var simulator = Simulator(schedule, tick, keeps_pauses)
+  var simulator = Simulator(schedule, tick, max_gap, keeps_pauses)
   for block in trace { simulator.add(block) }
   simulator.finish()
 }
@@ -380,7 +433,7 @@ pub fn expand(firing: Frozen<Firing>) -> List<Stepped> {
 pub fn jump_and_expand(schedule: Schedule, trace: Trace, tick: TickLength) -> List<Stepped> {
   claim same as ticking.step
 
-  firing = Frozen.of(jump(schedule, blocks.of_trace(trace), tick, true))
+  firing = Frozen.of(jump(schedule, blocks.of_trace(trace), tick, trace.max_gap, true))
   run = expand(firing)
   proof course.stepping_fits(schedule, trace, firing.setup(), firing.times)
   proof course.only_one_run(firing.setup(), firing.times, run, ticking.step(schedule, trace, tick))

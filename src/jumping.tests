@@ -29,7 +29,7 @@ fn segments_of(plans: [Plan]) -> List<Segment> {
 
 // `--summary` runs the simulator without its pauses.
 fn expect_plain_summary(schedule: Schedule, trace: Trace, packed: [Block], tick: TickLength) {
-  firing = jump(schedule, packed, tick, false)
+  firing = jump(schedule, packed, tick, trace.max_gap, false)
   run = ticking.step(schedule, trace, tick)
   expect firing.times == run.map(stepped => stepped.times) and firing.pauses.is_empty()
   expect firing.is_finished()
@@ -41,7 +41,7 @@ test "jumping equals ticking" (
   readings: List<(Positive, Small)>,
   tick: Positive,
 ) {
-  var trace = Trace(), time = 0
+  var trace = Trace(max_seconds), time = 0
   for (gap, units) in readings {
     trace.add(time, Degrees.units(units))
     time += gap * gap
@@ -55,7 +55,7 @@ test "jumping equals ticking" (
 // The kiln wanders after the setpoint, so that blocks lie inside the band, outside it and across
 // it.
 test "jumping equals ticking over many blocks" (plans: List<Plan>, seed: u32, tick: Positive) {
-  var rng = random.new(seed), trace = Trace(), time = 0, from: Temperature = 0
+  var rng = random.new(seed), trace = Trace(max_seconds), time = 0, from: Temperature = 0
   var segments = List<Segment>()
   for plan in plans.first_items(4) {
     target = Degrees.units(10 * plan.target)
@@ -88,7 +88,7 @@ test "jumping equals ticking when there's a reading for each tick" (
   seed: u32,
   tick: Positive,
 ) {
-  var rng = random.new(seed), trace = Trace(), packer = blocks.Packer(), time = 0
+  var rng = random.new(seed), trace = Trace(max_seconds), packer = blocks.Packer(), time = 0
   late = rng.below(tick)
   for i in 0..rng.below(1200) {
     measured = Degrees.units(rng.below(13))
@@ -99,13 +99,13 @@ test "jumping equals ticking when there's a reading for each tick" (
 
   schedule = schedule_of(segments_of(plans.repeat(8).first_items(60)))
   packed = packer.finish()
-  expect expand(Frozen.of(jump(schedule, packed, tick, true)))
+  expect expand(Frozen.of(jump(schedule, packed, tick, trace.max_gap, true)))
     == ticking.step(schedule, trace, tick)
   expect_plain_summary(schedule, trace, packed, tick)
 }
 
 fn stretches_of(segment: Segment, trace: Trace) -> List<Stretch> {
-  jumped = Frozen.of(jump(schedule_of([segment]), blocks.of_trace(trace), 1, true))
+  jumped = Frozen.of(jump(schedule_of([segment]), blocks.of_trace(trace), 1, trace.max_gap, true))
   var stretches = List<Stretch>(), replay = Replay(jumped)
   while replay.next(jumped.ended()) is some(stretch) { stretches.push(stretch) }
   stretches
@@ -113,7 +113,7 @@ fn stretches_of(segment: Segment, trace: Trace) -> List<Stretch> {
 
 test "a century with no holdback is one jump" {
   century = 100 * 365 * 24 * 3600
-  expect stretches_of(Segment.soak(500, century, none), Trace())
+  expect stretches_of(Segment.soak(500, century, none), Trace(max_seconds))
     == [Stretch { segment: 0, time: 0, clock: 0, ticks: century, is_held: false }]
 }
 

@@ -108,7 +108,8 @@ pub fn Piece.write(self, edit out: Buffer) {
   firing = @from.replay.firing
   trace = @from.trace.value
   proof firing_basics(firing)
-  var writer = Writer { tick: firing.tick, measured: Column(firing.tick) }, replay = @from.replay
+  var writer = Writer { tick: firing.tick, measured: Column(firing.tick, firing.max_gap) }
+  var replay = @from.replay
   out.reserve(ticks_in(@until - replay.time, firing.tick) * row_room)
 
   // A new column can begin anywhere in the trace.

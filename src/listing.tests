@@ -22,7 +22,7 @@ fn plain_rows(schedule: Schedule, trace: Trace, tick: TickLength) -> Text {
 fn expect_plain_rows(segments: [Segment], trace: Trace, tick: TickLength, piece_ticks: Size) {
   schedule = schedule_of(segments)
   packed = blocks.of_trace(trace)
-  firing = Frozen.of(jumping.jump(schedule, packed, tick, true))
+  firing = Frozen.of(jumping.jump(schedule, packed, tick, trace.max_gap, true))
   var rows = Buffer(), rest = Listing(firing, packed)
   while rest.next_piece(piece_ticks) is some(piece) { piece.write(edit rows) }
 
@@ -31,7 +31,7 @@ fn expect_plain_rows(segments: [Segment], trace: Trace, tick: TickLength, piece_
 
 // Each firing is around a temperature at which cells change their width, or stop fitting.
 test "the pieces make up the plain listing" (seed: u32) {
-  var rng = random.new(seed), segments = List<Segment>(), trace = Trace(), time = 0
+  var rng = random.new(seed), segments = List<Segment>(), trace = Trace(units.max_seconds), time = 0
   middle = [0, 1000, 10_000, 48_200, 100_000, 1_000_000][rng.below(6)]
   tick = [1, 1, 2, 7, 60, 1001][rng.below(6)]
   var from: Temperature = Degrees.units(middle)
@@ -70,7 +70,7 @@ test "segment numbers of four digits" {
 
 test "a time of twelve digits" {
   schedule = schedule_of([Segment.soak(5, 1, none)])
-  var writer = Writer { tick: 1, measured: Column(1) }, out = Buffer()
+  var writer = Writer { tick: 1, measured: Column(1, 1) }, out = Buffer()
   stretch = Stretch { segment: 0, time: 99_999_999_999, clock: 0, ticks: 2, is_held: true }
   writer.add_stretch(schedule.segments[0], [], stretch, edit out)
   expect out.text() == "99999999999,1,5.00,,held\n100000000000,1,5.00,,held\n".bytes

@@ -4,6 +4,7 @@ import io
 import system
 import ./bench
 import ./blocks { Block }
+import ./dropout { MaxGap }
 import ./firing { Firing }
 import ./jumping { Simulator }
 import ./listing { Listing }
@@ -28,13 +29,26 @@ data Options {
 type Command =
   | run(schedule: cli.File, trace: cli.FileOrDash, Run)  // run a schedule against a measured trace
   | model(schedule: cli.File, Kiln)  // print the trace of a simple kiln that follows a schedule
-  | bench(schedule: cli.File, trace: cli.FileOrDash)  // time the jumping and ticking simulators
+  // time the jumping and ticking simulators
+  | bench(schedule: cli.File, trace: cli.FileOrDash, Bench)
+
+type GapTime = Duration
+  where 1s <= it <= 10_000_000_000s and it.round_down(1s) == it,
+    "has to be whole seconds, from 1s to 10000000000s"
+
+const default_max_gap = 15m
 
 data Run {
-  summary: Bool,  // leave out the setpoint of each tick
+  summary: Bool,                       // leave out the setpoint of each tick
+  max_gap: GapTime = default_max_gap,  // a longer time between two readings is a dropout
 }
 
-Run is cli.Cli { summary as "-s --summary" }
+data Bench {
+  max_gap: GapTime = default_max_gap,  // a longer time between two readings is a dropout
+}
+
+Run is cli.Cli { summary as "-s --summary", max_gap as "--max-gap TIME" }
+Bench is cli.Cli { max_gap as "--max-gap TIME" }
 Options is cli.Cli { tick as "--tick TIME", command as "COMMAND" }
 
 table Cause   | exit_code: u8 {
@@ -89,6 +103,7 @@ fn simulate_trace(
   take schedule: Schedule,
   log: cli.FileOrDash,
   tick: TickLength,
+  max_gap: MaxGap,
   keeps_all: Bool,
 ) -> (Frozen<Firing>, List<Block>) {
   claim if succeeds { blocks.are_a_trace(result.1) }
@@ -100,7 +115,7 @@ fn simulate_trace(
   Reading { simulator, trace, .. } = trace_input.fold(
     log.path(),
     trace_piece_bytes,
-    Reading { simulator: Simulator(schedule, tick, keeps_all), keeps_blocks: keeps_all },
+    Reading { simulator: Simulator(schedule, tick, max_gap, keeps_all), keeps_blocks: keeps_all },
     (edit reading, take block) => reading.add(block),
   ) catch e {
     fail match e {
@@ -123,7 +138,7 @@ fn run(take schedule: Schedule, log: cli.FileOrDash, tick: TickLength, options: 
 
   // Nothing is printed until all of the trace has been checked.
   has_listing = not options.summary
-  (firing, trace) = simulate_trace(schedule, log, tick, has_listing)
+  (firing, trace) = simulate_trace(schedule, log, tick, options.max_gap.seconds(), has_listing)
   if has_listing { print_listing(Listing(firing, trace)) }
   print(summary.text(firing))
   fail_if_unfinished(firing)
@@ -133,8 +148,14 @@ fn fail_if_unfinished(firing: Firing) {
   claim succeeds == firing.is_finished()
 
   if not firing.is_finished() {
-    fail Failure { cause: :unfinished, message: "the trace ended before the firing did" }
+    fail Failure { cause: :unfinished, message: why_unfinished(firing) }
   }
+}
+
+fn why_unfinished(firing: Firing) -> Text {
+  gap = firing.dropout else return "the trace ended before the firing did"
+  "the trace has a gap of {units.duration_text(gap.after - gap.before)} during holdback; "
+    + "to trust a reading for longer than {units.duration_text(firing.max_gap)}, raise --max-gap"
 }
 
 fn print_listing(take rows: Listing) {
@@ -147,9 +168,9 @@ fn print_listing(take rows: Listing) {
   print("\n")
 }
 
-fn print_comparison(schedule: Schedule, log: cli.FileOrDash, tick: TickLength) {
-  (firing, trace) = simulate_trace(schedule, log, tick, true)
-  print(bench.compare(schedule, trace, tick))
+fn print_comparison(schedule: Schedule, log: cli.FileOrDash, tick: TickLength, options: Bench) {
+  (firing, trace) = simulate_trace(schedule, log, tick, options.max_gap.seconds(), true)
+  print(bench.compare(schedule, trace, tick, firing.max_gap))
   fail_if_unfinished(firing)
 }
 
@@ -174,7 +195,7 @@ fn main() -> u8 {
   match options.command {
     :run(plan, log, choices) => run(read_schedule(plan), log, tick, choices)
     :model(plan, kiln) => print_model_trace(read_schedule(plan), kiln, tick)
-    :bench(plan, log) => print_comparison(read_schedule(plan), log, tick)
+    :bench(plan, log, choices) => print_comparison(read_schedule(plan), log, tick, choices)
   } catch e {
     failure = match e {
       Failure(failure) => failure

@@ -2,30 +2,38 @@
 // a key, which picks its cell from a palette.
 import ./blocks { Block, Count, Index, Readings, are_a_trace, capacity, log_of }
 import ./cells { Width, spells }
+import ./dropout { MaxGap, covered_until }
 import ./logged { Entry, measured_at }
 import ./units { Temperature, TickLength, temperature_text, ticks_in }
 
 part proofs/measured
 
-pub type Key = u16 where it < capacity
+pub type Key = u16 where it <= capacity
+type Palette = [u64; capacity + 1]
+
+// The key of a tick that has no reading. Its cell is the palette's last, which never changes.
+const blank: Key = capacity
+const blank_cell = cells.of_text(",")
 
 // A vector of keys is stored at once, and may reach past the last that's wanted.
 const keys_per_store = 16
 
 pub type Column {
   // Each cell ends with its comma. They all have this width, unless it's none.
-  pub readonly palette: [u64; capacity] = [0; capacity],
+  pub readonly palette: Palette = [blank_cell; capacity + 1],
   pub readonly width: Width? = none,
   pub readonly tick: TickLength,
+  pub readonly max_gap: MaxGap,
 
   // A kiln changes slowly, so a palette of consecutive temperatures serves many blocks.
   palette_start: i32 = 0,
   palette_end: i32 = 0,
 
-  // The block that's unpacked, which stands until `block_until`, and the current reading in it.
+  // The block that's unpacked, when the next one begins, and the current reading.
   source: Source = :past_end,
   next_block: Size = 0,
   block_until: Size = 0,
+  has_dropout: Bool = false,  // In it, or before the next.
   readings: Readings = Readings {},
   reading_keys: [Key; capacity] = [0; capacity],
   index: Size = 0,
@@ -50,10 +58,10 @@ pub spec fn shows(cell: u64, width: Width?, hundredths: Int?) -> Bool {
   spells(cell, measured_text(hundredths)) and (width is none or width == cells.width(cell))
 }
 
-pub fn Column.new(tick: TickLength) -> Column {
+pub fn Column.new(tick: TickLength, max_gap: MaxGap) -> Column {
   claim result.tick == tick and result.is_new()
 
-  Column { tick }
+  Column { tick, max_gap }
 }
 
 // Call this before asking about `time`.
@@ -65,7 +73,7 @@ pub inline fn Column.move_to(edit self, trace: [Block], time: Size) {
   if time >= @window_until and @needs_window(time) { @fill_window(time, proof_only(log_of(trace))) }
 }
 
-const first_keys: [Key; capacity] = [0; capacity]
+const blank_keys: [Key; capacity] = [blank; capacity]
 
 // Returns the keys of one or more ticks from `time` on, or of none if the temperatures there don't
 // fit in cells.
@@ -75,8 +83,8 @@ pub inline fn Column.keys_from(self, trace: ProofOnly<List<Block>>, time: Size) 
     shows(@palette[key], @width, measured_at(log_of(trace), time + i * @tick))
   }
 
-  if @source is :past_end { return first_keys[..] }
-  if @source is :too_wide { return first_keys[..0] }
+  if @source is :past_end { return blank_keys[..] }
+  if @source is :too_wide { return blank_keys[..0] }
   if @needs_window(time) {
     left = ticks_in(@window_until - time, @tick)
     proof units.whole_ticks(time, @window_until, left, @tick)
@@ -97,6 +105,7 @@ pub fn Column.temperature_at(edit self, trace: ProofOnly<List<Block>>, time: Siz
 
   if @source is :past_end { return none }
   while @until(@index) <= time { @index += 1 }
+  if time >= @covered_until(@index) { return none }
   blocks.temperature(@readings.hundredths[@index])
 }
 
@@ -106,6 +115,10 @@ inline fn Column.needs_window(self, time: Size) -> Bool {
 
 inline fn Column.until(self, index: Size) -> Size {
   if index + 1 < @readings.count { @readings.time(index + 1) } else { @block_until }
+}
+
+inline fn Column.covered_until(self, index: Size) -> Int {
+  covered_until(@readings.time(index), @until(index), @max_gap)
 }
 
 // Unpacks the block that covers `time`.
@@ -118,8 +131,6 @@ fn Column.load(edit self, trace: [Block], time: Size) {
   @window_until = 0
   if time >= blocks.ended(trace) {
     @source = :past_end
-    @palette[0] = cells.of_text(",")
-    @palette_end = @palette_start
     @width = 1
     return
   }
@@ -142,9 +153,11 @@ fn Column.load(edit self, trace: [Block], time: Size) {
     return
   }
 
-  @source = if block.is_even() and block.step == @tick { :one_per_tick } else { :uneven }
+  @has_dropout = block.longest_gap > @max_gap or @block_until - (block.ended - 1) > @max_gap
+  is_one_per_tick = block.is_even() and block.step == @tick and not @has_dropout
+  @source = if is_one_per_tick { :one_per_tick } else { :uneven }
   width = width_of(block.lowest)
-  @width = if width == width_of(block.highest) { width } else { none }
+  @width = if width == width_of(block.highest) and not @has_dropout { width } else { none }
   @choose_keys(block.lowest, block.highest)
   proof the_same_width(self, block.lowest, block.highest)
 }
@@ -193,7 +206,7 @@ simd fn Column.choose_keys(edit self, lowest: i32, highest: i32) {
 }
 
 // Goes on to the end of a row of lanes. A cell means nothing if its temperature doesn't fit.
-inline fn make_cells(count: Count, edit made: [u64; capacity], hundredths_at: fn(Index) -> i32) {
+inline fn make_cells(count: Count, edit made: Palette, hundredths_at: fn(Index) -> i32) {
   claim every i in 0..count {
     if cells.fits(hundredths_at(i)) { is_cell(made[i], hundredths_at(i)) }
   }
@@ -217,24 +230,25 @@ simd fn Column.fill_window(edit self, from: Size, log: ProofOnly<List<Entry>>) {
 
   proof unfold are_keys(@reading_keys, @readings, @palette, @width)
   var time = from, count: Size = 0, index = @window_index
-  tick = @tick
+  (tick, has_dropout) = (@tick, @has_dropout)
   loop {
     invariant time == from + count * tick and time < @block_until and count < capacity
     invariant index < @readings.count and time_of(@readings, index) <= time
     invariant is_window(@window_keys[..count], from, tick, @palette, @width, log)
     decreases @readings.count - index
 
-    until = @until(index)
-    if time < until {
+    next = @until(index)
+    if time < next {
+      covered = if has_dropout { @covered_until(index) } else { next }
+      (key, until) = if time < covered { (@reading_keys[index], covered) } else { (blank, next) }
       end = min(count + ticks_in(until - time, tick), capacity)
-      key = @reading_keys[index]
       fill_keys(edit @window_keys, count, end, key)
       time += (end - count) * tick
       count = end
       if count == capacity or time >= @block_until { break }
     }
 
-    index += 1
+    if not has_dropout or time >= next { index += 1 }
   }
 
   @window_index = index

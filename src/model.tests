@@ -50,7 +50,7 @@ fn fired(
   piece_ticks: Size = 1000,
 ) -> (Trace, Stall?) {
   schedule = schedule_of(segments)
-  var trace = Trace(), fire = kiln.light(tick), time = 0
+  var trace = Trace(units.max_seconds), fire = kiln.light(tick), time = 0
   while fire.next_piece(schedule, piece_ticks) is some(piece) {
     expect piece.began == time
     for run in piece.runs {
@@ -64,7 +64,7 @@ fn fired(
 }
 
 fn expect_plain_trace(kiln: Kiln, segments: [Segment], tick: TickLength, piece_ticks: Size) {
-  var plain = Trace()
+  var plain = Trace(units.max_seconds)
   plain_stall =
     kiln.plain_fire(schedule_of(segments), tick, (time, measured) => plain.add(time, measured))
   (trace, stall) = fired(kiln, segments, tick, piece_ticks)
@@ -139,7 +139,7 @@ test "the model's trace is just long enough to finish the schedule" (
   tick = Int(seconds) + 1
   (trace, stall) = fired(Kiln { room: 0, top: 255, time_constant: 20s }, schedule, tick)
   expect stall is none
-  firing = jumping.jump(schedule_of(schedule), blocks.of_trace(trace), tick, true)
+  firing = jumping.jump(schedule_of(schedule), blocks.of_trace(trace), tick, trace.max_gap, true)
   expect firing.is_finished()
   if firing.times.last() is some(last) { expect last.ended == trace.end() - 1 + tick }
 }

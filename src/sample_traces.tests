@@ -6,8 +6,11 @@ import ./units { Degrees, Seconds }
 
 pub type Parsed = readings(List<Reading>) | bad_line(Int, Problem)
 
+// With this, a Trace keeps even the readings that repeat, whose times say where the dropouts are.
+pub const shortest_gap = 1
+
 pub fn plain_parse(text: [u8]) -> Parsed {
-  var trace = Trace(), is_first_row = true
+  var trace = Trace(shortest_gap), is_first_row = true
   for index, line in (text.strip_prefix([0xef, 0xbb, 0xbf]) else text).lines() {
     (content, comment) = line.cut('#')
     if hides_a_line(comment else "") { return :bad_line(index + 1, :hidden_line) }

@@ -1,8 +1,9 @@
 // Helpers that the tests of several modules share.
+import ./dropout { MaxGap }
 import ./schedule { Schedule }
 import ./segment { Segment }
 import ./trace { Trace }
-import ./units { Seconds, Temperature }
+import ./units { Seconds, Temperature, max_seconds }
 
 pub fn schedule_of(segments: [Segment]) -> Schedule {
   var schedule = Schedule()
@@ -10,8 +11,9 @@ pub fn schedule_of(segments: [Segment]) -> Schedule {
   schedule
 }
 
-pub fn trace_of(readings: [(Seconds, Temperature)]) -> Trace {
-  var trace = Trace()
+// It has no dropouts, unless it's given a `max_gap`.
+pub fn trace_of(readings: [(Seconds, Temperature)], max_gap: MaxGap = max_seconds) -> Trace {
+  var trace = Trace(max_gap)
   for (time, temperature) in readings { trace.add(time, temperature) }
   trace
 }

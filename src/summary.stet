@@ -35,8 +35,13 @@ fn outcome(firing: Firing) -> Text {
   if firing.is_finished() {
     "total firing time: {ended}"
   } else {
-    "unfinished: segment {firing.times.size} needs a reading at {ended}, but the trace has ended"
+    "unfinished: segment {firing.times.size} needs a reading at {ended}, but {lack(firing)}"
   }
+}
+
+fn lack(firing: Firing) -> Text {
+  gap = firing.dropout else return "the trace has ended"
+  "the trace has none between {time_text(gap.before)} and {time_text(gap.after)}"
 }
 
 fn describe(segment: Segment) -> Text {

@@ -8,7 +8,7 @@ import ./units { Temperature, TickLength, max_seconds }
 // `time` counts seconds from the start of the firing. `clock` is the segment's, as the tick begins.
 pub data Tick { time: Size, clock: Size, setpoint: Temperature, is_held: Bool }
 
-// A segment is unfinished if it needed a reading after the trace had ended.
+// A segment is unfinished if it needed a reading in a dropout, or after the trace had ended.
 pub data Times { began: Size, ended: Size, paused: Size, is_finished: Bool }
 
 pub data Stepped { times: Times, ticks: List<Tick> }

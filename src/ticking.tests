@@ -19,7 +19,7 @@ test "a ramp's setpoint waits for the kiln" {
 }
 
 test "a soak that isn't a whole number of ticks is rounded up" {
-  expect step_segment(Segment.soak(100, 61, none), Trace(), 60, 0).times.ended == 120
+  expect step_segment(Segment.soak(100, 61, none), Trace(max_seconds), 60, 0).times.ended == 120
 }
 
 test "only a segment with holdback needs the trace" {
@@ -32,7 +32,8 @@ test "only a segment with holdback needs the trace" {
 }
 
 test "a segment with nothing to do takes no ticks" {
-  stepped = step_segment(each(Segment.soak(5, 0, 1), Segment.ramp(5, 5, 1, 1)), Trace(), 1, 7)
+  stepped =
+    step_segment(each(Segment.soak(5, 0, 1), Segment.ramp(5, 5, 1, 1)), Trace(max_seconds), 1, 7)
   expect stepped.ticks.is_empty()
   expect stepped.times == Times { began: 7, ended: 7, paused: 0, is_finished: true }
 }

@@ -1,11 +1,12 @@
 // The kiln's measured temperature over time, as the plain simulator takes it. Each reading stands
-// until the next one, and nothing is known after the last.
+// until the next one, unless there's a dropout between them, and nothing is known after the last.
+import ./dropout { MaxGap }
 import ./logged { Entry, measured_at }
 import ./units { Seconds, Temperature }
 
 pub data Reading { time: Seconds, temperature: Temperature }
 
-pub type Trace { pub readonly readings: List<Reading> = [] }
+pub type Trace { pub readonly max_gap: MaxGap, pub readonly readings: List<Reading> = [] }
   claim @readings.is_empty() or @readings[0].time == 0
   claim every j in 0..@readings.size {
     every i in 0..j { @readings[i].time < @readings[j].time }
@@ -17,13 +18,13 @@ pub spec fn Trace.follows(self, log: [Entry]) -> Bool {
     and every time: Size { @temperature_at(time)?.units == measured_at(log, time) }
 }
 
-pub fn Trace.new() -> Trace {
+pub fn Trace.new(max_gap: MaxGap) -> Trace {
   claim result.follows([])
 
-  Trace {}
+  Trace { max_gap }
 }
 
-// The first second that has no reading.
+// The second after the last reading.
 pub fn Trace.end(self) -> Size {
   if @readings.last() is some(last) { last.time + 1 } else { 0 }
 }
@@ -49,8 +50,10 @@ pub fn Trace.add(edit self, time: Seconds, temperature: Temperature) {
     }
   }
 
-  // A steady temperature takes no room, since a reading that repeats the one before it is dropped.
-  if @readings.last_items(2) is [before, last] and last.temperature == before.temperature {
+  // A reading that repeats the one before it is dropped, unless that would leave a dropout.
+  if @readings.last_items(2) is [before, last]
+      and last.temperature == before.temperature
+      and time - before.time <= @max_gap {
     _ = @readings.pop()
   }
 
@@ -77,5 +80,8 @@ pub fn Trace.temperature_at(self, time: Size) -> Temperature? {
   }
 
   if time >= @end() { return none }
-  @readings[@count_at(time) - 1].temperature
+  count = @count_at(time)
+  latest = @readings[count - 1]
+  if latest.time < time and @readings[count].time - latest.time > @max_gap { return none }
+  latest.temperature
 }

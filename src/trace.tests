@@ -1,5 +1,5 @@
 test "a reading stands until the next, and the last covers only its own second" {
-  var trace = Trace()
+  var trace = Trace(units.max_seconds)
   expect trace.temperature_at(0) is none
 
   trace.add(0, 20)
@@ -14,7 +14,7 @@ test "a reading stands until the next, and the last covers only its own second" 
 }
 
 test "a trace starts at 0 and goes forward" {
-  var trace = Trace()
+  var trace = Trace(units.max_seconds)
   expect not trace.can_add(1)
   trace.add(0, 20)
   trace.add(5, 20)

@@ -1,11 +1,11 @@
-import ./sample_traces { Parsed, any_log, plain_parse }
+import ./sample_traces { Parsed, any_log, plain_parse, shortest_gap }
 import ./samples { trace_of }
 import ./trace { Trace }
 
 fn parse(text: Str) -> Trace {
   var parser = Parser()
   parser.add_lines(text)
-  blocks.to_trace(parser.finish())
+  blocks.to_trace(parser.finish(), shortest_gap)
 }
 
 test "a header, comments, blank lines and spaces are all optional" {
@@ -27,7 +27,7 @@ expect parse("0,20\n5,20\n{each(0, 4, 5)},21") fails :out_of_order
 fn parse_or_refuse(text: [u8]) -> Parsed {
   var parser = Parser()
   parser.add_lines(text) catch problem { return :bad_line(parser.lines, problem) }
-  :readings(blocks.to_trace(parser.finish()).readings)
+  :readings(blocks.to_trace(parser.finish(), shortest_gap).readings)
 }
 
 test "a long log is read as the plain parser reads it" (seed: u32) {

@@ -1,5 +1,5 @@
 import system { FakeDisk }
-import ./sample_traces { Parsed, any_log, plain_parse }
+import ./sample_traces { Parsed, any_log, plain_parse, shortest_gap }
 
 with Fs, Disk, FileInfo, FileControl = FakeDisk.new()
 
@@ -14,7 +14,7 @@ fn parse_file(text: [u8], piece_bytes: Size) -> Parsed {
     return :bad_line(line.number, line.problem)
   }
 
-  :readings(blocks.to_trace(trace).readings)
+  :readings(blocks.to_trace(trace, shortest_gap).readings)
 }
 
 test "a file is read the same, however it's cut into pieces" (seed: u32, piece_bytes: u8) {

@@ -10,7 +10,7 @@ expect_last_line() {
 # The longest schedule, after the longest wait that lets it start. Ticking would take hours.
 printf 'soak at 100 for 1s holdback 0\nsoak at 100 for 9999999999s\n' > longest
 printf '0,-1000000\n10000000000,100\n' > slow.csv
-"$PROGRAM" run longest slow.csv --summary > out
+"$PROGRAM" run longest slow.csv --summary --max-gap 10000000000s > out
 expect_last_line 'total firing time: 5555555:33:20'
 
 # Many segments, each of which is rounded up to the longest tick.

@@ -19,7 +19,7 @@ expect_text() {
 }
 
 printf 'soak at 100 for 1h holdback 5\n' > plan
-printf '0,20\n600,100\n9000,100\n' > log
+printf '%s\n' 0,20 600,100 1500,100 2400,100 3300,100 4200,100 > log
 expect_exit 0 "$PROGRAM" run plan log
 expect_text out 'total firing time: 1:10:00'
 

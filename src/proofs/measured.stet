@@ -28,7 +28,7 @@ spec fn is_cell(cell: u64, hundredths: Int) -> Bool {
   spells(cell, measured_text(hundredths)) and cells.width(cell) == width_for(hundredths)
 }
 
-spec fn is_palette(palette: [u64; capacity], start: Int, end: Int) -> Bool {
+spec fn is_palette(palette: Palette, start: Int, end: Int) -> Bool {
   opaque
   end - start <= capacity and every hundredths in max(start, 0)..min(end, 1_000_000) {
     is_cell(palette[hundredths - start], hundredths)
@@ -38,7 +38,7 @@ spec fn is_palette(palette: [u64; capacity], start: Int, end: Int) -> Bool {
 spec fn are_keys(
   keys: [Key; capacity],
   readings: Readings,
-  palette: [u64; capacity],
+  palette: Palette,
   width: Width?,
 ) -> Bool {
   opaque
@@ -50,7 +50,7 @@ spec fn is_window(
   keys: [Key],
   from: Int,
   tick: Int,
-  palette: [u64; capacity],
+  palette: Palette,
   width: Width?,
   log: [Entry],
 ) -> Bool {
