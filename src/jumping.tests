@@ -40,8 +40,9 @@ test "jumping equals ticking" (
   plans: List<Plan>,
   readings: List<(Positive, Small)>,
   tick: Positive,
+  trust: Positive?,
 ) {
-  var trace = Trace(max_seconds), time = 0
+  var trace = Trace(trust.map(gap => gap * gap) else max_seconds), time = 0
   for (gap, units) in readings {
     trace.add(time, Degrees.units(units))
     time += gap * gap
@@ -102,6 +103,41 @@ test "jumping equals ticking when there's a reading for each tick" (
   expect expand(Frozen.of(jump(schedule, packed, tick, trace.max_gap, true)))
     == ticking.step(schedule, trace, tick)
   expect_plain_summary(schedule, trace, packed, tick)
+}
+
+// Dropouts fall inside blocks and between them, and many of them are between two ticks.
+test "jumping equals ticking wherever the dropouts fall" (
+  plans: List<Plan>,
+  seed: u32,
+  tick: Positive,
+  max_gap: Positive,
+) {
+  var rng = random.new(seed), trace = Trace(max_gap), packer = blocks.Packer(), time = 0
+  var packed = List<Block>(), gaps = List<Dropout>()
+  step = [1, tick, max_gap][rng.below(3)]
+  rarity = 1 << rng.below(10)
+  for _ in 0..rng.below(1200) {
+    measured = Degrees.units(rng.below(13))
+    trace.add(time, measured)
+    packer.add(time, measured)
+    is_odd = rng.below(rarity) == 0
+    if is_odd and rng.below(2) == 0 { packed += replace(edit packer, blocks.Packer()).finish() }
+    gap = if is_odd { max_gap + rng.below(3) } else { step }
+    if gap > max_gap { gaps.push(Dropout { before: time, after: time + gap }) }
+    time += gap
+  }
+
+  packed += packer.finish()
+  schedule = schedule_of(segments_of(plans.repeat(8).first_items(60)))
+  firing = Frozen.of(jump(schedule, packed, tick, max_gap, true))
+  expect expand(firing) == ticking.step(schedule, trace, tick)
+  expect_plain_summary(schedule, trace, packed, tick)
+
+  is_stopped = not firing.is_finished() and firing.ended() < trace.end()
+  expect firing.dropout
+    == gaps
+      .first_where(gap => is_stopped and gap.before < firing.ended() < gap.after)
+      .map(gap => gap)
 }
 
 fn stretches_of(segment: Segment, trace: Trace) -> List<Stretch> {

@@ -64,6 +64,25 @@ test "the pieces make up the plain listing" (seed: u32) {
   expect_plain_rows(segments, trace, tick, 50 + rng.below(2000))
 }
 
+// A dropout may be inside a block or after it, among cells of one width, of several or too wide.
+test "a tick in a dropout has no measured temperature" (seed: u32) {
+  var rng = random.new(seed), time = 0
+  middle = [0, 1000, 48_200, 1_000_000][rng.below(4)]
+  spread = [1, 20, 2000][rng.below(3)]
+  tick = [1, 1, 2, 7, 60][rng.below(5)]
+  step = [1, tick, tick, 3 * tick][rng.below(4)]
+  var trace = Trace(max(step - 1 + rng.below(3), 1))
+  rarity = 1 << (2 + rng.below(12))
+  for i in 0..rng.below(1600) {
+    trace.add(time, Degrees.units(middle + rng.below(spread) - i % 2))
+    is_late = rng.below(if i % blocks.capacity == blocks.capacity - 1 { 2 } else { rarity }) == 0
+    time += step + if is_late { 1 + rng.below(1 << rng.below(11)) } else { 0 }
+  }
+
+  segments = [Segment.soak(5, min(time, 5000 * tick), none)]
+  expect_plain_rows(segments, trace, tick, 50 + rng.below(2000))
+}
+
 test "segment numbers of four digits" {
   expect_plain_rows(List.filled(1010, Segment.soak(5, 2, 1)), trace_of([(0, 5), (3000, 5)]), 1, 700)
 }

@@ -85,6 +85,114 @@ test "a logger's dropout doesn't count toward a soak" with scenarios {
   })
 }
 
+test "--max-gap trusts a reading for just that long" with scenarios {
+  stdout = """
+    segment    began    ended   paused  plan
+          1  0:00:00  2:00:00  0:00:00  soak at 482 for 2h holdback 5
+    paused by holdback: 0:00:00
+    total firing time: 2:00:00
+
+    """
+  stderr = "kiln: the trace has a gap of 2h40s during holdback; "
+    + "to trust a reading for longer than 2h39s, raise --max-gap\n"
+  with_tool(() => {
+    write_file("plan", "soak at 482 for 2h holdback 5\n")
+    write_file("log", "seconds,min temp\n0,482\n60,482\n7300,300\n")
+    expect run_command("run plan log --summary --max-gap {each("2h40s", "10000000000s")}")
+      == CommandResult { stdout }
+    expect run_command("bench plan log --max-gap 2h40s").exit_code == 0
+    result = run_command("{each("run", "bench")} plan log --max-gap 2h39s")
+    expect result.exit_code == 1 and result.stderr == stderr
+  })
+}
+
+test "a held tick doesn't wait through a dropout" with scenarios {
+  stdout = """
+    segment    began  ended   paused  plan
+          1  0:00:00      -  0:00:01  soak at 600 for 1h holdback 10
+          2        -      -        -  ramp to 500 at 100/h
+    paused by holdback: 0:00:01
+    unfinished: segment 1 needs a reading at 0:15:01, but the trace has none between 0:15:00 and 0:30:01
+
+    """
+  with_tool(() => {
+    write_file("plan", "soak at 600 for 1h holdback 10\nramp to 500 at 100/h\n")
+    result = run_command("run plan - --summary", input: "0,600\n900,580\n1801,600\n2400,600\n")
+    expect result.stdout == stdout and result.exit_code == 1 and result.stderr.contains("--max-gap")
+  })
+}
+
+test "a segment with no holdback goes on through a dropout" with scenarios {
+  stdout = """
+    seconds,segment,setpoint,measured,state
+    0,1,20.00,20.00,running
+    60,1,35.00,33.00,running
+    120,1,50.00,,running
+    180,1,65.00,,running
+    240,2,80.00,70.00,held
+    300,2,80.00,78.00,running
+    360,2,80.00,80.00,running
+
+    segment    began    ended   paused  plan
+          1  0:00:00  0:04:00  0:00:00  ramp to 80 at 900/h
+          2  0:04:00  0:07:00  0:01:00  soak at 80 for 2m holdback 5
+    paused by holdback: 0:01:00
+    total firing time: 0:07:00
+
+    """
+  input = "timing,probe\n0,20\n60,33\n240,70\n300,78\n360,80\n9000,25\n"
+  with_tool(() => {
+    write_file("plan", "start at 20\nramp to 80 at 900/h\nsoak at 80 for 2m holdback 5\n")
+    expect run_command("run plan - --tick 1m --max-gap 2m", input: input)
+      == CommandResult { stdout }
+  })
+}
+
+test "a segment with holdback stops if it begins in a dropout, unless it has no ticks"
+    with scenarios {
+  stdout = """
+    seconds,segment,setpoint,measured,state
+    0,1,100.00,98.00,running
+    60,1,100.00,,running
+
+    segment    began    ended   paused  plan
+          1  0:00:00  0:02:00  0:00:00  soak at 100 for 2m
+          2  0:02:00  0:02:00  0:00:00  soak at 100 for 0s holdback 1
+          3  0:02:00        -  0:00:00  soak at 100 for 1m holdback 5
+    paused by holdback: 0:00:00
+    unfinished: segment 3 needs a reading at 0:02:00, but the trace has none between 0:00:00 and 0:03:20
+
+    """
+  with_tool(() => {
+    write_file(
+      "plan",
+      "soak at 100 for 2m\nsoak at 100 for 0s holdback 1\nsoak at 100 for 1m holdback 5\n",
+    )
+    result = run_command("run plan - --tick 1m --max-gap 3m", input: "0,98\n200,100\n")
+    expect result.stdout == stdout and result.exit_code == 1 and result.stderr.contains("--max-gap")
+  })
+}
+
+test "dropouts between ticks aren't blamed when the trace ends" with scenarios {
+  stdout = """
+    seconds,segment,setpoint,measured,state
+    0,1,100.00,100.00,running
+    3600,1,100.00,101.00,running
+
+    segment    began  ended   paused  plan
+          1  0:00:00      -  0:00:00  soak at 100 for 3h holdback 5
+    paused by holdback: 0:00:00
+    unfinished: segment 1 needs a reading at 2:00:00, but the trace has ended
+
+    """
+  stderr = "kiln: the trace ended before the firing did\n"
+  with_tool(() => {
+    write_file("plan", "soak at 100 for 3h holdback 5\n")
+    expect run_command("run plan - --tick 1h", input: "0,100\n3600,101\n5400,99\n")
+      == CommandResult { exit_code: 1, stdout, stderr }
+  })
+}
+
 test "the model's trace can be run" with scenarios {
   with_tool(() => {
     modeled = run_command("model plan --tick 1m --room 10 --top 110 --time-constant 10m")
@@ -152,6 +260,23 @@ test "bad input is refused before anything is printed" with scenarios {
       result = run_command("run plan log --tick {tick}")
       expect result.exit_code == 2 and result.stderr.contains("--tick has to be whole seconds")
     }
+  })
+}
+
+test "--max-gap is whole seconds in its range, and isn't for the model" with scenarios {
+  with_tool(() => {
+    gap = each("0s", "1.5s", "10000000001s", "-1s", "30")
+    result = run_command("{each("run", "bench")} plan log --max-gap {gap}")
+    expect result.exit_code == 2 and result.stdout == "" and result.stderr.contains("--max-gap")
+    expect run_command("model plan --max-gap 1h").exit_code == 2
+  })
+}
+
+test "a bad line is refused even after a dropout has stopped the run" with scenarios {
+  with_tool(() => {
+    steady = List.filled_by(2000, i => "{5000 + i},50\n").join("")
+    expect run_command("run plan - -s", input: "0,20\n{steady}0,21")
+      == refusal("-:2002: each reading has to be later than the one before")
   })
 }
 
@@ -294,11 +419,11 @@ data Modeled { rows: Text, times: List<Text>, totals: Text, is_finished: Bool }
 const default_gap = 15 * 60
 
 // A reading covers its own second, and stands until the next only if that's soon enough.
-fn model_reading(readings: [(Int, Int)], now: Int) -> Int? {
+fn model_reading(readings: [(Int, Int)], max_gap: Int, now: Int) -> Int? {
   (time, temperature) = try readings.last_where(r => r.0 <= now)
   if time == now { return temperature }
   (next, _) = try readings.first_where(r => r.0 > now)
-  if next - time <= default_gap { temperature } else { none }
+  if next - time <= max_gap { temperature } else { none }
 }
 
 fn model_lack(readings: [(Int, Int)], now: Int) -> Text {
@@ -309,7 +434,7 @@ fn model_lack(readings: [(Int, Int)], now: Int) -> Text {
 
 // Works out the output from the spec's words, with none of the program's simulators. `readings`
 // has the time and the temperature of each line of the trace.
-fn model_output(lines: [Line], readings: [(Int, Int)], tick: Int) -> Modeled {
+fn model_output(lines: [Line], readings: [(Int, Int)], tick: Int, max_gap: Int) -> Modeled {
   var rows = "seconds,segment,setpoint,measured,state\n", times = List<Text>()
   var now = 0, from = 0, all_paused = 0, stopped_in: Int? = none
   for i, line in lines {
@@ -325,7 +450,7 @@ fn model_output(lines: [Line], readings: [(Int, Int)], tick: Int) -> Modeled {
       if line.is_soak and ran >= line.pace { break }
       if not line.is_soak and moved >= (line.target - from).abs() { break }
       setpoint = if line.is_soak { line.target } else { from + (line.target - from).sign() * moved }
-      measured = model_reading(readings, now)
+      measured = model_reading(readings, max_gap, now)
       var state = "running"
       if line.band is some(band) {
         temperature = measured else {
@@ -360,7 +485,7 @@ fn model_output(lines: [Line], readings: [(Int, Int)], tick: Int) -> Modeled {
 }
 
 // Runs the command with its listing and without, and compares both with the model.
-fn expect_modeled_output(lines: [Line], readings: [(Int, Int)], tick: Int) {
+fn expect_modeled_output(lines: [Line], readings: [(Int, Int)], tick: Int, max_gap: Int? = none) {
   var text = "start at 0\n"
   for line in lines {
     text.add(
@@ -374,15 +499,16 @@ fn expect_modeled_output(lines: [Line], readings: [(Int, Int)], tick: Int) {
   }
 
   input = readings.map(((time, temperature)) => "{time},{degrees(temperature)}\n").join("")
-  expected = model_output(lines, readings, tick)
+  expected = model_output(lines, readings, tick, max_gap else default_gap)
+  options = "--tick {tick}s" + if max_gap is some(gap) { " --max-gap {gap}s" } else { "" }
   with_tool(() => {
     write_file("drawn", text)
-    brief = run_command("run drawn - --summary --tick {tick}s", input: input)
+    brief = run_command("run drawn - --summary {options}", input: input)
     table = brief.stdout.lines()
     expect table.size == lines.size + 3 and brief.stdout.ends_with(expected.totals)
     expect table[1..=lines.size].map(row => row.words().list()[..4].join(" ")) == expected.times
     expect brief.exit_code == if expected.is_finished { 0 } else { 1 }
-    expect run_command("run drawn - --tick {tick}s", input: input)
+    expect run_command("run drawn - {options}", input: input)
       == CommandResult { ..brief, stdout: "{expected.rows}\n{brief.stdout}" }
   })
 }
@@ -392,6 +518,7 @@ test "the output matches a simple model" (
   others: List<Line>,
   steps: List<(Count, Hundredths)>,
   tick: Count,
+  trust: Count?,
 ) with scenarios {
   var readings = List<(Int, Int)>(), time = 0
   for (gap, temperature) in steps {
@@ -399,7 +526,7 @@ test "the output matches a simple model" (
     time += gap * gap
   }
 
-  expect_modeled_output([first] + others, readings, tick)
+  expect_modeled_output([first] + others, readings, tick, trust.map(gap => gap * gap))
 }
 
 // Ticks fall before, on and after the readings at each end of a gap.

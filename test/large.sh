@@ -70,6 +70,16 @@ for trace in log.csv trimmed.csv; do
   cmp out summary
 done
 
+# The same log with two dropouts. The first is in a soak with no holdback, and changes no times.
+printf 'soak at 20 for 500000s\nsoak at 20 for 400000s holdback 1000\n' > lax
+awk -F, '($1 <= 100000 || $1 >= 200000) && ($1 <= 800000 || $1 > 800900)' log.csv > gaps.csv
+expect_exit 1 "$PROGRAM" run lax gaps.csv
+expect_last_line \
+  'unfinished: segment 2 needs a reading at 222:13:21, but the trace has none between 222:13:20 and 222:28:21'
+[ "$(grep -c ',,running$' out)" = 99999 ]
+expect_exit 0 "$PROGRAM" run lax gaps.csv --max-gap 901s
+expect_last_line 'total firing time: 250:00:00'
+
 # A mistake far into a log has its own line's number, and nothing is printed.
 sed '900000s/^8/7/' log.csv > bad.csv
 expect_exit 2 "$PROGRAM" run casting bad.csv
