@@ -101,8 +101,10 @@ pub fn Block.is_even(self) -> Bool {
 }
 
 // Whether its readings are the ones that stand in this log, for the seconds that it covers.
-pub spec fn Block.is_in(self, log: [Entry]) -> Bool {
-  every time in @began..@ended { measured_at(log, time) == measured_at(@log, time) }
+pub spec fn Block.is_in(self, log: [Entry], max_gap: Int) -> Bool {
+  every time in @began..@ended {
+    measured_at(log, max_gap, time) == measured_at(@log, max_gap, time)
+  }
 }
 
 // Divides a multiple of ten by ten, with the inverse of five. Any other number, unless it's
@@ -341,7 +343,7 @@ pub fn of_trace(trace: Trace) -> List<Block> {
 }
 
 pub fn to_trace(blocks: [Block], max_gap: MaxGap) -> Trace {
-  claim result.follows(log_of(blocks))
+  claim result.follows(log_of(blocks)) and result.max_gap == max_gap
 
   var trace = Trace(max_gap), readings = Readings {}
   for at, block in blocks {

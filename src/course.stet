@@ -1,6 +1,7 @@
 // What stepping through every tick does, in a form that proofs can follow from any time on. The
 // plain simulator is proved to do just this, and so is the jumping one, so neither proof has to
 // know the other's code.
+import ./dropout { MaxGap }
 import ./logged { Entry, end_of, measured_at }
 import ./pauses { Pause, is_paused }
 import ./schedule { Schedule }
@@ -12,10 +13,20 @@ import ./units { TickLength, max_seconds }
 part proofs/course
 
 // A segment that begins at `began`, and the readings that it's run against.
-pub spec data Course { segment: Segment, log: List<Entry>, tick: TickLength, began: Int }
+pub spec data Course {
+  segment: Segment,
+  log: List<Entry>,
+  max_gap: MaxGap,
+  tick: TickLength,
+  began: Int,
+}
 
 pub spec fn Course.is_of(self, segment: Segment, trace: Trace, tick: Int, began: Int) -> Bool {
-  @segment == segment and trace.follows(@log) and @tick == tick and @began == began
+  @segment == segment
+    and trace.follows(@log)
+    and @max_gap == trace.max_gap
+    and @tick == tick
+    and @began == began
 }
 
 // Whether a tick is held. It's none if there's no such tick, because the segment's time has run or
@@ -23,7 +34,7 @@ pub spec fn Course.is_of(self, segment: Segment, trace: Trace, tick: Int, began:
 pub spec fn Course.is_held(self, time: Int, clock: Int) -> Bool? {
   if not 0 <= clock < @segment.duration { return none }
   band = @segment.band else return false
-  measured = try measured_at(@log, time)
+  measured = try measured_at(@log, @max_gap, time)
   setpoint = @segment.setpoint(clock).units
   measured < setpoint - band.units or measured > setpoint + band.units
 }
@@ -76,10 +87,13 @@ pub spec fn Course.has_pauses(self, pauses: [Pause], from: Int, until: Int) -> B
 }
 
 // All that decides a firing.
-pub spec data Setup { segments: List<Segment>, log: List<Entry>, tick: TickLength }
+pub spec data Setup { segments: List<Segment>, log: List<Entry>, max_gap: MaxGap, tick: TickLength }
 
 pub spec fn Setup.is_of(self, schedule: Schedule, trace: Trace, tick: Int) -> Bool {
-  @segments == schedule.segments and trace.follows(@log) and @tick == tick
+  @segments == schedule.segments
+    and trace.follows(@log)
+    and @max_gap == trace.max_gap
+    and @tick == tick
 }
 
 // Each segment begins when the one before it has ended.
@@ -88,7 +102,13 @@ pub spec fn start_of(times: [Times], index: Int) -> Int { times.get(index - 1)?.
 pub spec fn Setup.course(self, times: [Times], index: Int) -> Course {
   require 0 <= index < @segments.size
 
-  Course { segment: @segments[index], log: @log, tick: @tick, began: start_of(times, index) }
+  Course {
+    segment: @segments[index],
+    log: @log,
+    max_gap: @max_gap,
+    tick: @tick,
+    began: start_of(times, index),
+  }
 }
 
 // Whether these are the times of the first few segments.
@@ -113,7 +133,9 @@ pub spec fn Setup.has_pauses(self, times: [Times], pauses: [Pause]) -> Bool {
 pub spec fn Setup.has_steps(self, run: [Stepped]) -> Bool {
   run.size <= @segments.size and every i, stepped in run {
     began = if i == 0 { 0 } else { run[i - 1].times.ended }
-    Course { segment: @segments[i], log: @log, tick: @tick, began }.has_stepped(stepped)
+    Course { segment: @segments[i], log: @log, max_gap: @max_gap, tick: @tick, began }.has_stepped(
+      stepped
+    )
   }
 }
 

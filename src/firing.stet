@@ -21,9 +21,10 @@ pub type Firing {
   pub readonly log: ProofOnly<List<Entry>>,  // The readings that it was run against.
 }
   claim is_firing(@setup(), @times, @has_pauses, @pauses)
+  claim is_reason(@log, @max_gap, @times, @dropout)
 
 pub spec fn Firing.setup(self) -> Setup {
-  Setup { segments: @schedule.segments, log: @log, tick: @tick }
+  Setup { segments: @schedule.segments, log: @log, max_gap: @max_gap, tick: @tick }
 }
 
 // The course of one of the segments that it got to.
@@ -42,10 +43,19 @@ pub spec fn is_firing(setup: Setup, times: [Times], has_pauses: Bool, pauses: [P
         and are_tidy(pauses, setup.tick, course.start_of(times, times.size))))
 }
 
+// Whether the times stop short in just this dropout, or if there's none, only after the log's end.
+pub spec fn is_reason(log: [Entry], max_gap: Int, times: [Times], stop: Dropout?) -> Bool {
+  last = times.last() else return stop is none
+  gap = stop else return last.is_finished or last.ended >= logged.end_of(log)
+  not last.is_finished
+    and gap.before < last.ended < gap.after
+    and logged.is_dropout(log, max_gap, gap.before, gap.after)
+}
+
 // Jumping equals ticking. Every firing has the plain simulator's times, whether or not it kept its
 // pauses. If it did, they cover just the ticks that the plain simulator holds.
 pub proof fn jumping_equals_ticking(firing: Firing, trace: Trace) {
-  require trace.follows(firing.log)
+  require trace.follows(firing.log) and trace.max_gap == firing.max_gap
   claim if ticking.step(firing.schedule, trace, firing.tick) returns run {
     firing.times == run.map(stepped => stepped.times)
   }
@@ -94,11 +104,12 @@ pub fn Firing.new(
   log: ProofOnly<List<Entry>>,
 ) -> Firing {
   proved require is_firing(
-    Setup { segments: schedule.segments, log, tick },
+    Setup { segments: schedule.segments, log, max_gap, tick },
     times,
     has_pauses,
     pauses,
   )
+  proved require is_reason(log, max_gap, times, dropout)
 
   Firing { schedule, tick, max_gap, times, dropout, has_pauses, pauses, log }
 }

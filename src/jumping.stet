@@ -5,7 +5,7 @@ import masks
 import ./blocks { Block, Readings }
 import ./course { Course, Setup, start_of }
 import ./dropout { Dropout, MaxGap, covered_until }
-import ./firing { Firing, firing_basics, is_firing }
+import ./firing { Firing, firing_basics, is_firing, is_reason }
 import ./logged { Entry, end_of, measured_at }
 import ./pauses { Pause, add_held_ticks, add_pause, are_tidy, is_paused }
 import ./replay { Replay }
@@ -88,9 +88,10 @@ pub type Simulator {
   dropout: Dropout? = none,  // The one that has stopped the firing.
 }
   // It has done what stepping would, with all the readings that it has had.
-  claim @progress.is_sound(@schedule) and @progress.has_reached(@schedule, @ended)
+  claim @progress.is_sound(@schedule)
+    and @progress.has_reached_or_stopped(@schedule, @ended, @dropout)
   claim @ended == end_of(@progress.log) and blocks.is_temperature(@latest)
-  claim @ended == 0 or measured_at(@progress.log, @ended - 1) == @latest
+  claim @ended == 0 or measured_at(@progress.log, @progress.max_gap, @ended - 1) == @latest
 
 pub spec fn Simulator.log(self) -> [Entry] { @progress.log }
 
@@ -98,9 +99,13 @@ pub spec fn Simulator.is_for(
   self,
   schedule: Schedule,
   tick: TickLength,
+  max_gap: MaxGap,
   keeps_pauses: Bool,
 ) -> Bool {
-  @schedule == schedule and @progress.tick == tick and @progress.keeps_pauses == keeps_pauses
+  @schedule == schedule
+    and @progress.tick == tick
+    and @progress.max_gap == max_gap
+    and @progress.keeps_pauses == keeps_pauses
 }
 
 type Progress {
@@ -124,7 +129,7 @@ pub fn Simulator.new(
 ) -> Simulator {
   claim never panics
   claim terminates
-  claim result.is_for(schedule, tick, keeps_pauses) and result.log() == []
+  claim result.is_for(schedule, tick, max_gap, keeps_pauses) and result.log() == []
 
   var progress = Progress { tick, max_gap, keeps_pauses }
   progress.settle(schedule)
@@ -166,7 +171,7 @@ fn Progress.settle(edit self, schedule: Schedule) {
 // Goes as far into the span as it decides the ticks, and returns whether that was all the way.
 inline fn Progress.cross(edit self, schedule: Schedule, span: Span, from: ProofOnly<Int>) -> Bool {
   proved require @is_sound(schedule) and @has_reached(schedule, from)
-  proved require span.is_true(@log, from)
+  proved require span.is_true(@log, @max_gap, from)
   claim never panics
   claim terminates
   claim @is_sound(schedule) and @has_reached(schedule, from)
@@ -232,25 +237,47 @@ fn Progress.cross_gap(
   time: Int,
   next: Size,
 ) -> Dropout? {
+  proved require @is_sound(schedule) and @has_reached(schedule, time)
+  proved require is_gap(@log, @max_gap, hundredths, time, next)
+  claim never panics
+  claim terminates
+  claim @is_sound(schedule) and @has_reached_or_stopped(schedule, next, result)
+
   covered = span(hundredths, hundredths, covered_until(time, next, @max_gap))
-  _ = @cross(schedule, covered, proof_only(time))
+  _ = @cross(schedule, covered, proof_only(max(time, 0)))
   if @needs_reading_before(schedule, next) { Dropout { before: time, after: next } } else { none }
 }
 
 // Returns the dropout that stops it, if one does.
 fn Progress.cross_block(edit self, schedule: Schedule, block: Block) -> Dropout? {
+  proved require @is_sound(schedule) and @has_reached(schedule, block.began)
+  proved require block.is_in(@log, @max_gap) and end_of(@log) == block.ended
+  claim never panics
+  claim terminates
+  claim @is_sound(schedule) and @has_reached_or_stopped(schedule, block.ended, result)
+
   if not @needs_reading_before(schedule, block.ended) { return none }
   if block.longest_gap > @max_gap { return @cross_gaps(schedule, block) }
   whole = span(block.lowest, block.highest, block.ended)
+  proof a_span_of_readings(block, @log, @max_gap, 0, block.log.size, whole)
   if not @cross(schedule, whole, proof_only(block.began)) { @cross_readings(schedule, block) }
   none
 }
 
 // A block's range says nothing of a tick in a dropout, so this goes a reading at a time.
 fn Progress.cross_gaps(edit self, schedule: Schedule, block: Block) -> Dropout? {
+  proved require @is_sound(schedule) and @has_reached(schedule, block.began)
+  proved require block.is_in(@log, @max_gap) and end_of(@log) == block.ended
+  claim never panics
+  claim terminates
+  claim @is_sound(schedule) and @has_reached_or_stopped(schedule, block.ended, result)
+
   var readings = Readings {}
   block.unpack(edit readings)
   for i in 0..readings.count {
+    invariant @is_sound(schedule) and @has_reached(schedule, logged.until_of(block.log, i - 1))
+
+    proof a_gap_in_a_block(block, @log, @max_gap, i)
     stop = @cross_gap(schedule, readings.hundredths[i], readings.time(i), readings.until(i))
     if stop is not none { return stop }
   }
@@ -264,7 +291,8 @@ const readings_per_group = 16
 // readings before it goes one at a time.
 simd fn Progress.cross_readings(edit self, schedule: Schedule, block: Block) {
   proved require @is_sound(schedule) and @has_reached(schedule, block.began)
-  proved require block.is_in(@log) and end_of(@log) == block.ended
+  proved require block.is_in(@log, @max_gap) and end_of(@log) == block.ended
+  proved require block.longest_gap <= @max_gap
   claim never panics
   claim terminates
   claim @is_sound(schedule) and @has_reached(schedule, block.ended)
@@ -286,13 +314,13 @@ simd fn Progress.cross_readings(edit self, schedule: Schedule, block: Block) {
     }
 
     until = readings.until(end - 1)
-    proof a_span_of_readings(block, @log, first, end, span(lowest, highest, until))
+    proof a_span_of_readings(block, @log, @max_gap, first, end, span(lowest, highest, until))
     if @cross(schedule, span(lowest, highest, until), proof_only(block.log[first].time)) {
       continue
     }
 
     if block.is_even() and block.step == @tick {
-      proof a_reading_for_each_tick(block, @log, readings, first, end)
+      proof a_reading_for_each_tick(block, @log, @max_gap, readings, first, end)
       @cross_ticks(schedule, readings, first, until)
       continue
     }
@@ -301,7 +329,7 @@ simd fn Progress.cross_readings(edit self, schedule: Schedule, block: Block) {
       invariant @is_sound(schedule) and @has_reached(schedule, logged.until_of(block.log, i - 1))
 
       reading = span(readings.hundredths[i], readings.hundredths[i], readings.until(i))
-      proof a_span_of_readings(block, @log, i, i + 1, reading)
+      proof a_span_of_readings(block, @log, @max_gap, i, i + 1, reading)
       _ = @cross(schedule, reading, proof_only(block.log[i].time))
     }
   }
@@ -316,7 +344,7 @@ inline fn Progress.cross_ticks(
   first: Size,
   until: Size,
 ) {
-  proved require is_group(readings, first, until, @log, @tick)
+  proved require is_group(readings, first, until, @log, @max_gap, @tick)
   proved require @is_sound(schedule)
     and @has_reached(schedule, readings.base + readings.offsets[first])
   claim never panics
@@ -339,8 +367,10 @@ inline fn Progress.cross_ticks(
     done = ticks_in(@time - readings.time(first) + 1, @tick) - 1
     ticks = ticks_in(min(until - @time, segment.steady_until(@clock) - @clock), @tick)
     held = bits_from(outside, done, ticks)
-    prove every k in 0..ticks { measured_at(@log, @time + k * @tick) == group[done + k] } by {
-      a_tick_in_a_group(readings, first, until, @log, @tick, @time + k * @tick, done + k)
+    prove every k in 0..ticks {
+      measured_at(@log, @max_gap, @time + k * @tick) == group[done + k]
+    } by {
+      a_tick_in_a_group(readings, first, until, @log, @max_gap, @tick, @time + k * @tick, done + k)
     }
 
     prove holds_as_masked(@course(schedule), @time, @clock, ticks, held)
@@ -368,7 +398,8 @@ inline fn bits_from(mask: u16, first: Size, count: Size) -> u64 {
 pub fn Simulator.finish(take self) -> Firing {
   claim never panics
   claim terminates
-  claim @is_for(result.schedule, result.tick, result.has_pauses) and result.log == @log()
+  claim @is_for(result.schedule, result.tick, result.max_gap, result.has_pauses)
+    and result.log == @log()
 
   Simulator { schedule, progress: reached, dropout: stop, .. } = take self
   var progress = reached
@@ -377,7 +408,7 @@ pub fn Simulator.finish(take self) -> Firing {
     progress.times.push(progress.times_so_far(false))
   }
 
-  proof finishing(before, schedule, progress.times)
+  proof finishing(before, schedule, progress.times, stop)
   Progress { tick, max_gap, keeps_pauses, times, pauses, log, .. } = take progress
   Firing(schedule, tick, max_gap, times, stop, keeps_pauses, pauses, log)
 }
@@ -394,7 +425,7 @@ pub fn jump(
   claim never panics
   claim terminates
   claim result.schedule == schedule and result.tick == tick and result.has_pauses == keeps_pauses
-  claim result.log == blocks.log_of(trace)
+  claim result.log == blocks.log_of(trace) and result.max_gap == max_gap
 
   var simulator = Simulator(schedule, tick, max_gap, keeps_pauses)
   for block in trace { simulator.add(block) }

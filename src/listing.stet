@@ -37,14 +37,14 @@ pub spec fn row_text(
 }
 
 // A row for each of the plain simulator's ticks.
-pub spec fn plain_listing(run: [Stepped], log: [Entry]) -> [u8] {
+pub spec fn plain_listing(run: [Stepped], log: [Entry], max_gap: Int) -> [u8] {
   last = run.last() else return []
-  plain_listing(run[..run.size - 1], log) + last.ticks.flat_map(
+  plain_listing(run[..run.size - 1], log, max_gap) + last.ticks.flat_map(
     row => row_text(
       run.size - 1,
       row.time,
       row.setpoint.units,
-      measured_at(log, row.time),
+      measured_at(log, max_gap, row.time),
       row.is_held,
     )
   )
@@ -52,9 +52,9 @@ pub spec fn plain_listing(run: [Stepped], log: [Entry]) -> [u8] {
 
 // The rows of a whole firing are those of the plain simulator's ticks.
 pub proof fn the_rows_are_the_plain_ones(firing: Firing, trace: Trace) {
-  require trace.follows(firing.log)
+  require trace.follows(firing.log) and trace.max_gap == firing.max_gap
   claim if ticking.step(firing.schedule, trace, firing.tick) returns run {
-    rows_between(firing, 0, firing.ended()) == plain_listing(run, firing.log)
+    rows_between(firing, 0, firing.ended()) == plain_listing(run, firing.log, firing.max_gap)
   }
 
   course.stepping_fits(firing.schedule, trace, firing.setup(), firing.times)
@@ -116,7 +116,9 @@ pub fn Piece.write(self, edit out: Buffer) {
   proof measured.starting(writer.measured, trace, replay.time)
   loop {
     invariant replay.firing == firing and from <= replay.time <= @until
-    invariant writer.tick == firing.tick and writer.is_ready(trace, replay.time)
+    invariant writer.tick == firing.tick
+      and writer.measured.max_gap == firing.max_gap
+      and writer.is_ready(trace, replay.time)
     invariant out.text() == (old out).text() + rows_between(firing, from, replay.time)
     decreases @until - replay.time
 
@@ -165,7 +167,8 @@ fn Writer.add_stretch(
   claim terminates
   claim @is_ready(trace, stretch.time + stretch.ticks * @tick)
   claim out.text()
-    == (old out).text() + rows_of(stretch, segment, @tick, log_of(trace), stretch.ticks)
+    == (old out).text()
+      + rows_of(stretch, segment, @tick, log_of(trace), @measured.max_gap, stretch.ticks)
 
   if @segment != stretch.segment {
     number = stretch.segment + 1
@@ -178,7 +181,8 @@ fn Writer.add_stretch(
   while done < stretch.ticks {
     invariant done <= stretch.ticks and @segment == stretch.segment
     invariant @is_ready(trace, stretch.time + done * @tick)
-    invariant out.text() == (old out).text() + rows_of(stretch, segment, @tick, log_of(trace), done)
+    invariant out.text()
+      == (old out).text() + rows_of(stretch, segment, @tick, log_of(trace), @measured.max_gap, done)
 
     row = stretch.tick_at(done, segment, @tick)
     proof units.ticks_later(stretch.time, done, @tick)

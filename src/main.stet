@@ -107,7 +107,10 @@ fn simulate_trace(
   keeps_all: Bool,
 ) -> (Frozen<Firing>, List<Block>) {
   claim if succeeds { blocks.are_a_trace(result.1) }
-  claim if succeeds { result.0.schedule == schedule and result.0.tick == tick }
+  claim if succeeds {
+    result.0.schedule == schedule and result.0.tick == tick and result.0.max_gap == max_gap
+  }
+
   claim if succeeds and keeps_all {
     result.0.has_pauses and result.0.log == blocks.log_of(result.1)
   }
@@ -128,12 +131,13 @@ fn simulate_trace(
 }
 
 fn run(take schedule: Schedule, log: cli.FileOrDash, tick: TickLength, options: Run) {
-  // It only succeeds if a firing of this schedule, at this tick, has finished.
+  // It only succeeds if a firing of this schedule, with these options, has finished.
   claim if succeeds {
     last simulate_trace returned (found, _)
       and found.is_finished()
       and found.schedule == schedule
       and found.tick == tick
+      and found.max_gap == options.max_gap.seconds()
   }
 
   // Nothing is printed until all of the trace has been checked.

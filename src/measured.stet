@@ -59,7 +59,7 @@ pub spec fn shows(cell: u64, width: Width?, hundredths: Int?) -> Bool {
 }
 
 pub fn Column.new(tick: TickLength, max_gap: MaxGap) -> Column {
-  claim result.tick == tick and result.is_new()
+  claim result.tick == tick and result.max_gap == max_gap and result.is_new()
 
   Column { tick, max_gap }
 }
@@ -80,7 +80,7 @@ const blank_keys: [Key; capacity] = [blank; capacity]
 pub inline fn Column.keys_from(self, trace: ProofOnly<List<Block>>, time: Size) -> [Key] {
   proved require @is_at(trace, time) and time % @tick == 0
   claim every i, key in result {
-    shows(@palette[key], @width, measured_at(log_of(trace), time + i * @tick))
+    shows(@palette[key], @width, measured_at(log_of(trace), @max_gap, time + i * @tick))
   }
 
   if @source is :past_end { return blank_keys[..] }
@@ -101,7 +101,7 @@ pub fn Column.temperature_at(edit self, trace: ProofOnly<List<Block>>, time: Siz
   proved require @is_at(trace, time)
   claim never panics
   claim terminates
-  claim result?.units == measured_at(log_of(trace), time) and @is_at(trace, time)
+  claim result?.units == measured_at(log_of(trace), @max_gap, time) and @is_at(trace, time)
 
   if @source is :past_end { return none }
   while @until(@index) <= time { @index += 1 }
@@ -145,7 +145,7 @@ fn Column.load(edit self, trace: [Block], time: Size) {
   block = trace[@next_block - 1]
   block.unpack(edit @readings)
   @block_until = trace.get(@next_block)?.began else block.ended
-  proof a_loaded_block(trace, @next_block - 1, @readings)
+  proof a_loaded_block(trace, @max_gap, @next_block - 1, @readings)
   @index = 0
   @window_index = 0
   if not cells.fits(block.lowest) or not cells.fits(block.highest) {
@@ -176,6 +176,7 @@ simd fn Column.choose_keys(edit self, lowest: i32, highest: i32) {
   proved require every i in 0..@readings.count { lowest <= @readings.hundredths[i] <= highest }
   proved require is_palette(@palette, @palette_start, @palette_end)
   claim is_palette(@palette, @palette_start, @palette_end)
+    and @palette[blank] == old @palette[blank]
   claim every i in 0..@readings.count {
     is_cell(@palette[@reading_keys[i]], @readings.hundredths[i])
   }
@@ -207,6 +208,7 @@ simd fn Column.choose_keys(edit self, lowest: i32, highest: i32) {
 
 // Goes on to the end of a row of lanes. A cell means nothing if its temperature doesn't fit.
 inline fn make_cells(count: Count, edit made: Palette, hundredths_at: fn(Index) -> i32) {
+  claim made[blank] == old made[blank]
   claim every i in 0..count {
     if cells.fits(hundredths_at(i)) { is_cell(made[i], hundredths_at(i)) }
   }
@@ -234,8 +236,8 @@ simd fn Column.fill_window(edit self, from: Size, log: ProofOnly<List<Entry>>) {
   loop {
     invariant time == from + count * tick and time < @block_until and count < capacity
     invariant index < @readings.count and time_of(@readings, index) <= time
-    invariant is_window(@window_keys[..count], from, tick, @palette, @width, log)
-    decreases @readings.count - index
+    invariant is_window(@window_keys[..count], from, tick, @palette, @width, log, @max_gap)
+    decreases (@readings.count - index, capacity - count)
 
     next = @until(index)
     if time < next {

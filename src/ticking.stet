@@ -45,8 +45,10 @@ pub fn step_segment(segment: Segment, trace: Trace, tick: TickLength, began: Siz
   claim every row in result.ticks { row.clock < segment.duration }
 
   // It never goes on without a reading that it needs, and stops early for no other reason.
-  claim segment.band is none or every row in result.ticks { row.time < trace.end() }
-  claim result.times.is_finished or (segment.band is not none and result.times.ended >= trace.end())
+  claim segment.band is none
+    or every row in result.ticks { trace.temperature_at(row.time) is not none }
+  claim result.times.is_finished
+    or (segment.band is not none and trace.temperature_at(result.times.ended) is none)
 
   // The reported times are those of the ticks.
   claim result.times.began == began and result.times.ended == began + result.ticks.size * tick

@@ -14,12 +14,13 @@ pub type Trace { pub readonly max_gap: MaxGap, pub readonly readings: List<Readi
 
 // Whether it gives the log's temperature at every second, and none where the log has none.
 pub spec fn Trace.follows(self, log: [Entry]) -> Bool {
-  @end() == logged.end_of(log)
-    and every time: Size { @temperature_at(time)?.units == measured_at(log, time) }
+  @end() == logged.end_of(log) and every time: Size {
+    @temperature_at(time)?.units == measured_at(log, @max_gap, time)
+  }
 }
 
 pub fn Trace.new(max_gap: MaxGap) -> Trace {
-  claim result.follows([])
+  claim result.follows([]) and result.max_gap == max_gap
 
   Trace { max_gap }
 }
@@ -38,10 +39,13 @@ pub fn Trace.add(edit self, time: Seconds, temperature: Temperature) {
   require @can_add(time)
 
   // The reading is the one found at its time, and the last. The past stays as it was, and the
-  // reading before this one stands until now.
+  // reading before this one stands until now, unless that's too long.
   claim @temperature_at(time) == temperature and @end() == time + 1
   claim every earlier in 0..time {
-    @temperature_at(earlier) == (old self).temperature_at(min(earlier, (old self).end() - 1))
+    last = (old self).end() - 1
+    is_known = earlier <= last or time - last <= @max_gap
+    @temperature_at(earlier)
+      == if is_known { (old self).temperature_at(min(earlier, last)) } else { none }
   }
 
   claim every log: List<Entry> {
@@ -74,9 +78,12 @@ pub fn Trace.count_at(self, time: Size) -> Size {
 }
 
 pub fn Trace.temperature_at(self, time: Size) -> Temperature? {
-  claim (result is none) == (time >= @end())
+  claim if time >= @end() { result is none }
   claim every i, reading in @readings {
-    if @is_count_at(i + 1, time) and time < @end() { result == reading.temperature }
+    if @is_count_at(i + 1, time) {
+      stands = @readings.get(i + 1) is some(next) and next.time - reading.time <= @max_gap
+      result == if time == reading.time or stands { reading.temperature } else { none }
+    }
   }
 
   if time >= @end() { return none }

@@ -55,8 +55,12 @@ proof fn follows_its_own_readings(trace: Trace, log: [Entry]) {
   require is_log_of(trace, trace.readings.size, log)
   claim trace.follows(log)
 
-  prove every time: Size { trace.temperature_at(time)?.units == measured_at(log, time) } by {
-    if time < trace.end() { logged.an_entry_stands(log, trace.count_at(time) - 1, time) }
+  prove every time: Size {
+    trace.temperature_at(time)?.units == measured_at(log, trace.max_gap, time)
+  } by {
+    if time < trace.end() {
+      logged.an_entry_stands(log, trace.max_gap, trace.count_at(time) - 1, time)
+    }
   }
 }
 
@@ -72,18 +76,18 @@ pub spec fn start_of_block(trace: [Block], index: Int) -> Int {
   trace.get(index)?.began else end_of(log_of(trace))
 }
 
-// A block's last reading stands until the next block.
-pub proof fn a_block_stands(trace: [Block], index: Int, time: Int) {
+// A block's last reading stands until the next block, unless there's a dropout.
+pub proof fn a_block_stands(trace: [Block], max_gap: Int, index: Int, time: Int) {
   require are_in_order(trace) and 0 <= index < trace.size
   require trace[index].began <= time < start_of_block(trace, index + 1)
   decreases trace.size
-  claim measured_at(log_of(trace), time)
-    == measured_at(trace[index].log, min(time, trace[index].ended - 1))
+  claim measured_at(log_of(trace), max_gap, time)
+    == logged.measured_before(trace[index].log, max_gap, start_of_block(trace, index + 1), time)
 
   blocks_rise(trace)
   front = trace[..trace.size - 1]
-  logged.adding_entries(log_of(front), trace[trace.size - 1].log)
+  logged.adding_entries(log_of(front), trace[trace.size - 1].log, max_gap)
   if index < front.size {
-    a_block_stands(front, index, min(time, end_of(log_of(front)) - 1))
+    a_block_stands(front, max_gap, index, min(time, end_of(log_of(front)) - 1))
   }
 }

@@ -140,7 +140,7 @@ pub proof fn a_longer_log(course: Course, log: [Entry], until: Int) {
 
   require course.clock_at(until) is not none and course.began >= 0
   require every time in 0..end_of(course.log) {
-    measured_at(log, time) == measured_at(course.log, time)
+    measured_at(log, course.max_gap, time) == measured_at(course.log, course.max_gap, time)
   }
 
   decreases max(until - course.began, 0)

@@ -3,13 +3,19 @@
 part of jumping
 
 spec fn Progress.setup(self, schedule: Schedule) -> Setup {
-  Setup { segments: schedule.segments, log: @log, tick: @tick }
+  Setup { segments: schedule.segments, log: @log, max_gap: @max_gap, tick: @tick }
 }
 
 spec fn Progress.course(self, schedule: Schedule) -> Course {
   require @times.size < schedule.segments.size
 
-  Course { segment: schedule.segments[@times.size], log: @log, tick: @tick, began: @began }
+  Course {
+    segment: schedule.segments[@times.size],
+    log: @log,
+    max_gap: @max_gap,
+    tick: @tick,
+    began: @began,
+  }
 }
 
 // Whether these are the times and the pauses of some segments that have finished.
@@ -47,11 +53,37 @@ spec fn Progress.has_reached(self, schedule: Schedule, time: Int) -> Bool {
   @time >= time and segment.band is not none and @clock < segment.duration
 }
 
+// If there's a dropout, it has to be one of the log's, and a tick that needs a reading falls in it.
+spec fn Progress.has_reached_or_stopped(
+  self,
+  schedule: Schedule,
+  time: Int,
+  stop: Dropout?,
+) -> Bool {
+  gap = stop else return @has_reached(schedule, time)
+  @times.size < schedule.segments.size
+    and @has_reached(schedule, gap.before + 1)
+    and @time < gap.after
+    and logged.is_dropout(@log, @max_gap, gap.before, gap.after)
+}
+
+// Whether this reading is taken at `time`, and the next at `next` if there are seconds between
+// them. Before a trace's first reading, `time` is -1.
+spec fn is_gap(log: [Entry], max_gap: Int, hundredths: Int, time: Int, next: Int) -> Bool {
+  -1 <= time < next <= max_seconds + 1
+    and -100_000_000 <= hundredths <= 100_000_000
+    and (time < 0 or measured_at(log, max_gap, time) == hundredths)
+    and (next == time + 1 or (time >= 0 and measured_at(log, max_gap, next) is not none))
+    and every at in time + 1..next {
+      measured_at(log, max_gap, at) == if next - time <= max_gap { hundredths } else { none }
+    }
+}
+
 // Whether the kiln really is in the span's range, from `from` on.
-spec fn Span.is_true(self, log: [Entry], from: Int) -> Bool {
+spec fn Span.is_true(self, log: [Entry], max_gap: Int, from: Int) -> Bool {
   @lowest <= @highest
     and @until <= max_seconds + 1
-    and logged.stays_within(log, from, @until, @lowest.units, @highest.units)
+    and logged.stays_within(log, max_gap, from, @until, @lowest.units, @highest.units)
 }
 
 // What the code needs to know, so as not to panic.
@@ -78,6 +110,7 @@ proof fn what_is_known(progress: Progress, schedule: Schedule) {
 // Whether it's in the same segment, with the same readings, and has left its earlier pauses alone.
 spec fn Progress.goes_on_from(self, before: Progress) -> Bool {
   @tick == before.tick
+    and @max_gap == before.max_gap
     and @keeps_pauses == before.keeps_pauses
     and @log == before.log
     and @times == before.times
@@ -133,7 +166,7 @@ proof fn jumping_a_span(
   jump: Jump,
 ) {
   require before.is_sound(schedule) and before.has_holdback(schedule)
-  require span.is_true(before.log, before.time)
+  require span.is_true(before.log, before.max_gap, before.time)
   require jump.is_decided(
     span,
     schedule.segments[before.times.size],
@@ -150,7 +183,7 @@ proof fn jumping_a_span(
       == jump.is_held
   } by {
     later = if jump.is_held { before.clock } else { before.clock + at - before.time }
-    measured = measured_at(before.log, at) else 0
+    measured = measured_at(before.log, before.max_gap, at) else 0
     prove jump.is_held == way.segment.holds_back(later, units.Degrees.units(measured))
   }
 
@@ -195,8 +228,9 @@ proof fn ending_a_segment(before: Progress, after: Progress, schedule: Schedule)
   closing(before, schedule, after.times)
 }
 
-proof fn finishing(progress: Progress, schedule: Schedule, times: [Times]) {
-  require progress.is_sound(schedule) and progress.has_reached(schedule, end_of(progress.log))
+proof fn finishing(progress: Progress, schedule: Schedule, times: [Times], stop: Dropout?) {
+  require progress.is_sound(schedule)
+    and progress.has_reached_or_stopped(schedule, end_of(progress.log), stop)
   require if progress.times.size < schedule.segments.size {
     progress.closes_with(times, false)
   } else {
@@ -204,6 +238,7 @@ proof fn finishing(progress: Progress, schedule: Schedule, times: [Times]) {
   }
 
   claim is_firing(progress.setup(schedule), times, progress.keeps_pauses, progress.pauses)
+  claim is_reason(progress.log, progress.max_gap, times, stop)
 
   // A segment that's under way needs a reading that the log lacks, so its course ends here.
   if progress.times.size < schedule.segments.size { closing(progress, schedule, times) }
@@ -213,7 +248,7 @@ proof fn reading_more(before: Progress, after: Progress, schedule: Schedule) {
   require before.is_sound(schedule) and after == Progress { ..before, log: after.log }
   require end_of(after.log) <= max_seconds + 1
   require every time in 0..end_of(before.log) {
-    measured_at(after.log, time) == measured_at(before.log, time)
+    measured_at(after.log, before.max_gap, time) == measured_at(before.log, before.max_gap, time)
   }
 
   claim after.is_sound(schedule)
@@ -240,35 +275,68 @@ proof fn reading_a_block(
   latest: i32,
 ) {
   spec ended = end_of(before.log)
+  spec max_gap = before.max_gap
 
   require before.is_sound(schedule) and after == Progress { ..before, log: after.log }
-  require after.log == before.log + block.log
+  require after.log == before.log + block.log and blocks.is_temperature(latest)
   require if ended == 0 {
     block.began == 0
   } else {
-    0 < ended <= block.began and measured_at(before.log, ended - 1) == latest
+    0 < ended <= block.began and measured_at(before.log, max_gap, ended - 1) == latest
   }
 
-  claim after.is_sound(schedule) and block.is_in(after.log) and end_of(after.log) == block.ended
-  claim logged.stays_within(after.log, ended, block.began, latest, latest)
-  claim logged.stays_within(after.log, block.began, block.ended, block.lowest, block.highest)
-  claim measured_at(after.log, block.ended - 1) == block.latest
+  claim after.is_sound(schedule)
+    and block.is_in(after.log, max_gap)
+    and end_of(after.log) == block.ended
+  claim every time in 0..ended {
+    measured_at(after.log, max_gap, time) == measured_at(before.log, max_gap, time)
+  }
 
-  logged.adding_entries(before.log, block.log)
-  logged.entries_in_a_range(block.log, 0, block.log.size, block.lowest, block.highest)
+  claim is_gap(after.log, max_gap, latest, ended - 1, block.began)
+  claim measured_at(after.log, max_gap, block.ended - 1) == block.latest
+
+  logged.adding_entries(before.log, block.log, max_gap)
+  logged.an_entry_stands(block.log, max_gap, 0, block.began)
+  logged.an_entry_stands(block.log, max_gap, block.log.size - 1, block.ended - 1)
   reading_more(before, after, schedule)
 }
 
-proof fn a_span_of_readings(block: Block, log: [Entry], first: Int, end: Int, span: Span) {
-  require block.is_in(log) and 0 <= first < end <= block.log.size
+proof fn a_gap_in_a_block(block: Block, log: [Entry], max_gap: Int, index: Int) {
+  require block.is_in(log, max_gap) and 0 <= index < block.log.size
+
+  spec entry = block.log[index]
+  spec next = logged.until_of(block.log, index)
+  claim is_gap(log, max_gap, entry.hundredths, entry.time, next)
+
+  prove block.began <= entry.time < next <= block.ended
+  logged.an_entry_stands(block.log, max_gap, index, entry.time)
+  if index + 1 < block.log.size { logged.an_entry_stands(block.log, max_gap, index + 1, next) }
+  prove every at in entry.time + 1..next {
+    measured_at(log, max_gap, at)
+      == if next - entry.time <= max_gap { entry.hundredths } else { none }
+  } by {
+    logged.an_entry_stands(block.log, max_gap, index, at)
+  }
+}
+
+proof fn a_span_of_readings(
+  block: Block,
+  log: [Entry],
+  max_gap: Int,
+  first: Int,
+  end: Int,
+  span: Span,
+) {
+  require block.is_in(log, max_gap) and block.longest_gap <= max_gap
+  require 0 <= first < end <= block.log.size
   require span.until == logged.until_of(block.log, end - 1)
   require every i in first..end {
     span.lowest.units <= block.log[i].hundredths <= span.highest.units
   }
 
-  claim span.is_true(log, block.log[first].time)
+  claim span.is_true(log, max_gap, block.log[first].time)
 
-  logged.entries_in_a_range(block.log, first, end, span.lowest.units, span.highest.units)
+  logged.entries_in_a_range(block.log, max_gap, first, end, span.lowest.units, span.highest.units)
 }
 
 // The shortcut at the band's edge.
@@ -279,6 +347,7 @@ spec fn is_group(
   first: Int,
   until: Int,
   log: [Entry],
+  max_gap: Int,
   tick: TickLength,
 ) -> Bool {
   if not 0 <= first <= blocks.capacity - readings_per_group { return false }
@@ -289,6 +358,7 @@ spec fn is_group(
       began,
       until,
       log,
+      max_gap,
       tick,
     )
 }
@@ -298,12 +368,13 @@ spec fn stand_for_a_tick(
   began: Int,
   until: Int,
   log: [Entry],
+  max_gap: Int,
   tick: TickLength,
 ) -> Bool {
   opaque
   every k, hundredths in group {
     every time in began + k * tick..min(began + (k + 1) * tick, until) {
-      measured_at(log, time) == hundredths
+      measured_at(log, max_gap, time) == hundredths
     }
   }
 }
@@ -311,24 +382,26 @@ spec fn stand_for_a_tick(
 proof fn a_reading_for_each_tick(
   block: Block,
   log: [Entry],
+  max_gap: Int,
   readings: Readings,
   first: Int,
   end: Int,
 ) {
-  require block.is_in(log) and readings.are_of(block) and 1 <= block.step <= 86_400
+  require block.is_in(log, max_gap) and block.longest_gap <= max_gap
+  require readings.are_of(block) and 1 <= block.step <= 86_400
   require every i, entry in block.log { entry.time == block.began + i * block.step }
   require 0 <= first < readings.count and first % readings_per_group == 0
   require end == min(first + readings_per_group, readings.count)
-  claim is_group(readings, first, logged.until_of(block.log, end - 1), log, block.step)
+  claim is_group(readings, first, logged.until_of(block.log, end - 1), log, max_gap, block.step)
 
   (began, until) = (block.log[first].time, logged.until_of(block.log, end - 1))
   prove block.began <= began < until <= block.ended
   prove every k in 0..readings_per_group {
     every time in began + k * block.step..min(began + (k + 1) * block.step, until) {
-      measured_at(log, time) == readings.hundredths[first + k]
+      measured_at(log, max_gap, time) == readings.hundredths[first + k]
     }
   } by {
-    logged.an_entry_stands(block.log, first + k, time)
+    logged.an_entry_stands(block.log, max_gap, first + k, time)
   }
 }
 
@@ -337,17 +410,18 @@ proof fn a_tick_in_a_group(
   first: Int,
   until: Int,
   log: [Entry],
+  max_gap: Int,
   tick: TickLength,
   time: Int,
   k: Int,
 ) {
-  require is_group(readings, first, until, log, tick) and 0 <= k < readings_per_group
+  require is_group(readings, first, until, log, max_gap, tick) and 0 <= k < readings_per_group
 
   spec began = readings.base + readings.offsets[first]
 
   require began + k * tick <= time < min(began + (k + 1) * tick, until)
 
-  claim measured_at(log, time) == readings.hundredths[first + k]
+  claim measured_at(log, max_gap, time) == readings.hundredths[first + k]
 }
 
 // Whether the mask says which of these ticks are held, however far the clock has got by each.

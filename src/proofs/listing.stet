@@ -17,7 +17,13 @@ spec fn row_at(firing: Firing, time: Int) -> [u8] {
   way = firing.course(index)
   clock = way.clock_at(time) else return []
   is_held = way.is_held(time, clock) else return []
-  row_text(index, time, way.segment.setpoint(clock).units, measured_at(firing.log, time), is_held)
+  row_text(
+    index,
+    time,
+    way.segment.setpoint(clock).units,
+    measured_at(firing.log, firing.max_gap, time),
+    is_held,
+  )
 }
 
 // Pieces that meet make up the rows of both.
@@ -46,7 +52,7 @@ proof fn a_row(firing: Firing, index: Int, time: Int, clock: Size, is_held: Bool
     index,
     time,
     way.segment.setpoint(clock).units,
-    measured_at(firing.log, time),
+    measured_at(firing.log, firing.max_gap, time),
     is_held,
   )
 
@@ -57,7 +63,7 @@ proof fn whole_segments(firing: Firing, run: [Stepped], count: Int) {
   require firing.setup().has_run(firing.times, run) and 0 <= count <= run.size
   decreases count
   claim rows_between(firing, 0, course.start_of(firing.times, count))
-    == plain_listing(run[..count], firing.log)
+    == plain_listing(run[..count], firing.log, firing.max_gap)
 
   if count > 0 {
     whole_segments(firing, run, count - 1)
@@ -81,7 +87,7 @@ proof fn some_ticks(firing: Firing, index: Int, ticks: [Tick], count: Int) {
         index,
         row.time,
         row.setpoint.units,
-        measured_at(firing.log, row.time),
+        measured_at(firing.log, firing.max_gap, row.time),
         row.is_held,
       )
     )
@@ -99,20 +105,33 @@ spec fn setpoint_in(stretch: Stretch, segment: Segment, tick: Int, index: Int) -
 }
 
 // The rows of a stretch's first `count` ticks.
-spec fn rows_of(stretch: Stretch, segment: Segment, tick: Int, log: [Entry], count: Int) -> [u8] {
+spec fn rows_of(
+  stretch: Stretch,
+  segment: Segment,
+  tick: Int,
+  log: [Entry],
+  max_gap: Int,
+  count: Int,
+) -> [u8] {
   if count <= 0 { return [] }
   time = stretch.time + (count - 1) * tick
   setpoint = setpoint_in(stretch, segment, tick, count - 1)
-  rows_of(stretch, segment, tick, log, count - 1)
-    + row_text(stretch.segment, time, setpoint, measured_at(log, time), stretch.is_held)
+  rows_of(stretch, segment, tick, log, max_gap, count - 1)
+    + row_text(stretch.segment, time, setpoint, measured_at(log, max_gap, time), stretch.is_held)
 }
 
 proof fn a_stretch_of_rows(firing: Firing, from: Int, stretch: Stretch, count: Int) {
   require stretch.is_in(firing) and from <= stretch.time and 0 <= count <= stretch.ticks
   decreases count
   claim rows_between(firing, from, stretch.time + count * firing.tick)
-    == rows_between(firing, from, stretch.time)
-      + rows_of(stretch, firing.schedule.segments[stretch.segment], firing.tick, firing.log, count)
+    == rows_between(firing, from, stretch.time) + rows_of(
+      stretch,
+      firing.schedule.segments[stretch.segment],
+      firing.tick,
+      firing.log,
+      firing.max_gap,
+      count,
+    )
 
   if count > 0 {
     a_stretch_of_rows(firing, from, stretch, count - 1)
@@ -190,28 +209,29 @@ proof fn shared_cells(
   require spells(shared.state, if stretch.is_held { "held\n" } else { "running\n" })
   require every i in 0..keys.size { setpoint_in(stretch, segment, tick, done + i) == setpoint }
   require every i, key in keys {
-    shows(column.palette[key], column.width, measured_at(log, time + i * tick))
+    shows(column.palette[key], column.width, measured_at(log, column.max_gap, time + i * tick))
   }
 
   decreases keys.size
 
   claim shared.segment != 0 and have_its_width(keys, column)
-  claim rows_of(stretch, segment, tick, log, done + keys.size)
-    == rows_of(stretch, segment, tick, log, done) + rows_of_cells(shared, tick, column, keys)
+  claim rows_of(stretch, segment, tick, log, column.max_gap, done + keys.size)
+    == rows_of(stretch, segment, tick, log, column.max_gap, done)
+      + rows_of_cells(shared, tick, column, keys)
 
   if keys.size > 0 {
     last = keys.size - 1
     shared_cells(stretch, segment, log, done, shared, column, keys[..last])
     then = time + last * tick
     cell = column.palette[keys[last]]
-    unfold shows(cell, column.width, measured_at(log, then))
+    unfold shows(cell, column.width, measured_at(log, column.max_gap, then))
     cells_of_a_row(
       shared,
       cell,
       stretch.segment,
       then,
       setpoint,
-      measured_at(log, then),
+      measured_at(log, column.max_gap, then),
       stretch.is_held,
     )
   }

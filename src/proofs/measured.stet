@@ -7,14 +7,27 @@ spec fn until_of(readings: Readings, index: Index, until: Int) -> Int {
   if index + 1 < readings.count { time_of(readings, index + 1) } else { until }
 }
 
+// What's measured at `time`, from this reading up to the next.
+spec fn shown_at(readings: Readings, index: Index, until: Int, max_gap: Int, time: Int) -> Int? {
+  taken = time_of(readings, index)
+  stands = until_of(readings, index, until) - taken <= max_gap
+  if time == taken or stands { readings.hundredths[index] } else { none }
+}
+
+spec fn all_stand(readings: Readings, until: Int, max_gap: Int) -> Bool {
+  every i in 0..readings.count {
+    until_of(readings, i, until) - time_of(readings, i) <= max_gap
+  }
+}
+
 // Whether these are the readings that stand in the log, from the first of them up to `until`.
-spec fn cover(readings: Readings, until: Int, log: [Entry]) -> Bool {
+spec fn cover(readings: Readings, until: Int, log: [Entry], max_gap: Int) -> Bool {
   opaque
   every i in 0..readings.count {
     0 <= time_of(readings, i) < until_of(readings, i, until) <= until
       and blocks.is_temperature(readings.hundredths[i])
       and every time in time_of(readings, i)..until_of(readings, i, until) {
-        measured_at(log, time) == readings.hundredths[i]
+        measured_at(log, max_gap, time) == shown_at(readings, i, until, max_gap, time)
       }
   }
 }
@@ -53,9 +66,10 @@ spec fn is_window(
   palette: Palette,
   width: Width?,
   log: [Entry],
+  max_gap: Int,
 ) -> Bool {
   every i, key in keys {
-    shows(palette[key], width, measured_at(log, from + i * tick))
+    shows(palette[key], width, measured_at(log, max_gap, from + i * tick))
   }
 }
 
@@ -65,18 +79,24 @@ spec fn Column.follows(self, trace: [Block]) -> Bool {
     and @next_block <= trace.size
     and @block_until == blocks.start_of_block(trace, @next_block)
     and is_palette(@palette, @palette_start, @palette_end)
+    and @palette[blank] == blank_cell
 }
 
 // Whether what it has unpacked is right, and hasn't gone past `time`.
 spec fn Column.is_ready(self, log: [Entry], time: Int) -> Bool {
   if @source is :past_end { return time >= @block_until }
   window_began = @window_until - @window_count * @tick
-  cover(@readings, @block_until, log)
+  cover(@readings, @block_until, log, @max_gap)
     and @readings.base <= time
     and @index < @readings.count
     and time_of(@readings, @index) <= time
     and (@source is :too_wide
       or (are_keys(@reading_keys, @readings, @palette, @width)
+        and (if @has_dropout {
+          @source is :uneven and shows(@palette[blank], @width, none)
+        } else {
+          all_stand(@readings, @block_until, @max_gap)
+        })
         and @window_index < @readings.count
         and time_of(@readings, @window_index) <= max(time, @window_until)
         and @window_until % @tick == 0
@@ -89,6 +109,7 @@ spec fn Column.is_ready(self, log: [Entry], time: Int) -> Bool {
               @palette,
               @width,
               log,
+              @max_gap,
             )))))
     and (@source is not :one_per_tick
       or every i in 0..@readings.count { @readings.offsets[i] == i * @tick })
@@ -96,11 +117,15 @@ spec fn Column.is_ready(self, log: [Entry], time: Int) -> Bool {
 
 spec fn Column.has_loaded(self, trace: [Block], time: Int) -> Bool {
   if @source is not :past_end { return time < @block_until }
-  time >= logged.end_of(log_of(trace)) and shows(@palette[0], @width, none)
+  time >= logged.end_of(log_of(trace)) and shows(@palette[blank], @width, none)
 }
 
 pub spec fn Column.is_new(self) -> Bool {
-  @source is :past_end and @next_block == 0 and @block_until == 0 and @palette_start == @palette_end
+  @source is :past_end
+    and @next_block == 0
+    and @block_until == 0
+    and @palette_start == @palette_end
+    and @palette[blank] == blank_cell
 }
 
 pub spec fn Column.can_move_to(self, trace: [Block], time: Int) -> Bool {
@@ -128,11 +153,15 @@ pub proof fn going_on(column: Column, trace: [Block], time: Size, later: Int) {
   claim column.can_move_to(trace, later)
 }
 
-proof fn a_loaded_block(trace: [Block], index: Int, readings: Readings) {
+proof fn a_loaded_block(trace: [Block], max_gap: Int, index: Int, readings: Readings) {
   require are_a_trace(trace) and 0 <= index < trace.size and readings.are_of(trace[index])
 
   spec until = blocks.start_of_block(trace, index + 1)
-  claim cover(readings, until, log_of(trace))
+  claim cover(readings, until, log_of(trace), max_gap)
+  claim if max(trace[index].longest_gap, until - (trace[index].ended - 1)) <= max_gap {
+    all_stand(readings, until, max_gap)
+  }
+
   claim time_of(readings, 0) == trace[index].began
   claim every i in 0..readings.count {
     trace[index].lowest <= readings.hundredths[i] <= trace[index].highest
@@ -146,11 +175,11 @@ proof fn a_loaded_block(trace: [Block], index: Int, readings: Readings) {
 
   prove every i in 0..readings.count {
     every time in time_of(readings, i)..until_of(readings, i, until) {
-      measured_at(log_of(trace), time) == readings.hundredths[i]
+      measured_at(log_of(trace), max_gap, time) == shown_at(readings, i, until, max_gap, time)
     }
   } by {
-    blocks.a_block_stands(trace, index, time)
-    logged.an_entry_stands(block.log, i, min(time, block.ended - 1))
+    blocks.a_block_stands(trace, max_gap, index, time)
+    logged.an_entry_stands(block.log, max_gap, i, min(time, block.ended - 1))
   }
 }
 
@@ -174,10 +203,18 @@ proof fn a_reading_for_each_tick(column: Column, log: [Entry], time: Int, first:
   require 0 <= first <= end <= column.readings.count
     and time + (end - first - 1) * tick < column.block_until
 
-  claim is_window(column.reading_keys[first..end], time, tick, column.palette, column.width, log)
+  claim is_window(
+    column.reading_keys[first..end],
+    time,
+    tick,
+    column.palette,
+    column.width,
+    log,
+    column.max_gap,
+  )
 
   prove every i in 0..end - first {
-    measured_at(log, time + i * tick) == column.readings.hundredths[first + i]
+    measured_at(log, column.max_gap, time + i * tick) == column.readings.hundredths[first + i]
   } by {
     prove time_of(column.readings, first + i)
       <= time + i * tick
