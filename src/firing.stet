@@ -70,6 +70,25 @@ pub proof fn jumping_equals_ticking(firing: Firing, trace: Trace) {
   course.stepping_fits(firing.schedule, trace, firing.setup(), firing.times)
 }
 
+// No segment with holdback has a tick between two readings that are too far apart. A firing is only
+// finished once its ticks have given each segment its full time, so none of that was in a dropout.
+// This is worded from the readings' times, and on purpose doesn't call `measured_at`.
+pub proof fn holdback_has_no_tick_in_a_dropout(firing: Firing, index: Int, next: Int, time: Int) {
+  require logged.is_rising(firing.log) and 0 < next < firing.log.size
+  require firing.log[next].time - firing.log[next - 1].time > firing.max_gap
+  require firing.log[next - 1].time < time < firing.log[next].time and time % firing.tick == 0
+  require 0 <= index < min(firing.times.size, firing.schedule.segments.size)
+  require firing.schedule.segments[index].band is not none
+  claim time < firing.times[index].began or time >= firing.times[index].ended
+
+  firing_basics(firing)
+  logged.an_entry_stands(firing.log, firing.max_gap, next - 1, time)
+  times = firing.times[index]
+  if times.began <= time < times.ended {
+    course.an_earlier_tick(firing.course(index), time, times.ended)
+  }
+}
+
 // What a replay needs to know.
 pub proof fn firing_basics(firing: Firing) {
   claim firing.setup().has_times(firing.times)

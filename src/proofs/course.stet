@@ -21,6 +21,16 @@ pub proof fn a_later_tick(course: Course, time: Int, later: Int) {
   if time > later - course.tick { a_later_tick(course, later - course.tick, time) }
 }
 
+// Every tick before one that's reached has what it needs.
+pub proof fn an_earlier_tick(course: Course, time: Int, later: Int) {
+  require course.clock_at(later) is not none and course.began <= time < later
+  require time % course.tick == 0 and later % course.tick == 0
+  decreases later - time
+  claim course.clock_at(time) is some(clock) and course.is_held(time, clock) is not none
+
+  if time < later - course.tick { an_earlier_tick(course, time, later - course.tick) }
+}
+
 proof fn only_one_ending(course: Course, a: Times, b: Times) {
   require course.has_times(a) and course.has_times(b)
   claim a == b
