@@ -332,11 +332,7 @@ pub fn of_trace(trace: Trace) -> List<Block> {
   claim are_a_trace(result) and trace.follows(log_of(result))
 
   var packer = Packer()
-  for i, reading in trace.readings {
-    invariant is_log_of(trace, i, packer.log()) and packer.ended == end_of(packer.log())
-
-    packer.add(reading.time, reading.temperature)
-  }
+  for reading in trace.readings { packer.add(reading.time, reading.temperature) }
 
   proof follows_its_own_readings(trace, packer.log())
   packer.finish()

@@ -132,10 +132,4 @@ pub proof fn entries_in_a_range(
   if end > first + 1 {
     entries_in_a_range(log, max_gap, first, end - 1, lowest, highest)
   }
-
-  prove every time in log[end - 1].time..until_of(log, end - 1) {
-    measured_at(log, max_gap, time) == log[end - 1].hundredths
-  } by {
-    an_entry_stands(log, max_gap, end - 1, time)
-  }
 }

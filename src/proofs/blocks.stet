@@ -55,6 +55,7 @@ proof fn follows_its_own_readings(trace: Trace, log: [Entry]) {
   require is_log_of(trace, trace.readings.size, log)
   claim trace.follows(log)
 
+  // Both go by the latest reading, and by how far off the next one is.
   prove every time: Size {
     trace.temperature_at(time)?.units == measured_at(log, trace.max_gap, time)
   } by {

@@ -297,7 +297,6 @@ proof fn reading_a_block(
 
   logged.adding_entries(before.log, block.log, max_gap)
   logged.an_entry_stands(block.log, max_gap, 0, block.began)
-  logged.an_entry_stands(block.log, max_gap, block.log.size - 1, block.ended - 1)
   reading_more(before, after, schedule)
 }
 
@@ -308,7 +307,6 @@ proof fn a_gap_in_a_block(block: Block, log: [Entry], max_gap: Int, index: Int) 
   spec next = logged.until_of(block.log, index)
   claim is_gap(log, max_gap, entry.hundredths, entry.time, next)
 
-  prove block.began <= entry.time < next <= block.ended
   logged.an_entry_stands(block.log, max_gap, index, entry.time)
   if index + 1 < block.log.size { logged.an_entry_stands(block.log, max_gap, index + 1, next) }
   prove every at in entry.time + 1..next {
