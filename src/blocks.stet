@@ -55,10 +55,10 @@ spec fn Readings.are_valid(self) -> Bool {
 
 pub type Block {
   pub readonly began: Seconds,
-  pub readonly ended: Size,  // The second after the last reading.
-  pub readonly step: i32,    // The shortest time between two readings.
-  pub readonly longest_gap: i32,
-  pub readonly lowest: i32,  // These three are in hundredths of a degree.
+  pub readonly ended: Size,       // The second after the last reading.
+  pub readonly step: i32,         // The shortest time between two readings.
+  pub readonly longest_gap: i32,  // This is 0 if there's only one reading.
+  pub readonly lowest: i32,       // These three are in hundredths of a degree.
   pub readonly highest: i32,
   pub readonly latest: i32,
   count: u16,

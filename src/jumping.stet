@@ -84,7 +84,7 @@ pub type Simulator {
   schedule: Schedule,
   progress: Progress,
   ended: Size = 0,           // The second after the last reading so far.
-  latest: i32 = 0,           // That reading.
+  latest: i32 = 0,           // That reading's temperature.
   dropout: Dropout? = none,  // The one that has stopped the firing.
 }
   // It has done what stepping would, with all the readings that it has had.
@@ -229,7 +229,7 @@ fn Progress.needs_reading_before(self, schedule: Schedule, time: Size) -> Bool {
 }
 
 // Goes from the reading taken at `time` up to the next. If a tick with holdback falls in a dropout
-// between them, it stops there and returns the dropout.
+// between them, it stops there and returns the dropout. Before the first reading, `time` is -1.
 fn Progress.cross_gap(
   edit self,
   schedule: Schedule,
