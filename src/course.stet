@@ -36,7 +36,8 @@ pub spec fn Course.is_held(self, time: Int, clock: Int) -> Bool? {
   band = @segment.band else return false
   measured = try measured_at(@log, @max_gap, time)
   setpoint = @segment.setpoint(clock).units
-  measured < setpoint - band.units or measured > setpoint + band.units
+  (@segment.side is not :above and measured < setpoint - band.units)
+    or (@segment.side is not :below and measured > setpoint + band.units)
 }
 
 // The segment's clock at `time`, or none if its ticks never get to that time.

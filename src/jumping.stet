@@ -362,7 +362,8 @@ inline fn Progress.cross_ticks(
     proof what_is_known(self, schedule)
     band = i32((segment.band else panic("`settle` crosses a segment with no holdback")).units)
     setpoint = i32(segment.setpoint(@clock).units)
-    (low, high) = (setpoint - band, setpoint + band)
+    low = if segment.side is :above { i32.min_value() } else { setpoint - band }
+    high = if segment.side is :below { i32.max_value() } else { setpoint + band }
     outside = masks.bitmask_x16(k => (group[k] < low) | (group[k] > high))
     done = ticks_in(@time - readings.time(first) + 1, @tick) - 1
     ticks = ticks_in(min(until - @time, segment.steady_until(@clock) - @clock), @tick)

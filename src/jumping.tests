@@ -1,12 +1,13 @@
 import random
 import ./replay { Stretch }
 import ./samples { schedule_of, trace_of }
+import ./segment { Side }
 import ./units { Band, Degrees, Rate, Temperature }
 
 // Everything is within a few hundredths of a degree, so that readings often meet a band's edge.
 type Small = Int where 0 <= it <= 12
 type Positive = Int where 1 <= it <= 12
-data Plan { is_soak: Bool, target: Small, pace: Positive, band: Small? }
+data Plan { is_soak: Bool, target: Small, pace: Positive, band: Small?, side: Side }
 
 fn segments_of(plans: [Plan]) -> List<Segment> {
   var segments = List<Segment>(), from: Temperature = 0
@@ -16,9 +17,9 @@ fn segments_of(plans: [Plan]) -> List<Segment> {
     rate: Rate = Degrees.units(plan.pace * plan.pace * 70)
     segments.push(
       if plan.is_soak {
-        Segment.soak(target, 3 * (plan.pace - 1), band)
+        Segment.soak(target, 3 * (plan.pace - 1), band, plan.side)
       } else {
-        Segment.ramp(from, target, rate, band)
+        Segment.ramp(from, target, rate, band, plan.side)
       }
     )
     from = target
@@ -62,9 +63,9 @@ test "jumping equals ticking over many blocks" (plans: List<Plan>, seed: u32, ti
     target = Degrees.units(10 * plan.target)
     band: Band? = plan.band.map(units => Degrees.units(3 * units))
     segment = if plan.is_soak {
-      Segment.soak(target, 150 * plan.pace, band)
+      Segment.soak(target, 150 * plan.pace, band, plan.side)
     } else {
-      Segment.ramp(from, target, Degrees.units(200 * plan.pace), band)
+      Segment.ramp(from, target, Degrees.units(200 * plan.pace), band, plan.side)
     }
 
     segments.push(segment)

@@ -193,6 +193,34 @@ test "dropouts between ticks aren't blamed when the trace ends" with scenarios {
   })
 }
 
+test "holdback on one side only waits for a kiln on that side" with scenarios {
+  stdout = """
+    seconds,segment,setpoint,measured,state
+    0,1,20.00,32.00,running
+    60,1,30.00,19.99,held
+    120,1,30.00,20.00,running
+    180,1,40.00,90.00,running
+    240,2,30.00,35.01,held
+    300,2,30.00,35.00,running
+    360,2,30.00,10.00,running
+
+    segment    began    ended   paused  plan
+          1  0:00:00  0:04:00  0:01:00  ramp to 50 at 600/h holdback 10 below
+          2  0:04:00  0:07:00  0:01:00  soak at 30 for 2m holdback 5 above
+    paused by holdback: 0:02:00
+    total firing time: 0:07:00
+
+    """
+  with_tool(() => {
+    write_file(
+      "plan",
+      "start at 20\nramp to 50 at 600/h holdback 10 below\nsoak at 30 for 2m holdback 5 above\n",
+    )
+    write_file("log", "0,32\n60,19.99\n120,20\n180,90\n240,35.01\n300,35\n360,10\n")
+    expect run_command("run plan log --tick 1m") == CommandResult { stdout }
+  })
+}
+
 test "the model's trace can be run" with scenarios {
   with_tool(() => {
     modeled = run_command("model plan --tick 1m --room 10 --top 110 --time-constant 10m")
@@ -253,7 +281,7 @@ test "bad input is refused before anything is printed" with scenarios {
     expect run_command("run missing log") == refusal("missing: no such file or folder")
     expect run_command("run empty log") == refusal("empty: the schedule has no segments")
     expect run_command("run typo log")
-      == refusal("typo:3: only 'holdback BAND' can follow a segment")
+      == refusal("typo:3: only 'holdback BAND' can follow a segment, and then 'below' or 'above'")
     expect run_command("run plan -", input: "0,20\n0,21")
       == refusal("-:2: each reading has to be later than the one before")
     for tick in ["0s", "1.5s", "25h"] {
@@ -405,7 +433,8 @@ test "a reader that goes away ends the tool with 141" with scenarios {
 // Temperatures are in hundredths, and so close together that readings often meet a band's edge.
 type Hundredths = Int where -8 <= it <= 8
 type Count = Int where 1 <= it <= 9
-data Line { is_soak: Bool, target: Hundredths, pace: Count, band: Count? }
+type Only = below | above
+data Line { is_soak: Bool, target: Hundredths, pace: Count, band: Count?, only: Only? }
 
 fn degrees(hundredths: Int) -> Text { "{units.Degrees.units(hundredths)}" }
 
@@ -458,7 +487,8 @@ fn model_output(lines: [Line], readings: [(Int, Int)], tick: Int, max_gap: Int) 
           break
         }
 
-        if temperature < setpoint - band or temperature > setpoint + band { state = "held" }
+        if temperature < setpoint - band and line.only != :above { state = "held" }
+        if temperature > setpoint + band and line.only != :below { state = "held" }
       }
 
       rows.add(
@@ -495,7 +525,12 @@ fn expect_modeled_output(lines: [Line], readings: [(Int, Int)], tick: Int, max_g
         "ramp to {degrees(line.target)} at {line.pace * 7}/h"
       }
     )
-    text.add(if line.band is some(band) { " holdback {degrees(band)}\n" } else { "\n" })
+    if line.band is some(band) {
+      text.add(" holdback {degrees(band)}")
+      if line.only is some(side) { text.add(" {side.name}") }
+    }
+
+    text.add("\n")
   }
 
   input = readings.map(((time, temperature)) => "{time},{degrees(temperature)}\n").join("")

@@ -2,7 +2,7 @@ import random
 import ./blocks
 import ./jumping
 import ./samples { schedule_of }
-import ./segment { Segment }
+import ./segment { Segment, Side }
 import ./trace { Trace }
 import ./units { Band, Seconds }
 
@@ -79,12 +79,13 @@ test "skipping steady ticks gives the plain model's trace" (seed: u32) {
     target = Degrees.units(rng.below(220) - 110)
     band: Band? = if rng.below(3) == 0 { none } else { Degrees.units(rng.below(20)) }
     rate = Degrees.units(300 + rng.below(1 << rng.below(17)))
+    side = Side.all[rng.below(3)]
     is_soak = rng.below(2) == 0
     segments.push(
       if is_soak {
-        Segment.soak(target, rng.below(900), band)
+        Segment.soak(target, rng.below(900), band, side)
       } else {
-        Segment.ramp(from, target, rate, band)
+        Segment.ramp(from, target, rate, band, side)
       }
     )
     from = target
@@ -117,6 +118,13 @@ test "a band that the kiln can never reach is reported" {
   expect fired(Kiln {}, [Segment.soak(1405.01, 60, 5)], 60).1 == :out_of_reach(1, 1405.01, 1400)
   expect fired(Kiln {}, [Segment.soak(14, 60, 5)], 60).1 == :out_of_reach(1, 14, 20)
   expect fired(Kiln {}, [Segment.soak(1405, 60, 5)], 60).1 is none
+}
+
+test "a band on one side only waits for a kiln that's on that side" {
+  expect fired(Kiln {}, [Segment.soak(1500, 60, 5, :below)], 60).1 == :out_of_reach(1, 1500, 1400)
+  expect fired(Kiln {}, [Segment.soak(0, 60, 5, :above)], 60).1 == :out_of_reach(1, 0, 20)
+  expect fired(Kiln {}, [Segment.soak(1500, 60, 5, :above), Segment.soak(0, 60, 5, :below)], 60).1
+    is none
 }
 
 test "a firing can't outlast the longest trace" {

@@ -2,10 +2,10 @@
 //
 //     start at 20
 //     ramp to 600 at 100/h            # a comment
-//     soak at 600 for 1h30m holdback 10
+//     soak at 600 for 1h30m holdback 10 below
 import ./problem { Problem }
 import ./schedule { Schedule }
-import ./segment { Segment }
+import ./segment { Segment, Side }
 import ./skipped
 import ./units { Band, Degrees, Rate, Temperature }
 
@@ -31,13 +31,17 @@ pub fn Parser.add_line(edit self, line: [u8]) {
       if @setpoint is not none { fail Problem.late_start }
       @setpoint = read_temperature(start)
     }
-    ["ramp", "to", target, "at", rate, ..] => {
+    ["ramp", "to", target, "at", speed, ..] => {
       from = @setpoint else fail Problem.no_start
-      @add(Segment.ramp(from, read_temperature(target), read_rate(rate), read_band(words[5..])))
+      (to, rate) = (read_temperature(target), read_rate(speed))
+      (band, side) = read_holdback(words[5..])
+      @add(Segment.ramp(from, to, rate, band, side))
     }
     ["soak", "at", target, "for", time, ..] => {
       duration = units.parse_duration(time) else fail Problem.bad_duration
-      @add(Segment.soak(read_temperature(target), duration, read_band(words[5..])))
+      temperature = read_temperature(target)
+      (band, side) = read_holdback(words[5..])
+      @add(Segment.soak(temperature, duration, band, side))
     }
     else => fail Problem.bad_segment
   }
@@ -60,10 +64,17 @@ fn read_rate(word: Str) -> Rate {
   Rate.of(degrees) else fail Problem.bad_rate
 }
 
-fn read_band(ending: [Str]) -> Band? {
-  if ending.is_empty() { return none }
-  ["holdback", word] = ending else fail Problem.bad_ending
+fn read_holdback(ending: [Str]) -> (Band?, Side) {
+  match ending {
+    [] => (none, :either)
+    ["holdback", band] => (read_band(band), :either)
+    ["holdback", band, "below"] => (read_band(band), :below)
+    ["holdback", band, "above"] => (read_band(band), :above)
+    else => fail Problem.bad_ending
+  }
+}
+
+fn read_band(word: Str) -> Band {
   degrees = Degrees.read(word) else fail Problem.bad_band
-  band = Band.of(degrees) else fail Problem.bad_band
-  band
+  Band.of(degrees) else fail Problem.bad_band
 }

@@ -22,20 +22,26 @@ test "each ramp starts where the line before it ended" {
   ]
 }
 
-data Line { target: Temperature, pace: Pace, band: Band? }
+data Line { target: Temperature, pace: Pace, band: Band?, side: Side }
 type Pace = ramp(Rate) | soak(Seconds)
 
 test "a schedule has just the segments that were written" (start: Temperature, lines: List<Line>) {
   var text = "start at {start}\n", segments = List<Segment>(), from = start
   for line in lines {
+    side = if line.band is none { Side.either } else { line.side }
     (words, segment) = match line.pace {
-      :ramp(rate) =>
-        ("ramp to {line.target} at {rate}/h", Segment.ramp(from, line.target, rate, line.band))
+      :ramp(rate) => (
+        "ramp to {line.target} at {rate}/h",
+        Segment.ramp(from, line.target, rate, line.band, side),
+      )
       :soak(time) =>
-        ("soak at {line.target} for {time}s", Segment.soak(line.target, time, line.band))
+        ("soak at {line.target} for {time}s", Segment.soak(line.target, time, line.band, side))
     }
 
-    text.add(if line.band is some(band) { "{words} holdback {band}\n" } else { "{words}\n" })
+    text.add(words)
+    if line.band is some(band) { text.add(" holdback {band}") }
+    if side is not :either { text.add(" {side.name}") }
+    text.add("\n")
     segments.push(segment)
     from = line.target
     if segments.sum(planned => planned.duration) > 10_000_000_000 {
@@ -54,6 +60,12 @@ expect parse(each("cool to 20", "start at 20 holdback 5", "soak at 90")) fails :
 expect parse("soak at {each("hot", "1000000.01", "1.234")} for 1m") fails :bad_temperature
 expect parse("soak at 90 for 30") fails :bad_duration
 expect parse("soak at 90 for 1m {each("holdback", "hold 5", "holdback 5 6")}") fails :bad_ending
+
+expect parse(
+  "soak at 90 for 1m {each("below", "above holdback 5", "holdback below 5")}"
+) fails :bad_ending
+
+expect parse("soak at 90 for 1m holdback 5 {each("either", "below above")}") fails :bad_ending
 expect parse("soak at 90 for 1m holdback {each("-1", "wide", "1000001")}") fails :bad_band
 expect parse("start at 0\nramp to 9 at {each("0/h", "-5/h", "5", "5/m")}") fails :bad_rate
 expect parse("soak at 90 for 10000000000s").size == 1

@@ -2,12 +2,16 @@
 // without holdback, and its setpoint depends only on that clock.
 import ./units { Band, Degrees, Rate, Seconds, Temperature, seconds_per_hour }
 
+// Where the kiln has to be, from the setpoint, for holdback to wait for it.
+pub type Side = either | below | above
+
 pub type Segment {
   pub readonly from: Temperature,
   pub readonly target: Temperature,
   pub readonly rate: Rate?,  // A soak has none.
   pub readonly duration: Size,
   pub readonly band: Band?,
+  pub readonly side: Side,
 }
   // A soak stays at one temperature, and a ramp lasts just long enough to cover its distance.
   claim match @rate {
@@ -17,18 +21,36 @@ pub type Segment {
       <= rate.units * @duration
   }
 
-pub fn Segment.ramp(from: Temperature, target: Temperature, rate: Rate, band: Band?) -> Segment {
+pub fn Segment.ramp(
+  from: Temperature,
+  target: Temperature,
+  rate: Rate,
+  band: Band?,
+  side: Side = :either,
+) -> Segment {
   claim result.from == from and result.target == target
-  claim result.rate == rate and result.band == band
+  claim result.rate == rate and result.band == band and result.side == side
 
-  Segment { from, target, rate, duration: seconds_to_travel((target - from).abs(), rate), band }
+  Segment {
+    from,
+    target,
+    rate,
+    duration: seconds_to_travel((target - from).abs(), rate),
+    band,
+    side,
+  }
 }
 
-pub fn Segment.soak(temperature: Temperature, duration: Seconds, band: Band?) -> Segment {
+pub fn Segment.soak(
+  temperature: Temperature,
+  duration: Seconds,
+  band: Band?,
+  side: Side = :either,
+) -> Segment {
   claim result.target == temperature and result.duration == duration
-  claim result.rate is none and result.band == band
+  claim result.rate is none and result.band == band and result.side == side
 
-  Segment { from: temperature, target: temperature, rate: none, duration, band }
+  Segment { from: temperature, target: temperature, rate: none, duration, band, side }
 }
 
 fn seconds_to_travel(distance: Degrees, rate: Rate) -> Size {
@@ -71,7 +93,12 @@ pub fn Segment.steady_until(self, clock: Size) -> Size {
 // Whether the schedule has to wait for a kiln that's at this temperature.
 pub fn Segment.holds_back(self, clock: Size, measured: Temperature) -> Bool {
   band = @band else return false
-  (measured - @setpoint(clock)).abs() > band
+  error = measured - @setpoint(clock)
+  match @side {
+    :either => error.abs() > band
+    :below => -error > band
+    :above => error > band
+  }
 }
 
 // For a kiln that's in the band now and stays at one temperature, returns the clock at which the
@@ -83,7 +110,9 @@ pub fn Segment.runs_until(self, clock: Size, measured: Temperature) -> Size {
 
   band = @band else return @duration
   rate = @rate else return @duration
-  reach = band + if @target > @from { measured - @from } else { @from - measured }
+  is_rising = @target > @from
+  if @side == if is_rising { :above } else { :below } { return @duration }
+  reach = band + if is_rising { measured - @from } else { @from - measured }
   if reach >= (@target - @from).abs() { return @duration }
   seconds_to_travel(reach + 0.01, rate)
 }

@@ -31,3 +31,17 @@ test "the band is on both sides of the setpoint, and includes its edges" {
   expect soak.holds_back(0, each(94.99, 105.01))
   expect not Segment.soak(100, 60, none).holds_back(0, 900)
 }
+
+test "a band on one side lets the kiln be anywhere on the other" {
+  below = Segment.soak(100, 60, 5, :below)
+  expect below.holds_back(0, 94.99) and not below.holds_back(0, each(95, 105.01, 1_000_000))
+  above = Segment.soak(100, 60, 5, :above)
+  expect above.holds_back(0, 105.01) and not above.holds_back(0, each(105, 94.99, -1_000_000))
+}
+
+test "a ramp only leaves the kiln behind on the side that it's moving away from" {
+  expect Segment.ramp(0, 100, 3600, 5, each(Side.either, Side.below)).runs_until(0, 0) == 6
+  expect Segment.ramp(0, 100, 3600, 5, :above).runs_until(0, 0) == 100
+  expect Segment.ramp(100, 0, 3600, 5, each(Side.either, Side.above)).runs_until(0, 100) == 6
+  expect Segment.ramp(100, 0, 3600, 5, :below).runs_until(0, 100) == 100
+}

@@ -45,12 +45,14 @@ fn lack(firing: Firing) -> Text {
 }
 
 fn describe(segment: Segment) -> Text {
-  plan = match segment.rate {
+  var plan = match segment.rate {
     some(rate) => "ramp to {short(segment.target)} at {short(rate)}/h"
     none => "soak at {short(segment.target)} for {units.duration_text(segment.duration)}"
   }
 
-  if segment.band is some(band) { "{plan} holdback {short(band)}" } else { plan }
+  if segment.band is some(band) { plan.add(" holdback {short(band)}") }
+  if segment.side is not :either { plan.add(" {segment.side.name}") }
+  plan
 }
 
 fn short(degrees: units.Degrees) -> Text { degrees.text().without_trailing_zeros() }

@@ -17,8 +17,13 @@ pub data Stepped { times: Times, ticks: List<Tick> }
 spec fn is_outside_band(segment: Segment, trace: Trace, row: Tick) -> Bool {
   band = segment.band else return false
   measured = trace.temperature_at(row.time) else return true
-  measured.units < row.setpoint.units - band.units
-    or measured.units > row.setpoint.units + band.units
+  is_cold = measured.units < row.setpoint.units - band.units
+  is_hot = measured.units > row.setpoint.units + band.units
+  match segment.side {
+    :either => is_cold or is_hot
+    :below => is_cold
+    :above => is_hot
+  }
 }
 
 pub fn step_segment(segment: Segment, trace: Trace, tick: TickLength, began: Size) -> Stepped {
