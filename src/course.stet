@@ -6,7 +6,7 @@ import ./logged { Entry, end_of, measured_at }
 import ./pauses { Pause, is_paused }
 import ./schedule { Schedule }
 import ./segment { Segment }
-import ./ticking { Stepped, Tick, Times }
+import ./ticking { Ending, Stepped, Tick, Times }
 import ./trace { Trace }
 import ./units { TickLength, max_seconds }
 
@@ -29,15 +29,25 @@ pub spec fn Course.is_of(self, segment: Segment, trace: Trace, tick: Int, began:
     and @began == began
 }
 
-// Whether a tick is held. It's none if there's no such tick, because the segment's time has run or
-// it needs a reading that the log lacks.
-pub spec fn Course.is_held(self, time: Int, clock: Int) -> Bool? {
-  if not 0 <= clock < @segment.duration { return none }
+spec fn Course.is_outside_band(self, clock: Int, measured: Int) -> Bool {
+  if not 0 <= clock < @segment.duration { return false }
   band = @segment.band else return false
-  measured = try measured_at(@log, @max_gap, time)
   setpoint = @segment.setpoint(clock).units
   (@segment.side is not :above and measured < setpoint - band.units)
     or (@segment.side is not :below and measured > setpoint + band.units)
+}
+
+// Why the segment has no tick at this time, or none if it has one.
+pub spec fn Course.ending(self, time: Int, clock: Int) -> Ending? {
+  if clock >= @segment.duration { return :finished }
+  if @segment.band is none { return none }
+  if measured_at(@log, @max_gap, time) is none { :no_reading } else { none }
+}
+
+// Whether a tick is held. It's none if there's no such tick.
+pub spec fn Course.is_held(self, time: Int, clock: Int) -> Bool? {
+  if clock < 0 or @ending(time, clock) is not none { return none }
+  measured_at(@log, @max_gap, time) is some(measured) and @is_outside_band(clock, measured)
 }
 
 // The segment's clock at `time`, or none if its ticks never get to that time.
@@ -63,10 +73,9 @@ pub spec fn Course.has_tick(self, row: Tick) -> Bool {
 
 pub spec fn Course.has_times(self, times: Times) -> Bool {
   clock = @clock_at(times.ended) else return false
-  @is_held(times.ended, clock) is none
+  @ending(times.ended, clock) == times.ending
     and times.began == @began
     and times.paused == times.ended - @began - clock
-    and times.is_finished == (clock >= @segment.duration)
 }
 
 // Whether these are all of its ticks before `until`.
@@ -115,14 +124,14 @@ pub spec fn Setup.course(self, times: [Times], index: Int) -> Course {
 // Whether these are the times of the first few segments.
 pub spec fn Setup.starts_with(self, times: [Times]) -> Bool {
   times.size <= @segments.size and every i, each in times {
-    @course(times, i).has_times(each) and (each.is_finished or i == times.size - 1)
+    @course(times, i).has_times(each) and (each.is_finished() or i == times.size - 1)
   }
 }
 
 // A firing goes on to the schedule's end, or to a segment that's unfinished.
 pub spec fn Setup.has_times(self, times: [Times]) -> Bool {
   @starts_with(times)
-    and (times.size == @segments.size or (times.last() is some(last) and not last.is_finished))
+    and (times.size == @segments.size or (times.last() is some(last) and not last.is_finished()))
 }
 
 pub spec fn Setup.has_pauses(self, times: [Times], pauses: [Pause]) -> Bool {

@@ -46,8 +46,8 @@ pub spec fn is_firing(setup: Setup, times: [Times], has_pauses: Bool, pauses: [P
 // Whether the times stop short in just this dropout, or if there's none, only after the log's end.
 pub spec fn is_reason(log: [Entry], max_gap: Int, times: [Times], stop: Dropout?) -> Bool {
   last = times.last() else return stop is none
-  gap = stop else return last.is_finished or last.ended >= logged.end_of(log)
-  not last.is_finished
+  gap = stop else return last.is_finished() or last.ended >= logged.end_of(log)
+  not last.is_finished()
     and gap.before < last.ended < gap.after
     and logged.is_dropout(log, max_gap, gap.before, gap.after)
 }
@@ -141,5 +141,5 @@ pub fn Firing.is_finished(self) -> Bool {
     @times.get(i) is some(times) and times.ended - times.began - times.paused >= segment.duration
   }
 
-  @times.size == @schedule.segments.size and @times.all(times => times.is_finished)
+  @times.size == @schedule.segments.size and @times.all(times => times.is_finished())
 }

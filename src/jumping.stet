@@ -11,7 +11,7 @@ import ./pauses { Pause, add_held_ticks, add_pause, are_tidy, is_paused }
 import ./replay { Replay }
 import ./schedule { Schedule }
 import ./segment { Segment }
-import ./ticking { Stepped, Times }
+import ./ticking { Ending, Stepped, Times }
 import ./trace { Trace }
 import ./units { Temperature, TickLength, max_seconds, ticks_in }
 
@@ -136,8 +136,8 @@ pub fn Simulator.new(
   Simulator { schedule, progress }
 }
 
-fn Progress.times_so_far(self, is_finished: Bool) -> Times {
-  Times { began: @began, ended: @time, paused: @time - @began - @clock, is_finished }
+fn Progress.times_so_far(self, ending: Ending) -> Times {
+  Times { began: @began, ended: @time, paused: @time - @began - @clock, ending }
 }
 
 // Ends the segment if its time has run, and jumps across any that follow and need no reading.
@@ -161,7 +161,7 @@ fn Progress.settle(edit self, schedule: Schedule) {
 
     if @clock < segment.duration { return }
     spec finished = self
-    @times.push(@times_so_far(true))
+    @times.push(@times_so_far(:finished))
     @began = @time
     @clock = 0
     proof ending_a_segment(finished, self, schedule)
@@ -406,7 +406,7 @@ pub fn Simulator.finish(take self) -> Firing {
   var progress = reached
   spec before = progress
   if progress.times.size < schedule.segments.size {
-    progress.times.push(progress.times_so_far(false))
+    progress.times.push(progress.times_so_far(:no_reading))
   }
 
   proof finishing(before, schedule, progress.times, stop)

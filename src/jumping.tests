@@ -34,7 +34,7 @@ fn expect_plain_summary(schedule: Schedule, trace: Trace, packed: [Block], tick:
   run = ticking.step(schedule, trace, tick)
   expect firing.times == run.map(stepped => stepped.times) and firing.pauses.is_empty()
   expect firing.is_finished()
-    == (run.count(stepped => stepped.times.is_finished) == schedule.segments.size)
+    == (run.count(stepped => stepped.times.is_finished()) == schedule.segments.size)
 }
 
 test "jumping equals ticking" (

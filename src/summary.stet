@@ -11,7 +11,7 @@ pub fn text(firing: Firing) -> Text {
       some(times) => [
         "{i + 1}",
         time_text(times.began),
-        if times.is_finished { time_text(times.ended) } else { "-" },
+        if times.is_finished() { time_text(times.ended) } else { "-" },
         time_text(times.paused),
         describe(segment),
       ]

@@ -8,8 +8,14 @@ import ./units { Temperature, TickLength, max_seconds }
 // `time` counts seconds from the start of the firing. `clock` is the segment's, as the tick begins.
 pub data Tick { time: Size, clock: Size, setpoint: Temperature, is_held: Bool }
 
-// A segment is unfinished if it needed a reading in a dropout, or after the trace had ended.
-pub data Times { began: Size, ended: Size, paused: Size, is_finished: Bool }
+// Why a segment has no more ticks.
+pub type Ending =
+  | finished
+  | no_reading  // It needed one in a dropout, or after the trace had ended.
+
+pub data Times { began: Size, ended: Size, paused: Size, ending: Ending }
+
+pub fn Times.is_finished(self) -> Bool { @ending is :finished }
 
 pub data Stepped { times: Times, ticks: List<Tick> }
 
@@ -46,13 +52,13 @@ pub fn step_segment(segment: Segment, trace: Trace, tick: TickLength, began: Siz
 
   // A segment finishes exactly when its full time has run, and doesn't run a tick more.
   spec ran = result.ticks.count(row => not row.is_held) * tick
-  claim result.times.is_finished == (ran >= segment.duration) and ran < segment.duration + tick
+  claim result.times.is_finished() == (ran >= segment.duration) and ran < segment.duration + tick
   claim every row in result.ticks { row.clock < segment.duration }
 
   // It never goes on without a reading that it needs, and stops early for no other reason.
   claim segment.band is none
     or every row in result.ticks { trace.temperature_at(row.time) is not none }
-  claim result.times.is_finished
+  claim result.times.is_finished()
     or (segment.band is not none and trace.temperature_at(result.times.ended) is none)
 
   // The reported times are those of the ticks.
@@ -64,7 +70,11 @@ pub fn step_segment(segment: Segment, trace: Trace, tick: TickLength, began: Siz
     if way.is_of(segment, trace, tick, began) { way.has_stepped(result) }
   }
 
-  var ticks = List<Tick>(), time = began, clock: Size = 0, paused: Size = 0
+  var ticks = List<Tick>()
+  var time = began
+  var clock: Size = 0
+  var paused: Size = 0
+  var ending = Ending.finished
   while clock < segment.duration {
     invariant time == began + ticks.size * tick
     invariant clock == ticks.count(row => not row.is_held) * tick
@@ -80,7 +90,11 @@ pub fn step_segment(segment: Segment, trace: Trace, tick: TickLength, began: Siz
 
     var is_held = false
     if segment.band is not none {
-      measured = trace.temperature_at(time) else break
+      measured = trace.temperature_at(time) else {
+        ending = :no_reading
+        break
+      }
+
       is_held = segment.holds_back(clock, measured)
     }
 
@@ -89,10 +103,7 @@ pub fn step_segment(segment: Segment, trace: Trace, tick: TickLength, began: Siz
     if is_held { paused += tick } else { clock += tick }
   }
 
-  Stepped {
-    times: Times { began, ended: time, paused, is_finished: clock >= segment.duration },
-    ticks,
-  }
+  Stepped { times: Times { began, ended: time, paused, ending }, ticks }
 }
 
 // Runs each segment in turn, and stops after one that's unfinished.
@@ -104,8 +115,8 @@ pub fn step(schedule: Schedule, trace: Trace, tick: TickLength) -> List<Stepped>
   // Each segment begins when the one before it has finished, and none is left out.
   claim result.size <= schedule.segments.size
   claim result.size == schedule.segments.size
-    or (result.last() is some(last) and not last.times.is_finished)
-  claim every i in 1..result.size { result[i - 1].times.is_finished }
+    or (result.last() is some(last) and not last.times.is_finished())
+  claim every i in 1..result.size { result[i - 1].times.is_finished() }
   claim every i, stepped in result {
     stepped == step_segment(
       schedule.segments[i],
@@ -128,7 +139,7 @@ pub fn step(schedule: Schedule, trace: Trace, tick: TickLength) -> List<Stepped>
     stepped = step_segment(segment, trace, tick, time)
     times = stepped.times
     firing.push(stepped)
-    if not times.is_finished { break }
+    if not times.is_finished() { break }
     time = times.ended
   }
 

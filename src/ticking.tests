@@ -9,7 +9,7 @@ test "a soak's clock stops while the kiln is too cold or too hot" {
   trace = trace_of([(0, 90), (20, 100), (30, 106), (40, 105), (100, 105)])
   stepped = step_segment(Segment.soak(100, 30, 5), trace, 10, 0)
   expect stepped.ticks.map(tick => tick.clock) == [0, 0, 0, 10, 10, 20]
-  expect stepped.times == Times { began: 0, ended: 60, paused: 30, is_finished: true }
+  expect stepped.times == Times { began: 0, ended: 60, paused: 30, ending: :finished }
 }
 
 test "a ramp's setpoint waits for the kiln" {
@@ -26,8 +26,8 @@ test "only a segment with holdback needs the trace" {
   schedule = [Segment.ramp(0, 2, 3600, none), Segment.soak(2, 5, 1), Segment.soak(9, 5, none)]
   expect step(schedule_of(schedule), trace_of([(0, 2), (3, 2)]), 1).map(stepped => stepped.times)
     == [
-      Times { began: 0, ended: 2, paused: 0, is_finished: true },
-      Times { began: 2, ended: 4, paused: 0, is_finished: false },
+      Times { began: 0, ended: 2, paused: 0, ending: :finished },
+      Times { began: 2, ended: 4, paused: 0, ending: :no_reading },
     ]
 }
 
@@ -35,5 +35,5 @@ test "a segment with nothing to do takes no ticks" {
   stepped =
     step_segment(each(Segment.soak(5, 0, 1), Segment.ramp(5, 5, 1, 1)), Trace(max_seconds), 1, 7)
   expect stepped.ticks.is_empty()
-  expect stepped.times == Times { began: 7, ended: 7, paused: 0, is_finished: true }
+  expect stepped.times == Times { began: 7, ended: 7, paused: 0, ending: :finished }
 }

@@ -23,7 +23,7 @@ spec fn is_past(setup: Setup, times: [Times], keeps_pauses: Bool, pauses: [Pause
   opaque
   setup.is_in_range()
     and setup.starts_with(times)
-    and (every each in times { each.is_finished })
+    and (every each in times { each.is_finished() })
     and (not keeps_pauses or setup.has_pauses(times, pauses))
 }
 
@@ -192,27 +192,24 @@ proof fn jumping_a_span(
 }
 
 // Whether `times` is the list so far, and then the current segment's.
-spec fn Progress.closes_with(self, times: [Times], is_finished: Bool) -> Bool {
+spec fn Progress.closes_with(self, times: [Times], ending: Ending) -> Bool {
   times.size == @times.size + 1
     and (every i, each in @times { times[i] == each })
     and times[@times.size].began == @began
     and times[@times.size].ended == @time
     and times[@times.size].paused == @time - @began - @clock
-    and times[@times.size].is_finished == is_finished
+    and times[@times.size].ending == ending
 }
 
-proof fn closing(progress: Progress, schedule: Schedule, times: [Times]) {
+proof fn closing(progress: Progress, schedule: Schedule, times: [Times], ending: Ending) {
   spec setup = progress.setup(schedule)
 
   require progress.is_sound(schedule) and progress.times.size < schedule.segments.size
-  require progress.course(schedule).is_held(progress.time, progress.clock) is none
-  require progress.closes_with(
-    times,
-    progress.clock >= schedule.segments[progress.times.size].duration,
-  )
+  require progress.course(schedule).ending(progress.time, progress.clock) == ending
+  require progress.closes_with(times, ending)
 
   claim setup.is_in_range() and setup.starts_with(times)
-  claim every each in progress.times { each.is_finished }
+  claim every each in progress.times { each.is_finished() }
   claim not progress.keeps_pauses or setup.has_pauses(times, progress.pauses)
 
   unfold progress.is_sound(schedule)
@@ -221,18 +218,18 @@ proof fn closing(progress: Progress, schedule: Schedule, times: [Times]) {
 proof fn ending_a_segment(before: Progress, after: Progress, schedule: Schedule) {
   require before.is_sound(schedule) and before.times.size < schedule.segments.size
   require before.clock >= schedule.segments[before.times.size].duration
-  require before.closes_with(after.times, true)
+  require before.closes_with(after.times, :finished)
   require after == Progress { ..before, times: after.times, began: before.time, clock: 0 }
   claim after.is_sound(schedule)
 
-  closing(before, schedule, after.times)
+  closing(before, schedule, after.times, :finished)
 }
 
 proof fn finishing(progress: Progress, schedule: Schedule, times: [Times], stop: Dropout?) {
   require progress.is_sound(schedule)
     and progress.has_reached_or_stopped(schedule, end_of(progress.log), stop)
   require if progress.times.size < schedule.segments.size {
-    progress.closes_with(times, false)
+    progress.closes_with(times, :no_reading)
   } else {
     times == progress.times
   }
@@ -241,7 +238,9 @@ proof fn finishing(progress: Progress, schedule: Schedule, times: [Times], stop:
   claim is_reason(progress.log, progress.max_gap, times, stop)
 
   // A segment that's under way needs a reading that the log lacks, so its course ends here.
-  if progress.times.size < schedule.segments.size { closing(progress, schedule, times) }
+  if progress.times.size < schedule.segments.size {
+    closing(progress, schedule, times, :no_reading)
+  }
 }
 
 proof fn reading_more(before: Progress, after: Progress, schedule: Schedule) {
