@@ -41,7 +41,10 @@ spec fn Course.is_outside_band(self, clock: Int, measured: Int) -> Bool {
 pub spec fn Course.ending(self, time: Int, clock: Int) -> Ending? {
   if clock >= @segment.duration { return :finished }
   if @segment.band is none { return none }
-  if measured_at(@log, @max_gap, time) is none { :no_reading } else { none }
+  measured = measured_at(@log, @max_gap, time) else return :no_reading
+  limit = @segment.limit else return none
+  waited = time - @began - clock
+  if @is_outside_band(clock, measured) and waited + @tick > limit { :gave_up } else { none }
 }
 
 // Whether a tick is held. It's none if there's no such tick.

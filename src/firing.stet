@@ -43,11 +43,12 @@ pub spec fn is_firing(setup: Setup, times: [Times], has_pauses: Bool, pauses: [P
         and are_tidy(pauses, setup.tick, course.start_of(times, times.size))))
 }
 
-// Whether the times stop short in just this dropout, or if there's none, only after the log's end.
+// Whether the times lack a reading in just this dropout, or if there's none, only after the log's
+// end.
 pub spec fn is_reason(log: [Entry], max_gap: Int, times: [Times], stop: Dropout?) -> Bool {
   last = times.last() else return stop is none
-  gap = stop else return last.is_finished() or last.ended >= logged.end_of(log)
-  not last.is_finished()
+  gap = stop else return last.ending is not :no_reading or last.ended >= logged.end_of(log)
+  last.ending is :no_reading
     and gap.before < last.ended < gap.after
     and logged.is_dropout(log, max_gap, gap.before, gap.after)
 }

@@ -117,6 +117,7 @@ type Progress {
   began: Size = 0,  // When the current segment did.
   time: Size = 0,
   clock: Size = 0,
+  has_given_up: Bool = false,
   log: ProofOnly<List<Entry>> = proof_only([]),
 }
 
@@ -136,8 +137,15 @@ pub fn Simulator.new(
   Simulator { schedule, progress }
 }
 
+// There's none once the firing has finished or given up.
+inline fn Progress.current_segment(self, schedule: Schedule) -> read Segment? {
+  if @has_given_up { none } else { schedule.segments.get(@times.size) }
+}
+
+fn Progress.paused(self) -> Size { @time - @began - @clock }
+
 fn Progress.times_so_far(self, ending: Ending) -> Times {
-  Times { began: @began, ended: @time, paused: @time - @began - @clock, ending }
+  Times { began: @began, ended: @time, paused: @paused(), ending }
 }
 
 // Ends the segment if its time has run, and jumps across any that follow and need no reading.
@@ -181,10 +189,18 @@ inline fn Progress.cross(edit self, schedule: Schedule, span: Span, from: ProofO
     invariant @is_sound(schedule) and @has_reached(schedule, from)
     decreases max(span.until - @time, 0)
 
-    segment = schedule.segments.get(@times.size) else break
+    segment = @current_segment(schedule) else break
     spec before = self
     proof what_is_known(self, schedule)
-    jump = jump_within(span, segment, @tick, @time, @clock) else return false
+    var jump = jump_within(span, segment, @tick, @time, @clock) else return false
+    if jump.is_held {
+      jump.ticks = segment.ticks_allowed(jump.ticks, @tick, @paused())
+      if jump.ticks == 0 {
+        @has_given_up = true
+        break
+      }
+    }
+
     seconds = jump.ticks * @tick
     proof units.ticks_later(@time, jump.ticks, @tick)
     if jump.is_held and @keeps_pauses {
@@ -225,7 +241,7 @@ pub fn Simulator.add(edit self, block: Block) {
 
 // `settle` leaves it in a segment with holdback, if there's any left.
 fn Progress.needs_reading_before(self, schedule: Schedule, time: Size) -> Bool {
-  @times.size < schedule.segments.size and @time < time
+  @current_segment(schedule) is not none and @time < time
 }
 
 // Goes from the reading taken at `time` up to the next. If a tick with holdback falls in a dropout
@@ -321,8 +337,7 @@ simd fn Progress.cross_readings(edit self, schedule: Schedule, block: Block) {
 
     if block.is_even() and block.step == @tick {
       proof a_reading_for_each_tick(block, @log, @max_gap, readings, first, end)
-      @cross_ticks(schedule, readings, first, until)
-      continue
+      if @cross_ticks(schedule, readings, first, until) { continue }
     }
 
     for i in first..end {
@@ -336,20 +351,22 @@ simd fn Progress.cross_readings(edit self, schedule: Schedule, block: Block) {
 }
 
 // Crosses a group that has a reading for each tick. Noise at the band's edge holds ticks at random,
-// so for as long as the setpoint is steady it tests them all at once, with no branch.
+// so for as long as the setpoint is steady it tests them all at once, with no branch. Returns false
+// if it has stopped short, at a segment that's close to its limit.
 inline fn Progress.cross_ticks(
   edit self,
   schedule: Schedule,
   readings: Readings,
   first: Size,
   until: Size,
-) {
+) -> Bool {
   proved require is_group(readings, first, until, @log, @max_gap, @tick)
   proved require @is_sound(schedule)
     and @has_reached(schedule, readings.base + readings.offsets[first])
   claim never panics
   claim terminates
-  claim @is_sound(schedule) and @has_reached(schedule, until)
+  claim @is_sound(schedule)
+    and @has_reached(schedule, if result { until } else { readings.base + readings.offsets[first] })
 
   group = readings.hundredths[first..first + readings_per_group]
   while @time < until {
@@ -357,9 +374,10 @@ inline fn Progress.cross_ticks(
       and @has_reached(schedule, readings.base + readings.offsets[first])
     decreases max(until - @time, 0)
 
-    segment = schedule.segments.get(@times.size) else return
+    segment = @current_segment(schedule) else break
     spec before = self
     proof what_is_known(self, schedule)
+    if not segment.may_wait(@paused() + readings_per_group * @tick) { return false }
     band = i32((segment.band else panic("`settle` crosses a segment with no holdback")).units)
     setpoint = i32(segment.setpoint(@clock).units)
     low = if segment.side is :above { i32.min_value() } else { setpoint - band }
@@ -384,6 +402,8 @@ inline fn Progress.cross_ticks(
     proof crossing_a_mask(before, self, schedule, ticks, held)
     if @clock >= segment.duration { @settle(schedule) }
   }
+
+  true
 }
 
 inline fn bits_from(mask: u16, first: Size, count: Size) -> u64 {
@@ -406,7 +426,9 @@ pub fn Simulator.finish(take self) -> Firing {
   var progress = reached
   spec before = progress
   if progress.times.size < schedule.segments.size {
-    progress.times.push(progress.times_so_far(:no_reading))
+    progress.times.push(
+      progress.times_so_far(if progress.has_given_up { :gave_up } else { :no_reading })
+    )
   }
 
   proof finishing(before, schedule, progress.times, stop)

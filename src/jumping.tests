@@ -2,24 +2,41 @@ import random
 import ./replay { Stretch }
 import ./samples { schedule_of, trace_of }
 import ./segment { Side }
-import ./units { Band, Degrees, Rate, Temperature }
+import ./units { Band, Degrees, Rate, Seconds, Temperature }
 
 // Everything is within a few hundredths of a degree, so that readings often meet a band's edge.
 type Small = Int where 0 <= it <= 12
 type Positive = Int where 1 <= it <= 12
-data Plan { is_soak: Bool, target: Small, pace: Positive, band: Small?, side: Side }
+
+data Plan {
+  is_soak: Bool,
+  target: Small,
+  pace: Positive,
+  band: Small?,
+  side: Side,
+  patience: Small?,
+}
+
+// These go from no wait at all to more than a block of ticks.
+fn Plan.limit(self) -> Seconds? { @patience.map(n => n * n * n) }
+
+// A limit often ends a firing early, so each is also tried with none.
+fn with_limits_and_without(plans: [Plan]) -> List<Plan> {
+  has_limits = each(true, false)
+  plans.map(plan => if has_limits { plan } else { Plan { ..plan, patience: none } })
+}
 
 fn segments_of(plans: [Plan]) -> List<Segment> {
   var segments = List<Segment>(), from: Temperature = 0
-  for plan in plans {
+  for plan in with_limits_and_without(plans) {
     target = Degrees.units(plan.target)
     band: Band? = plan.band.map(units => Degrees.units(units))
     rate: Rate = Degrees.units(plan.pace * plan.pace * 70)
     segments.push(
       if plan.is_soak {
-        Segment.soak(target, 3 * (plan.pace - 1), band, plan.side)
+        Segment.soak(target, 3 * (plan.pace - 1), band, plan.side, plan.limit())
       } else {
-        Segment.ramp(from, target, rate, band, plan.side)
+        Segment.ramp(from, target, rate, band, plan.side, plan.limit())
       }
     )
     from = target
@@ -59,13 +76,13 @@ test "jumping equals ticking" (
 test "jumping equals ticking over many blocks" (plans: List<Plan>, seed: u32, tick: Positive) {
   var rng = random.new(seed), trace = Trace(max_seconds), time = 0, from: Temperature = 0
   var segments = List<Segment>()
-  for plan in plans.first_items(4) {
+  for plan in with_limits_and_without(plans.first_items(4)) {
     target = Degrees.units(10 * plan.target)
     band: Band? = plan.band.map(units => Degrees.units(3 * units))
     segment = if plan.is_soak {
-      Segment.soak(target, 150 * plan.pace, band, plan.side)
+      Segment.soak(target, 150 * plan.pace, band, plan.side, plan.limit())
     } else {
-      Segment.ramp(from, target, Degrees.units(200 * plan.pace), band, plan.side)
+      Segment.ramp(from, target, Degrees.units(200 * plan.pace), band, plan.side, plan.limit())
     }
 
     segments.push(segment)
@@ -134,7 +151,7 @@ test "jumping equals ticking wherever the dropouts fall" (
   expect expand(firing) == ticking.step(schedule, trace, tick)
   expect_plain_summary(schedule, trace, packed, tick)
 
-  is_stopped = not firing.is_finished() and firing.ended() < trace.end()
+  is_stopped = firing.times.last()?.ending == :no_reading and firing.ended() < trace.end()
   expect firing.dropout
     == gaps
       .first_where(gap => is_stopped and gap.before < firing.ended() < gap.after)

@@ -157,6 +157,12 @@ fn fail_if_unfinished(firing: Firing) {
 }
 
 fn why_unfinished(firing: Firing) -> Text {
+  segment = firing.schedule.segments[firing.times.size - 1]
+  if firing.times[firing.times.size - 1].ending is :gave_up {
+    limit = segment.limit else panic("only a segment with a limit gives up")
+    return summary.why_gave_up(firing.times.size, limit)
+  }
+
   gap = firing.dropout else return "the trace ended before the firing did"
   "the trace has a gap of {units.duration_text(gap.after - gap.before)} during holdback; "
     + "to trust a reading for longer than {units.duration_text(firing.max_gap)}, raise --max-gap"

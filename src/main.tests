@@ -221,6 +221,34 @@ test "holdback on one side only waits for a kiln on that side" with scenarios {
   })
 }
 
+test "each segment may wait for just its own limit" with scenarios {
+  stdout = """
+    segment    began    ended   paused  plan
+          1  0:00:00  0:30:00  0:20:00  soak at 1100 for 10m holdback 10 limit 20m
+          2  0:30:00        -  0:30:00  soak at 1222 for 30m holdback 3 below limit 30m
+          3        -        -        -  ramp to 1000 at 100/h
+    paused by holdback: 0:50:00
+    unfinished: segment 2 gave up at 1:05:00, after waiting 0:30:00
+
+    """
+  stderr = "kiln: segment 2 gave up, since it would have waited past its limit of 30m\n"
+  with_tool(() => {
+    write_file(
+      "plan",
+      "soak at 1100 for 10m holdback 10 limit 1200s\n"
+        + "soak at 1222 for 30m holdback 3 below limit 30m\nramp to 1000 at 100/h\n",
+    )
+    write_file(
+      "log",
+      "0,1000\n600,1050\n1200,1100\n1800,1150\n2400,1220\n2700,1210\n3300,1215\n"
+        + "3900,1218.99\n4500,1222\n",
+    )
+    expect run_command("run plan log --summary") == CommandResult { exit_code: 1, stdout, stderr }
+    timed = run_command("bench plan log")
+    expect timed.exit_code == 1 and timed.stderr == stderr
+  })
+}
+
 test "the model's trace can be run" with scenarios {
   with_tool(() => {
     modeled = run_command("model plan --tick 1m --room 10 --top 110 --time-constant 10m")
@@ -280,8 +308,9 @@ test "bad input is refused before anything is printed" with scenarios {
     write_file("typo", "start at 20\n\nsoak at 20 for 1m holdbak 5\n")
     expect run_command("run missing log") == refusal("missing: no such file or folder")
     expect run_command("run empty log") == refusal("empty: the schedule has no segments")
-    expect run_command("run typo log")
-      == refusal("typo:3: only 'holdback BAND' can follow a segment, and then 'below' or 'above'")
+    expect run_command("run typo log") == refusal(
+      "typo:3: only 'holdback BAND' can follow a segment, then 'below' or 'above', then 'limit TIME'"
+    )
     expect run_command("run plan -", input: "0,20\n0,21")
       == refusal("-:2: each reading has to be later than the one before")
     for tick in ["0s", "1.5s", "25h"] {
@@ -305,6 +334,15 @@ test "a bad line is refused even after a dropout has stopped the run" with scena
     steady = List.filled_by(2000, i => "{5000 + i},50\n").join("")
     expect run_command("run plan - -s", input: "0,20\n{steady}0,21")
       == refusal("-:2002: each reading has to be later than the one before")
+  })
+}
+
+test "a bad line is refused even after a segment has given up" with scenarios {
+  with_tool(() => {
+    write_file("plan", "soak at 100 for 1m holdback 5 limit 10s\n")
+    steady = List.filled_by(2000, i => "{i},50\n").join("")
+    expect run_command("run plan - {each("", "-s")}", input: "{steady}0,21")
+      == refusal("-:2001: each reading has to be later than the one before")
   })
 }
 
@@ -434,7 +472,17 @@ test "a reader that goes away ends the tool with 141" with scenarios {
 type Hundredths = Int where -8 <= it <= 8
 type Count = Int where 1 <= it <= 9
 type Only = below | above
-data Line { is_soak: Bool, target: Hundredths, pace: Count, band: Count?, only: Only? }
+
+data Line {
+  is_soak: Bool,
+  target: Hundredths,
+  pace: Count,
+  band: Count?,
+  only: Only?,
+  patience: Count?,
+}
+
+fn Line.limit(self) -> Int? { @patience.map(n => (n - 1) * (n - 1)) }
 
 fn degrees(hundredths: Int) -> Text { "{units.Degrees.units(hundredths)}" }
 
@@ -465,7 +513,7 @@ fn model_lack(readings: [(Int, Int)], now: Int) -> Text {
 // has the time and the temperature of each line of the trace.
 fn model_output(lines: [Line], readings: [(Int, Int)], tick: Int, max_gap: Int) -> Modeled {
   var rows = "seconds,segment,setpoint,measured,state\n", times = List<Text>()
-  var now = 0, from = 0, all_paused = 0, stopped_in: Int? = none
+  var now = 0, from = 0, all_paused = 0, stopped_in: Int? = none, gave_up_after: Int? = none
   for i, line in lines {
     if stopped_in is not none {
       times.push("{i + 1} - - -")
@@ -489,6 +537,10 @@ fn model_output(lines: [Line], readings: [(Int, Int)], tick: Int, max_gap: Int) 
 
         if temperature < setpoint - band and line.only != :above { state = "held" }
         if temperature > setpoint + band and line.only != :below { state = "held" }
+        if state == "held" and line.limit() is some(limit) and paused + tick > limit {
+          (stopped_in, gave_up_after) = (i + 1, paused)
+          break
+        }
       }
 
       rows.add(
@@ -506,6 +558,8 @@ fn model_output(lines: [Line], readings: [(Int, Int)], tick: Int, max_gap: Int) 
 
   outcome = match stopped_in {
     none => "total firing time: {clock_text(now)}"
+    some(number) if gave_up_after is some(wait) =>
+      "unfinished: segment {number} gave up at {clock_text(now)}, after waiting {clock_text(wait)}"
     some(number) => "unfinished: segment {number} needs a reading at {clock_text(now)}, "
       + "but the trace {model_lack(readings, now)}"
   }
@@ -515,7 +569,10 @@ fn model_output(lines: [Line], readings: [(Int, Int)], tick: Int, max_gap: Int) 
 }
 
 // Runs the command with its listing and without, and compares both with the model.
-fn expect_modeled_output(lines: [Line], readings: [(Int, Int)], tick: Int, max_gap: Int? = none) {
+fn expect_modeled_output(drawn: [Line], readings: [(Int, Int)], tick: Int, max_gap: Int? = none) {
+  // A limit often ends a firing early, so each is also tried with none.
+  has_limits = each(true, false)
+  lines = drawn.map(line => if has_limits { line } else { Line { ..line, patience: none } })
   var text = "start at 0\n"
   for line in lines {
     text.add(
@@ -528,6 +585,7 @@ fn expect_modeled_output(lines: [Line], readings: [(Int, Int)], tick: Int, max_g
     if line.band is some(band) {
       text.add(" holdback {degrees(band)}")
       if line.only is some(side) { text.add(" {side.name}") }
+      if line.limit() is some(limit) { text.add(" limit {limit}s") }
     }
 
     text.add("\n")

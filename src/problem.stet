@@ -4,7 +4,7 @@ pub table Problem    | message: Str {
   not_utf8           | "the line isn't UTF-8"
   hidden_line        | "a line has to end with a newline, and not just a carriage return"
   bad_segment        | "expected 'start at TEMP', 'ramp to TEMP at RATE/h' or 'soak at TEMP for TIME'"
-  bad_ending         | "only 'holdback BAND' can follow a segment, and then 'below' or 'above'"
+  bad_ending         | "only 'holdback BAND' can follow a segment, then 'below' or 'above', then 'limit TIME'"
   bad_temperature    | "expected a temperature within 1000000 of zero, with at most two decimals"
   bad_rate           | "expected a rate from 0.01/h to 1000000/h, with at most two decimals"
   bad_band           | "expected a band from 0 to 1000000, with at most two decimals"

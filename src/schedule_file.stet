@@ -2,12 +2,12 @@
 //
 //     start at 20
 //     ramp to 600 at 100/h            # a comment
-//     soak at 600 for 1h30m holdback 10 below
+//     soak at 600 for 1h30m holdback 10 below limit 1h
 import ./problem { Problem }
 import ./schedule { Schedule }
 import ./segment { Segment, Side }
 import ./skipped
-import ./units { Band, Degrees, Rate, Temperature }
+import ./units { Band, Degrees, Rate, Seconds, Temperature }
 
 pub type Parser {
   pub readonly schedule: Schedule = Schedule(),
@@ -34,14 +34,13 @@ pub fn Parser.add_line(edit self, line: [u8]) {
     ["ramp", "to", target, "at", speed, ..] => {
       from = @setpoint else fail Problem.no_start
       (to, rate) = (read_temperature(target), read_rate(speed))
-      (band, side) = read_holdback(words[5..])
-      @add(Segment.ramp(from, to, rate, band, side))
+      (band, side, limit) = read_holdback(words[5..])
+      @add(Segment.ramp(from, to, rate, band, side, limit))
     }
     ["soak", "at", target, "for", time, ..] => {
-      duration = units.parse_duration(time) else fail Problem.bad_duration
-      temperature = read_temperature(target)
-      (band, side) = read_holdback(words[5..])
-      @add(Segment.soak(temperature, duration, band, side))
+      (duration, temperature) = (read_duration(time), read_temperature(target))
+      (band, side, limit) = read_holdback(words[5..])
+      @add(Segment.soak(temperature, duration, band, side, limit))
     }
     else => fail Problem.bad_segment
   }
@@ -64,14 +63,26 @@ fn read_rate(word: Str) -> Rate {
   Rate.of(degrees) else fail Problem.bad_rate
 }
 
-fn read_holdback(ending: [Str]) -> (Band?, Side) {
-  match ending {
-    [] => (none, :either)
-    ["holdback", band] => (read_band(band), :either)
-    ["holdback", band, "below"] => (read_band(band), :below)
-    ["holdback", band, "above"] => (read_band(band), :above)
-    else => fail Problem.bad_ending
+fn read_duration(word: Str) -> Seconds { units.parse_duration(word) else fail Problem.bad_duration }
+
+fn read_holdback(ending: [Str]) -> (Band?, Side, Seconds?) {
+  if ending.is_empty() { return (none, :either, none) }
+  ["holdback", band, ..] = ending else fail Problem.bad_ending
+  (side, rest) = match ending[2..] {
+    ["below", ..] => (Side.below, ending[3..])
+    ["above", ..] => (Side.above, ending[3..])
+    else => (Side.either, ending[2..])
   }
+
+  limit = read_limit(rest, :bad_ending)
+  (read_band(band), side, limit)
+}
+
+// Any other words are refused with `problem`.
+fn read_limit(ending: [Str], problem: Problem) -> Seconds? {
+  if ending.is_empty() { return none }
+  ["limit", time] = ending else fail problem
+  read_duration(time)
 }
 
 fn read_band(word: Str) -> Band {

@@ -22,25 +22,29 @@ test "each ramp starts where the line before it ended" {
   ]
 }
 
-data Line { target: Temperature, pace: Pace, band: Band?, side: Side }
+data Line { target: Temperature, pace: Pace, band: Band?, side: Side, limit: Seconds? }
 type Pace = ramp(Rate) | soak(Seconds)
 
 test "a schedule has just the segments that were written" (start: Temperature, lines: List<Line>) {
   var text = "start at {start}\n", segments = List<Segment>(), from = start
   for line in lines {
     side = if line.band is none { Side.either } else { line.side }
+    limit = if line.band is none { none } else { line.limit }
     (words, segment) = match line.pace {
       :ramp(rate) => (
         "ramp to {line.target} at {rate}/h",
-        Segment.ramp(from, line.target, rate, line.band, side),
+        Segment.ramp(from, line.target, rate, line.band, side, limit),
       )
-      :soak(time) =>
-        ("soak at {line.target} for {time}s", Segment.soak(line.target, time, line.band, side))
+      :soak(time) => (
+        "soak at {line.target} for {time}s",
+        Segment.soak(line.target, time, line.band, side, limit),
+      )
     }
 
     text.add(words)
     if line.band is some(band) { text.add(" holdback {band}") }
     if side is not :either { text.add(" {side.name}") }
+    if limit is some(time) { text.add(" limit {time}s") }
     text.add("\n")
     segments.push(segment)
     from = line.target
@@ -66,6 +70,16 @@ expect parse(
 ) fails :bad_ending
 
 expect parse("soak at 90 for 1m holdback 5 {each("either", "below above")}") fails :bad_ending
+expect parse("soak at 90 for 1m {each("limit 1h", "limit 1h holdback 5")}") fails :bad_ending
+
+expect parse(
+  "soak at 90 for 1m holdback 5 {each("limit", "limit 1h below", "limit 1h limit 1h")}"
+) fails :bad_ending
+
+expect parse(
+  "soak at 90 for 1m holdback 5 limit {each("30", "-1s", "10000000001s")}"
+) fails :bad_duration
+
 expect parse("soak at 90 for 1m holdback {each("-1", "wide", "1000001")}") fails :bad_band
 expect parse("start at 0\nramp to 9 at {each("0/h", "-5/h", "5", "5/m")}") fails :bad_rate
 expect parse("soak at 90 for 10000000000s").size == 1

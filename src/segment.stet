@@ -1,6 +1,6 @@
 // One line of a firing schedule. A segment has a clock, which counts the seconds that it has run
 // without holdback, and its setpoint depends only on that clock.
-import ./units { Band, Degrees, Rate, Seconds, Temperature, seconds_per_hour }
+import ./units { Band, Degrees, Rate, Seconds, Temperature, TickLength, seconds_per_hour }
 
 // Where the kiln has to be, from the setpoint, for holdback to wait for it.
 pub type Side = either | below | above
@@ -12,6 +12,7 @@ pub type Segment {
   pub readonly duration: Size,
   pub readonly band: Band?,
   pub readonly side: Side,
+  pub readonly limit: Seconds?,  // The longest that it may wait, in all.
 }
   // A soak stays at one temperature, and a ramp lasts just long enough to cover its distance.
   claim match @rate {
@@ -27,8 +28,9 @@ pub fn Segment.ramp(
   rate: Rate,
   band: Band?,
   side: Side = :either,
+  limit: Seconds? = none,
 ) -> Segment {
-  claim result.from == from and result.target == target
+  claim result.from == from and result.target == target and result.limit == limit
   claim result.rate == rate and result.band == band and result.side == side
 
   Segment {
@@ -38,6 +40,7 @@ pub fn Segment.ramp(
     duration: seconds_to_travel((target - from).abs(), rate),
     band,
     side,
+    limit,
   }
 }
 
@@ -46,11 +49,12 @@ pub fn Segment.soak(
   duration: Seconds,
   band: Band?,
   side: Side = :either,
+  limit: Seconds? = none,
 ) -> Segment {
-  claim result.target == temperature and result.duration == duration
+  claim result.target == temperature and result.duration == duration and result.limit == limit
   claim result.rate is none and result.band == band and result.side == side
 
-  Segment { from: temperature, target: temperature, rate: none, duration, band, side }
+  Segment { from: temperature, target: temperature, rate: none, duration, band, side, limit }
 }
 
 fn seconds_to_travel(distance: Degrees, rate: Rate) -> Size {
@@ -115,4 +119,20 @@ pub fn Segment.runs_until(self, clock: Size, measured: Temperature) -> Size {
   reach = band + if is_rising { measured - @from } else { @from - measured }
   if reach >= (@target - @from).abs() { return @duration }
   seconds_to_travel(reach + 0.01, rate)
+}
+
+// Whether its limit allows a wait this long.
+pub fn Segment.may_wait(self, seconds: Int) -> Bool {
+  limit = @limit else return true
+  seconds <= limit
+}
+
+// Returns how many of these ticks of waiting its limit allows, if it has already waited for a time.
+pub inline fn Segment.ticks_allowed(self, ticks: Size, tick: TickLength, waited: Size) -> Size {
+  require @may_wait(waited)
+  claim result <= ticks and @may_wait(waited + result * tick)
+  claim result == ticks or not @may_wait(waited + (result + 1) * tick)
+
+  limit = @limit else return ticks
+  if waited + ticks * tick <= limit { ticks } else { (limit - waited) / tick }
 }

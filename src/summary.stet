@@ -2,7 +2,7 @@
 import unicode
 import ./firing { Firing }
 import ./segment { Segment }
-import ./units { time_text }
+import ./units { Seconds, time_text }
 
 pub fn text(firing: Firing) -> Text {
   var rows: List<List<Text>> = [["segment", "began", "ended", "paused", "plan"]]
@@ -34,6 +34,8 @@ fn outcome(firing: Firing) -> Text {
   ended = time_text(firing.ended())
   if firing.is_finished() {
     "total firing time: {ended}"
+  } else if firing.times.last() is some(last) and last.ending is :gave_up {
+    "unfinished: segment {firing.times.size} gave up at {ended}, after waiting {time_text(last.paused)}"
   } else {
     "unfinished: segment {firing.times.size} needs a reading at {ended}, but {lack(firing)}"
   }
@@ -44,6 +46,11 @@ fn lack(firing: Firing) -> Text {
   "the trace has none between {time_text(gap.before)} and {time_text(gap.after)}"
 }
 
+// What standard error says of a segment that gave up. `number` counts from 1.
+pub fn why_gave_up(number: Int, limit: Seconds) -> Text {
+  "segment {number} gave up, since it would have waited past its limit of {units.duration_text(limit)}"
+}
+
 fn describe(segment: Segment) -> Text {
   var plan = match segment.rate {
     some(rate) => "ramp to {short(segment.target)} at {short(rate)}/h"
@@ -52,6 +59,7 @@ fn describe(segment: Segment) -> Text {
 
   if segment.band is some(band) { plan.add(" holdback {short(band)}") }
   if segment.side is not :either { plan.add(" {segment.side.name}") }
+  if segment.limit is some(limit) { plan.add(" limit {units.duration_text(limit)}") }
   plan
 }
 

@@ -12,6 +12,7 @@ pub data Tick { time: Size, clock: Size, setpoint: Temperature, is_held: Bool }
 pub type Ending =
   | finished
   | no_reading  // It needed one in a dropout, or after the trace had ended.
+  | gave_up     // Another tick would have taken its wait past its limit.
 
 pub data Times { began: Size, ended: Size, paused: Size, ending: Ending }
 
@@ -58,8 +59,16 @@ pub fn step_segment(segment: Segment, trace: Trace, tick: TickLength, began: Siz
   // It never goes on without a reading that it needs, and stops early for no other reason.
   claim segment.band is none
     or every row in result.ticks { trace.temperature_at(row.time) is not none }
-  claim result.times.is_finished()
-    or (segment.band is not none and trace.temperature_at(result.times.ended) is none)
+  spec ended = result.times.ended
+  spec next = Tick { time: ended, clock: ran, setpoint: segment.setpoint(ran), is_held: true }
+  claim match result.times.ending {
+    :finished => true
+    :no_reading => segment.band is not none and trace.temperature_at(ended) is none
+    :gave_up => trace.temperature_at(ended) is not none
+      and is_outside_band(segment, trace, next)
+      and segment.limit is some(limit)
+      and result.times.paused + tick > limit
+  }
 
   // The reported times are those of the ticks.
   claim result.times.began == began and result.times.ended == began + result.ticks.size * tick
@@ -96,6 +105,10 @@ pub fn step_segment(segment: Segment, trace: Trace, tick: TickLength, began: Siz
       }
 
       is_held = segment.holds_back(clock, measured)
+      if is_held and not segment.may_wait(paused + tick) {
+        ending = :gave_up
+        break
+      }
     }
 
     ticks.push(Tick { time, clock, setpoint: segment.setpoint(clock), is_held })

@@ -1,4 +1,5 @@
 import ./samples { schedule_of, trace_of }
+import ./units { Degrees }
 
 // Writes each tick's setpoint, with a star if it's held.
 fn shown(stepped: Stepped) -> Text {
@@ -36,4 +37,20 @@ test "a segment with nothing to do takes no ticks" {
     step_segment(each(Segment.soak(5, 0, 1), Segment.ramp(5, 5, 1, 1)), Trace(max_seconds), 1, 7)
   expect stepped.ticks.is_empty()
   expect stepped.times == Times { began: 7, ended: 7, paused: 0, ending: :finished }
+}
+
+test "a segment's held ticks count toward its limit, in a row or not" {
+  trace = trace_of([(0, 90), (10, 100), (20, 90), (40, 100), (100, 100)])
+  expect step_segment(Segment.soak(100, 30, 5, limit: 30), trace, 10, 0).times
+    == Times { began: 0, ended: 60, paused: 30, ending: :finished }
+  expect step_segment(Segment.soak(100, 30, 5, limit: each(20, 29)), trace, 10, 0).times
+    == Times { began: 0, ended: 30, paused: 20, ending: :gave_up }
+}
+
+test "a limit of 0s only stops a segment that would wait, and has a reading" {
+  (measured, began, ending) =
+    each((100, 0, Ending.finished), (90, 0, Ending.gave_up), (90, 1, Ending.no_reading))
+  stepped =
+    step_segment(Segment.soak(100, 1, 5, limit: 0), trace_of([(0, Degrees(measured))]), 1, began)
+  expect stepped.times.ending == ending and stepped.times.paused == 0
 }
