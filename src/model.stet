@@ -4,7 +4,8 @@
 import cli
 import ./schedule { Schedule }
 import ./segment { Segment }
-import ./units { Degrees, Temperature, TickLength }
+import ./summary
+import ./units { Degrees, Seconds, Temperature, TickLength }
 
 // With a longer one, a tick's change could be lost to rounding before the kiln had settled.
 pub type TimeConstant = Duration where 1s <= it <= 1000h, "has to be from 1s to 1000h"
@@ -19,13 +20,17 @@ pub Kiln is cli.Cli {
   room as "--room TEMP", top as "--top TEMP", time_constant as "--time-constant TIME"
 }
 
-pub type Stall = out_of_reach(segment: Int, setpoint: Temperature, limit: Temperature) | too_long
+pub type Stall =
+  | out_of_reach(segment: Int, setpoint: Temperature, nearest: Temperature)
+  | gave_up(segment: Int, limit: Seconds)
+  | too_long
 
 pub Stall is Shown {
   fn text(self) -> Text {
     match self {
-      :out_of_reach(segment, setpoint, limit) =>
-        "segment {segment} would wait forever for {setpoint}, since the kiln stops at {limit}"
+      :out_of_reach(segment, setpoint, nearest) =>
+        "segment {segment} would wait forever for {setpoint}, since the kiln stops at {nearest}"
+      :gave_up(segment, limit) => summary.why_gave_up(segment, limit)
       :too_long => "the firing takes more than {units.max_seconds}s"
     }
   }
@@ -46,6 +51,7 @@ pub type Fire {
   hundredths: F64,
   segment: Size = 0,
   clock: Size = 0,
+  waited: Size = 0,  // In this segment.
   time: Size = 0,
 }
 
@@ -63,6 +69,7 @@ pub fn Fire.next_piece(edit self, schedule: Schedule, ticks: Size) -> Piece? {
     if @clock >= segment.duration {
       @segment += 1
       @clock = 0
+      @waited = 0
     } else if @time > units.max_seconds {
       @stall = :too_long
     } else {
@@ -71,6 +78,20 @@ pub fn Fire.next_piece(edit self, schedule: Schedule, ticks: Size) -> Piece? {
   }
 
   if piece.runs.is_empty() { none } else { piece }
+}
+
+// Why the segment can't wait for this setpoint a tick longer, if it can't.
+inline fn Fire.stall_at(self, segment: Segment, clock: Size, setpoint: Temperature) -> Stall? {
+  if segment.limit is some(limit) {
+    return if segment.may_wait(@waited + @tick) { none } else { :gave_up(@segment + 1, limit) }
+  }
+
+  nearest = setpoint.clamp(@kiln.room, @kiln.top)
+  if segment.holds_back(clock, nearest) {
+    :out_of_reach(@segment + 1, setpoint, nearest)
+  } else {
+    none
+  }
 }
 
 // Goes on until the segment ends, the kiln stalls, or the time is `until`.
@@ -82,13 +103,10 @@ simd fn Fire.follow(edit self, segment: Segment, until: Size, edit runs: List<St
     measured = Degrees.units(hundredths.round().to_int() else panic("it's between room and top"))
     setpoint = segment.setpoint(clock)
     is_held = segment.holds_back(clock, measured)
-    if is_held {
-      limit = setpoint.clamp(@kiln.room, @kiln.top)
-      if segment.holds_back(clock, limit) {
-        add_run(edit runs, Steady { temperature: measured, ticks: 1 })
-        @stall = :out_of_reach(@segment + 1, setpoint, limit)
-        break
-      }
+    if is_held and @stall_at(segment, clock, setpoint) is some(stall) {
+      add_run(edit runs, Steady { temperature: measured, ticks: 1 })
+      @stall = stall
+      break
     }
 
     coolest = room + (hundredths - room) * @decay
@@ -100,12 +118,13 @@ simd fn Fire.follow(edit self, segment: Segment, until: Size, edit runs: List<St
     if next == hundredths {
       steady = if is_held { until - time } else { segment.steady_until(clock) - clock }
       ticks = units.ticks_in(min(steady, until - time), @tick)
+      if is_held { ticks = segment.ticks_allowed(ticks, @tick, @waited) }
     }
 
     add_run(edit runs, Steady { temperature: measured, ticks })
     hundredths = next
     time += ticks * @tick
-    if not is_held { clock += ticks * @tick }
+    if is_held { @waited += ticks * @tick } else { clock += ticks * @tick }
   }
 
   (@hundredths, @clock, @time) = (hundredths, clock, time)

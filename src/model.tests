@@ -19,7 +19,7 @@ fn Kiln.plain_fire<E>(
   top = F64(@top.units)
   var hundredths = room, time = 0
   for i, segment in schedule.segments {
-    var clock: Size = 0
+    var clock: Size = 0, waited = 0
     while clock < segment.duration {
       now = Seconds.of(time) else return :too_long
       measured = Degrees.units(hundredths.round().to_int() else panic("it's between room and top"))
@@ -27,8 +27,13 @@ fn Kiln.plain_fire<E>(
 
       setpoint = segment.setpoint(clock)
       if segment.holds_back(clock, measured) {
-        limit = setpoint.clamp(@room, @top)
-        if segment.holds_back(clock, limit) { return :out_of_reach(i + 1, setpoint, limit) }
+        nearest = setpoint.clamp(@room, @top)
+        waited += tick
+        if segment.limit is some(limit) {
+          if waited > limit { return :gave_up(i + 1, limit) }
+        } else if segment.holds_back(clock, nearest) {
+          return :out_of_reach(i + 1, setpoint, nearest)
+        }
       } else {
         clock += tick
       }
@@ -80,12 +85,13 @@ test "skipping steady ticks gives the plain model's trace" (seed: u32) {
     band: Band? = if rng.below(3) == 0 { none } else { Degrees.units(rng.below(20)) }
     rate = Degrees.units(300 + rng.below(1 << rng.below(17)))
     side = Side.all[rng.below(3)]
+    limit: Seconds? = if rng.below(3) == 0 { rng.below(1 << rng.below(14)) } else { none }
     is_soak = rng.below(2) == 0
     segments.push(
       if is_soak {
-        Segment.soak(target, rng.below(900), band, side)
+        Segment.soak(target, rng.below(900), band, side, limit)
       } else {
-        Segment.ramp(from, target, rate, band, side)
+        Segment.ramp(from, target, rate, band, side, limit)
       }
     )
     from = target
@@ -125,6 +131,12 @@ test "a band on one side only waits for a kiln that's on that side" {
   expect fired(Kiln {}, [Segment.soak(0, 60, 5, :above)], 60).1 == :out_of_reach(1, 0, 20)
   expect fired(Kiln {}, [Segment.soak(1500, 60, 5, :above), Segment.soak(0, 60, 5, :below)], 60).1
     is none
+}
+
+test "with a limit, it waits for a band that's out of reach until it gives up" {
+  (trace, stall) =
+    fired(Kiln { time_constant: 1s }, [Segment.soak(1500, 60, 5, limit: 100_030)], 60)
+  expect stall == :gave_up(1, 100_030) and trace.end() == 100_021
 }
 
 test "a firing can't outlast the longest trace" {
