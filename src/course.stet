@@ -37,8 +37,18 @@ spec fn Course.is_outside_band(self, clock: Int, measured: Int) -> Bool {
     or (@segment.side is not :below and measured > setpoint + band.units)
 }
 
+spec fn Course.ending_of_full_ramp(self, time: Int) -> Ending? {
+  (from, target) = (@segment.from.units, @segment.target.units)
+  if from == target { return :finished }
+  measured = measured_at(@log, @max_gap, time) else return :no_reading
+  if from < target <= measured or from > target >= measured { return :finished }
+  limit = @segment.limit else return none
+  if time - @began + @tick > limit { :gave_up } else { none }
+}
+
 // Why the segment has no tick at this time, or none if it has one.
 pub spec fn Course.ending(self, time: Int, clock: Int) -> Ending? {
+  if @segment.pace is :full { return @ending_of_full_ramp(time) }
   if clock >= @segment.duration { return :finished }
   if @segment.band is none { return none }
   measured = measured_at(@log, @max_gap, time) else return :no_reading

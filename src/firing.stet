@@ -5,6 +5,7 @@ import ./dropout { Dropout, MaxGap }
 import ./logged { Entry }
 import ./pauses { Pause, are_tidy, is_paused }
 import ./schedule { Schedule }
+import ./segment { Segment }
 import ./ticking { Times }
 import ./trace { Trace }
 import ./units { TickLength }
@@ -136,10 +137,26 @@ pub fn Firing.new(
 
 pub fn Firing.ended(self) -> Size { @times.last()?.ended else 0 }
 
+// Whether the kiln is known to be at a full ramp's target, or past it.
+pub spec fn Firing.is_at_target(self, ramp: Segment, time: Int) -> Bool {
+  measured = logged.measured_at(@log, @max_gap, time) else return false
+  if ramp.target > ramp.from {
+    measured >= ramp.target.units
+  } else {
+    measured <= ramp.target.units
+  }
+}
+
 pub fn Firing.is_finished(self) -> Bool {
-  // It's finished just when every segment of the schedule has had its full time on the clock.
+  // It's finished just when every segment of the schedule has had its full time on the clock, or
+  // got the kiln to its target if it's a full ramp.
   claim result == every i, segment in @schedule.segments {
-    @times.get(i) is some(times) and times.ended - times.began - times.paused >= segment.duration
+    @times.get(i) is some(times)
+      and if segment.pace is :full {
+        segment.from == segment.target or @is_at_target(segment, times.ended)
+      } else {
+        times.ended - times.began - times.paused >= segment.duration
+      }
   }
 
   @times.size == @schedule.segments.size and @times.all(times => times.is_finished())

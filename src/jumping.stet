@@ -1,6 +1,6 @@
-// The fast simulator. It crosses a segment with no holdback in one jump, and so too a whole block
-// of readings that are all in the band, or all on one side of it. It takes the blocks as they come,
-// and never looks back at one.
+// The fast simulator. It crosses a segment that needs no readings in one jump, and so too a whole
+// block of readings that are all in the band, all on one side of it, or all short of a full ramp's
+// target. It takes the blocks as they come, and never looks back at one.
 import masks
 import ./blocks { Block, Readings }
 import ./course { Course, Setup, start_of }
@@ -20,11 +20,16 @@ part proofs/jumping
 // The kiln stays from `lowest` to `highest` in the seconds before `until`.
 data Span { lowest: Temperature, highest: Temperature, until: Size }
 
+// Whether the segment is a full ramp, and every temperature in the range ends it.
+inline fn Span.ends(self, segment: Segment) -> Bool {
+  segment.has_arrived(@lowest) and segment.has_arrived(@highest)
+}
+
 // A run of ticks that are all held, or all not.
 data Jump { ticks: Size, is_held: Bool }
 
 // Whether its ticks are all in the span and the segment, and every temperature in the span's range
-// holds them or not as it says.
+// holds them or not as it says, and doesn't end a full ramp.
 spec fn Jump.is_decided(
   self,
   span: Span,
@@ -37,7 +42,9 @@ spec fn Jump.is_decided(
   last_clock = if @is_held { clock } else { clock + last }
   @ticks > 0
     and time + last < span.until
-    and last_clock < segment.duration
+    and not segment.is_over(last_clock)
+    and not segment.has_arrived(span.lowest)
+    and not segment.has_arrived(span.highest)
     and every later in clock..last_clock + 1 {
       every measured in span.lowest.units..span.highest.units + 1 {
         @is_held == segment.holds_back(later, units.Degrees.units(measured))
@@ -54,15 +61,21 @@ inline fn jump_within(
   time: Size,
   clock: Size,
 ) -> Jump? {
-  require time < span.until and clock < segment.duration and span.lowest <= span.highest
+  require time < span.until and not segment.is_over(clock) and span.lowest <= span.highest
+  require not span.ends(segment)
   claim never panics
   claim terminates
   claim span.lowest < span.highest or result is not none
   claim if result is some(jump) { jump.is_decided(span, segment, tick, time, clock) }
 
+  var seconds = span.until - time
+  if segment.is_full() {
+    if segment.has_arrived(span.lowest) or segment.has_arrived(span.highest) { return none }
+    return Jump { ticks: ticks_in(seconds, tick), is_held: false }
+  }
+
   nearest = segment.setpoint(clock).clamp(span.lowest, span.highest)
   is_held = segment.holds_back(clock, nearest)
-  var seconds = span.until - time
 
   // While it's held the setpoint can't move, so only a new reading can release it.
   if not is_held {
@@ -148,6 +161,12 @@ fn Progress.times_so_far(self, ending: Ending) -> Times {
   Times { began: @began, ended: @time, paused: @paused(), ending }
 }
 
+fn Progress.end_segment(edit self) {
+  @times.push(@times_so_far(:finished))
+  @began = @time
+  @clock = 0
+}
+
 // Ends the segment if its time has run, and jumps across any that follow and need no reading.
 fn Progress.settle(edit self, schedule: Schedule) {
   proved require @is_sound(schedule) and (@time == @began or @has_holdback(schedule))
@@ -161,17 +180,15 @@ fn Progress.settle(edit self, schedule: Schedule) {
 
     spec before = self
     proof what_is_known(self, schedule)
-    if segment.band is none {
+    if not segment.needs_readings() {
       @clock = segment.duration.round_up(@tick)
       @time += @clock
       proof running_freely(before, self, schedule)
     }
 
-    if @clock < segment.duration { return }
+    if not segment.is_over(@clock) { return }
     spec finished = self
-    @times.push(@times_so_far(:finished))
-    @began = @time
-    @clock = 0
+    @end_segment()
     proof ending_a_segment(finished, self, schedule)
   }
 }
@@ -192,9 +209,17 @@ inline fn Progress.cross(edit self, schedule: Schedule, span: Span, from: ProofO
     segment = @current_segment(schedule) else break
     spec before = self
     proof what_is_known(self, schedule)
+    if span.ends(segment) {
+      @end_segment()
+      proof ending_a_segment(before, self, schedule)
+      @settle(schedule)
+      continue
+    }
+
     var jump = jump_within(span, segment, @tick, @time, @clock) else return false
-    if jump.is_held {
-      jump.ticks = segment.ticks_allowed(jump.ticks, @tick, @paused())
+    if jump.is_held or segment.is_full() {
+      jump.ticks =
+        segment.ticks_allowed(jump.ticks, @tick, segment.waited(@time - @began, @paused()))
       if jump.ticks == 0 {
         @has_given_up = true
         break
@@ -210,7 +235,7 @@ inline fn Progress.cross(edit self, schedule: Schedule, span: Span, from: ProofO
     @time += seconds
     if not jump.is_held { @clock += seconds }
     proof jumping_a_span(before, self, schedule, span, jump)
-    if @clock >= segment.duration { @settle(schedule) }
+    if segment.is_over(@clock) { @settle(schedule) }
   }
 
   true
@@ -239,12 +264,12 @@ pub fn Simulator.add(edit self, block: Block) {
   @latest = block.latest
 }
 
-// `settle` leaves it in a segment with holdback, if there's any left.
+// `settle` leaves it in a segment that needs readings, if there's any left.
 fn Progress.needs_reading_before(self, schedule: Schedule, time: Size) -> Bool {
   @current_segment(schedule) is not none and @time < time
 }
 
-// Goes from the reading taken at `time` up to the next. If a tick with holdback falls in a dropout
+// Goes from the reading taken at `time` up to the next. If a tick that needs one falls in a dropout
 // between them, it stops there and returns the dropout. Before the first reading, `time` is -1.
 fn Progress.cross_gap(
   edit self,
@@ -352,7 +377,7 @@ simd fn Progress.cross_readings(edit self, schedule: Schedule, block: Block) {
 
 // Crosses a group that has a reading for each tick. Noise at the band's edge holds ticks at random,
 // so for as long as the setpoint is steady it tests them all at once, with no branch. Returns false
-// if it has stopped short, at a segment that's close to its limit.
+// if it has stopped short, at a full ramp or a segment that's close to its limit.
 inline fn Progress.cross_ticks(
   edit self,
   schedule: Schedule,
@@ -377,7 +402,10 @@ inline fn Progress.cross_ticks(
     segment = @current_segment(schedule) else break
     spec before = self
     proof what_is_known(self, schedule)
-    if not segment.may_wait(@paused() + readings_per_group * @tick) { return false }
+    if segment.is_full() or not segment.may_wait(@paused() + readings_per_group * @tick) {
+      return false
+    }
+
     band = i32((segment.band else panic("`settle` crosses a segment with no holdback")).units)
     setpoint = i32(segment.setpoint(@clock).units)
     low = if segment.side is :above { i32.min_value() } else { setpoint - band }

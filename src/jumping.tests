@@ -8,14 +8,8 @@ import ./units { Band, Degrees, Rate, Seconds, Temperature }
 type Small = Int where 0 <= it <= 12
 type Positive = Int where 1 <= it <= 12
 
-data Plan {
-  is_soak: Bool,
-  target: Small,
-  pace: Positive,
-  band: Small?,
-  side: Side,
-  patience: Small?,
-}
+type Kind = soak | ramp | full
+data Plan { kind: Kind, target: Small, pace: Positive, band: Small?, side: Side, patience: Small? }
 
 // These go from no wait at all to more than a block of ticks.
 fn Plan.limit(self) -> Seconds? { @patience.map(n => n * n * n) }
@@ -32,13 +26,12 @@ fn segments_of(plans: [Plan]) -> List<Segment> {
     target = Degrees.units(plan.target)
     band: Band? = plan.band.map(units => Degrees.units(units))
     rate: Rate = Degrees.units(plan.pace * plan.pace * 70)
-    segments.push(
-      if plan.is_soak {
-        Segment.soak(target, 3 * (plan.pace - 1), band, plan.side, plan.limit())
-      } else {
-        Segment.ramp(from, target, rate, band, plan.side, plan.limit())
-      }
-    )
+    segments.push(match plan.kind {
+      :soak => Segment.soak(target, 3 * (plan.pace - 1), band, plan.side, plan.limit())
+      :ramp => Segment.ramp(from, target, rate, band, plan.side, plan.limit())
+      :full => Segment.full_ramp(from, target, plan.limit())
+    })
+
     from = target
   }
 
@@ -79,13 +72,16 @@ test "jumping equals ticking over many blocks" (plans: List<Plan>, seed: u32, ti
   for plan in with_limits_and_without(plans.first_items(4)) {
     target = Degrees.units(10 * plan.target)
     band: Band? = plan.band.map(units => Degrees.units(3 * units))
-    segment = if plan.is_soak {
+    segment = if plan.kind is :soak {
       Segment.soak(target, 150 * plan.pace, band, plan.side, plan.limit())
     } else {
       Segment.ramp(from, target, Degrees.units(200 * plan.pace), band, plan.side, plan.limit())
     }
 
-    segments.push(segment)
+    // For a full ramp, the kiln goes at the pace of that one.
+    segments.push(
+      if plan.kind is :full { Segment.full_ramp(from, target, plan.limit()) } else { segment }
+    )
     from = target
     began = time
     var error = 0, noise = 1 + rng.below(8), longest_gap = 1 + rng.below(2) * rng.below(9)
@@ -184,6 +180,16 @@ test "a slow ramp jumps to the band's edge, and then across the wait" {
       is_held: false,
     },
   ]
+}
+
+test "a long wait is one jump, up to a full ramp's end or to a limit" {
+  trace = trace_of([(0, 0), (9_000_000_000, 100)])
+  (segment, ticks, is_held) = each(
+    (Segment.full_ramp(0, 100), 9_000_000_000, false),
+    (Segment.full_ramp(0, 100, 8_000_000_000), 8_000_000_000, false),
+    (Segment.soak(100, 1, 5, :below, 8_000_000_000), 8_000_000_000, true),
+  )
+  expect stretches_of(segment, trace) == [Stretch { segment: 0, time: 0, clock: 0, ticks, is_held }]
 }
 
 test "readings that all stay in the band make one stretch" {

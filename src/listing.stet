@@ -162,7 +162,9 @@ fn Writer.add_stretch(
   proved require stretch.segment < 1 << 56
     and stretch.time + stretch.ticks * @tick <= course.latest_time
   proved require stretch.clock <= stretch.time
-    and (stretch.is_held or stretch.clock + (stretch.ticks - 1) * @tick < segment.duration)
+    and (stretch.is_held
+      or segment.is_full()
+      or stretch.clock + (stretch.ticks - 1) * @tick < segment.duration)
   claim never panics
   claim terminates
   claim @is_ready(trace, stretch.time + stretch.ticks * @tick)
@@ -193,7 +195,7 @@ fn Writer.add_stretch(
         and @segment_cell is some(segment_cell)
         and @thousands.move_to(row.time) is some(second) {
       var seconds = 1000 - second
-      if not row.is_held {
+      if not row.is_held and not segment.is_full() {
         seconds = min(seconds, segment.steady_until(row.clock) - row.clock)
       }
 

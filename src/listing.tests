@@ -83,6 +83,11 @@ test "a tick in a dropout has no measured temperature" (seed: u32) {
   expect_plain_rows(segments, trace, tick, 50 + rng.below(2000))
 }
 
+test "a full ramp's rows go on for as long as it waits" {
+  trace = trace_of([(0, 20), (1500, 99.99), (4321, 100), (5000, 100)])
+  expect_plain_rows([Segment.full_ramp(20, 100), Segment.soak(100, 60, 1)], trace, each(1, 7), 700)
+}
+
 test "segment numbers of four digits" {
   expect_plain_rows(List.filled(1010, Segment.soak(5, 2, 1)), trace_of([(0, 5), (3000, 5)]), 1, 700)
 }

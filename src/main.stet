@@ -164,7 +164,8 @@ fn why_unfinished(firing: Firing) -> Text {
   }
 
   gap = firing.dropout else return "the trace ended before the firing did"
-  "the trace has a gap of {units.duration_text(gap.after - gap.before)} during holdback; "
+  wait = if segment.is_full() { "a full ramp" } else { "holdback" }
+  "the trace has a gap of {units.duration_text(gap.after - gap.before)} during {wait}; "
     + "to trust a reading for longer than {units.duration_text(firing.max_gap)}, raise --max-gap"
 }
 

@@ -5,8 +5,9 @@ pub table Problem    | message: Str {
   hidden_line        | "a line has to end with a newline, and not just a carriage return"
   bad_segment        | "expected 'start at TEMP', 'ramp to TEMP at RATE/h' or 'soak at TEMP for TIME'"
   bad_ending         | "only 'holdback BAND' can follow a segment, then 'below' or 'above', then 'limit TIME'"
+  bad_full_ending    | "only 'limit TIME' can follow a full ramp"
   bad_temperature    | "expected a temperature within 1000000 of zero, with at most two decimals"
-  bad_rate           | "expected a rate from 0.01/h to 1000000/h, with at most two decimals"
+  bad_rate           | "expected a rate from 0.01/h to 1000000/h, with at most two decimals, or 'full'"
   bad_band           | "expected a band from 0 to 1000000, with at most two decimals"
   bad_duration       | "expected a time such as 1h30m or 45s, of at most 10000000000s"
   late_start         | "'start' can only come first"

@@ -3,6 +3,7 @@
 //     start at 20
 //     ramp to 600 at 100/h            # a comment
 //     soak at 600 for 1h30m holdback 10 below limit 1h
+//     ramp to 482 at full
 import ./problem { Problem }
 import ./schedule { Schedule }
 import ./segment { Segment, Side }
@@ -15,7 +16,7 @@ pub type Parser {
 }
   // A ramp starts from the target before it, so the setpoint doesn't leap as it begins.
   claim every i in 1..@schedule.segments.size {
-    @schedule.segments[i].rate is none
+    @schedule.segments[i].pace is :soak
       or @schedule.segments[i].from == @schedule.segments[i - 1].target
   }
   claim if @schedule.segments.last() is some(last) { @setpoint == last.target }
@@ -30,6 +31,12 @@ pub fn Parser.add_line(edit self, line: [u8]) {
     ["start", "at", start] => {
       if @setpoint is not none { fail Problem.late_start }
       @setpoint = read_temperature(start)
+    }
+    ["ramp", "to", target, "at", "full", ..] => {
+      from = @setpoint else fail Problem.no_start
+      @add(
+        Segment.full_ramp(from, read_temperature(target), read_limit(words[5..], :bad_full_ending))
+      )
     }
     ["ramp", "to", target, "at", speed, ..] => {
       from = @setpoint else fail Problem.no_start
@@ -47,7 +54,7 @@ pub fn Parser.add_line(edit self, line: [u8]) {
 }
 
 fn Parser.add(edit self, segment: Segment) {
-  proved require segment.rate is none or @setpoint == segment.from
+  proved require segment.pace is :soak or @setpoint == segment.from
 
   @schedule.add(segment)
   @setpoint = segment.target

@@ -22,27 +22,27 @@ test "each ramp starts where the line before it ended" {
   ]
 }
 
-data Line { target: Temperature, pace: Pace, band: Band?, side: Side, limit: Seconds? }
-type Pace = ramp(Rate) | soak(Seconds)
+data Line { target: Temperature, kind: Kind, band: Band?, side: Side, limit: Seconds? }
+type Kind = ramp(Rate) | soak(Seconds) | full
 
 test "a schedule has just the segments that were written" (start: Temperature, lines: List<Line>) {
   var text = "start at {start}\n", segments = List<Segment>(), from = start
   for line in lines {
-    side = if line.band is none { Side.either } else { line.side }
-    limit = if line.band is none { none } else { line.limit }
-    (words, segment) = match line.pace {
+    band = if line.kind is :full { none } else { line.band }
+    side = if band is none { Side.either } else { line.side }
+    limit = if band is none and line.kind is not :full { none } else { line.limit }
+    (words, segment) = match line.kind {
+      :full => ("ramp to {line.target} at full", Segment.full_ramp(from, line.target, limit))
       :ramp(rate) => (
         "ramp to {line.target} at {rate}/h",
-        Segment.ramp(from, line.target, rate, line.band, side, limit),
+        Segment.ramp(from, line.target, rate, band, side, limit),
       )
-      :soak(time) => (
-        "soak at {line.target} for {time}s",
-        Segment.soak(line.target, time, line.band, side, limit),
-      )
+      :soak(time) =>
+        ("soak at {line.target} for {time}s", Segment.soak(line.target, time, band, side, limit))
     }
 
     text.add(words)
-    if line.band is some(band) { text.add(" holdback {band}") }
+    if band is some(width) { text.add(" holdback {width}") }
     if side is not :either { text.add(" {side.name}") }
     if limit is some(time) { text.add(" limit {time}s") }
     text.add("\n")
@@ -58,7 +58,12 @@ test "a schedule has just the segments that were written" (start: Temperature, l
 }
 
 expect parse("soak at 90 for 1m") == [Segment.soak(90, 60, none)]
-expect parse("ramp to 600 at 100/h") fails :no_start
+expect parse("ramp to 600 at {each("100/h", "full")}") fails :no_start
+
+expect parse(
+  "start at 0\nramp to 9 at full {each("holdback 5", "below", "limit 1h holdback 5", "limit")}"
+) fails :bad_full_ending
+
 expect parse("soak at 90 for 1m\nstart at 20") fails :late_start
 expect parse(each("cool to 20", "start at 20 holdback 5", "soak at 90")) fails :bad_segment
 expect parse("soak at {each("hot", "1000000.01", "1.234")} for 1m") fails :bad_temperature

@@ -5,19 +5,25 @@ import ./units { Band, Degrees, Rate, Seconds, Temperature, TickLength, seconds_
 // Where the kiln has to be, from the setpoint, for holdback to wait for it.
 pub type Side = either | below | above
 
+pub type Pace =
+  | soak
+  | rate(Rate)
+  | full  // As fast as the kiln can go, until it's at the target.
+
 pub type Segment {
   pub readonly from: Temperature,
   pub readonly target: Temperature,
-  pub readonly rate: Rate?,  // A soak has none.
-  pub readonly duration: Size,
+  pub readonly pace: Pace,
+  pub readonly duration: Size,  // A full ramp has none planned.
   pub readonly band: Band?,
   pub readonly side: Side,
   pub readonly limit: Seconds?,  // The longest that it may wait, in all.
 }
   // A soak stays at one temperature, and a ramp lasts just long enough to cover its distance.
-  claim match @rate {
-    none => @from == @target
-    some(rate) => rate.units * (@duration - 1)
+  claim match @pace {
+    :soak => @from == @target
+    :full => @duration == 0 and @band is none
+    :rate(rate) => rate.units * (@duration - 1)
       < (@target.units - @from.units).abs() * seconds_per_hour
       <= rate.units * @duration
   }
@@ -31,12 +37,12 @@ pub fn Segment.ramp(
   limit: Seconds? = none,
 ) -> Segment {
   claim result.from == from and result.target == target and result.limit == limit
-  claim result.rate == rate and result.band == band and result.side == side
+  claim result.pace == :rate(rate) and result.band == band and result.side == side
 
   Segment {
     from,
     target,
-    rate,
+    pace: :rate(rate),
     duration: seconds_to_travel((target - from).abs(), rate),
     band,
     side,
@@ -52,9 +58,34 @@ pub fn Segment.soak(
   limit: Seconds? = none,
 ) -> Segment {
   claim result.target == temperature and result.duration == duration and result.limit == limit
-  claim result.rate is none and result.band == band and result.side == side
+  claim result.pace is :soak and result.band == band and result.side == side
 
-  Segment { from: temperature, target: temperature, rate: none, duration, band, side, limit }
+  Segment { from: temperature, target: temperature, pace: :soak, duration, band, side, limit }
+}
+
+pub fn Segment.full_ramp(
+  from: Temperature,
+  target: Temperature,
+  limit: Seconds? = none,
+) -> Segment {
+  claim result.from == from and result.target == target
+  claim result.pace is :full and result.limit == limit
+
+  Segment { from, target, pace: :full, duration: 0, band: none, side: :either, limit }
+}
+
+pub fn Segment.is_full(self) -> Bool { @pace is :full }
+
+pub fn Segment.needs_readings(self) -> Bool { @band is not none or @is_full() }
+
+// Whether it's over at this clock, wherever the kiln is.
+pub fn Segment.is_over(self, clock: Size) -> Bool {
+  if @is_full() { @from == @target } else { clock >= @duration }
+}
+
+// Whether it's a full ramp, and a kiln at this temperature ends it.
+pub fn Segment.has_arrived(self, measured: Temperature) -> Bool {
+  @is_full() and if @target > @from { measured >= @target } else { measured <= @target }
 }
 
 fn seconds_to_travel(distance: Degrees, rate: Rate) -> Size {
@@ -70,15 +101,15 @@ pub fn Segment.setpoint(self, clock: Size) -> Temperature {
   claim if clock >= @duration { result == @target }
 
   // A ramp is never ahead of its rate, and is less than a hundredth of a degree behind it.
-  claim if @rate is some(rate) {
+  claim if @pace is :rate(rate) {
     (result.units - @from.units).abs() * seconds_per_hour <= rate.units * clock
   }
 
-  claim if @rate is some(rate) and clock < @duration {
+  claim if @pace is :rate(rate) and clock < @duration {
     ((result.units - @from.units).abs() + 1) * seconds_per_hour > rate.units * clock
   }
 
-  rate = @rate else return @target
+  :rate(rate) = @pace else return @target
   if clock >= @duration { return @target }
   traveled = Degrees.units(rate.units * clock / seconds_per_hour)
   if @target > @from { @from + traveled } else { @from - traveled }
@@ -90,11 +121,11 @@ pub fn Segment.steady_until(self, clock: Size) -> Size {
   claim clock < result <= @duration
   claim every later in clock..result { @setpoint(later) == @setpoint(clock) }
 
-  rate = @rate else return @duration
+  :rate(rate) = @pace else return @duration
   seconds_to_travel((@setpoint(clock) - @from).abs() + 0.01, rate)
 }
 
-// Whether the schedule has to wait for a kiln that's at this temperature.
+// Whether holdback has to wait for a kiln that's at this temperature.
 pub fn Segment.holds_back(self, clock: Size, measured: Temperature) -> Bool {
   band = @band else return false
   error = measured - @setpoint(clock)
@@ -113,12 +144,17 @@ pub fn Segment.runs_until(self, clock: Size, measured: Temperature) -> Size {
   claim every later in clock..result { not @holds_back(later, measured) }
 
   band = @band else return @duration
-  rate = @rate else return @duration
+  :rate(rate) = @pace else return @duration
   is_rising = @target > @from
   if @side == if is_rising { :above } else { :below } { return @duration }
   reach = band + if is_rising { measured - @from } else { @from - measured }
   if reach >= (@target - @from).abs() { return @duration }
   seconds_to_travel(reach + 0.01, rate)
+}
+
+// The time that counts toward its limit. A full ramp is never paused, and waits on every tick.
+pub fn Segment.waited(self, elapsed: Size, paused: Size) -> Size {
+  if @is_full() { elapsed } else { paused }
 }
 
 // Whether its limit allows a wait this long.

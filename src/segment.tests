@@ -45,3 +45,11 @@ test "a ramp only leaves the kiln behind on the side that it's moving away from"
   expect Segment.ramp(100, 0, 3600, 5, each(Side.either, Side.above)).runs_until(0, 100) == 6
   expect Segment.ramp(100, 0, 3600, 5, :below).runs_until(0, 100) == 100
 }
+
+test "a full ramp ends at its target or past it, in its own direction" {
+  rising = Segment.full_ramp(700, 804)
+  expect rising.has_arrived(each(804, 900)) and not rising.has_arrived(803.99)
+  falling = Segment.full_ramp(804, 482)
+  expect falling.has_arrived(each(482, 20)) and not falling.has_arrived(482.01)
+  expect falling.setpoint(0) == 482
+}

@@ -35,7 +35,9 @@ fn outcome(firing: Firing) -> Text {
   if firing.is_finished() {
     "total firing time: {ended}"
   } else if firing.times.last() is some(last) and last.ending is :gave_up {
-    "unfinished: segment {firing.times.size} gave up at {ended}, after waiting {time_text(last.paused)}"
+    waited =
+      firing.schedule.segments[firing.times.size - 1].waited(last.ended - last.began, last.paused)
+    "unfinished: segment {firing.times.size} gave up at {ended}, after waiting {time_text(waited)}"
   } else {
     "unfinished: segment {firing.times.size} needs a reading at {ended}, but {lack(firing)}"
   }
@@ -52,9 +54,10 @@ pub fn why_gave_up(number: Int, limit: Seconds) -> Text {
 }
 
 fn describe(segment: Segment) -> Text {
-  var plan = match segment.rate {
-    some(rate) => "ramp to {short(segment.target)} at {short(rate)}/h"
-    none => "soak at {short(segment.target)} for {units.duration_text(segment.duration)}"
+  var plan = match segment.pace {
+    :full => "ramp to {short(segment.target)} at full"
+    :rate(rate) => "ramp to {short(segment.target)} at {short(rate)}/h"
+    :soak => "soak at {short(segment.target)} for {units.duration_text(segment.duration)}"
   }
 
   if segment.band is some(band) { plan.add(" holdback {short(band)}") }

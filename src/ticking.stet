@@ -33,6 +33,13 @@ spec fn is_outside_band(segment: Segment, trace: Trace, row: Tick) -> Bool {
   }
 }
 
+// Whether the kiln is known to be at a full ramp's target or past it. This doesn't call
+// `has_arrived`.
+spec fn is_at_target(segment: Segment, trace: Trace, time: Size) -> Bool {
+  measured = trace.temperature_at(time) else return false
+  segment.from < segment.target <= measured or segment.from > segment.target >= measured
+}
+
 pub fn step_segment(segment: Segment, trace: Trace, tick: TickLength, began: Size) -> Stepped {
   proved require began <= course.latest_time and segment.duration <= max_seconds
   claim never panics
@@ -51,23 +58,44 @@ pub fn step_segment(segment: Segment, trace: Trace, tick: TickLength, began: Siz
       and min(segment.from, segment.target) <= row.setpoint <= max(segment.from, segment.target)
   }
 
-  // A segment finishes exactly when its full time has run, and doesn't run a tick more.
+  // A soak, or a ramp with a rate, finishes exactly when its full time has run, and doesn't run a
+  // tick more.
+  spec is_full = segment.pace is :full
   spec ran = result.ticks.count(row => not row.is_held) * tick
-  claim result.times.is_finished() == (ran >= segment.duration) and ran < segment.duration + tick
-  claim every row in result.ticks { row.clock < segment.duration }
+  claim is_full
+    or (result.times.is_finished() == (ran >= segment.duration) and ran < segment.duration + tick)
+  claim is_full or every row in result.ticks { row.clock < segment.duration }
+
+  // A full ramp aims at its target, and finishes at the first tick when the kiln is there.
+  spec ended = result.times.ended
+  claim if is_full {
+    every row in result.ticks {
+      row.setpoint == segment.target and not is_at_target(segment, trace, row.time)
+    }
+  }
+
+  claim if is_full and segment.from == segment.target {
+    result.times.is_finished() and result.ticks.is_empty()
+  } else if is_full {
+    result.times.is_finished() == is_at_target(segment, trace, ended)
+  }
+
+  // It never waits for longer than its limit.
+  spec waited = if is_full { result.ticks.size * tick } else { result.times.paused }
+  claim if segment.limit is some(limit) { waited <= limit }
 
   // It never goes on without a reading that it needs, and stops early for no other reason.
-  claim segment.band is none
+  spec needs_readings = is_full or segment.band is not none
+  claim not needs_readings
     or every row in result.ticks { trace.temperature_at(row.time) is not none }
-  spec ended = result.times.ended
   spec next = Tick { time: ended, clock: ran, setpoint: segment.setpoint(ran), is_held: true }
   claim match result.times.ending {
     :finished => true
-    :no_reading => segment.band is not none and trace.temperature_at(ended) is none
+    :no_reading => needs_readings and trace.temperature_at(ended) is none
     :gave_up => trace.temperature_at(ended) is not none
-      and is_outside_band(segment, trace, next)
+      and (is_full or is_outside_band(segment, trace, next))
       and segment.limit is some(limit)
-      and result.times.paused + tick > limit
+      and waited + tick > limit
   }
 
   // The reported times are those of the ticks.
@@ -84,10 +112,10 @@ pub fn step_segment(segment: Segment, trace: Trace, tick: TickLength, began: Siz
   var clock: Size = 0
   var paused: Size = 0
   var ending = Ending.finished
-  while clock < segment.duration {
+  while not segment.is_over(clock) {
     invariant time == began + ticks.size * tick
     invariant clock == ticks.count(row => not row.is_held) * tick
-      and clock < segment.duration + tick
+      and (segment.is_full() or clock < segment.duration + tick)
     invariant every way: Course {
       if way.is_of(segment, trace, tick, began) {
         way.clock_at(time) == clock and way.has_ticks(ticks, time)
@@ -98,14 +126,16 @@ pub fn step_segment(segment: Segment, trace: Trace, tick: TickLength, began: Siz
     decreases max(began, latest_release) + 2 * max_seconds - time
 
     var is_held = false
-    if segment.band is not none {
+    if segment.needs_readings() {
       measured = trace.temperature_at(time) else {
         ending = :no_reading
         break
       }
 
+      if segment.has_arrived(measured) { break }
       is_held = segment.holds_back(clock, measured)
-      if is_held and not segment.may_wait(paused + tick) {
+      is_waiting = is_held or segment.is_full()
+      if is_waiting and not segment.may_wait(segment.waited(time - began, paused) + tick) {
         ending = :gave_up
         break
       }

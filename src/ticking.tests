@@ -23,7 +23,7 @@ test "a soak that isn't a whole number of ticks is rounded up" {
   expect step_segment(Segment.soak(100, 61, none), Trace(max_seconds), 60, 0).times.ended == 120
 }
 
-test "only a segment with holdback needs the trace" {
+test "a soak or a ramp with a rate only needs the trace if it has holdback" {
   schedule = [Segment.ramp(0, 2, 3600, none), Segment.soak(2, 5, 1), Segment.soak(9, 5, none)]
   expect step(schedule_of(schedule), trace_of([(0, 2), (3, 2)]), 1).map(stepped => stepped.times)
     == [
@@ -33,8 +33,12 @@ test "only a segment with holdback needs the trace" {
 }
 
 test "a segment with nothing to do takes no ticks" {
-  stepped =
-    step_segment(each(Segment.soak(5, 0, 1), Segment.ramp(5, 5, 1, 1)), Trace(max_seconds), 1, 7)
+  stepped = step_segment(
+    each(Segment.soak(5, 0, 1), Segment.ramp(5, 5, 1, 1), Segment.full_ramp(5, 5, 0)),
+    Trace(max_seconds),
+    1,
+    7,
+  )
   expect stepped.ticks.is_empty()
   expect stepped.times == Times { began: 7, ended: 7, paused: 0, ending: :finished }
 }
@@ -53,4 +57,12 @@ test "a limit of 0s only stops a segment that would wait, and has a reading" {
   stepped =
     step_segment(Segment.soak(100, 1, 5, limit: 0), trace_of([(0, Degrees(measured))]), 1, began)
   expect stepped.times.ending == ending and stepped.times.paused == 0
+}
+
+test "a full ramp needs the reading that ends it, and may end just at its limit" {
+  ramp = Segment.full_ramp(20, 100, 20)
+  expect step_segment(ramp, trace_of([(0, 20), (19, 100)]), 10, 0).times
+    == Times { began: 0, ended: 20, paused: 0, ending: :no_reading }
+  expect step_segment(ramp, trace_of([(0, 20), (20, 100)]), 10, 0).times
+    == Times { began: 0, ended: 20, paused: 0, ending: :finished }
 }
