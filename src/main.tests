@@ -249,6 +249,91 @@ test "each segment may wait for just its own limit" with scenarios {
   })
 }
 
+test "a full ramp ends at the first tick when the kiln has reached its target" with scenarios {
+  stdout = """
+    seconds,segment,setpoint,measured,state
+    0,1,804.00,700.00,running
+    60,1,804.00,803.99,running
+    120,2,804.00,804.00,running
+    180,3,482.00,805.00,running
+    240,3,482.00,640.00,running
+    300,3,482.00,482.01,running
+    360,5,480.00,479.00,running
+    420,5,470.00,,running
+
+    segment    began    ended   paused  plan
+          1  0:00:00  0:02:00  0:00:00  ramp to 804 at full
+          2  0:02:00  0:03:00  0:00:00  soak at 804 for 1m
+          3  0:03:00  0:06:00  0:00:00  ramp to 482 at full limit 3m
+          4  0:06:00  0:06:00  0:00:00  ramp to 480 at full
+          5  0:06:00  0:08:00  0:00:00  ramp to 460 at 600/h
+          6  0:08:00  0:08:00  0:00:00  ramp to 460 at full
+    paused by holdback: 0:00:00
+    total firing time: 0:08:00
+
+    """
+  glass = """
+    start at 700
+    ramp to 804 at full
+    soak at 804 for 1m
+    ramp to 482 at full limit 3m
+    ramp to 480 at full
+    ramp to 460 at 600/h
+    ramp to 460 at full
+    """
+  with_tool(() => {
+    write_file("plan", glass)
+    write_file("log", "0,700\n60,803.99\n120,804\n180,805\n240,640\n300,482.01\n360,479\n")
+    expect run_command("run plan log --tick 1m") == CommandResult { stdout }
+    expect run_command("bench plan log --tick 1m").exit_code == 0
+  })
+}
+
+test "a full ramp gives up at its limit, even if the kiln got there between two ticks"
+    with scenarios {
+  stdout = """
+    seconds,segment,setpoint,measured,state
+    0,1,100.00,20.00,running
+    60,1,100.00,50.00,running
+
+    segment    began  ended   paused  plan
+          1  0:00:00      -  0:00:00  ramp to 100 at full limit 2m30s
+          2        -      -        -  soak at 100 for 1m
+    paused by holdback: 0:00:00
+    unfinished: segment 1 gave up at 0:02:00, after waiting 0:02:00
+
+    """
+  stderr = "kiln: segment 1 gave up, since it would have waited past its limit of 2m30s\n"
+  with_tool(() => {
+    write_file("plan", "start at 20\nramp to 100 at full limit 2m30s\nsoak at 100 for 1m\n")
+    write_file("log", "0,20\n60,50\n100,101\n120,99\n180,100\n")
+    expect run_command("run plan log --tick 1m") == CommandResult { exit_code: 1, stdout, stderr }
+  })
+}
+
+test "a dropout stops a full ramp, and is blamed before its limit" with scenarios {
+  stdout = """
+    seconds,segment,setpoint,measured,state
+    0,1,804.00,804.00,running
+    60,2,482.00,804.00,running
+    120,2,482.00,700.00,running
+
+    segment    began    ended   paused  plan
+          1  0:00:00  0:01:00  0:00:00  soak at 804 for 1m
+          2  0:01:00        -  0:00:00  ramp to 482 at full limit 2m
+    paused by holdback: 0:00:00
+    unfinished: segment 2 needs a reading at 0:03:00, but the trace has none between 0:02:00 and 0:20:00
+
+    """
+  stderr = "kiln: the trace has a gap of 18m during a full ramp; "
+    + "to trust a reading for longer than 15m, raise --max-gap\n"
+  with_tool(() => {
+    write_file("plan", "soak at 804 for 1m\nramp to 482 at full limit 2m\n")
+    write_file("log", "0,804\n60,804\n120,700\n1200,400\n")
+    expect run_command("run plan log --tick 1m") == CommandResult { exit_code: 1, stdout, stderr }
+  })
+}
+
 test "the model's trace can be run" with scenarios {
   with_tool(() => {
     modeled = run_command("model plan --tick 1m --room 10 --top 110 --time-constant 10m")
@@ -317,6 +402,19 @@ test "bad input is refused before anything is printed" with scenarios {
       result = run_command("run plan log --tick {tick}")
       expect result.exit_code == 2 and result.stderr.contains("--tick has to be whole seconds")
     }
+  })
+}
+
+test "a limit needs a wait, and a full ramp can't have holdback" with scenarios {
+  with_tool(() => {
+    line = each(
+      "soak at 100 for 30m limit 1h",
+      "ramp to 90 at 5/h below",
+      "ramp to 90 at full holdback 5",
+    )
+    write_file("plan", "start at 20\nramp to 100 at full limit 1h\n{line}\n")
+    result = run_command("run plan log")
+    expect result.exit_code == 2 and result.stdout == "" and result.stderr.contains("plan:3")
   })
 }
 
@@ -471,10 +569,11 @@ test "a reader that goes away ends the tool with 141" with scenarios {
 // Temperatures are in hundredths, and so close together that readings often meet a band's edge.
 type Hundredths = Int where -8 <= it <= 8
 type Count = Int where 1 <= it <= 9
+type Kind = soak | ramp | full
 type Only = below | above
 
 data Line {
-  is_soak: Bool,
+  kind: Kind,
   target: Hundredths,
   pace: Count,
   band: Count?,
@@ -485,6 +584,23 @@ data Line {
 fn Line.limit(self) -> Int? { @patience.map(n => (n - 1) * (n - 1)) }
 
 fn degrees(hundredths: Int) -> Text { "{units.Degrees.units(hundredths)}" }
+
+fn Line.written(self) -> Text {
+  var text = match @kind {
+    :soak => "soak at {degrees(@target)} for {@pace}s"
+    :ramp => "ramp to {degrees(@target)} at {@pace * 7}/h"
+    :full => "ramp to {degrees(@target)} at full"
+  }
+
+  if @kind is not :full {
+    band = @band else return text
+    text.add(" holdback {degrees(band)}")
+    if @only is some(side) { text.add(" {side.name}") }
+  }
+
+  if @limit() is some(limit) { text.add(" limit {limit}s") }
+  text
+}
 
 fn clock_text(seconds: Int) -> Text {
   "{seconds / 3600}:{(seconds % 3600 / 60).zero_pad(2)}:{(seconds % 60).zero_pad(2)}"
@@ -524,12 +640,25 @@ fn model_output(lines: [Line], readings: [(Int, Int)], tick: Int, max_gap: Int) 
     var ran = 0, paused = 0
     loop {
       moved = line.pace * 700 * ran / 3600
-      if line.is_soak and ran >= line.pace { break }
-      if not line.is_soak and moved >= (line.target - from).abs() { break }
-      setpoint = if line.is_soak { line.target } else { from + (line.target - from).sign() * moved }
+      direction = (line.target - from).sign()
+      if line.kind is :soak and ran >= line.pace { break }
+      if line.kind is :ramp and moved >= (line.target - from).abs() { break }
+      if line.kind is :full and direction == 0 { break }
+      setpoint = if line.kind is :ramp { from + direction * moved } else { line.target }
       measured = model_reading(readings, max_gap, now)
       var state = "running"
-      if line.band is some(band) {
+      if line.kind is :full {
+        temperature = measured else {
+          stopped_in = i + 1
+          break
+        }
+
+        if (temperature - line.target) * direction >= 0 { break }
+        if line.limit() is some(limit) and ran + tick > limit {
+          (stopped_in, gave_up_after) = (i + 1, ran)
+          break
+        }
+      } else if line.band is some(band) {
         temperature = measured else {
           stopped_in = i + 1
           break
@@ -574,22 +703,7 @@ fn expect_modeled_output(drawn: [Line], readings: [(Int, Int)], tick: Int, max_g
   has_limits = each(true, false)
   lines = drawn.map(line => if has_limits { line } else { Line { ..line, patience: none } })
   var text = "start at 0\n"
-  for line in lines {
-    text.add(
-      if line.is_soak {
-        "soak at {degrees(line.target)} for {line.pace}s"
-      } else {
-        "ramp to {degrees(line.target)} at {line.pace * 7}/h"
-      }
-    )
-    if line.band is some(band) {
-      text.add(" holdback {degrees(band)}")
-      if line.only is some(side) { text.add(" {side.name}") }
-      if line.limit() is some(limit) { text.add(" limit {limit}s") }
-    }
-
-    text.add("\n")
-  }
+  for line in lines { text.add("{line.written()}\n") }
 
   input = readings.map(((time, temperature)) => "{time},{degrees(temperature)}\n").join("")
   expected = model_output(lines, readings, tick, max_gap else default_gap)
