@@ -344,6 +344,27 @@ test "the model's trace can be run" with scenarios {
   })
 }
 
+test "the model's trace has the reading that ends its last full ramp" with scenarios {
+  stdout = "seconds,temperature\n0,20.00\n3600,325.25\n7200,562.99\n10800,748.13\n14400,800.00\n"
+    + "18000,800.00\n21600,627.46\n25200,493.09\n28800,482.00\n"
+  with_tool(() => {
+    write_file(
+      "plan",
+      "start at 20\nramp to 800 at full\nsoak at 800 for 1h\nramp to 482 at full\n",
+    )
+    expect run_command("model plan --tick 1h") == CommandResult { stdout }
+  })
+}
+
+test "the model's trace has the reading that makes a segment give up" with scenarios {
+  stdout = "seconds,temperature\n0,20.00\n3600,325.25\n7200,562.99\n"
+  stderr = "kiln: segment 1 gave up, since it would have waited past its limit of 2h30m\n"
+  with_tool(() => {
+    write_file("plan", "start at 20\nramp to 1500 at full limit 2h30m\n")
+    expect run_command("model plan --tick 1h") == CommandResult { exit_code: 1, stdout, stderr }
+  })
+}
+
 test "a kiln that's too weak for the schedule is reported" with scenarios {
   with_tool(() => {
     result = run_command("model plan --top 40")

@@ -53,6 +53,7 @@ pub type Fire {
   clock: Size = 0,
   waited: Size = 0,  // In this segment.
   time: Size = 0,
+  arrived: Size? = none,  // When a full ramp last ended on a reading.
 }
 
 pub fn Kiln.light(self, tick: TickLength) -> Fire {
@@ -65,19 +66,39 @@ pub fn Fire.next_piece(edit self, schedule: Schedule, ticks: Size) -> Piece? {
   var piece = Piece { began: @time, runs: [] }
   until = @time + ticks * @tick
   while @time < until and @stall is none {
-    segment = schedule.segments.get(@segment) else break
-    if @clock >= segment.duration {
-      @segment += 1
-      @clock = 0
-      @waited = 0
+    segment = schedule.segments.get(@segment) else {
+      // No tick has the reading that ended the last full ramp, but `run` needs it.
+      if @arrived == @time {
+        add_run(edit piece.runs, Steady { temperature: reading_of(@hundredths), ticks: 1 })
+        @time += @tick
+      }
+
+      break
+    }
+
+    if segment.is_over(@clock) {
+      @end_segment()
     } else if @time > units.max_seconds {
       @stall = :too_long
+    } else if segment.has_arrived(reading_of(@hundredths)) {
+      @arrived = @time
+      @end_segment()
     } else {
       @follow(segment, min(until, units.max_seconds + 1), edit piece.runs)
     }
   }
 
   if piece.runs.is_empty() { none } else { piece }
+}
+
+fn Fire.end_segment(edit self) {
+  @segment += 1
+  @clock = 0
+  @waited = 0
+}
+
+inline fn reading_of(hundredths: F64) -> Temperature {
+  Degrees.units(hundredths.round().to_int() else panic("it's between room and top"))
 }
 
 // Why the segment can't wait for this setpoint a tick longer, if it can't.
@@ -87,7 +108,7 @@ inline fn Fire.stall_at(self, segment: Segment, clock: Size, setpoint: Temperatu
   }
 
   nearest = setpoint.clamp(@kiln.room, @kiln.top)
-  if segment.holds_back(clock, nearest) {
+  if segment.waits_for(clock, nearest) {
     :out_of_reach(@segment + 1, setpoint, nearest)
   } else {
     none
@@ -99,11 +120,12 @@ simd fn Fire.follow(edit self, segment: Segment, until: Size, edit runs: List<St
   room = F64(@kiln.room.units)
   top = F64(@kiln.top.units)
   var hundredths = @hundredths, clock = @clock, time = @time
-  while clock < segment.duration and time < until {
-    measured = Degrees.units(hundredths.round().to_int() else panic("it's between room and top"))
+  while not segment.is_over(clock) and time < until {
+    measured = reading_of(hundredths)
+    if segment.has_arrived(measured) { break }
     setpoint = segment.setpoint(clock)
-    is_held = segment.holds_back(clock, measured)
-    if is_held and @stall_at(segment, clock, setpoint) is some(stall) {
+    is_waiting = segment.waits_for(clock, measured)
+    if is_waiting and @stall_at(segment, clock, setpoint) is some(stall) {
       add_run(edit runs, Steady { temperature: measured, ticks: 1 })
       @stall = stall
       break
@@ -116,15 +138,15 @@ simd fn Fire.follow(edit self, segment: Segment, until: Size, edit runs: List<St
     // If a tick changes nothing, then nor will the next, until the setpoint moves.
     var ticks: Size = 1
     if next == hundredths {
-      steady = if is_held { until - time } else { segment.steady_until(clock) - clock }
+      steady = if is_waiting { until - time } else { segment.steady_until(clock) - clock }
       ticks = units.ticks_in(min(steady, until - time), @tick)
-      if is_held { ticks = segment.ticks_allowed(ticks, @tick, @waited) }
+      if is_waiting { ticks = segment.ticks_allowed(ticks, @tick, @waited) }
     }
 
     add_run(edit runs, Steady { temperature: measured, ticks })
     hundredths = next
     time += ticks * @tick
-    if is_held { @waited += ticks * @tick } else { clock += ticks * @tick }
+    if is_waiting { @waited += ticks * @tick } else { clock += ticks * @tick }
   }
 
   (@hundredths, @clock, @time) = (hundredths, clock, time)

@@ -17,21 +17,29 @@ fn Kiln.plain_fire<E>(
   decay = (-F64(tick) / @time_constant.float_seconds()).exp()
   room = F64(@room.units)
   top = F64(@top.units)
-  var hundredths = room, time = 0
+  var hundredths = room, time = 0, recorded: Int? = none
   for i, segment in schedule.segments {
     var clock: Size = 0, waited = 0
-    while clock < segment.duration {
+    is_full = segment.pace is :full
+    while if is_full { segment.from != segment.target } else { clock < segment.duration } {
       now = Seconds.of(time) else return :too_long
       measured = Degrees.units(hundredths.round().to_int() else panic("it's between room and top"))
-      record(now, measured)
+      if recorded != time { record(now, measured) }
+      recorded = time
+
+      is_rising = segment.target > segment.from
+      if is_full
+          and if is_rising { measured >= segment.target } else { measured <= segment.target } {
+        break
+      }
 
       setpoint = segment.setpoint(clock)
-      if segment.holds_back(clock, measured) {
+      if is_full or segment.holds_back(clock, measured) {
         nearest = setpoint.clamp(@room, @top)
         waited += tick
         if segment.limit is some(limit) {
           if waited > limit { return :gave_up(i + 1, limit) }
-        } else if segment.holds_back(clock, nearest) {
+        } else if if is_full { nearest != setpoint } else { segment.holds_back(clock, nearest) } {
           return :out_of_reach(i + 1, setpoint, nearest)
         }
       } else {
@@ -76,29 +84,50 @@ fn expect_plain_trace(kiln: Kiln, segments: [Segment], tick: TickLength, piece_t
   expect trace.readings == plain.readings and stall == plain_stall
 }
 
-// Targets go a little past what the kiln can reach, and ramps are both too slow and too fast for
-// it.
-test "skipping steady ticks gives the plain model's trace" (seed: u32) {
-  var rng = random.new(seed), segments = List<Segment>(), from: Temperature = 0
+// Targets go a little past what a kiln from -1 to 1 can reach, and ramps are both too slow and too
+// fast for it.
+fn drawn_segments(edit rng: random.Rng) -> List<Segment> {
+  var segments = List<Segment>(), from: Temperature = 0
   for _ in 0..rng.below(6) {
     target = Degrees.units(rng.below(220) - 110)
     band: Band? = if rng.below(3) == 0 { none } else { Degrees.units(rng.below(20)) }
     rate = Degrees.units(300 + rng.below(1 << rng.below(17)))
     side = Side.all[rng.below(3)]
     limit: Seconds? = if rng.below(3) == 0 { rng.below(1 << rng.below(14)) } else { none }
-    is_soak = rng.below(2) == 0
-    segments.push(
-      if is_soak {
-        Segment.soak(target, rng.below(900), band, side, limit)
-      } else {
-        Segment.ramp(from, target, rate, band, side, limit)
-      }
-    )
+    segments.push(match rng.below(3) {
+      0 => Segment.soak(target, rng.below(900), band, side, limit)
+      1 => Segment.ramp(from, target, rate, band, side, limit)
+      else => Segment.full_ramp(from, target, limit)
+    })
+
     from = target
   }
 
-  kiln = Kiln { room: -1, top: 1, time_constant: 1s * (1 + rng.below(1 << rng.below(9))) }
+  segments
+}
+
+fn drawn_kiln(edit rng: random.Rng) -> Kiln {
+  Kiln { room: -1, top: 1, time_constant: 1s * (1 + rng.below(1 << rng.below(9))) }
+}
+
+test "skipping steady ticks gives the plain model's trace" (seed: u32) {
+  var rng = random.new(seed)
+  segments = drawn_segments(edit rng)
+  kiln = drawn_kiln(edit rng)
   expect_plain_trace(kiln, segments, [1, 1, 2, 7, 60][rng.below(5)], 1 + rng.below(300))
+}
+
+test "the simulator finishes or gives up on the model's trace just as the model did" (seed: u32) {
+  var rng = random.new(seed)
+  segments = drawn_segments(edit rng)
+  tick = [1, 2, 7, 60][rng.below(4)]
+  (trace, stall) = fired(drawn_kiln(edit rng), segments, tick)
+  firing = jumping.jump(schedule_of(segments), blocks.of_trace(trace), tick, trace.max_gap, false)
+  expect firing.is_finished() == (stall is none)
+  expect (firing.times.last()?.ending == :gave_up) == (stall is some(:gave_up(_, _)))
+  if stall is some(:gave_up(number, _)) {
+    expect firing.times.size == number and firing.ended() == trace.end() - 1
+  }
 }
 
 test "it stops at the same tick as the plain model when time runs out" {
@@ -137,6 +166,25 @@ test "with a limit, it waits for a band that's out of reach until it gives up" {
   (trace, stall) =
     fired(Kiln { time_constant: 1s }, [Segment.soak(1500, 60, 5, limit: 100_030)], 60)
   expect stall == :gave_up(1, 100_030) and trace.end() == 100_021
+}
+
+test "a full ramp can reach the kiln's top or the room's temperature, but nothing past them" {
+  expect fired(Kiln {}, [Segment.full_ramp(20, 1400), Segment.full_ramp(1400, 20)], 60).1 is none
+  expect fired(Kiln {}, [Segment.full_ramp(20, 1400.01)], 60).1 == :out_of_reach(1, 1400.01, 1400)
+  expect fired(Kiln {}, [Segment.full_ramp(500, 19.99)], 60).1 == :out_of_reach(1, 19.99, 20)
+  expect fired(Kiln {}, [Segment.full_ramp(0, 10), Segment.full_ramp(2000, 1500)], 60).1 is none
+}
+
+test "the reading that ends a full ramp is there once, whatever follows" {
+  next = each(
+    Segment.full_ramp(800, 800),
+    Segment.full_ramp(800, 900, 0),
+    Segment.full_ramp(800, 1500),
+    Segment.soak(800, 0, 1),
+    Segment.soak(800, 1, none),
+  )
+  (trace, _) = fired(Kiln {}, [Segment.full_ramp(20, 800), next], 3600, each(1, 4, 5))
+  expect trace.end() == 14_401 and trace.temperature_at(14_400) == 800
 }
 
 test "a firing can't outlast the longest trace" {

@@ -136,6 +136,11 @@ pub fn Segment.holds_back(self, clock: Size, measured: Temperature) -> Bool {
   }
 }
 
+// Whether a tick with the kiln at this temperature is spent waiting for it.
+pub fn Segment.waits_for(self, clock: Size, measured: Temperature) -> Bool {
+  if @is_full() { not @has_arrived(measured) } else { @holds_back(clock, measured) }
+}
+
 // For a kiln that's in the band now and stays at one temperature, returns the clock at which the
 // setpoint leaves it behind, or the segment's duration if it never does.
 pub fn Segment.runs_until(self, clock: Size, measured: Temperature) -> Size {
