@@ -217,7 +217,9 @@ inline fn Progress.cross(edit self, schedule: Schedule, span: Span, from: ProofO
     }
 
     var jump = jump_within(span, segment, @tick, @time, @clock) else return false
-    if jump.is_held or segment.is_full() {
+
+    // The limit is tested first, since noise at the band's edge makes `is_held` hard to predict.
+    if segment.limit is not none and (jump.is_held or segment.is_full()) {
       jump.ticks =
         segment.ticks_allowed(jump.ticks, @tick, segment.waited(@time - @began, @paused()))
       if jump.ticks == 0 {
