@@ -108,7 +108,7 @@ inline fn Fire.stall_at(self, segment: Segment, clock: Size, setpoint: Temperatu
   }
 
   nearest = setpoint.clamp(@kiln.room, @kiln.top)
-  if segment.waits_for(clock, nearest) {
+  if nearest != setpoint and segment.waits_for(clock, nearest) {
     :out_of_reach(@segment + 1, setpoint, nearest)
   } else {
     none
