@@ -39,17 +39,17 @@ spec fn Jump.is_decided(
   clock: Size,
 ) -> Bool {
   last = (@ticks - 1) * tick
+  if @ticks == 0 or time + last >= span.until { return false }
+  if segment.is_full() {
+    return not (@is_held or segment.has_arrived(span.lowest) or segment.has_arrived(span.highest))
+  }
+
   last_clock = if @is_held { clock } else { clock + last }
-  @ticks > 0
-    and time + last < span.until
-    and not segment.is_over(last_clock)
-    and not segment.has_arrived(span.lowest)
-    and not segment.has_arrived(span.highest)
-    and every later in clock..last_clock + 1 {
-      every measured in span.lowest.units..span.highest.units + 1 {
-        @is_held == segment.holds_back(later, units.Degrees.units(measured))
-      }
+  last_clock < segment.duration and every later in clock..last_clock + 1 {
+    every measured in span.lowest.units..span.highest.units + 1 {
+      @is_held == segment.holds_back(later, units.Degrees.units(measured))
     }
+  }
 }
 
 // Returns the ticks from `time` on that the span decides in the same way. Returns none if the first
@@ -169,14 +169,16 @@ fn Progress.end_segment(edit self) {
 
 // Ends the segment if its time has run, and jumps across any that follow and need no reading.
 fn Progress.settle(edit self, schedule: Schedule) {
-  proved require @is_sound(schedule) and (@time == @began or @has_holdback(schedule))
+  proved require @is_sound(schedule) and (@time == @began or @needs_readings(schedule))
+  proved require not @has_given_up
   claim never panics
   claim terminates
   claim @is_sound(schedule) and @has_reached(schedule, old @time)
+  claim @time >= old @time and @times.size >= old @times.size
 
   for at, segment in schedule.segments[@times.size..] {
     invariant @times.size == old @times.size + at and @time >= old @time
-    invariant @is_sound(schedule) and (@time == @began or @has_holdback(schedule))
+    invariant @is_sound(schedule) and (@time == @began or @needs_readings(schedule))
 
     spec before = self
     proof what_is_known(self, schedule)
@@ -204,7 +206,7 @@ inline fn Progress.cross(edit self, schedule: Schedule, span: Span, from: ProofO
 
   while @time < span.until {
     invariant @is_sound(schedule) and @has_reached(schedule, from)
-    decreases max(span.until - @time, 0)
+    decreases max(span.until - @time, 0) + schedule.segments.size - @times.size
 
     segment = @current_segment(schedule) else break
     spec before = self
@@ -224,6 +226,7 @@ inline fn Progress.cross(edit self, schedule: Schedule, span: Span, from: ProofO
         segment.ticks_allowed(jump.ticks, @tick, segment.waited(@time - @began, @paused()))
       if jump.ticks == 0 {
         @has_given_up = true
+        proof giving_up(before, self, schedule)
         break
       }
     }

@@ -171,8 +171,9 @@ pub fn Segment.may_wait(self, seconds: Int) -> Bool {
 // Returns how many of these ticks of waiting its limit allows, if it has already waited for a time.
 pub inline fn Segment.ticks_allowed(self, ticks: Size, tick: TickLength, waited: Size) -> Size {
   require @may_wait(waited)
-  claim result <= ticks and @may_wait(waited + result * tick)
-  claim result == ticks or not @may_wait(waited + (result + 1) * tick)
+  claim result <= ticks
+  claim if @limit is some(limit) { waited + result * tick <= limit }
+  claim result == ticks or (@limit is some(limit) and waited + (result + 1) * tick > limit)
 
   limit = @limit else return ticks
   if waited + ticks * tick <= limit { ticks } else { (limit - waited) / tick }

@@ -122,7 +122,8 @@ pub fn step_segment(segment: Segment, trace: Trace, tick: TickLength, began: Siz
       }
     }
 
-    invariant time == began + clock + paused and time <= max(began, latest_release) + clock
+    invariant time == began + clock + paused
+      and time <= max(began, latest_release) + if segment.is_full() { 0 } else { clock }
     decreases max(began, latest_release) + 2 * max_seconds - time
 
     var is_held = false

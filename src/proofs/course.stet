@@ -54,7 +54,8 @@ proof fn the_same_segments(setup: Setup, times: [Times], run: [Stepped], count: 
   }
 }
 
-// A clock that's known is known on a tick, and not far past the segment's end or the log's.
+// A clock that's known is known on a tick, and not far past the segment's end or the log's. The
+// wait so far is within the limit.
 pub proof fn limits_of_a_clock(course: Course, time: Int) {
   require course.clock_at(time) is not none
   decreases max(time - course.began, 0)
@@ -62,11 +63,14 @@ pub proof fn limits_of_a_clock(course: Course, time: Int) {
   spec clock = course.clock_at(time) else 0
   claim time >= course.began and (course.began % course.tick != 0 or time % course.tick == 0)
   claim clock == 0
+    or course.segment.is_full()
     or (course.segment.duration > 0 and clock < course.segment.duration + course.tick)
-  claim if course.segment.band is none {
-    clock == time - course.began
-  } else {
-    time == course.began or time < end_of(course.log) + course.tick
+  claim course.segment.band is not none or clock == time - course.began
+  claim not course.segment.needs_readings()
+    or time == course.began
+    or time < end_of(course.log) + course.tick
+  claim if course.segment.limit is some(limit) {
+    (if course.segment.is_full() { clock } else { time - course.began - clock }) <= limit
   }
 
   if time > course.began { limits_of_a_clock(course, time - course.tick) }
@@ -156,6 +160,10 @@ pub proof fn a_longer_log(course: Course, log: [Entry], until: Int) {
   decreases max(until - course.began, 0)
 
   claim longer.clock_at(until) == course.clock_at(until)
+  claim if course.clock_at(until) is some(clock) and course.ending(until, clock) != :no_reading {
+    longer.ending(until, clock) == course.ending(until, clock)
+  }
+
   claim every time in course.began..until {
     longer.clock_at(time) == course.clock_at(time)
       and if course.clock_at(time) is some(clock) {

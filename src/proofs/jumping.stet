@@ -38,19 +38,23 @@ spec fn Progress.is_sound(self, schedule: Schedule) -> Bool {
 
   if not is_past(@setup(schedule), @times, @keeps_pauses, @pauses) { return false }
   if @keeps_pauses and not are_tidy(@pauses, @tick, @time) { return false }
-  if @times.size == schedule.segments.size { return @time == @began and @clock == 0 }
+  if @times.size == schedule.segments.size {
+    return @time == @began and @clock == 0 and not @has_given_up
+  }
+
   @course(schedule).clock_at(@time) == @clock
+    and (not @has_given_up or @course(schedule).ending(@time, @clock) == :gave_up)
     and (not @keeps_pauses or @course(schedule).has_pauses(@pauses, @began, @time))
 }
 
-spec fn Progress.has_holdback(self, schedule: Schedule) -> Bool {
-  schedule.segments.get(@times.size) is some(segment) and segment.band is not none
+spec fn Progress.needs_readings(self, schedule: Schedule) -> Bool {
+  schedule.segments.get(@times.size) is some(segment) and segment.needs_readings()
 }
 
-// Whether it has finished, or else has got to `time` and needs a reading to go on.
+// Whether it has finished or given up, or else has got to `time` and needs a reading to go on.
 spec fn Progress.has_reached(self, schedule: Schedule, time: Int) -> Bool {
   segment = schedule.segments.get(@times.size) else return true
-  @time >= time and segment.band is not none and @clock < segment.duration
+  @has_given_up or (@time >= time and segment.needs_readings() and not segment.is_over(@clock))
 }
 
 // If there's a dropout, it has to be one of the log's, and a tick that needs a reading falls in it.
@@ -62,6 +66,7 @@ spec fn Progress.has_reached_or_stopped(
 ) -> Bool {
   gap = stop else return @has_reached(schedule, time)
   @times.size < schedule.segments.size
+    and not @has_given_up
     and @has_reached(schedule, gap.before + 1)
     and @time < gap.after
     and logged.is_dropout(@log, @max_gap, gap.before, gap.after)
@@ -95,6 +100,7 @@ proof fn what_is_known(progress: Progress, schedule: Schedule) {
     progress.time <= course.latest_time
       and progress.time % progress.tick == 0
       and segment.duration <= max_seconds
+      and segment.may_wait(segment.waited(progress.time - progress.began, progress.paused()))
   }
 
   if progress.times.size < schedule.segments.size {
@@ -104,6 +110,7 @@ proof fn what_is_known(progress: Progress, schedule: Schedule) {
       progress.times.size,
       progress.time,
     )
+    course.limits_of_a_clock(progress.course(schedule), progress.time)
   }
 }
 
@@ -115,6 +122,7 @@ spec fn Progress.goes_on_from(self, before: Progress) -> Bool {
     and @log == before.log
     and @times == before.times
     and @began == before.began
+    and not @has_given_up
     and @time >= before.time
     and (not @keeps_pauses or every time in 0..before.time {
       is_paused(@pauses, time) == is_paused(before.pauses, time)
@@ -148,7 +156,7 @@ proof fn running_freely(before: Progress, after: Progress, schedule: Schedule) {
 
   spec segment = schedule.segments[before.times.size]
 
-  require segment.band is none and before.time == before.began
+  require not segment.needs_readings() and before.time == before.began and not before.has_given_up
   require after == Progress { ..before, time: after.time, clock: after.clock }
   require after.clock % before.tick == 0 and after.clock < segment.duration + before.tick
   require after.time == before.time + after.clock
@@ -165,7 +173,7 @@ proof fn jumping_a_span(
   span: Span,
   jump: Jump,
 ) {
-  require before.is_sound(schedule) and before.has_holdback(schedule)
+  require before.is_sound(schedule) and before.needs_readings(schedule)
   require span.is_true(before.log, before.max_gap, before.time)
   require jump.is_decided(
     span,
@@ -175,6 +183,14 @@ proof fn jumping_a_span(
     before.clock,
   )
   require after.has_jumped(before, jump.ticks, jump.is_held)
+
+  spec segment = schedule.segments[before.times.size]
+
+  require not segment.is_over(before.clock)
+  require segment.may_wait(
+    after.time - after.began - if segment.is_full() { 0 } else { after.clock }
+  )
+
   claim after.is_sound(schedule)
 
   way = before.course(schedule)
@@ -189,6 +205,13 @@ proof fn jumping_a_span(
 
   course.steady_ticks(way, before.time, before.clock, jump.ticks, jump.is_held)
   going_on(before, after, schedule)
+}
+
+proof fn giving_up(before: Progress, after: Progress, schedule: Schedule) {
+  require before.is_sound(schedule) and before.times.size < schedule.segments.size
+  require before.course(schedule).ending(before.time, before.clock) == :gave_up
+  require after == Progress { ..before, has_given_up: true }
+  claim after.is_sound(schedule)
 }
 
 // Whether `times` is the list so far, and then the current segment's.
@@ -217,7 +240,7 @@ proof fn closing(progress: Progress, schedule: Schedule, times: [Times], ending:
 
 proof fn ending_a_segment(before: Progress, after: Progress, schedule: Schedule) {
   require before.is_sound(schedule) and before.times.size < schedule.segments.size
-  require before.clock >= schedule.segments[before.times.size].duration
+  require before.course(schedule).ending(before.time, before.clock) == :finished
   require before.closes_with(after.times, :finished)
   require after == Progress { ..before, times: after.times, began: before.time, clock: 0 }
   claim after.is_sound(schedule)
@@ -229,7 +252,7 @@ proof fn finishing(progress: Progress, schedule: Schedule, times: [Times], stop:
   require progress.is_sound(schedule)
     and progress.has_reached_or_stopped(schedule, end_of(progress.log), stop)
   require if progress.times.size < schedule.segments.size {
-    progress.closes_with(times, :no_reading)
+    progress.closes_with(times, if progress.has_given_up { :gave_up } else { :no_reading })
   } else {
     times == progress.times
   }
@@ -237,9 +260,10 @@ proof fn finishing(progress: Progress, schedule: Schedule, times: [Times], stop:
   claim is_firing(progress.setup(schedule), times, progress.keeps_pauses, progress.pauses)
   claim is_reason(progress.log, progress.max_gap, times, stop)
 
-  // A segment that's under way needs a reading that the log lacks, so its course ends here.
+  // A segment that's under way has given up, or needs a reading that the log lacks, so its course
+  // ends here.
   if progress.times.size < schedule.segments.size {
-    closing(progress, schedule, times, :no_reading)
+    closing(progress, schedule, times, times[progress.times.size].ending)
   }
 }
 
