@@ -72,15 +72,16 @@ pub proof fn jumping_equals_ticking(firing: Firing, trace: Trace) {
   course.stepping_fits(firing.schedule, trace, firing.setup(), firing.times)
 }
 
-// No segment with holdback has a tick between two readings that are too far apart. A firing is only
-// finished once its ticks have given each segment its full time, so none of that was in a dropout.
-// This is worded from the readings' times, and on purpose doesn't call `measured_at`.
+// No full ramp or segment with holdback has a tick between two readings that are too far apart. A
+// firing is only finished once its ticks have given each segment its full time, so none of that was
+// in a dropout. This is worded from the readings' times, and on purpose doesn't call `measured_at`.
 pub proof fn holdback_has_no_tick_in_a_dropout(firing: Firing, index: Int, next: Int, time: Int) {
   require logged.is_rising(firing.log) and 0 < next < firing.log.size
   require firing.log[next].time - firing.log[next - 1].time > firing.max_gap
   require firing.log[next - 1].time < time < firing.log[next].time and time % firing.tick == 0
   require 0 <= index < min(firing.times.size, firing.schedule.segments.size)
   require firing.schedule.segments[index].band is not none
+    or firing.schedule.segments[index].pace is :full
   claim time < firing.times[index].began or time >= firing.times[index].ended
 
   firing_basics(firing)
@@ -89,6 +90,52 @@ pub proof fn holdback_has_no_tick_in_a_dropout(firing: Firing, index: Int, next:
   if times.began <= time < times.ended {
     course.an_earlier_tick(firing.course(index), time, times.ended)
   }
+}
+
+// A full ramp goes on only while the kiln is short of its target, and finishes just when it's
+// there.
+pub proof fn a_full_ramp_ends_at_its_target(firing: Firing, index: Int, time: Int) {
+  require 0 <= index < min(firing.times.size, firing.schedule.segments.size)
+
+  spec ramp = firing.schedule.segments[index]
+  spec times = firing.times[index]
+
+  require ramp.pace is :full and time % firing.tick == 0
+
+  claim if times.began <= time < times.ended { not firing.is_at_target(ramp, time) }
+  claim if ramp.from == ramp.target {
+    times.ending is :finished and times.ended == times.began
+  } else {
+    (times.ending is :finished) == firing.is_at_target(ramp, times.ended)
+  }
+
+  claim times.paused == 0
+
+  firing_basics(firing)
+  course.limits_of_a_clock(firing.course(index), times.ended)
+  if times.began <= time < times.ended {
+    course.an_earlier_tick(firing.course(index), time, times.ended)
+  }
+}
+
+// No segment waits past its limit. One gives up only if its limit has no room for another tick, and
+// the firing then goes no further and isn't finished.
+pub proof fn no_wait_is_past_its_limit(firing: Firing, index: Int) {
+  require 0 <= index < min(firing.times.size, firing.schedule.segments.size)
+
+  spec segment = firing.schedule.segments[index]
+  spec times = firing.times[index]
+  spec wait = if segment.pace is :full { times.ended - times.began } else { times.paused }
+  claim if segment.limit is some(limit) { wait <= limit }
+  claim if times.ending is :gave_up {
+    segment.limit is some(limit)
+      and wait + firing.tick > limit
+      and index == firing.times.size - 1
+      and not firing.is_finished()
+  }
+
+  firing_basics(firing)
+  course.limits_of_a_clock(firing.course(index), times.ended)
 }
 
 // What a replay needs to know.
