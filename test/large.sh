@@ -80,6 +80,34 @@ expect_last_line \
 expect_exit 0 "$PROGRAM" run lax gaps.csv --max-gap 901s
 expect_last_line 'total firing time: 250:00:00'
 
+# The longest waits, which are skipped too.
+printf 'start at 0\nramp to 100 at full limit 10000000000s\n' > full
+"$PROGRAM" run full slow.csv --summary --max-gap 10000000000s > out
+expect_last_line 'total firing time: 2777777:46:40'
+for wait in 'ramp to 100 at full' 'soak at 100 for 1s holdback 0 below'; do
+  printf 'start at 0\n%s limit 9999999999s\n' "$wait" > impatient
+  expect_exit 1 "$PROGRAM" run impatient slow.csv --summary --max-gap 10000000000s
+  expect_last_line 'unfinished: segment 1 gave up at 2777777:46:39, after waiting 2777777:46:39'
+done
+
+# A limit that's used up a tick at a time, and many full ramps that take a tick each.
+printf 'soak at 100 for 1000000s holdback 1 below limit 999999s\n' > impatient
+expect_exit 1 "$PROGRAM" run impatient noisy.csv
+expect_last_line 'unfinished: segment 1 gave up at 555:33:18, after waiting 277:46:39'
+[ "$(grep -c ',held$' out)" = 999999 ]
+awk 'BEGIN {
+  print "start at 90"
+  for (i = 0; i < 200000; i++) print "ramp to " (i % 2 ? 90 : 100) " at full"
+}' > many
+"$PROGRAM" run many noisy.csv --summary > out
+expect_last_line 'total firing time: 55:33:20'
+
+# The model's trace is just enough for a slow kiln's full ramps.
+printf 'start at 20\nramp to 850 at full\nramp to 482 at full\n' > glass
+"$PROGRAM" model glass --time-constant 300h > glass.csv
+"$PROGRAM" run glass glass.csv > out
+[ "$(grep -c ',running$' out)" = $(($(wc -l < glass.csv) - 2)) ]
+
 # A mistake far into a log has its own line's number, and nothing is printed.
 sed '900000s/^8/7/' log.csv > bad.csv
 expect_exit 2 "$PROGRAM" run casting bad.csv
