@@ -343,8 +343,6 @@ pub fn to_trace(blocks: [Block], max_gap: MaxGap) -> Trace {
 
   var trace = Trace(max_gap), readings = Readings {}
   for at, block in blocks {
-    invariant trace.follows(log_of(blocks[..at]))
-
     block.unpack(edit readings)
     for i in 0..readings.count {
       invariant trace.follows(log_of(blocks[..at]) + block.log[..i])

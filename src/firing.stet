@@ -134,7 +134,6 @@ pub proof fn no_wait_is_past_its_limit(firing: Firing, index: Int) {
       and not firing.is_finished()
   }
 
-  firing_basics(firing)
   course.limits_of_a_clock(firing.course(index), times.ended)
 }
 
@@ -153,7 +152,6 @@ pub proof fn firing_basics(firing: Firing) {
       and times.ended % firing.tick == 0
   }
 
-  unfold is_firing(firing.setup(), firing.times, firing.has_pauses, firing.pauses)
   prove every i, times in firing.times {
     times.ended <= course.latest_time and times.ended % firing.tick == 0
   } by {

@@ -178,6 +178,9 @@ fn Progress.settle(edit self, schedule: Schedule) {
 
   for at, segment in schedule.segments[@times.size..] {
     invariant @times.size == old @times.size + at and @time >= old @time
+
+    // Only a segment that needs readings can be partly done, so any other is crossed from its
+    // start.
     invariant @is_sound(schedule) and (@time == @began or @needs_readings(schedule))
 
     spec before = self

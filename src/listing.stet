@@ -174,7 +174,6 @@ fn Writer.add_stretch(
 
   if @segment != stretch.segment {
     number = stretch.segment + 1
-    proof if number < 1000 { cells.a_short_number(number) }
     @segment = stretch.segment
     @segment_cell = if number < 1000 { u32(cells.of_text("{number},")) } else { none }
   }

@@ -230,7 +230,6 @@ simd fn Column.fill_window(edit self, from: Size, log: ProofOnly<List<Entry>>) {
   claim terminates
   claim @is_ready(log, from) and from < @window_until
 
-  proof unfold are_keys(@reading_keys, @readings, @palette, @width)
   var time = from, count: Size = 0, index = @window_index
   (tick, has_dropout) = (@tick, @has_dropout)
   loop {

@@ -15,8 +15,6 @@ proof fn padding_three_digits(number: Int) {
 pub proof fn splitting_a_time(time: Int) {
   require time >= 1000
   claim signed_decimal(time) == signed_decimal(time / 1000) + three_digits(time % 1000)
-
-  last_digit(time / 10)
 }
 
 proof fn last_digit(number: Int) {
@@ -32,7 +30,6 @@ pub proof fn a_short_number(number: Int) {
   claim 1 <= text.size <= 8 and text[text.size - 1] != 0
   claim number >= 1000 or text.size <= 3
 
-  last_digit(number / 10)
   last_digit(number / 1000)
 }
 

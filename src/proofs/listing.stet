@@ -224,7 +224,6 @@ proof fn shared_cells(
     shared_cells(stretch, segment, log, done, shared, column, keys[..last])
     then = time + last * tick
     cell = column.palette[keys[last]]
-    unfold shows(cell, column.width, measured_at(log, column.max_gap, then))
     cells_of_a_row(
       shared,
       cell,
@@ -256,9 +255,7 @@ proof fn cells_of_a_row(
   claim row_of_cells(shared, time % 1000, cell)
     == row_text(segment, time, setpoint, measured, is_held)
 
-  one_spelling(shared.segment, signed_decimal(segment + 1) + ",")
   one_spelling(shared.setpoint, temperature_text(setpoint) + ",")
-  one_spelling(shared.state, state)
   cells.splitting_a_time(time)
 }
 
@@ -275,11 +272,6 @@ proof fn after_four_bytes(cell: u32) {
   } by bits
 }
 
-proof fn a_stored_cell(bytes: [u8], at: Int, cell: u64) {
-  require has_cell(bytes, at, cell)
-  claim bytes[..at + cells.width(cell)] == bytes[..at] + text_of(cell)
-}
-
 proof fn a_stored_row(bytes: [u8], at: Int, shared: Shared, second: Int, measured: u64) {
   spec ending_at = at + cells.width(shared.thousands)
   spec setpoint_at = ending_at + 4 + cells.width(shared.segment)
@@ -294,6 +286,4 @@ proof fn a_stored_row(bytes: [u8], at: Int, shared: Shared, second: Int, measure
 
   claim bytes[..state_at + cells.width(shared.state)]
     == bytes[..at] + row_of_cells(shared, second, measured)
-
-  a_stored_cell(bytes, ending_at, time_endings.cells[second])
 }
