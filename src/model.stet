@@ -102,9 +102,15 @@ inline fn reading_of(hundredths: F64) -> Temperature {
 }
 
 // Why the segment can't wait for this setpoint a tick longer, if it can't.
-inline fn Fire.stall_at(self, segment: Segment, clock: Size, setpoint: Temperature) -> Stall? {
+inline fn Fire.stall_at(
+  self,
+  segment: Segment,
+  clock: Size,
+  waited: Size,
+  setpoint: Temperature,
+) -> Stall? {
   if segment.limit is some(limit) {
-    return if segment.may_wait(@waited + @tick) { none } else { :gave_up(@segment + 1, limit) }
+    return if segment.may_wait(waited + @tick) { none } else { :gave_up(@segment + 1, limit) }
   }
 
   nearest = setpoint.clamp(@kiln.room, @kiln.top)
@@ -117,15 +123,17 @@ inline fn Fire.stall_at(self, segment: Segment, clock: Size, setpoint: Temperatu
 
 // Goes on until the segment ends, the kiln stalls, or the time is `until`.
 simd fn Fire.follow(edit self, segment: Segment, until: Size, edit runs: List<Steady>) {
+  require not segment.is_over(@clock)
+
   room = F64(@kiln.room.units)
   top = F64(@kiln.top.units)
-  var hundredths = @hundredths, clock = @clock, time = @time
-  while not segment.is_over(clock) and time < until {
+  var hundredths = @hundredths, clock = @clock, waited = @waited, time = @time
+  while time < until {
     measured = reading_of(hundredths)
     if segment.has_arrived(measured) { break }
     setpoint = segment.setpoint(clock)
     is_waiting = segment.waits_for(clock, measured)
-    if is_waiting and @stall_at(segment, clock, setpoint) is some(stall) {
+    if is_waiting and @stall_at(segment, clock, waited, setpoint) is some(stall) {
       add_run(edit runs, Steady { temperature: measured, ticks: 1 })
       @stall = stall
       break
@@ -140,16 +148,21 @@ simd fn Fire.follow(edit self, segment: Segment, until: Size, edit runs: List<St
     if next == hundredths {
       steady = if is_waiting { until - time } else { segment.steady_until(clock) - clock }
       ticks = units.ticks_in(min(steady, until - time), @tick)
-      if is_waiting { ticks = segment.ticks_allowed(ticks, @tick, @waited) }
+      if is_waiting { ticks = segment.ticks_allowed(ticks, @tick, waited) }
     }
 
     add_run(edit runs, Steady { temperature: measured, ticks })
     hundredths = next
     time += ticks * @tick
-    if is_waiting { @waited += ticks * @tick } else { clock += ticks * @tick }
+    if is_waiting {
+      waited += ticks * @tick
+    } else {
+      clock += ticks * @tick
+      if clock >= segment.duration { break }
+    }
   }
 
-  (@hundredths, @clock, @time) = (hundredths, clock, time)
+  (@hundredths, @clock, @waited, @time) = (hundredths, clock, waited, time)
 }
 
 inline fn add_run(edit runs: List<Steady>, run: Steady) {
