@@ -334,6 +334,109 @@ test "a dropout stops a full ramp, and is blamed before its limit" with scenario
   })
 }
 
+test "the last good temperature stands in for lost ones" with scenarios {
+  stdout = """
+    seconds,segment,setpoint,measured,state
+    0,1,613.00,612.50,running
+    10,1,613.00,612.50,running
+    20,1,613.00,612.50,running
+    30,1,613.00,613.25,running
+
+    segment    began    ended   paused  plan
+          1  0:00:00  0:00:40  0:00:00  soak at 613 for 40s holdback 5
+    paused by holdback: 0:00:00
+    total firing time: 0:00:40
+
+    """
+  with_tool(() => {
+    write_file("plan", "soak at 613 for 40s holdback 5\n")
+    write_file("log", "seconds,temperature\n0,612.5\n10,nan\n20,\n30,613.25\n")
+    expect run_command("run plan log --tick 10s") == CommandResult { stdout }
+  })
+}
+
+test "holdback goes by the last good temperature" with scenarios {
+  stdout = """
+    seconds,segment,setpoint,measured,state
+    0,1,600.00,590.00,held
+    10,1,600.00,590.00,held
+    20,1,600.00,590.00,held
+    30,1,600.00,598.00,running
+    40,1,600.00,598.00,running
+    50,1,600.00,598.00,running
+
+    segment    began    ended   paused  plan
+          1  0:00:00  0:01:00  0:00:30  soak at 600 for 30s holdback 5
+    paused by holdback: 0:00:30
+    total firing time: 0:01:00
+
+    """
+  input = "0,590\r\n10, ERR \r\n20,Open # plug\r\n30,598\r\n40, \r\n50,NaN\r\n60,601\r\n"
+  with_tool(() => {
+    write_file("plan", "soak at 600 for 30s holdback 5\n")
+    expect run_command("run plan - --tick 10s", input: input) == CommandResult { stdout }
+    expect run_command("bench plan - --tick 10s", input: input).exit_code == 0
+  })
+}
+
+test "so does a full ramp" with scenarios {
+  stdout = """
+    seconds,segment,setpoint,measured,state
+    0,1,482.00,500.00,running
+    60,1,482.00,500.00,running
+    120,1,482.00,500.00,running
+    180,2,482.00,482.00,running
+    240,2,482.00,482.00,running
+
+    segment    began    ended   paused  plan
+          1  0:00:00  0:03:00  0:00:00  ramp to 482 at full
+          2  0:03:00  0:05:00  0:00:00  soak at 482 for 2m holdback 5
+    paused by holdback: 0:00:00
+    total firing time: 0:05:00
+
+    """
+  with_tool(() => {
+    write_file("plan", "start at 800\nramp to 482 at full\nsoak at 482 for 2m holdback 5\n")
+    write_file("log", "0,500\n60,\n120,nan\n180,482\n240,err\n300,481\n")
+    expect run_command("run plan log --tick 60s") == CommandResult { stdout }
+  })
+}
+
+test "so does a limit" with scenarios {
+  stdout = """
+    segment    began  ended   paused  plan
+          1  0:00:00      -  0:02:00  soak at 1222 for 10m holdback 3 below limit 2m
+    paused by holdback: 0:02:00
+    unfinished: segment 1 gave up at 0:03:00, after waiting 0:02:00
+
+    """
+  stderr = "kiln: segment 1 gave up, since it would have waited past its limit of 2m\n"
+  with_tool(() => {
+    write_file("plan", "soak at 1222 for 10m holdback 3 below limit 2m\n")
+    write_file("log", "0,1221\n60,1215\n120,open\n180,open\n240,1222\n")
+    expect run_command("run plan log --tick 60s --summary")
+      == CommandResult { exit_code: 1, stdout, stderr }
+  })
+}
+
+test "a thermocouple that's out for longer than --max-gap is a dropout" with scenarios {
+  stdout = """
+    segment    began  ended   paused  plan
+          1  0:00:00      -  0:00:00  soak at 482 for 2h holdback 5
+    paused by holdback: 0:00:00
+    unfinished: segment 1 needs a reading at 0:01:01, but the trace has none between 0:01:00 and 2:01:40
+
+    """
+  unplugged = List.filled_by(120, i => "{120 + 60 * i},open\n").join("")
+  with_tool(() => {
+    write_file("plan", "soak at 482 for 2h holdback 5\n")
+    write_file("log", "0,482\n60,482\n{unplugged}7300,300\n")
+    result = run_command("run plan log --summary")
+    expect result.stdout == stdout and result.exit_code == 1 and result.stderr.contains("--max-gap")
+    expect run_command("run plan log --summary --max-gap 2h40s").exit_code == 0
+  })
+}
+
 test "the model's trace can be run" with scenarios {
   with_tool(() => {
     modeled = run_command("model plan --tick 1m --room 10 --top 110 --time-constant 10m")
@@ -462,6 +565,22 @@ test "a bad line is refused even after a segment has given up" with scenarios {
     steady = List.filled_by(2000, i => "{i},50\n").join("")
     expect run_command("run plan - {each("", "-s")}", input: "{steady}0,21")
       == refusal("-:2001: each reading has to be later than the one before")
+  })
+}
+
+test "a log with lost temperatures is still refused for any other damage" with scenarios {
+  no_number = "expected a temperature within 1000000 of zero, with at most two decimals"
+  not_later = "each reading has to be later than the one before"
+  (text, message) = each(
+    ("seconds,temperature\n0,nan\n5,600\n10,600\n", "log:2: {no_number}"),
+    ("0,600\n5,nan\n8,nan\n7,600\n10,600\n", "log:4: {not_later}"),
+    ("0,600\n2,nan\n4,600\n4,\n10,600\n", "log:4: {not_later}"),
+    ("0,600\n5,err\n10,600\n15,error\n20,600\n", "log:4: {no_number}"),
+  )
+  with_tool(() => {
+    write_file("plan", "soak at 600 for 10s holdback 5\n")
+    write_file("log", text)
+    expect run_command("{each("run", "bench")} plan log") == refusal(message)
   })
 }
 

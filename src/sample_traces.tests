@@ -10,7 +10,7 @@ pub type Parsed = readings(List<Reading>) | bad_line(Int, Problem)
 pub const shortest_gap = 1
 
 pub fn plain_parse(text: [u8]) -> Parsed {
-  var trace = Trace(shortest_gap), is_first_row = true
+  var trace = Trace(shortest_gap), is_first_row = true, times = List<Seconds>()
   for index, line in (text.strip_prefix([0xef, 0xbb, 0xbf]) else text).lines() {
     (content, comment) = line.cut('#')
     if hides_a_line(comment else "") { return :bad_line(index + 1, :hidden_line) }
@@ -24,7 +24,7 @@ pub fn plain_parse(text: [u8]) -> Parsed {
       continue
     }
 
-    add_row(edit trace, row) catch problem { return :bad_line(index + 1, problem) }
+    add_row(edit trace, edit times, row) catch problem { return :bad_line(index + 1, problem) }
   }
 
   :readings(trace.readings)
@@ -40,18 +40,28 @@ fn is_in_another_unit(heading: [u8]) -> Bool {
     .any(unit => concat([" ", spaced, " "]).contains(" {unit} "))
 }
 
-fn add_row(edit trace: Trace, row: [u8]) {
+// `times` has the time of every row, with a temperature or without.
+fn add_row(edit trace: Trace, edit times: List<Seconds>, row: [u8]) {
   (first, some(second)) = row.cut(',') else fail Problem.bad_reading
   number = first.trim().parse_digits(10) else fail Problem.bad_time
   time = Seconds.of(number) else fail Problem.bad_time
   text = second.trim().utf8() else fail Problem.not_utf8
+  if times.last() is some(before) and time <= before and is_lost(text) { fail Problem.out_of_order }
+  if not times.is_empty() and is_lost(text) {
+    times.push(time)
+    return
+  }
+
   temperature = units.parse_temperature(text) else fail Problem.bad_temperature
-  if not trace.can_add(time) {
+  if not trace.can_add(time) or (times.last() is some(before) and time <= before) {
     fail if trace.readings.is_empty() { Problem.late_first_reading } else { Problem.out_of_order }
   }
 
+  times.push(time)
   trace.add(time, temperature)
 }
+
+fn is_lost(text: Str) -> Bool { text.lower_ascii() is "" | "nan" | "err" | "open" }
 
 fn pick<T: Copy>(edit rng: random.Rng, choices: [T]) -> T { choices[rng.below(choices.size)] }
 
@@ -69,8 +79,10 @@ const odd_lines: List<Text> = [
   "7",
 ]
 
+const lost_samples: List<Text> = ["", " ", "nan", "NaN", "err", "ERR", "open", " Open "]
+
 // A log as some logger would write it. Its numbers are near where they gain a digit, and about half
-// of the logs have something odd, which is usually a mistake.
+// of the logs have something odd, which is usually a mistake. Half lose temperatures now and then.
 pub fn any_log(seed: Int, max_lines: Size) -> List<u8> {
   var rng = random.new(seed), lines = List<Text>()
   ending = pick(edit rng, ["\n", "\n", "\n", "\r\n", "\r\n", "  # 1\n"])
@@ -83,6 +95,7 @@ pub fn any_log(seed: Int, max_lines: Size) -> List<u8> {
   var time = max(10.pow(rng.below(11)) - rng.below(2 * max_lines) * step, 1)
   if rng.below(2) == 0 { lines.push("seconds,temperature") }
   lines.push("0,20")
+  loses_one_in = pick(edit rng, [0, 0, 0, 2, 20, 100])
   for _ in 0..rng.below(max_lines) {
     hundredths = middle - 100 + rng.below(201)
     full = "{Degrees.units(hundredths)}"
@@ -93,7 +106,8 @@ pub fn any_log(seed: Int, max_lines: Size) -> List<u8> {
       else => full
     }
 
-    lines.push("{time}{comma}{measured}")
+    is_good = loses_one_in == 0 or rng.below(loses_one_in) > 0
+    lines.push("{time}{comma}{if is_good { measured } else { pick(edit rng, lost_samples) }}")
     time += step + rng.below(jitter)
   }
 

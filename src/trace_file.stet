@@ -2,7 +2,11 @@
 //
 //     seconds,temperature
 //     0,20.5
+//     30,nan
 //     60,22.25
+//
+// A row whose temperature is lost adds no reading. The one before it already stands until the next,
+// and repeating it would hide a dropout.
 import ./blocks { Block, Packer, Readings }
 import ./problem { Problem }
 import ./ragged_lines
@@ -13,6 +17,7 @@ import ./units { Seconds }
 pub type Parser {
   pub readonly lines: Size = 0,  // After a failure, this is the number of the bad line.
   packer: Packer = Packer(),
+  lost_at: Seconds? = none,  // The time of the latest row whose temperature was lost.
   is_first_row: Bool = true,
   is_whole_file: Bool = true,
 }
@@ -84,16 +89,27 @@ fn Parser.add_line(edit self, line: [u8]) {
   number = first.trim().parse_digits(10) else fail Problem.bad_time
   time = Seconds.of(number) else fail Problem.bad_time
   text = second.trim().utf8() else fail Problem.not_utf8
-  temperature = units.parse_temperature(text) else fail Problem.bad_temperature
+  temperature = units.parse_temperature(text)
+  if temperature is none and not (is_lost(text) and @packer.ended > 0) {
+    fail Problem.bad_temperature
+  }
+
   if not @can_add(time) {
     fail if @packer.ended == 0 { Problem.late_first_reading } else { Problem.out_of_order }
   }
 
-  @packer.add(time, temperature)
+  if temperature is some(good) { @packer.add(time, good) } else { @lost_at = time }
+}
+
+const lost_forms: List<Text> = ["", "nan", "err", "open"]
+
+fn is_lost(temperature: Str) -> Bool {
+  lost_forms.any(form => temperature.equals_no_case_ascii(form))
 }
 
 // A trace starts at second 0, and goes forward.
 fn Parser.can_add(self, time: Seconds) -> Bool {
+  if @lost_at is some(lost) and time <= lost { return false }
   if @is_whole_file and @packer.ended == 0 { time == 0 } else { time >= @packer.ended }
 }
 
@@ -103,13 +119,13 @@ pub fn Parser.take_blocks(edit self) -> List<Block> { @packer.take_blocks() }
 pub fn Parser.finish(take self) -> List<Block> { @packer.finish() }
 
 // Some lines from anywhere in a file, which were parsed without knowing what came before.
-pub type Piece { lines: Size, blocks: List<Block> }
+pub type Piece { lines: Size, lost_at: Seconds?, blocks: List<Block> }
 
-// Returns none if there's a header or a bad line.
+// Returns none if there's a header or a bad line, or if the first row's temperature is lost.
 pub fn parse_piece(text: [u8]) -> Piece? {
   var parser = Parser { is_first_row: false, is_whole_file: false }
   parser.add_lines(text) catch Problem(_) { return none }
-  Piece { lines: parser.lines, blocks: parser.finish() }
+  Piece { lines: parser.lines, lost_at: parser.lost_at, blocks: parser.finish() }
 }
 
 // Does what `add_lines` would with the piece's text, or else does nothing and returns false.
@@ -120,6 +136,7 @@ pub fn Parser.add_piece(edit self, take piece: Piece) -> Bool {
   }
 
   @lines += piece.lines
+  @lost_at = piece.lost_at else @lost_at
   for block in take piece.blocks { @packer.add_block(block) }
   true
 }

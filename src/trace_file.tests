@@ -24,6 +24,24 @@ expect parse("{each("h", "Time (min)", "elapsed_ms", "éHRS")},temp\n0,20") fail
 expect parse("5,20") fails :late_first_reading
 expect parse("0,20\n5,20\n{each(0, 4, 5)},21") fails :out_of_order
 
+test "a lost temperature may be in either case, with spaces and a comment" {
+  form = each("", "nan", "NaN", "err", "ERR", "open", "oPEn")
+  row = each("5,{form}", " 5 ,\t{form} \r", "5,{form}# plug", "5, {form}  # 21")
+  expect parse("0,20\n{row}\n6,{form}\n9,21").readings == trace_of([(0, 20), (9, 21)]).readings
+}
+
+test "nothing else is a lost temperature" {
+  text =
+    each("error", "na", "-nan", "n a n", "nan nan", "nan,", ",", "20nan", "-", ".", "inf", "\0")
+  expect parse("0,20\n5,{text}\n9,21") fails :bad_temperature
+}
+
+expect parse("time,probe\n0,{each("", "nan", "err", "open")}\n5,20") fails :bad_temperature
+expect parse("0,20\n{each("5", "nan", "5 nan")}") fails :bad_reading
+expect parse("0,20\n{each("", "nan", "1.5", "10000000001")},nan") fails :bad_time
+expect parse("0,20\n5,{each("", "nan")}\r9,21") fails :bad_temperature
+expect parse("0,20\n5,{each("20", "")}\n{each(0, 4, 5)},{each("21", "nan")}") fails :out_of_order
+
 fn parse_or_refuse(text: [u8]) -> Parsed {
   var parser = Parser()
   parser.add_lines(text) catch problem { return :bad_line(parser.lines, problem) }
@@ -42,5 +60,17 @@ test "so is one with a wrong byte anywhere in a line" {
   var text = concat(["0,20\n", lines.join("")])
   at = 5 + lines[..43].sum(line => line.size) + each(0..lines[43].size + lines[44].size)
   text[at] = each(u8('0'), '9', '/', ':', '.', ',', '-', ' ', '\n', 0xb5)
+  expect parse_or_refuse(text) == plain_parse(text)
+}
+
+test "so is one with a lost temperature anywhere among the lines that are scanned" {
+  ending = each("\n", "\r\n")
+  forms = each(["482.53"], ["482", "481"], ["482.53", "99.5", "7"])
+  var lines = List.filled_by(100, i => "{100 + i},{forms[i % forms.size]}{ending}")
+
+  // Its time may be that of the row before it, or the row after.
+  at = each(0, 1, 40, 41, 42, 43, 44, 99)
+  lines[at] = "{100 + at + each(-1, 0, 1)},{each("", "nan", "open", "nap")}{ending}"
+  text = concat(["0,20\n", lines.join("")])
   expect parse_or_refuse(text) == plain_parse(text)
 }

@@ -40,6 +40,17 @@ test "a header in minutes is refused on its own line, wherever a piece begins" {
   expect parse_file(text, each(1..24)) == :bad_line(4, :not_seconds)
 }
 
+test "a row with a lost temperature is checked like any other, wherever a piece begins" {
+  (text, number, problem) = each(
+    ("# Tuesday\n\ntime,probe\n0,nan\n5,20\n", 4, Problem.bad_temperature),
+    ("0,20\n2,21\n5,nan\n\n\n\n5,21\n", 7, Problem.out_of_order),
+    ("0,20\n2,21\n5,nan\n8,\n7,err\n9,21\n", 5, Problem.out_of_order),
+    ("0,20\n2,nan\n4,21\n4,\n9,21\n", 4, Problem.out_of_order),
+    ("0,20\n2,nan\ntime,probe\n", 3, Problem.bad_time),
+  )
+  expect parse_file(text + "\n".repeat(100), each(1..24)) == :bad_line(number, problem)
+}
+
 test "a file that has become shorter isn't read as if it were whole" {
   io.save("log", "0,20\n5,21\n")
   size_before = 20
