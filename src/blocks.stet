@@ -258,7 +258,8 @@ pub spec fn are_a_trace(blocks: [Block]) -> Bool {
 
 // Gathers readings into blocks.
 pub type Packer {
-  pub readonly ended: Size = 0,  // The second after the last reading.
+  pub readonly ended: Size = 0,              // The second after the last reading.
+  pub readonly latest: Temperature? = none,  // That reading's temperature.
   blocks: List<Block> = [],
   pending: Readings = Readings {},
 }
@@ -291,6 +292,7 @@ pub fn Packer.add(edit self, time: Seconds, measured: Temperature) {
   @pending.hundredths[@pending.count] = i32(measured.units)
   @pending.count += 1
   @ended = time + 1
+  @latest = measured
 }
 
 pub fn Packer.add_block(edit self, take block: Block) {
@@ -299,6 +301,7 @@ pub fn Packer.add_block(edit self, take block: Block) {
 
   @flush()
   @ended = block.ended
+  @latest = temperature(block.latest)
   @blocks.push(block)
 }
 

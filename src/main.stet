@@ -118,6 +118,7 @@ fn simulate_trace(
   Reading { simulator, trace, .. } = trace_input.fold(
     log.path(),
     trace_piece_bytes,
+    max_gap,
     Reading { simulator: Simulator(schedule, tick, max_gap, keeps_all), keeps_blocks: keeps_all },
     (edit reading, take block) => reading.add(block),
   ) catch e {

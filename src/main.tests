@@ -437,6 +437,48 @@ test "a thermocouple that's out for longer than --max-gap is a dropout" with sce
   })
 }
 
+test "the last good temperature stands in to the end of the log, and no further" with scenarios {
+  stdout = """
+    seconds,segment,setpoint,measured,state
+    0,1,613.00,612.50,running
+    10,1,613.00,613.25,running
+    20,1,613.00,613.25,running
+    30,1,613.00,613.25,running
+    40,2,613.00,,running
+
+    segment    began    ended   paused  plan
+          1  0:00:00  0:00:40  0:00:00  soak at 613 for 40s holdback 5
+          2  0:00:40  0:00:50  0:00:00  soak at 613 for 10s
+    paused by holdback: 0:00:00
+    total firing time: 0:00:50
+
+    """
+  with_tool(() => {
+    write_file("plan", "soak at 613 for 40s holdback 5\nsoak at 613 for 10s\n")
+    write_file("log", "0,612.5\n10,613.25\n20,nan\n30,")
+    expect run_command("run plan log --tick 10s") == CommandResult { stdout }
+    expect run_command("bench plan log --tick 10s").exit_code == 0
+  })
+}
+
+test "a thermocouple that never comes back doesn't finish a soak" with scenarios {
+  stdout = """
+    segment    began  ended   paused  plan
+          1  0:00:00      -  0:00:00  soak at 482 for 2h holdback 5
+    paused by holdback: 0:00:00
+    unfinished: segment 1 needs a reading at 0:01:01, but the trace has ended
+
+    """
+  stderr = "kiln: the trace ended before the firing did\n"
+  unplugged = List.filled_by(120, i => "{120 + 60 * i},open\n").join("")
+  with_tool(() => {
+    write_file("plan", "soak at 482 for 2h holdback 5\n")
+    write_file("log", "0,482\n60,482\n{unplugged}")
+    expect run_command("run plan log --summary") == CommandResult { exit_code: 1, stdout, stderr }
+    expect run_command("run plan log --summary --max-gap 2h").exit_code == 0
+  })
+}
+
 test "the model's trace can be run" with scenarios {
   with_tool(() => {
     modeled = run_command("model plan --tick 1m --room 10 --top 110 --time-constant 10m")

@@ -9,6 +9,9 @@ pub type Parsed = readings(List<Reading>) | bad_line(Int, Problem)
 // With this, a Trace keeps even the readings that repeat, whose times say where the dropouts are.
 pub const shortest_gap = 1
 
+// The --max-gap that the parsers are given. Generated logs end on both sides of it.
+pub const sample_gap = 60
+
 pub fn plain_parse(text: [u8]) -> Parsed {
   var trace = Trace(shortest_gap), is_first_row = true, times = List<Seconds>()
   for index, line in (text.strip_prefix([0xef, 0xbb, 0xbf]) else text).lines() {
@@ -25,6 +28,12 @@ pub fn plain_parse(text: [u8]) -> Parsed {
     }
 
     add_row(edit trace, edit times, row) catch problem { return :bad_line(index + 1, problem) }
+  }
+
+  if trace.readings.last() is some(good)
+      and times.last() is some(last)
+      and 0 < last - good.time <= sample_gap {
+    trace.add(last, good.temperature)
   }
 
   :readings(trace.readings)

@@ -8,6 +8,7 @@
 // A row whose temperature is lost adds no reading. The one before it already stands until the next,
 // and repeating it would hide a dropout.
 import ./blocks { Block, Packer, Readings }
+import ./dropout { MaxGap }
 import ./problem { Problem }
 import ./ragged_lines
 import ./skipped
@@ -116,7 +117,17 @@ fn Parser.can_add(self, time: Seconds) -> Bool {
 // Returns the blocks that have been filled since the last call.
 pub fn Parser.take_blocks(edit self) -> List<Block> { @packer.take_blocks() }
 
-pub fn Parser.finish(take self) -> List<Block> { @packer.finish() }
+// If the file ends with lost temperatures, the last good one is repeated for its last row, unless
+// that's too long after it to be trusted.
+pub fn Parser.finish(take self, max_gap: MaxGap) -> List<Block> {
+  if @lost_at is some(lost)
+      and @packer.latest is some(good)
+      and @packer.ended <= lost < @packer.ended + max_gap {
+    @packer.add(lost, good)
+  }
+
+  @packer.finish()
+}
 
 // Some lines from anywhere in a file, which were parsed without knowing what came before.
 pub type Piece { lines: Size, lost_at: Seconds?, blocks: List<Block> }
@@ -125,7 +136,7 @@ pub type Piece { lines: Size, lost_at: Seconds?, blocks: List<Block> }
 pub fn parse_piece(text: [u8]) -> Piece? {
   var parser = Parser { is_first_row: false, is_whole_file: false }
   parser.add_lines(text) catch Problem(_) { return none }
-  Piece { lines: parser.lines, lost_at: parser.lost_at, blocks: parser.finish() }
+  Piece { lines: parser.lines, lost_at: parser.lost_at, blocks: parser.packer.finish() }
 }
 
 // Does what `add_lines` would with the piece's text, or else does nothing and returns false.

@@ -1,11 +1,11 @@
-import ./sample_traces { Parsed, any_log, plain_parse, shortest_gap }
+import ./sample_traces { Parsed, any_log, plain_parse, sample_gap, shortest_gap }
 import ./samples { trace_of }
 import ./trace { Trace }
 
 fn parse(text: Str) -> Trace {
   var parser = Parser()
   parser.add_lines(text)
-  blocks.to_trace(parser.finish(), shortest_gap)
+  blocks.to_trace(parser.finish(sample_gap), shortest_gap)
 }
 
 test "a header, comments, blank lines and spaces are all optional" {
@@ -30,6 +30,15 @@ test "a lost temperature may be in either case, with spaces and a comment" {
   expect parse("0,20\n{row}\n6,{form}\n9,21").readings == trace_of([(0, 20), (9, 21)]).readings
 }
 
+test "a log that ends with lost temperatures lasts until its last row, if that's soon enough" {
+  expect parse("0,20\n5,21\n6,\n{5 + sample_gap},nan").readings
+    == trace_of([(0, 20), (5, 21), (5 + sample_gap, 21)]).readings
+  expect parse("0,20\n5,21\n6,\n{6 + sample_gap},nan").readings
+    == trace_of([(0, 20), (5, 21)]).readings
+}
+
+expect parse("0,20\n9999999999,21\n10000000000,").temperature_at(10_000_000_000) == 21
+
 test "nothing else is a lost temperature" {
   text =
     each("error", "na", "-nan", "n a n", "nan nan", "nan,", ",", "20nan", "-", ".", "inf", "\0")
@@ -45,7 +54,7 @@ expect parse("0,20\n5,{each("20", "")}\n{each(0, 4, 5)},{each("21", "nan")}") fa
 fn parse_or_refuse(text: [u8]) -> Parsed {
   var parser = Parser()
   parser.add_lines(text) catch problem { return :bad_line(parser.lines, problem) }
-  :readings(blocks.to_trace(parser.finish(), shortest_gap).readings)
+  :readings(blocks.to_trace(parser.finish(sample_gap), shortest_gap).readings)
 }
 
 test "a long log is read as the plain parser reads it" (seed: u32) {

@@ -3,6 +3,7 @@ import cores
 import io
 import ./blocks { Block }
 import ./buffers { Buffer }
+import ./dropout { MaxGap }
 import ./problem { Problem }
 import ./trace_file { Parser }
 
@@ -16,6 +17,7 @@ const pieces_on_one_core = 4
 pub inline fn fold<State: Owned>(
   path: Path?,
   piece_bytes: Size,
+  max_gap: MaxGap,
   take state: State,
   add: concurrent fn(edit State, take Block),
 ) -> State {
@@ -48,7 +50,7 @@ pub inline fn fold<State: Owned>(
     }
   }
 
-  for block in reading.parser.finish() { add(edit reading.state, block) }
+  for block in reading.parser.finish(max_gap) { add(edit reading.state, block) }
   reading.state
 }
 

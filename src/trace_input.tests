@@ -1,5 +1,5 @@
 import system { FakeDisk }
-import ./sample_traces { Parsed, any_log, plain_parse, shortest_gap }
+import ./sample_traces { Parsed, any_log, plain_parse, sample_gap, shortest_gap }
 
 with Fs, Disk, FileInfo, FileControl = FakeDisk.new()
 
@@ -8,6 +8,7 @@ fn parse_file(text: [u8], piece_bytes: Size) -> Parsed {
   trace = fold(
     "log",
     piece_bytes,
+    sample_gap,
     List<Block>(),
     (edit all, take block) => all.push(block),
   ) catch BadLine(line) {
