@@ -793,23 +793,26 @@ data Modeled { rows: Text, times: List<Text>, totals: Text, is_finished: Bool }
 
 const default_gap = 15 * 60
 
-// A reading covers its own second, and stands until the next only if that's soon enough.
-fn model_reading(readings: [(Int, Int)], max_gap: Int, now: Int) -> Int? {
-  (time, temperature) = try readings.last_where(r => r.0 <= now)
+// A good temperature covers its own second. It stands until the next good one, or if there's none,
+// through the last row, but only if that's soon enough.
+fn model_reading(readings: [(Int, Int?)], max_gap: Int, now: Int) -> Int? {
+  (time, temperature) = try readings.last_where(r => r.0 <= now and r.1 is not none)
   if time == now { return temperature }
-  (next, _) = try readings.first_where(r => r.0 > now)
+  next_good = readings.first_where(r => r.0 > now and r.1 is not none)
+  (next, _) = try (next_good else readings.last_where(r => r.0 >= now))
   if next - time <= max_gap { temperature } else { none }
 }
 
-fn model_lack(readings: [(Int, Int)], now: Int) -> Text {
-  (next, _) = readings.first_where(r => r.0 > now) else return "has ended"
-  (time, _) = readings.last_where(r => r.0 < now) else panic("a trace starts at 0")
+fn model_lack(readings: [(Int, Int?)], now: Int) -> Text {
+  (next, _) = readings.first_where(r => r.0 > now and r.1 is not none) else return "has ended"
+  (time, _) =
+    readings.last_where(r => r.0 < now and r.1 is not none) else panic("a trace starts at 0")
   "has none between {clock_text(time)} and {clock_text(next)}"
 }
 
 // Works out the output from the spec's words, with none of the program's simulators. `readings`
-// has the time and the temperature of each line of the trace.
-fn model_output(lines: [Line], readings: [(Int, Int)], tick: Int, max_gap: Int) -> Modeled {
+// has the time and the temperature of each line of the trace, which is none if it was lost.
+fn model_output(lines: [Line], readings: [(Int, Int?)], tick: Int, max_gap: Int) -> Modeled {
   var rows = "seconds,segment,setpoint,measured,state\n", times = List<Text>()
   var now = 0, from = 0, all_paused = 0, stopped_in: Int? = none, gave_up_after: Int? = none
   for i, line in lines {
@@ -879,15 +882,25 @@ fn model_output(lines: [Line], readings: [(Int, Int)], tick: Int, max_gap: Int) 
   Modeled { rows, times, totals, is_finished: stopped_in is none }
 }
 
+fn log_text(readings: [(Int, Int?)]) -> Text {
+  lost = ["", "nan", "Err", " OPEN  # plug"]
+  var text = ""
+  for i, (time, temperature) in readings {
+    text.add("{time},{temperature.map(good => degrees(good)) else lost[i % lost.size]}\n")
+  }
+
+  text
+}
+
 // Runs the command with its listing and without, and compares both with the model.
-fn expect_modeled_output(drawn: [Line], readings: [(Int, Int)], tick: Int, max_gap: Int? = none) {
+fn expect_modeled_output(drawn: [Line], readings: [(Int, Int?)], tick: Int, max_gap: Int? = none) {
   // A limit often ends a firing early, so each is also tried with none.
   has_limits = each(true, false)
   lines = drawn.map(line => if has_limits { line } else { Line { ..line, patience: none } })
   var text = "start at 0\n"
   for line in lines { text.add("{line.written()}\n") }
 
-  input = readings.map(((time, temperature)) => "{time},{degrees(temperature)}\n").join("")
+  input = log_text(readings)
   expected = model_output(lines, readings, tick, max_gap else default_gap)
   options = "--tick {tick}s" + if max_gap is some(gap) { " --max-gap {gap}s" } else { "" }
   with_tool(() => {
@@ -909,7 +922,7 @@ test "the output matches a simple model" (
   tick: Count,
   trust: Count?,
 ) with scenarios {
-  var readings = List<(Int, Int)>(), time = 0
+  var readings = List<(Int, Int?)>(), time = 0
   for (gap, temperature) in steps {
     readings.push((time, temperature))
     time += gap * gap
@@ -926,7 +939,7 @@ test "so does that of a log with gaps of about 15 minutes" (
   pace: Count,
 ) with scenarios {
   gaps = [1, 2, 300, 600, 899, 900, 901, 902, 1800]
-  var readings = List<(Int, Int)>(), time = 0
+  var readings = List<(Int, Int?)>(), time = 0
   for (choice, temperature) in steps {
     readings.push((time, temperature))
     time += gaps[choice - 1]
@@ -944,8 +957,53 @@ test "so does that of a noisy log with a reading for each tick" (
 ) with scenarios {
   var rng = random.new(seed)
   lowest = -8 * rng.below(2)
-  readings = List.filled_by(rng.below(700), i => (i * tick, lowest + rng.below(9 - lowest)))
+  readings: List<(Int, Int?)> =
+    List.filled_by(rng.below(700), i => (i * tick, lowest + rng.below(9 - lowest)))
   expect_modeled_output(([first] + others).repeat(30).first_items(30), readings, tick)
+}
+
+fn with_losses(start: Hundredths, steps: [(Count, Hundredths?)]) -> List<(Int, Int?)> {
+  var readings: List<(Int, Int?)> = [(0, start)], time = 0
+  for (gap, temperature) in steps {
+    time += gap
+    readings.push((time, temperature))
+  }
+
+  readings
+}
+
+test "so does that of a log with lost temperatures" (
+  first: Line,
+  others: List<Line>,
+  start: Hundredths,
+  steps: List<(Count, Hundredths?)>,
+  tick: Count,
+  trust: Count?,
+) with scenarios {
+  expect_modeled_output(
+    [first] + others,
+    with_losses(start, steps),
+    tick,
+    trust.map(gap => 2 * gap),
+  )
+}
+
+test "with no dropout, a lost temperature is just as if the last good one had been written" (
+  first: Line,
+  others: List<Line>,
+  start: Hundredths,
+  steps: List<(Count, Hundredths?)>,
+  tick: Count,
+) with scenarios {
+  readings = with_losses(start, steps)
+  var mended = copy readings
+  for i in 1..mended.size { mended[i].1 = mended[i].1 else mended[i - 1].1 }
+  command = "run plan - --tick {tick}s --max-gap 10000000000s"
+  with_tool(() => {
+    write_file("plan", "start at 0\n" + ([first] + others).map(line => line.written()).join("\n"))
+    expected = run_command(command, input: log_text(mended))
+    expect expected.exit_code != 2 and run_command(command, input: log_text(readings)) == expected
+  })
 }
 
 test "a damaged schedule or trace is read or refused" (
