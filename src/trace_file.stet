@@ -7,6 +7,7 @@
 //
 // A row whose temperature is lost adds no reading. The one before it already stands until the next,
 // and repeating it would hide a dropout.
+import hint
 import ./blocks { Block, Packer, Readings }
 import ./dropout { MaxGap }
 import ./problem { Problem }
@@ -77,6 +78,7 @@ fn Parser.add_scanned(edit self, text: [u8], start: Size, edit scanners: Scanner
 }
 
 fn Parser.add_line(edit self, line: [u8]) {
+  hint.no_inline()  // It's slower inside the vector code of `add_lines`.
   @lines += 1
   row = skipped.strip_comment(line).trim()
   if row.is_empty() { return }
@@ -90,16 +92,18 @@ fn Parser.add_line(edit self, line: [u8]) {
   number = first.trim().parse_digits(10) else fail Problem.bad_time
   time = Seconds.of(number) else fail Problem.bad_time
   text = second.trim().utf8() else fail Problem.not_utf8
-  temperature = units.parse_temperature(text)
-  if temperature is none and not (is_lost(text) and @packer.ended > 0) {
-    fail Problem.bad_temperature
-  }
-
+  temperature = units.parse_temperature(text) else return @add_lost(time, text)
   if not @can_add(time) {
     fail if @packer.ended == 0 { Problem.late_first_reading } else { Problem.out_of_order }
   }
 
-  if temperature is some(good) { @packer.add(time, good) } else { @lost_at = time }
+  @packer.add(time, temperature)
+}
+
+fn Parser.add_lost(edit self, time: Seconds, temperature: Str) {
+  if not is_lost(temperature) or @packer.latest is none { fail Problem.bad_temperature }
+  if not @can_add(time) { fail Problem.out_of_order }
+  @lost_at = time
 }
 
 const lost_forms: List<Text> = ["", "nan", "err", "open"]
