@@ -264,6 +264,7 @@ pub type Packer {
   pending: Readings = Readings {},
 }
   claim are_in_order(@blocks) and @pending.are_valid()
+  claim (@latest is none) == (@ended == 0)
   claim if @pending.count == 0 {
     ended(@blocks) <= @ended
   } else {
@@ -284,7 +285,7 @@ pub fn Packer.add(edit self, time: Seconds, measured: Temperature) {
   require time >= @ended
   claim never panics
   claim @log() == (old self).log() + [Entry { time, hundredths: measured.units }]
-  claim @ended == time + 1
+  claim @ended == time + 1 and @latest == measured
 
   if @pending.count == capacity or time - @pending.base > i32.max_value() { @flush() }
   if @pending.count == 0 { @pending.base = time }
@@ -298,6 +299,7 @@ pub fn Packer.add(edit self, time: Seconds, measured: Temperature) {
 pub fn Packer.add_block(edit self, take block: Block) {
   require block.began >= @ended
   claim @log() == (old self).log() + block.log and @ended == block.ended
+  claim @latest?.units == block.log[block.log.size - 1].hundredths
 
   @flush()
   @ended = block.ended
@@ -308,6 +310,7 @@ pub fn Packer.add_block(edit self, take block: Block) {
 fn Packer.flush(edit self) {
   claim never panics
   claim @pending.count == 0 and log_of(@blocks) == (old self).log() and @ended == old @ended
+  claim @latest == old @latest
 
   if @pending.count == 0 { return }
   @blocks.push(Block.pack(@pending) else panic("`add` takes only rising times"))
@@ -317,6 +320,7 @@ fn Packer.flush(edit self) {
 // Returns the blocks so far, which may leave out the latest readings.
 pub fn Packer.take_blocks(edit self) -> List<Block> {
   claim log_of(result) + @log() == (old self).log() and are_in_order(result)
+  claim @latest == old @latest and @ended == old @ended
 
   replace(edit @blocks, [])
 }

@@ -10,6 +10,7 @@
 import hint
 import ./blocks { Block, Packer, Readings }
 import ./dropout { MaxGap }
+import ./logged { Entry }
 import ./problem { Problem }
 import ./ragged_lines
 import ./skipped
@@ -101,6 +102,13 @@ fn Parser.add_line(edit self, line: [u8]) {
 }
 
 fn Parser.add_lost(edit self, time: Seconds, temperature: Str) {
+  // The row adds no reading, and has to come after a good temperature and after every other row.
+  claim @packer.log() == (old @packer).log()
+  claim @packer.latest == old @packer.latest and @packer.ended == old @packer.ended
+  claim succeeds
+    == (is_lost(temperature) and 0 < @packer.ended <= time and (old @lost_at else -1) < time)
+  claim if succeeds { @lost_at == time }
+
   if not is_lost(temperature) or @packer.latest is none { fail Problem.bad_temperature }
   if not @can_add(time) { fail Problem.out_of_order }
   @lost_at = time
@@ -124,6 +132,21 @@ pub fn Parser.take_blocks(edit self) -> List<Block> { @packer.take_blocks() }
 // If the file ends with lost temperatures, the last good one is repeated for its last row, unless
 // that's too long after it to be trusted.
 pub fn Parser.finish(take self, max_gap: MaxGap) -> List<Block> {
+  spec before = old @packer
+  spec last_good_at = before.ended - 1
+  claim if old @lost_at is some(lost)
+      and before.latest is some(last)
+      and 0 < lost - last_good_at <= max_gap {
+    blocks.log_of(result) == before.log() + [Entry { time: lost, hundredths: last.units }]
+  } else {
+    blocks.log_of(result) == before.log()
+  }
+
+  // It makes up no temperature, and trusts none for too long.
+  claim every entry in blocks.log_of(result)[before.log().size..] {
+    entry.hundredths == before.latest?.units and entry.time - last_good_at <= max_gap
+  }
+
   if @lost_at is some(lost)
       and @packer.latest is some(good)
       and @packer.ended <= lost < @packer.ended + max_gap {
