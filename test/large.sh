@@ -80,6 +80,29 @@ expect_last_line \
 expect_exit 0 "$PROGRAM" run lax gaps.csv --max-gap 901s
 expect_last_line 'total firing time: 250:00:00'
 
+# Lost temperatures, alone and in runs, give what the same log does with the last good ones in it.
+awk -F, '{
+  is_lost = NR > 1 && (NR % 997 == 0 || NR % 50000 > 49200 || (NR > 900000 && NR % 3))
+  if (!is_lost) good = $2
+  print $1 "," (is_lost ? (NR % 2 ? "nan" : "") : $2) > "lost.csv"
+  print $1 "," good > "mended.csv"
+}' log.csv
+expect_exit 1 "$PROGRAM" run casting mended.csv
+mv out expected
+expect_exit 1 "$PROGRAM" run casting lost.csv
+cmp out expected
+cat lost.csv | expect_exit 1 "$PROGRAM" run casting -
+cmp out expected
+
+# A thermocouple that's out for days is a dropout, and the rows in it are still checked.
+awk -F, '{ print $1 "," ($1 > 600000 && $1 < 850000 ? "open" : $2) }' log.csv > unplugged.csv
+expect_exit 1 "$PROGRAM" run lax unplugged.csv --summary
+expect_last_line \
+  'unfinished: segment 2 needs a reading at 166:40:01, but the trace has none between 166:40:00 and 236:06:40'
+sed '800000s/^7/6/' unplugged.csv > bad.csv
+expect_exit 2 "$PROGRAM" run lax bad.csv
+[ "$(cat err)" = 'kiln: bad.csv:800000: each reading has to be later than the one before' ]
+
 # The longest waits, which are skipped too.
 printf 'start at 0\nramp to 100 at full limit 10000000000s\n' > full
 "$PROGRAM" run full slow.csv --summary --max-gap 10000000000s > out
