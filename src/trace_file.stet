@@ -7,7 +7,6 @@
 //
 // A row whose temperature is lost adds no reading. The one before it already stands until the next,
 // and repeating it would hide a dropout.
-import hint
 import ./blocks { Block, Packer, Readings }
 import ./dropout { MaxGap }
 import ./logged { Entry }
@@ -79,7 +78,6 @@ fn Parser.add_scanned(edit self, text: [u8], start: Size, edit scanners: Scanner
 }
 
 fn Parser.add_line(edit self, line: [u8]) {
-  hint.no_inline()  // It's slower inside the vector code of `add_lines`.
   @lines += 1
   row = skipped.strip_comment(line).trim()
   if row.is_empty() { return }
@@ -89,6 +87,10 @@ fn Parser.add_line(edit self, line: [u8]) {
     return
   }
 
+  @add_row(row)
+}
+
+fn Parser.add_row(edit self, row: [u8]) {
   (first, some(second)) = row.cut(',') else fail Problem.bad_reading
   number = first.trim().parse_digits(10) else fail Problem.bad_time
   time = Seconds.of(number) else fail Problem.bad_time
