@@ -479,6 +479,64 @@ test "a thermocouple that never comes back doesn't finish a soak" with scenarios
   })
 }
 
+fn cut_notice(file: Str, line: Int) -> Text {
+  "kiln: {file}:{line}: the last row has no newline, so it may be cut short, and is left out\n"
+}
+
+test "a log that's cut in its last number doesn't end a full ramp" with scenarios {
+  stdout = """
+    seconds,segment,setpoint,measured,state
+    0,1,482.00,800.00,running
+    10,1,482.00,790.00,running
+
+    segment    began  ended   paused  plan
+          1  0:00:00      -  0:00:00  ramp to 482 at full
+    paused by holdback: 0:00:00
+    unfinished: segment 1 needs a reading at 0:00:20, but the trace has ended
+
+    """
+  stderr = cut_notice("log", 3) + "kiln: the trace ended before the firing did\n"
+  with_tool(() => {
+    write_file("plan", "start at 800\nramp to 482 at full\n")
+    write_file("log", "0,800\n10,790\n20,78")
+    expect run_command("run plan log --tick 10s") == CommandResult { exit_code: 1, stdout, stderr }
+    timed = run_command("bench plan log --tick 10s")
+    expect timed.exit_code == 1 and timed.stderr == stderr
+  })
+}
+
+test "a firing that doesn't need the cut row still finishes" with scenarios {
+  stdout = """
+    seconds,segment,setpoint,measured,state
+    0,1,600.00,600.00,running
+    10,1,600.00,600.00,running
+    20,1,600.00,601.00,running
+    30,2,600.00,601.00,running
+    40,2,600.00,,running
+
+    segment    began    ended   paused  plan
+          1  0:00:00  0:00:30  0:00:00  soak at 600 for 30s holdback 5
+          2  0:00:30  0:00:50  0:00:00  soak at 600 for 20s
+    paused by holdback: 0:00:00
+    total firing time: 0:00:50
+
+    """
+  input = "0,600 # door shut\r\n10,#N/A\r\n20,601\t#ok\r\n30,nan#relay\r\n40,6"
+  with_tool(() => {
+    write_file("plan", "soak at 600 for 30s holdback 5\nsoak at 600 for 20s\n")
+    expect run_command("run plan - --tick 10s", input: input)
+      == CommandResult { stdout, stderr: cut_notice("-", 5) }
+  })
+}
+
+test "a cut row that's damaged is refused" with scenarios {
+  with_tool(() => {
+    write_file("plan", "start at 800\nramp to 482 at full\n")
+    write_file("log", "0,800\n10,790\n2")
+    expect run_command("run plan log") == refusal("log:3: expected SECONDS,TEMPERATURE")
+  })
+}
+
 test "the model's trace can be run" with scenarios {
   with_tool(() => {
     modeled = run_command("model plan --tick 1m --room 10 --top 110 --time-constant 10m")
