@@ -1064,6 +1064,28 @@ test "with no dropout, a lost temperature is just as if the last good one had be
   })
 }
 
+test "a log that's cut anywhere gives what its whole rows do, unless what's left is damaged" (
+  first: Line,
+  others: List<Line>,
+  start: Hundredths,
+  steps: List<(Count, Hundredths?)>,
+  position: u16,
+) with scenarios {
+  text = log_text(with_losses(start, steps))
+  cut = text[..Int(position) % text.size]
+  whole = cut[..(cut.find_last('\n') else -1) + 1]
+  with_tool(() => {
+    write_file("plan", "start at 0\n" + ([first] + others).map(line => line.written()).join("\n"))
+    var expected = run_command("run plan -", input: "{cut}\n")
+    if cut != whole and expected.exit_code != 2 {
+      expected = run_command("run plan -", input: whole)
+      expected.stderr = cut_notice("-", whole.count("\n") + 1) + expected.stderr
+    }
+
+    expect run_command("run plan -", input: cut) == expected
+  })
+}
+
 test "a damaged schedule or trace is read or refused" (
   is_trace: Bool,
   position: u16,
