@@ -15,6 +15,7 @@
 9. No segment waits longer than its limit, and a firing that gave up is never reported as finished.
 10. A lost temperature is never taken for 0, or for any number that my logger didn't write.
 11. A log with any damage other than a lost temperature is refused, wherever in it the damage is.
+12. No part of a cut row is taken for a temperature.
 
 ## Other rules
 - Holdback pauses a ramp too: the setpoint stays where it is until the kiln is back in the band.
@@ -32,6 +33,7 @@
 - A run that a dropout or a limit has stopped still checks the rest of the trace, so a bad line after that exits with 2.
 - A trace's first row is a header if it has a comma with no digit before it. Blank lines and `#` comments are skipped, and a unit in a comment isn't looked at. A header's words are its runs of the letters A to Z.
 - In both files a line ends with a newline, which may have carriage returns beside it. A file with just a carriage return between two segments or readings is refused.
+- A schedule doesn't need its last newline, and nor does a trace whose last line is blank, a comment or its header. A last row does, even if it ends in a comment or a carriage return.
 - An unfinished run still prints its ticks and its summary, but has no total firing time.
 - The model's kiln starts at the room's temperature. If a segment would wait for a temperature that it can never reach, it stops there and says so, unless the segment has a limit. Then it goes on until it gives up.
 - The model's trace has the reading that ends a full ramp or makes a segment give up, once, even if no tick follows.

@@ -115,7 +115,7 @@ fn simulate_trace(
     result.0.has_pauses and result.0.log == blocks.log_of(result.1)
   }
 
-  Reading { simulator, trace, .. } = trace_input.fold(
+  (Reading { simulator, trace, .. }, tail) = trace_input.fold(
     log.path(),
     trace_piece_bytes,
     max_gap,
@@ -126,6 +126,12 @@ fn simulate_trace(
       BadLine(line) => bad_input("{log.text()}:{line.number}: {line.problem.message}")
       io.Error(error) => bad_input(error.unquoted())
     }
+  }
+
+  if tail.cut_line is some(number) {
+    notice = "{log.text()}:{number}: the last row has no newline, "
+      + "so it may be cut short, and is left out"
+    Log.line("kiln: {system.unquoted_line(notice)}")
   }
 
   (Frozen.of(simulator.finish()), trace)

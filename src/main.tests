@@ -64,7 +64,7 @@ test "a trace that ends during holdback leaves the firing unfinished" with scena
     """
   stderr = "kiln: the trace ended before the firing did\n"
   with_tool(() => {
-    expect run_command("run plan - --summary", input: "0,20\n200,30")
+    expect run_command("run plan - --summary", input: "0,20\n200,30\n")
       == CommandResult { exit_code: 1, stdout, stderr }
   })
 }
@@ -455,7 +455,7 @@ test "the last good temperature stands in to the end of the log, and no further"
     """
   with_tool(() => {
     write_file("plan", "soak at 613 for 40s holdback 5\nsoak at 613 for 10s\n")
-    write_file("log", "0,612.5\n10,613.25\n20,nan\n30,")
+    write_file("log", "0,612.5\n10,613.25\n20,nan\n30,\n")
     expect run_command("run plan log --tick 10s") == CommandResult { stdout }
     expect run_command("bench plan log --tick 10s").exit_code == 0
   })
@@ -592,7 +592,7 @@ test "bench times each simulator" with scenarios {
 
 test "bench says so if the trace ends before the firing does" with scenarios {
   with_tool(() => {
-    result = run_command("bench plan -", input: "0,20\n200,30")
+    result = run_command("bench plan -", input: "0,20\n200,30\n")
     expect result.exit_code == 1 and result.stdout.contains("\njumping  ")
     expect result.stderr == "kiln: the trace ended before the firing did\n"
   })
@@ -785,9 +785,16 @@ test "a file is read in full or refused, however its lines end" (
 ) with scenarios {
   styles = [first] + others
   with_tool(() => {
-    expected = run_command("run plan log --tick 1m")
+    var expected = run_command("run plan log --tick 1m")
     if is_trace {
-      write_file("log", restyled("seconds,temperature\n\n{log}", styles))
+      text = restyled("seconds,temperature\n\n{log}", styles)
+      write_file("log", text)
+
+      // A last row that ends with just a carriage return has no newline.
+      if text.cut_last('\n').1 is some(last) and not last.is_blank() {
+        expected = run_command("run plan - --tick 1m", input: log.trim_suffix("300,50.5\n"))
+        expected.stderr = cut_notice("log", text.count("\n") + 1) + expected.stderr
+      }
     } else {
       write_file("plan", restyled("\n{plan}", styles))
     }
@@ -1096,7 +1103,11 @@ test "a damaged schedule or trace is read or refused" (
   if new_byte is some(byte) { input[index] = byte } else { input.truncate(index) }
   var segments = schedule_file.Parser(), readings = trace_file.Parser()
   for line in input.split('\n') {
-    (if is_trace { readings.add_lines(line) } else { segments.add_line(line) }) catch Problem(_) {
+    (if is_trace {
+      readings.add_lines(concat([line, "\n"]))
+    } else {
+      segments.add_line(line)
+    }) catch Problem(_) {
       return
     }
   }

@@ -2,9 +2,10 @@
 import random
 import ./problem { Problem }
 import ./trace { Reading, Trace }
-import ./units { Degrees, Seconds }
+import ./trace_file { Tail }
+import ./units { Degrees, Seconds, Temperature }
 
-pub type Parsed = readings(List<Reading>) | bad_line(Int, Problem)
+pub type Parsed = readings(List<Reading>, Tail) | bad_line(Int, Problem)
 
 // With this, a Trace keeps even the readings that repeat, whose times say where the dropouts are.
 pub const shortest_gap = 1
@@ -14,6 +15,8 @@ pub const sample_gap = 60
 
 pub fn plain_parse(text: [u8]) -> Parsed {
   var trace = Trace(shortest_gap), is_first_row = true, times = List<Seconds>()
+  var cut_line: Size? = none
+  whole_lines = text.count(byte => byte == '\n')
   for index, line in (text.strip_prefix([0xef, 0xbb, 0xbf]) else text).lines() {
     (content, comment) = line.cut('#')
     if hides_a_line(comment else "") { return :bad_line(index + 1, :hidden_line) }
@@ -27,7 +30,17 @@ pub fn plain_parse(text: [u8]) -> Parsed {
       continue
     }
 
-    add_row(edit trace, edit times, row) catch problem { return :bad_line(index + 1, problem) }
+    (time, temperature) = read_row(times, row) catch problem {
+      return :bad_line(index + 1, problem)
+    }
+
+    if index == whole_lines {
+      cut_line = index + 1
+      break
+    }
+
+    times.push(time)
+    if temperature is some(good) { trace.add(time, good) }
   }
 
   if trace.readings.last() is some(good)
@@ -36,7 +49,7 @@ pub fn plain_parse(text: [u8]) -> Parsed {
     trace.add(last, good.temperature)
   }
 
-  :readings(trace.readings)
+  :readings(trace.readings, Tail { cut_line })
 }
 
 fn hides_a_line(text: [u8]) -> Bool {
@@ -49,25 +62,18 @@ fn is_in_another_unit(heading: [u8]) -> Bool {
     .any(unit => concat([" ", spaced, " "]).contains(" {unit} "))
 }
 
-// `times` has the time of every row, with a temperature or without.
-fn add_row(edit trace: Trace, edit times: List<Seconds>, row: [u8]) {
+// `times` has the time of every row before it, with a temperature or without.
+fn read_row(times: [Seconds], row: [u8]) -> (Seconds, Temperature?) {
   (first, some(second)) = row.cut(',') else fail Problem.bad_reading
   number = first.trim().parse_digits(10) else fail Problem.bad_time
   time = Seconds.of(number) else fail Problem.bad_time
   text = second.trim().utf8() else fail Problem.not_utf8
   if times.last() is some(before) and time <= before and is_lost(text) { fail Problem.out_of_order }
-  if not times.is_empty() and is_lost(text) {
-    times.push(time)
-    return
-  }
-
+  if not times.is_empty() and is_lost(text) { return (time, none) }
   temperature = units.parse_temperature(text) else fail Problem.bad_temperature
-  if not trace.can_add(time) or (times.last() is some(before) and time <= before) {
-    fail if trace.readings.is_empty() { Problem.late_first_reading } else { Problem.out_of_order }
-  }
-
-  times.push(time)
-  trace.add(time, temperature)
+  if times.is_empty() and time != 0 { fail Problem.late_first_reading }
+  if times.last() is some(before) and time <= before { fail Problem.out_of_order }
+  (time, temperature)
 }
 
 fn is_lost(text: Str) -> Bool { text.lower_ascii() is "" | "nan" | "err" | "open" }

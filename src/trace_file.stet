@@ -20,8 +20,14 @@ pub type Parser {
   pub readonly lines: Size = 0,  // After a failure, this is the number of the bad line.
   packer: Packer = Packer(),
   lost_at: Seconds? = none,  // The time of the latest row whose temperature was lost.
+  cut_line: Size? = none,
   is_first_row: Bool = true,
   is_whole_file: Bool = true,
+}
+
+// What the end of a file had, besides readings.
+pub data Tail {
+  cut_line: Size?,  // The number of a last row that was left out, since it had no newline.
 }
 
 pub fn Parser.new() -> Parser { Parser {} }
@@ -43,7 +49,8 @@ pub fn Parser.add_lines(edit self, text: [u8]) {
     }
 
     for _ in 0..unscanned {
-      line = text[at..].cut('\n').0
+      (line, rest) = text[at..].cut('\n')
+      if rest is none { return @check_cut_line(line) }
       @add_line(line)
       at += line.size + 1
       if at >= text.size { return }
@@ -90,6 +97,18 @@ fn Parser.add_line(edit self, line: [u8]) {
   @add_row(row)
 }
 
+// A line with no newline may have been cut anywhere, as 780 may to 78. So it's only tried on a copy
+// of the parser, to see whether it's damaged and whether it's a row.
+fn Parser.check_cut_line(edit self, line: [u8]) {
+  // It adds no reading, and doesn't carry the last one any further.
+  claim @packer.log() == (old @packer).log() and @lost_at == old @lost_at
+
+  var trial = copy self
+  @lines += 1
+  trial.add_line(line)
+  if trial.packer.ended != @packer.ended or trial.lost_at != @lost_at { @cut_line = @lines }
+}
+
 fn Parser.add_row(edit self, row: [u8]) {
   (first, some(second)) = row.cut(',') else fail Problem.bad_reading
   number = first.trim().parse_digits(10) else fail Problem.bad_time
@@ -131,6 +150,8 @@ fn Parser.can_add(self, time: Seconds) -> Bool {
 // Returns the blocks that have been filled since the last call.
 pub fn Parser.take_blocks(edit self) -> List<Block> { @packer.take_blocks() }
 
+pub fn Parser.tail(self) -> Tail { Tail { cut_line: @cut_line } }
+
 // If the file ends with lost temperatures, the last good one is repeated for its last row, unless
 // that's too long after it to be trusted.
 pub fn Parser.finish(take self, max_gap: MaxGap) -> List<Block> {
@@ -161,10 +182,12 @@ pub fn Parser.finish(take self, max_gap: MaxGap) -> List<Block> {
 // Some lines from anywhere in a file, which were parsed without knowing what came before.
 pub type Piece { lines: Size, lost_at: Seconds?, blocks: List<Block> }
 
-// Returns none if there's a header or a bad line, or if the first row's temperature is lost.
+// Returns none if there's a header, a bad line or a cut row, or if the first row's temperature is
+// lost.
 pub fn parse_piece(text: [u8]) -> Piece? {
   var parser = Parser { is_first_row: false, is_whole_file: false }
   parser.add_lines(text) catch Problem(_) { return none }
+  if parser.cut_line is not none { return none }
   Piece { lines: parser.lines, lost_at: parser.lost_at, blocks: parser.packer.finish() }
 }
 

@@ -9,17 +9,17 @@ fn parse(text: Str) -> Trace {
 }
 
 test "a header, comments, blank lines and spaces are all optional" {
-  text = each("0,20.5\n60,-3", "# Tuesday\n\ntime,probe 1\n 0 , 20.50\n\n60,-3  # lid open\n")
+  text = each("0,20.5\n60,-3\n", "# Tuesday\n\ntime,probe 1\n 0 , 20.50\n\n60,-3  # lid open\n")
   expect parse(text).readings == trace_of([(0, 20.5), (60, -3)]).readings
 }
 
 expect parse("").end() == 0
-expect parse("0,20\n10000000000,20").end() == 10_000_000_001
+expect parse("0,20\n10000000000,20\n").end() == 10_000_000_001
 expect parse(each("20.5", "hello", "0 20")) fails :bad_reading
 expect parse("0,20\n{each("time", "-1", "1.5", "10000000001", "")},20") fails :bad_time
 expect parse("x0,20") fails :bad_time
 expect parse("0,{each("", "NaN", "20,21", "1000000.01")}") fails :bad_temperature
-expect parse("{each("time", "timing", "Seconds", "")},min temp  # hours\n0,20").end() == 1
+expect parse("{each("time", "timing", "Seconds", "")},min temp  # hours\n0,20\n").end() == 1
 expect parse("{each("h", "Time (min)", "elapsed_ms", "éHRS")},temp\n0,20") fails :not_seconds
 expect parse("5,20") fails :late_first_reading
 expect parse("0,20\n5,20\n{each(0, 4, 5)},21") fails :out_of_order
@@ -27,17 +27,17 @@ expect parse("0,20\n5,20\n{each(0, 4, 5)},21") fails :out_of_order
 test "a lost temperature may be in either case, with spaces and a comment" {
   form = each("", "nan", "NaN", "err", "ERR", "open", "oPEn")
   row = each("5,{form}", " 5 ,\t{form} \r", "5,{form}# plug", "5, {form}  # 21")
-  expect parse("0,20\n{row}\n6,{form}\n9,21").readings == trace_of([(0, 20), (9, 21)]).readings
+  expect parse("0,20\n{row}\n6,{form}\n9,21\n").readings == trace_of([(0, 20), (9, 21)]).readings
 }
 
 test "a log that ends with lost temperatures lasts until its last row, if that's soon enough" {
-  expect parse("0,20\n5,21\n6,\n{5 + sample_gap},nan").readings
+  expect parse("0,20\n5,21\n6,\n{5 + sample_gap},nan\n").readings
     == trace_of([(0, 20), (5, 21), (5 + sample_gap, 21)]).readings
-  expect parse("0,20\n5,21\n6,\n{6 + sample_gap},nan").readings
+  expect parse("0,20\n5,21\n6,\n{6 + sample_gap},nan\n").readings
     == trace_of([(0, 20), (5, 21)]).readings
 }
 
-expect parse("0,20\n9999999999,21\n10000000000,").temperature_at(10_000_000_000) == 21
+expect parse("0,20\n9999999999,21\n10000000000,\n").temperature_at(10_000_000_000) == 21
 
 test "nothing else is a lost temperature" {
   text =
@@ -54,7 +54,20 @@ expect parse("0,20\n5,{each("20", "")}\n{each(0, 4, 5)},{each("21", "nan")}") fa
 fn parse_or_refuse(text: [u8]) -> Parsed {
   var parser = Parser()
   parser.add_lines(text) catch problem { return :bad_line(parser.lines, problem) }
-  :readings(blocks.to_trace(parser.finish(sample_gap), shortest_gap).readings)
+  tail = parser.tail()
+  :readings(blocks.to_trace(parser.finish(sample_gap), shortest_gap).readings, tail)
+}
+
+test "a last row with no newline is left out, whether or not its temperature is lost" {
+  row = each("9,21", "9,21 # lid", "9,21\r", "9,", "9,nan")
+  expect parse_or_refuse("0,20\n\n{row}")
+    == :readings(trace_of([(0, 20)]).readings, Tail { cut_line: 3 })
+  expect parse_or_refuse("{each("", "\u{feff}")}0,20") == :readings([], Tail { cut_line: 1 })
+}
+
+test "a last line that isn't a row needs no newline" {
+  text = each("0,20\n# done", "0,20\n ", "0,20\n\r", "time,probe", "\u{feff}")
+  expect parse_or_refuse(text) == parse_or_refuse("{text}\n")
 }
 
 test "a long log is read as the plain parser reads it" (seed: u32) {

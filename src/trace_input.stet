@@ -5,22 +5,22 @@ import ./blocks { Block }
 import ./buffers { Buffer }
 import ./dropout { MaxGap }
 import ./problem { Problem }
-import ./trace_file { Parser }
+import ./trace_file { Parser, Tail }
 
 pub data BadLine { number: Size, problem: Problem }
 
 // A file of up to this many pieces is read sooner than the other cores could start.
 const pieces_on_one_core = 4
 
-// Calls `add` with each block in order, and returns the state that it has built up. Reads standard
-// input if there's no path.
+// Calls `add` with each block in order, and returns the state that it has built up and how the file
+// ended. Reads standard input if there's no path.
 pub inline fn fold<State: Owned>(
   path: Path?,
   piece_bytes: Size,
   max_gap: MaxGap,
   take state: State,
   add: concurrent fn(edit State, take Block),
-) -> State {
+) -> (State, Tail) {
   file = if path is some(named) { io.open(named) } else { io.open_stdin() }
   var reading = Reading { parser: Parser(), state }
   size = if file is some(opened) { regular_size(opened) } else { 0 }
@@ -50,8 +50,9 @@ pub inline fn fold<State: Owned>(
     }
   }
 
+  tail = reading.parser.tail()
   for block in reading.parser.finish(max_gap) { add(edit reading.state, block) }
-  reading.state
+  (reading.state, tail)
 }
 
 type Reading<State> { parser: Parser, state: State }

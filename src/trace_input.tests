@@ -5,7 +5,7 @@ with Fs, Disk, FileInfo, FileControl = FakeDisk.new()
 
 fn parse_file(text: [u8], piece_bytes: Size) -> Parsed {
   io.save("log", text)
-  trace = fold(
+  (trace, tail) = fold(
     "log",
     piece_bytes,
     sample_gap,
@@ -15,7 +15,7 @@ fn parse_file(text: [u8], piece_bytes: Size) -> Parsed {
     return :bad_line(line.number, line.problem)
   }
 
-  :readings(blocks.to_trace(trace, shortest_gap).readings)
+  :readings(blocks.to_trace(trace, shortest_gap).readings, tail)
 }
 
 test "a file is read the same, however it's cut into pieces" (seed: u32, piece_bytes: u8) {
@@ -50,6 +50,12 @@ test "a row with a lost temperature is checked like any other, wherever a piece 
     ("0,20\n2,nan\ntime,probe\n", 3, Problem.bad_time),
   )
   expect parse_file(text + "\n".repeat(100), each(1..24)) == :bad_line(number, problem)
+}
+
+test "a cut row is checked and left out, wherever a piece begins" {
+  row = each("9,21", "9,nan", "5,21", "7,", "9", "# 9,21")
+  text = "\n".repeat(100) + "0,20\n5,21\n7,err\n{row}"
+  expect parse_file(text, each(1..24)) == plain_parse(text)
 }
 
 test "a file that has become shorter isn't read as if it were whole" {
