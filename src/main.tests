@@ -334,6 +334,50 @@ test "a dropout stops a full ramp, and is blamed before its limit" with scenario
   })
 }
 
+test "a soak of 0s waits for the model's kiln to get into its band" with scenarios {
+  with_tool(() => {
+    write_file("plan", "start at 20\nramp to 1222 at 300/h\nsoak at 1222 for 0s holdback 3\n")
+    result = run_command("run plan - -s", input: run_command("model plan").stdout)
+    expect result.exit_code == 0 and result.stdout.ends_with("total firing time: 8:10:00\n")
+  })
+}
+
+test "a segment with holdback and no time is held until its band or its limit" with scenarios {
+  stdout = """
+    seconds,segment,setpoint,measured,state
+    0,1,1200.00,1190.00,running
+    60,2,1222.00,1205.00,held
+    120,2,1222.00,1218.99,held
+    180,4,1222.00,1219.00,held
+
+    segment    began    ended   paused  plan
+          1  0:00:00  0:01:00  0:00:00  ramp to 1222 at 1320/h
+          2  0:01:00  0:03:00  0:02:00  soak at 1222 for 0s holdback 3 limit 2m
+          3  0:03:00  0:03:00  0:00:00  soak at 1222 for 0s holdback 3
+          4  0:03:00        -  0:01:00  ramp to 1222 at 60/h holdback 1 below limit 1m
+          5        -        -        -  soak at 1222 for 1m
+    paused by holdback: 0:03:00
+    unfinished: segment 4 gave up at 0:04:00, after waiting 0:01:00
+
+    """
+  stderr = "kiln: segment 4 gave up, since it would have waited past its limit of 1m\n"
+  peak = """
+    start at 1200
+    ramp to 1222 at 1320/h
+    soak at 1222 for 0s holdback 3 limit 2m
+    soak at 1222 for 0s holdback 3
+    ramp to 1222 at 60/h holdback 1 below limit 1m
+    soak at 1222 for 1m
+    """
+  with_tool(() => {
+    write_file("plan", peak)
+    write_file("log", "0,1190.00\n60,1205.00\n120,1218.99\n180,1219.00\n240,1220.99\n300,1222.00\n")
+    expect run_command("run plan log --tick 1m") == CommandResult { exit_code: 1, stdout, stderr }
+    timed = run_command("bench plan log --tick 1m")
+    expect timed.exit_code == 1 and timed.stderr == stderr
+  })
+}
+
 test "the last good temperature stands in for lost ones" with scenarios {
   stdout = """
     seconds,segment,setpoint,measured,state
