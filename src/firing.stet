@@ -118,6 +118,26 @@ pub proof fn a_full_ramp_ends_at_its_target(firing: Firing, index: Int, time: In
   }
 }
 
+// A segment with holdback never finishes without a reading in its band. That's the reading of its
+// last tick, or if it has no time to run, of the tick at which it ends.
+pub proof fn holdback_finishes_only_in_its_band(firing: Firing, index: Int) {
+  require 0 <= index < min(firing.times.size, firing.schedule.segments.size)
+
+  spec segment = firing.schedule.segments[index]
+  spec times = firing.times[index]
+
+  require segment.band is not none and times.ending is :finished
+
+  spec ran = times.ended - times.began - times.paused
+  spec back = if segment.duration == 0 { 0 } else { firing.tick }
+  claim times.began <= times.ended - back
+    and 0 <= ran - back
+    and firing.is_in_band(segment, ran - back, times.ended - back)
+
+  firing_basics(firing)
+  course.limits_of_a_clock(firing.course(index), times.ended)
+}
+
 // No segment waits past its limit. One gives up only if its limit has no room for another tick, and
 // the firing then goes no further and isn't finished.
 pub proof fn no_wait_is_past_its_limit(firing: Firing, index: Int) {
@@ -190,6 +210,16 @@ pub spec fn Firing.is_at_target(self, ramp: Segment, time: Int) -> Bool {
   } else {
     measured <= ramp.target.units
   }
+}
+
+// Whether the kiln is known to be in a segment's band, around the setpoint for this clock.
+pub spec fn Firing.is_in_band(self, segment: Segment, clock: Int, time: Int) -> Bool {
+  if not 0 <= clock <= segment.duration { return false }
+  band = segment.band else return false
+  measured = logged.measured_at(@log, @max_gap, time) else return false
+  error = measured - segment.setpoint(clock).units
+  (segment.side is :above or error >= -band.units)
+    and (segment.side is :below or error <= band.units)
 }
 
 pub fn Firing.is_finished(self) -> Bool {
