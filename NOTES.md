@@ -4,7 +4,7 @@
 - Should lost temperatures be carried on for longer than `--max-gap`? The ticket "Don't refuse my log over a lost temperature" sets no bound, but speaks of a few seconds. With none, a thermocouple that's unplugged for hours would finish a soak that nobody measured, against rule 7. So for now the gap is counted from one good temperature to the next, and one that's too long is a dropout, however many rows it has. Raising `--max-gap` carries a temperature further.
 
 ## Rules that must always hold
-1. Skipping ahead gives me the same rows and segment times as stepping through every tick, with full ramps, one-sided holdback and limits, and wherever the dropouts fall.
+1. Skipping ahead gives me the same rows and segment times as stepping through every tick, with full ramps, one-sided holdback, limits and soaks of 0s that wait, and wherever the dropouts fall.
 2. The clock never advances on a tick when my kiln is outside the segment's holdback band, on a side that it holds for.
 3. The schedule never waits for any other reason, except for a full ramp.
 4. A ramp never takes the setpoint past its target, or moves it faster than its rate.
@@ -16,13 +16,14 @@
 10. A lost temperature is never taken for 0, or for any number that my logger didn't write.
 11. A log with any damage other than a lost temperature is refused, wherever in it the damage is.
 12. No part of a cut row is taken for a temperature.
+13. A segment with holdback never finishes without a reading in its band.
 
 ## Other rules
 - Holdback pauses a ramp too: the setpoint stays where it is until the kiln is back in the band.
 - A band is on both sides of the setpoint unless it says `below` or `above`, so a kiln that's too hot also pauses the clock. A reading exactly on its edge is inside it.
 - A tick's setpoint is the one for the moment that it begins. So the first tick of a ramp with a rate shows where it starts, and it reaches its target as it ends, which is after its last tick.
 - A ramp's setpoint is rounded to a hundredth of a degree, toward its start.
-- Segments begin and end on ticks, so a segment's time is rounded up to whole ticks. One with nothing to do, such as a soak of 0s, takes no ticks and doesn't wait for its band.
+- Segments begin and end on ticks, so a segment's time is rounded up to whole ticks. One with nothing to do, such as a soak of 0s with no holdback, takes no ticks.
 - A ramp starts from the target before it, and not from the measured temperature. A soak at another temperature moves the setpoint there at once.
 - A full ramp's direction comes from the target before it too, and not from the kiln. If the two targets are equal, it takes no ticks and needs no reading.
 - A wait is counted in whole ticks, so a limit that's shorter than a tick allows none. A tick that doesn't wait never makes a segment give up.
@@ -36,5 +37,5 @@
 - A schedule doesn't need its last newline, and nor does a trace whose last line is blank, a comment or its header. A last row does, even if it ends in a comment or a carriage return.
 - An unfinished run still prints its ticks and its summary, but has no total firing time.
 - The model's kiln starts at the room's temperature. If a segment would wait for a temperature that it can never reach, it stops there and says so, unless the segment has a limit. Then it goes on until it gives up.
-- The model's trace has the reading that ends a full ramp or makes a segment give up, once, even if no tick follows.
+- The model's trace has the reading that ends a full ramp or a wait such as a soak of 0s with holdback, or that makes a segment give up, once, even if no tick follows.
 - To keep the arithmetic exact, temperatures, bands and hourly rates are within 1,000,000 degrees of zero, a tick is whole seconds up to 24h, and a time constant is at most 1000h. A schedule's planned time and a trace's times are at most 10,000,000,000 seconds. Anything else is refused, and never rounded. Full ramps and limits add nothing to the planned time.

@@ -30,7 +30,7 @@ pub spec fn Course.is_of(self, segment: Segment, trace: Trace, tick: Int, began:
 }
 
 spec fn Course.is_outside_band(self, clock: Int, measured: Int) -> Bool {
-  if not 0 <= clock < @segment.duration { return false }
+  if not 0 <= clock <= @segment.duration { return false }
   band = @segment.band else return false
   setpoint = @segment.setpoint(clock).units
   (@segment.side is not :above and measured < setpoint - band.units)
@@ -49,9 +49,13 @@ spec fn Course.ending_of_full_ramp(self, time: Int) -> Ending? {
 // Why the segment has no tick at this time, or none if it has one.
 pub spec fn Course.ending(self, time: Int, clock: Int) -> Ending? {
   if @segment.pace is :full { return @ending_of_full_ramp(time) }
-  if clock >= @segment.duration { return :finished }
-  if @segment.band is none { return none }
+  if @segment.band is none {
+    return if clock >= @segment.duration { :finished } else { none }
+  }
+
+  if 0 < @segment.duration <= clock { return :finished }
   measured = measured_at(@log, @max_gap, time) else return :no_reading
+  if @segment.duration == 0 and not @is_outside_band(clock, measured) { return :finished }
   limit = @segment.limit else return none
   waited = time - @began - clock
   if @is_outside_band(clock, measured) and waited + @tick > limit { :gave_up } else { none }

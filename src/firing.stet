@@ -224,11 +224,13 @@ pub spec fn Firing.is_in_band(self, segment: Segment, clock: Int, time: Int) -> 
 
 pub fn Firing.is_finished(self) -> Bool {
   // It's finished just when every segment of the schedule has had its full time on the clock, or
-  // got the kiln to its target if it's a full ramp.
+  // got the kiln to its target if it's a full ramp, or into its band if it has one and no time.
   claim result == every i, segment in @schedule.segments {
     @times.get(i) is some(times)
       and if segment.pace is :full {
         segment.from == segment.target or @is_at_target(segment, times.ended)
+      } else if segment.duration == 0 and segment.band is not none {
+        @is_in_band(segment, 0, times.ended)
       } else {
         times.ended - times.began - times.paused >= segment.duration
       }

@@ -20,7 +20,7 @@ part proofs/jumping
 // The kiln stays from `lowest` to `highest` in the seconds before `until`.
 data Span { lowest: Temperature, highest: Temperature, until: Size }
 
-// Whether the segment is a full ramp, and every temperature in the range ends it.
+// Whether every temperature in the range ends the segment.
 inline fn Span.ends(self, segment: Segment) -> Bool {
   segment.has_arrived(@lowest) and segment.has_arrived(@highest)
 }
@@ -29,7 +29,7 @@ inline fn Span.ends(self, segment: Segment) -> Bool {
 data Jump { ticks: Size, is_held: Bool }
 
 // Whether its ticks are all in the span and the segment, and every temperature in the span's range
-// holds them or not as it says, and doesn't end a full ramp.
+// holds them or not as it says, and doesn't end the segment.
 spec fn Jump.is_decided(
   self,
   span: Span,
@@ -45,11 +45,12 @@ spec fn Jump.is_decided(
   }
 
   last_clock = if @is_held { clock } else { clock + last }
-  last_clock < segment.duration and every later in clock..last_clock + 1 {
-    every measured in span.lowest.units..span.highest.units + 1 {
-      @is_held == segment.holds_back(later, units.Degrees.units(measured))
+  (if segment.only_waits() { @is_held } else { last_clock < segment.duration })
+    and every later in clock..last_clock + 1 {
+      every measured in span.lowest.units..span.highest.units + 1 {
+        @is_held == segment.holds_back(later, units.Degrees.units(measured))
+      }
     }
-  }
 }
 
 // Returns the ticks from `time` on that the span decides in the same way. Returns none if the first
@@ -385,7 +386,7 @@ simd fn Progress.cross_readings(edit self, schedule: Schedule, block: Block) {
 
 // Crosses a group that has a reading for each tick. Noise at the band's edge holds ticks at random,
 // so for as long as the setpoint is steady it tests them all at once, with no branch. Returns false
-// if it has stopped short, at a full ramp or a segment that's close to its limit.
+// if it has stopped short, at a segment that a reading ends or that's close to its limit.
 inline fn Progress.cross_ticks(
   edit self,
   schedule: Schedule,
@@ -410,7 +411,7 @@ inline fn Progress.cross_ticks(
     segment = @current_segment(schedule) else break
     spec before = self
     proof what_is_known(self, schedule)
-    if segment.is_full() or not segment.may_wait(@paused() + readings_per_group * @tick) {
+    if segment.duration == 0 or not segment.may_wait(@paused() + readings_per_group * @tick) {
       return false
     }
 

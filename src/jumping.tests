@@ -182,12 +182,13 @@ test "a slow ramp jumps to the band's edge, and then across the wait" {
   ]
 }
 
-test "a long wait is one jump, up to a full ramp's end or to a limit" {
+test "a long wait is one jump, up to the reading that ends it or to a limit" {
   trace = trace_of([(0, 0), (9_000_000_000, 100)])
   (segment, ticks, is_held) = each(
     (Segment.full_ramp(0, 100), 9_000_000_000, false),
     (Segment.full_ramp(0, 100, 8_000_000_000), 8_000_000_000, false),
     (Segment.soak(100, 1, 5, :below, 8_000_000_000), 8_000_000_000, true),
+    (Segment.soak(100, 0, 5), 9_000_000_000, true),
   )
   expect stretches_of(segment, trace) == [Stretch { segment: 0, time: 0, clock: 0, ticks, is_held }]
 }

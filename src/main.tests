@@ -148,7 +148,7 @@ test "a segment with no holdback goes on through a dropout" with scenarios {
   })
 }
 
-test "a segment with holdback stops if it begins in a dropout, unless it has no ticks"
+test "a segment with holdback stops if it begins in a dropout, even if it has no time to run"
     with scenarios {
   stdout = """
     seconds,segment,setpoint,measured,state
@@ -157,10 +157,10 @@ test "a segment with holdback stops if it begins in a dropout, unless it has no 
 
     segment    began    ended   paused  plan
           1  0:00:00  0:02:00  0:00:00  soak at 100 for 2m
-          2  0:02:00  0:02:00  0:00:00  soak at 100 for 0s holdback 1
-          3  0:02:00        -  0:00:00  soak at 100 for 1m holdback 5
+          2  0:02:00        -  0:00:00  soak at 100 for 0s holdback 1
+          3        -        -        -  soak at 100 for 1m holdback 5
     paused by holdback: 0:00:00
-    unfinished: segment 3 needs a reading at 0:02:00, but the trace has none between 0:00:00 and 0:03:20
+    unfinished: segment 2 needs a reading at 0:02:00, but the trace has none between 0:00:00 and 0:03:20
 
     """
   with_tool(() => {
@@ -860,7 +860,7 @@ test "a reader that goes away ends the tool with 141" with scenarios {
 // Temperatures are in hundredths, and so close together that readings often meet a band's edge.
 type Hundredths = Int where -8 <= it <= 8
 type Count = Int where 1 <= it <= 9
-type Kind = soak | ramp | full
+type Kind = soak | ramp | full | wait  // A wait is a soak of 0s.
 type Only = below | above
 
 data Line {
@@ -879,6 +879,7 @@ fn degrees(hundredths: Int) -> Text { "{units.Degrees.units(hundredths)}" }
 fn Line.written(self) -> Text {
   var text = match @kind {
     :soak => "soak at {degrees(@target)} for {@pace}s"
+    :wait => "soak at {degrees(@target)} for 0s"
     :ramp => "ramp to {degrees(@target)} at {@pace * 7}/h"
     :full => "ramp to {degrees(@target)} at full"
   }
@@ -935,8 +936,10 @@ fn model_output(lines: [Line], readings: [(Int, Int?)], tick: Int, max_gap: Int)
     loop {
       moved = line.pace * 700 * ran / 3600
       direction = (line.target - from).sign()
+      has_no_time = line.kind is :wait or (line.kind is :ramp and direction == 0)
+      if has_no_time and line.band is none { break }
       if line.kind is :soak and ran >= line.pace { break }
-      if line.kind is :ramp and moved >= (line.target - from).abs() { break }
+      if line.kind is :ramp and 0 < (line.target - from).abs() <= moved { break }
       if line.kind is :full and direction == 0 { break }
       setpoint = if line.kind is :ramp { from + direction * moved } else { line.target }
       measured = model_reading(readings, max_gap, now)
@@ -960,6 +963,7 @@ fn model_output(lines: [Line], readings: [(Int, Int?)], tick: Int, max_gap: Int)
 
         if temperature < setpoint - band and line.only != :above { state = "held" }
         if temperature > setpoint + band and line.only != :below { state = "held" }
+        if state == "running" and has_no_time { break }
         if state == "held" and line.limit() is some(limit) and paused + tick > limit {
           (stopped_in, gave_up_after) = (i + 1, paused)
           break

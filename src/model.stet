@@ -53,7 +53,7 @@ pub type Fire {
   clock: Size = 0,
   waited: Size = 0,  // In this segment.
   time: Size = 0,
-  arrived: Size? = none,  // When a full ramp last ended on a reading.
+  arrived: Size? = none,  // When a segment last ended on a reading.
 }
 
 pub fn Kiln.light(self, tick: TickLength) -> Fire {
@@ -67,7 +67,7 @@ pub fn Fire.next_piece(edit self, schedule: Schedule, ticks: Size) -> Piece? {
   until = @time + ticks * @tick
   while @time < until and @stall is none {
     segment = schedule.segments.get(@segment) else {
-      // No tick has the reading that ended the last full ramp, but `run` needs it.
+      // No tick has the reading that ended the last segment, but `run` needs it.
       if @arrived == @time {
         add_run(edit piece.runs, Steady { temperature: reading_of(@hundredths), ticks: 1 })
         @time += @tick

@@ -21,7 +21,12 @@ fn Kiln.plain_fire<E>(
   for i, segment in schedule.segments {
     var clock: Size = 0, waited = 0
     is_full = segment.pace is :full
-    while if is_full { segment.from != segment.target } else { clock < segment.duration } {
+    only_waits = segment.duration == 0 and segment.band is not none
+    while if is_full {
+      segment.from != segment.target
+    } else {
+      only_waits or clock < segment.duration
+    } {
       now = Seconds.of(time) else return :too_long
       measured = Degrees.units(hundredths.round().to_int() else panic("it's between room and top"))
       if recorded != time { record(now, measured) }
@@ -33,6 +38,7 @@ fn Kiln.plain_fire<E>(
         break
       }
 
+      if only_waits and not segment.holds_back(clock, measured) { break }
       setpoint = segment.setpoint(clock)
       if is_full or segment.holds_back(clock, measured) {
         nearest = setpoint.clamp(@room, @top)
@@ -85,17 +91,17 @@ fn expect_plain_trace(kiln: Kiln, segments: [Segment], tick: TickLength, piece_t
 }
 
 // Targets go a little past what a kiln from -1 to 1 can reach, and ramps are both too slow and too
-// fast for it.
+// fast for it. Some soaks and ramps have no time to run.
 fn drawn_segments(edit rng: random.Rng) -> List<Segment> {
   var segments = List<Segment>(), from: Temperature = 0
   for _ in 0..rng.below(6) {
-    target = Degrees.units(rng.below(220) - 110)
+    target = if rng.below(8) == 0 { from } else { Degrees.units(rng.below(220) - 110) }
     band: Band? = if rng.below(3) == 0 { none } else { Degrees.units(rng.below(20)) }
     rate = Degrees.units(300 + rng.below(1 << rng.below(17)))
     side = Side.all[rng.below(3)]
     limit: Seconds? = if rng.below(3) == 0 { rng.below(1 << rng.below(14)) } else { none }
     segments.push(match rng.below(3) {
-      0 => Segment.soak(target, rng.below(900), band, side, limit)
+      0 => Segment.soak(target, max(rng.below(1200) - 300, 0), band, side, limit)
       1 => Segment.ramp(from, target, rate, band, side, limit)
       else => Segment.full_ramp(from, target, limit)
     })
@@ -152,7 +158,8 @@ test "it follows a gentle ramp a tick behind, and cools no faster than it loses 
 test "a band that the kiln can never reach is reported" {
   expect fired(Kiln {}, [Segment.soak(1405.01, 60, 5)], 60).1 == :out_of_reach(1, 1405.01, 1400)
   expect fired(Kiln {}, [Segment.soak(14, 60, 5)], 60).1 == :out_of_reach(1, 14, 20)
-  expect fired(Kiln {}, [Segment.soak(1405, 60, 5)], 60).1 is none
+  expect fired(Kiln {}, [Segment.soak(1405.01, 0, 5)], 60).1 == :out_of_reach(1, 1405.01, 1400)
+  expect fired(Kiln {}, [Segment.soak(1405, each(0, 60), 5)], 60).1 is none
 }
 
 test "a band on one side only waits for a kiln that's on that side" {
@@ -184,6 +191,16 @@ test "the reading that ends a full ramp is there once, whatever follows" {
     Segment.soak(800, 1, none),
   )
   (trace, _) = fired(Kiln {}, [Segment.full_ramp(20, 800), next], 3600, each(1, 4, 5))
+  expect trace.end() == 14_401 and trace.temperature_at(14_400) == 800
+}
+
+test "so is the reading that ends a soak of 0s" {
+  next = each(
+    Segment.soak(800, 0, none),
+    Segment.ramp(800, 800, 1, 0),
+    Segment.soak(900, 0, 1, limit: 0),
+  )
+  (trace, _) = fired(Kiln {}, [Segment.soak(800, 0, 5), next], 3600, each(1, 4, 5))
   expect trace.end() == 14_401 and trace.temperature_at(14_400) == 800
 }
 

@@ -21,7 +21,7 @@ pub spec fn are_tidy(pauses: [Pause], tick: TickLength, until: Int) -> Bool {
     }
 }
 
-// Joins pauses that touch. They're in one segment, since a segment's last tick is never held.
+// Joins pauses that touch, even if they're in two segments.
 pub fn add_pause(edit pauses: List<Pause>, pause: Pause) {
   proved require pause.began < pause.ended
   proved require every earlier in pauses { earlier.began < earlier.ended }

@@ -78,13 +78,17 @@ pub fn Segment.is_full(self) -> Bool { @pace is :full }
 
 pub fn Segment.needs_readings(self) -> Bool { @band is not none or @is_full() }
 
+// Whether it has holdback and no time to run, so that all it does is wait for its band.
+pub fn Segment.only_waits(self) -> Bool { @duration == 0 and @band is not none }
+
 // Whether it's over at this clock, wherever the kiln is.
 pub fn Segment.is_over(self, clock: Size) -> Bool {
-  if @is_full() { @from == @target } else { clock >= @duration }
+  if @is_full() { @from == @target } else { clock >= @duration and not @only_waits() }
 }
 
-// Whether it's a full ramp, and a kiln at this temperature ends it.
+// Whether it's a full ramp or only waits, and a kiln at this temperature ends it.
 pub fn Segment.has_arrived(self, measured: Temperature) -> Bool {
+  if @only_waits() { return not @holds_back(0, measured) }
   @is_full() and if @target > @from { measured >= @target } else { measured <= @target }
 }
 

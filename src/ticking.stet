@@ -61,13 +61,24 @@ pub fn step_segment(segment: Segment, trace: Trace, tick: TickLength, began: Siz
   // A soak, or a ramp with a rate, finishes exactly when its full time has run, and doesn't run a
   // tick more.
   spec is_full = segment.pace is :full
+  spec only_waits = segment.duration == 0 and segment.band is not none
   spec ran = result.ticks.count(row => not row.is_held) * tick
   claim is_full
+    or only_waits
     or (result.times.is_finished() == (ran >= segment.duration) and ran < segment.duration + tick)
-  claim is_full or every row in result.ticks { row.clock < segment.duration }
+  claim is_full or only_waits or every row in result.ticks { row.clock < segment.duration }
+
+  // If it has holdback and no time to run, it's held at its target until the first tick in its
+  // band.
+  spec ended = result.times.ended
+  spec next = Tick { time: ended, clock: ran, setpoint: segment.setpoint(ran), is_held: true }
+  claim if only_waits {
+    (every row in result.ticks { row.is_held and row.setpoint == segment.target })
+      and next.setpoint == segment.target
+      and result.times.is_finished() == not is_outside_band(segment, trace, next)
+  }
 
   // A full ramp aims at its target, and finishes at the first tick when the kiln is there.
-  spec ended = result.times.ended
   claim if is_full {
     every row in result.ticks {
       row.setpoint == segment.target and not is_at_target(segment, trace, row.time)
@@ -88,7 +99,6 @@ pub fn step_segment(segment: Segment, trace: Trace, tick: TickLength, began: Siz
   spec needs_readings = is_full or segment.band is not none
   claim not needs_readings
     or every row in result.ticks { trace.temperature_at(row.time) is not none }
-  spec next = Tick { time: ended, clock: ran, setpoint: segment.setpoint(ran), is_held: true }
   claim match result.times.ending {
     :finished => true
     :no_reading => needs_readings and trace.temperature_at(ended) is none

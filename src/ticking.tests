@@ -34,13 +34,22 @@ test "a soak or a ramp with a rate only needs the trace if it has holdback" {
 
 test "a segment with nothing to do takes no ticks" {
   stepped = step_segment(
-    each(Segment.soak(5, 0, 1), Segment.ramp(5, 5, 1, 1), Segment.full_ramp(5, 5, 0)),
+    each(Segment.soak(5, 0, none), Segment.ramp(5, 5, 1, none), Segment.full_ramp(5, 5, 0)),
     Trace(max_seconds),
     1,
     7,
   )
   expect stepped.ticks.is_empty()
   expect stepped.times == Times { began: 7, ended: 7, paused: 0, ending: :finished }
+}
+
+test "with holdback, it's held until the first tick in its band, and needs that reading" {
+  segment = each(Segment.soak(100, 0, 5, limit: 20), Segment.ramp(100, 100, 1, 5, limit: 20))
+  (time, measured, ending) =
+    each((20, 95, Ending.finished), (19, 95, Ending.no_reading), (20, 94, Ending.gave_up))
+  stepped = step_segment(segment, trace_of([(0, 90), (10, 106), (time, Degrees(measured))]), 10, 0)
+  expect shown(stepped) == "100.00* 100.00*"
+  expect stepped.times == Times { began: 0, ended: 20, paused: 20, ending }
 }
 
 test "a segment's held ticks count toward its limit, in a row or not" {
