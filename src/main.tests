@@ -728,6 +728,15 @@ test "a log with lost temperatures is still refused for any other damage" with s
   })
 }
 
+test "a number with a # in it is refused" with scenarios {
+  with_tool(() => {
+    write_file("plan", "start at 800\nramp to 482 at full\n")
+    write_file("log", "0,800\n10,{each("1.#QNAN", "-1.#IND", "7#0")}\n20,780\n")
+    expect run_command("{each("run", "bench")} plan log")
+      == refusal("log:2: a '#' after a number needs a space or a tab before it, to begin a comment")
+  })
+}
+
 const not_seconds = "the header names another unit, but times have to be in seconds"
 
 test "a log in minutes is refused" with scenarios {
