@@ -70,6 +70,24 @@ test "a last line that isn't a row needs no newline" {
   expect parse_or_refuse(text) == parse_or_refuse("{text}\n")
 }
 
+// This goes by the text alone, since the plain parser could share a mistake.
+test "a temperature is read from all of its word, and never from a part" (
+  temperature: units.Temperature,
+  position: u8,
+  is_inserted: Bool,
+) {
+  word = "{temperature}".into_bytes()
+  at = Int(position) % (word.size + 1)
+  for stray in u8('!')..='~' {
+    damaged = concat([word[..at], [stray], word[min(at + Int(not is_inserted), word.size)..]])
+    if parse_or_refuse(concat(["0,20\n5,", damaged, "\n"])) is :readings(readings, _) {
+      // A comment in place of the temperature leaves it lost.
+      whole = if damaged[0] == '#' { 20 } else { units.parse_temperature(damaged.utf8_lossy()) }
+      expect readings.last()?.temperature == whole
+    }
+  }
+}
+
 test "a long log is read as the plain parser reads it" (seed: u32) {
   text = any_log(seed, if seed % 8 == 0 { 1200 } else { 200 })
   expect parse_or_refuse(text) == plain_parse(text)
