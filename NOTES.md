@@ -15,7 +15,7 @@
 9. No segment waits longer than its limit, and a firing that gave up is never reported as finished.
 10. A lost temperature is never taken for 0, or for any number that my logger didn't write.
 11. A log with any damage other than a lost temperature is refused, wherever in it the damage is.
-12. No part of a cut row is taken for a temperature.
+12. No part of a cut row, or of a number with a `#` in it, is taken for a temperature.
 13. A segment with holdback never finishes without a reading in its band.
 
 ## Other rules

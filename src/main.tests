@@ -728,12 +728,13 @@ test "a log with lost temperatures is still refused for any other damage" with s
   })
 }
 
+const hash_in_number = "a '#' after a number needs a space or a tab before it, to begin a comment"
+
 test "a number with a # in it is refused" with scenarios {
   with_tool(() => {
     write_file("plan", "start at 800\nramp to 482 at full\n")
     write_file("log", "0,800\n10,{each("1.#QNAN", "-1.#IND", "7#0")}\n20,780\n")
-    expect run_command("{each("run", "bench")} plan log")
-      == refusal("log:2: a '#' after a number needs a space or a tab before it, to begin a comment")
+    expect run_command("{each("run", "bench")} plan log") == refusal("log:2: {hash_in_number}")
   })
 }
 
@@ -817,6 +818,7 @@ table Ending  | text: Str {
 table Note | text: Str {
   absent   | ""
   empty    | "#"
+  spaced   | "\t#"
   worded   | "  # probe 1, lid shut"
 }
 
@@ -847,6 +849,12 @@ test "a file is read in full or refused, however its lines end" (
       if text.cut_last('\n').1 is some(last) and not last.is_blank() {
         expected = run_command("run plan - --tick 1m", input: log.trim_suffix("300,50.5\n"))
         expected.stderr = cut_notice("log", text.count("\n") + 1) + expected.stderr
+      }
+
+      // The rows come after the header and a blank line.
+      if List.filled_by(log.count("\n"), i => styles[(i + 2) % styles.size].0).find(:empty)
+          is some(row) {
+        expected = refusal("log:{row + 3}: {hash_in_number}")
       }
     } else {
       write_file("plan", restyled("\n{plan}", styles))

@@ -16,6 +16,7 @@ pub table Problem    | message: Str {
   not_seconds        | "the header names another unit, but times have to be in seconds"
   bad_reading        | "expected SECONDS,TEMPERATURE"
   bad_time           | "expected a whole number of seconds, from 0 to 10000000000"
+  hash_in_number     | "a '#' after a number needs a space or a tab before it, to begin a comment"
   late_first_reading | "the first reading has to be at second 0"
   out_of_order       | "each reading has to be later than the one before"
 }

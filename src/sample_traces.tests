@@ -34,6 +34,8 @@ pub fn plain_parse(text: [u8]) -> Parsed {
       return :bad_line(index + 1, problem)
     }
 
+    is_spaced = comment is none or content.ends_with(" ") or content.ends_with("\t")
+    if temperature is not none and not is_spaced { return :bad_line(index + 1, :hash_in_number) }
     if index == whole_lines {
       cut_line = index + 1
       break

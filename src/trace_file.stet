@@ -86,7 +86,8 @@ fn Parser.add_scanned(edit self, text: [u8], start: Size, edit scanners: Scanner
 
 fn Parser.add_line(edit self, line: [u8]) {
   @lines += 1
-  row = skipped.strip_comment(line).trim()
+  content = skipped.strip_comment(line)
+  row = content.trim()
   if row.is_empty() { return }
   if replace(edit @is_first_row, false) and is_header(row) {
     skipped.pass_over(row)
@@ -94,7 +95,10 @@ fn Parser.add_line(edit self, line: [u8]) {
     return
   }
 
-  @add_row(row)
+  @add_row(
+    row,
+    touches_comment: content.size < line.size and content.last() is not some(' ' | '\t'),
+  )
 }
 
 // A line with no newline may have been cut anywhere, as 780 may to 78. So it's only tried on a copy
@@ -109,7 +113,7 @@ fn Parser.check_cut_line(edit self, line: [u8]) {
   if trial.packer.ended != @packer.ended or trial.lost_at != @lost_at { @cut_line = @lines }
 }
 
-fn Parser.add_row(edit self, row: [u8]) {
+fn Parser.add_row(edit self, row: [u8], touches_comment: Bool) {
   (first, some(second)) = row.cut(',') else fail Problem.bad_reading
   number = first.trim().parse_digits(10) else fail Problem.bad_time
   time = Seconds.of(number) else fail Problem.bad_time
@@ -119,6 +123,8 @@ fn Parser.add_row(edit self, row: [u8]) {
     fail if @packer.ended == 0 { Problem.late_first_reading } else { Problem.out_of_order }
   }
 
+  // The `#` may be part of the number, as in 1.#QNAN.
+  if touches_comment { fail Problem.hash_in_number }
   @packer.add(time, temperature)
 }
 

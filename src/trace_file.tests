@@ -24,6 +24,12 @@ expect parse("{each("h", "Time (min)", "elapsed_ms", "éHRS")},temp\n0,20") fail
 expect parse("5,20") fails :late_first_reading
 expect parse("0,20\n5,20\n{each(0, 4, 5)},21") fails :out_of_order
 
+test "a comment after a number needs a space or a tab, and no other comment does" {
+  expect parse("0,20\n5,21{each("#", "# lid", "\r#")}{each("\n", "")}") fails :hash_in_number
+  expect parse("#1\ntime,probe 1#2\n0,20 #3\n5,#N/A\n6,nan#4\n9,21\t#5\n").readings
+    == trace_of([(0, 20), (9, 21)]).readings
+}
+
 test "a lost temperature may be in either case, with spaces and a comment" {
   form = each("", "nan", "NaN", "err", "ERR", "open", "oPEn")
   row = each("5,{form}", " 5 ,\t{form} \r", "5,{form}# plug", "5, {form}  # 21")
@@ -99,7 +105,7 @@ test "so is one with a wrong byte anywhere in a line" {
   lines = List.filled_by(60, i => "{first + i},{forms[i % forms.size]}{ending}")
   var text = concat(["0,20\n", lines.join("")])
   at = 5 + lines[..43].sum(line => line.size) + each(0..lines[43].size + lines[44].size)
-  text[at] = each(u8('0'), '9', '/', ':', '.', ',', '-', ' ', '\n', 0xb5)
+  text[at] = each(u8('0'), '9', '/', ':', '.', ',', '-', ' ', '#', '\n', 0xb5)
   expect parse_or_refuse(text) == plain_parse(text)
 }
 
