@@ -591,6 +591,42 @@ test "the model's trace can be run" with scenarios {
   })
 }
 
+test "a longer tick doesn't pause a ramp that the model's kiln can keep up with" with scenarios {
+  tick = each("1s", "1m")
+  with_tool(() => {
+    write_file("plan", "start at 20\nramp to 320 at 200/h holdback 3\n")
+    modeled = run_command("model plan --tick {tick}")
+    expect run_command("run plan - -s --tick {tick}", input: modeled.stdout).stdout
+      .ends_with("paused by holdback: 0:00:00\ntotal firing time: 1:30:00\n")
+  })
+}
+
+const glaze: [u8] = embed "../examples/glaze.txt"
+
+test "nor does it add hours to README.md's glaze" with scenarios {
+  (tick, total) = each(("1s", "15:12:57"), ("10m", "15:20:00"))
+  with_tool(() => {
+    write_file("plan", glaze)
+    modeled = run_command("model plan --tick {tick}")
+    expect run_command("run plan - -s --tick {tick}", input: modeled.stdout).stdout
+      .ends_with("total firing time: {total}\n")
+  })
+}
+
+test "the model's kiln makes for the end of a running tick, and the setpoint of a held one"
+    with scenarios {
+  stdout = "seconds,temperature\n0,20.00\n60,23.33\n120,26.66\n180,29.00\n240,34.70\n300,39.00\n"
+    + "360,44.66\n"
+  with_tool(() => {
+    write_file(
+      "plan",
+      "start at 20\nramp to 29 at 200/h holdback 3\nramp to 45 at 600/h holdback 3\n"
+        + "soak at 45 for 0s holdback 0.5\n",
+    )
+    expect run_command("model plan --tick 1m") == CommandResult { stdout }
+  })
+}
+
 test "the model's trace has the reading that ends its last full ramp" with scenarios {
   stdout = "seconds,temperature\n0,20.00\n3600,325.25\n7200,562.99\n10800,748.13\n14400,800.00\n"
     + "18000,800.00\n21600,627.46\n25200,493.09\n28800,482.00\n"
