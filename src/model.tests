@@ -136,6 +136,26 @@ test "the simulator finishes or gives up on the model's trace just as the model 
   }
 }
 
+// In a second, this kiln can get to any of the targets from any other.
+test "a kiln that can keep up is never held, whatever the tick and however tight the band" (
+  steps: List<(u8, u16, u8)>,
+  seconds: u16,
+) {
+  var segments = List<Segment>(), from: Temperature = 0
+  for (above, pace, time) in steps.first_items(4) {
+    target = Degrees(500 + Int(above))
+    segments.push(Segment.ramp(from, target, Degrees(500 + Int(pace)), 0))
+    segments.push(Segment.soak(target, Int(time), 0))
+    from = target
+  }
+
+  tick = Int(seconds) + 1
+  (trace, stall) = fired(Kiln { room: 0, top: 2000, time_constant: 1s }, segments, tick)
+  firing = jumping.jump(schedule_of(segments), blocks.of_trace(trace), tick, trace.max_gap, false)
+  expect stall is none and firing.is_finished()
+  expect firing.ended() == segments.sum(segment => segment.duration.round_up(tick))
+}
+
 test "it stops at the same tick as the plain model when time runs out" {
   segments = [Segment.soak(1000, units.max_seconds - each(0, 80_000, 160_000), 5)]
   expect_plain_trace(Kiln {}, segments, 80_000, 5000)
