@@ -338,7 +338,7 @@ test "a soak of 0s waits for the model's kiln to get into its band" with scenari
   with_tool(() => {
     write_file("plan", "start at 20\nramp to 1222 at 300/h\nsoak at 1222 for 0s holdback 3\n")
     result = run_command("run plan - -s", input: run_command("model plan").stdout)
-    expect result.exit_code == 0 and result.stdout.ends_with("total firing time: 8:10:00\n")
+    expect result.exit_code == 0 and result.stdout.ends_with("total firing time: 8:09:59\n")
   })
 }
 

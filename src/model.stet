@@ -1,6 +1,6 @@
 // A simple kiln, which makes a trace when there's no logged one. At full power it approaches its
 // top temperature exponentially, and with no power it approaches the room's in the same way. Its
-// controller picks the power that gets it closest to the setpoint by the next tick.
+// controller picks the power that gets it closest to where the setpoint will be as the tick ends.
 import cli
 import ./schedule { Schedule }
 import ./segment { Segment }
@@ -131,9 +131,9 @@ simd fn Fire.follow(edit self, segment: Segment, until: Size, edit runs: List<St
   while time < until {
     measured = reading_of(hundredths)
     if segment.has_arrived(measured) { break }
-    setpoint = segment.setpoint(clock)
     is_waiting = segment.waits_for(clock, measured)
-    if is_waiting and @stall_at(segment, clock, waited, setpoint) is some(stall) {
+    aim = segment.setpoint(if is_waiting { clock } else { clock + @tick })
+    if is_waiting and @stall_at(segment, clock, waited, aim) is some(stall) {
       add_run(edit runs, Steady { temperature: measured, ticks: 1 })
       @stall = stall
       break
@@ -141,12 +141,17 @@ simd fn Fire.follow(edit self, segment: Segment, until: Size, edit runs: List<St
 
     coolest = room + (hundredths - room) * @decay
     hottest = top + (hundredths - top) * @decay
-    next = min(max(F64(setpoint.units), coolest), hottest)
+    next = min(max(F64(aim.units), coolest), hottest)
 
-    // If a tick changes nothing, then nor will the next, until the setpoint moves.
+    // If a tick changes nothing, then nor will the next, until the one in which the setpoint moves.
     var ticks: Size = 1
     if next == hundredths {
-      steady = if is_waiting { until - time } else { segment.steady_until(clock) - clock }
+      steady = if is_waiting {
+        until - time
+      } else {
+        max(segment.steady_until(clock) - clock - @tick, 1)
+      }
+
       ticks = units.ticks_in(min(steady, until - time), @tick)
       if is_waiting { ticks = segment.ticks_allowed(ticks, @tick, waited) }
     }

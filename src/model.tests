@@ -40,6 +40,7 @@ fn Kiln.plain_fire<E>(
 
       if only_waits and not segment.holds_back(clock, measured) { break }
       setpoint = segment.setpoint(clock)
+      var aim = setpoint
       if is_full or segment.holds_back(clock, measured) {
         nearest = setpoint.clamp(@room, @top)
         waited += tick
@@ -50,11 +51,12 @@ fn Kiln.plain_fire<E>(
         }
       } else {
         clock += tick
+        if segment.pace is :rate(_) { aim = segment.setpoint(clock) }
       }
 
       coolest = room + (hundredths - room) * decay
       hottest = top + (hundredths - top) * decay
-      hundredths = min(max(F64(setpoint.units), coolest), hottest)
+      hundredths = min(max(F64(aim.units), coolest), hottest)
       time += tick
     }
   }
@@ -167,12 +169,12 @@ test "at full power it gets 63% of the way in one time constant, whatever the ti
   expect trace.temperature_at(3600) == 632.12
 }
 
-test "it follows a gentle ramp a tick behind, and cools no faster than it loses heat" {
+test "it keeps up with a gentle ramp, and cools no faster than it loses heat" {
   kiln = Kiln { room: 0, top: 1000, time_constant: 1h }
   (trace, _) = fired(kiln, [Segment.ramp(0, 100, 60, none), Segment.soak(0, 7200, none)], 60)
-  expect trace.temperature_at(3000) == 49
-  expect trace.temperature_at(6000) == 99
-  expect trace.temperature_at(9600) == 36.42
+  expect trace.temperature_at(3000) == 50
+  expect trace.temperature_at(6000) == 100
+  expect trace.temperature_at(9600) == 36.79
 }
 
 test "a band that the kiln can never reach is reported" {

@@ -39,7 +39,7 @@ END
 expect_last_line 'total firing time: 2580:38:02'
 
 # The vector code and all the cores, on a noisy log with and without its trailing zeros. The sums
-# are those of what the program printed before it was tuned, when it went a line at a time.
+# were checked against a model that steps through every tick, and an earlier build of `run`.
 expect_sum() {
   sum=$(cksum < "$1")
   [ "$sum" = "$2" ] || { echo "expected $1 to have the sum '$2', but got '$sum'"; exit 1; }
@@ -54,7 +54,7 @@ expect_exit() {
 }
 
 "$PROGRAM" model casting > model.csv
-expect_sum model.csv '1289320947 137273660'
+expect_sum model.csv '3082232107 137273660'
 awk -F, 'NR > 1000001 { exit } NR > 1 {
   seed = (seed * 75 + 74) % 65537
   printf "%d,%.2f\n", $1, $2 + (seed % 101 - 50) / 100 - ($1 > 700000 ? 4.8 : 0)
@@ -62,7 +62,7 @@ awk -F, 'NR > 1000001 { exit } NR > 1 {
 awk -F, '{ printf "%d,%g\r\n", $1, $2 }' log.csv > trimmed.csv
 for trace in log.csv trimmed.csv; do
   expect_exit 1 "$PROGRAM" run casting $trace
-  expect_sum out '1680413937 30577828'
+  expect_sum out '3233391262 30577829'
 
   # Without the listing, it has the same summary.
   sed '1,/^$/d' out > summary
