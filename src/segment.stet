@@ -83,11 +83,12 @@ pub fn Segment.only_waits(self) -> Bool { @duration == 0 and @band is not none }
 
 // Whether it's over at this clock, wherever the kiln is.
 pub fn Segment.is_over(self, clock: Size) -> Bool {
-  if @is_full() { @from == @target } else { clock >= @duration and not @only_waits() }
+  clock >= @duration and if @is_full() { @from == @target } else { not @only_waits() }
 }
 
 // Whether it's a full ramp or only waits, and a kiln at this temperature ends it.
 pub fn Segment.has_arrived(self, measured: Temperature) -> Bool {
+  if @duration > 0 { return false }
   if @only_waits() { return not @holds_back(0, measured) }
   @is_full() and if @target > @from { measured >= @target } else { measured <= @target }
 }

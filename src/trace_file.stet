@@ -84,7 +84,7 @@ fn Parser.add_scanned(edit self, text: [u8], start: Size, edit scanners: Scanner
   size
 }
 
-fn Parser.add_line(edit self, line: [u8]) {
+inline fn Parser.add_line(edit self, line: [u8]) {
   @lines += 1
   content = skipped.strip_comment(line)
   row = content.trim()
@@ -113,7 +113,7 @@ fn Parser.check_cut_line(edit self, line: [u8]) {
   if trial.packer.ended != @packer.ended or trial.lost_at != @lost_at { @cut_line = @lines }
 }
 
-fn Parser.add_row(edit self, row: [u8], touches_comment: Bool) {
+inline fn Parser.add_row(edit self, row: [u8], touches_comment: Bool) {
   (first, some(second)) = row.cut(',') else fail Problem.bad_reading
   number = first.trim().parse_digits(10) else fail Problem.bad_time
   time = Seconds.of(number) else fail Problem.bad_time
