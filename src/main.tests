@@ -510,16 +510,68 @@ test "a thermocouple that never comes back doesn't finish a soak" with scenarios
     segment    began  ended   paused  plan
           1  0:00:00      -  0:00:00  soak at 482 for 2h holdback 5
     paused by holdback: 0:00:00
-    unfinished: segment 1 needs a reading at 0:01:01, but the trace has ended
+    unfinished: segment 1 needs a reading at 0:01:01, but the trace has only lost temperatures after 0:01:00
 
     """
-  stderr = "kiln: the trace ended before the firing did\n"
+  stderr = "kiln: the trace has only lost temperatures for its last 2h; "
+    + "to trust a reading for longer than 15m, raise --max-gap\n"
   unplugged = List.filled_by(120, i => "{120 + 60 * i},open\n").join("")
   with_tool(() => {
     write_file("plan", "soak at 482 for 2h holdback 5\n")
     write_file("log", "0,482\n60,482\n{unplugged}")
     expect run_command("run plan log --summary") == CommandResult { exit_code: 1, stdout, stderr }
     expect run_command("run plan log --summary --max-gap 2h").exit_code == 0
+  })
+}
+
+test "a log that ends in lost temperatures isn't said to have ended" with scenarios {
+  stdout = """
+    seconds,segment,setpoint,measured,state
+    0,1,500.00,500.00,running
+    10,1,500.00,501.00,running
+
+    segment    began  ended   paused  plan
+          1  0:00:00      -  0:00:00  soak at 500 for 40s holdback 5
+    paused by holdback: 0:00:00
+    unfinished: segment 1 needs a reading at 0:00:20, but the trace has only lost temperatures after 0:00:10
+
+    """
+  stderr = "kiln: the trace has only lost temperatures for its last 15m1s; "
+    + "to trust a reading for longer than 15m, raise --max-gap\n"
+  with_tool(() => {
+    write_file("plan", "soak at 500 for 40s holdback 5\n")
+    write_file("log", "0,500\n10,501\n20,open\n911,open\n")
+    expect run_command("run plan log --tick 10s") == CommandResult { exit_code: 1, stdout, stderr }
+    timed = run_command("bench plan log --tick 10s")
+    expect timed.exit_code == 1 and timed.stderr == stderr
+  })
+}
+
+test "but it has ended by a tick that's after its last row" with scenarios {
+  stdout = """
+    seconds,segment,setpoint,measured,state
+    0,1,500.00,500.00,running
+    60,1,500.00,,running
+    120,1,500.00,,running
+
+    segment    began    ended   paused  plan
+          1  0:00:00  0:03:00  0:00:00  soak at 500 for 3m
+          2  0:03:00        -  0:00:00  soak at 500 for 0s holdback 5
+    paused by holdback: 0:00:00
+    unfinished: segment 2 needs a reading at 0:03:00, but the trace has ended
+
+    """
+  stderr = "kiln: the trace ended before the firing did\n"
+  command = "run plan - --tick 1m --max-gap 1m"
+  with_tool(() => {
+    write_file("plan", "soak at 500 for 3m\nsoak at 500 for 0s holdback 5\n")
+    expect run_command(command, input: "0,500\n60,nan\n120,nan\n")
+      == CommandResult { exit_code: 1, stdout, stderr }
+
+    // A row at the tick itself counts, unless it's cut.
+    expect run_command(command, input: "0,500\n120,nan\n180,nan\n").stdout
+      == stdout.replace("has ended", "has only lost temperatures after 0:00:00")
+    expect run_command(command, input: "0,500\n120,nan\n180,nan").stdout == stdout
   })
 }
 
