@@ -1018,10 +1018,14 @@ fn model_reading(readings: [(Int, Int?)], max_gap: Int, now: Int) -> Int? {
   if next - time <= max_gap { temperature } else { none }
 }
 
+// A trace has only ended once it has no more rows.
 fn model_lack(readings: [(Int, Int?)], now: Int) -> Text {
-  (next, _) = readings.first_where(r => r.0 > now and r.1 is not none) else return "has ended"
+  if readings.all(r => r.0 < now) { return "has ended" }
   (time, _) =
     readings.last_where(r => r.0 < now and r.1 is not none) else panic("a trace starts at 0")
+  (next, _) = readings.first_where(r => r.0 > now and r.1 is not none)
+    else return "has only lost temperatures after {clock_text(time)}"
+
   "has none between {clock_text(time)} and {clock_text(next)}"
 }
 
@@ -1128,6 +1132,12 @@ fn expect_modeled_output(drawn: [Line], readings: [(Int, Int?)], tick: Int, max_
     expect table.size == lines.size + 3 and brief.stdout.ends_with(expected.totals)
     expect table[1..=lines.size].map(row => row.words().list()[..4].join(" ")) == expected.times
     expect brief.exit_code == if expected.is_finished { 0 } else { 1 }
+
+    // Standard error names --max-gap just when raising it would give the tick a reading.
+    lacks_reading = expected.totals.contains("needs a reading")
+    has_ended = expected.totals.contains("has ended")
+    expect brief.stderr.contains("--max-gap") == (lacks_reading and not has_ended)
+    expect brief.stderr.contains("ended") == has_ended
     expect run_command("run drawn - {options}", input: input)
       == CommandResult { ..brief, stdout: "{expected.rows}\n{brief.stdout}" }
   })
@@ -1203,6 +1213,24 @@ test "so does that of a log with lost temperatures" (
     with_losses(start, steps),
     tick,
     trust.map(gap => 2 * gap),
+  )
+}
+
+test "so does that of a log whose thermocouple dies" (
+  first: Line,
+  others: List<Line>,
+  start: Hundredths,
+  steps: List<(Count, Hundredths?)>,
+  silence: List<Count>,
+  tick: Count,
+  trust: Count,
+) with scenarios {
+  dead: List<(Count, Hundredths?)> = silence.map(gap => (gap, none))
+  expect_modeled_output(
+    [first] + others,
+    with_losses(start, steps.first_items(3) + dead),
+    tick,
+    trust,
   )
 }
 
