@@ -1,7 +1,7 @@
 # Notes
 
 ## Open questions about the spec
-- Should lost temperatures be carried on for longer than `--max-gap`? The ticket "Don't refuse my log over a lost temperature" sets no bound, but speaks of a few seconds. With none, a thermocouple that's unplugged for hours would finish a soak that nobody measured, against rule 7. So for now the gap is counted from one good temperature to the next, and one that's too long is a dropout, however many rows it has. Raising `--max-gap` carries a temperature further.
+None.
 
 ## Rules that must always hold
 1. Skipping ahead gives me the same rows and segment times as stepping through every tick, with full ramps, one-sided holdback, limits and soaks of 0s that wait, and wherever the dropouts fall.
@@ -28,7 +28,7 @@
 - A full ramp's direction comes from the target before it too, and not from the kiln. If the two targets are equal, it takes no ticks and needs no reading.
 - A wait is counted in whole ticks, so a limit that's shorter than a tick allows none. A tick that doesn't wait never makes a segment give up.
 - A schedule needs at least one segment, and needs `start` only if its first is a ramp. A time needs its unit, as in `30m`.
-- A trace's last reading covers only its own second, unless rows with lost temperatures follow it. Then it stands through the last row's second, if that's at most `--max-gap` later. If it's later still, none of those rows gets a temperature, and the messages say that the trace has ended. After the end, the `measured` column is empty. A trace may be empty.
+- A trace's last reading covers only its own second, unless rows with lost temperatures follow it. Then it stands through the last row's second, if that's at most `--max-gap` later. If it's later still, none of those rows gets a temperature. The messages say that the trace has ended only for a tick after its last row. After the end, the `measured` column is empty. A trace may be empty.
 - Rows with lost temperatures in a dropout have an empty `measured` column, even in a segment that needs no reading. The messages give the times of the good temperatures on either side.
 - If the trace ends before the schedule does, segments that need no reading go on. The first tick with holdback, or of a full ramp, stops the run, which is unfinished. No temperature is guessed.
 - A run that a dropout or a limit has stopped still checks the rest of the trace, so a bad line after that exits with 2.

@@ -15,6 +15,7 @@ import ./problem { Problem }
 import ./schedule { Schedule }
 import ./schedule_file
 import ./summary
+import ./trace_file { Outage }
 import ./trace_input { BadLine }
 import ./units { TickLength }
 
@@ -98,14 +99,14 @@ fn Reading.add(edit self, take block: Block) {
 }
 
 // Simulates the firing as it reads the trace. Only if it's asked to does it keep the trace and the
-// firing's pauses, which the listing needs.
+// firing's pauses, which the listing needs. It also returns any outage that the trace ends with.
 fn simulate_trace(
   take schedule: Schedule,
   log: cli.FileOrDash,
   tick: TickLength,
   max_gap: MaxGap,
   keeps_all: Bool,
-) -> (Frozen<Firing>, List<Block>) {
+) -> (Frozen<Firing>, List<Block>, Outage?) {
   claim if succeeds { blocks.are_a_trace(result.1) }
   claim if succeeds {
     result.0.schedule == schedule and result.0.tick == tick and result.0.max_gap == max_gap
@@ -134,13 +135,13 @@ fn simulate_trace(
     Log.line("kiln: {system.unquoted_line(notice)}")
   }
 
-  (Frozen.of(simulator.finish()), trace)
+  (Frozen.of(simulator.finish()), trace, tail.outage)
 }
 
 fn run(take schedule: Schedule, log: cli.FileOrDash, tick: TickLength, options: Run) {
   // It only succeeds if a firing of this schedule, with these options, has finished.
   claim if succeeds {
-    last simulate_trace returned (found, _)
+    last simulate_trace returned (found, _, _)
       and found.is_finished()
       and found.schedule == schedule
       and found.tick == tick
@@ -149,30 +150,37 @@ fn run(take schedule: Schedule, log: cli.FileOrDash, tick: TickLength, options: 
 
   // Nothing is printed until all of the trace has been checked.
   has_listing = not options.summary
-  (firing, trace) = simulate_trace(schedule, log, tick, options.max_gap.seconds(), has_listing)
+  (firing, trace, outage) =
+    simulate_trace(schedule, log, tick, options.max_gap.seconds(), has_listing)
   if has_listing { print_listing(Listing(firing, trace)) }
-  print(summary.text(firing))
-  fail_if_unfinished(firing)
+  print(summary.text(firing, outage))
+  fail_if_unfinished(firing, outage)
 }
 
-fn fail_if_unfinished(firing: Firing) {
+fn fail_if_unfinished(firing: Firing, outage: Outage?) {
   claim succeeds == firing.is_finished()
 
   if not firing.is_finished() {
-    fail Failure { cause: :unfinished, message: why_unfinished(firing) }
+    fail Failure { cause: :unfinished, message: why_unfinished(firing, outage) }
   }
 }
 
-fn why_unfinished(firing: Firing) -> Text {
+fn why_unfinished(firing: Firing, outage: Outage?) -> Text {
   segment = firing.schedule.segments[firing.times.size - 1]
   if firing.times[firing.times.size - 1].ending is :gave_up {
     limit = segment.limit else panic("only a segment with a limit gives up")
     return summary.why_gave_up(firing.times.size, limit)
   }
 
-  gap = firing.dropout else return "the trace ended before the firing did"
   wait = if segment.is_full() { "a full ramp" } else { "holdback" }
-  "the trace has a gap of {units.duration_text(gap.after - gap.before)} during {wait}; "
+  fault = match summary.lack(firing, outage) {
+    :dropout(gap) => "a gap of {units.duration_text(gap.after - gap.before)} during {wait}"
+    :outage(lost) =>
+      "only lost temperatures for its last {units.duration_text(lost.last_row - lost.last_good)}"
+    :ended => return "the trace ended before the firing did"
+  }
+
+  "the trace has {fault}; "
     + "to trust a reading for longer than {units.duration_text(firing.max_gap)}, raise --max-gap"
 }
 
@@ -187,9 +195,9 @@ fn print_listing(take rows: Listing) {
 }
 
 fn print_comparison(schedule: Schedule, log: cli.FileOrDash, tick: TickLength, options: Bench) {
-  (firing, trace) = simulate_trace(schedule, log, tick, options.max_gap.seconds(), true)
+  (firing, trace, outage) = simulate_trace(schedule, log, tick, options.max_gap.seconds(), true)
   print(bench.compare(schedule, trace, tick, firing.max_gap))
-  fail_if_unfinished(firing)
+  fail_if_unfinished(firing, outage)
 }
 
 fn print_model_trace(schedule: Schedule, kiln: Kiln, tick: TickLength) {

@@ -2,7 +2,7 @@
 import random
 import ./problem { Problem }
 import ./trace { Reading, Trace }
-import ./trace_file { Tail }
+import ./trace_file { Outage, Tail }
 import ./units { Degrees, Seconds, Temperature }
 
 pub type Parsed = readings(List<Reading>, Tail) | bad_line(Int, Problem)
@@ -45,13 +45,13 @@ pub fn plain_parse(text: [u8]) -> Parsed {
     if temperature is some(good) { trace.add(time, good) }
   }
 
-  if trace.readings.last() is some(good)
-      and times.last() is some(last)
-      and 0 < last - good.time <= sample_gap {
-    trace.add(last, good.temperature)
+  var outage: Outage? = none
+  if trace.readings.last() is some(good) and times.last() is some(last) and last > good.time {
+    outage = Outage { last_good: good.time, last_row: last }
+    if last - good.time <= sample_gap { trace.add(last, good.temperature) }
   }
 
-  :readings(trace.readings, Tail { cut_line })
+  :readings(trace.readings, Tail { cut_line, outage })
 }
 
 fn hides_a_line(text: [u8]) -> Bool {

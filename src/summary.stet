@@ -1,10 +1,13 @@
 // The table of when each segment really began and ended, and the firing's totals.
 import unicode
+import ./dropout { Dropout }
 import ./firing { Firing }
 import ./segment { Segment }
+import ./trace_file { Outage }
 import ./units { Seconds, time_text }
 
-pub fn text(firing: Firing) -> Text {
+// `outage` is the one that the trace ends with.
+pub fn text(firing: Firing, outage: Outage?) -> Text {
   var rows: List<List<Text>> = [["segment", "began", "ended", "paused", "plan"]]
   for i, segment in firing.schedule.segments {
     rows.push(match firing.times.get(i) {
@@ -19,14 +22,15 @@ pub fn text(firing: Firing) -> Text {
     })
   }
 
-  unicode.format_table(rows, [:right, :right, :right, :right]) + totals(firing)
+  unicode.format_table(rows, [:right, :right, :right, :right]) + totals(firing, outage)
 }
 
-fn totals(firing: Firing) -> Text {
-  "paused by holdback: {time_text(firing.times.sum(times => times.paused))}\n{outcome(firing)}\n"
+fn totals(firing: Firing, outage: Outage?) -> Text {
+  paused = firing.times.sum(times => times.paused)
+  "paused by holdback: {time_text(paused)}\n{outcome(firing, outage)}\n"
 }
 
-fn outcome(firing: Firing) -> Text {
+fn outcome(firing: Firing, outage: Outage?) -> Text {
   // Only a firing that has finished gets a total.
   claim result.starts_with("total firing time") == firing.is_finished()
   claim result.starts_with("unfinished") == not firing.is_finished()
@@ -39,13 +43,25 @@ fn outcome(firing: Firing) -> Text {
       firing.schedule.segments[firing.times.size - 1].waited(last.ended - last.began, last.paused)
     "unfinished: segment {firing.times.size} gave up at {ended}, after waiting {time_text(waited)}"
   } else {
-    "unfinished: segment {firing.times.size} needs a reading at {ended}, but {lack(firing)}"
+    reason = lack(firing, outage).text()
+    "unfinished: segment {firing.times.size} needs a reading at {ended}, but {reason}"
   }
 }
 
-fn lack(firing: Firing) -> Text {
-  gap = firing.dropout else return "the trace has ended"
-  "the trace has none between {time_text(gap.before)} and {time_text(gap.after)}"
+pub type Lack = dropout(Dropout) | outage(Outage) | ended
+
+// Why a firing that stopped for a reading had none.
+pub fn lack(firing: Firing, outage: Outage?) -> Lack {
+  if firing.dropout is some(gap) { return :dropout(gap) }
+  if outage is some(lost) and firing.ended() <= lost.last_row { :outage(lost) } else { :ended }
+}
+
+fn Lack.text(self) -> Text {
+  match self {
+    :dropout(gap) => "the trace has none between {time_text(gap.before)} and {time_text(gap.after)}"
+    :outage(lost) => "the trace has only lost temperatures after {time_text(lost.last_good)}"
+    :ended => "the trace has ended"
+  }
 }
 
 // What standard error says of a segment that gave up. `number` counts from 1.

@@ -28,7 +28,11 @@ pub type Parser {
 // What the end of a file had, besides readings.
 pub data Tail {
   cut_line: Size?,  // The number of a last row that was left out, since it had no newline.
+  outage: Outage?,
 }
+
+// Rows at the end of a file that have all lost their temperatures. Both of these are times.
+pub data Outage { last_good: Size, last_row: Size }
 
 pub fn Parser.new() -> Parser { Parser {} }
 
@@ -156,7 +160,14 @@ fn Parser.can_add(self, time: Seconds) -> Bool {
 // Returns the blocks that have been filled since the last call.
 pub fn Parser.take_blocks(edit self) -> List<Block> { @packer.take_blocks() }
 
-pub fn Parser.tail(self) -> Tail { Tail { cut_line: @cut_line } }
+pub fn Parser.tail(self) -> Tail {
+  var tail = Tail { cut_line: @cut_line, outage: none }
+  if @lost_at is some(lost) and lost >= @packer.ended {
+    tail.outage = Outage { last_good: @packer.ended - 1, last_row: lost }
+  }
+
+  tail
+}
 
 // If the file ends with lost temperatures, the last good one is repeated for its last row, unless
 // that's too long after it to be trusted.

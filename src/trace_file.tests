@@ -67,8 +67,9 @@ fn parse_or_refuse(text: [u8]) -> Parsed {
 test "a last row with no newline is left out, whether or not its temperature is lost" {
   row = each("9,21", "9,21 # lid", "9,21\r", "9,", "9,nan")
   expect parse_or_refuse("0,20\n\n{row}")
-    == :readings(trace_of([(0, 20)]).readings, Tail { cut_line: 3 })
-  expect parse_or_refuse("{each("", "\u{feff}")}0,20") == :readings([], Tail { cut_line: 1 })
+    == :readings(trace_of([(0, 20)]).readings, Tail { cut_line: 3, outage: none })
+  expect parse_or_refuse("{each("", "\u{feff}")}0,20")
+    == :readings([], Tail { cut_line: 1, outage: none })
 }
 
 test "a last line that isn't a row needs no newline" {
