@@ -35,16 +35,20 @@ fn outcome(firing: Firing, outage: Outage?) -> Text {
   claim result.starts_with("total firing time") == firing.is_finished()
   claim result.starts_with("unfinished") == not firing.is_finished()
 
+  if firing.is_finished() { return "total firing time: {time_text(firing.ended())}" }
+  text = "unfinished: {why_stopped(firing, outage)}"
+  prove text[0] == 'u'
+  text
+}
+
+fn why_stopped(firing: Firing, outage: Outage?) -> Text {
   ended = time_text(firing.ended())
-  if firing.is_finished() {
-    "total firing time: {ended}"
-  } else if firing.times.last() is some(last) and last.ending is :gave_up {
+  if firing.times.last() is some(last) and last.ending is :gave_up {
     waited =
       firing.schedule.segments[firing.times.size - 1].waited(last.ended - last.began, last.paused)
-    "unfinished: segment {firing.times.size} gave up at {ended}, after waiting {time_text(waited)}"
+    "segment {firing.times.size} gave up at {ended}, after waiting {time_text(waited)}"
   } else {
-    reason = lack(firing, outage).text()
-    "unfinished: segment {firing.times.size} needs a reading at {ended}, but {reason}"
+    "segment {firing.times.size} needs a reading at {ended}, but {lack(firing, outage).text()}"
   }
 }
 
