@@ -103,11 +103,40 @@ sed '800000s/^7/6/' unplugged.csv > bad.csv
 expect_exit 2 "$PROGRAM" run lax bad.csv
 [ "$(cat err)" = 'kiln: bad.csv:800000: each reading has to be later than the one before' ]
 
+# If it never comes back, the trace hasn't ended.
+head -n 840000 unplugged.csv > dead.csv
+expect_exit 1 "$PROGRAM" run lax dead.csv --summary
+expect_last_line \
+  'unfinished: segment 2 needs a reading at 166:40:01, but the trace has only lost temperatures after 166:40:00'
+grep -q -e --max-gap err
+
+# A log that's cut in its last number gives what its whole rows do, from a file or a pipe.
+head -n 999999 log.csv > whole.csv
+expect_exit 1 "$PROGRAM" run casting whole.csv
+mv out expected
+{ cat whole.csv; printf 999999,4; } > cut.csv
+expect_exit 1 "$PROGRAM" run casting cut.csv
+cmp out expected
+grep -q '^kiln: cut.csv:1000000: .*newline' err
+cat cut.csv | expect_exit 1 "$PROGRAM" run casting -
+cmp out expected
+grep -q '^kiln: -:1000000: .*newline' err
+
+# The vector scanners don't take a number with a # in it.
+for trace in log.csv trimmed.csv; do
+  sed '800000s/,\(.\)./,\1#/' $trace > bad.csv
+  expect_exit 2 "$PROGRAM" run casting bad.csv
+  grep -q "^kiln: bad.csv:800000: a '#' after a number" err
+done
+
 # The longest waits, which are skipped too.
 printf 'start at 0\nramp to 100 at full limit 10000000000s\n' > full
 "$PROGRAM" run full slow.csv --summary --max-gap 10000000000s > out
 expect_last_line 'total firing time: 2777777:46:40'
-for wait in 'ramp to 100 at full' 'soak at 100 for 1s holdback 0 below'; do
+printf 'soak at 100 for 0s holdback 0\n' > wait
+"$PROGRAM" run wait slow.csv --summary --max-gap 10000000000s > out
+expect_last_line 'total firing time: 2777777:46:40'
+for wait in 'ramp to 100 at full' 'soak at 100 for 1s holdback 0 below' 'ramp to 0 at 1/h holdback 0'; do
   printf 'start at 0\n%s limit 9999999999s\n' "$wait" > impatient
   expect_exit 1 "$PROGRAM" run impatient slow.csv --summary --max-gap 10000000000s
   expect_last_line 'unfinished: segment 1 gave up at 2777777:46:39, after waiting 2777777:46:39'
@@ -124,6 +153,14 @@ awk 'BEGIN {
 }' > many
 "$PROGRAM" run many noisy.csv --summary > out
 expect_last_line 'total firing time: 55:33:20'
+
+# So too many soaks of 0s, whose pauses all touch.
+awk 'BEGIN {
+  for (i = 0; i < 200000; i++) print "soak at " (i % 2 ? 90 : 100) " for 0s holdback 1"
+}' > many
+"$PROGRAM" run many noisy.csv > out
+expect_last_line 'total firing time: 55:33:20'
+[ "$(grep -c ',held$' out)" = 200000 ]
 
 # The model's trace is just enough for a slow kiln's full ramps.
 printf 'start at 20\nramp to 850 at full\nramp to 482 at full\n' > glass
