@@ -134,7 +134,6 @@ pub proof fn holdback_finishes_only_in_its_band(firing: Firing, index: Int) {
     and 0 <= ran - back
     and firing.is_in_band(segment, ran - back, times.ended - back)
 
-  firing_basics(firing)
   course.limits_of_a_clock(firing.course(index), times.ended)
 }
 

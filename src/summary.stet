@@ -36,9 +36,7 @@ fn outcome(firing: Firing, outage: Outage?) -> Text {
   claim result.starts_with("unfinished") == not firing.is_finished()
 
   if firing.is_finished() { return "total firing time: {time_text(firing.ended())}" }
-  text = "unfinished: {why_stopped(firing, outage)}"
-  prove text[0] == 'u'
-  text
+  "unfinished: {why_stopped(firing, outage)}"
 }
 
 fn why_stopped(firing: Firing, outage: Outage?) -> Text {
