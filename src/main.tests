@@ -52,6 +52,81 @@ test "every tick is listed before the summary" with scenarios {
   })
 }
 
+test "a temperature may have a sign, a bare point or an exponent, after a byte-order mark"
+    with scenarios {
+  stdout = """
+    seconds,segment,setpoint,measured,state
+    0,1,1.00,1.00,running
+    20,1,0.45,0.95,running
+    40,1,-0.11,0.39,running
+    60,1,-0.66,0.40,held
+    80,1,-0.66,-0.50,running
+
+    segment    began    ended   paused  plan
+          1  0:00:00  0:01:40  0:00:20  ramp to -1 at 100/h holdback 0.5
+    paused by holdback: 0:00:20
+    total firing time: 0:01:40
+
+    """
+  with_tool(() => {
+    write_file("plan", "start at 1\nramp to -1 at 100/h holdback 0.5\n")
+    write_file("log", "\u{feff}0,+1.\n20,9.5e-1\n40,.390\n60,0.40\n80,-.5\n100,-1e0\n")
+    expect run_command("run plan log --tick 20s") == CommandResult { stdout }
+  })
+}
+
+test "a schedule with no holdback runs on an empty trace, in whole ticks" with scenarios {
+  stdout = """
+    seconds,segment,setpoint,measured,state
+    0,1,20.00,,running
+    60,1,27.00,,running
+    120,3,60.00,,running
+    180,3,60.00,,running
+    240,4,60.00,,running
+
+    segment    began    ended   paused  plan
+          1  0:00:00  0:02:00  0:00:00  ramp to 30 at 420/h
+          2  0:02:00  0:02:00  0:00:00  soak at 50 for 0s
+          3  0:02:00  0:04:00  0:00:00  soak at 60 for 1m1s
+          4  0:04:00  0:05:00  0:00:00  ramp to 55 at 600/h
+    paused by holdback: 0:00:00
+    total firing time: 0:05:00
+
+    """
+  unwatched = """
+    start at 20
+    ramp to 30 at 420/h#dry
+    soak at 50 for 0s
+    soak at 60 for 61s
+    ramp to 55 at 600/h
+    """
+  with_tool(() => {
+    write_file("plan", unwatched)
+    expect run_command("run plan - --tick 1m", input: "") == CommandResult { stdout }
+  })
+}
+
+test "a firing may have the widest temperatures and the longest times" with scenarios {
+  stdout = """
+    segment          began          ended   paused  plan
+          1        0:00:00  2777777:46:40  0:00:00  ramp to 1000000 at full limit 2777777h46m40s
+          2  2777777:46:40  5555555:33:20  0:00:00  soak at -1000000 for 2777777h46m40s
+    paused by holdback: 0:00:00
+    total firing time: 5555555:33:20
+
+    """
+  extremes = """
+    start at 0
+    ramp to 1000000 at full limit 10000000000s
+    soak at -1000000 for 10000000000s
+    """
+  with_tool(() => {
+    write_file("plan", extremes)
+    write_file("log", "0,999999.99\n10000000000,1000000\n")
+    expect run_command("run plan log -s --max-gap 10000000000s") == CommandResult { stdout }
+  })
+}
+
 test "a trace that ends during holdback leaves the firing unfinished" with scenarios {
   stdout = """
     segment    began    ended   paused  plan
@@ -481,6 +556,30 @@ test "a thermocouple that's out for longer than --max-gap is a dropout" with sce
   })
 }
 
+test "a dropout of lost temperatures is named by the good ones on either side" with scenarios {
+  stdout = """
+    seconds,segment,setpoint,measured,state
+    0,1,500.00,500.00,running
+    60,1,500.00,501.00,running
+    120,1,500.00,,running
+
+    segment    began    ended   paused  plan
+          1  0:00:00  0:03:00  0:00:00  soak at 500 for 3m
+          2  0:03:00        -  0:00:00  soak at 500 for 1m holdback 5
+    paused by holdback: 0:00:00
+    unfinished: segment 2 needs a reading at 0:03:00, but the trace has none between 0:01:00 and 0:04:00
+
+    """
+  stderr = "kiln: the trace has a gap of 3m during holdback; "
+    + "to trust a reading for longer than 2m, raise --max-gap\n"
+  with_tool(() => {
+    write_file("plan", "soak at 500 for 3m\nsoak at 500 for 1m holdback 5\n")
+    write_file("log", "0,500\n60,501\n120,nan\n180,open\n240,499\n")
+    expect run_command("run plan log --tick 1m --max-gap 2m")
+      == CommandResult { exit_code: 1, stdout, stderr }
+  })
+}
+
 test "the last good temperature stands in to the end of the log, and no further" with scenarios {
   stdout = """
     seconds,segment,setpoint,measured,state
@@ -625,6 +724,27 @@ test "a firing that doesn't need the cut row still finishes" with scenarios {
   })
 }
 
+test "a cut row whose temperature is lost doesn't carry the last good one further" with scenarios {
+  stdout = """
+    seconds,segment,setpoint,measured,state
+    0,1,500.00,500.00,running
+    10,1,500.00,501.00,running
+    20,1,500.00,501.00,running
+
+    segment    began  ended   paused  plan
+          1  0:00:00      -  0:00:00  soak at 500 for 40s holdback 5
+    paused by holdback: 0:00:00
+    unfinished: segment 1 needs a reading at 0:00:30, but the trace has ended
+
+    """
+  stderr = cut_notice("log", 4) + "kiln: the trace ended before the firing did\n"
+  with_tool(() => {
+    write_file("plan", "soak at 500 for 40s holdback 5\n")
+    write_file("log", "0,500\n10,501\n20,err\n30,err")
+    expect run_command("run plan log --tick 10s") == CommandResult { exit_code: 1, stdout, stderr }
+  })
+}
+
 test "a cut row that's damaged is refused" with scenarios {
   with_tool(() => {
     write_file("plan", "start at 800\nramp to 482 at full\n")
@@ -696,6 +816,30 @@ test "the model's trace has the reading that makes a segment give up" with scena
   stderr = "kiln: segment 1 gave up, since it would have waited past its limit of 2h30m\n"
   with_tool(() => {
     write_file("plan", "start at 20\nramp to 1500 at full limit 2h30m\n")
+    expect run_command("model plan --tick 1h") == CommandResult { exit_code: 1, stdout, stderr }
+  })
+}
+
+test "the model fires a Fahrenheit schedule, given its own --room and --top" with scenarios {
+  stdout = "seconds,temperature\n0,70.00\n3600,470.00\n7200,1229.40\n10800,1400.00\n14400,900.00\n"
+  fahrenheit = """
+    start at 70
+    ramp to 470 at 400/h
+    ramp to 1400 at full
+    soak at 900 for 1h holdback 25 above
+    """
+  with_tool(() => {
+    write_file("plan", fahrenheit)
+    expect run_command("model plan --tick 1h --room 70 --top 2400 --time-constant 2h")
+      == CommandResult { stdout }
+  })
+}
+
+test "the model's trace goes as far as a band that's out of its kiln's reach" with scenarios {
+  stdout = "seconds,temperature\n0,20.00\n3600,100.00\n"
+  stderr = "kiln: segment 2 would wait forever for 1405.01, since the kiln stops at 1400.00\n"
+  with_tool(() => {
+    write_file("plan", "soak at 100 for 1h\nsoak at 1405.01 for 10m holdback 5\n")
     expect run_command("model plan --tick 1h") == CommandResult { exit_code: 1, stdout, stderr }
   })
 }
@@ -892,6 +1036,15 @@ test "a comment or a header can't hide the lines after a carriage return" with s
     write_file("old_log", "seconds,temperature\r0,50\r600,50\r")
     (files, culprit) = each(("old_plan log", "old_plan"), ("plan old_log", "old_log"))
     expect run_command("run {files} -s") == refusal("{culprit}:1: {hidden_line}")
+  })
+}
+
+test "a carriage return that hides a row is refused even after a segment has given up"
+    with scenarios {
+  with_tool(() => {
+    write_file("plan", "soak at 100 for 1m holdback 5 limit 10s\n")
+    write_file("log", "0,20\n30,21\n60,22 # lid\r90,23\n")
+    expect run_command("run plan log") == refusal("log:3: {hidden_line}")
   })
 }
 
