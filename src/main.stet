@@ -5,17 +5,16 @@ import system
 import ./bench
 import ./blocks { Block }
 import ./dropout { MaxGap }
-import ./firing { Firing }
 import ./jumping { Simulator }
 import ./listing { Listing }
 import ./model { Kiln }
 import ./model_rows
+import ./outcome { Outcome }
 import ./printing { print }
 import ./problem { Problem }
 import ./schedule { Schedule }
 import ./schedule_file
 import ./summary
-import ./trace_file { Outage }
 import ./trace_input { BadLine }
 import ./units { TickLength }
 
@@ -60,6 +59,7 @@ table Cause   | exit_code: u8 {
 
 type Failure { cause: Cause, message: Text }
 
+fn unfinished(message: Str) -> Failure { Failure { cause: :unfinished, message } }
 fn bad_input(message: Str) -> Failure { Failure { cause: :bad_input, message } }
 
 fn read_schedule(file: cli.File) -> Schedule {
@@ -99,21 +99,22 @@ fn Reading.add(edit self, take block: Block) {
 }
 
 // Simulates the firing as it reads the trace. Only if it's asked to does it keep the trace and the
-// firing's pauses, which the listing needs. It also returns any outage that the trace ends with.
+// firing's pauses, which the listing needs.
 fn simulate_trace(
   take schedule: Schedule,
   log: cli.FileOrDash,
   tick: TickLength,
   max_gap: MaxGap,
   keeps_all: Bool,
-) -> (Frozen<Firing>, List<Block>, Outage?) {
+) -> (Outcome, List<Block>) {
   claim if succeeds { blocks.are_a_trace(result.1) }
   claim if succeeds {
-    result.0.schedule == schedule and result.0.tick == tick and result.0.max_gap == max_gap
+    firing = result.0.firing
+    firing.schedule == schedule and firing.tick == tick and firing.max_gap == max_gap
   }
 
   claim if succeeds and keeps_all {
-    result.0.has_pauses and result.0.log == blocks.log_of(result.1)
+    result.0.firing.has_pauses and result.0.firing.log == blocks.log_of(result.1)
   }
 
   (Reading { simulator, trace, .. }, tail) = trace_input.fold(
@@ -135,53 +136,31 @@ fn simulate_trace(
     Log.line("kiln: {system.unquoted_line(notice)}")
   }
 
-  (Frozen.of(simulator.finish()), trace, tail.outage)
+  (Outcome(simulator.finish(), tail.outage), trace)
 }
 
 fn run(take schedule: Schedule, log: cli.FileOrDash, tick: TickLength, options: Run) {
   // It only succeeds if a firing of this schedule, with these options, has finished.
   claim if succeeds {
-    last simulate_trace returned (found, _, _)
-      and found.is_finished()
-      and found.schedule == schedule
-      and found.tick == tick
-      and found.max_gap == options.max_gap.seconds()
+    last simulate_trace returned (found, _)
+      and found.firing.is_finished()
+      and found.firing.schedule == schedule
+      and found.firing.tick == tick
+      and found.firing.max_gap == options.max_gap.seconds()
   }
 
   // Nothing is printed until all of the trace has been checked.
   has_listing = not options.summary
-  (firing, trace, outage) =
-    simulate_trace(schedule, log, tick, options.max_gap.seconds(), has_listing)
-  if has_listing { print_listing(Listing(firing, trace)) }
-  print(summary.text(firing, outage))
-  fail_if_unfinished(firing, outage)
+  (outcome, trace) = simulate_trace(schedule, log, tick, options.max_gap.seconds(), has_listing)
+  if has_listing { print_listing(Listing(outcome.firing, trace)) }
+  print(summary.text(outcome))
+  fail_if_unfinished(outcome)
 }
 
-fn fail_if_unfinished(firing: Firing, outage: Outage?) {
-  claim succeeds == firing.is_finished()
+fn fail_if_unfinished(outcome: Outcome) {
+  claim succeeds == outcome.firing.is_finished()
 
-  if not firing.is_finished() {
-    fail Failure { cause: :unfinished, message: why_unfinished(firing, outage) }
-  }
-}
-
-fn why_unfinished(firing: Firing, outage: Outage?) -> Text {
-  segment = firing.schedule.segments[firing.times.size - 1]
-  if firing.times[firing.times.size - 1].ending is :gave_up {
-    limit = segment.limit else panic("only a segment with a limit gives up")
-    return summary.why_gave_up(firing.times.size, limit)
-  }
-
-  wait = if segment.is_full() { "a full ramp" } else { "holdback" }
-  fault = match summary.lack(firing, outage) {
-    :dropout(gap) => "a gap of {units.duration_text(gap.after - gap.before)} during {wait}"
-    :outage(lost) =>
-      "only lost temperatures for its last {units.duration_text(lost.last_row - lost.last_good)}"
-    :ended => return "the trace ended before the firing did"
-  }
-
-  "the trace has {fault}; "
-    + "to trust a reading for longer than {units.duration_text(firing.max_gap)}, raise --max-gap"
+  if outcome.stop is some(stop) { fail unfinished(stop.error_text()) }
 }
 
 fn print_listing(take rows: Listing) {
@@ -195,9 +174,9 @@ fn print_listing(take rows: Listing) {
 }
 
 fn print_comparison(schedule: Schedule, log: cli.FileOrDash, tick: TickLength, options: Bench) {
-  (firing, trace, outage) = simulate_trace(schedule, log, tick, options.max_gap.seconds(), true)
-  print(bench.compare(schedule, trace, tick, firing.max_gap))
-  fail_if_unfinished(firing, outage)
+  (outcome, trace) = simulate_trace(schedule, log, tick, options.max_gap.seconds(), true)
+  print(bench.compare(schedule, trace, tick, outcome.firing.max_gap))
+  fail_if_unfinished(outcome)
 }
 
 fn print_model_trace(schedule: Schedule, kiln: Kiln, tick: TickLength) {
@@ -207,13 +186,13 @@ fn print_model_trace(schedule: Schedule, kiln: Kiln, tick: TickLength) {
     (edit fire) => fire.next_piece(schedule, model_ticks_per_piece),
     (piece, edit out) => model_rows.write(piece, tick, edit out),
   )
-  if fire.stall is some(reason) { fail Failure { cause: :unfinished, message: reason.text() } }
+  if fire.stall is some(stall) { fail unfinished(stall.error_text()) }
 }
 
 fn main() -> u8 {
   // No command succeeds if a trace has left its firing unfinished.
   claim if result == 0 {
-    every simulate_trace returned found { found.0.is_finished() }
+    every simulate_trace returned found { found.0.firing.is_finished() }
   }
 
   options = cli.read<Options>("kiln") catch e { return cli.report(e) }

@@ -2,10 +2,10 @@
 // top temperature exponentially, and with no power it approaches the room's in the same way. Its
 // controller picks the power that gets it closest to where the setpoint will be as the tick ends.
 import cli
+import ./outcome { Stall }
 import ./schedule { Schedule }
 import ./segment { Segment }
-import ./summary
-import ./units { Degrees, Seconds, Temperature, TickLength }
+import ./units { Degrees, Temperature, TickLength }
 
 // With a longer one, a tick's change could be lost to rounding before the kiln had settled.
 pub type TimeConstant = Duration where 1s <= it <= 1000h, "has to be from 1s to 1000h"
@@ -18,22 +18,6 @@ pub data Kiln {
 
 pub Kiln is cli.Cli {
   room as "--room TEMP", top as "--top TEMP", time_constant as "--time-constant TIME"
-}
-
-pub type Stall =
-  | out_of_reach(segment: Int, setpoint: Temperature, nearest: Temperature)
-  | gave_up(segment: Int, limit: Seconds)
-  | too_long
-
-pub Stall is Shown {
-  fn text(self) -> Text {
-    match self {
-      :out_of_reach(segment, setpoint, nearest) =>
-        "segment {segment} would wait forever for {setpoint}, since the kiln stops at {nearest}"
-      :gave_up(segment, limit) => summary.why_gave_up(segment, limit)
-      :too_long => "the firing takes more than {units.max_seconds}s"
-    }
-  }
 }
 
 // Ticks in a row with the same measured temperature.
