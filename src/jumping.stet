@@ -45,7 +45,7 @@ spec fn Jump.is_decided(
   }
 
   last_clock = if @is_held { clock } else { clock + last }
-  (if segment.only_waits() { @is_held } else { last_clock < segment.duration })
+  (if segment.ends_on_reading() { @is_held } else { last_clock < segment.duration })
     and every later in clock..last_clock + 1 {
       every measured in span.lowest.units..span.highest.units + 1 {
         @is_held == segment.holds_back(later, units.Degrees.units(measured))
@@ -224,6 +224,7 @@ inline fn Progress.cross(edit self, schedule: Schedule, span: Span, from: ProofO
 
     var jump = jump_within(span, segment, @tick, @time, @clock) else return false
 
+    // This is `waits_for`, spelled out for speed, since the jump already knows whether it's held.
     // The limit is tested first, since noise at the band's edge makes `is_held` hard to predict.
     if segment.limit is not none and (jump.is_held or segment.is_full()) {
       jump.ticks =
@@ -411,7 +412,7 @@ inline fn Progress.cross_ticks(
     segment = @current_segment(schedule) else break
     spec before = self
     proof what_is_known(self, schedule)
-    if segment.duration == 0 or not segment.may_wait(@paused() + readings_per_group * @tick) {
+    if segment.ends_on_reading() or not segment.may_wait(@paused() + readings_per_group * @tick) {
       return false
     }
 

@@ -21,11 +21,11 @@ fn Kiln.plain_fire<E>(
   for i, segment in schedule.segments {
     var clock: Size = 0, waited = 0
     is_full = segment.pace is :full
-    only_waits = segment.duration == 0 and segment.band is not none
+    waits_for_band = segment.duration == 0 and segment.band is not none
     while if is_full {
       segment.from != segment.target
     } else {
-      only_waits or clock < segment.duration
+      waits_for_band or clock < segment.duration
     } {
       now = Seconds.of(time) else return :too_long
       measured = Degrees.units(hundredths.round().to_int() else panic("it's between room and top"))
@@ -38,7 +38,7 @@ fn Kiln.plain_fire<E>(
         break
       }
 
-      if only_waits and not segment.holds_back(clock, measured) { break }
+      if waits_for_band and not segment.holds_back(clock, measured) { break }
       setpoint = segment.setpoint(clock)
       var aim = setpoint
       if is_full or segment.holds_back(clock, measured) {

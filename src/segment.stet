@@ -1,5 +1,6 @@
 // One line of a firing schedule. A segment has a clock, which counts the seconds that it has run
-// without holdback, and its setpoint depends only on that clock.
+// without holdback, and its setpoint depends only on that clock. Most segments are ended by their
+// clock, and the rest by a reading.
 import ./units { Band, Degrees, Rate, Seconds, Temperature, TickLength, seconds_per_hour }
 
 // Where the kiln has to be, from the setpoint, for holdback to wait for it.
@@ -78,19 +79,27 @@ pub fn Segment.is_full(self) -> Bool { @pace is :full }
 
 pub fn Segment.needs_readings(self) -> Bool { @band is not none or @is_full() }
 
-// Whether it has holdback and no time to run, so that all it does is wait for its band.
-pub fn Segment.only_waits(self) -> Bool { @duration == 0 and @band is not none }
+// Whether it has no time to run, and just waits for a reading to end it. A full ramp waits for its
+// target, and a segment with holdback, such as a soak of 0s, for its band.
+pub fn Segment.ends_on_reading(self) -> Bool {
+  // This is asked at every reading. The duration comes first for speed, since it settles most.
+  @duration == 0 and @needs_readings()
+}
 
 // Whether it's over at this clock, wherever the kiln is.
 pub fn Segment.is_over(self, clock: Size) -> Bool {
-  clock >= @duration and if @is_full() { @from == @target } else { not @only_waits() }
+  // The clock comes first for speed too.
+  clock >= @duration and (not @ends_on_reading() or @is_empty_full_ramp())
 }
 
-// Whether it's a full ramp or only waits, and a kiln at this temperature ends it.
+// A full ramp whose target is where it starts has nothing to wait for.
+fn Segment.is_empty_full_ramp(self) -> Bool { @is_full() and @from == @target }
+
+// Whether this is a reading that ends it.
 pub fn Segment.has_arrived(self, measured: Temperature) -> Bool {
-  if @duration > 0 { return false }
-  if @only_waits() { return not @holds_back(0, measured) }
-  @is_full() and if @target > @from { measured >= @target } else { measured <= @target }
+  if not @ends_on_reading() { return false }
+  if @band is not none { return not @holds_back(0, measured) }
+  if @target > @from { measured >= @target } else { measured <= @target }
 }
 
 fn seconds_to_travel(distance: Degrees, rate: Rate) -> Size {
@@ -141,7 +150,8 @@ pub fn Segment.holds_back(self, clock: Size, measured: Temperature) -> Bool {
   }
 }
 
-// Whether a tick with the kiln at this temperature is spent waiting for it.
+// Whether a tick with the kiln at this temperature is spent waiting for it. Such a tick is held,
+// unless it's a full ramp's.
 pub fn Segment.waits_for(self, clock: Size, measured: Temperature) -> Bool {
   if @is_full() { not @has_arrived(measured) } else { @holds_back(clock, measured) }
 }

@@ -53,3 +53,20 @@ test "a full ramp ends at its target or past it, in its own direction" {
   expect falling.has_arrived(each(482, 20)) and not falling.has_arrived(482.01)
   expect falling.setpoint(0) == 482
 }
+
+test "a reading ends a full ramp, and a segment with holdback and no time to run" {
+  segment = each(Segment.full_ramp(20, 100), Segment.soak(100, 0, 5), Segment.ramp(100, 100, 1, 5))
+  expect segment.ends_on_reading() and not segment.is_over(each(0, 60))
+  expect segment.has_arrived(100) and not segment.waits_for(0, 100)
+  expect segment.waits_for(0, 94.99) and not segment.has_arrived(94.99)
+}
+
+test "the clock ends a segment that has time to run, or needs no readings" {
+  segment = each(Segment.soak(100, 60, 5), Segment.soak(100, 0, none))
+  expect not segment.ends_on_reading() and not segment.has_arrived(100)
+  expect segment.is_over(segment.duration)
+}
+
+test "a full ramp whose target is where it starts is over at once" {
+  expect Segment.full_ramp(100, 100).is_over(0)
+}

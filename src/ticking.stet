@@ -61,18 +61,18 @@ pub fn step_segment(segment: Segment, trace: Trace, tick: TickLength, began: Siz
   // A soak, or a ramp with a rate, finishes exactly when its full time has run, and doesn't run a
   // tick more.
   spec is_full = segment.pace is :full
-  spec only_waits = segment.duration == 0 and segment.band is not none
+  spec waits_for_band = segment.duration == 0 and segment.band is not none
   spec ran = result.ticks.count(row => not row.is_held) * tick
   claim is_full
-    or only_waits
+    or waits_for_band
     or (result.times.is_finished() == (ran >= segment.duration) and ran < segment.duration + tick)
-  claim is_full or only_waits or every row in result.ticks { row.clock < segment.duration }
+  claim is_full or waits_for_band or every row in result.ticks { row.clock < segment.duration }
 
   // If it has holdback and no time to run, it's held at its target until the first tick in its
   // band.
   spec ended = result.times.ended
   spec next = Tick { time: ended, clock: ran, setpoint: segment.setpoint(ran), is_held: true }
-  claim if only_waits {
+  claim if waits_for_band {
     (every row in result.ticks { row.is_held and row.setpoint == segment.target })
       and next.setpoint == segment.target
       and result.times.is_finished() == not is_outside_band(segment, trace, next)
@@ -144,12 +144,13 @@ pub fn step_segment(segment: Segment, trace: Trace, tick: TickLength, began: Siz
       }
 
       if segment.has_arrived(measured) { break }
-      is_held = segment.holds_back(clock, measured)
-      is_waiting = is_held or segment.is_full()
-      if is_waiting and not segment.may_wait(segment.waited(time - began, paused) + tick) {
+      if not segment.may_wait(segment.waited(time - began, paused) + tick)
+          and segment.waits_for(clock, measured) {
         ending = :gave_up
         break
       }
+
+      is_held = segment.holds_back(clock, measured)
     }
 
     ticks.push(Tick { time, clock, setpoint: segment.setpoint(clock), is_held })
