@@ -7,6 +7,9 @@
 //
 // A row whose temperature is lost adds no reading. The one before it already stands until the next,
 // and repeating it would hide a dropout.
+//
+// A last row with no newline may have been cut anywhere, as 780 may to 78. Such a cut row is
+// checked like any other, and then left out.
 import ./blocks { Block, Packer, Readings }
 import ./dropout { MaxGap }
 import ./logged { Entry }
@@ -14,7 +17,7 @@ import ./problem { Problem }
 import ./ragged_lines
 import ./skipped
 import ./uniform_lines
-import ./units { Seconds }
+import ./units { Seconds, Temperature }
 
 pub type Parser {
   pub readonly lines: Size = 0,  // After a failure, this is the number of the bad line.
@@ -22,6 +25,9 @@ pub type Parser {
   lost_at: Seconds? = none,  // The time of the latest row whose temperature was lost.
   cut_line: Size? = none,
   is_first_row: Bool = true,
+
+  // This is false for a Piece, which may be from anywhere in a file. So its first reading needn't
+  // be at second 0, and it can't begin with a byte-order mark.
   is_whole_file: Bool = true,
 }
 
@@ -32,7 +38,13 @@ pub data Tail {
 }
 
 // Rows at the end of a file that have all lost their temperatures. Both of these are times.
-pub data Outage { last_good: Size, last_row: Size }
+pub data Outage { last_good: Size, last_row: Seconds }
+
+// A blank line may have a comment.
+type Line = blank | header | row(Row)
+
+// `temperature` is none if it was lost.
+data Row { time: Seconds, temperature: Temperature? }
 
 pub fn Parser.new() -> Parser { Parser {} }
 
@@ -74,7 +86,7 @@ type Scanners {
 const min_scanned_lines = 32
 
 // Adds a block of lines from `start` and returns their size, or else does nothing. It
-// leaves anything unusual to `add_line`, which alone says what's wrong with a line.
+// leaves anything unusual to `read_line`, which alone says what's wrong with a line.
 fn Parser.add_scanned(edit self, text: [u8], start: Size, edit scanners: Scanners) -> Size? {
   edit readings = scanners.readings
   var size = scanners.uniform.read(text[start..], edit readings)
@@ -90,59 +102,90 @@ fn Parser.add_scanned(edit self, text: [u8], start: Size, edit scanners: Scanner
 
 inline fn Parser.add_line(edit self, line: [u8]) {
   @lines += 1
-  content = skipped.strip_comment(line)
-  row = content.trim()
-  if row.is_empty() { return }
-  if replace(edit @is_first_row, false) and is_header(row) {
-    skipped.pass_over(row)
-    if names_another_unit(row.cut(',').0) { fail Problem.not_seconds }
-    return
+  match @read_line(line) {
+    :blank => return
+    :header => {}
+    :row(row) => @add_row(row)
   }
 
-  @add_row(
-    row,
-    touches_comment: content.size < line.size and content.last() is not some(' ' | '\t'),
-  )
+  @is_first_row = false
 }
 
-// A line with no newline may have been cut anywhere, as 780 may to 78. So it's only tried on a copy
-// of the parser, to see whether it's damaged and whether it's a row.
+// Takes a last line that has no newline.
 fn Parser.check_cut_line(edit self, line: [u8]) {
   // It adds no reading, and doesn't carry the last one any further.
   claim @packer.log() == (old @packer).log() and @lost_at == old @lost_at
 
-  var trial = copy self
   @lines += 1
-  trial.add_line(line)
-  if trial.packer.ended != @packer.ended or trial.lost_at != @lost_at { @cut_line = @lines }
+  if @read_line(line) is :row(_) { @cut_line = @lines }
 }
 
-inline fn Parser.add_row(edit self, row: [u8], touches_comment: Bool) {
-  (first, some(second)) = row.cut(',') else fail Problem.bad_reading
-  number = first.trim().parse_digits(10) else fail Problem.bad_time
-  time = Seconds.of(number) else fail Problem.bad_time
-  text = second.trim().utf8() else fail Problem.not_utf8
-  temperature = units.parse_temperature(text) else return @add_lost(time, text)
-  if not @can_add(time) {
-    fail if @packer.ended == 0 { Problem.late_first_reading } else { Problem.out_of_order }
+inline fn Parser.add_row(edit self, row: Row) {
+  proved require row.temperature is not none or @may_lose(row.time)
+
+  // A row whose temperature is lost adds no reading.
+  claim if row.temperature is none {
+    @packer.log() == (old @packer).log()
+      and @packer.latest == old @packer.latest
+      and @packer.ended == old @packer.ended
+      and @lost_at == row.time
   }
 
-  // The `#` may be part of the number, as in 1.#QNAN.
-  if touches_comment { fail Problem.hash_in_number }
-  @packer.add(time, temperature)
+  if row.temperature is some(good) { @packer.add(row.time, good) } else { @lost_at = row.time }
 }
 
-fn Parser.add_lost(edit self, time: Seconds, temperature: Str) {
-  // The row adds no reading, and has to come after a good temperature and after every other row.
-  claim @packer.log() == (old @packer).log()
-  claim @packer.latest == old @packer.latest and @packer.ended == old @packer.ended
-  claim succeeds
-    == (is_lost(temperature) and 0 < @packer.ended <= time and (old @lost_at else -1) < time)
-  claim if succeeds { @lost_at == time }
+// Says what the next line is, or fails if it's damaged.
+inline fn Parser.read_line(self, line: [u8]) -> Line {
+  content = skipped.strip_comment(line)
+  text = content.trim()
+  if text.is_empty() { return :blank }
+  if @is_first_row and is_header(text) {
+    skipped.pass_over(text)
+    if names_another_unit(text.cut(',').0) { fail Problem.not_seconds }
+    return :header
+  }
 
-  if not is_lost(temperature) or @packer.latest is none { fail Problem.bad_temperature }
-  if not @can_add(time) { fail Problem.out_of_order }
-  @lost_at = time
+  row = read_row(text)
+  @check_place(row)
+
+  // The `#` may be part of the number, as in 1.#QNAN.
+  touches_comment = content.size < line.size and content.last() is not some(' ' | '\t')
+  if touches_comment and row.temperature is not none { fail Problem.hash_in_number }
+  :row(row)
+}
+
+inline fn read_row(text: [u8]) -> Row {
+  (first, some(second)) = text.cut(',') else fail Problem.bad_reading
+  number = first.trim().parse_digits(10) else fail Problem.bad_time
+  time = Seconds.of(number) else fail Problem.bad_time
+  word = second.trim().utf8() else fail Problem.not_utf8
+  Row { time, temperature: read_temperature(word) }
+}
+
+// Returns none if the temperature is lost.
+inline fn read_temperature(word: Str) -> Temperature? {
+  // What isn't a number has to be one of the lost forms.
+  claim if succeeds { result == units.parse_temperature(word) }
+  claim succeeds == (units.parse_temperature(word) is not none or is_lost(word))
+
+  if units.parse_temperature(word) is some(temperature) { return temperature }
+  if not is_lost(word) { fail Problem.bad_temperature }
+  none
+}
+
+// A lost temperature has to come after a good one, and after every other row.
+spec fn Parser.may_lose(self, time: Int) -> Bool {
+  0 < @packer.ended <= time and (@lost_at else -1) < time
+}
+
+// Fails if the row can't come next.
+inline fn Parser.check_place(self, row: Row) {
+  claim if row.temperature is none { succeeds == @may_lose(row.time) }
+
+  if row.temperature is none and @packer.latest is none { fail Problem.bad_temperature }
+  if not @can_add(row.time) {
+    fail if @packer.ended == 0 { Problem.late_first_reading } else { Problem.out_of_order }
+  }
 }
 
 const lost_forms: List<Text> = ["", "nan", "err", "open"]
@@ -152,7 +195,7 @@ fn is_lost(temperature: Str) -> Bool {
 }
 
 // A trace starts at second 0, and goes forward.
-fn Parser.can_add(self, time: Seconds) -> Bool {
+inline fn Parser.can_add(self, time: Seconds) -> Bool {
   if @lost_at is some(lost) and time <= lost { return false }
   if @is_whole_file and @packer.ended == 0 { time == 0 } else { time >= @packer.ended }
 }
@@ -160,40 +203,39 @@ fn Parser.can_add(self, time: Seconds) -> Bool {
 // Returns the blocks that have been filled since the last call.
 pub fn Parser.take_blocks(edit self) -> List<Block> { @packer.take_blocks() }
 
-pub fn Parser.tail(self) -> Tail {
-  var tail = Tail { cut_line: @cut_line, outage: none }
-  if @lost_at is some(lost) and lost >= @packer.ended {
-    tail.outage = Outage { last_good: @packer.ended - 1, last_row: lost }
-  }
-
-  tail
+// The lost temperatures since the last good one, if there are any.
+fn Parser.outage(self) -> Outage? {
+  last_row = try @lost_at
+  last_good = try Size.of(@packer.ended - 1)
+  if last_row > last_good { Outage { last_good, last_row } } else { none }
 }
 
-// If the file ends with lost temperatures, the last good one is repeated for its last row, unless
-// that's too long after it to be trusted.
-pub fn Parser.finish(take self, max_gap: MaxGap) -> List<Block> {
+// Returns the rest of the blocks, and how the file ended. After an outage, the last good
+// temperature is repeated for the last row, unless that's too long after it to be trusted.
+pub fn Parser.finish(take self, max_gap: MaxGap) -> (List<Block>, Tail) {
   spec before = old @packer
   spec last_good_at = before.ended - 1
   claim if old @lost_at is some(lost)
       and before.latest is some(last)
       and 0 < lost - last_good_at <= max_gap {
-    blocks.log_of(result) == before.log() + [Entry { time: lost, hundredths: last.units }]
+    blocks.log_of(result.0) == before.log() + [Entry { time: lost, hundredths: last.units }]
   } else {
-    blocks.log_of(result) == before.log()
+    blocks.log_of(result.0) == before.log()
   }
 
   // It makes up no temperature, and trusts none for too long.
-  claim every entry in blocks.log_of(result)[before.log().size..] {
+  claim every entry in blocks.log_of(result.0)[before.log().size..] {
     entry.hundredths == before.latest?.units and entry.time - last_good_at <= max_gap
   }
 
-  if @lost_at is some(lost)
-      and @packer.latest is some(good)
-      and @packer.ended <= lost < @packer.ended + max_gap {
-    @packer.add(lost, good)
+  tail = Tail { cut_line: @cut_line, outage: @outage() }
+  if tail.outage is some(lost)
+      and lost.last_row - lost.last_good <= max_gap
+      and @packer.latest is some(good) {
+    @packer.add(lost.last_row, good)
   }
 
-  @packer.finish()
+  (@packer.finish(), tail)
 }
 
 // Some lines from anywhere in a file, which were parsed without knowing what came before.

@@ -5,7 +5,7 @@ import ./trace { Trace }
 fn parse(text: Str) -> Trace {
   var parser = Parser()
   parser.add_lines(text)
-  blocks.to_trace(parser.finish(sample_gap), shortest_gap)
+  blocks.to_trace(parser.finish(sample_gap).0, shortest_gap)
 }
 
 test "a header, comments, blank lines and spaces are all optional" {
@@ -60,8 +60,8 @@ expect parse("0,20\n5,{each("20", "")}\n{each(0, 4, 5)},{each("21", "nan")}") fa
 fn parse_or_refuse(text: [u8]) -> Parsed {
   var parser = Parser()
   parser.add_lines(text) catch problem { return :bad_line(parser.lines, problem) }
-  tail = parser.tail()
-  :readings(blocks.to_trace(parser.finish(sample_gap), shortest_gap).readings, tail)
+  (packed, tail) = parser.finish(sample_gap)
+  :readings(blocks.to_trace(packed, shortest_gap).readings, tail)
 }
 
 test "a last row with no newline is left out, whether or not its temperature is lost" {

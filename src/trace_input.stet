@@ -50,8 +50,8 @@ pub inline fn fold<State: Owned>(
     }
   }
 
-  tail = reading.parser.tail()
-  for block in reading.parser.finish(max_gap) { add(edit reading.state, block) }
+  (rest, tail) = reading.parser.finish(max_gap)
+  for block in take rest { add(edit reading.state, block) }
   (reading.state, tail)
 }
 
