@@ -1,6 +1,8 @@
 // These tests run the real main on a simulated machine.
 import random
 import server/scenarios { CommandResult, run_command, start_command, write_file }
+import ./command/drawn { Count, Hundredths, Line, log_text, plan_text, with_losses }
+import ./command/simple_simulator { expect_simple_output }
 import ./trace_file
 
 const plan = """
@@ -13,7 +15,7 @@ const plan = """
 // The kiln is a minute late for the soak.
 const log = "0,20\n120,35\n180,44.99\n240,45\n300,50.5\n"
 
-fn with_tool(scene: fn()) {
+pub fn with_tool(scene: fn()) {
   scenarios.run(main, autostart: false, files: [("plan", plan), ("log", log)], scene)
 }
 
@@ -1115,187 +1117,6 @@ test "a reader that goes away ends the tool with 141" with scenarios {
   })
 }
 
-// Temperatures are in hundredths, and so close together that readings often meet a band's edge.
-type Hundredths = Int where -8 <= it <= 8
-type Count = Int where 1 <= it <= 9
-type Kind = soak | ramp | full | wait  // A wait is a soak of 0s.
-type Only = below | above
-
-data Line {
-  kind: Kind,
-  target: Hundredths,
-  pace: Count,
-  band: Count?,
-  only: Only?,
-  patience: Count?,
-}
-
-fn Line.limit(self) -> Int? { @patience.map(n => (n - 1) * (n - 1)) }
-
-fn degrees(hundredths: Int) -> Text { "{units.Degrees.units(hundredths)}" }
-
-fn Line.written(self) -> Text {
-  var text = match @kind {
-    :soak => "soak at {degrees(@target)} for {@pace}s"
-    :wait => "soak at {degrees(@target)} for 0s"
-    :ramp => "ramp to {degrees(@target)} at {@pace * 7}/h"
-    :full => "ramp to {degrees(@target)} at full"
-  }
-
-  if @kind is not :full {
-    band = @band else return text
-    text.add(" holdback {degrees(band)}")
-    if @only is some(side) { text.add(" {side.name}") }
-  }
-
-  if @limit() is some(limit) { text.add(" limit {limit}s") }
-  text
-}
-
-fn clock_text(seconds: Int) -> Text {
-  "{seconds / 3600}:{(seconds % 3600 / 60).zero_pad(2)}:{(seconds % 60).zero_pad(2)}"
-}
-
-// `times` has the first four words of each segment's line in the summary.
-data Modeled { rows: Text, times: List<Text>, totals: Text, is_finished: Bool }
-
-const default_gap = 15 * 60
-
-// A good temperature covers its own second. It stands until the next good one, or if there's none,
-// through the last row, but only if that's soon enough.
-fn model_reading(readings: [(Int, Int?)], max_gap: Int, now: Int) -> Int? {
-  (time, temperature) = try readings.last_where(r => r.0 <= now and r.1 is not none)
-  if time == now { return temperature }
-  next_good = readings.first_where(r => r.0 > now and r.1 is not none)
-  (next, _) = try (next_good else readings.last_where(r => r.0 >= now))
-  if next - time <= max_gap { temperature } else { none }
-}
-
-// A trace has only ended once it has no more rows.
-fn model_lack(readings: [(Int, Int?)], now: Int) -> Text {
-  if readings.all(r => r.0 < now) { return "has ended" }
-  (time, _) =
-    readings.last_where(r => r.0 < now and r.1 is not none) else panic("a trace starts at 0")
-  (next, _) = readings.first_where(r => r.0 > now and r.1 is not none)
-    else return "has only lost temperatures after {clock_text(time)}"
-
-  "has none between {clock_text(time)} and {clock_text(next)}"
-}
-
-// Works out the output from the spec's words, with none of the program's simulators. `readings`
-// has the time and the temperature of each line of the trace, which is none if it was lost.
-fn model_output(lines: [Line], readings: [(Int, Int?)], tick: Int, max_gap: Int) -> Modeled {
-  var rows = "seconds,segment,setpoint,measured,state\n", times = List<Text>()
-  var now = 0, from = 0, all_paused = 0, stopped_in: Int? = none, gave_up_after: Int? = none
-  for i, line in lines {
-    if stopped_in is not none {
-      times.push("{i + 1} - - -")
-      continue
-    }
-
-    began = now
-    var ran = 0, paused = 0
-    loop {
-      moved = line.pace * 700 * ran / 3600
-      direction = (line.target - from).sign()
-      has_no_time = line.kind is :wait or (line.kind is :ramp and direction == 0)
-      if has_no_time and line.band is none { break }
-      if line.kind is :soak and ran >= line.pace { break }
-      if line.kind is :ramp and 0 < (line.target - from).abs() <= moved { break }
-      if line.kind is :full and direction == 0 { break }
-      setpoint = if line.kind is :ramp { from + direction * moved } else { line.target }
-      measured = model_reading(readings, max_gap, now)
-      var state = "running"
-      if line.kind is :full {
-        temperature = measured else {
-          stopped_in = i + 1
-          break
-        }
-
-        if (temperature - line.target) * direction >= 0 { break }
-        if line.limit() is some(limit) and ran + tick > limit {
-          (stopped_in, gave_up_after) = (i + 1, ran)
-          break
-        }
-      } else if line.band is some(band) {
-        temperature = measured else {
-          stopped_in = i + 1
-          break
-        }
-
-        if temperature < setpoint - band and line.only != :above { state = "held" }
-        if temperature > setpoint + band and line.only != :below { state = "held" }
-        if state == "running" and has_no_time { break }
-        if state == "held" and line.limit() is some(limit) and paused + tick > limit {
-          (stopped_in, gave_up_after) = (i + 1, paused)
-          break
-        }
-      }
-
-      rows.add(
-        "{now},{i + 1},{degrees(setpoint)},{measured.map(m => degrees(m)) else ""},{state}\n"
-      )
-      now += tick
-      if state == "running" { ran += tick } else { paused += tick }
-    }
-
-    ended = if stopped_in is none { clock_text(now) } else { "-" }
-    times.push("{i + 1} {clock_text(began)} {ended} {clock_text(paused)}")
-    all_paused += paused
-    from = line.target
-  }
-
-  outcome = match stopped_in {
-    none => "total firing time: {clock_text(now)}"
-    some(number) if gave_up_after is some(wait) =>
-      "unfinished: segment {number} gave up at {clock_text(now)}, after waiting {clock_text(wait)}"
-    some(number) => "unfinished: segment {number} needs a reading at {clock_text(now)}, "
-      + "but the trace {model_lack(readings, now)}"
-  }
-
-  totals = "paused by holdback: {clock_text(all_paused)}\n{outcome}\n"
-  Modeled { rows, times, totals, is_finished: stopped_in is none }
-}
-
-fn log_text(readings: [(Int, Int?)]) -> Text {
-  lost = ["", "nan", "Err", " OPEN  # plug"]
-  var text = ""
-  for i, (time, temperature) in readings {
-    text.add("{time},{temperature.map(good => degrees(good)) else lost[i % lost.size]}\n")
-  }
-
-  text
-}
-
-// Runs the command with its listing and without, and compares both with the model.
-fn expect_modeled_output(drawn: [Line], readings: [(Int, Int?)], tick: Int, max_gap: Int? = none) {
-  // A limit often ends a firing early, so each is also tried with none.
-  has_limits = each(true, false)
-  lines = drawn.map(line => if has_limits { line } else { Line { ..line, patience: none } })
-  var text = "start at 0\n"
-  for line in lines { text.add("{line.written()}\n") }
-
-  input = log_text(readings)
-  expected = model_output(lines, readings, tick, max_gap else default_gap)
-  options = "--tick {tick}s" + if max_gap is some(gap) { " --max-gap {gap}s" } else { "" }
-  with_tool(() => {
-    write_file("drawn", text)
-    brief = run_command("run drawn - --summary {options}", input: input)
-    table = brief.stdout.lines()
-    expect table.size == lines.size + 3 and brief.stdout.ends_with(expected.totals)
-    expect table[1..=lines.size].map(row => row.words().list()[..4].join(" ")) == expected.times
-    expect brief.exit_code == if expected.is_finished { 0 } else { 1 }
-
-    // Standard error names --max-gap just when raising it would give the tick a reading.
-    lacks_reading = expected.totals.contains("needs a reading")
-    has_ended = expected.totals.contains("has ended")
-    expect brief.stderr.contains("--max-gap") == (lacks_reading and not has_ended)
-    expect brief.stderr.contains("ended") == has_ended
-    expect run_command("run drawn - {options}", input: input)
-      == CommandResult { ..brief, stdout: "{expected.rows}\n{brief.stdout}" }
-  })
-}
-
 test "the output matches a simple model" (
   first: Line,
   others: List<Line>,
@@ -1309,7 +1130,7 @@ test "the output matches a simple model" (
     time += gap * gap
   }
 
-  expect_modeled_output([first] + others, readings, tick, trust.map(gap => gap * gap))
+  expect_simple_output([first] + others, readings, tick, trust.map(gap => gap * gap))
 }
 
 // Ticks fall before, on and after the readings at each end of a gap.
@@ -1326,7 +1147,7 @@ test "so does that of a log with gaps of about 15 minutes" (
     time += gaps[choice - 1]
   }
 
-  expect_modeled_output([first] + others, readings, gaps[pace - 1])
+  expect_simple_output([first] + others, readings, gaps[pace - 1])
 }
 
 // This goes through the vector scanners, and the shortcut for a kiln at the band's edge.
@@ -1340,17 +1161,7 @@ test "so does that of a noisy log with a reading for each tick" (
   lowest = -8 * rng.below(2)
   readings: List<(Int, Int?)> =
     List.filled_by(rng.below(700), i => (i * tick, lowest + rng.below(9 - lowest)))
-  expect_modeled_output(([first] + others).repeat(30).first_items(30), readings, tick)
-}
-
-fn with_losses(start: Hundredths, steps: [(Count, Hundredths?)]) -> List<(Int, Int?)> {
-  var readings: List<(Int, Int?)> = [(0, start)], time = 0
-  for (gap, temperature) in steps {
-    time += gap
-    readings.push((time, temperature))
-  }
-
-  readings
+  expect_simple_output(([first] + others).repeat(30).first_items(30), readings, tick)
 }
 
 test "so does that of a log with lost temperatures" (
@@ -1361,12 +1172,7 @@ test "so does that of a log with lost temperatures" (
   tick: Count,
   trust: Count?,
 ) with scenarios {
-  expect_modeled_output(
-    [first] + others,
-    with_losses(start, steps),
-    tick,
-    trust.map(gap => 2 * gap),
-  )
+  expect_simple_output([first] + others, with_losses(start, steps), tick, trust.map(gap => 2 * gap))
 }
 
 test "so does that of a log whose thermocouple dies" (
@@ -1379,7 +1185,7 @@ test "so does that of a log whose thermocouple dies" (
   trust: Count,
 ) with scenarios {
   dead: List<(Count, Hundredths?)> = silence.map(gap => (gap, none))
-  expect_modeled_output(
+  expect_simple_output(
     [first] + others,
     with_losses(start, steps.first_items(3) + dead),
     tick,
@@ -1399,7 +1205,7 @@ test "with no dropout, a lost temperature is just as if the last good one had be
   for i in 1..mended.size { mended[i].1 = mended[i].1 else mended[i - 1].1 }
   command = "run plan - --tick {tick}s --max-gap 10000000000s"
   with_tool(() => {
-    write_file("plan", "start at 0\n" + ([first] + others).map(line => line.written()).join("\n"))
+    write_file("plan", plan_text([first] + others))
     expected = run_command(command, input: log_text(mended))
     expect expected.exit_code != 2 and run_command(command, input: log_text(readings)) == expected
   })
@@ -1416,7 +1222,7 @@ test "a log that's cut anywhere gives what its whole rows do, unless what's left
   cut = text[..Int(position) % text.size]
   whole = cut[..(cut.find_last('\n') else -1) + 1]
   with_tool(() => {
-    write_file("plan", "start at 0\n" + ([first] + others).map(line => line.written()).join("\n"))
+    write_file("plan", plan_text([first] + others))
     var expected = run_command("run plan -", input: "{cut}\n")
     if cut != whole and expected.exit_code != 2 {
       expected = run_command("run plan -", input: whole)
