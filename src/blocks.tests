@@ -40,7 +40,7 @@ test "readings of any spread come back as they went in" (seed: u32, count: u16, 
   expect to_trace(of_trace(trace), trace.max_gap).readings == trace.readings
 }
 
-test "the widest temperatures and times" {
+test "the widest temperatures and times come back as they went in" {
   readings: List<(Seconds, Temperature)> = [
     (0, -1_000_000),
     (1, 1_000_000),
@@ -57,7 +57,7 @@ test "even times take no room, and five degrees of noise take nine bits" {
   expect packed(readings).map(block => block.words.size * 32) == [9 * capacity]
 }
 
-test "a log with one decimal takes fewer" {
+test "five degrees of noise take six bits if the log has one decimal" {
   readings: List<(Seconds, Temperature)> =
     List.filled_by(capacity, i => (i, Degrees.units(48_200 + i / 10 * 10)))
   expect packed(readings).map(block => block.words.size * 32) == [6 * capacity]

@@ -88,11 +88,11 @@ test "a full ramp's rows go on for as long as it waits" {
   expect_plain_rows([Segment.full_ramp(20, 100), Segment.soak(100, 60, 1)], trace, each(1, 7), 700)
 }
 
-test "segment numbers of four digits" {
+test "a row may have a segment number of four digits" {
   expect_plain_rows(List.filled(1010, Segment.soak(5, 2, 1)), trace_of([(0, 5), (3000, 5)]), 1, 700)
 }
 
-test "a time of twelve digits" {
+test "a row may have a time of twelve digits" {
   schedule = schedule_of([Segment.soak(5, 1, none)])
   var writer = Writer { tick: 1, measured: Column(1, 1) }, out = Buffer()
   stretch = Stretch { segment: 0, time: 99_999_999_999, clock: 0, ticks: 2, is_held: true }

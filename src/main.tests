@@ -500,7 +500,7 @@ test "holdback goes by the last good temperature" with scenarios {
   })
 }
 
-test "so does a full ramp" with scenarios {
+test "a full ramp goes by the last good temperature" with scenarios {
   stdout = """
     seconds,segment,setpoint,measured,state
     0,1,482.00,500.00,running
@@ -523,7 +523,7 @@ test "so does a full ramp" with scenarios {
   })
 }
 
-test "so does a limit" with scenarios {
+test "a limit counts the ticks that the last good temperature holds" with scenarios {
   stdout = """
     segment    began  ended   paused  plan
           1  0:00:00      -  0:02:00  soak at 1222 for 10m holdback 3 below limit 2m
@@ -648,7 +648,7 @@ test "a log that ends in lost temperatures isn't said to have ended" with scenar
   })
 }
 
-test "but it has ended by a tick that's after its last row" with scenarios {
+test "a log that ends in lost temperatures has ended for a tick after its last row" with scenarios {
   stdout = """
     seconds,segment,setpoint,measured,state
     0,1,500.00,500.00,running
@@ -777,7 +777,7 @@ test "a longer tick doesn't pause a ramp that the model's kiln can keep up with"
 
 const glaze: [u8] = embed "../examples/glaze.txt"
 
-test "nor does it add hours to README.md's glaze" with scenarios {
+test "a longer tick doesn't add hours to the model's firing of README.md's glaze" with scenarios {
   (tick, total) = each(("1s", "15:12:57"), ("10m", "15:20:00"))
   with_tool(() => {
     write_file("plan", glaze)
@@ -1117,7 +1117,7 @@ test "a reader that goes away ends the tool with 141" with scenarios {
   })
 }
 
-test "the output matches a simple model" (
+test "the output matches the simple simulator's" (
   first: Line,
   others: List<Line>,
   steps: List<(Count, Hundredths)>,
@@ -1134,7 +1134,7 @@ test "the output matches a simple model" (
 }
 
 // Ticks fall before, on and after the readings at each end of a gap.
-test "so does that of a log with gaps of about 15 minutes" (
+test "the output matches the simple simulator's when gaps are about 15 minutes" (
   first: Line,
   others: List<Line>,
   steps: List<(Count, Hundredths)>,
@@ -1151,7 +1151,7 @@ test "so does that of a log with gaps of about 15 minutes" (
 }
 
 // This goes through the vector scanners, and the shortcut for a kiln at the band's edge.
-test "so does that of a noisy log with a reading for each tick" (
+test "the output matches the simple simulator's with a noisy reading for each tick" (
   first: Line,
   others: List<Line>,
   seed: u32,
@@ -1164,7 +1164,7 @@ test "so does that of a noisy log with a reading for each tick" (
   expect_simple_output(([first] + others).repeat(30).first_items(30), readings, tick)
 }
 
-test "so does that of a log with lost temperatures" (
+test "the output matches the simple simulator's when temperatures are lost" (
   first: Line,
   others: List<Line>,
   start: Hundredths,
@@ -1175,7 +1175,7 @@ test "so does that of a log with lost temperatures" (
   expect_simple_output([first] + others, with_losses(start, steps), tick, trust.map(gap => 2 * gap))
 }
 
-test "so does that of a log whose thermocouple dies" (
+test "the output matches the simple simulator's when the thermocouple dies" (
   first: Line,
   others: List<Line>,
   start: Hundredths,

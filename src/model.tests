@@ -158,18 +158,18 @@ test "a kiln that can keep up is never held, whatever the tick and however tight
   expect firing.ended() == segments.sum(segment => segment.duration.round_up(tick))
 }
 
-test "it stops at the same tick as the plain model when time runs out" {
+test "the model stops at the same tick as the plain one when time runs out" {
   segments = [Segment.soak(1000, units.max_seconds - each(0, 80_000, 160_000), 5)]
   expect_plain_trace(Kiln {}, segments, 80_000, 5000)
 }
 
-test "at full power it gets 63% of the way in one time constant, whatever the tick" {
+test "at full power the kiln gets 63% of the way in one time constant, whatever the tick" {
   kiln = Kiln { room: 0, top: 1000, time_constant: 1h }
   (trace, _) = fired(kiln, [Segment.soak(2000, 7200, none)], each(1, 60, 3600))
   expect trace.temperature_at(3600) == 632.12
 }
 
-test "it keeps up with a gentle ramp, and cools no faster than it loses heat" {
+test "the kiln keeps up with a gentle ramp, and cools no faster than it loses heat" {
   kiln = Kiln { room: 0, top: 1000, time_constant: 1h }
   (trace, _) = fired(kiln, [Segment.ramp(0, 100, 60, none), Segment.soak(0, 7200, none)], 60)
   expect trace.temperature_at(3000) == 50
@@ -191,7 +191,7 @@ test "a band on one side only waits for a kiln that's on that side" {
     is none
 }
 
-test "with a limit, it waits for a band that's out of reach until it gives up" {
+test "a segment with a limit waits for a band that's out of reach until it gives up" {
   (trace, stall) =
     fired(Kiln { time_constant: 1s }, [Segment.soak(1500, 60, 5, limit: 100_030)], 60)
   expect stall == :gave_up(1, 100_030) and trace.end() == 100_021
@@ -216,7 +216,7 @@ test "the reading that ends a full ramp is there once, whatever follows" {
   expect trace.end() == 14_401 and trace.temperature_at(14_400) == 800
 }
 
-test "so is the reading that ends a soak of 0s" {
+test "the reading that ends a soak of 0s is there once, whatever follows" {
   next = each(
     Segment.soak(800, 0, none),
     Segment.ramp(800, 800, 1, 0),

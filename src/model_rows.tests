@@ -1,7 +1,11 @@
 import ./model { Steady }
 import ./units { Degrees }
 
-test "rows are written as std writes them" (digits: u8, tick: u16, runs: List<(u8, u8, u8)>) {
+test "the model's rows are written as std writes them" (
+  digits: u8,
+  tick: u16,
+  runs: List<(u8, u8, u8)>,
+) {
   length = 1 + Int(tick) % 10.pow(digits % 5)
   var piece = Piece { began: max(10.pow(digits % 11) - 100 * length, 0), runs: [] }
   var expected = "", time = piece.began

@@ -19,7 +19,7 @@ test "a ramp that would overshoot in its last second stops at its target" {
 expect Segment.ramp(500, 500, 100, none).duration == 0
 expect Segment.soak(1222, 600, none).setpoint(each(0, 599, 600)) == 1222
 
-test "the slowest and the fastest ramp across every temperature" {
+test "the slowest and the fastest ramp across every temperature have exact setpoints" {
   slowest = Segment.ramp(-1_000_000, 1_000_000, 0.01, none)
   expect slowest.setpoint(slowest.duration - 1) == 999_999.99
   expect Segment.ramp(1_000_000, -1_000_000, 1_000_000, none).setpoint(3600) == 0

@@ -43,7 +43,7 @@ test "a segment with nothing to do takes no ticks" {
   expect stepped.times == Times { began: 7, ended: 7, paused: 0, ending: :finished }
 }
 
-test "with holdback, it's held until the first tick in its band, and needs that reading" {
+test "a segment with holdback and no time is held until a tick has a reading in its band" {
   segment = each(Segment.soak(100, 0, 5, limit: 20), Segment.ramp(100, 100, 1, 5, limit: 20))
   (time, measured, ending) =
     each((20, 95, Ending.finished), (19, 95, Ending.no_reading), (20, 94, Ending.gave_up))

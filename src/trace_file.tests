@@ -45,7 +45,7 @@ test "a log that ends with lost temperatures lasts until its last row, if that's
 
 expect parse("0,20\n9999999999,21\n10000000000,\n").temperature_at(10_000_000_000) == 21
 
-test "nothing else is a lost temperature" {
+test "a word that only looks like a lost temperature is refused" {
   text =
     each("error", "na", "-nan", "n a n", "nan nan", "nan,", ",", "20nan", "-", ".", "inf", "\0")
   expect parse("0,20\n5,{text}\n9,21") fails :bad_temperature
@@ -100,7 +100,7 @@ test "a long log is read as the plain parser reads it" (seed: u32) {
   expect parse_or_refuse(text) == plain_parse(text)
 }
 
-test "so is one with a wrong byte anywhere in a line" {
+test "a log with a wrong byte anywhere in a line is read as the plain parser reads it" {
   (first, ending) = each((100, "\n"), (1_234_500, "\r\n"), (1_234_567_800, "\n"))
   forms = each(["482.53", "481.07"], ["482.53", "99.5", "1222.25", "7", "0.5", "12345", ".25"])
   lines = List.filled_by(60, i => "{first + i},{forms[i % forms.size]}{ending}")
@@ -110,7 +110,7 @@ test "so is one with a wrong byte anywhere in a line" {
   expect parse_or_refuse(text) == plain_parse(text)
 }
 
-test "so is one with a lost temperature anywhere among the lines that are scanned" {
+test "a lost temperature anywhere among scanned lines is read as the plain parser reads it" {
   ending = each("\n", "\r\n")
   forms = each(["482.53"], ["482", "481"], ["482.53", "99.5", "7"])
   var lines = List.filled_by(100, i => "{100 + i},{forms[i % forms.size]}{ending}")
