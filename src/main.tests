@@ -3,17 +3,7 @@ import random
 import server/scenarios { CommandResult, run_command, start_command, write_file }
 import ./command/drawn { Count, Hundredths, Line, log_text, plan_text, with_losses }
 import ./command/simple_simulator { expect_simple_output }
-import ./trace_file
-
-const plan = """
-  start at 20
-  ramp to 50 at 600/h
-  soak at 50 for 2m holdback 5
-  ramp to 40 at 600/h
-  """
-
-// The kiln is a minute late for the soak.
-const log = "0,20\n120,35\n180,44.99\n240,45\n300,50.5\n"
+import ./samples { log, plan }
 
 pub fn with_tool(scene: fn()) {
   scenarios.run(main, autostart: false, files: [("plan", plan), ("log", log)], scene)
@@ -1231,24 +1221,4 @@ test "a log that's cut anywhere gives what its whole rows do, unless what's left
 
     expect run_command("run plan -", input: cut) == expected
   })
-}
-
-test "a damaged schedule or trace is read or refused" (
-  is_trace: Bool,
-  position: u16,
-  new_byte: u8?,
-) {
-  var input = copy (if is_trace { log } else { plan }).bytes
-  index = Int(position) % input.size
-  if new_byte is some(byte) { input[index] = byte } else { input.truncate(index) }
-  var segments = schedule_file.Parser(), readings = trace_file.Parser()
-  for line in input.split('\n') {
-    (if is_trace {
-      readings.add_lines(concat([line, "\n"]))
-    } else {
-      segments.add_line(line)
-    }) catch Problem(_) {
-      return
-    }
-  }
 }

@@ -1,3 +1,4 @@
+import ./samples { plan, with_damage }
 import ./units { Seconds }
 
 fn parse(text: Str) -> List<Segment> {
@@ -95,4 +96,12 @@ test "only a comment may be in another encoding" {
   var parser = Parser()
   parser.add_line(['#', 0xb0])
   expect parser.add_line([0xb0]) fails :not_utf8
+}
+
+test "a damaged schedule is read or refused" (position: u16, new_byte: u8?) {
+  var parser = Parser()
+  input = with_damage(plan, position, new_byte)
+  for line in input.split('\n') {
+    parser.add_line(line) catch Problem(_) { return }
+  }
 }

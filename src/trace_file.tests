@@ -1,5 +1,5 @@
 import ./sample_traces { Parsed, any_log, plain_parse, sample_gap, shortest_gap }
-import ./samples { trace_of }
+import ./samples { log, trace_of, with_damage }
 import ./trace { Trace }
 
 fn parse(text: Str) -> Trace {
@@ -120,4 +120,12 @@ test "a lost temperature anywhere among scanned lines is read as the plain parse
   lines[at] = "{100 + at + each(-1, 0, 1)},{each("", "nan", "open", "nap")}{ending}"
   text = concat(["0,20\n", lines.join("")])
   expect parse_or_refuse(text) == plain_parse(text)
+}
+
+test "a damaged trace is read or refused" (position: u16, new_byte: u8?) {
+  var parser = Parser()
+  input = with_damage(log, position, new_byte)
+  for line in input.split('\n') {
+    parser.add_lines(concat([line, "\n"])) catch Problem(_) { return }
+  }
 }
