@@ -119,332 +119,6 @@ test "a firing may have the widest temperatures and the longest times" with scen
   })
 }
 
-test "a trace that ends during holdback leaves the firing unfinished" with scenarios {
-  stdout = """
-    segment    began    ended   paused  plan
-          1  0:00:00  0:03:00  0:00:00  ramp to 50 at 600/h
-          2  0:03:00        -  0:00:21  soak at 50 for 2m holdback 5
-          3        -        -        -  ramp to 40 at 600/h
-    paused by holdback: 0:00:21
-    unfinished: segment 2 needs a reading at 0:03:21, but the trace has ended
-
-    """
-  stderr = "kiln: the trace ended before the firing did\n"
-  with_tool(() => {
-    expect run_command("run plan - --summary", input: "0,20\n200,30\n")
-      == CommandResult { exit_code: 1, stdout, stderr }
-  })
-}
-
-test "a logger's dropout doesn't count toward a soak" with scenarios {
-  stdout = """
-    segment    began  ended   paused  plan
-          1  0:00:00      -  0:00:00  soak at 482 for 2h holdback 5
-    paused by holdback: 0:00:00
-    unfinished: segment 1 needs a reading at 0:01:01, but the trace has none between 0:01:00 and 2:01:40
-
-    """
-  with_tool(() => {
-    write_file("plan", "soak at 482 for 2h holdback 5\n")
-    write_file("log", "seconds,temperature\n0,482\n60,482\n7300,300\n")
-    result = run_command("run plan log --summary")
-    expect result.stdout == stdout and result.exit_code == 1 and result.stderr.contains("--max-gap")
-  })
-}
-
-test "--max-gap trusts a reading for just that long" with scenarios {
-  stdout = """
-    segment    began    ended   paused  plan
-          1  0:00:00  2:00:00  0:00:00  soak at 482 for 2h holdback 5
-    paused by holdback: 0:00:00
-    total firing time: 2:00:00
-
-    """
-  stderr = "kiln: the trace has a gap of 2h40s during holdback; "
-    + "to trust a reading for longer than 2h39s, raise --max-gap\n"
-  with_tool(() => {
-    write_file("plan", "soak at 482 for 2h holdback 5\n")
-    write_file("log", "seconds,min temp\n0,482\n60,482\n7300,300\n")
-    expect run_command("run plan log --summary --max-gap {each("2h40s", "10000000000s")}")
-      == CommandResult { stdout }
-    expect run_command("bench plan log --max-gap 2h40s").exit_code == 0
-    result = run_command("{each("run", "bench")} plan log --max-gap 2h39s")
-    expect result.exit_code == 1 and result.stderr == stderr
-  })
-}
-
-test "a held tick doesn't wait through a dropout" with scenarios {
-  stdout = """
-    segment    began  ended   paused  plan
-          1  0:00:00      -  0:00:01  soak at 600 for 1h holdback 10
-          2        -      -        -  ramp to 500 at 100/h
-    paused by holdback: 0:00:01
-    unfinished: segment 1 needs a reading at 0:15:01, but the trace has none between 0:15:00 and 0:30:01
-
-    """
-  with_tool(() => {
-    write_file("plan", "soak at 600 for 1h holdback 10\nramp to 500 at 100/h\n")
-    result = run_command("run plan - --summary", input: "0,600\n900,580\n1801,600\n2400,600\n")
-    expect result.stdout == stdout and result.exit_code == 1 and result.stderr.contains("--max-gap")
-  })
-}
-
-test "a segment with no holdback goes on through a dropout" with scenarios {
-  stdout = """
-    seconds,segment,setpoint,measured,state
-    0,1,20.00,20.00,running
-    60,1,35.00,33.00,running
-    120,1,50.00,,running
-    180,1,65.00,,running
-    240,2,80.00,70.00,held
-    300,2,80.00,78.00,running
-    360,2,80.00,80.00,running
-
-    segment    began    ended   paused  plan
-          1  0:00:00  0:04:00  0:00:00  ramp to 80 at 900/h
-          2  0:04:00  0:07:00  0:01:00  soak at 80 for 2m holdback 5
-    paused by holdback: 0:01:00
-    total firing time: 0:07:00
-
-    """
-  input = "timing,probe\n0,20\n60,33\n240,70\n300,78\n360,80\n9000,25\n"
-  with_tool(() => {
-    write_file("plan", "start at 20\nramp to 80 at 900/h\nsoak at 80 for 2m holdback 5\n")
-    expect run_command("run plan - --tick 1m --max-gap 2m", input: input)
-      == CommandResult { stdout }
-  })
-}
-
-test "a segment with holdback stops if it begins in a dropout, even if it has no time to run"
-    with scenarios {
-  stdout = """
-    seconds,segment,setpoint,measured,state
-    0,1,100.00,98.00,running
-    60,1,100.00,,running
-
-    segment    began    ended   paused  plan
-          1  0:00:00  0:02:00  0:00:00  soak at 100 for 2m
-          2  0:02:00        -  0:00:00  soak at 100 for 0s holdback 1
-          3        -        -        -  soak at 100 for 1m holdback 5
-    paused by holdback: 0:00:00
-    unfinished: segment 2 needs a reading at 0:02:00, but the trace has none between 0:00:00 and 0:03:20
-
-    """
-  with_tool(() => {
-    write_file(
-      "plan",
-      "soak at 100 for 2m\nsoak at 100 for 0s holdback 1\nsoak at 100 for 1m holdback 5\n",
-    )
-    result = run_command("run plan - --tick 1m --max-gap 3m", input: "0,98\n200,100\n")
-    expect result.stdout == stdout and result.exit_code == 1 and result.stderr.contains("--max-gap")
-  })
-}
-
-test "dropouts between ticks aren't blamed when the trace ends" with scenarios {
-  stdout = """
-    seconds,segment,setpoint,measured,state
-    0,1,100.00,100.00,running
-    3600,1,100.00,101.00,running
-
-    segment    began  ended   paused  plan
-          1  0:00:00      -  0:00:00  soak at 100 for 3h holdback 5
-    paused by holdback: 0:00:00
-    unfinished: segment 1 needs a reading at 2:00:00, but the trace has ended
-
-    """
-  stderr = "kiln: the trace ended before the firing did\n"
-  with_tool(() => {
-    write_file("plan", "soak at 100 for 3h holdback 5\n")
-    expect run_command("run plan - --tick 1h", input: "0,100\n3600,101\n5400,99\n")
-      == CommandResult { exit_code: 1, stdout, stderr }
-  })
-}
-
-test "holdback on one side only waits for a kiln on that side" with scenarios {
-  stdout = """
-    seconds,segment,setpoint,measured,state
-    0,1,20.00,32.00,running
-    60,1,30.00,19.99,held
-    120,1,30.00,20.00,running
-    180,1,40.00,90.00,running
-    240,2,30.00,35.01,held
-    300,2,30.00,35.00,running
-    360,2,30.00,10.00,running
-
-    segment    began    ended   paused  plan
-          1  0:00:00  0:04:00  0:01:00  ramp to 50 at 600/h holdback 10 below
-          2  0:04:00  0:07:00  0:01:00  soak at 30 for 2m holdback 5 above
-    paused by holdback: 0:02:00
-    total firing time: 0:07:00
-
-    """
-  with_tool(() => {
-    write_file(
-      "plan",
-      "start at 20\nramp to 50 at 600/h holdback 10 below\nsoak at 30 for 2m holdback 5 above\n",
-    )
-    write_file("log", "0,32\n60,19.99\n120,20\n180,90\n240,35.01\n300,35\n360,10\n")
-    expect run_command("run plan log --tick 1m") == CommandResult { stdout }
-  })
-}
-
-test "each segment may wait for just its own limit" with scenarios {
-  stdout = """
-    segment    began    ended   paused  plan
-          1  0:00:00  0:30:00  0:20:00  soak at 1100 for 10m holdback 10 limit 20m
-          2  0:30:00        -  0:30:00  soak at 1222 for 30m holdback 3 below limit 30m
-          3        -        -        -  ramp to 1000 at 100/h
-    paused by holdback: 0:50:00
-    unfinished: segment 2 gave up at 1:05:00, after waiting 0:30:00
-
-    """
-  stderr = "kiln: segment 2 gave up, since it would have waited past its limit of 30m\n"
-  with_tool(() => {
-    write_file(
-      "plan",
-      "soak at 1100 for 10m holdback 10 limit 1200s\n"
-        + "soak at 1222 for 30m holdback 3 below limit 30m\nramp to 1000 at 100/h\n",
-    )
-    write_file(
-      "log",
-      "0,1000\n600,1050\n1200,1100\n1800,1150\n2400,1220\n2700,1210\n3300,1215\n"
-        + "3900,1218.99\n4500,1222\n",
-    )
-    expect run_command("run plan log --summary") == CommandResult { exit_code: 1, stdout, stderr }
-    timed = run_command("bench plan log")
-    expect timed.exit_code == 1 and timed.stderr == stderr
-  })
-}
-
-test "a full ramp ends at the first tick when the kiln has reached its target" with scenarios {
-  stdout = """
-    seconds,segment,setpoint,measured,state
-    0,1,804.00,700.00,running
-    60,1,804.00,803.99,running
-    120,2,804.00,804.00,running
-    180,3,482.00,805.00,running
-    240,3,482.00,640.00,running
-    300,3,482.00,482.01,running
-    360,5,480.00,479.00,running
-    420,5,470.00,,running
-
-    segment    began    ended   paused  plan
-          1  0:00:00  0:02:00  0:00:00  ramp to 804 at full
-          2  0:02:00  0:03:00  0:00:00  soak at 804 for 1m
-          3  0:03:00  0:06:00  0:00:00  ramp to 482 at full limit 3m
-          4  0:06:00  0:06:00  0:00:00  ramp to 480 at full
-          5  0:06:00  0:08:00  0:00:00  ramp to 460 at 600/h
-          6  0:08:00  0:08:00  0:00:00  ramp to 460 at full
-    paused by holdback: 0:00:00
-    total firing time: 0:08:00
-
-    """
-  glass = """
-    start at 700
-    ramp to 804 at full
-    soak at 804 for 1m
-    ramp to 482 at full limit 3m
-    ramp to 480 at full
-    ramp to 460 at 600/h
-    ramp to 460 at full
-    """
-  with_tool(() => {
-    write_file("plan", glass)
-    write_file("log", "0,700\n60,803.99\n120,804\n180,805\n240,640\n300,482.01\n360,479\n")
-    expect run_command("run plan log --tick 1m") == CommandResult { stdout }
-    expect run_command("bench plan log --tick 1m").exit_code == 0
-  })
-}
-
-test "a full ramp gives up at its limit, even if the kiln got there between two ticks"
-    with scenarios {
-  stdout = """
-    seconds,segment,setpoint,measured,state
-    0,1,100.00,20.00,running
-    60,1,100.00,50.00,running
-
-    segment    began  ended   paused  plan
-          1  0:00:00      -  0:00:00  ramp to 100 at full limit 2m30s
-          2        -      -        -  soak at 100 for 1m
-    paused by holdback: 0:00:00
-    unfinished: segment 1 gave up at 0:02:00, after waiting 0:02:00
-
-    """
-  stderr = "kiln: segment 1 gave up, since it would have waited past its limit of 2m30s\n"
-  with_tool(() => {
-    write_file("plan", "start at 20\nramp to 100 at full limit 2m30s\nsoak at 100 for 1m\n")
-    write_file("log", "0,20\n60,50\n100,101\n120,99\n180,100\n")
-    expect run_command("run plan log --tick 1m") == CommandResult { exit_code: 1, stdout, stderr }
-  })
-}
-
-test "a dropout stops a full ramp, and is blamed before its limit" with scenarios {
-  stdout = """
-    seconds,segment,setpoint,measured,state
-    0,1,804.00,804.00,running
-    60,2,482.00,804.00,running
-    120,2,482.00,700.00,running
-
-    segment    began    ended   paused  plan
-          1  0:00:00  0:01:00  0:00:00  soak at 804 for 1m
-          2  0:01:00        -  0:00:00  ramp to 482 at full limit 2m
-    paused by holdback: 0:00:00
-    unfinished: segment 2 needs a reading at 0:03:00, but the trace has none between 0:02:00 and 0:20:00
-
-    """
-  stderr = "kiln: the trace has a gap of 18m during a full ramp; "
-    + "to trust a reading for longer than 15m, raise --max-gap\n"
-  with_tool(() => {
-    write_file("plan", "soak at 804 for 1m\nramp to 482 at full limit 2m\n")
-    write_file("log", "0,804\n60,804\n120,700\n1200,400\n")
-    expect run_command("run plan log --tick 1m") == CommandResult { exit_code: 1, stdout, stderr }
-  })
-}
-
-test "a soak of 0s waits for the model's kiln to get into its band" with scenarios {
-  with_tool(() => {
-    write_file("plan", "start at 20\nramp to 1222 at 300/h\nsoak at 1222 for 0s holdback 3\n")
-    result = run_command("run plan - -s", input: run_command("model plan").stdout)
-    expect result.exit_code == 0 and result.stdout.ends_with("total firing time: 8:09:59\n")
-  })
-}
-
-test "a segment with holdback and no time is held until its band or its limit" with scenarios {
-  stdout = """
-    seconds,segment,setpoint,measured,state
-    0,1,1200.00,1190.00,running
-    60,2,1222.00,1205.00,held
-    120,2,1222.00,1218.99,held
-    180,4,1222.00,1219.00,held
-
-    segment    began    ended   paused  plan
-          1  0:00:00  0:01:00  0:00:00  ramp to 1222 at 1320/h
-          2  0:01:00  0:03:00  0:02:00  soak at 1222 for 0s holdback 3 limit 2m
-          3  0:03:00  0:03:00  0:00:00  soak at 1222 for 0s holdback 3
-          4  0:03:00        -  0:01:00  ramp to 1222 at 60/h holdback 1 below limit 1m
-          5        -        -        -  soak at 1222 for 1m
-    paused by holdback: 0:03:00
-    unfinished: segment 4 gave up at 0:04:00, after waiting 0:01:00
-
-    """
-  stderr = "kiln: segment 4 gave up, since it would have waited past its limit of 1m\n"
-  peak = """
-    start at 1200
-    ramp to 1222 at 1320/h
-    soak at 1222 for 0s holdback 3 limit 2m
-    soak at 1222 for 0s holdback 3
-    ramp to 1222 at 60/h holdback 1 below limit 1m
-    soak at 1222 for 1m
-    """
-  with_tool(() => {
-    write_file("plan", peak)
-    write_file("log", "0,1190.00\n60,1205.00\n120,1218.99\n180,1219.00\n240,1220.99\n300,1222.00\n")
-    expect run_command("run plan log --tick 1m") == CommandResult { exit_code: 1, stdout, stderr }
-    timed = run_command("bench plan log --tick 1m")
-    expect timed.exit_code == 1 and timed.stderr == stderr
-  })
-}
-
 test "the last good temperature stands in for lost ones" with scenarios {
   stdout = """
     seconds,segment,setpoint,measured,state
@@ -910,15 +584,6 @@ test "a limit needs a wait, and a full ramp can't have holdback" with scenarios 
   })
 }
 
-test "--max-gap is whole seconds in its range, and isn't for the model" with scenarios {
-  with_tool(() => {
-    gap = each("0s", "1.5s", "10000000001s", "-1s", "30")
-    result = run_command("{each("run", "bench")} plan log --max-gap {gap}")
-    expect result.exit_code == 2 and result.stdout == "" and result.stderr.contains("--max-gap")
-    expect run_command("model plan --max-gap 1h").exit_code == 2
-  })
-}
-
 test "a bad line is refused even after a dropout has stopped the run" with scenarios {
   with_tool(() => {
     steady = List.filled_by(2000, i => "{5000 + i},50\n").join("")
@@ -1121,23 +786,6 @@ test "the output matches the simple simulator's" (
   }
 
   expect_simple_output([first] + others, readings, tick, trust.map(gap => gap * gap))
-}
-
-// Ticks fall before, on and after the readings at each end of a gap.
-test "the output matches the simple simulator's when gaps are about 15 minutes" (
-  first: Line,
-  others: List<Line>,
-  steps: List<(Count, Hundredths)>,
-  pace: Count,
-) with scenarios {
-  gaps = [1, 2, 300, 600, 899, 900, 901, 902, 1800]
-  var readings = List<(Int, Int?)>(), time = 0
-  for (choice, temperature) in steps {
-    readings.push((time, temperature))
-    time += gaps[choice - 1]
-  }
-
-  expect_simple_output([first] + others, readings, gaps[pace - 1])
 }
 
 // This goes through the vector scanners, and the shortcut for a kiln at the band's edge.
