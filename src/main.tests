@@ -257,200 +257,8 @@ pub fn refusal(message: Str) -> CommandResult {
   CommandResult { exit_code: 2, stderr: "kiln: {message}\n" }
 }
 
-test "bad input is refused before anything is printed" with scenarios {
-  with_tool(() => {
-    write_file("empty", "start at 20\n")
-    write_file("typo", "start at 20\n\nsoak at 20 for 1m holdbak 5\n")
-    expect run_command("run missing log") == refusal("missing: no such file or folder")
-    expect run_command("run empty log") == refusal("empty: the schedule has no segments")
-    expect run_command("run typo log") == refusal(
-      "typo:3: only 'holdback BAND' can follow a segment, then 'below' or 'above', then 'limit TIME'"
-    )
-    expect run_command("run plan -", input: "0,20\n0,21")
-      == refusal("-:2: each reading has to be later than the one before")
-    for tick in ["0s", "1.5s", "25h"] {
-      result = run_command("run plan log --tick {tick}")
-      expect result.exit_code == 2 and result.stderr.contains("--tick has to be whole seconds")
-    }
-  })
-}
-
-test "a limit needs a wait, and a full ramp can't have holdback" with scenarios {
-  with_tool(() => {
-    line = each(
-      "soak at 100 for 30m limit 1h",
-      "ramp to 90 at 5/h below",
-      "ramp to 90 at full holdback 5",
-    )
-    write_file("plan", "start at 20\nramp to 100 at full limit 1h\n{line}\n")
-    result = run_command("run plan log")
-    expect result.exit_code == 2 and result.stdout == "" and result.stderr.contains("plan:3")
-  })
-}
-
-test "a bad line is refused even after a dropout has stopped the run" with scenarios {
-  with_tool(() => {
-    steady = List.filled_by(2000, i => "{5000 + i},50\n").join("")
-    expect run_command("run plan - -s", input: "0,20\n{steady}0,21")
-      == refusal("-:2002: each reading has to be later than the one before")
-  })
-}
-
-test "a bad line is refused even after a segment has given up" with scenarios {
-  with_tool(() => {
-    write_file("plan", "soak at 100 for 1m holdback 5 limit 10s\n")
-    steady = List.filled_by(2000, i => "{i},50\n").join("")
-    expect run_command("run plan - {each("", "-s")}", input: "{steady}0,21")
-      == refusal("-:2001: each reading has to be later than the one before")
-  })
-}
-
-const hash_in_number = "a '#' after a number needs a space or a tab before it, to begin a comment"
-
-test "a number with a # in it is refused" with scenarios {
-  with_tool(() => {
-    write_file("plan", "start at 800\nramp to 482 at full\n")
-    write_file("log", "0,800\n10,{each("1.#QNAN", "-1.#IND", "7#0")}\n20,780\n")
-    expect run_command("{each("run", "bench")} plan log") == refusal("log:2: {hash_in_number}")
-  })
-}
-
-const not_seconds = "the header names another unit, but times have to be in seconds"
-
-test "a log in minutes is refused" with scenarios {
-  with_tool(() => {
-    write_file("plan.txt", "soak at 100 for 2m holdback 5\n")
-    header = each("minutes,temperature", "Time (Min),temperature", "elapsed_ms,temperature")
-    write_file("log.csv", "# kiln 2\n{header}\n0,20\n30,100\n200,100\n")
-    expect run_command("run plan.txt log.csv --summary") == refusal("log.csv:2: {not_seconds}")
-  })
-}
-
-const other_units: List<Text> =
-  words_of("ms msec millis milliseconds min mins minute minutes h hr hrs hour hours")
-
-// Many of these begin or end like a unit.
-const harmless_words: List<Text> =
-  words_of("time timing seconds s m elapsed minimum admin msecs milli hh the hourly")
-
-fn words_of(text: Str) -> List<Text> { text.words().map(word => "{word}") }
-
-const separators: List<Text> = [" ", "_", " (", ")", "[", "/", ".", "\t", "@", "`", "\{", "é"]
-
-// `capitals` has a bit for each letter.
-data Word { is_unit: Bool, choice: u8, capitals: u16, separator: u8 }
-
-fn column_name(words: [Word]) -> Text {
-  var name = ""
-  for i, word in words {
-    if i > 0 { name.add(separators[Int(word.separator) % separators.size]) }
-    choices = if word.is_unit { other_units } else { harmless_words }
-    for at, letter in choices[Int(word.choice) % choices.size].bytes {
-      name.push(if (word.capitals >> at) & 1 == 1 { letter.upper_ascii() } else { letter })
-    }
-  }
-
-  name
-}
-
-test "a header is refused just if its first column names another unit" (
-  first: List<Word>,
-  second: List<Word>,
-  comment: List<Word>,
-  is_bench: Bool,
-) with scenarios {
-  note = "# {column_name(comment)},probe"
-  header = "{column_name(first)},{column_name(second)}  {note}"
-  with_tool(() => {
-    expected = run_command("run plan log --tick 1m")
-    write_file("log", "{note}\n{header}\n{log}")
-    if first.any(word => word.is_unit) {
-      expect run_command("{if is_bench { "bench" } else { "run" }} plan log --tick 1m")
-        == refusal("log:2: {not_seconds}")
-    } else {
-      expect run_command("run plan log --tick 1m") == expected
-    }
-  })
-}
-
-const hidden_line = "a line has to end with a newline, and not just a carriage return"
-
-test "a comment or a header can't hide the lines after a carriage return" with scenarios {
-  with_tool(() => {
-    write_file("old_plan", "soak at 20 for 1m  # dry\rsoak at 50 for 2m\r")
-    write_file("old_log", "seconds,temperature\r0,50\r600,50\r")
-    (files, culprit) = each(("old_plan log", "old_plan"), ("plan old_log", "old_log"))
-    expect run_command("run {files} -s") == refusal("{culprit}:1: {hidden_line}")
-  })
-}
-
-test "a carriage return that hides a row is refused even after a segment has given up"
-    with scenarios {
-  with_tool(() => {
-    write_file("plan", "soak at 100 for 1m holdback 5 limit 10s\n")
-    write_file("log", "0,20\n30,21\n60,22 # lid\r90,23\n")
-    expect run_command("run plan log") == refusal("log:3: {hidden_line}")
-  })
-}
-
-table Ending  | text: Str {
-  newline     | "\n"
-  windows     | "\r\n"
-  doubled     | "\r\r\n"
-  swapped     | "\n\r"
-  bare_return | "\r"
-}
-
-table Note | text: Str {
-  absent   | ""
-  empty    | "#"
-  spaced   | "\t#"
-  worded   | "  # probe 1, lid shut"
-}
-
-// Gives the lines these notes and endings in turn.
-fn restyled(text: Str, styles: [(Note, Ending)]) -> Text {
-  var styled = ""
-  for i, line in text.lines() {
-    (note, ending) = styles[i % styles.size]
-    styled.add("{line}{note.text}{ending.text}")
-  }
-
-  styled
-}
-
-test "a file is read in full or refused, however its lines end" (
-  is_trace: Bool,
-  first: (Note, Ending),
-  others: List<(Note, Ending)>,
-) with scenarios {
-  styles = [first] + others
-  with_tool(() => {
-    var expected = run_command("run plan log --tick 1m")
-    if is_trace {
-      text = restyled("seconds,temperature\n\n{log}", styles)
-      write_file("log", text)
-
-      // A last row that ends with just a carriage return has no newline.
-      if text.cut_last('\n').1 is some(last) and not last.is_blank() {
-        expected = run_command("run plan - --tick 1m", input: log.trim_suffix("300,50.5\n"))
-        expected.stderr = cut_notice("log", text.count("\n") + 1) + expected.stderr
-      }
-
-      // The rows come after the header and a blank line.
-      if List.filled_by(log.count("\n"), i => styles[(i + 2) % styles.size].0).find(:empty)
-          is some(row) {
-        expected = refusal("log:{row + 3}: {hash_in_number}")
-      }
-    } else {
-      write_file("plan", restyled("\n{plan}", styles))
-    }
-
-    result = run_command("run plan log --tick 1m")
-    may_refuse = styles.any(style => style.1 is :bare_return)
-    expect result == expected or (may_refuse and result.exit_code == 2 and result.stdout == "")
-  })
-}
+pub const hash_in_number =
+  "a '#' after a number needs a space or a tab before it, to begin a comment"
 
 test "a reader that goes away ends the tool with 141" with scenarios {
   with_tool(() => {
