@@ -75,7 +75,12 @@ pub proof fn jumping_equals_ticking(firing: Firing, trace: Trace) {
 // No full ramp or segment with holdback has a tick between two readings that are too far apart. A
 // firing is only finished once its ticks have given each segment its full time, so none of that was
 // in a dropout. This is worded from the readings' times, and on purpose doesn't call `measured_at`.
-pub proof fn holdback_has_no_tick_in_a_dropout(firing: Firing, index: Int, next: Int, time: Int) {
+pub proof fn no_tick_that_needs_a_reading_is_in_a_dropout(
+  firing: Firing,
+  index: Int,
+  next: Int,
+  time: Int,
+) {
   require logged.is_rising(firing.log) and 0 < next < firing.log.size
   require firing.log[next].time - firing.log[next - 1].time > firing.max_gap
   require firing.log[next - 1].time < time < firing.log[next].time and time % firing.tick == 0

@@ -521,7 +521,10 @@ pub fn expand(firing: Frozen<Firing>) -> List<Stepped> {
   segments
 }
 
-// Jumping gives exactly the ticks and the times that stepping does.
+// Jumping gives exactly the ticks and the times that stepping does. No command calls this, and it's
+// here for its claim. `jumping_equals_ticking` covers the segments' times and which ticks are held.
+// This adds each tick's clock and setpoint, from packing a Trace through to `expand`, which `bench`
+// times. Since the claim is a `same as`, the tests also run both simulators and compare them.
 pub fn jump_and_expand(schedule: Schedule, trace: Trace, tick: TickLength) -> List<Stepped> {
   claim same as ticking.step
 

@@ -87,11 +87,11 @@ const ticks_per_piece = 8192
 const model_ticks_per_piece = 16384
 
 // The simulator, and the blocks that it has had if the listing will need them.
-type Reading { simulator: Simulator, keeps_blocks: Bool, trace: List<Block> = [] }
+type Simulation { simulator: Simulator, keeps_blocks: Bool, trace: List<Block> = [] }
   claim blocks.are_a_trace(@trace)
   claim if @keeps_blocks { blocks.log_of(@trace) == @simulator.log() } else { @trace.is_empty() }
 
-fn Reading.add(edit self, take block: Block) {
+fn Simulation.add(edit self, take block: Block) {
   claim @simulator.log() == (old self).simulator.log() + block.log
 
   @simulator.add(block)
@@ -117,12 +117,15 @@ fn simulate_trace(
     result.0.firing.has_pauses and result.0.firing.log == blocks.log_of(result.1)
   }
 
-  (Reading { simulator, trace, .. }, tail) = trace_input.fold(
+  (Simulation { simulator, trace, .. }, tail) = trace_input.fold(
     log.path(),
     trace_piece_bytes,
     max_gap,
-    Reading { simulator: Simulator(schedule, tick, max_gap, keeps_all), keeps_blocks: keeps_all },
-    (edit reading, take block) => reading.add(block),
+    Simulation {
+      simulator: Simulator(schedule, tick, max_gap, keeps_all),
+      keeps_blocks: keeps_all,
+    },
+    (edit simulation, take block) => simulation.add(block),
   ) catch e {
     fail match e {
       BadLine(line) => bad_input("{log.text()}:{line.number}: {line.problem.message}")

@@ -22,13 +22,13 @@ pub inline fn fold<State: Owned>(
   add: concurrent fn(edit State, take Block),
 ) -> (State, Tail) {
   file = if path is some(named) { io.open(named) } else { io.open_stdin() }
-  var reading = Reading { parser: Parser(), state }
+  var folding = Folding { parser: Parser(), state }
   size = if file is some(opened) { regular_size(opened) } else { 0 }
   if file is some(opened) and size > pieces_on_one_core * piece_bytes {
-    reading = cores.fold(
+    folding = cores.fold(
       List.filled_by(size.ceil_div(piece_bytes), i => i * piece_bytes),
       :in_order,
-      reading,
+      folding,
       from => (from, with_lines(opened, size, from, piece_bytes, trace_file.parse_piece)),
       (edit so_far, take parsed) => {
         // What's amiss in a piece depends on the lines before it, so that one is read again.
@@ -44,18 +44,19 @@ pub inline fn fold<State: Owned>(
   } else {
     var reader = if take file is some(opened) { opened.into_reader() } else { io.stdin() }
     while fill_lines(edit reader) is some(count) {
-      add_lines(edit reading.parser, reader.buffered()[..count])
+      add_lines(edit folding.parser, reader.buffered()[..count])
       reader.skip(count)
-      for block in reading.parser.take_blocks() { add(edit reading.state, block) }
+      for block in folding.parser.take_blocks() { add(edit folding.state, block) }
     }
   }
 
-  (rest, tail) = reading.parser.finish(max_gap)
-  for block in take rest { add(edit reading.state, block) }
-  (reading.state, tail)
+  (rest, tail) = folding.parser.finish(max_gap)
+  for block in take rest { add(edit folding.state, block) }
+  (folding.state, tail)
 }
 
-type Reading<State> { parser: Parser, state: State }
+// How far `fold` has got: its parser, and the caller's state.
+type Folding<State> { parser: Parser, state: State }
 
 fn add_lines(edit parser: Parser, text: [u8]) {
   parser.add_lines(text) catch problem { fail BadLine { number: parser.lines, problem } }
