@@ -8,7 +8,7 @@ import ./schedule { Schedule }
 import ./segment { Segment }
 import ./ticking { Ending, Stepped, Tick, Times }
 import ./trace { Trace }
-import ./units { TickLength, max_seconds }
+import ./units { TickLength, longest_tick, max_seconds }
 
 part proofs/course
 

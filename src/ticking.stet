@@ -1,9 +1,9 @@
 // The plain simulator, which steps through every tick. It defines what a firing is.
-import ./course { Course, Setup, latest_release, longest_tick }
+import ./course { Course, Setup, latest_release }
 import ./schedule { Schedule }
 import ./segment { Segment }
 import ./trace { Trace }
-import ./units { Temperature, TickLength, max_seconds }
+import ./units { Temperature, TickLength, longest_tick, max_seconds }
 
 // `time` counts seconds from the start of the firing. `clock` is the segment's, as the tick begins.
 pub data Tick { time: Size, clock: Size, setpoint: Temperature, is_held: Bool }

@@ -3,6 +3,7 @@
 
 pub const seconds_per_hour = 3600
 pub const max_seconds = 10_000_000_000
+pub const longest_tick = 24 * seconds_per_hour
 
 // Celsius or Fahrenheit, as long as the schedule and the trace agree.
 pub type Degrees = Decimal(2)
@@ -17,7 +18,7 @@ pub type Band = Degrees where 0 <= it <= 1_000_000
 pub type Seconds = Int where 0 <= it <= max_seconds
 
 // The seconds from one tick to the next.
-pub type TickLength = Int where 1 <= it <= 24 * seconds_per_hour
+pub type TickLength = Int where 1 <= it <= longest_tick
 
 // How many ticks begin in this many seconds. Dividing is slow, and the usual cases don't need it.
 pub inline fn ticks_in(seconds: Size, tick: TickLength) -> Size {

@@ -77,7 +77,6 @@ pub proof fn limits_of_a_clock(course: Course, time: Int) {
 }
 
 // No segment ends later than this, so no time overflows.
-pub const longest_tick = 86_400
 pub const latest_release = max_seconds + 1 + longest_tick
 pub const latest_time = latest_release + max_seconds * longest_tick
 

@@ -409,7 +409,7 @@ proof fn a_reading_for_each_tick(
   end: Int,
 ) {
   require block.is_in(log, max_gap) and block.longest_gap <= max_gap
-  require readings.are_of(block) and 1 <= block.step <= 86_400
+  require readings.are_of(block) and 1 <= block.step <= units.longest_tick
   require every i, entry in block.log { entry.time == block.began + i * block.step }
   require 0 <= first < readings.count and first % readings_per_group == 0
   require end == min(first + readings_per_group, readings.count)
