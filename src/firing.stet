@@ -138,8 +138,6 @@ pub proof fn holdback_finishes_only_in_its_band(firing: Firing, index: Int) {
   claim times.began <= times.ended - back
     and 0 <= ran - back
     and firing.is_in_band(segment, ran - back, times.ended - back)
-
-  course.limits_of_a_clock(firing.course(index), times.ended)
 }
 
 // No segment waits past its limit. One gives up only if its limit has no room for another tick, and

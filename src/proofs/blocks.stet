@@ -58,10 +58,6 @@ proof fn follows_its_own_readings(trace: Trace, log: [Entry]) {
   // Both go by the latest reading, and by how far off the next one is.
   prove every time: Size {
     trace.temperature_at(time)?.units == measured_at(log, trace.max_gap, time)
-  } by {
-    if time < trace.end() {
-      logged.an_entry_stands(log, trace.max_gap, trace.count_at(time) - 1, time)
-    }
   }
 }
 

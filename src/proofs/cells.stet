@@ -29,8 +29,6 @@ pub proof fn a_short_number(number: Int) {
   spec text = signed_decimal(number)
   claim 1 <= text.size <= 8 and text[text.size - 1] != 0
   claim number >= 1000 or text.size <= 3
-
-  last_digit(number / 1000)
 }
 
 proof fn width_of_bytes(cell: u64, size: Int) {
